@@ -1,0 +1,49 @@
+// These tests run the real main on a simulated machine.
+import server/scenarios { CommandResult, run_command }
+
+fn with_tool(scene: fn()) { scenarios.run(main, autostart: false, scene) }
+
+fn printed(exit_code: Int, lines: [Str]) -> CommandResult {
+  CommandResult { exit_code, stdout: lines.join("\n") + "\n" }
+}
+
+fn refused(message: Str) -> CommandResult {
+  CommandResult { exit_code: 2, stderr: "hailstone: {message}\n" }
+}
+
+test "a flight that reaches 1" with scenarios {
+  with_tool(() => {
+    expect run_command("27") == printed(0, [
+      "start:   27",
+      "rule:    3n+1",
+      "outcome: reached 1",
+      "steps:   111 (41 odd, 70 even)",
+      "peak:    9232 at step 77",
+    ])
+  })
+}
+
+test "a flight that hits its limit is only called unfinished" with scenarios {
+  with_tool(() => {
+    expect run_command("7 --multiplier 5 --limit 6") == printed(1, [
+      "start:   7",
+      "rule:    5n+1",
+      "outcome: unfinished, stopped at the step limit",
+      "last:    116",
+      "steps:   6 (3 odd, 3 even)",
+      "peak:    116 at step 6",
+    ])
+  })
+}
+
+test "a wrong command line is refused" with scenarios {
+  with_tool(() => {
+    expect run_command("0") == refused("START has to be above 0")
+    expect run_command("-5") == refused("START has to be a whole number")
+    expect run_command("7 -m 4") == refused("--multiplier: has to be odd (see --help)")
+    expect run_command("7 -l -1") == refused("--limit: can't be negative (see --help)")
+    expect run_command("7 -m -3").exit_code == 2
+    expect run_command("7 -m 18446744073709551617").exit_code == 2
+    expect run_command("").exit_code == 2
+  })
+}
