@@ -2,14 +2,14 @@
 import big { Nat }
 import cli
 import io
-import system
 import ./flight
+import ./formula
 import ./report
 import ./rule { Multiplier, Steps }
 
 // Follows START, halving it when it's even, and tripling it and adding one when it's odd.
 data Options {
-  start: Text,                 // a whole number above 0
+  start: Text,                 // a number, a formula such as 2^1000-1, or - to read standard input
   multiplier: Multiplier = 3,  // multiply by this odd number in place of 3
   limit: Steps?,               // the most steps to take (default: a million, and 50 for each bit)
 }
@@ -21,12 +21,18 @@ Options is cli.Cli {
 // Under 3n+1 a random number takes about 7 steps for each of its bits, and 2^n - 1 about 13.
 fn default_limit(start: Nat) -> Steps { 1_000_000 + 50 * start.bit_length() }
 
+fn read_start(argument: Str) -> Nat {
+  if argument == "-" { formula.evaluate(io.read_stdin()) } else { formula.evaluate(argument) }
+}
+
 fn main() -> u8 {
   options = cli.read<Options>("hailstone") catch e { return cli.report(e) }
-  start = Nat.parse_decimal(options.start, system.no_limit)
-    else return io.report(2, "hailstone: START has to be a whole number")
-
-  if start.is_zero() { return io.report(2, "hailstone: START has to be above 0") }
+  start = read_start(options.start) catch e {
+    return match e {
+      formula.Problem(problem) => io.report(2, "hailstone: START {problem.message}")
+      io.Error(reason) => io.report(2, "hailstone: {reason}")
+    }
+  }
 
   flown = flight.follow(start, options.multiplier, options.limit else default_limit(start))
   io.write_stdout(report.describe(start, options.multiplier, flown)) catch e {

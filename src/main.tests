@@ -36,10 +36,19 @@ test "a flight that hits its limit is only called unfinished" with scenarios {
   })
 }
 
+test "the start may be a formula, or come from standard input" with scenarios {
+  with_tool(() => {
+    expect run_command("2^5-5") == run_command("27")
+    expect run_command("-", input: "27\n") == run_command("27")
+    expect run_command("-").exit_code == 2
+  })
+}
+
 test "a wrong command line is refused" with scenarios {
   with_tool(() => {
     expect run_command("0") == refused("START has to be above 0")
-    expect run_command("-5") == refused("START has to be a whole number")
+    expect run_command("-5")
+      == refused("START has to be a whole number, or a formula such as 3*2^1000-1")
     expect run_command("7 -m 4") == refused("--multiplier: has to be odd (see --help)")
     expect run_command("7 -l -1") == refused("--limit: can't be negative (see --help)")
     expect run_command("7 -m -3").exit_code == 2

@@ -1,0 +1,66 @@
+// Reads a starting number, which may be a formula such as 3*2^1000-1.
+//
+// The operators are + and -, then *, then ^, which binds tightest and groups from the right. A
+// numeral is decimal, or hexadecimal after 0x, and may have whitespace around it.
+import big { Integer, Nat }
+import system
+
+// No machine has the memory for this many bits, so such a power is refused before any work is done.
+const impossible_bits = 1 << 48
+
+const signs = ascii_set("+-")
+
+pub table Problem | message: LogLine {
+  malformed       | "has to be a whole number, or a formula such as 3*2^1000-1"
+  not_positive    | "has to be above 0"
+  too_large       | "has a power that's too large for any memory"
+}
+
+pub fn evaluate(formula: [u8]) -> Nat fails Problem {
+  claim if succeeds { result.value() > 0 }
+
+  var total = Integer.from_int(0), rest = formula, is_subtracted = false
+  loop {
+    end = rest.find_in(signs) else rest.size
+    term = product(rest[..end]).to_integer()
+    total = if is_subtracted { total.sub(term) } else { total.add(term) }
+    if end == rest.size { break }
+    is_subtracted = rest[end] == '-'
+    rest = rest[end + 1..]
+  }
+
+  if total.sign() <= 0 { fail :not_positive }
+  total.magnitude
+}
+
+fn product(term: [u8]) -> Nat fails Problem {
+  var total = Nat.from_u64(1)
+  for factor in term.split('*') { total = total.mul(tower(factor)) }
+  total
+}
+
+fn tower(factor: [u8]) -> Nat fails Problem {
+  var total = Nat.from_u64(1)
+  for base in reverse factor.split('^').list() { total = raise(numeral(base), total) }
+  total
+}
+
+fn raise(base: Nat, exponent: Nat) -> Nat fails Problem {
+  if exponent.is_zero() { return Nat.from_u64(1) }
+  if base.bit_length() <= 1 { return base }
+
+  count = exponent.to_u64() else fail :too_large
+  if i128(count) * (base.bit_length() - 1) >= impossible_bits { fail :too_large }
+  if base.to_u64() == 2 { Nat.from_u64(1).shl(Int(count)) } else { base.pow(Int(count)) }
+}
+
+fn numeral(written: [u8]) -> Nat fails Problem {
+  text = written.trim().utf8() else fail :malformed
+  number = if text.strip_prefix("0x") is some(digits) {
+    Nat.parse_radix(digits, 16, system.no_limit)
+  } else {
+    Nat.parse_decimal(text, system.no_limit)
+  }
+
+  number else fail :malformed
+}
