@@ -1,0 +1,84 @@
+import ./rule { Point }
+
+// These are floor(log2(multiplier) * 2^64), from Python's decimal module at 100 digits.
+test log2 {
+  1                    => 0x0
+  3                    => 0x195c01a39fbd6879f
+  5                    => 0x25269e12f346e2bf9
+  181                  => 0x77ff5e66a0ffe6ae7
+  4294967297           => 0x200000000171547651
+  9223372036854775809  => 0x3f0000000000000002
+  18446744073709551615 => 0x3ffffffffffffffffe
+}
+
+type Odd = u8 where it % 2 == 1
+
+// Steps through a stretch. Returns its profile, and the number after each odd step, with the count
+// of halvings before it.
+fn walk(start: Nat, multiplier: Multiplier, halvings: Size) -> (Profile, List<(Size, Nat)>) {
+  odd = Profile.of_odd(multiplier)
+  var here = Point { number: start }, profile = Profile {}, tops = List<(Size, Nat)>()
+  for done in 0..halvings {
+    profile.extend(if here.number.is_odd() { odd } else { Profile.of_even() })
+    if here.number.is_odd() {
+      here.step(multiplier)
+      tops.push((done, here.number))
+    }
+
+    here.step(multiplier)
+  }
+
+  (profile, tops)
+}
+
+// The floor is as low as can be, since that's where the added ones do the most to mislead.
+test "a verdict never lets a jump hide a peak" {
+  multiplier: Multiplier = each(1, 3, 5, 7, 9, 31, 33)
+  for start in 4..300 {
+    number = Nat.from_u64(u64(start))
+    for halvings in 1..number.bit_length() - 1 {
+      (profile, tops) = walk(number, multiplier, halvings)
+      for headroom_bits in 0..4 {
+        match profile.judge(headroom_bits, number.bit_length() - 1 - halvings) {
+          :clear => expect tops.all(((_, top)) => top.compare(number.shl(headroom_bits)) <= 0)
+          :stop_after(stop) => {
+            (_, summit) = tops.first_where(((at, _)) => at == stop) else panic("no odd step there")
+            expect tops.all(((at, top)) => at >= stop or top.compare(summit) < 0)
+          }
+          :too_close => expect tops.size >= 2
+        }
+      }
+    }
+  }
+}
+
+test "far above the floor, the verdict picks out the true summit" (low: u64, multiplier: Odd) {
+  start = Nat.from_limbs([low | 1, 0, 1])
+  (profile, tops) = walk(start, multiplier, 64)
+  :stop_after(stop) = profile.judge(-1, 64) else panic("the first step sets a record")
+  (_, summit) = tops.first_where(((at, _)) => at == stop) else panic("no odd step there")
+  expect tops.all(((_, top)) => top.compare(summit) <= 0)
+}
+
+test "two numbers that differ by one part in 2^63 are too close to call" {
+  var profile = Profile.of_odd(0x8000_0000_0000_0001)
+  for _ in 0..62 { profile.extend(Profile.of_even()) }
+  profile.extend(Profile.of_odd(0x8000_0000_0000_0001))
+  expect profile.judge(0, 64) == :too_close
+}
+
+test "a profile is the same however its stretch is split" (first: List<Bool>, second: List<Bool>) {
+  var joined = profile_of(first)
+  joined.extend(profile_of(second))
+  expect joined == profile_of(first + second)
+}
+
+fn profile_of(parities: [Bool]) -> Profile {
+  odd = Profile.of_odd(5)
+  var profile = Profile {}
+  for is_odd in parities {
+    profile.extend(if is_odd { odd } else { Profile.of_even() })
+  }
+
+  profile
+}
