@@ -1,0 +1,53 @@
+// Jumps over any number of halvings.
+import big { Nat }
+import ./lookup { IndexBits, Tables }
+import ./profile { FloorBits, Profile }
+import ./rule { Multiplier, Point, Steps }
+
+// These change how fast a flight goes, and not where. Tests lower them to bring jumps to small
+// numbers.
+pub data Tuning {
+  index_bits: IndexBits = 12,
+  floor_bits: FloorBits = 64,  // No jump goes below 2 to this power.
+}
+
+// Takes `high * 2^halvings + low` to `factor * high + addend`, for the `low` that it was made from.
+pub type Jump { factor: Nat, addend: Nat, pub readonly profile: Profile }
+
+fn Jump.landing(self, number: Nat) -> Nat {
+  @factor.mul(number.shr(@profile.halvings)).add(@addend)
+}
+
+// Moves the point that the jump was made for.
+pub fn Jump.apply(self, edit point: Point) {
+  point.number = @landing(point.number)
+  point.steps += @profile.halvings + @profile.odd_steps
+  point.odd_steps += @profile.odd_steps
+}
+
+pub type Jumper { pub readonly multiplier: Multiplier, pub readonly tuning: Tuning, tables: Tables }
+
+pub fn Jumper.new(multiplier: Multiplier, tuning: Tuning = Tuning {}) -> Jumper {
+  Jumper { multiplier, tuning, tables: Tables.new(multiplier, tuning.index_bits) }
+}
+
+// Returns the most halvings that a jump from here may have. A halving takes one bit off the number,
+// and with the odd step that may come before it, uses two steps.
+pub fn Jumper.reach(self, here: Point, limit: Steps) -> Size {
+  max(0, min(here.number.bit_length() - 1 - @tuning.floor_bits, (limit - here.steps) / 2))
+}
+
+// Works out the jump over the number's next `halvings`, from that many of its low bits. It follows
+// those bits as a number of their own, which takes the same steps, and ends up as the addend.
+pub fn Jumper.scout(self, number: Nat, halvings: Size) -> Jump {
+  var addend = number.low_bits(halvings).low_limbs(halvings / 64 + 1)
+  var factor: List<u64> = [1], profile = Profile {}
+  while profile.halvings < halvings {
+    hop = @tables.look_up(addend[0], halvings - profile.halvings)
+    hop.apply(edit addend)
+    lookup.multiply_add(edit factor, 0, hop.factor, 0)
+    profile.extend(hop.profile)
+  }
+
+  Jump { factor: Nat.from_limbs(factor), addend: Nat.from_limbs(addend), profile }
+}
