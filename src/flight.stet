@@ -1,21 +1,65 @@
-// Follows a number until it reaches 1 or runs out of steps.
+// Follows a number until it reaches 1 or runs out of steps, jumping wherever that's safe.
 import big { Nat }
+import ./jump { Jumper }
 import ./rule { Multiplier, Point, Steps }
+
+const short_stride = 64
 
 pub type Ending = finished | unfinished
 
 // `peak` is the first point at which the flight had its largest number.
 pub data Flight { ending: Ending, last: Point, peak: Point }
 
-pub fn follow(start: Nat, multiplier: Multiplier, limit: Steps) -> Flight {
+pub fn follow(start: Nat, jumper: Jumper, limit: Steps) -> Flight {
   require not start.is_zero()
 
-  var here = Point { number: start }, peak = Point { number: start }
-  while not here.is_finish() {
-    if here.steps == limit { return Flight { ending: :unfinished, last: here, peak } }
-    here.step(multiplier)
-    if here.number.compare(peak.number) > 0 { peak = here }
+  var pilot = Pilot.new(start)
+  while not pilot.here.is_finish() {
+    if pilot.here.steps == limit { return pilot.land(:unfinished) }
+    pilot.advance(jumper, limit)
   }
 
-  Flight { ending: :finished, last: here, peak }
+  pilot.land(:finished)
+}
+
+// `stride` is how many halvings to look ahead. Whatever lies past a summit is worked out for
+// nothing, so it's kept to twice the distance that was last covered.
+type Pilot { here: Point, peak: Point, stride: Size = short_stride }
+
+fn Pilot.new(start: Nat) -> Pilot {
+  Pilot { here: Point { number: start }, peak: Point { number: start } }
+}
+
+fn Pilot.land(self, ending: Ending) -> Flight { Flight { ending, last: @here, peak: @peak } }
+
+// Moves on by at least one step.
+fn Pilot.advance(edit self, jumper: Jumper, limit: Steps) {
+  require @here.steps < limit
+
+  headroom_bits = @peak.number.bit_length() - 1 - @here.number.bit_length()
+  var halvings = min(@stride, jumper.reach(@here, limit))
+  while halvings > 0 {
+    ahead = jumper.scout(@here.number, halvings)
+    match ahead.profile.judge(headroom_bits, jumper.tuning.floor_bits) {
+      :clear => {
+        ahead.apply(edit @here)
+        @stride = 2 * halvings
+        return
+      }
+      :stop_after(safe_halvings) => {
+        jumper.scout(@here.number, safe_halvings).apply(edit @here)
+        @stride = max(short_stride, 2 * safe_halvings)
+        break
+      }
+      :too_close => halvings /= 2
+    }
+  }
+
+  @step(jumper.multiplier)
+}
+
+// Only a single step ever sets the peak, and by comparing whole numbers.
+fn Pilot.step(edit self, multiplier: Multiplier) {
+  @here.step(multiplier)
+  if @here.number.compare(@peak.number) > 0 { @peak = @here }
 }

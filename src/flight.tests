@@ -1,21 +1,141 @@
+import random
+import ./jump { Tuning }
+import ./plain
+import ./profile
+
+type Limit = Int where 0 <= it <= 3000
+type SmallMultiplier = u8 where it % 2 == 1
+
+fn fly(start: u64, multiplier: Multiplier, limit: Steps) -> Flight {
+  follow(Nat.from_u64(start), Jumper(multiplier), limit)
+}
+
 fn point(number: u64, steps: Steps, odd_steps: Steps) -> Point {
   Point { number: Nat.from_u64(number), steps, odd_steps }
 }
 
 test "well-known flights" {
-  expect follow(Nat.from_u64(27), 3, 1000)
+  expect fly(27, 3, 1000)
     == Flight { ending: :finished, last: point(1, 111, 41), peak: point(9232, 77, 33) }
-  expect follow(Nat.from_u64(63_728_127), 3, 1000).last.steps == 949
-  expect follow(Nat.from_u64(77_671), 3, 1000).peak.number == Nat.from_u64(1_570_824_736)
+  expect fly(63_728_127, 3, 1000).last.steps == 949
+  expect fly(77_671, 3, 1000).peak.number == Nat.from_u64(1_570_824_736)
 }
 
 test "a flight from 1 is over before it starts" {
-  expect follow(Nat.from_u64(1), 5, 0)
-    == Flight { ending: :finished, last: point(1, 0, 0), peak: point(1, 0, 0) }
+  expect fly(1, 5, 0) == Flight { ending: :finished, last: point(1, 0, 0), peak: point(1, 0, 0) }
 }
 
 test "a flight may finish on the last step that's allowed" {
-  expect follow(Nat.from_u64(27), 3, 111).ending == :finished
-  expect follow(Nat.from_u64(27), 3, 110)
+  expect fly(27, 3, 111).ending == :finished
+  expect fly(27, 3, 110)
     == Flight { ending: :unfinished, last: point(2, 110, 41), peak: point(9232, 77, 33) }
+}
+
+// The spec, one step at a time.
+fn plain_flight(start: Nat, multiplier: Multiplier, limit: Steps) -> Flight {
+  var last = Point { number: start }, peak = Point { number: start }
+  loop {
+    if last.number == Nat.from_u64(1) { return Flight { ending: :finished, last, peak } }
+    if last.steps == limit { return Flight { ending: :unfinished, last, peak } }
+    last = Point {
+      number: plain.next(last.number, multiplier),
+      steps: last.steps + 1,
+      odd_steps: last.odd_steps + Int(last.number.has_bit(0)),
+    }
+
+    if last.number.compare(peak.number) > 0 { peak = last }
+  }
+}
+
+fn expect_plain(start: Nat, jumper: Jumper, limit: Steps) {
+  expect follow(start, jumper, limit) == plain_flight(start, jumper.multiplier, limit)
+}
+
+fn random_number(seed: Int, bits: Size) -> Nat {
+  var rng = random.new(seed)
+  Nat.from_bytes(rng.bytes(bits / 8 + 1)).low_bits(bits).add(Nat.from_u64(1))
+}
+
+test "any flight equals the one that's taken a step at a time" (
+  words: List<u64>,
+  multiplier: Multiplier,
+  limit: Limit,
+) {
+  start = Nat.from_limbs(words).add(Nat.from_u64(1))
+  expect_plain(start, Jumper(multiplier, Tuning { index_bits: 4 }), limit / 4)
+}
+
+test "so does a flight with any tuning" (
+  seed: Int,
+  bits: u8,
+  multiplier: SmallMultiplier,
+  limit: Limit,
+  tuning: Tuning,
+) {
+  jumper = Jumper(multiplier % 12, Tuning { ..tuning, index_bits: min(tuning.index_bits, 6) })
+  expect_plain(random_number(seed, bits), jumper, limit)
+}
+
+test "so does every small flight, with jumps allowed all the way down" {
+  jumper = Jumper(each(1, 3, 5, 7, 181), Tuning { index_bits: 2, floor_bits: each(1, 4) })
+  for start in 1..300 { expect_plain(Nat.from_u64(u64(start)), jumper, 150) }
+}
+
+test "so do long climbs, long falls, and a climb that comes after a fall" {
+  jumper = Jumper(each(1, 3, 5))
+  one = Nat.from_u64(1)
+  ones = one.shl(500).checked_sub(one) else panic("2^500 is above 1")
+  for start in [ones, one.shl(500), one.shl(500).add(one), ones.shl(291), ones.shl(294)] {
+    expect_plain(start, jumper, 8000)
+  }
+}
+
+test "a flight stops on exactly its limit, whatever that is" {
+  jumper = Jumper(each(3, 5))
+  for limit in 0..300 { expect_plain(random_number(1, 400), jumper, limit) }
+}
+
+// Under 2^63 + 1 a number that ends in many ones has an odd step and 63 halvings, over and over,
+// and so does one that ends in 00…01 under 2^63 - 1. The heights can't tell those summits apart.
+test "near ties for the peak are settled exactly" {
+  one = Nat.from_u64(1)
+  power = one.shl(each(400, 2000))
+  expect_plain(
+    power.checked_sub(one) else panic("it's above 1"),
+    Jumper(0x8000_0000_0000_0001),
+    1500,
+  )
+  expect_plain(power.add(one), Jumper(0x7fff_ffff_ffff_ffff), 1500)
+}
+
+test "nothing that's passed over is the finish, or could be the peak" (
+  seed: Int,
+  bits: u8,
+  multiplier: SmallMultiplier,
+  floor_bits: profile.FloorBits,
+) {
+  jumper = Jumper(multiplier % 8, Tuning { index_bits: 4, floor_bits })
+  var pilot = Pilot(random_number(seed, bits))
+  while pilot.here.steps < 1000 and not pilot.here.is_finish() {
+    before = pilot.here
+    pilot.advance(jumper, 1000)
+    expect before.steps < pilot.here.steps <= 1000
+
+    var number = before.number
+    for _ in before.steps + 1..pilot.here.steps {
+      number = plain.next(number, jumper.multiplier)
+      expect number != Nat.from_u64(1) and number.compare(pilot.peak.number) <= 0
+    }
+  }
+}
+
+test "a long flight is mostly jumps, whether it falls or climbs" {
+  jumper = Jumper(each(3, 5))
+  var pilot = Pilot(random_number(2, 4000)), moves = 0
+  while pilot.here.steps < 20_000 {
+    pilot.advance(jumper, 20_000)
+    moves += 1
+  }
+
+  expect moves < 100
 }

@@ -4,6 +4,7 @@ import cli
 import io
 import ./flight
 import ./formula
+import ./jump { Jumper }
 import ./report
 import ./rule { Multiplier, Steps }
 
@@ -34,7 +35,7 @@ fn main() -> u8 {
     }
   }
 
-  flown = flight.follow(start, options.multiplier, options.limit else default_limit(start))
+  flown = flight.follow(start, Jumper(options.multiplier), options.limit else default_limit(start))
   io.write_stdout(report.describe(start, options.multiplier, flown)) catch e {
     return io.report(3, "hailstone: the report was lost: {e}")
   }
