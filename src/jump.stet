@@ -4,11 +4,14 @@ import ./lookup { IndexBits, Tables }
 import ./profile { FloorBits, Profile }
 import ./rule { Multiplier, Point, Steps }
 
+type Positive = Int where it > 0
+
 // These change how fast a flight goes, and not where. Tests lower them to bring jumps to small
 // numbers.
 pub data Tuning {
   index_bits: IndexBits = 12,
-  floor_bits: FloorBits = 64,  // No jump goes below 2 to this power.
+  floor_bits: FloorBits = 64,    // No jump goes below 2 to this power.
+  split_above: Positive = 1024,  // A jump of more halvings is made from two shorter ones.
 }
 
 // Takes `high * 2^halvings + low` to `factor * high + addend`, for the `low` that it was made from.
@@ -40,7 +43,22 @@ pub fn Jumper.reach(self, here: Point, limit: Steps) -> Size {
 // Works out the jump over the number's next `halvings`, from that many of its low bits. It follows
 // those bits as a number of their own, which takes the same steps, and ends up as the addend.
 pub fn Jumper.scout(self, number: Nat, halvings: Size) -> Jump {
-  var addend = number.low_bits(halvings).low_limbs(halvings / 64 + 1)
+  low = number.low_bits(halvings)
+  if halvings <= @tuning.split_above { return @hop_through(low, halvings) }
+
+  // Hops alone would take time in proportion to the square of the length. In halves, nearly all of
+  // the work is a few large multiplications, which take little more than linear time.
+  first = @scout(low, halvings / 2)
+  middle = first.landing(low)
+  second = @scout(middle, halvings - halvings / 2)
+
+  var profile = first.profile
+  profile.extend(second.profile)
+  Jump { factor: first.factor.mul(second.factor), addend: second.landing(middle), profile }
+}
+
+fn Jumper.hop_through(self, low: Nat, halvings: Size) -> Jump {
+  var addend = low.low_limbs(halvings / 64 + 1)
   var factor: List<u64> = [1], profile = Profile {}
   while profile.halvings < halvings {
     hop = @tables.look_up(addend[0], halvings - profile.halvings)

@@ -18,9 +18,11 @@ test "a jump has the effect and the profile of its single steps" (
   words: List<u64>,
   multiplier: Multiplier,
   halvings: Halvings,
+  split_above: u8,
 ) {
   start = Nat.from_limbs(words)
-  jump = Jumper.new(multiplier, Tuning { index_bits: 3 }).scout(start, halvings)
+  jump = Jumper.new(multiplier, Tuning { index_bits: 3, split_above: Int(split_above) + 1 })
+    .scout(start, halvings)
   var point = Point { number: start }
   jump.apply(edit point)
 
