@@ -12,3 +12,7 @@
 4. If I'm told of a cycle, it's real, and its length, first step and smallest number are exact.
 5. A run that hits its limit stops on exactly that step, and is called unfinished. I'm never told that it diverges.
 6. The number that's followed is the one that I wrote, and every digit that I'm shown is right.
+
+## Other rules
+- A flight that reaches 1, or closes a cycle, on the last step that's allowed isn't unfinished.
+- A cycle whose numbers are all below 2^64, as every known one's are, is noticed on the step that closes it. Any other is noticed when the flight stops on the same number twice, so the limit could come first. Its figures are still those of its first turn.

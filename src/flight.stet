@@ -1,20 +1,27 @@
-// Follows a number until it reaches 1 or runs out of steps, jumping wherever that's safe.
+// Follows a number until it reaches 1, repeats or runs out of steps, jumping wherever that's safe.
 import big { Nat }
+import ./cycle { Cycle, Logbook }
 import ./jump { Jumper }
 import ./rule { Multiplier, Point, Steps }
 
 const short_stride = 64
 
-pub type Ending = finished | unfinished
+pub type Ending = finished | cycle(Cycle) | unfinished
 
-// `peak` is the first point at which the flight had its largest number.
+// `peak` is the first point at which the flight had its largest number. For a cycle, `last` is the
+// first point whose number had been seen before.
 pub data Flight { ending: Ending, last: Point, peak: Point }
 
 pub fn follow(start: Nat, jumper: Jumper, limit: Steps) -> Flight {
   require not start.is_zero()
 
-  var pilot = Pilot.new(start)
+  var pilot = Pilot.new(start), logbook = Logbook.new(start)
   while not pilot.here.is_finish() {
+    if logbook.visit(pilot.here, jumper) is some(found) {
+      last = jumper.travel(found.entry, found.length)
+      return Flight { ending: :cycle(found), last, peak: pilot.peak }
+    }
+
     if pilot.here.steps == limit { return pilot.land(:unfinished) }
     pilot.advance(jumper, limit)
   }

@@ -31,12 +31,38 @@ test "a flight may finish on the last step that's allowed" {
     == Flight { ending: :unfinished, last: point(2, 110, 41), peak: point(9232, 77, 33) }
 }
 
+test "the known cycles" {
+  for (start, multiplier, length) in [
+    (u64(13), u64(5), 10),
+    (17, 5, 10),
+    (27, 181, 17),
+    (35, 181, 17),
+  ] {
+    found = Cycle { entry: point(start, 0, 0), length, smallest: Nat.from_u64(start) }
+    expect fly(start, multiplier, length).ending == :cycle(found)
+    expect fly(start, multiplier, length - 1).ending == :unfinished
+  }
+}
+
 // The spec, one step at a time.
-fn plain_flight(start: Nat, multiplier: Multiplier, limit: Steps) -> Flight {
+fn plain_flight(start: Nat, multiplier: Multiplier, limit: Steps, sees_cycles: Bool) -> Flight {
   var last = Point { number: start }, peak = Point { number: start }
+  var path = List<Point>(), seen = Map<List<u64>, Int>()
   loop {
     if last.number == Nat.from_u64(1) { return Flight { ending: :finished, last, peak } }
+    if sees_cycles and seen.get(last.number.limbs) is some(at) {
+      var smallest = last.number
+      for member in path[at..] {
+        if member.number.compare(smallest) < 0 { smallest = member.number }
+      }
+
+      found = Cycle { entry: path[at], length: last.steps - at, smallest }
+      return Flight { ending: :cycle(found), last, peak }
+    }
+
     if last.steps == limit { return Flight { ending: :unfinished, last, peak } }
+    seen[last.number.limbs] = last.steps
+    path.push(last)
     last = Point {
       number: plain.next(last.number, multiplier),
       steps: last.steps + 1,
@@ -47,8 +73,12 @@ fn plain_flight(start: Nat, multiplier: Multiplier, limit: Steps) -> Flight {
   }
 }
 
+// A tuning that lets jumps into the known cycles, which are all below 2^20, may hit the limit
+// before it notices one. The real tuning has no such excuse.
 fn expect_plain(start: Nat, jumper: Jumper, limit: Steps) {
-  expect follow(start, jumper, limit) == plain_flight(start, jumper.multiplier, limit)
+  flown = follow(start, jumper, limit)
+  may_be_late = jumper.tuning.floor_bits < 20 and flown.ending is :unfinished
+  expect flown == plain_flight(start, jumper.multiplier, limit, sees_cycles: not may_be_late)
 }
 
 fn random_number(seed: Int, bits: Size) -> Nat {
@@ -87,6 +117,17 @@ test "so do long climbs, long falls, and a climb that comes after a fall" {
   ones = one.shl(500).checked_sub(one) else panic("2^500 is above 1")
   for start in [ones, one.shl(500), one.shl(500).add(one), ones.shl(291), ones.shl(294)] {
     expect_plain(start, jumper, 8000)
+  }
+}
+
+test "a cycle is found and measured exactly, even with jumps inside it" {
+  (start, multiplier) = each((u64(13), u64(5)), (17, 5), (27, 181), (35, 181))
+  jumper = Jumper(multiplier, Tuning { index_bits: 2, floor_bits: each(1, 3, 64) })
+  for zeros in 0..80 {
+    number = Nat.from_u64(start).shl(zeros)
+    flown = follow(number, jumper, 1000)
+    expect flown.ending is :cycle(_)
+    expect flown == plain_flight(number, multiplier, 1000, sees_cycles: true)
   }
 }
 

@@ -40,6 +40,22 @@ pub fn Jumper.reach(self, here: Point, limit: Steps) -> Size {
   max(0, min(here.number.bit_length() - 1 - @tuning.floor_bits, (limit - here.steps) / 2))
 }
 
+// Returns the point that's `count` steps further on, with no regard for peaks.
+pub fn Jumper.travel(self, from: Point, count: Steps) -> Point {
+  goal = from.steps + count
+  var here = from
+  while here.steps < goal {
+    halvings = @reach(here, goal)
+    if halvings == 0 {
+      here.step(@multiplier)
+    } else {
+      @scout(here.number, halvings).apply(edit here)
+    }
+  }
+
+  here
+}
+
 // Works out the jump over the number's next `halvings`, from that many of its low bits. It follows
 // those bits as a number of their own, which takes the same steps, and ends up as the addend.
 pub fn Jumper.scout(self, number: Nat, halvings: Size) -> Jump {

@@ -23,6 +23,19 @@ test "a flight that reaches 1" with scenarios {
   })
 }
 
+test "a flight that falls into a cycle" with scenarios {
+  with_tool(() => {
+    expect run_command("5 -m 5") == printed(0, [
+      "start:   5",
+      "rule:    5n+1",
+      "outcome: a cycle of 10 steps, whose smallest number is 13",
+      "entry:   26 at step 1",
+      "steps:   11 (4 odd, 7 even)",
+      "peak:    416 at step 7",
+    ])
+  })
+}
+
 test "a flight that hits its limit is only called unfinished" with scenarios {
   with_tool(() => {
     expect run_command("7 --multiplier 5 --limit 6") == printed(1, [
