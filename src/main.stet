@@ -1,4 +1,4 @@
-// hailstone START [--multiplier ODD] [--limit STEPS]
+// hailstone START [--multiplier ODD] [--limit STEPS] [--full]
 import big { Nat }
 import cli
 import io
@@ -13,6 +13,7 @@ data Options {
   start: Text,                 // a number, a formula such as 2^1000-1, or - to read standard input
   multiplier: Multiplier = 3,  // multiply by this odd number in place of 3
   limit: Steps?,               // the most steps to take (default: a million, and 50 for each bit)
+  full: Bool,                  // print every digit of long numbers
 }
 
 Options is cli.Cli {
@@ -36,7 +37,7 @@ fn main() -> u8 {
   }
 
   flown = flight.follow(start, Jumper(options.multiplier), options.limit else default_limit(start))
-  io.write_stdout(report.describe(start, options.multiplier, flown)) catch e {
+  io.write_stdout(report.describe(start, options.multiplier, flown, options.full)) catch e {
     return io.report(3, "hailstone: the report was lost: {e}")
   }
 

@@ -57,6 +57,28 @@ test "the start may be a formula, or come from standard input" with scenarios {
   })
 }
 
+test "a long number is abridged, unless it's asked for in full" with scenarios {
+  with_tool(() => {
+    expect run_command("2^300") == printed(0, [
+      "start:   20370359763344860862...99763336706183397376 (91 digits)",
+      "rule:    3n+1",
+      "outcome: reached 1",
+      "steps:   300 (0 odd, 300 even)",
+      "peak:    20370359763344860862...99763336706183397376 (91 digits) at step 0",
+    ])
+
+    digits = "1" + "0".repeat(100)
+    expect run_command("10^100 --full --limit 0") == printed(1, [
+      "start:   {digits}",
+      "rule:    3n+1",
+      "outcome: unfinished, stopped at the step limit",
+      "last:    {digits}",
+      "steps:   0 (0 odd, 0 even)",
+      "peak:    {digits} at step 0",
+    ])
+  })
+}
+
 test "a wrong command line is refused" with scenarios {
   with_tool(() => {
     expect run_command("0") == refused("START has to be above 0")
