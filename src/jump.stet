@@ -1,5 +1,6 @@
 // Jumps over any number of halvings.
 import big { Nat }
+import parallel
 import ./lookup { IndexBits, Tables }
 import ./profile { FloorBits, Profile }
 import ./rule { Multiplier, Point, Steps }
@@ -11,7 +12,8 @@ type Positive = Int where it > 0
 pub data Tuning {
   index_bits: IndexBits = 12,
   floor_bits: FloorBits = 64,    // No jump goes below 2 to this power.
-  split_above: Positive = 1024,  // A jump of more halvings is made from two shorter ones.
+  split_above: Positive = 4096,  // A jump of more halvings is made from two shorter ones.
+  share_above: Size = 16_384,    // One of more than this is finished on two cores.
 }
 
 // Takes `high * 2^halvings + low` to `factor * high + addend`, for the `low` that it was made from.
@@ -70,7 +72,13 @@ pub fn Jumper.scout(self, number: Nat, halvings: Size) -> Jump {
 
   var profile = first.profile
   profile.extend(second.profile)
-  Jump { factor: first.factor.mul(second.factor), addend: second.landing(middle), profile }
+  (factor, addend) = if halvings > @tuning.share_above {
+    parallel.both_complete(() => first.factor.mul(second.factor), () => second.landing(middle))
+  } else {
+    (first.factor.mul(second.factor), second.landing(middle))
+  }
+
+  Jump { factor, addend, profile }
 }
 
 fn Jumper.hop_through(self, low: Nat, halvings: Size) -> Jump {

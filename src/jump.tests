@@ -19,10 +19,15 @@ test "a jump has the effect and the profile of its single steps" (
   multiplier: Multiplier,
   halvings: Halvings,
   split_above: u8,
+  share_above: u8,
 ) {
   start = Nat.from_limbs(words)
-  jump = Jumper.new(multiplier, Tuning { index_bits: 3, split_above: Int(split_above) + 1 })
-    .scout(start, halvings)
+  jump = Jumper.new(multiplier, Tuning {
+    index_bits: 3,
+    split_above: Int(split_above) + 1,
+    share_above,
+  }).scout(start, halvings)
+
   var point = Point { number: start }
   jump.apply(edit point)
 
