@@ -46,15 +46,24 @@ fn Pilot.advance(edit self, jumper: Jumper, limit: Steps) {
   headroom_bits = @peak.number.bit_length() - 1 - @here.number.bit_length()
   var halvings = min(@stride, jumper.reach(@here, limit))
   while halvings > 0 {
-    ahead = jumper.scout(@here.number, halvings)
-    match ahead.profile.judge(headroom_bits, jumper.tuning.floor_bits) {
+    // On a climb the summit is nearly always close to the end of the stretch. A waypoint before
+    // that saves working out the whole jump again in order to stop there.
+    far = halvings - halvings / 32
+    ahead = jumper.scout(@here.number, far)
+    var waypoint = @here, profile = copy ahead.profile
+    ahead.apply(edit waypoint)
+    profile.extend(jumper.scout(waypoint.number, halvings - far).profile)
+
+    match profile.judge(headroom_bits, jumper.tuning.floor_bits) {
       :clear => {
-        ahead.apply(edit @here)
+        @here = waypoint
         @stride = 2 * halvings
         return
       }
       :stop_after(safe_halvings) => {
-        jumper.scout(@here.number, safe_halvings).apply(edit @here)
+        var left = safe_halvings
+        if left >= far { (@here, left) = (waypoint, left - far) }
+        jumper.scout(@here.number, left).apply(edit @here)
         @stride = max(short_stride, 2 * safe_halvings)
         break
       }
