@@ -1,0 +1,62 @@
+#!/usr/bin/env python3
+# Compares the built program's whole report with one that Python works out a step at a time. The
+# starts are long enough for jumps to be split, and shared between cores.
+import os
+import random
+import subprocess
+import sys
+
+if hasattr(sys, "set_int_max_str_digits"):
+    sys.set_int_max_str_digits(0)
+
+
+# None of these flights has a cycle.
+def plain_report(start, multiplier, limit):
+    number, steps, odd_steps, peak, peak_step = start, 0, 0, start, 0
+    while number != 1 and steps < limit:
+        odd_steps += number & 1
+        number = multiplier * number + 1 if number & 1 else number >> 1
+        steps += 1
+        if number > peak:
+            peak, peak_step = number, steps
+
+    outcome = "reached 1" if number == 1 else f"unfinished, stopped at the step limit\nlast:    {number}"
+    return int(number != 1), (
+        f"start:   {start}\nrule:    {multiplier}n+1\noutcome: {outcome}\n"
+        f"steps:   {steps} ({odd_steps} odd, {steps - odd_steps} even)\n"
+        f"peak:    {peak} at step {peak_step}\n"
+    )
+
+
+# Returns a number whose steps keep it near its starting height, so that records come and go.
+def hovering(rng, multiplier, halvings):
+    low, landing, factor = 0, 0, 1
+    for done in range(halvings):
+        is_odd = rng.random() < (0.9 if factor.bit_length() <= done else 0.1)
+        if landing & 1 != is_odd:
+            low, landing = low + (1 << done), landing + factor
+        if is_odd:
+            landing, factor = multiplier * landing + 1, multiplier * factor
+        landing >>= 1
+    return low + (1 << (halvings + 100))
+
+
+rng = random.Random(1)
+cases = [
+    (rng.getrandbits(60_000), 3, 10**9),
+    (rng.getrandbits(60_000), 3, 123_457),
+    (rng.getrandbits(60_000), 1, 10**9),
+    (2**40_000 - 1, 3, 10**9),
+    ((2**30_000 - 1) << 17_000, 3, 10**9),
+    (hovering(rng, 3, 40_000), 3, 10**9),
+    (hovering(rng, 5, 40_000), 5, 60_000),
+    (7, 5, 400_000),
+    (rng.getrandbits(50_000), 7, 100_001),
+    (rng.getrandbits(50_000), 2**64 - 1, 20_000),
+    (2**50_000 - 1, 2**63 + 1, 55_000),
+]
+for index, (start, multiplier, limit) in enumerate(cases):
+    command = [os.environ["PROGRAM"], "-", "--full", f"--multiplier={multiplier}", f"--limit={limit}"]
+    run = subprocess.run(command, input=str(start), capture_output=True, text=True)
+    if (run.returncode, run.stdout) != plain_report(start, multiplier, limit):
+        sys.exit(f"case {index} differs from Python's report: {run.stderr}")
