@@ -14,6 +14,10 @@ pub data Flight { ending: Ending, last: Point, peak: Point }
 
 pub fn follow(start: Nat, jumper: Jumper, limit: Steps) -> Flight {
   require not start.is_zero()
+  claim if result.ending is :finished { result.last.number.value() == 1 }
+  claim if result.ending is :unfinished {
+    result.last.steps == limit and result.last.number.value() != 1
+  }
 
   var pilot = Pilot.new(start), logbook = Logbook.new(start)
   while not pilot.here.is_finish() {
@@ -76,6 +80,8 @@ fn Pilot.advance(edit self, jumper: Jumper, limit: Steps) {
 
 // Only a single step ever sets the peak, and by comparing whole numbers.
 fn Pilot.step(edit self, multiplier: Multiplier) {
+  claim @peak == if @here.number.value() > (old @peak).number.value() { @here } else { old @peak }
+
   @here.step(multiplier)
   if @here.number.compare(@peak.number) > 0 { @peak = @here }
 }

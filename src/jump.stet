@@ -39,6 +39,9 @@ pub fn Jumper.new(multiplier: Multiplier, tuning: Tuning = Tuning {}) -> Jumper 
 // Returns the most halvings that a jump from here may have. A halving takes one bit off the number,
 // and with the odd step that may come before it, uses two steps.
 pub fn Jumper.reach(self, here: Point, limit: Steps) -> Size {
+  claim result == 0 or here.steps + 2 * result <= limit
+  claim result == 0 or here.number.value() >= big.power(2, result + @tuning.floor_bits)
+
   max(0, min(here.number.bit_length() - 1 - @tuning.floor_bits, (limit - here.steps) / 2))
 }
 
