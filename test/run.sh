@@ -29,3 +29,12 @@ expect_text err 'above 0'
 
 expect_exit 0 --help
 expect_text out usage
+
+printf '\377' | expect_exit 2 -
+expect_text err 'a whole number'
+
+if [ -w /dev/full ]; then
+  code=0
+  "$PROGRAM" 27 > /dev/full 2> err || code=$?
+  [ "$code" = 3 ] || { echo "a lost report gave exit code $code"; exit 1; }
+fi
