@@ -1,3 +1,4 @@
+import ./plain
 import ./rule { Point }
 
 // These are floor(log2(multiplier) * 2^64), from Python's decimal module at 100 digits.
@@ -48,6 +49,23 @@ test "a verdict never lets a jump hide a peak" {
           :too_close => expect tops.size >= 2
         }
       }
+    }
+  }
+}
+
+// The floats here are good to far better than the 10^-9 of a bit that they're allowed.
+test "a true height is between the estimate and its greatest error" {
+  multiplier: Multiplier = each(1, 3, 5, 181)
+  for start in 4..200 {
+    number = Nat.from_u64(u64(start))
+    for halvings in 1..number.bit_length() - 1 {
+      (profile, _) = walk(number, multiplier, halvings)
+      (end, _) = plain.after_halvings(number, multiplier, halvings)
+      ratio = end.to_integer().divide_to_float(number.to_integer()) else panic("both are small")
+      highest = profile.rise + profile.max_error(number.bit_length() - 1 - halvings)
+      expect F64(profile.rise) / F64(one_bit) - 1e-9
+        <= ratio.log2()
+        <= F64(highest) / F64(one_bit) + 1e-9
     }
   }
 }
