@@ -1,6 +1,5 @@
-import random
 import ./jump { Tuning }
-import ./plain
+import ./plain { random_number }
 import ./profile
 
 type Limit = Int where 0 <= it <= 3000
@@ -79,11 +78,6 @@ fn expect_plain(start: Nat, jumper: Jumper, limit: Steps) {
   flown = follow(start, jumper, limit)
   may_be_late = jumper.tuning.floor_bits < 20 and flown.ending is :unfinished
   expect flown == plain_flight(start, jumper.multiplier, limit, sees_cycles: not may_be_late)
-}
-
-fn random_number(seed: Int, bits: Size) -> Nat {
-  var rng = random.new(seed)
-  Nat.from_bytes(rng.bytes(bits / 8 + 1)).low_bits(bits).add(Nat.from_u64(1))
 }
 
 test "any flight equals the one that's taken a step at a time" (

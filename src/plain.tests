@@ -1,5 +1,6 @@
 // The plain versions that the fast code is compared with. They call none of it.
 import big { Nat }
+import random
 
 pub fn next(number: Nat, multiplier: u64) -> Nat {
   if number.has_bit(0) {
@@ -18,4 +19,23 @@ pub fn after_halvings(start: Nat, multiplier: u64, halvings: Size) -> (Nat, Int)
   }
 
   (number, odd_steps)
+}
+
+pub fn random_number(seed: Int, bits: Size) -> Nat {
+  var rng = random.new(seed)
+  Nat.from_bytes(rng.bytes(bits / 8 + 1)).low_bits(bits).add(Nat.from_u64(1))
+}
+
+// Returns words in runs, which are each random or repeat a value that's hard on carries.
+pub fn patchy_words(seed: Int, count: Size) -> List<u64> {
+  var rng = random.new(seed), words = List<u64>()
+  hard: List<u64> = [0, 1, u64.max_value(), 1 << 63, 0x7fff_fbff_ffdf_ffff, 0x8000_8000_8000_8000]
+  while words.size < count {
+    repeated = hard.get(rng.below(2 * hard.size))
+    for _ in 0..=rng.below(count - words.size) {
+      words.push(repeated else rng.bytes(8).load_le64(0))
+    }
+  }
+
+  words
 }
