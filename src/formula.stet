@@ -4,6 +4,8 @@
 // numeral is decimal, or hexadecimal after 0x, and may have whitespace around it.
 import big { Integer, Nat }
 import system
+import ./limbs
+import ./product { multiply, power }
 
 // No machine has the memory for this many bits, so such a power is refused before any work is done.
 const impossible_bits = 1 << 48
@@ -22,7 +24,7 @@ pub fn evaluate(formula: [u8]) -> Nat fails Problem {
   var total = Integer.from_int(0), rest = formula, is_subtracted = false
   loop {
     end = rest.find_in(signs) else rest.size
-    term = product(rest[..end]).to_integer()
+    term = multiply_out(rest[..end]).to_integer()
     total = if is_subtracted { total.sub(term) } else { total.add(term) }
     if end == rest.size { break }
     is_subtracted = rest[end] == '-'
@@ -33,9 +35,12 @@ pub fn evaluate(formula: [u8]) -> Nat fails Problem {
   total.magnitude
 }
 
-fn product(term: [u8]) -> Nat fails Problem {
+fn multiply_out(term: [u8]) -> Nat fails Problem {
   var total = Nat.from_u64(1)
-  for factor in term.split('*') { total = total.mul(tower(factor)) }
+  for factor in term.split('*') {
+    total = limbs.to_nat(multiply(total.limbs, tower(factor).limbs))
+  }
+
   total
 }
 
@@ -51,7 +56,7 @@ fn raise(base: Nat, exponent: Nat) -> Nat fails Problem {
 
   count = exponent.to_u64() else fail :too_large
   if i128(count) * (base.bit_length() - 1) >= impossible_bits { fail :too_large }
-  if base.to_u64() == 2 { Nat.from_u64(1).shl(Int(count)) } else { base.pow(Int(count)) }
+  if base.to_u64() == 2 { Nat.from_u64(1).shl(Int(count)) } else { power(base, Int(count)) }
 }
 
 fn numeral(written: [u8]) -> Nat fails Problem {

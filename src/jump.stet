@@ -1,6 +1,8 @@
 // Jumps over any number of halvings.
 import big { Nat }
 import parallel
+import ./limbs
+import ./product
 import ./lookup { IndexBits, Tables }
 import ./profile { FloorBits, Profile }
 import ./rule { Multiplier, Point, Steps }
@@ -20,8 +22,10 @@ pub data Tuning {
 pub type Jump { factor: Nat, addend: Nat, pub readonly profile: Profile }
 
 fn Jump.landing(self, number: Nat) -> Nat {
-  @factor.mul(number.shr(@profile.halvings)).add(@addend)
+  times(@factor, number.shr(@profile.halvings)).add(@addend)
 }
+
+fn times(a: Nat, b: Nat) -> Nat { limbs.to_nat(product.multiply(a.limbs, b.limbs)) }
 
 // Moves the point that the jump was made for.
 pub fn Jump.apply(self, edit point: Point) {
@@ -76,9 +80,9 @@ pub fn Jumper.scout(self, number: Nat, halvings: Size) -> Jump {
   var profile = first.profile
   profile.extend(second.profile)
   (factor, addend) = if halvings > @tuning.share_above {
-    parallel.both_complete(() => first.factor.mul(second.factor), () => second.landing(middle))
+    parallel.both_complete(() => times(first.factor, second.factor), () => second.landing(middle))
   } else {
-    (first.factor.mul(second.factor), second.landing(middle))
+    (times(first.factor, second.factor), second.landing(middle))
   }
 
   Jump { factor, addend, profile }

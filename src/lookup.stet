@@ -3,7 +3,7 @@
 // The low h bits decide every step up to the h-th halving. Those steps take `high * 2^h + low` to
 // `factor * high + addend`, where `factor` is a power of the multiplier and `addend` is where they
 // take `low` by itself. The addend is never above the factor.
-import u128
+import ./limbs { word_multiply_add }
 import ./profile { Profile }
 import ./rule { Multiplier }
 
@@ -79,12 +79,4 @@ pub fn multiply_add(edit words: List<u64>, shift: Int, factor: u64, addend: u64)
 
   (words[last], carry) = word_multiply_add(words[last] >> shift, factor, carry)
   if carry != 0 { words.push(carry) } else if last > 0 and words[last] == 0 { words.truncate(last) }
-}
-
-// Returns the low and high words of `word * factor + carry`, which always fits two.
-inline fn word_multiply_add(word: u64, factor: u64, carry: u64) -> (u64, u64) {
-  claim result.0 + result.1 * 0x1_0000_0000_0000_0000 == word * factor + carry
-
-  sum = u128.mul_wide(word, factor).wrapping_add(u128.U128 { low: carry })
-  (sum.low, sum.high)
 }

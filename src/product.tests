@@ -1,0 +1,28 @@
+import ./plain { patchy_words, random_number }
+
+test "a product equals lib big's" (seed: u32, a_size: u16, b_size: u16) {
+  a = patchy_words(seed, a_size % 700)
+  b = patchy_words(Int(seed) + 1, b_size % 10_000)
+  expect limbs.to_nat(multiply(a, b)) == Nat.from_limbs(a).mul(Nat.from_limbs(b))
+}
+
+test "so does one of any count of blocks" {
+  factor = Factor(random_number(1, 64 * 40), 20)
+  for size in List.filled_by(80, n => n)
+      + List.filled_by(20, n => 4110 + n)
+      + [8234, 8235, 20_000] {
+    words = patchy_words(size, size)
+    expect factor.times(words) == factor.number.mul(Nat.from_limbs(words)).low_limbs(size + 40)
+  }
+}
+
+test "so does one that floats can't hold" {
+  number = Nat.from_limbs(List<u64>.filled(1000, 0x7fff_fbff_ffdf_ffff))
+  expect square(number) == number.mul(number)
+  expect limbs.to_nat(multiply(number.limbs, number.limbs)) == number.mul(number)
+}
+
+test "a power equals lib big's" (low: u64, high: u8, exponent: u8) {
+  base = Nat.from_limbs([low, high])
+  expect power(base, exponent) == base.pow(exponent)
+}
