@@ -1,10 +1,8 @@
 // Words the result of a flight.
 import big { Nat }
+import ./abridged
 import ./flight { Flight }
 import ./rule { Multiplier }
-
-const end_digits = 20  // How many digits are shown at each end of a long number.
-const most_whole_digits = 60
 
 pub fn describe(start: Nat, multiplier: Multiplier, flown: Flight, in_full: Bool) -> Text {
   last = flown.last
@@ -28,22 +26,5 @@ pub fn describe(start: Nat, multiplier: Multiplier, flown: Flight, in_full: Bool
 }
 
 fn show(number: Nat, in_full: Bool) -> Text {
-  if in_full { number.decimal() } else { abridge(number) }
-}
-
-// Gives a long number's first and last digits and their count, without working out those between.
-fn abridge(number: Nat) -> Text {
-  // The fraction is just under log10(2), so this never counts more digits than there are.
-  fewest_digits = Int(i128(number.bit_length()) * 30_102_999_566 / 100_000_000_000)
-  dropped = max(0, fewest_digits - most_whole_digits - 1)
-  head = divide(number.shr(dropped), Nat.from_u64(5).pow(dropped)).quotient.decimal()
-  if head.size <= most_whole_digits { return head }
-
-  tail = divide(number, Nat.from_u64(10).pow(end_digits)).remainder.decimal()
-  "{head[..end_digits]}...{tail.pad_start(end_digits, '0')} ({dropped + head.size} digits)"
-}
-
-// Long division is the quick kind here, where either the quotient or the divisor is short.
-fn divide(number: Nat, power: Nat) -> big.NatDivision {
-  number.long_div_rem(power) else panic("a power of 5 or 10 isn't 0")
+  if in_full { number.decimal() } else { abridged.text(number) }
 }
