@@ -5,6 +5,7 @@
 import big { Integer, Nat }
 import system
 import ./limbs
+import ./numerals
 import ./product { multiply, power }
 
 // No machine has the memory for this many bits, so such a power is refused before any work is done.
@@ -64,7 +65,7 @@ fn numeral(written: [u8]) -> Nat fails Problem {
   number = if text.strip_prefix("0x") is some(digits) {
     Nat.parse_radix(digits, 16, system.no_limit)
   } else {
-    Nat.parse_decimal(text, system.no_limit)
+    numerals.parse(text)
   }
 
   number else fail :malformed

@@ -56,3 +56,25 @@ pub simd fn add(edit total: [u64], words: [u64]) {
     (carry, above) = (u64(total[above] == 0), above + 1)
   }
 }
+
+// Returns `high * 2^shift + low`, with no zeros at its top.
+pub simd fn shift_and_add(high: [u64], shift: Size, low: [u64]) -> List<u64> {
+  var total = List<u64>.filled(max(shift / 64 + high.size, low.size) + 1, 0)
+  if not high.is_empty() {
+    edit moved = total[shift / 64..][..high.size + 1]
+    bits = shift % 64
+    moved[0] = high[0] <<% bits
+    for at in 1..high.size {
+      moved[at] = (high[at] <<% bits) | top_bits(high[at - 1], bits)
+    }
+
+    moved[high.size] = top_bits(high[high.size - 1], bits)
+  }
+
+  add(edit total, low)
+  trim(edit total)
+  total
+}
+
+// The shift is made in two parts, since it's by 64 if `count` is 0.
+pub inline fn top_bits(word: u64, count: Int) -> u64 { word >> 1 >> (63 - count) }

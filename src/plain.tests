@@ -39,3 +39,14 @@ pub fn patchy_words(seed: Int, count: Size) -> List<u64> {
 
   words
 }
+
+// Returns digits in runs, which are each random, zeros or nines.
+pub fn patchy_digits(seed: Int, count: Size) -> Text {
+  var rng = random.new(seed), digits = ""
+  while digits.size < count {
+    repeated = [0, 9].get(rng.below(3))
+    for _ in 0..=rng.below(count - digits.size) { digits.add_int(repeated else rng.below(10)) }
+  }
+
+  digits
+}

@@ -1,0 +1,18 @@
+import system
+import ./plain
+
+test "a numeral has the value that lib big reads" (seed: u32) {
+  digits = plain.patchy_digits(seed, 1 + seed % (4 << Int(seed % 14)))
+  expect parse(digits) == Nat.parse_decimal(digits, system.no_limit)
+}
+
+test "so does one that's about as long as a split" {
+  digits = "9".repeat(short_digits * each(1, 2, 3, 6, 12) + each(-1, 0, 1))
+  expect parse(digits) == Nat.parse_decimal(digits, system.no_limit)
+}
+
+test "one wrong byte spoils a numeral, wherever it is" {
+  var digits = List<u8>.filled(3000, '7')
+  digits[each(0, 7, 1500, 2999)] = each('/', ':', ' ', 0xb7)
+  expect parse(digits) is none
+}
