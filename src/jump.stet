@@ -5,7 +5,8 @@ import ./limbs
 import ./product
 import ./lookup { IndexBits, Tables }
 import ./profile { FloorBits, Profile }
-import ./rule { Multiplier, Point, Steps }
+import ./rule { Multiplier, Point, Span, Steps }
+import ./trail { Trail }
 
 type Positive = Int where it > 0
 
@@ -34,10 +35,20 @@ pub fn Jump.apply(self, edit point: Point) {
   point.odd_steps += @profile.odd_steps
 }
 
-pub type Jumper { pub readonly multiplier: Multiplier, pub readonly tuning: Tuning, tables: Tables }
+pub type Jumper {
+  pub readonly multiplier: Multiplier,
+  pub readonly tuning: Tuning,
+  tables: Tables,
+  odd: Profile,
+}
 
 pub fn Jumper.new(multiplier: Multiplier, tuning: Tuning = Tuning {}) -> Jumper {
-  Jumper { multiplier, tuning, tables: Tables.new(multiplier, tuning.index_bits) }
+  Jumper {
+    multiplier,
+    tuning,
+    tables: Tables.new(multiplier, tuning.index_bits),
+    odd: Profile.of_odd(multiplier),
+  }
 }
 
 // Returns the most halvings that a jump from here may have. A halving takes one bit off the number,
@@ -68,35 +79,39 @@ pub fn Jumper.travel(self, from: Point, count: Steps) -> Point {
 // Works out the jump over the number's next `halvings`, from that many of its low bits. It follows
 // those bits as a number of their own, which takes the same steps, and ends up as the addend.
 pub fn Jumper.scout(self, number: Nat, halvings: Size) -> Jump {
+  var trail = Trail(@odd)
+  (factor, addend) = @cross(number, halvings, edit trail)
+  Jump { factor, addend, profile: trail.profile(@tables) }
+}
+
+// Returns a jump's factor and addend.
+fn Jumper.cross(self, number: Nat, halvings: Size, edit trail: Trail) -> (Nat, Nat) {
   low = number.low_bits(halvings)
-  if halvings <= @tuning.split_above { return @hop_through(low, halvings) }
+  if halvings <= @tuning.split_above { return @hop_through(low, halvings, edit trail) }
 
   // Hops alone would take time in proportion to the square of the length. In halves, nearly all of
   // the work is a few large multiplications, which take little more than linear time.
-  first = @scout(low, halvings / 2)
-  middle = first.landing(low)
-  second = @scout(middle, halvings - halvings / 2)
-
-  var profile = first.profile
-  profile.extend(second.profile)
-  (factor, addend) = if halvings > @tuning.share_above {
-    parallel.both_complete(() => times(first.factor, second.factor), () => second.landing(middle))
+  half = halvings / 2
+  (first_factor, first_addend) = @cross(low, half, edit trail)
+  middle = times(first_factor, low.shr(half)).add(first_addend)
+  (factor, addend) = @cross(middle, halvings - half, edit trail)
+  high = middle.shr(halvings - half)
+  if halvings > @tuning.share_above {
+    parallel.both_complete(() => times(first_factor, factor), () => times(factor, high).add(addend))
   } else {
-    (times(first.factor, second.factor), second.landing(middle))
+    (times(first_factor, factor), times(factor, high).add(addend))
   }
-
-  Jump { factor, addend, profile }
 }
 
-fn Jumper.hop_through(self, low: Nat, halvings: Size) -> Jump {
-  var addend = low.low_limbs(halvings / 64 + 1)
-  var factor: List<u64> = [1], profile = Profile {}
-  while profile.halvings < halvings {
-    hop = @tables.look_up(addend[0], halvings - profile.halvings)
-    hop.apply(edit addend)
-    lookup.multiply_add(edit factor, 0, hop.factor, 0)
-    profile.extend(hop.profile)
-  }
+simd fn Jumper.hop_through(self, low: Nat, halvings: Size, edit trail: Trail) -> (Nat, Nat) {
+  used = halvings / 64 + 1
+  var words = low.low_limbs(used + halvings * @multiplier.bit_width() / 64 + 2)
+  var factor: List<u64> = [1]
+  length = @tables.walk(edit words, used, Span.of_halvings(halvings), (_, hop) => {
+    carry = limbs.multiply_add(edit factor, hop.factor, 0)
+    if carry != 0 { factor.push(carry) }
+  })
 
-  Jump { factor: Nat.from_limbs(factor), addend: Nat.from_limbs(addend), profile }
+  trail.add(length, () => low.limbs)
+  (limbs.to_nat(factor), limbs.to_nat(words).shr(halvings))
 }

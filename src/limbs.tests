@@ -2,3 +2,10 @@ test "a shifted sum equals lib big's" (high: List<u64>, shift: u8, low: List<u64
   expect shift_and_add(high, shift, low)
     == Nat.from_limbs(high).shl(shift).add(Nat.from_limbs(low)).limbs
 }
+
+test "one pass multiplies and adds exactly" (start: List<u64>, factor: u64, addend: u64) {
+  var words = copy start
+  words.push(multiply_add(edit words, factor, addend))
+  expect Nat.from_limbs(words)
+    == Nat.from_limbs(start).mul(Nat.from_u64(factor)).add(Nat.from_u64(addend))
+}

@@ -6,14 +6,21 @@ type Words = List<u64> where it.size > 0
 
 const all_ones = u64.max_value()
 
+// Checks the first hop by itself, and then the passes of all that it takes to cover the halvings.
 fn expect_exact_hop(tables: Tables, multiplier: Multiplier, start: [u64], most: Int) {
-  hop = tables.look_up(start[0], most)
-  expect 1 <= hop.profile.halvings <= most and hop.addend <= hop.factor
+  hop = tables.look_up(start[0], Span.of_halvings(most))
+  expect 1 <= hop.halvings <= most and hop.addend <= hop.factor
 
-  var words = copy start
-  hop.apply(edit words)
-  expect (Nat.from_limbs(words), hop.profile.odd_steps)
-    == plain.after_halvings(Nat.from_limbs(start), multiplier, hop.profile.halvings)
+  number = Nat.from_limbs(start)
+  landing = number.shr(hop.halvings).mul(Nat.from_u64(hop.factor)).add(Nat.from_u64(hop.addend))
+  expect (landing, hop.odd_steps) == plain.after_halvings(number, multiplier, hop.halvings)
+
+  used = max(start.size, most / 64 + 1)
+  var words = number.low_limbs(used + most + 1)
+  covered = tables.walk(edit words, used, Span.of_halvings(most), (_, _) => {})
+  expect covered.halvings == most
+  expect (Nat.from_limbs(words).shr(most), covered.odd_steps)
+    == plain.after_halvings(number, multiplier, most)
 }
 
 test "every entry of a table has the effect of its single steps" {
@@ -42,9 +49,10 @@ test "hops whose factors and addends fill a word" {
   }
 }
 
-test "one pass multiplies and adds exactly" (start: Words, shift: Shift, factor: u64, addend: u64) {
-  var words = copy start
-  multiply_add(edit words, shift, factor, addend)
-  expect Nat.from_limbs(words)
-    == Nat.from_limbs(start).shr(shift).mul(Nat.from_u64(factor)).add(Nat.from_u64(addend))
+test "a walk stops on its last odd step that's allowed" (word: u64, odd_steps: Shift) {
+  var words = [word, 0, 0, 0, 0]
+  most = Span { halvings: 200, odd_steps }
+  covered = Tables.new(3, 4).walk(edit words, 4, most, (_, _) => {})
+  expect most.minus(covered).is_empty()
+  expect covered.odd_steps == plain.after_halvings(Nat.from_u64(word), 3, covered.halvings).1
 }

@@ -5,7 +5,7 @@
 // the added one. The heights here leave that out and round down, so they're never too high, and
 // `max_error` says how much too low they can be.
 import big { Nat }
-import ./rule { Multiplier }
+import ./rule { Multiplier, Span }
 
 pub type Height = i128
 
@@ -38,6 +38,8 @@ pub fn Profile.of_odd(multiplier: Multiplier) -> Profile {
   summit = Summit { height, halvings_before: 0, rival: none }
   Profile { halvings: 1, odd_steps: 1, rise: height - one_bit, summit }
 }
+
+pub fn Profile.span(self) -> Span { Span { halvings: @halvings, odd_steps: @odd_steps } }
 
 // Adds the stretch that comes next.
 pub inline fn Profile.extend(edit self, next: Profile) {

@@ -8,6 +8,22 @@ pub type Steps = Int where it >= 0, "can't be negative"
 // multiplied.
 pub data Point { number: Nat, steps: Steps = 0, odd_steps: Steps = 0 }
 
+// How many steps of each kind a stretch of a flight has, or may have.
+pub data Span { halvings: Size = 0, odd_steps: Size = 0 }
+
+// Each odd step is followed by a halving, so it's the halvings that run out.
+pub fn Span.of_halvings(halvings: Size) -> Span { Span { halvings, odd_steps: halvings } }
+
+pub fn Span.is_empty(self) -> Bool { @halvings == 0 or @odd_steps == 0 }
+
+pub fn Span.plus(self, other: Span) -> Span {
+  Span { halvings: @halvings + other.halvings, odd_steps: @odd_steps + other.odd_steps }
+}
+
+pub fn Span.minus(self, other: Span) -> Span {
+  Span { halvings: @halvings - other.halvings, odd_steps: @odd_steps - other.odd_steps }
+}
+
 // Halves an even number. Multiplies an odd one, and adds one.
 pub fn Point.step(edit self, multiplier: Multiplier) {
   spec before = (old @number).value()

@@ -1,0 +1,90 @@
+// Counts a jump's steps as it goes, and finds its profile afterward.
+//
+// Heights are too slow to keep at every step. But the counts alone bound how high a leg can have
+// climbed, which rules out nearly all of them. The others are kept, and walked again at the end.
+import ./lookup { Tables }
+import ./profile { Height, Profile, one_bit }
+import ./rule { Span }
+
+// The odd step before the summit got to within a multiplier of it. So nothing that's lower than
+// this can be the summit, or its rival.
+const margin = 64 * one_bit
+
+// `words` are the low words of the number that the leg began with.
+type Leg { start: Span, length: Span, ceiling: Height, words: List<u64> }
+
+// `bar` is a margin below some odd step's height.
+pub type Trail {
+  pub readonly done: Span = Span {},
+  odd: Profile,
+  bar: Height = i128.min_value(),
+  high_legs: Deque<Leg> = Deque(),
+}
+
+// `odd` is the profile of one odd step.
+pub fn Trail.new(odd: Profile) -> Trail { Trail { odd } }
+
+pub inline fn Trail.add(edit self, length: Span, first_words: fn() -> List<u64>) {
+  start = @done
+  @done = start.plus(length)
+  if length.odd_steps == 0 { return }
+
+  ceiling = @ceiling(@rise(start), length)
+  if ceiling < @bar { return }
+
+  @bar = max(@bar, @rise(@done) - margin)
+  while @high_legs.first() is some(leg) and leg.ceiling < @bar { _ = @high_legs.pop_front() }
+  @high_legs.push_back(Leg { start, length, ceiling, words: first_words() })
+}
+
+inline fn Trail.rise(self, span: Span) -> Height {
+  (@odd.rise + one_bit) * span.odd_steps - one_bit * span.halvings
+}
+
+// A stretch climbs highest if all of its odd steps come first.
+inline fn Trail.ceiling(self, from: Height, length: Span) -> Height {
+  from + max(@odd.rise, 0) * length.odd_steps + one_bit
+}
+
+// Returns the same profile as single steps would.
+pub fn Trail.profile(self, tables: Tables) -> Profile {
+  var total = Profile {}
+  for leg in @high_legs {
+    @skip_to(leg.start, edit total)
+    var words = copy leg.words
+    words.grow_to(leg.length.halvings / 64 + 2, 0)
+    _ = tables.walk(
+      edit words,
+      words.size - 1,
+      Span.of_halvings(leg.length.halvings),
+      (word, hop) => {
+        bar = max(@bar, total.summit.map(it => it.height - margin) else @bar)
+        if @ceiling(total.rise, hop.span()) < bar {
+          @skip_to(total.span().plus(hop.span()), edit total)
+        } else {
+          @step_through(word, hop.halvings, tables.multiplier, edit total)
+        }
+      },
+    )
+  }
+
+  @skip_to(@done, edit total)
+  total
+}
+
+fn Trail.skip_to(self, place: Span, edit total: Profile) {
+  (total.halvings, total.odd_steps, total.rise) = (place.halvings, place.odd_steps, @rise(place))
+}
+
+fn Trail.step_through(self, word: u64, halvings: Size, multiplier: u64, edit total: Profile) {
+  var low = word, left = halvings
+  loop {
+    zeros = min(low.trailing_zeros(), left)
+    total.extend(Profile { halvings: zeros, rise: -one_bit * zeros })
+    if zeros == left { return }
+
+    total.extend(@odd)
+    low = ((low >> zeros) *% multiplier +% 1) >> 1
+    left -= zeros + 1
+  }
+}
