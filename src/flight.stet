@@ -1,10 +1,15 @@
 // Follows a number until it reaches 1, repeats or runs out of steps, jumping wherever that's safe.
 import big { Nat }
 import ./cycle { Cycle, Logbook }
-import ./jump { Jumper }
-import ./rule { Multiplier, Point, Steps }
+import ./jump { Jump, Jumper }
+import ./profile { Height }
+import ./rule { Multiplier, Point, Span, Steps }
 
-const short_stride = 64
+// How far to look ahead, in order to choose between a long jump and a short one.
+const glance = Span.of_halvings(256)
+
+// The headroom to judge by in order to be told of a stretch's summit, however low that is.
+const no_headroom = i128.min_value()
 
 pub type Ending = finished | cycle(Cycle) | unfinished
 
@@ -12,7 +17,7 @@ pub type Ending = finished | cycle(Cycle) | unfinished
 // first point whose number had been seen before.
 pub data Flight { ending: Ending, last: Point, peak: Point }
 
-pub fn follow(start: Nat, jumper: Jumper, limit: Steps) -> Flight {
+pub fn follow(start: Nat, take jumper: Jumper, limit: Steps) -> Flight {
   require not start.is_zero()
   claim if result.ending is :finished { result.last.number.value() == 1 }
   claim if result.ending is :unfinished {
@@ -27,15 +32,13 @@ pub fn follow(start: Nat, jumper: Jumper, limit: Steps) -> Flight {
     }
 
     if pilot.here.steps == limit { return pilot.land(:unfinished) }
-    pilot.advance(jumper, limit)
+    pilot.advance(edit jumper, limit)
   }
 
   pilot.land(:finished)
 }
 
-// `stride` is how many halvings to look ahead. Whatever lies past a summit is worked out for
-// nothing, so it's kept to twice the distance that was last covered.
-type Pilot { here: Point, peak: Point, stride: Size = short_stride }
+type Pilot { here: Point, peak: Point }
 
 fn Pilot.new(start: Nat) -> Pilot {
   Pilot { here: Point { number: start }, peak: Point { number: start } }
@@ -44,38 +47,83 @@ fn Pilot.new(start: Nat) -> Pilot {
 fn Pilot.land(self, ending: Ending) -> Flight { Flight { ending, last: @here, peak: @peak } }
 
 // Moves on by at least one step.
-fn Pilot.advance(edit self, jumper: Jumper, limit: Steps) {
+fn Pilot.advance(edit self, edit jumper: Jumper, limit: Steps) {
   require @here.steps < limit
 
-  headroom_bits = @peak.number.bit_length() - 1 - @here.number.bit_length()
-  var halvings = min(@stride, jumper.reach(@here, limit))
-  while halvings > 0 {
-    // On a climb the summit is nearly always close to the end of the stretch. A waypoint before
-    // that saves working out the whole jump again in order to stop there.
-    far = halvings - halvings / 32
-    ahead = jumper.scout(@here.number, far)
-    var waypoint = @here, profile = copy ahead.profile
-    ahead.apply(edit waypoint)
-    profile.extend(jumper.scout(waypoint.number, halvings - far).profile)
-
-    match profile.judge(headroom_bits, jumper.tuning.floor_bits) {
-      :clear => {
-        @here = waypoint
-        @stride = 2 * halvings
-        return
-      }
-      :stop_after(safe_halvings) => {
-        var left = safe_halvings
-        if left >= far { (@here, left) = (waypoint, left - far) }
-        jumper.scout(@here.number, left).apply(edit @here)
-        @stride = max(short_stride, 2 * safe_halvings)
-        break
-      }
-      :too_close => halvings /= 2
+  headroom = profile.headroom(@peak.number, @here.number)
+  match take plan_leg(edit jumper, @here, headroom, limit) {
+    :none_fits => @step(jumper.multiplier)
+    :clear(jump) => @here = take jump.landing
+    :has_summit(jump, halvings) => {
+      @climb(edit jumper, jump, halvings, limit)
+      @step(jumper.multiplier)
     }
   }
+}
 
-  @step(jumper.multiplier)
+// Takes each jump whose summit is certainly beaten in the next one. Stops just before the first
+// summit that isn't.
+fn Pilot.climb(edit self, edit jumper: Jumper, take jump: Jump, first_stop: Size, limit: Steps) {
+  var stop = first_stop
+  while is_climbing(jump.profile, stop) {
+    :has_summit(next, _) = plan_leg(edit jumper, jump.landing, no_headroom, limit) else break
+    var both = copy jump.profile
+    both.extend(next.profile)
+    :stop_after(later) = both.judge(no_headroom, jumper.tuning.floor_bits) else break
+    if later < jump.profile.halvings { break }
+
+    stop = later - jump.profile.halvings
+    @here = replace(edit jump, next).landing
+  }
+
+  if stop > 0 { @here = jumper.jump(@here, Span.of_halvings(stop)).landing }
+}
+
+// Is the summit, which comes after `stop` halvings, in the stretch's second half?
+fn is_climbing(stretch: profile.Profile, stop: Size) -> Bool { 2 * stop >= stretch.halvings }
+
+type Leg =
+  | none_fits
+  | clear(Jump)
+  | has_summit(Jump, Size)  // The summit may be a record, and comes after this many halvings.
+
+// Works out a jump that can be judged. Whatever lies past a summit is worked out for nothing, so
+// it's only a long one if a glance shows the flight keeping below its peak, or climbing.
+fn plan_leg(edit jumper: Jumper, from: Point, headroom: Height, limit: Steps) -> Leg {
+  var most = jumper.reach(from, limit).within(glance)
+  if most.is_empty() { return :none_fits }
+
+  floor_bits = jumper.tuning.floor_bits
+  ahead = jumper.scout(from.number, most)
+  is_promising = match ahead.judge(headroom, floor_bits) {
+    :clear => true
+    :stop_after(stop) => is_climbing(ahead, stop)
+    :too_close => false
+  }
+
+  if is_promising {
+    jumper.prepare(from.number)
+    most = jumper.stride(from, limit)
+  } else {
+    most = shorten(jumper, from.number, most, headroom)
+  }
+
+  loop {
+    jump = jumper.jump(from, most)
+    match jump.profile.judge(headroom, floor_bits) {
+      :clear => return :clear(jump)
+      :stop_after(stop) => return :has_summit(jump, stop)
+      :too_close =>
+        most = shorten(jumper, from.number, Span.of_halvings(jump.profile.halvings / 2), headroom)
+    }
+  }
+}
+
+// Halves a span until its stretch can be judged, as one of a single halving always can.
+fn shorten(jumper: Jumper, number: Nat, most: Span, headroom: Height) -> Span {
+  ahead = jumper.scout(number, most)
+  if ahead.judge(headroom, jumper.tuning.floor_bits) is not :too_close { return most }
+  shorten(jumper, number, Span.of_halvings(ahead.halvings / 2), headroom)
 }
 
 // Only a single step ever sets the peak, and by comparing whole numbers.

@@ -149,11 +149,11 @@ test "nothing that's passed over is the finish, or could be the peak" (
   multiplier: SmallMultiplier,
   floor_bits: profile.FloorBits,
 ) {
-  jumper = Jumper(multiplier % 8, Tuning { index_bits: 4, floor_bits })
+  var jumper = Jumper(multiplier % 8, Tuning { index_bits: 4, floor_bits })
   var pilot = Pilot(random_number(seed, bits))
   while pilot.here.steps < 1000 and not pilot.here.is_finish() {
     before = pilot.here
-    pilot.advance(jumper, 1000)
+    pilot.advance(edit jumper, 1000)
     expect before.steps < pilot.here.steps <= 1000
 
     var number = before.number
@@ -165,10 +165,10 @@ test "nothing that's passed over is the finish, or could be the peak" (
 }
 
 test "a long flight is mostly jumps, whether it falls or climbs" {
-  jumper = Jumper(each(3, 5))
+  var jumper = Jumper(each(3, 5))
   var pilot = Pilot(random_number(2, 4000)), moves = 0
   while pilot.here.steps < 20_000 {
-    pilot.advance(jumper, 20_000)
+    pilot.advance(edit jumper, 20_000)
     moves += 1
   }
 

@@ -1,9 +1,13 @@
-// Jumps over any number of halvings.
+// Jumps over any number of steps.
+//
+// Hops alone would take time in proportion to the square of a jump's length. So a jump is made of
+// shorter ones, from the rung below it, and nearly all of the work is a few large multiplications.
 import big { Nat }
 import parallel
+import ./ladder { Ladder }
 import ./limbs
-import ./product
 import ./lookup { IndexBits, Tables }
+import ./product
 import ./profile { FloorBits, Profile }
 import ./rule { Multiplier, Point, Span, Steps }
 import ./trail { Trail }
@@ -15,30 +19,17 @@ type Positive = Int where it > 0
 pub data Tuning {
   index_bits: IndexBits = 12,
   floor_bits: FloorBits = 64,    // No jump goes below 2 to this power.
-  split_above: Positive = 4096,  // A jump of more halvings is made from two shorter ones.
-  share_above: Size = 16_384,    // One of more than this is finished on two cores.
+  split_above: Positive = 4096,  // The lowest rung is for no more halvings than this.
+  share_above: Size = 12_000,    // A jump of more halvings is multiplied out on another core.
 }
 
-// Takes `high * 2^halvings + low` to `factor * high + addend`, for the `low` that it was made from.
-pub type Jump { factor: Nat, addend: Nat, pub readonly profile: Profile }
-
-fn Jump.landing(self, number: Nat) -> Nat {
-  times(@factor, number.shr(@profile.halvings)).add(@addend)
-}
-
-fn times(a: Nat, b: Nat) -> Nat { limbs.to_nat(product.multiply(a.limbs, b.limbs)) }
-
-// Moves the point that the jump was made for.
-pub fn Jump.apply(self, edit point: Point) {
-  point.number = @landing(point.number)
-  point.steps += @profile.halvings + @profile.odd_steps
-  point.odd_steps += @profile.odd_steps
-}
+pub data Jump { landing: Point, profile: Profile }
 
 pub type Jumper {
   pub readonly multiplier: Multiplier,
   pub readonly tuning: Tuning,
   tables: Tables,
+  ladder: Ladder,
   odd: Profile,
 }
 
@@ -46,18 +37,33 @@ pub fn Jumper.new(multiplier: Multiplier, tuning: Tuning = Tuning {}) -> Jumper 
   Jumper {
     multiplier,
     tuning,
-    tables: Tables.new(multiplier, tuning.index_bits),
+    tables: Tables(multiplier, tuning.index_bits),
+    ladder: Ladder(multiplier, tuning.split_above),
     odd: Profile.of_odd(multiplier),
   }
 }
 
-// Returns the most halvings that a jump from here may have. A halving takes one bit off the number,
-// and with the odd step that may come before it, uses two steps.
-pub fn Jumper.reach(self, here: Point, limit: Steps) -> Size {
-  claim result == 0 or here.steps + 2 * result <= limit
-  claim result == 0 or here.number.value() >= big.power(2, result + @tuning.floor_bits)
+// Gets ready to jump from this number. Without that a long jump is still right, but slow.
+pub fn Jumper.prepare(edit self, number: Nat) { @ladder.extend(number.bit_length()) }
 
-  max(0, min(here.number.bit_length() - 1 - @tuning.floor_bits, (limit - here.steps) / 2))
+// Returns the most steps of each kind that a jump from here may have. A halving takes one bit off
+// the number, and about a third of all steps are odd.
+pub fn Jumper.reach(self, here: Point, limit: Steps) -> Span {
+  tested claim result.halvings == 0 or here.steps + result.halvings + result.odd_steps <= limit
+  tested claim result.halvings == 0
+    or here.number.value() >= big.power(2, result.halvings + @tuning.floor_bits)
+
+  spare_bits = max(0, here.number.bit_length() - 1 - @tuning.floor_bits)
+  third = max(0, limit - here.steps) / 3
+  Span { halvings: min(spare_bits, 2 * third), odd_steps: min(spare_bits, third) }
+}
+
+// Returns the span of the best long jump from here, which is a rung's if there's room for one.
+pub fn Jumper.stride(self, here: Point, limit: Steps) -> Span {
+  reach = @reach(here, limit)
+  spare_bits = here.number.bit_length() - 1 - @tuning.floor_bits
+  rung = @ladder.rungs.last_where(it => it.span.halvings <= spare_bits) else return reach
+  reach.within(rung.span)
 }
 
 // Returns the point that's `count` steps further on, with no regard for peaks.
@@ -65,53 +71,79 @@ pub fn Jumper.travel(self, from: Point, count: Steps) -> Point {
   goal = from.steps + count
   var here = from
   while here.steps < goal {
-    halvings = @reach(here, goal)
-    if halvings == 0 {
-      here.step(@multiplier)
-    } else {
-      @scout(here.number, halvings).apply(edit here)
-    }
+    most = @stride(here, goal)
+    if most.is_empty() { here.step(@multiplier) } else { here = @jump(here, most).landing }
   }
 
   here
 }
 
-// Works out the jump over the number's next `halvings`, from that many of its low bits. It follows
-// those bits as a number of their own, which takes the same steps, and ends up as the addend.
-pub fn Jumper.scout(self, number: Nat, halvings: Size) -> Jump {
+// Goes on until either count of `most` is used up.
+pub fn Jumper.jump(self, from: Point, most: Span) -> Jump {
   var trail = Trail(@odd)
-  (factor, addend) = @cross(number, halvings, edit trail)
-  Jump { factor, addend, profile: trail.profile(@tables) }
+  words = @leap(@ladder.level(most), from.number.limbs, most, edit trail)
+  Jump { landing: from.after(trail.done, limbs.to_nat(words)), profile: trail.profile(@tables) }
 }
 
-// Returns a jump's factor and addend.
-fn Jumper.cross(self, number: Nat, halvings: Size, edit trail: Trail) -> (Nat, Nat) {
-  low = number.low_bits(halvings)
-  if halvings <= @tuning.split_above { return @hop_through(low, halvings, edit trail) }
+// Returns the profile that the jump would have, from the number's low words alone.
+pub fn Jumper.scout(self, number: Nat, most: Span) -> Profile {
+  var trail = Trail(@odd)
+  _ = @cross(@ladder.level(most), number.limbs.first_items(most.words()), most, edit trail)
+  trail.profile(@tables)
+}
 
-  // Hops alone would take time in proportion to the square of the length. In halves, nearly all of
-  // the work is a few large multiplications, which take little more than linear time.
-  half = halvings / 2
-  (first_factor, first_addend) = @cross(low, half, edit trail)
-  middle = times(first_factor, low.shr(half)).add(first_addend)
-  (factor, addend) = @cross(middle, halvings - half, edit trail)
-  high = middle.shr(halvings - half)
-  if halvings > @tuning.share_above {
-    parallel.both_complete(() => times(first_factor, factor), () => times(factor, high).add(addend))
+// Returns where a jump takes a number of any length. Its low words are followed as a number of
+// their own, which takes the same steps, and the others only have to be multiplied by the factor.
+fn Jumper.leap(self, level: Size, words: [u64], most: Span, edit trail: Trail) -> List<u64> {
+  if words.size <= most.words() { return @cross(level, words, most, edit trail) }
+
+  (low, high) = (words[..most.words()], words[most.words()..])
+  start = trail.done
+  (addend, ready) = if @is_worth_sharing(level, most) {
+    parallel.both_complete(
+      () => @cross(level, low, most, edit trail),
+      () => some(@ladder.rungs[level].factor.times(high)),
+    )
   } else {
-    (times(first_factor, factor), times(factor, high).add(addend))
+    (@cross(level, low, most, edit trail), none)
+  }
+
+  covered = trail.done.minus(start)
+  scaled = if @ladder.rungs.get(level) is some(rung) and rung.span.odd_steps == covered.odd_steps {
+    ready else rung.factor.times(high)
+  } else {
+    product.multiply(@ladder.power(covered.odd_steps).limbs, high)
+  }
+
+  limbs.shift_and_add(scaled, 64 * low.size - covered.halvings, addend)
+}
+
+// Is the jump long, and likely to have its rung's factor?
+fn Jumper.is_worth_sharing(self, level: Size, most: Span) -> Bool {
+  most.halvings > max(@tuning.share_above, 2 * most.odd_steps)
+    and @ladder.rungs.get(level)?.span.odd_steps == most.odd_steps
+}
+
+// Returns where a jump takes a number that has no more words than it looks at.
+fn Jumper.cross(self, level: Size, low: [u64], most: Span, edit trail: Trail) -> List<u64> {
+  if level == 0 { return @hop_through(low, most, edit trail) }
+
+  part = @ladder.rungs[level - 1].span
+  goal = trail.done.plus(most)
+  var words = @leap(level - 1, low, most.within(part), edit trail)
+  loop {
+    left = goal.minus(trail.done)
+    if left.is_empty() { return words }
+    words = @leap(level - 1, words, left.within(part), edit trail)
   }
 }
 
-simd fn Jumper.hop_through(self, low: Nat, halvings: Size, edit trail: Trail) -> (Nat, Nat) {
-  used = halvings / 64 + 1
-  var words = low.low_limbs(used + halvings * @multiplier.bit_width() / 64 + 2)
-  var factor: List<u64> = [1]
-  length = @tables.walk(edit words, used, Span.of_halvings(halvings), (_, hop) => {
-    carry = limbs.multiply_add(edit factor, hop.factor, 0)
-    if carry != 0 { factor.push(carry) }
-  })
-
-  trail.add(length, () => low.limbs)
-  (limbs.to_nat(factor), limbs.to_nat(words).shr(halvings))
+simd fn Jumper.hop_through(self, low: [u64], most: Span, edit trail: Trail) -> List<u64> {
+  used = most.halvings / 64 + 1
+  var words = List<u64>.filled(used + most.odd_steps * @multiplier.bit_width() / 64 + 2, 0)
+  words[..low.size].copy_from(low)
+  covered = @tables.walk(edit words, used, most, (_, _) => {})
+  trail.add(covered, () => copy low)
+  limbs.shift_down(edit words, covered.halvings)
+  words
 }

@@ -22,26 +22,41 @@ test "a jump has the effect and the profile of its single steps" (
   share_above: u8,
 ) {
   start = Nat.from_limbs(words)
-  jump = Jumper.new(multiplier, Tuning {
-    index_bits: 3,
-    split_above: Int(split_above) + 1,
-    share_above,
-  }).scout(start, halvings)
+  var jumper =
+    Jumper.new(multiplier, Tuning { index_bits: 3, split_above: Int(split_above) + 1, share_above })
 
-  var point = Point { number: start }
-  jump.apply(edit point)
-
+  jumper.prepare(Nat.from_u64(1).shl(400 * multiplier.bit_width()))
+  jump = jumper.jump(Point { number: start }, Span.of_halvings(halvings))
   (number, odd_steps) = plain.after_halvings(start, multiplier, halvings)
-  expect point == Point { number, steps: halvings + odd_steps, odd_steps }
+  expect jump.landing == Point { number, steps: halvings + odd_steps, odd_steps }
   expect jump.profile == plain_profile(start, multiplier, halvings)
+}
+
+test "so has a jump of a whole rung, whichever of its counts runs out" (
+  seed: u32,
+  split_above: u8,
+) {
+  multiplier: Multiplier = each(1, 3, 5)
+  from = Point { number: Nat.from_limbs(plain.patchy_words(seed, 60) + [1]) }
+  tuning = Tuning { index_bits: 4, split_above: Int(split_above) + 1, share_above: seed % 600 }
+  var jumper = Jumper(multiplier, tuning)
+  jumper.prepare(from.number)
+  most = jumper.stride(from, 100_000)
+  jump = jumper.jump(from, most)
+  expect most.minus(jump.profile.span()).is_empty()
+
+  halvings = jump.profile.halvings
+  (number, odd_steps) = plain.after_halvings(from.number, multiplier, halvings)
+  expect jump.landing == Point { number, steps: halvings + odd_steps, odd_steps }
+  expect jump.profile == plain_profile(from.number, multiplier, halvings)
 }
 
 test "the longest jump stops short of the finish and the limit" {
   jumper = Jumper.new(3, Tuning { index_bits: 3, floor_bits: 1 })
   for start in 1..=260 {
     for limit in 0..20 {
-      var point = Point { number: Nat.from_u64(u64(start)) }
-      jumper.scout(point.number, jumper.reach(point, limit)).apply(edit point)
+      from = Point { number: Nat.from_u64(u64(start)) }
+      point = jumper.jump(from, jumper.reach(from, limit)).landing
       expect point.steps <= limit
 
       var number = Nat.from_u64(u64(start))

@@ -78,3 +78,32 @@ pub simd fn shift_and_add(high: [u64], shift: Size, low: [u64]) -> List<u64> {
 
 // The shift is made in two parts, since it's by 64 if `count` is 0.
 pub inline fn top_bits(word: u64, count: Int) -> u64 { word >> 1 >> (63 - count) }
+
+// Divides by 2^shift, and leaves no zeros at the top.
+pub simd fn shift_down(edit words: List<u64>, shift: Size) {
+  skipped = min(shift / 64, words.size)
+  size = words.size - skipped
+  bits = shift % 64
+  var at = 0
+  while at + 8 < size {
+    var row = [u64(0); 8]
+    for k in 0..8 {
+      row[k] = straddle(words[skipped + at + k], words[skipped + at + k + 1], bits)
+    }
+
+    for k in 0..8 { words[at + k] = row[k] }
+    at += 8
+  }
+
+  for k in at..size {
+    words[k] = straddle(words[skipped + k], words.get(skipped + k + 1) else 0, bits)
+  }
+
+  words.truncate(size)
+  trim(edit words)
+}
+
+// Returns the word that starts at this bit of `low`, and goes on into `high`.
+pub inline fn straddle(low: u64, high: u64, bit: Int) -> u64 {
+  (low >> bit) | (high <<% 1 <<% (63 - bit))
+}

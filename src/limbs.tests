@@ -9,3 +9,9 @@ test "one pass multiplies and adds exactly" (start: List<u64>, factor: u64, adde
   expect Nat.from_limbs(words)
     == Nat.from_limbs(start).mul(Nat.from_u64(factor)).add(Nat.from_u64(addend))
 }
+
+test "a shift down equals lib big's" (start: List<u64>, shift: u8) {
+  var words = start.repeat(3)
+  shift_down(edit words, shift)
+  expect words == Nat.from_limbs(start.repeat(3)).shr(shift).limbs
+}

@@ -3,7 +3,7 @@
 // The low h bits decide every step up to the h-th halving. Those steps take `high * 2^h + low` to
 // `factor * high + addend`, where `factor` is a power of the multiplier and `addend` is where they
 // take `low` by itself. The addend is never above the factor.
-import ./limbs { top_bits, word_multiply_add }
+import ./limbs { straddle, top_bits, word_multiply_add }
 import ./rule { Multiplier, Span }
 
 const max_hop_halvings = 63
@@ -119,12 +119,11 @@ pub inline fn Tables.walk(
 
     at = (most.halvings - left.halvings) / 64
     shift = (most.halvings - left.halvings) % 64
-    lowest = words[at] >> shift
 
     // The next lookups needn't wait for the pass.
-    word = (lowest | (words[at + 1] <<% 1 <<% (63 - shift))) *% hop.factor +% hop.addend
+    word = straddle(words[at], words[at + 1], shift) *% hop.factor +% hop.addend
 
-    (low, high) = word_multiply_add(lowest, hop.factor, hop.addend)
+    (low, high) = word_multiply_add(words[at] >> shift, hop.factor, hop.addend)
     words[at] = low <<% shift
     carry = limbs.multiply_add(
       edit words[at + 1..end],

@@ -72,14 +72,27 @@ pub type Verdict =
   | stop_after(Size)  // The odd step after this many halvings leads higher than all before it.
   | too_close         // The heights can't tell which of two numbers is the higher.
 
-// Says how much of the stretch may be jumped, if the peak so far is at least `headroom_bits` above
-// its first number.
-pub fn Profile.judge(self, headroom_bits: Int, floor_bits: FloorBits) -> Verdict {
+// Says how much of the stretch may be jumped, if the peak so far is at least `headroom` above its
+// first number.
+pub fn Profile.judge(self, headroom: Height, floor_bits: FloorBits) -> Verdict {
   summit = @summit else return :clear
   error = @max_error(floor_bits)
-  if summit.height + error <= headroom_bits * one_bit { return :clear }
+  if summit.height + error <= headroom { return :clear }
   if summit.rival is some(rival) and rival + error >= summit.height { return :too_close }
   :stop_after(summit.halvings_before)
+}
+
+// Returns a height that's not above log2(peak / number). It's about 2^-32 of a bit lower, which is
+// far more than the floats can be off.
+pub fn headroom(peak: Nat, number: Nat) -> Height {
+  fraction = (leading_word(peak) / leading_word(number)).log2().ldexp(32).floor()
+  parts = fraction.to_int() else panic("neither number is 0")
+  (peak.bit_length() - number.bit_length()) * one_bit + (parts - 1) * (one_bit >> 32)
+}
+
+fn leading_word(number: Nat) -> F64 {
+  top = Nat.from_limbs(number.limbs.last_items(2))
+  F64(top.shl(64).shr(top.bit_length()).limbs[0])
 }
 
 // Returns a height that's not above log2(multiplier), and is less than 2 units below it.

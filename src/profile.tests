@@ -40,7 +40,7 @@ test "a verdict never lets a jump hide a peak" {
     for halvings in 1..number.bit_length() - 1 {
       (profile, tops) = walk(number, multiplier, halvings)
       for headroom_bits in 0..4 {
-        match profile.judge(headroom_bits, number.bit_length() - 1 - halvings) {
+        match profile.judge(headroom_bits * one_bit, number.bit_length() - 1 - halvings) {
           :clear => expect tops.all(((_, top)) => top.compare(number.shl(headroom_bits)) <= 0)
           :stop_after(stop) => {
             (_, summit) = tops.first_where(((at, _)) => at == stop) else panic("no odd step there")
@@ -73,7 +73,7 @@ test "a true height is between the estimate and its greatest error" {
 test "far above the floor, the verdict picks out the true summit" (low: u64, multiplier: Odd) {
   start = Nat.from_limbs([low | 1, 0, 1])
   (profile, tops) = walk(start, multiplier, 64)
-  :stop_after(stop) = profile.judge(-1, 64) else panic("the first step sets a record")
+  :stop_after(stop) = profile.judge(-one_bit, 64) else panic("the first step sets a record")
   (_, summit) = tops.first_where(((at, _)) => at == stop) else panic("no odd step there")
   expect tops.all(((_, top)) => top.compare(summit) <= 0)
 }
@@ -99,4 +99,10 @@ fn profile_of(parities: [Bool]) -> Profile {
   }
 
   profile
+}
+
+test "headroom is never too high, and is barely too low" (words: List<u64>, ratio: Multiplier) {
+  number = Nat.from_limbs(words).add(Nat.from_u64(1))
+  room = headroom(number.mul(Nat.from_u64(ratio)), number)
+  expect log2(ratio) - (one_bit >> 30) < room <= log2(ratio)
 }

@@ -24,6 +24,22 @@ pub fn Span.minus(self, other: Span) -> Span {
   Span { halvings: @halvings - other.halvings, odd_steps: @odd_steps - other.odd_steps }
 }
 
+pub fn Span.within(self, other: Span) -> Span {
+  Span { halvings: min(@halvings, other.halvings), odd_steps: min(@odd_steps, other.odd_steps) }
+}
+
+// How many of a number's low words decide these steps.
+pub fn Span.words(self) -> Size { @halvings.ceil_div(64) }
+
+// Returns the point that's a stretch further on, and has this number.
+pub fn Point.after(self, span: Span, take number: Nat) -> Point {
+  Point {
+    number,
+    steps: @steps + span.halvings + span.odd_steps,
+    odd_steps: @odd_steps + span.odd_steps,
+  }
+}
+
 // Halves an even number. Multiplies an odd one, and adds one.
 pub fn Point.step(edit self, multiplier: Multiplier) {
   spec before = (old @number).value()
