@@ -4,6 +4,7 @@
 // shorter ones, from the rung below it, and nearly all of the work is a few large multiplications.
 import big { Nat }
 import parallel
+import ./glide { Glider }
 import ./ladder { Ladder }
 import ./limbs
 import ./lookup { IndexBits, Tables }
@@ -80,9 +81,40 @@ pub fn Jumper.travel(self, from: Point, count: Steps) -> Point {
 
 // Goes on until either count of `most` is used up.
 pub fn Jumper.jump(self, from: Point, most: Span) -> Jump {
+  // Only these multipliers make a flight fall, on average.
+  if @multiplier <= 3 and @glide(from, most) is some(jump) { return jump }
+
   var trail = Trail(@odd)
   words = @leap(@ladder.level(most), from.number.limbs, most, edit trail)
+  @land(from, trail, words)
+}
+
+fn Jumper.land(self, from: Point, trail: Trail, take words: List<u64>) -> Jump {
   Jump { landing: from.after(trail.done, limbs.to_nat(words)), profile: trail.profile(@tables) }
+}
+
+// Returns none if the stretch turns out to climb too far.
+fn Jumper.glide(self, from: Point, most: Span) -> Jump? {
+  words = from.number.limbs
+  if words.size < most.words() { return none }
+
+  glider = Glider { tables: @tables, ladder: @ladder, share_above: @tuning.share_above }
+  level = @ladder.level(most)
+  var trail = Trail(@odd)
+  (drift, ready) = (if @is_worth_sharing(level, most) {
+    parallel.both_complete(
+      () => glider.glide(words, most, edit trail),
+      () => some(@ladder.rungs[level].factor.times(words)),
+    )
+  } else {
+    (glider.glide(words, most, edit trail), none)
+  }) catch _ {
+    return none
+  }
+
+  var scaled = @scale(words, level, trail.done, ready)
+  glide.settle(edit scaled, trail.done.halvings, drift)
+  @land(from, trail, scaled)
 }
 
 // Returns the profile that the jump would have, from the number's low words alone.
@@ -109,13 +141,22 @@ fn Jumper.leap(self, level: Size, words: [u64], most: Span, edit trail: Trail) -
   }
 
   covered = trail.done.minus(start)
-  scaled = if @ladder.rungs.get(level) is some(rung) and rung.span.odd_steps == covered.odd_steps {
-    ready else rung.factor.times(high)
-  } else {
-    product.multiply(@ladder.power(covered.odd_steps).limbs, high)
-  }
+  limbs.shift_and_add(@scale(high, level, covered, ready), 64 * low.size - covered.halvings, addend)
+}
 
-  limbs.shift_and_add(scaled, 64 * low.size - covered.halvings, addend)
+// Multiplies by the factor of a stretch. `ready` is the product with the factor of its rung.
+fn Jumper.scale(
+  self,
+  words: [u64],
+  level: Size,
+  covered: Span,
+  take ready: List<u64>?,
+) -> List<u64> {
+  if @ladder.rungs.get(level) is some(rung) and rung.span.odd_steps == covered.odd_steps {
+    ready else rung.factor.times(words)
+  } else {
+    product.multiply(@ladder.power(covered.odd_steps).limbs, words)
+  }
 }
 
 // Is the jump long, and likely to have its rung's factor?

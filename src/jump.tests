@@ -51,6 +51,22 @@ test "so has a jump of a whole rung, whichever of its counts runs out" (
   expect jump.profile == plain_profile(from.number, multiplier, halvings)
 }
 
+// A run of ones leaves a drift of 1.5 to the power of its length.
+test "a glide is exact however much drift it ends with, until it gives up" {
+  var jumper = Jumper(3, Tuning { index_bits: 4, split_above: each(16, 100) })
+  jumper.prepare(plain.random_number(1, 2000))
+  for ones in 1..120 {
+    odd = plain.random_number(ones, 500).shl(ones).checked_sub(Nat.from_u64(1))
+      else panic("it's above 0")
+    from = Point { number: odd.shl(70) }
+    glided = jumper.glide(from, Span.of_halvings(70 + ones))
+    expect (glided is none) == (ones > 68)
+    if glided is some(jump) {
+      expect jump.landing.number == plain.after_halvings(from.number, 3, 70 + ones).0
+    }
+  }
+}
+
 test "the longest jump stops short of the finish and the limit" {
   jumper = Jumper.new(3, Tuning { index_bits: 3, floor_bits: 1 })
   for start in 1..=260 {

@@ -54,6 +54,22 @@ pub fn Factor.times(self, words: [u64]) -> List<u64> {
   total
 }
 
+// Returns the product's words from `from` up to `words.size`, which may be off by up to 4 in the
+// lowest of them. That takes a shorter transform than the whole product does.
+pub fn Factor.middle(self, words: [u64], from: Size) -> List<u64> {
+  count = words.size - from
+  near = words.last_items(count + @number.limbs.size)
+  wrapped = if count + @number.limbs.size < @spectrum.size {
+    @spectrum.times(near, max(0, near.size - count - 1) / 8 * 8, near.size)
+  } else {
+    none
+  }
+
+  var low = wrapped else copy @times(near)[..near.size]
+  low.remove_range(0, low.size - count)
+  low
+}
+
 pub fn multiply(a: [u64], b: [u64]) -> List<u64> {
   if a.size > b.size { return multiply(b, a) }
   if a.size <= few_words { return long_multiply(a, b) }

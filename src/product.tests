@@ -26,3 +26,14 @@ test "a power equals lib big's" (low: u64, high: u8, exponent: u8) {
   base = Nat.from_limbs([low, high])
   expect power(base, exponent) == base.pow(exponent)
 }
+
+test "the middle of a product is off by no more than 4" (seed: u32, size: u8, from: u8) {
+  factor = Factor(random_number(seed, 64 * (1 + seed % 60)), 20)
+  words = patchy_words(seed, Int(size) + 1)
+  first = from % words.size
+  exact = Nat.from_limbs(factor.times(words)[first..])
+  near = Nat.from_limbs(factor.middle(words, first) + [1]).add(Nat.from_u64(4))
+  bits = 64 * (words.size - first)
+  gap = near.checked_sub(exact.low_bits(bits)) else panic("it has a word more")
+  expect gap.low_bits(bits).compare(Nat.from_u64(8)) <= 0
+}
