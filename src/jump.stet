@@ -11,6 +11,7 @@ import ./lookup { IndexBits, Tables }
 import ./product
 import ./profile { FloorBits, Profile }
 import ./rule { Multiplier, Point, Span, Steps }
+import ./streak { Streak }
 import ./trail { Trail }
 
 type Positive = Int where it > 0
@@ -59,12 +60,16 @@ pub fn Jumper.reach(self, here: Point, limit: Steps) -> Span {
   Span { halvings: min(spare_bits, 2 * third), odd_steps: min(spare_bits, third) }
 }
 
-// Returns the span of the best long jump from here, which is a rung's if there's room for one.
+// Returns the span of the best long jump from here, which is usually a rung's.
 pub fn Jumper.stride(self, here: Point, limit: Steps) -> Span {
   reach = @reach(here, limit)
   spare_bits = here.number.bit_length() - 1 - @tuning.floor_bits
   rung = @ladder.rungs.last_where(it => it.span.halvings <= spare_bits) else return reach
-  reach.within(rung.span)
+
+  // A streak's last step is left for the next jump, since it may be onto the peak.
+  run = streak.find(here.number, @multiplier)
+  if run.count <= rung.span.odd_steps { return reach.within(rung.span) }
+  Span.of_halvings(min(run.count - 1, reach.odd_steps))
 }
 
 // Returns the point that's `count` steps further on, with no regard for peaks.
@@ -81,12 +86,25 @@ pub fn Jumper.travel(self, from: Point, count: Steps) -> Point {
 
 // Goes on until either count of `most` is used up.
 pub fn Jumper.jump(self, from: Point, most: Span) -> Jump {
+  run = streak.find(from.number, @multiplier)
+  if most == Span.of_halvings(most.halvings) and most.halvings <= run.count {
+    return @ride(from, Streak { ..run, count: most.halvings })
+  }
+
   // Only these multipliers make a flight fall, on average.
   if @multiplier <= 3 and @glide(from, most) is some(jump) { return jump }
 
   var trail = Trail(@odd)
   words = @leap(@ladder.level(most), from.number.limbs, most, edit trail)
   @land(from, trail, words)
+}
+
+fn Jumper.ride(self, from: Point, run: Streak) -> Jump {
+  step = if run.is_ones { @odd } else { Profile.of_even() }
+  Jump {
+    landing: from.after(run.span(), run.landing(from.number)),
+    profile: step.repeated(run.count),
+  }
 }
 
 fn Jumper.land(self, from: Point, trail: Trail, take words: List<u64>) -> Jump {

@@ -51,6 +51,17 @@ test "so has a jump of a whole rung, whichever of its counts runs out" (
   expect jump.profile == plain_profile(from.number, multiplier, halvings)
 }
 
+test "so has a jump along a streak of zeros or ones" (high: u64, count: u8, halvings: u8) {
+  zeros = Nat.from_limbs([high, 1]).shl(count)
+  start = each(zeros, zeros.checked_sub(Nat.from_u64(1)) else panic("it's above 0"))
+  multiplier: Multiplier = each(3, 5)
+  jumper = Jumper(multiplier, Tuning { index_bits: 3 })
+  jump = jumper.jump(Point { number: start }, Span.of_halvings(halvings))
+  (number, odd_steps) = plain.after_halvings(start, multiplier, halvings)
+  expect jump.landing == Point { number, steps: halvings + odd_steps, odd_steps }
+  expect jump.profile == plain_profile(start, multiplier, halvings)
+}
+
 // A run of ones leaves a drift of 1.5 to the power of its length.
 test "a glide is exact however much drift it ends with, until it gives up" {
   var jumper = Jumper(3, Tuning { index_bits: 4, split_above: each(16, 100) })

@@ -57,6 +57,26 @@ pub simd fn add(edit total: [u64], words: [u64]) {
   }
 }
 
+// The total mustn't be the smaller.
+pub simd fn subtract(edit total: [u64], words: [u64]) {
+  require words.size <= total.size
+
+  var borrow: u64 = 0
+  for at, word in words {
+    gap = U128 { low: total[at] }
+      .wrapping_sub(U128 { low: word })
+      .wrapping_sub(U128 { low: borrow })
+    (total[at], borrow) = (gap.low, gap.high & 1)
+  }
+
+  var above = words.size
+  while borrow != 0 {
+    borrow = u64(total[above] == 0)
+    total[above] -%= 1
+    above += 1
+  }
+}
+
 // Returns `high * 2^shift + low`, with no zeros at its top.
 pub simd fn shift_and_add(high: [u64], shift: Size, low: [u64]) -> List<u64> {
   var total = List<u64>.filled(max(shift / 64 + high.size, low.size) + 1, 0)

@@ -15,3 +15,9 @@ test "a shift down equals lib big's" (start: List<u64>, shift: u8) {
   shift_down(edit words, shift)
   expect words == Nat.from_limbs(start.repeat(3)).shr(shift).limbs
 }
+
+test "subtracting undoes adding" (a: List<u64>, b: List<u64>) {
+  var total = Nat.from_limbs(a).add(Nat.from_limbs(b)).low_limbs(a.size + b.size + 1)
+  subtract(edit total, b)
+  expect to_nat(total) == Nat.from_limbs(a)
+}

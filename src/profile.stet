@@ -57,6 +57,17 @@ pub inline fn Profile.extend(edit self, next: Profile) {
   @rise += next.rise
 }
 
+// The profile of this stretch, taken `count` times in a row.
+pub fn Profile.repeated(self, count: Size) -> Profile {
+  var total = Profile {}
+  for bit in reverse 0..count.bit_width() {
+    total.extend(copy total)
+    if (count >> bit) % 2 == 1 { total.extend(self) }
+  }
+
+  total
+}
+
 fn higher(a: Height?, b: Height?) -> Height? {
   if a is some(first) and b is some(second) { max(first, second) } else { a else b }
 }
