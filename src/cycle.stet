@@ -28,10 +28,11 @@ pub fn Logbook.visit(edit self, here: Point, jumper: Jumper) -> Cycle? {
   Cycle { entry: find_entry(@start, earlier, length, jumper), length, smallest }
 }
 
-// No two numbers of one word have the same fingerprint.
+// No two numbers of one word have the same fingerprint. Of a long number, only the ends are read.
 fn fingerprint(number: Nat) -> u64 {
-  var hash = u64(number.limbs.size)
-  for word in number.limbs {
+  words = number.limbs
+  var hash = u64(words.size)
+  for word in words.first_items(8) + words[min(8, words.size)..].last_items(8) {
     hash = (hash.rotate_left(29) ^ word) *% 0x9e37_79b9_7f4a_7c15
   }
 

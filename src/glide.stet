@@ -11,6 +11,7 @@ import ./lookup { Hop, Tables }
 import ./product
 import ./rule { Span }
 import ./trail { Trail }
+import ./reel { Reel }
 
 // An error grows as the flight climbs, but so does the drift. Each hop's rounding costs under 2^-50
 // of the drift, and each window's far less. So if the drift times the count of halvings is below
@@ -41,12 +42,16 @@ pub fn Glider.glide(self, words: [u64], most: Span, edit trail: Trail) -> F64 fa
 
 // Turns x * multiplier^k into the number that's reached after `halvings`.
 pub fn settle(edit words: List<u64>, halvings: Size, drift: F64) {
-  at = halvings / 64
-  fraction = limbs.straddle(words.get(at - 1) else 0, words.get(at) else 0, halvings % 64)
-  whole = F64(fraction >> 11).mul_add(two_to_minus(53), drift + 0.5).to_int()
+  addend = Window { words, point: halvings }.addend(drift)
   limbs.shift_down(edit words, halvings)
   words.push(0)
-  limbs.add(edit words, [u64(whole else panic("the drift is small"))])
+  limbs.add(edit words, [u64(addend)])
+}
+
+// Returns how much the true number is above the window's whole part.
+fn Window.addend(self, drift: F64) -> Size {
+  fraction = F64(limbs.word_at(@words, @point - 64)) * two_to_minus(64)
+  (fraction + drift + 0.5).to_int() else panic("the drift is small")
 }
 
 fn Glider.cross(
@@ -102,31 +107,22 @@ simd fn Glider.hop_through(
   first_drift: F64,
   edit trail: Trail,
 ) -> F64 fails TooSteep {
-  used = most.halvings / 64 + 1
-  var words = window.whole_words(first_drift, used + 1), drift = first_drift
-  covered =
-    @tables.walk(edit words, used, most, (word, hop) => { drift = drift_after(hop, word, drift) })
-  trail.add(covered, () => window.whole_words(first_drift, used))
+  addend = window.addend(first_drift)
+  var number = Reel(window.words, window.point, addend), drift = first_drift
+  covered = @tables.walk(edit number, most, is_wanted: false, (low, hop) => {
+    drift = drift_after(hop, low, drift)
+  })
+
+  trail.add(covered, () => Reel(window.words, window.point, addend))
   if not (drift * F64(trail.done.halvings) < most_drift_by_halvings) { fail TooSteep {} }
   drift
 }
 
-// Returns the low words of the number itself.
-fn Window.whole_words(self, drift: F64, count: Size) -> List<u64> {
-  var words = List<u64>()
-  words.reserve_exact(@words.size + 2)
-  words.extend(@words)
-  settle(edit words, @point, drift)
-  words.grow_to(count, 0)
-  words.truncate(count)
-  words
-}
-
 // A hop scales the drift so far, and adds whatever its addend has above its scaled low bits.
-inline fn drift_after(hop: Hop, word: u64, drift: F64) -> F64 {
-  (fraction, whole) = limbs.word_multiply_add(word <<% (64 - hop.halvings), hop.factor, 0)
-  own = F64(fraction >> 11).mul_add(-two_to_minus(53), F64(Int(hop.addend - whole)))
-  drift.mul_add(F64(hop.factor) * two_to_minus(hop.halvings), own)
+inline fn drift_after(hop: Hop, low: Int, drift: F64) -> F64 {
+  scale = F64(Int(hop.factor)) * two_to_minus(hop.halvings)
+  own = F64(low & ((1 << hop.halvings) - 1)).mul_add(-scale, F64(Int(hop.addend)))
+  drift.mul_add(scale, own)
 }
 
 inline fn two_to_minus(exponent: Int) -> F64 { F64.from_bits(u64(1023 - exponent) << 52) }

@@ -10,6 +10,7 @@ import ./limbs
 import ./lookup { IndexBits, Tables }
 import ./product
 import ./profile { FloorBits, Profile }
+import ./reel { Reel }
 import ./rule { Multiplier, Point, Span, Steps }
 import ./streak { Streak }
 import ./trail { Trail }
@@ -21,7 +22,7 @@ type Positive = Int where it > 0
 pub data Tuning {
   index_bits: IndexBits = 12,
   floor_bits: FloorBits = 64,    // No jump goes below 2 to this power.
-  split_above: Positive = 4096,  // The lowest rung is for no more halvings than this.
+  split_above: Positive = 8192,  // The lowest rung is for no more halvings than this.
   share_above: Size = 12_000,    // A jump of more halvings is multiplied out on another core.
 }
 
@@ -198,11 +199,8 @@ fn Jumper.cross(self, level: Size, low: [u64], most: Span, edit trail: Trail) ->
 }
 
 simd fn Jumper.hop_through(self, low: [u64], most: Span, edit trail: Trail) -> List<u64> {
-  used = most.halvings / 64 + 1
-  var words = List<u64>.filled(used + most.odd_steps * @multiplier.bit_width() / 64 + 2, 0)
-  words[..low.size].copy_from(low)
-  covered = @tables.walk(edit words, used, most, (_, _) => {})
-  trail.add(covered, () => copy low)
-  limbs.shift_down(edit words, covered.halvings)
-  words
+  var number = Reel(low)
+  covered = @tables.walk(edit number, most, is_wanted: true, (_, _) => {})
+  trail.add(covered, () => Reel(low))
+  number.words()
 }

@@ -8,7 +8,7 @@ import ./rule { Multiplier, Span }
 
 // The products of the lowest rung should have about this many bits. With what's added for rounding
 // and for luck, they then just fill a transform, and so do those of each rung above it.
-const lowest_product_bits = 3680.0
+const lowest_product_bits = 7560.0
 
 // A number gets the rungs that are up to this fraction of its length. A higher one would save a few
 // passes over the number, but its transforms would need more cache and memory.
@@ -39,7 +39,7 @@ pub fn Ladder.extend(edit self, bits: Size) {
       @power(odd_steps)
     }
 
-    @rungs.push(Rung { span, factor: Factor(power, max(span.halvings / 64 + 4, power.limbs.size)) })
+    @rungs.push(Rung { span, factor: Factor(power, max(span.halvings / 64 + 3, power.limbs.size)) })
   }
 }
 

@@ -127,3 +127,8 @@ pub simd fn shift_down(edit words: List<u64>, shift: Size) {
 pub inline fn straddle(low: u64, high: u64, bit: Int) -> u64 {
   (low >> bit) | (high <<% 1 <<% (63 - bit))
 }
+
+// Returns the 64 bits from this one up. Those outside the number are 0.
+pub inline fn word_at(words: [u64], bit: Int) -> u64 {
+  straddle(words.get(bit >> 6) else 0, words.get((bit >> 6) + 1) else 0, bit & 63)
+}

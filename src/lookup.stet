@@ -3,89 +3,180 @@
 // The low h bits decide every step up to the h-th halving. Those steps take `high * 2^h + low` to
 // `factor * high + addend`, where `factor` is a power of the multiplier and `addend` is where they
 // take `low` by itself. The addend is never above the factor.
-import ./limbs { straddle, top_bits, word_multiply_add }
+import ./reel { BitCount, Reel, digit_bits, max_quick_factor }
 import ./rule { Multiplier, Span }
 
-const max_hop_halvings = 63
+// A hop is planned for a factor of up to about this many bits, so that few are cut short.
+const usual_factor_bits = 40.0
 
-// A hop is planned for a factor of about this many bits, so that few are cut short by an overflow.
-const usual_factor_bits = 56.0
+// Tables of this width, which are those of the multipliers up to 5, have a loop of their own.
+const sprint_bits = 12
+const sprint_halvings = 8 * digit_bits
 
 pub type IndexBits = Int where 1 <= it <= 16
-type HopCount = Int where 0 <= it <= max_hop_halvings
 
 // A stretch of steps that's short enough for its factor to fit a word.
-pub data Hop { factor: u64 = 1, addend: u64 = 0, halvings: HopCount = 0, odd_steps: Size = 0 }
+pub data Hop { factor: u64 = 1, addend: u64 = 0, halvings: BitCount = 0, odd_steps: BitCount = 0 }
 
 // Entries are narrow, so that a table stays in the fastest cache.
 type Entry { factor: u32, addend: u32 }
 
-// Has the hop of `bits` halvings for each value of that many low bits. A multiplier that doesn't
-// fit an entry has a `hop_halvings` of 0, so that its table is never read.
+// Has the hop of `bits` halvings for each value of that many low bits. Entries are joined into hops
+// of up to `hop_halvings` and `hop_odd_steps`. Those are 0 if the multiplier doesn't fit an entry.
 pub type Tables {
   pub readonly multiplier: Multiplier,
-  bits: IndexBits,
-  hop_halvings: HopCount,
-  entries: List<Entry>,
-  odd_steps: List<u8>,
+  bits: IndexBits = 1,
+  hop_halvings: BitCount = 0,
+  hop_odd_steps: BitCount = 0,
+  entries: List<Entry> = List.filled(2, Entry { factor: 1, addend: 0 }),
+  odd_steps: List<u8> = [0, 0],
 } where entries.size == 1 << bits, odd_steps.size == entries.size
 
 // The table is indexed by `most_bits` bits, or by fewer if a factor might not fit an entry.
 pub fn Tables.new(multiplier: Multiplier, most_bits: IndexBits) -> Tables {
-  if multiplier > u32.max_value() {
-    unused = Entry { factor: 1, addend: 0 }
-    return Tables {
-      multiplier,
-      bits: 1,
-      hop_halvings: 0,
-      entries: [unused, unused],
-      odd_steps: [0, 0],
-    }
-  }
+  if multiplier > u32.max_value() { return Tables { multiplier } }
 
-  var bits = most_bits
-  while multiplier.checked_pow(bits) is not some(factor) or factor > u32.max_value() { bits -= 1 }
+  // A hop stays within one of a reel's digits, so its length and an entry's should divide that.
+  var bits = min(most_bits, most_odd_steps(multiplier, u32.max_value()))
+  while digit_bits % bits != 0 { bits -= 1 }
+
+  var hop_halvings = digit_bits
+  while hop_halvings > bits and not suits_hops(multiplier, bits, hop_halvings) {
+    hop_halvings -= bits
+  }
 
   var entries = List<Entry>(), odd_steps = List<u8>()
   for low in 0..1 << bits {
-    hop = step_by_step(multiplier, u64(low), Span.of_halvings(bits))
+    hop = step_by_step(multiplier, low, Span.of_halvings(bits))
     entries.push(Entry { factor: u32(hop.factor), addend: u32(hop.addend) })
     odd_steps.push(u8(hop.odd_steps))
   }
 
-  // About half of the halvings follow an odd step.
-  planned =
-    (2.0 * usual_factor_bits / F64(multiplier).log2()).to_int_clamped(bits, max_hop_halvings)
-  Tables { multiplier, bits, hop_halvings: planned / bits * bits, entries, odd_steps }
+  hop_odd_steps = most_odd_steps(multiplier, max_quick_factor)
+  Tables { multiplier, bits, hop_halvings, hop_odd_steps, entries, odd_steps }
 }
 
-// Returns a hop of at least one halving and at most `most`, for any number whose lowest word is
-// `word`. It joins entries for as long as their effect fits a word.
-inline fn Tables.look_up(self, word: u64, most: Span) -> Hop {
-  width = min(most.halvings, @hop_halvings)
-  low = word & ((u64(1) << width) - 1)
-  var hop = Hop {}, reached = low
-  while hop.halvings + @bits <= width {
-    index = Int(reached & u64(@entries.size - 1))
-    odd_steps = hop.odd_steps + @odd_steps[index]
-    if odd_steps > most.odd_steps { break }
+fn most_odd_steps(multiplier: Multiplier, max_factor: u64) -> BitCount {
+  var count = digit_bits
+  while multiplier.checked_pow(count) is not some(factor) or factor > max_factor { count -= 1 }
+  count
+}
 
-    entry = @entries[index]
-    factor = hop.factor.checked_mul(entry.factor) else break
-    scaled = (reached >> @bits).checked_mul(entry.factor) else break
-    reached = scaled.checked_add(entry.addend) else break
-    hop = Hop { factor, halvings: hop.halvings + @bits, odd_steps }
+// About half of a hop's halvings follow an odd step. But even if all do, what its low bits have
+// become after each entry has to fit an Int.
+fn suits_hops(multiplier: Multiplier, bits: IndexBits, halvings: BitCount) -> Bool {
+  if F64(halvings / 2) * F64(multiplier).log2() > usual_factor_bits { return false }
+  for done in bits..halvings by bits {
+    factor = multiplier.pow(min(done, most_odd_steps(multiplier, max_quick_factor)))
+    if factor.bit_width() + halvings - done > 63 { return false }
   }
 
-  if hop.halvings == 0 { return step_by_step(@multiplier, word, most) }
-  Hop { ..hop, addend: reached - hop.factor * (low >> hop.halvings) }
+  digit_bits % halvings == 0
 }
 
-inline fn step_by_step(multiplier: Multiplier, word: u64, most: Span) -> Hop {
+// Takes hops until either count of `most` is used up, each in one multiply-and-add pass, and shows
+// each to `visit` with the low bits that chose it. Returns the span that they cover. Unless the
+// whole number is wanted afterward, it keeps only the bits that are still to be looked at.
+pub inline fn Tables.walk(
+  self,
+  edit number: Reel,
+  most: Span,
+  is_wanted: Bool,
+  visit: fn(Int, Hop),
+) -> Span {
+  var left = most
+  while not left.is_empty() {
+    if not is_wanted { number.keep(left.halvings) }
+
+    // Nearly all of the work is done in sprints, which stay well within both counts.
+    room = min(min(left.halvings, left.odd_steps), sprint_halvings)
+    if @bits == sprint_bits and room >= @hop_halvings and number.low_bits == digit_bits {
+      covered = if @hop_halvings == 4 * sprint_bits {
+        @sprint<4>(edit number, room, visit)
+      } else {
+        @sprint<2>(edit number, room, visit)
+      }
+
+      left = left.minus(covered)
+      if covered.halvings + @hop_halvings > room { continue }
+    }
+
+    hop = @look_up(number.low, Span { ..left, halvings: min(left.halvings, number.low_bits) })
+    visit(number.low, hop)
+    take_hop(edit number, hop)
+    left = left.minus(hop.span())
+  }
+
+  most.minus(left)
+}
+
+// Takes hops of `count` entries each, until there's no more room or one has too large a factor.
+inline fn Tables.sprint<count>(self, edit number: Reel, room: Size, visit: fn(Int, Hop)) -> Span {
+  require room <= sprint_halvings
+
+  (entries, odd_counts) = (@entries[..1 << sprint_bits], @odd_steps[..1 << sprint_bits])
+  width = count * sprint_bits
+  var halvings = 0, total_odd = 0
+  while halvings + width <= room {
+    var reached = number.low & ((1 << width) - 1), factor = 1, odd_steps = 0
+    for k in 0..count {
+      index = reached & ((1 << sprint_bits) - 1)
+      odd_steps += odd_counts[index]
+
+      // The first half of a hop never has too many.
+      if 2 * k >= count and odd_steps > @hop_odd_steps {
+        return Span { halvings, odd_steps: total_odd }
+      }
+
+      reached = (reached >> sprint_bits) * entries[index].factor + entries[index].addend
+      factor *= entries[index].factor
+    }
+
+    visit(number.low, Hop { factor: u64(factor), addend: u64(reached), halvings: width, odd_steps })
+    number.multiply_add(width, factor, reached)
+    (halvings, total_odd) = (halvings + width, total_odd + odd_steps)
+  }
+
+  Span { halvings, odd_steps: total_odd }
+}
+
+simd fn take_hop(edit number: Reel, hop: Hop) {
+  if hop.factor <= max_quick_factor {
+    number.multiply_add(hop.halvings, Int(hop.factor), Int(hop.addend))
+  } else {
+    number.multiply_add_wide(hop.halvings, hop.factor, hop.addend)
+  }
+}
+
+// Returns a hop of at least one halving, by joining as many entries as stay within both counts.
+fn Tables.look_up(self, lowest: Int, most: Span) -> Hop {
+  width = min(most.halvings, @hop_halvings)
+  most_odd = min(most.odd_steps, @hop_odd_steps)
+  low = lowest & ((1 << width) - 1)
+  var reached = low, factor = 1, halvings = 0, odd_steps = 0
+  while halvings + @bits <= width {
+    index = reached & (@entries.size - 1)
+    if odd_steps + @odd_steps[index] > most_odd { break }
+
+    reached = (reached >> @bits) * @entries[index].factor + @entries[index].addend
+    factor *= @entries[index].factor
+    (halvings, odd_steps) = (halvings + @bits, odd_steps + @odd_steps[index])
+  }
+
+  if halvings == 0 { return step_by_step(@multiplier, lowest, most) }
+  Hop {
+    factor: u64(factor),
+    addend: u64(reached - factor * (low >> halvings)),
+    halvings,
+    odd_steps,
+  }
+}
+
+fn step_by_step(multiplier: Multiplier, low: Int, most: Span) -> Hop {
   var hop = Hop {}
-  while hop.halvings < min(most.halvings, max_hop_halvings) and hop.odd_steps < most.odd_steps {
+  while hop.halvings < most.halvings and hop.odd_steps < most.odd_steps {
     // This is where the hop so far takes the bits that it has used together with the next one.
-    reached = i128(hop.factor * ((word >> hop.halvings) & 1)) + hop.addend
+    reached = i128(hop.factor * u64((low >> hop.halvings) & 1)) + hop.addend
     odd = u64.wrap(reached) & 1
     step_factor = 1 + odd * (multiplier - 1)
     hop.factor = hop.factor.checked_mul(step_factor) else break
@@ -95,48 +186,6 @@ inline fn step_by_step(multiplier: Multiplier, word: u64, most: Span) -> Hop {
   }
 
   hop
-}
-
-// Takes hops until either count of `most` is used up, each in one multiply-and-add pass, and shows
-// each to `visit` with the word that chose it. Returns the span that they cover.
-//
-// Nothing is shifted, so the number is left starting at the bit `result.halvings`. It has `used`
-// words at first and may grow into all but the last, beyond which it wraps around.
-pub inline fn Tables.walk(
-  self,
-  edit words: [u64],
-  used: Size,
-  most: Span,
-  visit: fn(u64, Hop),
-) -> Span {
-  require most.halvings / 64 < used < words.size
-
-  var left = most, word = words[0], end = used
-  while not left.is_empty() {
-    hop = @look_up(word, left)
-    visit(word, hop)
-    left = left.minus(hop.span())
-
-    at = (most.halvings - left.halvings) / 64
-    shift = (most.halvings - left.halvings) % 64
-
-    // The next lookups needn't wait for the pass.
-    word = straddle(words[at], words[at + 1], shift) *% hop.factor +% hop.addend
-
-    (low, high) = word_multiply_add(words[at] >> shift, hop.factor, hop.addend)
-    words[at] = low <<% shift
-    carry = limbs.multiply_add(
-      edit words[at + 1..end],
-      hop.factor,
-      (high <<% shift) | top_bits(low, shift),
-    )
-    if end < words.size - 1 {
-      words[end] = carry
-      end += Int(carry != 0)
-    }
-  }
-
-  most.minus(left)
 }
 
 pub inline fn Hop.span(self) -> Span { Span { halvings: @halvings, odd_steps: @odd_steps } }

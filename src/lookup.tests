@@ -5,22 +5,21 @@ type Shift = Int where 0 <= it < 64
 type Words = List<u64> where it.size > 0
 
 const all_ones = u64.max_value()
+const wide_tables = [Tables(1, 12), Tables(3, 12), Tables(5, 12)]
 
-// Checks the first hop by itself, and then the passes of all that it takes to cover the halvings.
+// Checks each hop that it takes to cover the halvings, and then what their passes leave.
 fn expect_exact_hop(tables: Tables, multiplier: Multiplier, start: [u64], most: Int) {
-  hop = tables.look_up(start[0], Span.of_halvings(most))
-  expect 1 <= hop.halvings <= most and hop.addend <= hop.factor
+  var walked = Reel(start), number = Nat.from_limbs(start)
+  covered = tables.walk(edit walked, Span.of_halvings(most), is_wanted: true, (_, hop) => {
+    expect 1 <= hop.halvings <= most and hop.addend <= hop.factor
+    landing = number.shr(hop.halvings).mul(Nat.from_u64(hop.factor)).add(Nat.from_u64(hop.addend))
+    expect (landing, hop.odd_steps) == plain.after_halvings(number, multiplier, hop.halvings)
+    number = landing
+  })
 
-  number = Nat.from_limbs(start)
-  landing = number.shr(hop.halvings).mul(Nat.from_u64(hop.factor)).add(Nat.from_u64(hop.addend))
-  expect (landing, hop.odd_steps) == plain.after_halvings(number, multiplier, hop.halvings)
-
-  used = max(start.size, most / 64 + 1)
-  var words = number.low_limbs(used + most + 1)
-  covered = tables.walk(edit words, used, Span.of_halvings(most), (_, _) => {})
   expect covered.halvings == most
-  expect (Nat.from_limbs(words).shr(most), covered.odd_steps)
-    == plain.after_halvings(number, multiplier, most)
+  expect (Nat.from_limbs(walked.words()), covered.odd_steps)
+    == plain.after_halvings(Nat.from_limbs(start), multiplier, most)
 }
 
 test "every entry of a table has the effect of its single steps" {
@@ -41,7 +40,7 @@ test "a hop has the effect of its single steps" (
 
 test "hops whose factors and addends fill a word" {
   multiplier: Multiplier = each(1, 3, 5, 0xffff_ffff, 0x1_0000_0001, all_ones)
-  tables = Tables.new(multiplier, 5)
+  tables = Tables.new(multiplier, each(1, 5, 12))
   for low in [0, 1, all_ones - 1, all_ones] {
     for most in [1, 4, 5, 63, 64, 1000] {
       expect_exact_hop(tables, multiplier, [low, all_ones, all_ones], most)
@@ -50,9 +49,14 @@ test "hops whose factors and addends fill a word" {
 }
 
 test "a walk stops on its last odd step that's allowed" (word: u64, odd_steps: Shift) {
-  var words = [word, 0, 0, 0, 0]
+  var number = Reel([word])
   most = Span { halvings: 200, odd_steps }
-  covered = Tables.new(3, 4).walk(edit words, 4, most, (_, _) => {})
+  covered = Tables.new(3, 4).walk(edit number, most, is_wanted: true, (_, _) => {})
   expect most.minus(covered).is_empty()
   expect covered.odd_steps == plain.after_halvings(Nat.from_u64(word), 3, covered.halvings).1
+}
+
+test "a sprint has the effect of its single steps" (seed: u32) {
+  multiplier: Multiplier = 1 + 2 * (seed % 3)
+  expect_exact_hop(wide_tables[Int(seed % 3)], multiplier, plain.patchy_words(seed, 16), 1000)
 }

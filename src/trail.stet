@@ -4,14 +4,15 @@
 // climbed, which rules out nearly all of them. The others are kept, and walked again at the end.
 import ./lookup { Tables }
 import ./profile { Height, Profile, one_bit }
+import ./reel { Reel }
 import ./rule { Span }
 
 // The odd step before the summit got to within a multiplier of it. So nothing that's lower than
 // this can be the summit, or its rival.
 const margin = 64 * one_bit
 
-// `words` are the low words of the number that the leg began with.
-type Leg { start: Span, length: Span, ceiling: Height, words: List<u64> }
+// `number` has the low bits of the one that the leg began with.
+type Leg { start: Span, length: Span, ceiling: Height, number: Reel }
 
 // `bar` is a margin below some odd step's height.
 pub type Trail {
@@ -24,7 +25,7 @@ pub type Trail {
 // `odd` is the profile of one odd step.
 pub fn Trail.new(odd: Profile) -> Trail { Trail { odd } }
 
-pub inline fn Trail.add(edit self, length: Span, first_words: fn() -> List<u64>) {
+pub inline fn Trail.add(edit self, length: Span, first_number: fn() -> Reel) {
   start = @done
   @done = start.plus(length)
   if length.odd_steps == 0 { return }
@@ -34,7 +35,7 @@ pub inline fn Trail.add(edit self, length: Span, first_words: fn() -> List<u64>)
 
   @bar = max(@bar, @rise(@done) - margin)
   while @high_legs.first() is some(leg) and leg.ceiling < @bar { _ = @high_legs.pop_front() }
-  @high_legs.push_back(Leg { start, length, ceiling, words: first_words() })
+  @high_legs.push_back(Leg { start, length, ceiling, number: first_number() })
 }
 
 inline fn Trail.rise(self, span: Span) -> Height {
@@ -47,22 +48,21 @@ inline fn Trail.ceiling(self, from: Height, length: Span) -> Height {
 }
 
 // Returns the same profile as single steps would.
-pub fn Trail.profile(self, tables: Tables) -> Profile {
+pub simd fn Trail.profile(self, tables: Tables) -> Profile {
   var total = Profile {}
   for leg in @high_legs {
     @skip_to(leg.start, edit total)
-    var words = copy leg.words
-    words.grow_to(leg.length.halvings / 64 + 2, 0)
+    var number = copy leg.number
     _ = tables.walk(
-      edit words,
-      words.size - 1,
+      edit number,
       Span.of_halvings(leg.length.halvings),
-      (word, hop) => {
+      is_wanted: false,
+      (low, hop) => {
         bar = max(@bar, total.summit.map(it => it.height - margin) else @bar)
         if @ceiling(total.rise, hop.span()) < bar {
           @skip_to(total.span().plus(hop.span()), edit total)
         } else {
-          @step_through(word, hop.halvings, tables.multiplier, edit total)
+          @step_through(u64(low), hop.halvings, tables.multiplier, edit total)
         }
       },
     )
