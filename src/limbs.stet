@@ -132,3 +132,12 @@ pub inline fn straddle(low: u64, high: u64, bit: Int) -> u64 {
 pub inline fn word_at(words: [u64], bit: Int) -> u64 {
   straddle(words.get(bit >> 6) else 0, words.get((bit >> 6) + 1) else 0, bit & 63)
 }
+
+pub fn is_below(a: [u64], b: [u64]) -> Bool {
+  for at in reverse 0..max(a.size, b.size) {
+    (first, second) = (a.get(at) else 0, b.get(at) else 0)
+    if first != second { return first < second }
+  }
+
+  false
+}
