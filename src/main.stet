@@ -37,8 +37,8 @@ fn main() -> u8 {
   }
 
   flown = flight.follow(start, Jumper(options.multiplier), options.limit else default_limit(start))
-  io.write_stdout(report.describe(start, options.multiplier, flown, options.full)) catch e {
-    return io.report(3, "hailstone: the report was lost: {e}")
+  for piece in report.describe(start, options.multiplier, flown, options.full) {
+    io.write_stdout(piece) catch e { return io.report(3, "hailstone: the report was lost: {e}") }
   }
 
   if flown.ending is :unfinished { 1 } else { 0 }
