@@ -2,6 +2,32 @@
 import big { Nat }
 import u128 { U128 }
 
+// Eight words, which compile to a vector.
+pub type Row = [u64; 8]
+
+// Words outside the number are 0.
+pub inline fn row_at(words: [u64], at: Int) -> Row {
+  var row = [u64(0); 8]
+  if 0 <= at <= words.size - 8 {
+    for k in 0..8 { row[k] = words[at + k] }
+  } else if -8 < at < words.size {
+    row = edge_row(words, at)
+  }
+
+  row
+}
+
+inline fn edge_row(words: [u64], at: Int) -> Row {
+  var row = [u64(0); 8]
+  for k in 0..8 { row[k] = words.get(at + k) else 0 }
+  row
+}
+
+// Returns the row that starts one word lower.
+pub inline fn shifted_in(before: Row, own: Row) -> Row {
+  [before[7], own[0], own[1], own[2], own[3], own[4], own[5], own[6]]
+}
+
 pub fn trim(edit words: List<u64>) {
   while words.last() == 0 { words.pop() }
 }
@@ -44,17 +70,51 @@ pub inline fn word_multiply_add(word: u64, factor: u64, carry: u64) -> (u64, u64
 pub simd fn add(edit total: [u64], words: [u64]) {
   require words.size <= total.size
 
-  var carry: u64 = 0
-  for at, word in words {
-    sum = U128 { low: total[at] }.wrapping_add(U128 { low: word }).wrapping_add(U128 { low: carry })
-    (total[at], carry) = (sum.low, sum.high)
+  var carries = [u64(0); 8]
+  whole_rows = words.size / 8 * 8
+  for at in 0..whole_rows by 8 {
+    sums = add_rows(row_at(total, at), row_at(words, at), edit carries)
+    for k in 0..8 { total[at + k] = sums[k] }
   }
 
-  var above = words.size
-  while carry != 0 {
-    total[above] +%= 1
-    (carry, above) = (u64(total[above] == 0), above + 1)
+  var carry = carries[7], above = whole_rows
+  while above < words.size or carry != 0 {
+    (total[above], carry) = add_words(total[above], words.get(above) else 0, carry)
+    above += 1
   }
+}
+
+inline fn add_words(a: u64, b: u64, carry: u64) -> (u64, u64) {
+  sum = U128 { low: a }.wrapping_add(U128 { low: b }).wrapping_add(U128 { low: carry })
+  (sum.low, sum.high)
+}
+
+// The last of `carries` is the one that comes into the row, and then the one that leaves it.
+inline fn add_rows(a: Row, b: Row, edit carries: Row) -> Row {
+  var sums = [u64(0); 8], outgoing = [u64(0); 8], full: u32 = 0
+  for k in 0..8 { sums[k] = a[k] +% b[k] }
+  for k in 0..8 {
+    outgoing[k] = if sums[k] < a[k] { 1 } else { 0 }
+  }
+
+  for k in 0..8 {
+    full |= if sums[k] == u64.max_value() { u32(1) << k } else { 0 }
+  }
+
+  // Only a word of all ones passes a carry on.
+  if full != 0 {
+    for _ in 0..8 {
+      passed = shifted_in(carries, outgoing)
+      for k in 0..8 {
+        outgoing[k] |= if sums[k] == u64.max_value() { passed[k] } else { 0 }
+      }
+    }
+  }
+
+  incoming = shifted_in(carries, outgoing)
+  for k in 0..8 { sums[k] +%= incoming[k] }
+  carries = outgoing
+  sums
 }
 
 // The total mustn't be the smaller.
@@ -79,19 +139,19 @@ pub simd fn subtract(edit total: [u64], words: [u64]) {
 
 // Returns `high * 2^shift + low`, with no zeros at its top.
 pub simd fn shift_and_add(high: [u64], shift: Size, low: [u64]) -> List<u64> {
-  var total = List<u64>.filled(max(shift / 64 + high.size, low.size) + 1, 0)
-  if not high.is_empty() {
-    edit moved = total[shift / 64..][..high.size + 1]
-    bits = shift % 64
-    moved[0] = high[0] <<% bits
-    for at in 1..high.size {
-      moved[at] = (high[at] <<% bits) | top_bits(high[at - 1], bits)
-    }
-
-    moved[high.size] = top_bits(high[high.size - 1], bits)
+  size = max(shift / 64 + high.size, low.size) + 1
+  var total = List<u64>(), carries = [u64(0); 8], before = [u64(0); 8]
+  total.reserve_exact(size + 8)
+  bits = shift % 64
+  for at in 0..size by 8 {
+    own = row_at(high, at - shift / 64)
+    below = shifted_in(before, own)
+    var moved = [u64(0); 8]
+    for k in 0..8 { moved[k] = (own[k] <<% bits) | top_bits(below[k], bits) }
+    total.extend(add_rows(moved, row_at(low, at), edit carries))
+    before = own
   }
 
-  add(edit total, low)
   trim(edit total)
   total
 }

@@ -1,3 +1,5 @@
+import ./plain
+
 test "a shifted sum equals lib big's" (high: List<u64>, shift: u8, low: List<u64>) {
   expect shift_and_add(high, shift, low)
     == Nat.from_limbs(high).shl(shift).add(Nat.from_limbs(low)).limbs
@@ -20,4 +22,13 @@ test "subtracting undoes adding" (a: List<u64>, b: List<u64>) {
   var total = Nat.from_limbs(a).add(Nat.from_limbs(b)).low_limbs(a.size + b.size + 1)
   subtract(edit total, b)
   expect to_nat(total) == Nat.from_limbs(a)
+}
+
+test "carries pass along rows of ones" (seed: u32, shift: u8) {
+  a = plain.patchy_words(seed, seed % 50)
+  b = plain.patchy_words(Int(seed) + 1, seed % 47)
+  var total = Nat.from_limbs(a).low_limbs(51)
+  add(edit total, b)
+  expect to_nat(total) == Nat.from_limbs(a).add(Nat.from_limbs(b))
+  expect shift_and_add(a, shift, b) == Nat.from_limbs(a).shl(shift).add(Nat.from_limbs(b)).limbs
 }

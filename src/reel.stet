@@ -39,13 +39,8 @@ pub simd fn Reel.new(words: [u64], first_bit: Size = 0, addend: Size = 0) -> Ree
 
 // Six words make a row.
 inline fn cut_row(words: [u64], at: Size, bit: Int) -> Digits {
-  var own = [u64(0); 8], moved = [u64(0); 8]
-  if at + 8 <= words.size {
-    for k in 0..8 { own[k] = words[at + k] }
-  } else {
-    for k in 0..8 { own[k] = words.get(at + k) else 0 }
-  }
-
+  own = limbs.row_at(words, at)
+  var moved = [u64(0); 8]
   above = [own[1], own[2], own[3], own[4], own[5], own[6], own[7], own[7]]
   for k in 0..8 { moved[k] = straddle(own[k], above[k], bit) }
   low = [moved[0], moved[0], moved[1], moved[2], moved[3], moved[3], moved[4], moved[5]]

@@ -5,6 +5,7 @@
 // if every one of its digits came out close to a whole number.
 import ./complex { Row, lanes }
 import ./fft { digit_start }
+import ./limbs { shifted_in }
 
 pub type TransformSize = Size where it >= 32, it.is_power_of_two()
 
@@ -18,8 +19,6 @@ const two_to_52_bits: u64 = 0x4330_0000_0000_0000
 // and is within `max_rounding` of a whole number.
 const digit_bound = 1 << 49
 const max_rounding = 0.25
-
-type Words = [u64; 8]
 
 pub type Spectrum { pub readonly size: TransformSize, rows: List<Row> }
 
@@ -63,7 +62,12 @@ simd fn pack<d>(words: [u64], size: TransformSize) -> List<Row> {
   rows.reserve_exact(size / 16 * d)
   for at in 0..size / 2 by 8 {
     re = digits_at<d>(words, at)
-    im = digits_at<d>(words, at + size / 2)
+    im = if at + size / 2 <= words.size {
+      digits_at<d>(words, at + size / 2)
+    } else {
+      [[0.0; 8]; d]
+    }
+
     for k in 0..d { rows.push(Row { re: re[k], im: im[k] }) }
   }
 
@@ -73,13 +77,7 @@ simd fn pack<d>(words: [u64], size: TransformSize) -> List<Row> {
 // Cuts eight words into digits that lie on both sides of 0, which keeps the products' sums small.
 // Half of its range is added to each digit, with carries, and then taken off without them.
 inline fn digits_at<d>(words: [u64], at: Size) -> [[F64; 8]; d] {
-  var own = [u64(0); 8]
-  if at + 8 <= words.size {
-    for k in 0..8 { own[k] = words[at + k] }
-  } else if at < words.size {
-    for k in 0..8 { own[k] = words.get(at + k) else 0 }
-  }
-
+  own = limbs.row_at(words, at)
   below = shifted_in([words.get(at - 1) else 0; 8], own)
 
   var halves: u64 = 0, digits = [[0.0; 8]; d]
@@ -97,73 +95,89 @@ inline fn digits_at<d>(words: [u64], at: Size) -> [[F64; 8]; d] {
   digits
 }
 
-inline fn shifted_in(before: Words, own: Words) -> Words {
-  [before[7], own[0], own[1], own[2], own[3], own[4], own[5], own[6]]
-}
-
 simd fn unpack<d>(rows: [Row], from: Size, to: Size) -> List<u64>? {
-  var words = List<u64>.filled((to - from).round_up(8), 0)
-  var carries = [u64(0); 8], all_bits = [u64(0); 8], worst = [0.0; 8]
-  for at in 0..words.size / 8 {
-    first = (from / 8 + at) * d
-    var low = [u64(0); 8], high = [0; 8]
-    for digit in 0..d {
-      value = if first < rows.size {
-        rows[first + digit].re
-      } else {
-        rows[first - rows.size + digit].im
-      }
-
-      // Adding 2^52 rounds a float, and leaves the whole number in its low bits.
-      offset = two_to_52 + F64(digit_bound)
-      start = digit_start(digit, d)
-      width = digit_start(digit + 1, d) - start
-      for k in 0..8 {
-        rounded = value[k] + offset
-        rounding = (rounded - offset - value[k]).abs()
-        worst[k] = if rounding > worst[k] { rounding } else { worst[k] }
-        raised = rounded.bits() ^ two_to_52_bits
-        all_bits[k] |= raised
-        sum = Int.wrap(raised) -% digit_bound +% high[k]
-        low[k] |= (u64.wrap(sum) & ((u64(1) << width) - 1)) <<% start
-        high[k] = sum >> width
-      }
-    }
-
-    // Carries are signed, in two's complement. One that's added seldom leads to another.
-    var outgoing = [u64(0); 8], sums = [u64(0); 8], flipped: u32 = 0
-    for k in 0..8 { outgoing[k] = u64.wrap(high[k]) }
-    incoming = shifted_in(carries, outgoing)
-    for k in 0..8 { sums[k] = low[k] +% incoming[k] }
-    for k in 0..8 {
-      flipped |= if Int.wrap(sums[k] ^ low[k]) < 0 { u32(1) << k } else { 0 }
-    }
-
-    edit own = words.chunk(at, 8)
-    for k in 0..8 { own[k] = sums[k] }
-    carries = outgoing
-    if flipped != 0 {
-      var carry: i128 = 0
-      for k in 0..8 {
-        carry += i128(low[k]) + Int.wrap(incoming[k])
-        own[k] = u64.wrap(carry)
-        carry >>= 64
-      }
-
-      carries = [outgoing[7] +% u64.wrap(carry); 8]
-    }
+  var words = List<u64>(), reader = Reader {}
+  words.reserve_exact(to - from + 8)
+  half = rows.size / d
+  for at in from / 8..min(to.ceil_div(8), half) {
+    digits = rows.chunk(at, d)
+    words.extend(reader.next<d>(k => digits[k].re))
   }
 
-  var doubts: u32 = 0
-  for k in 0..8 {
-    doubts |= if (worst[k] > max_rounding) | (all_bits[k] >= 2 * digit_bound) {
-      u32(1) << k
-    } else {
-      0
-    }
+  for at in max(from / 8, half)..to.ceil_div(8) {
+    digits = rows.chunk(at - half, d)
+    words.extend(reader.next<d>(k => digits[k].im))
   }
 
-  if doubts != 0 { return none }
+  if reader.has_doubts() { return none }
   words.truncate(to - from)
   words
+}
+
+// Rounds digits and joins them into words. Its carries are signed, in two's complement.
+type Reader {
+  carries: limbs.Row = [0; 8],
+  all_bits: limbs.Row = [0; 8],
+  worst_rounding: [F64; 8] = [0.0; 8],
+}
+
+inline fn Reader.next<d>(edit self, digit_row: fn(Int) -> [F64; 8]) -> limbs.Row {
+  var low = [u64(0); 8], high = [u64(0); 8], carried_bias = 0
+  for digit in 0..d {
+    value = digit_row(digit)
+    start = digit_start(digit, d)
+    width = digit_start(digit + 1, d) - start
+
+    // Adding 2^52 rounds a float, and leaves the whole number in its low bits. A bias makes that
+    // positive, and the part of it that's carried is left out of the next digit's.
+    offset = two_to_52 + F64(digit_bound - carried_bias)
+    carried_bias = digit_bound >> width
+    for k in 0..8 {
+      rounded = value[k] + offset
+      rounding = (rounded - offset - value[k]).abs()
+      @worst_rounding[k] = if rounding > @worst_rounding[k] { rounding } else { @worst_rounding[k] }
+      biased = rounded.bits() ^ two_to_52_bits
+      @all_bits[k] |= biased
+      sum = biased +% high[k]
+      low[k] |= (sum <<% start) & (u64.max_value() >> (64 - start - width))
+      high[k] = sum >> width
+    }
+  }
+
+  var sums = [u64(0); 8], flipped: u32 = 0
+  for k in 0..8 { high[k] -%= u64(carried_bias) }
+  incoming = shifted_in(@carries, high)
+  for k in 0..8 { sums[k] = low[k] +% incoming[k] }
+  for k in 0..8 {
+    flipped |= if Int.wrap(sums[k] ^ low[k]) < 0 { u32(1) << k } else { 0 }
+  }
+
+  @carries = high
+
+  // A carry can only lead to another if it flips its word's top bit, which is rare.
+  if flipped != 0 {
+    var carry: i128 = 0, rippled = [u64(0); 8]
+    for k in 0..8 {
+      carry += i128(low[k]) + Int.wrap(incoming[k])
+      rippled[k] = u64.wrap(carry)
+      carry >>= 64
+    }
+
+    (sums, @carries) = (rippled, [high[7] +% u64.wrap(carry); 8])
+  }
+
+  sums
+}
+
+inline fn Reader.has_doubts(self) -> Bool {
+  var loose: u32 = 0, large: u32 = 0
+  for k in 0..8 {
+    loose |= if @worst_rounding[k] > max_rounding { u32(1) << k } else { 0 }
+  }
+
+  for k in 0..8 {
+    large |= if @all_bits[k] >= 2 * digit_bound { u32(1) << k } else { 0 }
+  }
+
+  (loose | large) != 0
 }
