@@ -15,14 +15,14 @@ pub fn Divisor.new(factor: read Factor, precision: Size) -> Divisor {
 
 // Returns 2^(64 * (words.size + precision)) / words, less no more than a few units.
 fn reciprocal_of(words: [u64], precision: Size) -> Nat {
-  // Rounding the divisor up keeps the answer from being too high.
+  // The answer times the divisor, which is rounded up, stays strictly below the power of two.
   var top =
     List<u64>.filled(max(0, precision + 2 - words.size), 0) + words.last_items(precision + 2)
   top.push(0)
   limbs.add(edit top, [1])
   if precision <= 8 {
-    whole = Nat.from_u64(1).shl(64 * (2 * precision + 2))
-    return whole.long_div_rem(limbs.to_nat(top))?.quotient else panic("it's been rounded up")
+    all_ones = Nat.from_limbs(List.filled(2 * precision + 2, u64.max_value()))
+    return all_ones.long_div_rem(limbs.to_nat(top))?.quotient else panic("it's been rounded up")
   }
 
   // Newton's step doubles the precision. The rough answer times the divisor is just below a power

@@ -11,6 +11,11 @@ test "a reciprocal is never too high, or more than a few units too low" (
   expect exact.checked_sub(reciprocal_of(words, precision))?.to_u64() is some(gap) and gap <= 4
 }
 
+test "nor is that of a divisor which rounds up to a power of two" {
+  words = List.filled(24, u64.max_value()) + [1]
+  expect reciprocal_of(words, 9).mul(Nat.from_limbs(words)).bit_length() == 64 * (25 + 9)
+}
+
 test "a quotient and a remainder equal lib big's" (seed: u32, top: u64, size: u8) {
   factor = Factor(Nat.from_limbs(patchy_words(seed, seed % 50) + [max(top, 1)]), 50)
   var words = patchy_words(Int(seed) + 1, size)
