@@ -5,8 +5,8 @@
 // X^length - root(node)^2, and a butterfly splits it between the nodes 2 * node and 2 * node + 1.
 import ./complex { Row, butterfly, root, unbutterfly }
 
-const top_node = 2
-const share_from_rows = 4096
+pub const top_node = 2
+const share_from_rows = 16_384
 
 const lane_roots = [complex.first_roots(2), complex.first_roots(4), complex.first_roots(8)]
 
@@ -20,11 +20,12 @@ pub inline fn digit_start(digit: Int, digits_per_word: Int) -> Int {
   (64 * digit + digits_per_word - 1) / digits_per_word
 }
 
-// The spectrum is only read in order to multiply.
-pub fn run<d>(job: Job, edit rows: [Row], spectrum: [Row]) {
-  require rows.size % (2 * d) == 0, (rows.size / d).is_power_of_two()
+// Does the job for the top node or one below it. The spectrum is only read in order to multiply.
+pub fn run<d>(job: Job, edit rows: [Row], spectrum: [Row], node: Size) {
+  require rows.size % (2 * d) == 0, (rows.size / d).is_power_of_two(), node >= top_node
 
-  visit<d>(job, edit rows, spectrum, top_node, 1.0 / F64(8 * (rows.size / d)))
+  whole_length = (8 * (rows.size / d)) << (node.bit_width() - top_node.bit_width())
+  visit<d>(job, edit rows, spectrum, node, 1.0 / F64(whole_length))
 }
 
 // Each subtree is finished before the next is begun, so that it stays in the cache.
@@ -115,6 +116,20 @@ simd fn join<ways>(edit rows: [Row], node: Size) {
 
     for k in 0..ways { rows[at + k * size] = column[k] }
   }
+}
+
+// Goes up the last two levels, for the rows `at..at + size` of each quarter.
+pub simd fn join_quarters(quarters: [List<Row>], at: Size, size: Size) -> List<Row> {
+  twiddles = twiddles_below<4>(top_node)
+  var rows = List.filled(4 * size, Row {})
+  for k in 0..size {
+    (a, b) = unbutterfly(quarters[0][at + k], quarters[1][at + k], twiddles[2])
+    (c, d) = unbutterfly(quarters[2][at + k], quarters[3][at + k], twiddles[3])
+    (rows[k], rows[2 * size + k]) = unbutterfly(a, c, twiddles[1])
+    (rows[size + k], rows[3 * size + k]) = unbutterfly(b, d, twiddles[1])
+  }
+
+  rows
 }
 
 // A node of 16 coefficients, whose last four levels are worked in registers.

@@ -10,9 +10,10 @@ import ./rule { Multiplier, Span }
 // and for luck, they then just fill a transform, and so do those of each rung above it.
 const lowest_product_bits = 7560.0
 
-// A number gets the rungs that are up to this fraction of its length. A higher one would save a few
-// passes over the number, but its transforms would need more cache and memory.
-const number_to_rung = 4
+// A number gets the long rungs that are up to this fraction of its length. A higher one would save
+// a few passes over the number, but its transforms would need more cache and memory.
+const number_to_rung = 3.5
+const long_rung_bits = 200_000
 
 // A stretch nearly always uses up the span's odd steps before its halvings.
 pub data Rung { span: Span, factor: Factor }
@@ -31,7 +32,10 @@ pub fn Ladder.extend(edit self, bits: Size) {
   loop {
     odd_steps = @lowest_odd_steps << @rungs.size
     span = Span { halvings: 2 * odd_steps + slack(odd_steps), odd_steps }
-    if number_to_rung * odd_steps * max(2, @multiplier.bit_width() - 1) > bits { return }
+    rung_bits = odd_steps * max(2, @multiplier.bit_width() - 1)
+    if rung_bits > min(bits, long_rung_bits) and number_to_rung * F64(rung_bits) > F64(bits) {
+      return
+    }
 
     power = if @rungs.last() is some(below) {
       product.square(below.factor.number)

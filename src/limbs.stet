@@ -144,6 +144,7 @@ pub simd fn shift_and_add(high: [u64], shift: Size, low: [u64]) -> List<u64> {
   total.reserve_exact(size + 8)
   bits = shift % 64
   for at in 0..size by 8 {
+    high.prefetch(at + 192)  // It has often just been written by another core.
     own = row_at(high, at - shift / 64)
     below = shifted_in(before, own)
     var moved = [u64(0); 8]

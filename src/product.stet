@@ -34,7 +34,9 @@ pub fn Factor.times(self, words: [u64]) -> List<u64> {
 
   var total = List<u64>.filled(words.size + own.size, 0)
   batch = batch_words.round_up(block)
-  if words.size <= batch {
+
+  // A large transform already uses every core, and several at once would only take more memory.
+  if words.size <= batch or @spectrum.size > spectrum.most_for_one_part {
     for at in 0..words.size by block {
       limbs.add(edit total[at..], @times(words[at..].first_items(block)))
     }
