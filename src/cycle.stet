@@ -8,24 +8,24 @@ import ./rule { Point, Steps }
 pub data Cycle { entry: Point, length: Steps, smallest: Nat }
 
 // Remembers each number that a flight has stopped at. Jumps are long, so there are few of them.
-pub type Logbook { start: Point, steps_by_fingerprint: Map<u64, Steps> }
+pub type Logbook { start: read Nat, steps_by_fingerprint: Map<u64, Steps> }
 
-pub fn Logbook.new(start: Nat) -> Logbook {
-  Logbook { start: Point { number: start }, steps_by_fingerprint: Map() }
-}
+pub fn Logbook.new(start: read Nat) -> Logbook { Logbook { start, steps_by_fingerprint: Map() } }
 
 // Records a stop. Returns the cycle if the flight has stopped at this number before.
 pub fn Logbook.visit(edit self, here: Point, jumper: Jumper) -> Cycle? {
   key = fingerprint(here.number)
-  seen_at = @steps_by_fingerprint.get(key)
+  seen = @steps_by_fingerprint.get(key)
   @steps_by_fingerprint[key] = here.steps
+  seen_at = try seen
 
   // Two numbers may share a fingerprint, so the earlier one is worked out again and compared.
-  earlier = jumper.travel(@start, try seen_at)
+  start = Point { number: @start }
+  earlier = jumper.travel(start, seen_at)
   if earlier.number != here.number { return none }
 
   (length, smallest) = go_around(here.number, jumper)
-  Cycle { entry: find_entry(@start, earlier, length, jumper), length, smallest }
+  Cycle { entry: find_entry(start, earlier, length, jumper), length, smallest }
 }
 
 // No two numbers of one word have the same fingerprint. Of a long number, only the ends are read.

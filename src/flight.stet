@@ -1,8 +1,8 @@
 // Follows a number until it reaches 1, repeats or runs out of steps, jumping wherever that's safe.
 import big { Nat }
 import ./cycle { Cycle, Logbook }
-import ./jump { Jump, Jumper }
-import ./profile { Height }
+import ./jump { Jumper }
+import ./profile { Height, Profile }
 import ./rule { Multiplier, Point, Span, Steps }
 
 // How far to look ahead, in order to choose between a long jump and a short one.
@@ -44,86 +44,75 @@ fn Pilot.new(start: Nat) -> Pilot {
   Pilot { here: Point { number: start }, peak: Point { number: start } }
 }
 
-fn Pilot.land(self, ending: Ending) -> Flight { Flight { ending, last: @here, peak: @peak } }
+fn Pilot.land(take self, ending: Ending) -> Flight { Flight { ending, last: @here, peak: @peak } }
 
 // Moves on by at least one step.
 fn Pilot.advance(edit self, edit jumper: Jumper, limit: Steps) {
   require @here.steps < limit
 
   headroom = profile.headroom(@peak.number, @here.number)
-  match take plan_leg(edit jumper, @here, headroom, limit) {
-    :none_fits => @step(jumper.multiplier)
-    :clear(jump) => @here = take jump.landing
-    :has_summit(jump, halvings) => {
-      @climb(edit jumper, jump, halvings, limit)
-      @step(jumper.multiplier)
+  if plan_leg(edit jumper, @here, headroom, limit) is some(leg) {
+    :stop_after(stop) = leg.profile.judge(headroom, jumper.tuning.floor_bits) else {
+      @here = leg.landing else jumper.jump(@here, Span.of_halvings(leg.profile.halvings)).landing
+      return
     }
+
+    @climb(edit jumper, leg, stop, limit)
   }
+
+  @step(jumper.multiplier)
 }
 
-// Takes each jump whose summit is certainly beaten in the next one. Stops just before the first
+// Takes each leg whose summit is certainly beaten in the next one. Stops just before the first
 // summit that isn't.
-fn Pilot.climb(edit self, edit jumper: Jumper, take jump: Jump, first_stop: Size, limit: Steps) {
+fn Pilot.climb(edit self, edit jumper: Jumper, take leg: Leg, first_stop: Size, limit: Steps) {
   var stop = first_stop
-  while is_climbing(jump.profile, stop) {
-    :has_summit(next, _) = plan_leg(edit jumper, jump.landing, no_headroom, limit) else break
-    var both = copy jump.profile
+  while leg.landing.take() is some(landing) and is_climbing(leg.profile, stop) {
+    next = plan_leg(edit jumper, landing, no_headroom, limit) else break
+    var both = copy leg.profile
     both.extend(next.profile)
     :stop_after(later) = both.judge(no_headroom, jumper.tuning.floor_bits) else break
-    if later < jump.profile.halvings { break }
+    if later < leg.profile.halvings { break }
 
-    stop = later - jump.profile.halvings
-    @here = replace(edit jump, next).landing
+    stop = later - leg.profile.halvings
+    (@here, leg) = (landing, next)
   }
 
   if stop > 0 { @here = jumper.jump(@here, Span.of_halvings(stop)).landing }
 }
 
 // Is the summit, which comes after `stop` halvings, in the stretch's second half?
-fn is_climbing(stretch: profile.Profile, stop: Size) -> Bool { 2 * stop >= stretch.halvings }
+fn is_climbing(stretch: Profile, stop: Size) -> Bool { 2 * stop >= stretch.halvings }
 
-type Leg =
-  | none_fits
-  | clear(Jump)
-  | has_summit(Jump, Size)  // The summit may be a record, and comes after this many halvings.
+// A stretch that isn't too close to judge. It has no landing yet if that's unlikely to be used.
+type Leg { profile: Profile, landing: Point? = none }
 
-// Works out a jump that can be judged. Whatever lies past a summit is worked out for nothing, so
-// it's only a long one if a glance shows the flight keeping below its peak, or climbing.
-fn plan_leg(edit jumper: Jumper, from: Point, headroom: Height, limit: Steps) -> Leg {
-  var most = jumper.reach(from, limit).within(glance)
-  if most.is_empty() { return :none_fits }
+// Whatever lies past a summit is worked out for nothing. So a leg is only long if a glance shows
+// the flight keeping below its peak, or climbing. Returns none if there's no room to jump.
+fn plan_leg(edit jumper: Jumper, from: Point, headroom: Height, limit: Steps) -> Leg? {
+  near = jumper.reach(from, limit).within(glance)
+  if near.is_empty() { return none }
 
   floor_bits = jumper.tuning.floor_bits
-  ahead = jumper.scout(from.number, most)
-  is_promising = match ahead.judge(headroom, floor_bits) {
+  var leg = Leg { profile: jumper.scout(from.number, near) }
+  is_promising = match leg.profile.judge(headroom, floor_bits) {
     :clear => true
-    :stop_after(stop) => is_climbing(ahead, stop)
+    :stop_after(stop) => is_climbing(leg.profile, stop)
     :too_close => false
   }
 
   if is_promising {
     jumper.prepare(from.number)
-    most = jumper.stride(from, limit)
-  } else {
-    most = shorten(jumper, from.number, most, headroom)
+    jump = jumper.jump(from, jumper.stride(from, limit))
+    leg = Leg { profile: jump.profile, landing: jump.landing }
   }
 
-  loop {
-    jump = jumper.jump(from, most)
-    match jump.profile.judge(headroom, floor_bits) {
-      :clear => return :clear(jump)
-      :stop_after(stop) => return :has_summit(jump, stop)
-      :too_close =>
-        most = shorten(jumper, from.number, Span.of_halvings(jump.profile.halvings / 2), headroom)
-    }
+  // A stretch of one halving can always be judged.
+  while leg.profile.judge(headroom, floor_bits) is :too_close {
+    leg = Leg { profile: jumper.scout(from.number, Span.of_halvings(leg.profile.halvings / 2)) }
   }
-}
 
-// Halves a span until its stretch can be judged, as one of a single halving always can.
-fn shorten(jumper: Jumper, number: Nat, most: Span, headroom: Height) -> Span {
-  ahead = jumper.scout(number, most)
-  if ahead.judge(headroom, jumper.tuning.floor_bits) is not :too_close { return most }
-  shorten(jumper, number, Span.of_halvings(ahead.halvings / 2), headroom)
+  leg
 }
 
 // Only a single step ever sets the peak, and by comparing whole numbers.
