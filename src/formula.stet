@@ -36,10 +36,20 @@ pub fn evaluate(formula: [u8]) -> Nat fails Problem {
   total.magnitude
 }
 
+// Returns the digits of a valid formula's value, if it's just a decimal numeral.
+pub fn own_digits(take formula: List<u8>) -> Text? {
+  if not numerals.is_numeral(formula.trim()) { return none }
+
+  formula.truncate(formula.trim_end().size)
+  formula.remove_range(0, try formula.find_where(byte => byte is '1'..='9'))
+  formula.into_text()
+}
+
 fn multiply_out(term: [u8]) -> Nat fails Problem {
   var total = Nat.from_u64(1)
   for factor in term.split('*') {
-    total = limbs.to_nat(multiply(total.limbs, tower(factor).limbs))
+    next = tower(factor)
+    total = if total.to_u64() == 1 { next } else { limbs.to_nat(multiply(total.limbs, next.limbs)) }
   }
 
   total
@@ -51,9 +61,9 @@ fn tower(factor: [u8]) -> Nat fails Problem {
   total
 }
 
-fn raise(base: Nat, exponent: Nat) -> Nat fails Problem {
+fn raise(take base: Nat, exponent: Nat) -> Nat fails Problem {
   if exponent.is_zero() { return Nat.from_u64(1) }
-  if base.bit_length() <= 1 { return base }
+  if base.bit_length() <= 1 or exponent.to_u64() == 1 { return base }
 
   count = exponent.to_u64() else fail :too_large
   if i128(count) * (base.bit_length() - 1) >= impossible_bits { fail :too_large }

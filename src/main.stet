@@ -23,20 +23,23 @@ Options is cli.Cli {
 // Under 3n+1 a random number takes about 7 steps for each of its bits, and 2^n - 1 about 13.
 fn default_limit(start: Nat) -> Steps { 1_000_000 + 50 * start.bit_length() }
 
-fn read_start(argument: Str) -> Nat {
-  if argument == "-" { formula.evaluate(io.read_stdin()) } else { formula.evaluate(argument) }
+fn read_start(options: Options) -> report.Start {
+  written = if options.start == "-" { io.read_stdin() } else { copy options.start.bytes }
+  number = formula.evaluate(written)
+  report.Start { number, digits: if options.full { formula.own_digits(written) } else { none } }
 }
 
 fn main() -> u8 {
   options = cli.read<Options>("hailstone") catch e { return cli.report(e) }
-  start = read_start(options.start) catch e {
+  start = read_start(options) catch e {
     return match e {
       formula.Problem(problem) => io.report(2, "hailstone: START {problem.message}")
       io.Error(reason) => io.report(2, "hailstone: {reason}")
     }
   }
 
-  flown = flight.follow(start, Jumper(options.multiplier), options.limit else default_limit(start))
+  limit = options.limit else default_limit(start.number)
+  flown = flight.follow(start.number, Jumper(options.multiplier), limit)
   for piece in report.describe(start, options.multiplier, flown, options.full) {
     io.write_stdout(piece) catch e { return io.report(3, "hailstone: the report was lost: {e}") }
   }

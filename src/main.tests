@@ -91,3 +91,10 @@ test "a wrong command line is refused" with scenarios {
     expect run_command("").exit_code == 2
   })
 }
+
+test "a start is shown in full the same way, however it was written" with scenarios {
+  with_tool(() => {
+    expect run_command("- --full", input: each(" 00270\n", "0x10e", "27*10")) == run_command("270")
+    expect run_command("013 -m 5 --full") == run_command("13 -m 5")
+  })
+}

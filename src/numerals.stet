@@ -26,9 +26,11 @@ pub fn powers_of_five(digits: Size) -> List<Factor> {
   powers
 }
 
-// Returns none unless there are digits, and nothing else.
+pub fn is_numeral(text: [u8]) -> Bool { 0 < text.size and text.skip(0, digit_set) == text.size }
+
 pub fn parse(digits: [u8]) -> Nat? {
-  if digits.is_empty() or digits.skip(0, digit_set) < digits.size { return none }
+  if not is_numeral(digits) { return none }
+  if digits.size <= short_digits { return limbs.to_nat(parse_short(digits)) }
   limbs.to_nat(parse_in_halves(digits, powers_of_five(digits.size)))
 }
 
