@@ -52,8 +52,8 @@ pub fn Jumper.prepare(edit self, number: Nat) { @ladder.extend(number.bit_length
 // Returns the most steps of each kind that a jump from here may have. A halving takes one bit off
 // the number, and about a third of all steps are odd.
 pub fn Jumper.reach(self, here: Point, limit: Steps) -> Span {
-  tested claim result.halvings == 0 or here.steps + result.halvings + result.odd_steps <= limit
-  tested claim result.halvings == 0
+  claim result.halvings == 0 or here.steps + result.halvings + result.odd_steps <= limit
+  claim result.halvings == 0
     or here.number.value() >= big.power(2, result.halvings + @tuning.floor_bits)
 
   spare_bits = max(0, here.number.bit_length() - 1 - @tuning.floor_bits)
@@ -63,6 +63,9 @@ pub fn Jumper.reach(self, here: Point, limit: Steps) -> Span {
 
 // Returns the span of the best long jump from here, which is usually a rung's.
 pub fn Jumper.stride(self, here: Point, limit: Steps) -> Span {
+  claim result.halvings <= @reach(here, limit).halvings
+  claim result.odd_steps <= @reach(here, limit).odd_steps
+
   reach = @reach(here, limit)
   spare_bits = here.number.bit_length() - 1 - @tuning.floor_bits
   rung = @ladder.rungs.last_where(it => it.span.halvings <= spare_bits) else return reach

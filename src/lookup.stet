@@ -11,7 +11,7 @@ const usual_factor_bits = 40.0
 
 // Tables of this width, which are those of the multipliers up to 5, have a loop of their own.
 const sprint_bits = 12
-const sprint_halvings = 8 * digit_bits
+const sprint_halvings = 16 * digit_bits
 
 pub type IndexBits = Int where 1 <= it <= 16
 
