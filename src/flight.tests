@@ -114,6 +114,15 @@ test "so do long climbs, long falls, and a climb that comes after a fall" {
   }
 }
 
+test "so does a flight through patterned bits, on a ladder of many rungs" (
+  seed: u32,
+  split_above: u8,
+) {
+  jumper =
+    Jumper(each(3, 5), Tuning { index_bits: 4, split_above: Int(split_above) + 1, share_above: 50 })
+  expect_plain(Nat.from_limbs(plain.patchy_words(seed, 16) + [1]), jumper, 2500)
+}
+
 test "a cycle is found and measured exactly, even with jumps inside it" {
   (start, multiplier) = each((u64(13), u64(5)), (17, 5), (27, 181), (35, 181))
   jumper = Jumper(multiplier, Tuning { index_bits: 2, floor_bits: each(1, 3, 64) })

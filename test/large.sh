@@ -25,3 +25,25 @@ whole=$(steps 2^10000000-1)
 
 "$PROGRAM" '13*2^10000000' --multiplier 5 > out
 grep -qxF 'entry:   416 at step 9999995' out || { cat out; exit 1; }
+
+# These figures are from an earlier version, which did all of its arithmetic in whole numbers.
+"$PROGRAM" 3^20000000+2 > out
+"$PROGRAM" 7 --multiplier 5 --limit 200000000 >> out || [ $? -eq 1 ]
+diff - out <<'END'
+start:   12427771189015616763...66565573104400000003 (9542426 digits)
+rule:    3n+1
+outcome: reached 1
+steps:   229180141 (76396037 odd, 152784104 even)
+peak:    55924970350570275434...99545078969800000016 (9542426 digits) at step 3
+start:   7
+rule:    5n+1
+outcome: unfinished, stopped at the step limit
+last:    55358191131016508648...85875169248149023766 (6460022 digits)
+steps:   200000000 (66666020 odd, 133333980 even)
+peak:    72559088279245958215...52782301836933888416 (6460022 digits) at step 199999983
+END
+
+# Six million digits are written out, and read back in. The checksum is that version's too.
+"$PROGRAM" 7^7100000 --full > out
+[ "$(cksum < out)" = "395438475 12000506" ] || { echo "7^7100000 has the wrong digits"; exit 1; }
+head -n 1 out | cut -c 10- | "$PROGRAM" - --full | cmp - out
