@@ -102,7 +102,7 @@ fn plan_leg(edit jumper: Jumper, from: Point, headroom: Height, limit: Steps) ->
   }
 
   if is_promising {
-    jumper.prepare(from.number)
+    jumper.prepare(from.number.bit_length(), limit - from.steps)
     jump = jumper.jump(from, jumper.stride(from, limit))
     leg = Leg { profile: jump.profile, landing: jump.landing }
   }

@@ -46,8 +46,10 @@ pub fn Jumper.new(multiplier: Multiplier, tuning: Tuning = Tuning {}) -> Jumper 
   }
 }
 
-// Gets ready to jump from this number. Without that a long jump is still right, but slow.
-pub fn Jumper.prepare(edit self, number: Nat) { @ladder.extend(number.bit_length()) }
+// Gets ready for a number of this many bits. Without that a long jump is still right, but slow.
+pub fn Jumper.prepare(edit self, bits: Size, steps_left: Steps = Int.max_value()) {
+  @ladder.extend(bits, steps_left / 3)
+}
 
 // Returns the most steps of each kind that a jump from here may have. A halving takes one bit off
 // the number, and about a third of all steps are odd.

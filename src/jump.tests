@@ -25,7 +25,7 @@ test "a jump has the effect and the profile of its single steps" (
   var jumper =
     Jumper.new(multiplier, Tuning { index_bits: 3, split_above: Int(split_above) + 1, share_above })
 
-  jumper.prepare(Nat.from_u64(1).shl(400 * multiplier.bit_width()))
+  jumper.prepare(400 * multiplier.bit_width())
   jump = jumper.jump(Point { number: start }, Span.of_halvings(halvings))
   (number, odd_steps) = plain.after_halvings(start, multiplier, halvings)
   expect jump.landing == Point { number, steps: halvings + odd_steps, odd_steps }
@@ -40,7 +40,7 @@ test "so has a jump of a whole rung, whichever of its counts runs out" (
   from = Point { number: Nat.from_limbs(plain.patchy_words(seed, 60) + [1]) }
   tuning = Tuning { index_bits: 4, split_above: Int(split_above) + 1, share_above: seed % 600 }
   var jumper = Jumper(multiplier, tuning)
-  jumper.prepare(from.number)
+  jumper.prepare(from.number.bit_length())
   most = jumper.stride(from, 100_000)
   jump = jumper.jump(from, most)
   expect most.minus(jump.profile.span()).is_empty()
@@ -65,7 +65,7 @@ test "so has a jump along a streak of zeros or ones" (high: u64, count: u8, halv
 // A run of ones leaves a drift of 1.5 to the power of its length.
 test "a glide is exact however much drift it ends with, until it gives up" {
   var jumper = Jumper(3, Tuning { index_bits: 4, split_above: each(16, 100) })
-  jumper.prepare(plain.random_number(1, 2000))
+  jumper.prepare(2000)
   for ones in 1..120 {
     odd = plain.random_number(ones, 500).shl(ones).checked_sub(Nat.from_u64(1))
       else panic("it's above 0")

@@ -28,9 +28,11 @@ pub fn Ladder.new(multiplier: Multiplier, most_lowest_halvings: Int) -> Ladder {
 }
 
 // Adds the rungs that a number of this many bits calls for.
-pub fn Ladder.extend(edit self, bits: Size) {
+pub fn Ladder.extend(edit self, bits: Size, most_odd_steps: Int) {
   loop {
     odd_steps = @lowest_odd_steps << @rungs.size
+    if odd_steps > most_odd_steps { return }
+
     span = Span { halvings: 2 * odd_steps + slack(odd_steps), odd_steps }
     rung_bits = odd_steps * max(2, @multiplier.bit_width() - 1)
     if rung_bits > min(bits, long_rung_bits) and number_to_rung * F64(rung_bits) > F64(bits) {
