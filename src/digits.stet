@@ -34,12 +34,12 @@ fn in_parts(number: Nat, top: Divisor, fives: [Factor]) -> Text {
   }
 
   var text = List<u8>.filled(max(1, parts.size * part_digits), '0')
-  parallel.each_index(parts.size, k => {
-    size = short_words << fives.size
-    var fraction = top.estimate(parts[k], 1 + twos - size)
+  size = short_words << fives.size
+  while parts.pop() is some(part) {
+    var fraction = top.estimate(part, 1 + twos - size)
     fraction.grow_to(size, 0)
-    write_fraction(edit fraction, fives, edit text.chunk(k, part_digits))
-  })
+    write_fraction(edit fraction, fives, edit text.chunk(parts.size, part_digits))
+  }
 
   text.remove_range(0, min(text.skip(0, "0"), text.size - 1))
   text.into_text() else panic("digits are ASCII")
