@@ -1,7 +1,7 @@
 # Notes
 
 ## Open questions about the spec
-- **What does it mean to skip a new peak?** On a climb nearly every odd step sets a record, which the next one beats, so stopping at each would leave 2^n - 1 and 5n+1 with no jumps at all. We take the rule to be about records that could turn out to be the flight's peak. A jump may pass a number only if that's certainly no higher than the peak so far, or certainly lower than the number that the jump lands just before. That number is then reached by a single step.
+- **What does it mean to skip a new peak?** On a climb nearly every odd step sets a record, which the next one beats, so stopping at each would leave 2^n - 1 and 5n+1 with no jumps at all. We take the rule to be about records that could turn out to be the flight's peak. A jump may pass a number only if that's certainly no higher than the peak so far, or certainly lower than a later one. Jumps stop just before the last number of such a chain, which is then reached by a single step.
 - **What's the limit?** The spec doesn't say. Here it's a number of steps, and nothing else is limited but by memory.
 - **Is 1 the finish for every multiplier?** We say that it is, though under 5n+1 it lies on a cycle of seven steps.
 

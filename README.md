@@ -1,5 +1,5 @@
 # hailstone
-Follows a number under the rule of halving it when it's even, and tripling it and adding one when it's odd. It's made for enormous numbers: a start of a million bits takes a fraction of a second.
+Follows a number under the rule of halving it when it's even, and tripling it and adding one when it's odd. It's made for enormous numbers: a start of 20 million bits takes a quarter of a second.
 
     $ stet build -o hailstone
     $ ./hailstone 2^1000000-1
@@ -36,18 +36,32 @@ The exit code is 0 for reaching 1 or a cycle, 1 for unfinished, 2 for wrong inpu
 
 ## How it works
 A number's lowest h bits decide all of its steps up to the h-th halving, and those steps amount to one multiplication and one addition.
-- src/lookup.stet has those for every value of the low 12 bits. It chains entries until the factor fills a word, and applies them in one pass over the words.
-- src/jump.stet makes longer jumps from those passes, and the longest from two halves each, so that the time grows little faster than the number's length.
-- src/profile.stet bounds how high a jump would climb. If it might hide a record, src/flight.stet stops it short, and takes a single step onto the summit. Below 2^64 every step is single.
+- src/lookup.stet has those for every value of the low 12 bits, or fewer for a multiplier above 5. It joins entries into a hop, which src/reel.stet applies in one multiply-and-add pass.
+- src/jump.stet makes jumps from hops, and long jumps from shorter ones, so that the time grows little faster than the number's length. A long jump has a standard count of odd steps (src/ladder.stet). So its factor is known ahead, and other cores multiply the high words while the low ones are followed.
+- While a flight falls, src/glide.stet works out only the bits that decide the next steps. src/streak.stet takes a run of zeros, or of ones under 3n+1, in one go.
+- src/trail.stet and src/profile.stet bound how high a jump would climb. If it might hide the peak, src/flight.stet stops it short, and takes a single step onto the summit. Below 2^64 every step is single.
+- src/product.stet multiplies by Fourier transforms in floating point. src/numerals.stet reads decimal with it, and src/digits.stet writes it.
 
-On a 2.7 GHz Xeon, 2^10000000 - 1 takes 4 seconds. The prime 2^136279841 - 1 takes 90 seconds and 390 MB for its 1,833,585,702 steps.
+These times are from four cores of a 2.7 GHz Xeon with AVX-512. One core takes about three times as long, and AVX2 about 1.7 times.
+
+| Flight | Steps | Time | Memory |
+|-|-|-|-|
+| 2^20996011-1 | 282,515,044 | 0.22 s | 70 MB |
+| 3^20000000+2 | 229,180,141 | 0.23 s | 71 MB |
+| 6 million random digits | 144 million | 0.17 s | 44 MB |
+| The same, with `--full` | 144 million | 0.23 s | 53 MB |
+| 7 under 5n+1 | 200,000,000 | 0.33 s | 40 MB |
+| 2^136279841-1 | 1,833,585,702 | 2.4 s | 340 MB |
 
 ## What's proved
 - A single step follows the rule exactly, and is counted once, as odd or even.
 - After a single step, the peak moves to the new number if that's higher, and otherwise stays.
-- The longest jump that's allowed from a point is too short to pass the limit or to halve its way down to 1. That jumps keep to that length is only tested.
+- The longest jump that's allowed from a point is too short to pass the limit or to halve its way down to 1. A long jump is never planned to go further. That jumps keep to that length is only tested.
 - A flight is only called finished if its last number is 1. It's only called unfinished if its step count is exactly the limit, and its last number isn't 1.
 - A start that's accepted is above 0.
 
+## What's checked as it runs
+Floats round, so a transform's product is only used if every digit is within a quarter of a whole number, and small enough for that to show. Otherwise it's worked out again in whole numbers. That this check catches every rounding error isn't proved. In the same way, a glide is dropped for an exact jump if a bound on its rounding gets too high, and that bound is only argued in a comment.
+
 ## What's only tested
-That the tables and jumps give the same numbers, counts and peaks as single steps, and never pass a peak, is only tested. So are cycles, formulas and the report's wording and digits. The tests compare whole flights with a plain version that takes one step at a time, on generated starts, multipliers and limits, on near ties for the peak, and with jumps allowed on small numbers too. The scripts in test/ compare the built program with Python on up to 60,000 bits, and with known figures on millions. Indexes and overflow are checked at run time wherever they aren't proved.
+That the tables and jumps give the same numbers, counts and peaks as single steps, and never pass a peak, is only tested. So are the long arithmetic, which is compared with lib `big`'s, and cycles, formulas and the report's wording and digits. The tests compare whole flights with a plain version that takes one step at a time, on generated starts, multipliers and limits, on near ties for the peak, and with jumps allowed on small numbers too. The scripts in test/ compare the built program with Python on up to 60,000 bits, and with known figures on up to 32 million. Indexes and overflow are checked at run time wherever they aren't proved.
