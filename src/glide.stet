@@ -108,12 +108,14 @@ simd fn Glider.hop_through(
   edit trail: Trail,
 ) -> F64 fails TooSteep {
   addend = window.addend(first_drift)
-  var number = Reel(window.words, window.point, addend), drift = first_drift
-  covered = @tables.walk(edit number, most, is_wanted: false, (low, hop) => {
+  var number = Reel(window.words, window.point, addend)
+  var drift = first_drift
+  var audit = copy trail.audit
+  covered = @tables.walk(edit number, edit audit, most, is_wanted: false, (low, hop) => {
     drift = drift_after(hop, low, drift)
   })
 
-  trail.add(covered, () => Reel(window.words, window.point, addend))
+  trail.add(covered, audit, () => Reel(window.words, window.point, addend))
   if not (drift * F64(trail.done.halvings) < most_drift_by_halvings) { fail TooSteep {} }
   drift
 }

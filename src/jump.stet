@@ -4,6 +4,7 @@
 // shorter ones, from the rung below it, and nearly all of the work is a few large multiplications.
 import big { Nat }
 import parallel
+import ./audit { Audit }
 import ./glide { Glider }
 import ./ladder { Ladder }
 import ./limbs
@@ -100,20 +101,22 @@ pub fn Jumper.jump(self, from: Point, most: Span) -> Jump {
   // Only these multipliers make a flight fall, on average.
   if @multiplier <= 3 and @glide(from, most) is some(jump) { return jump }
 
-  var trail = Trail(@odd)
+  var trail = Trail(@odd, from.number.limbs)
   words = @leap(@ladder.level(most), from.number.limbs, most, edit trail)
   @land(from, trail, words)
 }
 
 fn Jumper.ride(self, from: Point, run: Streak) -> Jump {
   step = if run.is_ones { @odd } else { Profile.of_even() }
-  Jump {
-    landing: from.after(run.span(), run.landing(from.number)),
-    profile: step.repeated(run.count),
-  }
+  number = run.landing(from.number)
+  var audit = Audit(from.number.limbs)
+  audit.ride(run)
+  audit.confirm(number.limbs)
+  Jump { landing: from.after(run.span(), number), profile: step.repeated(run.count) }
 }
 
 fn Jumper.land(self, from: Point, trail: Trail, take words: List<u64>) -> Jump {
+  trail.audit.confirm(words)
   Jump { landing: from.after(trail.done, limbs.to_nat(words)), profile: trail.profile(@tables) }
 }
 
@@ -124,7 +127,7 @@ fn Jumper.glide(self, from: Point, most: Span) -> Jump? {
 
   glider = Glider { tables: @tables, ladder: @ladder, share_above: @tuning.share_above }
   level = @ladder.level(most)
-  var trail = Trail(@odd)
+  var trail = Trail(@odd, words)
   (drift, ready) = (if @is_worth_sharing(level, most) {
     parallel.both_complete(
       () => glider.glide(words, most, edit trail),
@@ -143,8 +146,10 @@ fn Jumper.glide(self, from: Point, most: Span) -> Jump? {
 
 // Returns the profile that the jump would have, from the number's low words alone.
 pub fn Jumper.scout(self, number: Nat, most: Span) -> Profile {
-  var trail = Trail(@odd)
-  _ = @cross(@ladder.level(most), number.limbs.first_items(most.words()), most, edit trail)
+  low = number.limbs.first_items(most.words())
+  var trail = Trail(@odd, low)
+  reached = @cross(@ladder.level(most), low, most, edit trail)
+  trail.audit.confirm(reached)
   trail.profile(@tables)
 }
 
@@ -204,8 +209,8 @@ fn Jumper.cross(self, level: Size, low: [u64], most: Span, edit trail: Trail) ->
 }
 
 simd fn Jumper.hop_through(self, low: [u64], most: Span, edit trail: Trail) -> List<u64> {
-  var number = Reel(low)
-  covered = @tables.walk(edit number, most, is_wanted: true, (_, _) => {})
-  trail.add(covered, () => Reel(low))
+  var number = Reel(low), audit = copy trail.audit
+  covered = @tables.walk(edit number, edit audit, most, is_wanted: true, (_, _) => {})
+  trail.add(covered, audit, () => Reel(low))
   number.words()
 }

@@ -94,3 +94,13 @@ test "the longest jump stops short of the finish and the limit" {
     }
   }
 }
+
+// A ladder for another multiplier stands for a transform whose rounding went wrong unnoticed.
+test "a glide, a leap or a scout with wrong products gives no answer" {
+  var jumper = Jumper(each(3, 5), Tuning { index_bits: 4, split_above: 64 })
+  jumper.ladder = Ladder(7, 64)
+  jumper.prepare(1000)
+  from = Point { number: plain.random_number(1, 1000) }
+  expect plain.fails_its_check(() => { _ = jumper.jump(from, Span.of_halvings(500)) })
+  expect plain.fails_its_check(() => { _ = jumper.scout(from.number, Span.of_halvings(500)) })
+}

@@ -3,6 +3,7 @@
 // The low h bits decide every step up to the h-th halving. Those steps take `high * 2^h + low` to
 // `factor * high + addend`, where `factor` is a power of the multiplier and `addend` is where they
 // take `low` by itself. The addend is never above the factor.
+import ./audit { Audit }
 import ./reel { BitCount, Reel, digit_bits, max_quick_factor }
 import ./rule { Multiplier, Span }
 
@@ -80,6 +81,7 @@ fn suits_hops(multiplier: Multiplier, bits: IndexBits, halvings: BitCount) -> Bo
 pub inline fn Tables.walk(
   self,
   edit number: Reel,
+  edit audit: Audit,
   most: Span,
   is_wanted: Bool,
   visit: fn(Int, Hop),
@@ -92,9 +94,9 @@ pub inline fn Tables.walk(
     room = min(min(left.halvings, left.odd_steps), sprint_halvings)
     if @bits == sprint_bits and room >= @hop_halvings and number.low_bits == digit_bits {
       covered = if @hop_halvings == 4 * sprint_bits {
-        @sprint<4>(edit number, room, visit)
+        @sprint<4>(edit number, edit audit, room, visit)
       } else {
-        @sprint<2>(edit number, room, visit)
+        @sprint<2>(edit number, edit audit, room, visit)
       }
 
       left = left.minus(covered)
@@ -103,6 +105,7 @@ pub inline fn Tables.walk(
 
     hop = @look_up(number.low, Span { ..left, halvings: min(left.halvings, number.low_bits) })
     visit(number.low, hop)
+    audit.hop(number.low, hop)
     take_hop(edit number, hop)
     left = left.minus(hop.span())
   }
@@ -111,7 +114,13 @@ pub inline fn Tables.walk(
 }
 
 // Takes hops of `count` entries each, until there's no more room or one has too large a factor.
-inline fn Tables.sprint<count>(self, edit number: Reel, room: Size, visit: fn(Int, Hop)) -> Span {
+inline fn Tables.sprint<count>(
+  self,
+  edit number: Reel,
+  edit audit: Audit,
+  room: Size,
+  visit: fn(Int, Hop),
+) -> Span {
   require room <= sprint_halvings
 
   (entries, odd_counts) = (@entries[..1 << sprint_bits], @odd_steps[..1 << sprint_bits])
@@ -132,7 +141,9 @@ inline fn Tables.sprint<count>(self, edit number: Reel, room: Size, visit: fn(In
       factor *= entries[index].factor
     }
 
-    visit(number.low, Hop { factor: u64(factor), addend: u64(reached), halvings: width, odd_steps })
+    hop = Hop { factor: u64(factor), addend: u64(reached), halvings: width, odd_steps }
+    visit(number.low, hop)
+    audit.hop(number.low, hop)
     number.multiply_add(width, factor, reached)
     (halvings, total_odd) = (halvings + width, total_odd + odd_steps)
   }

@@ -9,14 +9,21 @@ const wide_tables = [Tables(1, 12), Tables(3, 12), Tables(5, 12)]
 
 // Checks each hop that it takes to cover the halvings, and then what their passes leave.
 fn expect_exact_hop(tables: Tables, multiplier: Multiplier, start: [u64], most: Int) {
-  var walked = Reel(start), number = Nat.from_limbs(start)
-  covered = tables.walk(edit walked, Span.of_halvings(most), is_wanted: true, (_, hop) => {
-    expect 1 <= hop.halvings <= most and hop.addend <= hop.factor
-    landing = number.shr(hop.halvings).mul(Nat.from_u64(hop.factor)).add(Nat.from_u64(hop.addend))
-    expect (landing, hop.odd_steps) == plain.after_halvings(number, multiplier, hop.halvings)
-    number = landing
-  })
+  var walked = Reel(start), number = Nat.from_limbs(start), audit = Audit(start)
+  covered = tables.walk(
+    edit walked,
+    edit audit,
+    Span.of_halvings(most),
+    is_wanted: true,
+    (_, hop) => {
+      expect 1 <= hop.halvings <= most and hop.addend <= hop.factor
+      landing = number.shr(hop.halvings).mul(Nat.from_u64(hop.factor)).add(Nat.from_u64(hop.addend))
+      expect (landing, hop.odd_steps) == plain.after_halvings(number, multiplier, hop.halvings)
+      number = landing
+    },
+  )
 
+  audit.confirm(number.limbs)
   expect covered.halvings == most
   expect (Nat.from_limbs(walked.words()), covered.odd_steps)
     == plain.after_halvings(Nat.from_limbs(start), multiplier, most)
@@ -49,9 +56,9 @@ test "hops whose factors and addends fill a word" {
 }
 
 test "a walk stops on its last odd step that's allowed" (word: u64, odd_steps: Shift) {
-  var number = Reel([word])
+  var number = Reel([word]), audit = Audit([word])
   most = Span { halvings: 200, odd_steps }
-  covered = Tables.new(3, 4).walk(edit number, most, is_wanted: true, (_, _) => {})
+  covered = Tables.new(3, 4).walk(edit number, edit audit, most, is_wanted: true, (_, _) => {})
   expect most.minus(covered).is_empty()
   expect covered.odd_steps == plain.after_halvings(Nat.from_u64(word), 3, covered.halvings).1
 }

@@ -1,6 +1,9 @@
 // The plain versions that the fast code is compared with. They call none of it.
 import big { Nat }
 import random
+import runtime
+import sim
+import tasks
 
 pub fn next(number: Nat, multiplier: u64) -> Nat {
   if number.has_bit(0) {
@@ -49,4 +52,14 @@ pub fn patchy_digits(seed: Int, count: Size) -> Text {
   }
 
   digits
+}
+
+// Is the work stopped by `residue.confirm`?
+pub fn fails_its_check(work: concurrent fn()) -> Bool {
+  sim.allow_panics(1)
+  tasks.isolated(() => work()) catch _ {
+    return runtime.last_stop() is some(stop) and stop.message.contains("failed its check")
+  }
+
+  false
 }
