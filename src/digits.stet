@@ -9,6 +9,7 @@ import ./divisor { Divisor }
 import ./limbs
 import ./numerals { short_digits, short_words, ten_to_16 }
 import ./product { Factor }
+import ./residue
 
 // Returns the digits of each number. They share the powers that are needed.
 pub fn of_each(numbers: [read Nat]) -> List<Text> {
@@ -42,6 +43,7 @@ fn in_parts(number: Nat, top: Divisor, fives: [Factor]) -> Text {
   }
 
   text.remove_range(0, min(text.skip(0, "0"), text.size - 1))
+  residue.confirm(numerals.residue_of(text), residue.of_words(number.limbs))
   text.into_text() else panic("digits are ASCII")
 }
 

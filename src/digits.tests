@@ -20,3 +20,10 @@ test "every group of four digits is split rightly" {
     expect eight_digits(u64(group * 10_001)) == group.zero_pad(4).repeat(2).bytes.load_le64(0)
   }
 }
+
+test "digits that are worked out with a wrong product aren't shown" {
+  fives = numerals.powers_of_five(12 * short_digits)
+  top = Divisor(fives[1], 2 * short_words + 1)
+  wrong = Factor(fives[0].number.add(Nat.from_u64(2)), short_words)
+  expect plain.fails_its_check(() => { _ = in_parts(plain.random_number(1, 20_000), top, [wrong]) })
+}

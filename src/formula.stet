@@ -4,9 +4,8 @@
 // numeral is decimal, or hexadecimal after 0x, and may have whitespace around it.
 import big { Integer, Nat }
 import system
-import ./limbs
 import ./numerals
-import ./product { multiply, power }
+import ./product { checked_multiply, power }
 
 // No machine has the memory for this many bits, so such a power is refused before any work is done.
 const impossible_bits = 1 << 48
@@ -49,7 +48,7 @@ fn multiply_out(term: [u8]) -> Nat fails Problem {
   var total = Nat.from_u64(1)
   for factor in term.split('*') {
     next = tower(factor)
-    total = if total.to_u64() == 1 { next } else { limbs.to_nat(multiply(total.limbs, next.limbs)) }
+    total = if total.to_u64() == 1 { next } else { checked_multiply(total, next) }
   }
 
   total

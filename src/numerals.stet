@@ -3,6 +3,7 @@ import big { Nat }
 import parallel
 import ./limbs
 import ./product { Factor }
+import ./residue
 
 // A numeral of up to this many digits is handled a word at a time. It's a multiple of 64, so that
 // the twos in a power of ten make whole words, and 5 and 10 to this power just fit one transform.
@@ -31,7 +32,25 @@ pub fn is_numeral(text: [u8]) -> Bool { 0 < text.size and text.skip(0, digit_set
 pub fn parse(digits: [u8]) -> Nat? {
   if not is_numeral(digits) { return none }
   if digits.size <= short_digits { return limbs.to_nat(parse_short(digits)) }
-  limbs.to_nat(parse_in_halves(digits, powers_of_five(digits.size)))
+  parse_long(digits, powers_of_five(digits.size))
+}
+
+fn parse_long(digits: [u8], fives: [Factor]) -> Nat {
+  (words, expected) =
+    parallel.both_complete(() => parse_in_halves(digits, fives), () => residue_of(digits))
+  residue.confirm(residue.of_words(words), expected)
+  limbs.to_nat(words)
+}
+
+// The text has to be all digits.
+pub fn residue_of(digits: [u8]) -> residue.Residue {
+  var total: residue.Residue = 0
+  for digit in digits[..digits.size % 16] { total = residue.multiply_add(total, 10, digit - '0') }
+  for at in digits.size % 16..digits.size by 16 {
+    total = residue.multiply_add(total, ten_to_16, parse_sixteen(digits, at))
+  }
+
+  total
 }
 
 fn parse_in_halves(digits: [u8], fives: [Factor]) -> List<u64> {
@@ -53,12 +72,15 @@ simd fn parse_short(digits: [u8]) -> List<u64> {
   for digit in digits[..digits.size % 16] { first = 10 * first + (digit - '0') }
   words.push(first)
   for at in digits.size % 16..digits.size by 16 {
-    group = parse_eight(digits.load_le64(at)) * 100_000_000 + parse_eight(digits.load_le64(at + 8))
-    carry = limbs.multiply_add(edit words, ten_to_16, group)
+    carry = limbs.multiply_add(edit words, ten_to_16, parse_sixteen(digits, at))
     if carry != 0 { words.push(carry) }
   }
 
   words
+}
+
+inline fn parse_sixteen(digits: [u8], at: Size) -> u64 {
+  parse_eight(digits.load_le64(at)) * 100_000_000 + parse_eight(digits.load_le64(at + 8))
 }
 
 // Joins the digits in a word's bytes into pairs, then fours, and then all eight.

@@ -16,3 +16,8 @@ test "one wrong byte spoils a numeral, wherever it is" {
   digits[each(0, 7, 1500, 2999)] = each('/', ':', ' ', 0xb7)
   expect parse(digits) is none
 }
+
+test "a numeral that's read with a wrong product gives no answer" {
+  wrong = Factor(Nat.from_u64(5).pow(short_digits).add(Nat.from_u64(2)), short_words)
+  expect plain.fails_its_check(() => { _ = parse_long("7".repeat(2 * short_digits), [wrong]) })
+}

@@ -3,6 +3,7 @@
 import big { Nat }
 import parallel
 import ./limbs
+import ./residue
 import ./spectrum { Spectrum, TransformSize }
 
 // Long multiplication is the quicker way if either number has no more words than this.
@@ -91,6 +92,16 @@ pub fn power(base: Nat, exponent: Size) -> Nat {
     if (exponent >> bit) % 2 == 1 { total = limbs.to_nat(multiply(base.limbs, total.limbs)) }
   }
 
+  expected = residue.power(residue.of_words(base.limbs), exponent)
+  residue.confirm(residue.of_words(total.limbs), expected)
+  total
+}
+
+// For a product that no later check covers.
+pub fn checked_multiply(a: Nat, b: Nat) -> Nat {
+  total = limbs.to_nat(multiply(a.limbs, b.limbs))
+  expected = residue.multiply_add(residue.of_words(a.limbs), residue.of_words(b.limbs))
+  residue.confirm(residue.of_words(total.limbs), expected)
   total
 }
 

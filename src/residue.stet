@@ -74,18 +74,6 @@ inline fn of_block(words: [u64]) -> Residue {
   of_word(fold((sum >> 56) * gap + u64.wrap(sum) % (1 << 56)))
 }
 
-// Reads ASCII digits.
-pub fn of_decimal(digits: [u8]) -> Residue {
-  var total: Residue = 0
-  for group in digits.chunks(16) {
-    var value: u64 = 0, scale: u64 = 1
-    for digit in group { (value, scale) = (10 * value + (digit - '0'), 10 * scale) }
-    total = multiply_add(total, scale, value)
-  }
-
-  total
-}
-
 // Ends the program, since any figure that it went on to print might be wrong.
 pub fn confirm(found: Residue, expected: Residue) {
   claim found == expected

@@ -1,5 +1,6 @@
 import big { Nat }
 import system
+import ./numerals
 import ./plain
 
 fn plain_residue(number: Nat) -> u64? { number.div_rem(Nat.from_u64(prime))?.remainder.to_u64() }
@@ -25,7 +26,7 @@ test "so it is on each side of a multiple of the prime" (high: Residue, factor: 
 test "the residue of a numeral is its remainder" (seed: u32) {
   digits = plain.patchy_digits(seed, 1 + seed % 200)
   number = Nat.parse_decimal(digits, system.no_limit) else panic("they're all digits")
-  expect of_decimal(digits) == plain_residue(number)
+  expect numerals.residue_of(digits) == plain_residue(number)
 }
 
 test "the residue of a power is its remainder" (base: Residue, exponent: u8) {
