@@ -3,7 +3,11 @@
 // The low h bits decide every step up to the h-th halving. Those steps take `high * 2^h + low` to
 // `factor * high + addend`, where `factor` is a power of the multiplier and `addend` is where they
 // take `low` by itself. The addend is never above the factor.
+part proofs/lookup
+
+import big { power }
 import ./audit { Audit }
+import ./model { after_halvings, odd_steps_in }
 import ./reel { BitCount, Reel, digit_bits, max_quick_factor }
 import ./rule { Multiplier, Span }
 
@@ -19,8 +23,27 @@ pub type IndexBits = Int where 1 <= it <= 16
 // A stretch of steps that's short enough for its factor to fit a word.
 pub data Hop { factor: u64 = 1, addend: u64 = 0, halvings: BitCount = 0, odd_steps: BitCount = 0 }
 
+// Does its multiply-and-add take this number where single steps would, and count them rightly?
+pub spec fn Hop.is_right_for(self, multiplier: Multiplier, number: Int) -> Bool {
+  after_halvings(multiplier, number, @halvings) == number / power(2, @halvings) * @factor + @addend
+    and odd_steps_in(multiplier, number, @halvings) == @odd_steps
+    and @factor == power(multiplier, @odd_steps)
+}
+
 // Entries are narrow, so that a table stays in the fastest cache.
 type Entry { factor: u32, addend: u32 }
+
+spec fn is_entry_for(
+  entry: Entry,
+  odd_steps: Int,
+  multiplier: Multiplier,
+  low: Int,
+  bits: Int,
+) -> Bool {
+  entry.addend == after_halvings(multiplier, low, bits)
+    and odd_steps == odd_steps_in(multiplier, low, bits)
+    and entry.factor == power(multiplier, odd_steps)
+}
 
 // Has the hop of `bits` halvings for each value of that many low bits. Entries are joined into hops
 // of up to `hop_halvings` and `hop_odd_steps`. Those are 0 if the multiplier doesn't fit an entry.
@@ -32,6 +55,14 @@ pub type Tables {
   entries: List<Entry> = List.filled(2, Entry { factor: 1, addend: 0 }),
   odd_steps: List<u8> = [0, 0],
 } where entries.size == 1 << bits, odd_steps.size == entries.size
+  // Each entry has the effect of its single steps, or else none is ever used.
+  claim if @multiplier <= u32.max_value() {
+    every low in 0..@entries.size {
+      is_entry_for(@entries[low], @odd_steps[low], @multiplier, low, @bits)
+    }
+  } else {
+    @bits == 1 and @hop_halvings == 0
+  }
 
 // The table is indexed by `most_bits` bits, or by fewer if a factor might not fit an entry.
 pub fn Tables.new(multiplier: Multiplier, most_bits: IndexBits) -> Tables {
@@ -48,7 +79,11 @@ pub fn Tables.new(multiplier: Multiplier, most_bits: IndexBits) -> Tables {
 
   var entries = List<Entry>(), odd_steps = List<u8>()
   for low in 0..1 << bits {
+    invariant entries.size == low and odd_steps.size == low
+    invariant every k in 0..low { is_entry_for(entries[k], odd_steps[k], multiplier, k, bits) }
+
     hop = step_by_step(multiplier, low, Span.of_halvings(bits))
+    if hop.halvings < bits { panic("an entry's factor fits a word") }
     entries.push(Entry { factor: u32(hop.factor), addend: u32(hop.addend) })
     odd_steps.push(u8(hop.odd_steps))
   }
@@ -160,12 +195,20 @@ simd fn take_hop(edit number: Reel, hop: Hop) {
 }
 
 // Returns a hop of at least one halving, by joining as many entries as stay within both counts.
-fn Tables.look_up(self, lowest: Int, most: Span) -> Hop {
+fn Tables.look_up(self, lowest: Size, most: Span) -> Hop {
+  claim result.is_right_for(@multiplier, lowest) and result.span().fits(most)
+
   width = min(most.halvings, @hop_halvings)
   most_odd = min(most.odd_steps, @hop_odd_steps)
   low = lowest & ((1 << width) - 1)
+  proof shift_and_mask(lowest, width)
   var reached = low, factor = 1, halvings = 0, odd_steps = 0
   while halvings + @bits <= width {
+    invariant 0 <= halvings <= width and reached == after_halvings(@multiplier, low, halvings)
+    invariant odd_steps == odd_steps_in(@multiplier, low, halvings)
+    invariant factor == power(@multiplier, odd_steps)
+
+    proof entry_joins(self, low, halvings, reached)
     index = reached & (@entries.size - 1)
     if odd_steps + @odd_steps[index] > most_odd { break }
 
@@ -175,17 +218,27 @@ fn Tables.look_up(self, lowest: Int, most: Span) -> Hop {
   }
 
   if halvings == 0 { return step_by_step(@multiplier, lowest, most) }
-  Hop {
+  hop = Hop {
     factor: u64(factor),
     addend: u64(reached - factor * (low >> halvings)),
     halvings,
     odd_steps,
   }
+
+  proof fewer_low_bits(lowest, width, halvings)
+  proof hop_carries_over(hop, @multiplier, low, lowest)
+  hop
 }
 
-fn step_by_step(multiplier: Multiplier, low: Int, most: Span) -> Hop {
+fn step_by_step(multiplier: Multiplier, low: Size, most: Span) -> Hop {
+  claim result.is_right_for(multiplier, low) and result.span().fits(most)
+
   var hop = Hop {}
   while hop.halvings < most.halvings and hop.odd_steps < most.odd_steps {
+    invariant hop.is_right_for(multiplier, low)
+
+    proof hop_grows(hop, multiplier, low)
+
     // This is where the hop so far takes the bits that it has used together with the next one.
     reached = i128(hop.factor * u64((low >> hop.halvings) & 1)) + hop.addend
     odd = u64.wrap(reached) & 1

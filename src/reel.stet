@@ -19,7 +19,7 @@ type Digits = [F64; 8]
 pub type BitCount = Int where 0 <= it <= digit_bits
 
 // The number is `low + 2^low_bits * rows`.
-pub type Reel { pub readonly low: Int, pub readonly low_bits: BitCount, rows: List<Digits> }
+pub type Reel { pub readonly low: Size, pub readonly low_bits: BitCount, rows: List<Digits> }
 
 // Holds `(words >> first_bit) + addend`.
 pub simd fn Reel.new(words: [u64], first_bit: Size = 0, addend: Size = 0) -> Reel {

@@ -28,6 +28,10 @@ pub fn Span.within(self, other: Span) -> Span {
   Span { halvings: min(@halvings, other.halvings), odd_steps: min(@odd_steps, other.odd_steps) }
 }
 
+pub spec fn Span.fits(self, most: Span) -> Bool {
+  @halvings <= most.halvings and @odd_steps <= most.odd_steps
+}
+
 // How many of a number's low words decide these steps.
 pub fn Span.words(self) -> Size { @halvings.ceil_div(64) }
 

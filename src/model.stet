@@ -1,0 +1,38 @@
+// What a flight is, one step at a time, in the terms that claims use. None of this is built.
+part proofs/model
+
+import big { power }
+import ./rule { Multiplier }
+
+pub spec fn next(multiplier: Multiplier, number: Int) -> Int {
+  if number % 2 == 0 { number / 2 } else { multiplier * number + 1 }
+}
+
+pub spec fn number_at(multiplier: Multiplier, start: Int, step: Int) -> Int {
+  claim if start >= 0 { result >= 0 }
+  claim if start > 0 { result > 0 }
+
+  if step <= 0 { start } else { next(multiplier, number_at(multiplier, start, step - 1)) }
+}
+
+pub spec fn odd_steps_at(multiplier: Multiplier, start: Int, step: Int) -> Int {
+  if step <= 0 { return 0 }
+  odd_steps_at(multiplier, start, step - 1) + number_at(multiplier, start, step - 1) % 2
+}
+
+// Hops and jumps are measured in halvings. `halvings_are_steps` ties these two to the ones above.
+pub spec fn after_halvings(multiplier: Multiplier, start: Int, halvings: Int) -> Int {
+  claim if start >= 0 { result >= 0 }
+
+  if halvings <= 0 { return start }
+  before = after_halvings(multiplier, start, halvings - 1)
+  if before % 2 == 0 { before / 2 } else { (multiplier * before + 1) / 2 }
+}
+
+pub spec fn odd_steps_in(multiplier: Multiplier, start: Int, halvings: Int) -> Int {
+  claim 0 <= result <= max(halvings, 0)
+
+  if halvings <= 0 { return 0 }
+  is_even = after_halvings(multiplier, start, halvings - 1) % 2 == 0
+  odd_steps_in(multiplier, start, halvings - 1) + if is_even { 0 } else { 1 }
+}

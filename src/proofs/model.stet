@@ -1,0 +1,54 @@
+// Facts about every flight. In all of the lemmas, `m` is the multiplier.
+part of model
+
+pub proof fn odd_factor_keeps_parity(factor: Int, number: Int) {
+  require factor % 2 == 1
+  claim (factor * number % 2 == 0) == (number % 2 == 0)
+
+  prove factor * number == 2 * (factor / 2 * number) + number
+}
+
+pub proof fn halvings_are_steps(m: Multiplier, start: Int, halvings: Int) {
+  require start >= 0, halvings >= 0
+
+  spec odd_steps = odd_steps_in(m, start, halvings)
+  claim number_at(m, start, halvings + odd_steps) == after_halvings(m, start, halvings)
+  claim odd_steps_at(m, start, halvings + odd_steps) == odd_steps
+
+  if halvings > 0 {
+    halvings_are_steps(m, start, halvings - 1)
+    odd_factor_keeps_parity(m, after_halvings(m, start, halvings - 1))
+  }
+}
+
+pub proof fn halvings_add(m: Multiplier, start: Int, first: Int, more: Int) {
+  require first >= 0, more >= 0
+
+  spec middle = after_halvings(m, start, first)
+  claim after_halvings(m, start, first + more) == after_halvings(m, middle, more)
+  claim odd_steps_in(m, start, first + more)
+    == odd_steps_in(m, start, first) + odd_steps_in(m, middle, more)
+
+  if more > 0 { halvings_add(m, start, first, more - 1) }
+}
+
+// The bits above those that are halved away don't change the steps, and are only multiplied.
+pub proof fn low_bits_decide(m: Multiplier, high: Int, low: Int, halvings: Int) {
+  require high >= 0, low >= 0, halvings >= 0
+  decreases halvings
+
+  spec whole = high * power(2, halvings) + low
+  spec odd_steps = odd_steps_in(m, low, halvings)
+  claim odd_steps_in(m, whole, halvings) == odd_steps
+  claim after_halvings(m, whole, halvings)
+    == high * power(m, odd_steps) + after_halvings(m, low, halvings)
+
+  if halvings > 0 {
+    low_bits_decide(m, 2 * high, low, halvings - 1)
+    prove 2 * high * power(2, halvings - 1) + low == whole
+    gap = high * power(m, odd_steps_in(m, low, halvings - 1))
+    before = after_halvings(m, low, halvings - 1)
+    prove gap >= 0 and after_halvings(m, whole, halvings - 1) == 2 * gap + before
+    prove m * after_halvings(m, whole, halvings - 1) == 2 * (m * gap) + m * before
+  }
+}
