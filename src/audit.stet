@@ -5,13 +5,12 @@
 // all of that can be done to a residue. If any hop was chosen by the wrong bits, its division
 // leaves a fraction that no later hop can clear. So one comparison at the end covers every step.
 import ./lookup { Hop }
-import ./reel { digit_bits }
 import ./residue { Residue, prime }
 import ./streak { Streak }
 
 const half: Residue = (prime + 1) / 2
 const three_halves: Residue = half + 1
-const powers_of_half = List.filled_by(digit_bits + 1, count => residue.power(half, count))
+const powers_of_half = residue.Powers(half, 1)
 
 // The residue that the number should have, after the steps so far.
 pub type Audit { pub readonly expected: Residue }
@@ -21,7 +20,7 @@ pub fn Audit.new(words: [u64]) -> Audit { Audit { expected: residue.of_words(wor
 // `low` has the bits that chose the hop.
 pub inline fn Audit.hop(edit self, low: Int, hop: Hop) {
   cleared = @expected + prime - u64(low & ((1 << hop.halvings) - 1))
-  high = residue.fold(i128(cleared) * powers_of_half[hop.halvings])
+  high = residue.fold(i128(cleared) * powers_of_half.items[hop.halvings])
   @expected = residue.multiply_add(high, residue.of_word(hop.factor), hop.addend)
 }
 

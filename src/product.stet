@@ -3,7 +3,7 @@
 import big { Nat }
 import parallel
 import ./limbs
-import ./residue
+import ./residue { prime }
 import ./spectrum { Spectrum, TransformSize }
 
 // Long multiplication is the quicker way if either number has no more words than this.
@@ -86,6 +86,8 @@ pub fn square(number: Nat) -> Nat {
 }
 
 pub fn power(base: Nat, exponent: Size) -> Nat {
+  claim result.value() % prime == big.power(base.value() % prime, exponent) % prime
+
   var total = Nat.from_u64(1)
   for bit in reverse 0..exponent.bit_width() {
     total = square(total)
@@ -99,6 +101,9 @@ pub fn power(base: Nat, exponent: Size) -> Nat {
 
 // For a product that no later check covers.
 pub fn checked_multiply(a: Nat, b: Nat) -> Nat {
+  claim result.value() % prime == a.value() * b.value() % prime
+
+  proof residue.multiply_add_agrees(a.value(), b.value(), 0)
   total = limbs.to_nat(multiply(a.limbs, b.limbs))
   expected = residue.multiply_add(residue.of_words(a.limbs), residue.of_words(b.limbs))
   residue.confirm(residue.of_words(total.limbs), expected)
