@@ -13,7 +13,7 @@ pub type Logbook { start: read Nat, steps_by_fingerprint: Map<u64, Steps> }
 pub fn Logbook.new(start: read Nat) -> Logbook { Logbook { start, steps_by_fingerprint: Map() } }
 
 // Records a stop. Returns the cycle if the flight has stopped at this number before.
-pub fn Logbook.visit(edit self, here: Point, jumper: Jumper) -> Cycle? {
+pub fn Logbook.visit(edit self, here: Point, edit jumper: Jumper) -> Cycle? {
   key = fingerprint(here.number)
   seen = @steps_by_fingerprint.get(key)
   @steps_by_fingerprint[key] = here.steps
@@ -25,7 +25,7 @@ pub fn Logbook.visit(edit self, here: Point, jumper: Jumper) -> Cycle? {
   if earlier.number != here.number { return none }
 
   (length, smallest) = go_around(here.number, jumper)
-  Cycle { entry: find_entry(start, earlier, length, jumper), length, smallest }
+  Cycle { entry: find_entry(start, earlier, length, edit jumper), length, smallest }
 }
 
 // No two numbers of one word have the same fingerprint. Of a long number, only the ends are read.
@@ -50,7 +50,7 @@ fn go_around(member: Nat, jumper: Jumper) -> (Steps, Nat) {
 }
 
 // Bisects the flight for its first point on the cycle, since it may have jumped over that one.
-fn find_entry(start: Point, on_cycle: Point, length: Steps, jumper: Jumper) -> Point {
+fn find_entry(start: Point, on_cycle: Point, length: Steps, edit jumper: Jumper) -> Point {
   var earliest = start, latest = on_cycle.steps
   while earliest.steps < latest {
     var middle = jumper.travel(earliest, (latest - earliest.steps) / 2)

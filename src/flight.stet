@@ -26,7 +26,7 @@ pub fn follow(start: Nat, take jumper: Jumper, limit: Steps) -> Flight {
 
   var pilot = Pilot.new(start), logbook = Logbook.new(start)
   while not pilot.here.is_finish() {
-    if logbook.visit(pilot.here, jumper) is some(found) {
+    if logbook.visit(pilot.here, edit jumper) is some(found) {
       last = jumper.travel(found.entry, found.length)
       return Flight { ending: :cycle(found), last, peak: pilot.peak }
     }

@@ -37,6 +37,8 @@ pub data Glider { tables: read Tables, ladder: read Ladder, share_above: Size }
 
 // Follows a number until either count of `most` is used up, and returns the drift.
 pub fn Glider.glide(self, words: [u64], most: Span, edit trail: Trail) -> F64 fails TooSteep {
+  claim if succeeds { trail.continues(old trail, most) }
+
   @cross(@ladder.level(most), Window { words, point: 0 }, most, 0.0, edit trail)
 }
 
@@ -62,6 +64,8 @@ fn Glider.cross(
   first_drift: F64,
   edit trail: Trail,
 ) -> F64 fails TooSteep {
+  claim if succeeds { trail.continues(old trail, most) }
+
   window = wide.narrowed(most.halvings)
   if level == 0 { return @hop_through(window, most, first_drift, edit trail) }
 
@@ -107,6 +111,9 @@ simd fn Glider.hop_through(
   first_drift: F64,
   edit trail: Trail,
 ) -> F64 fails TooSteep {
+  require trail.multiplier == @tables.multiplier
+  claim if succeeds { trail.continues(old trail, most) }
+
   addend = window.addend(first_drift)
   var number = Reel(window.words, window.point, addend)
   var drift = first_drift

@@ -4,7 +4,7 @@
 // shorter ones, from the rung below it, and nearly all of the work is a few large multiplications.
 import big { Nat }
 import parallel
-import ./audit { Audit }
+import ./audit { Audit, Luck }
 import ./glide { Glider }
 import ./ladder { Ladder }
 import ./limbs
@@ -29,13 +29,23 @@ pub data Tuning {
 
 pub data Jump { landing: Point, profile: Profile }
 
+pub spec fn Jump.keeps_to(self, from: Point, most: Span) -> Bool {
+  most.is_used_up_by(@landing.halvings_since(from), @landing.odd_steps - from.odd_steps)
+}
+
+pub spec fn Jump.is_right_from(self, from: Point, multiplier: Multiplier) -> Bool {
+  @landing.is_landing_from(from, multiplier)
+}
+
 pub type Jumper {
   pub readonly multiplier: Multiplier,
   pub readonly tuning: Tuning,
+  pub readonly luck: Luck = Luck.new(),
   tables: Tables,
   ladder: Ladder,
   odd: Profile,
 }
+  claim @tables.multiplier == @multiplier
 
 pub fn Jumper.new(multiplier: Multiplier, tuning: Tuning = Tuning {}) -> Jumper {
   Jumper {
@@ -80,7 +90,7 @@ pub fn Jumper.stride(self, here: Point, limit: Steps) -> Span {
 }
 
 // Returns the point that's `count` steps further on, with no regard for peaks.
-pub fn Jumper.travel(self, from: Point, count: Steps) -> Point {
+pub fn Jumper.travel(edit self, from: Point, count: Steps) -> Point {
   goal = from.steps + count
   var here = from
   while here.steps < goal {
@@ -92,7 +102,10 @@ pub fn Jumper.travel(self, from: Point, count: Steps) -> Point {
 }
 
 // Goes on until either count of `most` is used up.
-pub fn Jumper.jump(self, from: Point, most: Span) -> Jump {
+pub fn Jumper.jump(edit self, from: Point, most: Span) -> Jump {
+  claim result.keeps_to(from, most)
+  claim if @luck.holds { old @luck.holds and result.is_right_from(from, @multiplier) }
+
   run = streak.find(from.number, @multiplier)
   if most == Span.of_halvings(most.halvings) and most.halvings <= run.count {
     return @ride(from, Streak { ..run, count: most.halvings })
@@ -101,33 +114,48 @@ pub fn Jumper.jump(self, from: Point, most: Span) -> Jump {
   // Only these multipliers make a flight fall, on average.
   if @multiplier <= 3 and @glide(from, most) is some(jump) { return jump }
 
-  var trail = Trail(@odd, from.number.limbs)
+  var trail = Trail(@multiplier, @odd, from.number.limbs)
   words = @leap(@ladder.level(most), from.number.limbs, most, edit trail)
   @land(from, trail, words)
 }
 
-fn Jumper.ride(self, from: Point, run: Streak) -> Jump {
+fn Jumper.ride(edit self, from: Point, run: Streak) -> Jump {
+  proved require @multiplier == 3 or not run.is_ones
+  claim result.keeps_to(from, Span.of_halvings(run.count))
+  claim if @luck.holds { old @luck.holds and result.is_right_from(from, @multiplier) }
+
   step = if run.is_ones { @odd } else { Profile.of_even() }
   number = run.landing(from.number)
-  var audit = Audit(from.number.limbs)
+  var audit = Audit(@multiplier, from.number.limbs)
   audit.ride(run)
-  audit.confirm(number.limbs)
+  audit.confirm(number.limbs, edit @luck)
   Jump { landing: from.after(run.span(), number), profile: step.repeated(run.count) }
 }
 
-fn Jumper.land(self, from: Point, trail: Trail, take words: List<u64>) -> Jump {
-  trail.audit.confirm(words)
-  Jump { landing: from.after(trail.done, limbs.to_nat(words)), profile: trail.profile(@tables) }
+fn Jumper.land(edit self, from: Point, trail: Trail, take words: List<u64>) -> Jump {
+  proved require trail.multiplier == @multiplier, trail.audit.ledger.start == from.number.value()
+  claim result.landing.halvings_since(from) == trail.done.halvings
+  claim result.landing.odd_steps == from.odd_steps + trail.done.odd_steps
+  claim if @luck.holds { old @luck.holds and result.is_right_from(from, @multiplier) }
+
+  number = limbs.to_nat(words)
+  trail.audit.confirm(number.limbs, edit @luck)
+  Jump { landing: from.after(trail.done, number), profile: trail.profile(@tables, edit @luck) }
 }
 
 // Returns none if the stretch turns out to climb too far.
-fn Jumper.glide(self, from: Point, most: Span) -> Jump? {
+fn Jumper.glide(edit self, from: Point, most: Span) -> Jump? {
+  claim if result is some(jump) { jump.keeps_to(from, most) }
+  claim if @luck.holds {
+    old @luck.holds and if result is some(jump) { jump.is_right_from(from, @multiplier) }
+  }
+
   words = from.number.limbs
   if words.size < most.words() { return none }
 
   glider = Glider { tables: @tables, ladder: @ladder, share_above: @tuning.share_above }
   level = @ladder.level(most)
-  var trail = Trail(@odd, words)
+  var trail = Trail(@multiplier, @odd, words)
   (drift, ready) = (if @is_worth_sharing(level, most) {
     parallel.both_complete(
       () => glider.glide(words, most, edit trail),
@@ -145,17 +173,21 @@ fn Jumper.glide(self, from: Point, most: Span) -> Jump? {
 }
 
 // Returns the profile that the jump would have, from the number's low words alone.
-pub fn Jumper.scout(self, number: Nat, most: Span) -> Profile {
+pub fn Jumper.scout(edit self, number: Nat, most: Span) -> Profile {
+  claim old @luck.holds or not @luck.holds
+
   low = number.limbs.first_items(most.words())
-  var trail = Trail(@odd, low)
+  var trail = Trail(@multiplier, @odd, low)
   reached = @cross(@ladder.level(most), low, most, edit trail)
-  trail.audit.confirm(reached)
-  trail.profile(@tables)
+  trail.audit.confirm(reached, edit @luck)
+  trail.profile(@tables, edit @luck)
 }
 
 // Returns where a jump takes a number of any length. Its low words are followed as a number of
 // their own, which takes the same steps, and the others only have to be multiplied by the factor.
 fn Jumper.leap(self, level: Size, words: [u64], most: Span, edit trail: Trail) -> List<u64> {
+  claim trail.continues(old trail, most)
+
   if words.size <= most.words() { return @cross(level, words, most, edit trail) }
 
   (low, high) = (words[..most.words()], words[most.words()..])
@@ -196,6 +228,8 @@ fn Jumper.is_worth_sharing(self, level: Size, most: Span) -> Bool {
 
 // Returns where a jump takes a number that has no more words than it looks at.
 fn Jumper.cross(self, level: Size, low: [u64], most: Span, edit trail: Trail) -> List<u64> {
+  claim trail.continues(old trail, most)
+
   if level == 0 { return @hop_through(low, most, edit trail) }
 
   part = @ladder.rungs[level - 1].span
@@ -209,6 +243,9 @@ fn Jumper.cross(self, level: Size, low: [u64], most: Span, edit trail: Trail) ->
 }
 
 simd fn Jumper.hop_through(self, low: [u64], most: Span, edit trail: Trail) -> List<u64> {
+  require trail.multiplier == @multiplier
+  claim trail.continues(old trail, most)
+
   var number = Reel(low), audit = copy trail.audit
   covered = @tables.walk(edit number, edit audit, most, is_wanted: true, (_, _) => {})
   trail.add(covered, audit, () => Reel(low))

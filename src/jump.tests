@@ -55,7 +55,7 @@ test "so has a jump along a streak of zeros or ones" (high: u64, count: u8, halv
   zeros = Nat.from_limbs([high, 1]).shl(count)
   start = each(zeros, zeros.checked_sub(Nat.from_u64(1)) else panic("it's above 0"))
   multiplier: Multiplier = each(3, 5)
-  jumper = Jumper(multiplier, Tuning { index_bits: 3 })
+  var jumper = Jumper(multiplier, Tuning { index_bits: 3 })
   jump = jumper.jump(Point { number: start }, Span.of_halvings(halvings))
   (number, odd_steps) = plain.after_halvings(start, multiplier, halvings)
   expect jump.landing == Point { number, steps: halvings + odd_steps, odd_steps }
@@ -79,7 +79,7 @@ test "a glide is exact however much drift it ends with, until it gives up" {
 }
 
 test "the longest jump stops short of the finish and the limit" {
-  jumper = Jumper.new(3, Tuning { index_bits: 3, floor_bits: 1 })
+  var jumper = Jumper.new(3, Tuning { index_bits: 3, floor_bits: 1 })
   for start in 1..=260 {
     for limit in 0..20 {
       from = Point { number: Nat.from_u64(u64(start)) }
@@ -101,6 +101,13 @@ test "a glide, a leap or a scout with wrong products gives no answer" {
   jumper.ladder = Ladder(7, 64)
   jumper.prepare(1000)
   from = Point { number: plain.random_number(1, 1000) }
-  expect plain.fails_its_check(() => { _ = jumper.jump(from, Span.of_halvings(500)) })
-  expect plain.fails_its_check(() => { _ = jumper.scout(from.number, Span.of_halvings(500)) })
+  expect plain.fails_its_check(() => {
+    var own = copy jumper
+    _ = own.jump(from, Span.of_halvings(500))
+  })
+
+  expect plain.fails_its_check(() => {
+    var own = copy jumper
+    _ = own.scout(from.number, Span.of_halvings(500))
+  })
 }

@@ -16,7 +16,7 @@ const number_to_rung = 3.5
 const long_rung_bits = 200_000
 
 // A stretch nearly always uses up the span's odd steps before its halvings.
-pub data Rung { span: Span, factor: Factor }
+pub data Rung { span: Span, factor: Factor } where not span.is_empty()
 
 pub type Ladder { multiplier: Multiplier, lowest_odd_steps: Size, pub readonly rungs: List<Rung> }
 

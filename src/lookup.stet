@@ -119,10 +119,16 @@ pub inline fn Tables.walk(
   edit audit: Audit,
   most: Span,
   is_wanted: Bool,
-  visit: fn(Int, Hop),
+  visit: fn(Size, Hop),
 ) -> Span {
+  proved require audit.ledger.multiplier == @multiplier
+  claim most.is_used_up_by(result.halvings, result.odd_steps)
+  claim audit.ledger.follows(old audit.ledger, result)
+
   var left = most
   while not left.is_empty() {
+    invariant left.fits(most) and audit.ledger.follows(old audit.ledger, most.minus(left))
+
     if not is_wanted { number.keep(left.halvings) }
 
     // Nearly all of the work is done in sprints, which stay well within both counts.
@@ -154,16 +160,27 @@ inline fn Tables.sprint<count>(
   edit number: Reel,
   edit audit: Audit,
   room: Size,
-  visit: fn(Int, Hop),
+  visit: fn(Size, Hop),
 ) -> Span {
   require room <= sprint_halvings
+  proved require audit.ledger.multiplier == @multiplier, @bits == sprint_bits
+  claim audit.ledger.follows(old audit.ledger, result)
 
   (entries, odd_counts) = (@entries[..1 << sprint_bits], @odd_steps[..1 << sprint_bits])
   width = count * sprint_bits
   var halvings = 0, total_odd = 0
   while halvings + width <= room {
-    var reached = number.low & ((1 << width) - 1), factor = 1, odd_steps = 0
+    invariant 0 <= total_odd <= halvings <= room
+    invariant audit.ledger.follows(old audit.ledger, Span { halvings, odd_steps: total_odd })
+
+    low = number.low & ((1 << width) - 1)
+    var reached = low, factor = 1, odd_steps = 0
     for k in 0..count {
+      invariant reached == after_halvings(@multiplier, low, k * sprint_bits)
+      invariant odd_steps == odd_steps_in(@multiplier, low, k * sprint_bits)
+      invariant factor == power(@multiplier, odd_steps)
+
+      proof entry_joins(self, low, k * sprint_bits, reached)
       index = reached & ((1 << sprint_bits) - 1)
       odd_steps += odd_counts[index]
 
@@ -177,6 +194,7 @@ inline fn Tables.sprint<count>(
     }
 
     hop = Hop { factor: u64(factor), addend: u64(reached), halvings: width, odd_steps }
+    proof masked_hop_carries_over(hop, @multiplier, number.low)
     visit(number.low, hop)
     audit.hop(number.low, hop)
     number.multiply_add(width, factor, reached)

@@ -1,5 +1,6 @@
 import big { Nat }
 import ./plain
+import ./residue
 
 type Shift = Int where 0 <= it < 64
 type Words = List<u64> where it.size > 0
@@ -9,7 +10,7 @@ const wide_tables = [Tables(1, 12), Tables(3, 12), Tables(5, 12)]
 
 // Checks each hop that it takes to cover the halvings, and then what their passes leave.
 fn expect_exact_hop(tables: Tables, multiplier: Multiplier, start: [u64], most: Int) {
-  var walked = Reel(start), number = Nat.from_limbs(start), audit = Audit(start)
+  var walked = Reel(start), number = Nat.from_limbs(start), audit = Audit(tables.multiplier, start)
   covered = tables.walk(
     edit walked,
     edit audit,
@@ -23,7 +24,7 @@ fn expect_exact_hop(tables: Tables, multiplier: Multiplier, start: [u64], most: 
     },
   )
 
-  audit.confirm(number.limbs)
+  expect audit.expected == residue.of_words(number.limbs)
   expect covered.halvings == most
   expect (Nat.from_limbs(walked.words()), covered.odd_steps)
     == plain.after_halvings(Nat.from_limbs(start), multiplier, most)
@@ -56,7 +57,7 @@ test "hops whose factors and addends fill a word" {
 }
 
 test "a walk stops on its last odd step that's allowed" (word: u64, odd_steps: Shift) {
-  var number = Reel([word]), audit = Audit([word])
+  var number = Reel([word]), audit = Audit(3, [word])
   most = Span { halvings: 200, odd_steps }
   covered = Tables.new(3, 4).walk(edit number, edit audit, most, is_wanted: true, (_, _) => {})
   expect most.minus(covered).is_empty()

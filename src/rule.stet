@@ -1,5 +1,6 @@
 // The hailstone rule, one step at a time.
 import big { Nat }
+import ./model
 
 pub type Multiplier = u64 where it % 2 == 1, "has to be odd"
 pub type Steps = Int where it >= 0, "can't be negative"
@@ -32,8 +33,27 @@ pub spec fn Span.fits(self, most: Span) -> Bool {
   @halvings <= most.halvings and @odd_steps <= most.odd_steps
 }
 
+// Is one of its counts reached, and neither passed?
+pub spec fn Span.is_used_up_by(self, halvings: Int, odd_steps: Int) -> Bool {
+  0 <= halvings <= @halvings
+    and 0 <= odd_steps <= @odd_steps
+    and (halvings == @halvings or odd_steps == @odd_steps)
+}
+
 // How many of a number's low words decide these steps.
 pub fn Span.words(self) -> Size { @halvings.ceil_div(64) }
+
+pub spec fn Point.halvings_since(self, from: Point) -> Int {
+  (@steps - @odd_steps) - (from.steps - from.odd_steps)
+}
+
+// Are its number and its counts those that single steps reach, just after a halving?
+pub spec fn Point.is_landing_from(self, from: Point, multiplier: Multiplier) -> Bool {
+  halvings = @halvings_since(from)
+  halvings >= 0
+    and @number.value() == model.after_halvings(multiplier, from.number.value(), halvings)
+    and @odd_steps == from.odd_steps + model.odd_steps_in(multiplier, from.number.value(), halvings)
+}
 
 // Returns the point that's a stretch further on, and has this number.
 pub fn Point.after(self, span: Span, take number: Nat) -> Point {

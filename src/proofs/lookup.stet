@@ -23,6 +23,19 @@ pub proof fn hop_carries_over(hop: Hop, m: Multiplier, known: Int, other: Int) {
   prove other / unit * unit + known % unit == other
 }
 
+proof fn masked_hop_carries_over(hop: Hop, m: Multiplier, lowest: Size) {
+  spec low = lowest & ((1 << hop.halvings) - 1)
+
+  require hop.addend == after_halvings(m, low, hop.halvings)
+  require hop.odd_steps == odd_steps_in(m, low, hop.halvings), hop.factor == power(m, hop.odd_steps)
+
+  claim hop.is_right_for(m, lowest)
+
+  shift_and_mask(lowest, hop.halvings)
+  division_is_unique(low, power(2, hop.halvings), 0, low)
+  hop_carries_over(hop, m, low, lowest)
+}
+
 proof fn fewer_low_bits(number: Int, many: Int, few: Int) {
   require number >= 0, 0 <= few <= many
   claim number % power(2, many) % power(2, few) == number % power(2, few)
