@@ -2,7 +2,8 @@
 import big { Nat }
 import ./cycle { Cycle, Logbook }
 import ./jump { Jumper }
-import ./profile { Height, Profile }
+import ./logarithm { Height }
+import ./profile { Profile }
 import ./rule { Multiplier, Point, Span, Steps }
 
 // How far to look ahead, in order to choose between a long jump and a short one.
@@ -50,7 +51,7 @@ fn Pilot.land(take self, ending: Ending) -> Flight { Flight { ending, last: @her
 fn Pilot.advance(edit self, edit jumper: Jumper, limit: Steps) {
   require @here.steps < limit
 
-  headroom = profile.headroom(@peak.number, @here.number)
+  headroom = logarithm.headroom(@peak.number, @here.number)
   if plan_leg(edit jumper, @here, headroom, limit) is some(leg) {
     :stop_after(stop) = leg.profile.judge(headroom, jumper.tuning.floor_bits) else {
       @here = leg.landing else jumper.jump(@here, Span.of_halvings(leg.profile.halvings)).landing

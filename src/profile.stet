@@ -4,15 +4,11 @@
 // lowers it by one bit, and an odd step raises it by log2(multiplier) and a little more, because of
 // the added one. The heights here leave that out and round down, so they're never too high, and
 // `max_error` says how much too low they can be.
-import big { Nat }
+import ./logarithm { Height, log2, one_bit }
 import ./rule { Multiplier, Span }
-
-pub type Height = i128
 
 // Every number in a stretch is at least 2 to this power, which keeps the added ones negligible.
 pub type FloorBits = Int where 1 <= it <= 64
-
-pub const one_bit: Height = 0x1_0000_0000_0000_0000
 
 // The highest number that any odd step of a stretch leads to. No other number can set a record.
 pub data Summit {
@@ -91,36 +87,4 @@ pub fn Profile.judge(self, headroom: Height, floor_bits: FloorBits) -> Verdict {
   if summit.height + error <= headroom { return :clear }
   if summit.rival is some(rival) and rival + error >= summit.height { return :too_close }
   :stop_after(summit.halvings_before)
-}
-
-// Returns a height that's not above log2(peak / number). It's about 2^-32 of a bit lower, which is
-// far more than the floats can be off.
-pub fn headroom(peak: Nat, number: Nat) -> Height {
-  fraction = (leading_word(peak) / leading_word(number)).log2().ldexp(32).floor()
-  parts = fraction.to_int() else panic("neither number is 0")
-  (peak.bit_length() - number.bit_length()) * one_bit + (parts - 1) * (one_bit >> 32)
-}
-
-fn leading_word(number: Nat) -> F64 {
-  top = Nat.from_limbs(number.limbs.last_items(2))
-  F64(top.shl(64).shr(top.bit_length()).limbs[0])
-}
-
-// Returns a height that's not above log2(multiplier), and is less than 2 units below it.
-//
-// Squaring a number in [1, 2) doubles its logarithm, and so shows that logarithm's next bit. With
-// 128 bits after the point, all of the rounding costs far less than a unit.
-fn log2(multiplier: Multiplier) -> Height {
-  whole_bits = multiplier.bit_width() - 1
-  var mantissa = Nat.from_u64(multiplier).shl(128 - whole_bits), height = i128(whole_bits)
-  for _ in 0..64 {
-    mantissa = mantissa.mul(mantissa).shr(128)
-    height *= 2
-    if mantissa.has_bit(129) {
-      mantissa = mantissa.shr(1)
-      height += 1
-    }
-  }
-
-  height
 }

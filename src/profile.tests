@@ -1,16 +1,6 @@
+import big { Nat }
 import ./plain
 import ./rule { Point }
-
-// These are floor(log2(multiplier) * 2^64), from Python's decimal module at 100 digits.
-test log2 {
-  1                    => 0x0
-  3                    => 0x195c01a39fbd6879f
-  5                    => 0x25269e12f346e2bf9
-  181                  => 0x77ff5e66a0ffe6ae7
-  4294967297           => 0x200000000171547651
-  9223372036854775809  => 0x3f0000000000000002
-  18446744073709551615 => 0x3ffffffffffffffffe
-}
 
 type Odd = u8 where it % 2 == 1
 
@@ -99,10 +89,4 @@ fn profile_of(parities: [Bool]) -> Profile {
   }
 
   profile
-}
-
-test "headroom is never too high, and is barely too low" (words: List<u64>, ratio: Multiplier) {
-  number = Nat.from_limbs(words).add(Nat.from_u64(1))
-  room = headroom(number.mul(Nat.from_u64(ratio)), number)
-  expect log2(ratio) - (one_bit >> 30) < room <= log2(ratio)
 }

@@ -4,8 +4,9 @@
 // climbed, which rules out nearly all of them. The others are kept, and walked again at the end.
 import big { limbs_value }
 import ./audit { Audit, Luck }
+import ./logarithm { Height, one_bit }
 import ./lookup { Tables }
-import ./profile { Height, Profile, one_bit }
+import ./profile { Profile }
 import ./reel { Reel }
 import ./rule { Multiplier, Span }
 

@@ -1,0 +1,421 @@
+// The laws of `true_log2`. Each is first shown for any exponent, since 2^64 is too large to unfold.
+part of logarithm
+
+proof fn is_std_power(base: Int, exponent: Int) {
+  claim power(base, exponent) == base.power(exponent)
+}
+
+proof fn raise_product(a: Int, b: Int, exponent: Int) {
+  claim power(a * b, exponent) == power(a, exponent) * power(b, exponent)
+
+  if exponent > 0 { raise_product(a, b, exponent - 1) }
+}
+
+proof fn raise_power(base: Int, inner: Int, outer: Int) {
+  require inner >= 0, outer >= 0
+  claim power(power(base, inner), outer) == power(base, inner * outer)
+
+  if outer > 0 {
+    raise_power(base, inner, outer - 1)
+    big.exponents_add(base, inner, inner * (outer - 1))
+  }
+}
+
+proof fn raise_both(low: Int, high: Int, exponent: Int) {
+  require 0 <= low <= high
+  claim power(low, exponent) <= power(high, exponent)
+
+  power_grows_with_base(low, high, exponent)
+  is_std_power(low, exponent)
+  is_std_power(high, exponent)
+}
+
+proof fn log_compares(number: Int, exponent: Int, bits: Int) {
+  require number > 0, bits >= 0
+  claim log_of_power(number, exponent) >= 0
+  claim (log_of_power(number, exponent) >= bits) == (power(number, exponent) >= power(2, bits))
+
+  unfold log_of_power(number, exponent)
+  whole = power(number, exponent)
+  big.bit_size_lower_bound(whole)
+  big.bit_size_upper_bound(whole)
+  if bit_size(whole) > bits {
+    big.power_of_two_is_monotonic(bits, bit_size(whole) - 1)
+  } else {
+    big.power_of_two_is_monotonic(bit_size(whole), bits)
+  }
+}
+
+proof fn log_brackets(number: Int, exponent: Int) {
+  require number > 0
+
+  spec log = log_of_power(number, exponent)
+  claim log >= 0 and power(2, log) <= power(number, exponent) < 2 * power(2, log)
+
+  log_compares(number, exponent, 0)
+  log_compares(number, exponent, log)
+  log_compares(number, exponent, log + 1)
+}
+
+proof fn logs_add(a: Int, b: Int, exponent: Int) {
+  require a > 0, b > 0
+
+  spec sum = log_of_power(a, exponent) + log_of_power(b, exponent)
+  claim sum <= log_of_power(a * b, exponent) <= sum + 1
+
+  log_brackets(a, exponent)
+  log_brackets(b, exponent)
+  raise_product(a, b, exponent)
+  big.exponents_add(2, log_of_power(a, exponent), log_of_power(b, exponent))
+  brackets_multiply(
+    power(2, log_of_power(a, exponent)),
+    power(a, exponent),
+    power(2, log_of_power(b, exponent)),
+    power(b, exponent),
+  )
+  log_compares(a * b, exponent, sum)
+  log_compares(a * b, exponent, sum + 2)
+}
+
+proof fn brackets_multiply(under_a: Int, a: Int, under_b: Int, b: Int) {
+  require under_a <= a < 2 * under_a, under_b <= b < 2 * under_b
+  claim under_a * under_b <= a * b < 4 * (under_a * under_b)
+}
+
+// If one power is at most 2^bits times another, its logarithm is at most that much more.
+proof fn log_within(low: Int, high: Int, exponent: Int, bits: Int) {
+  require low > 0, high > 0, bits >= 0
+  require power(high, exponent) <= power(2, bits) * power(low, exponent)
+
+  spec log = log_of_power(low, exponent)
+  claim log_of_power(high, exponent) <= log + bits
+
+  log_brackets(low, exponent)
+  big.exponents_add(2, log + 1, bits)
+  mul_monotonic(power(low, exponent) + 1, power(2, log + 1), power(2, bits))
+  log_compares(high, exponent, log + 1 + bits)
+}
+
+proof fn doubling_adds(number: Int, exponent: Int) {
+  require number > 0, exponent >= 0
+
+  spec log = log_of_power(number, exponent)
+  claim log_of_power(2 * number, exponent) == log + exponent
+
+  raise_product(2, number, exponent)
+  log_within(number, 2 * number, exponent, exponent)
+  logs_add(2, number, exponent)
+  log_compares(2, exponent, exponent)
+}
+
+proof fn bernoulli(number: Int, count: Int) {
+  require 0 <= count <= number
+  claim power(number + 1, count) * (number - count) <= power(number, count) * number
+
+  if count > 0 {
+    bernoulli(number, count - 1)
+    before = power(number + 1, count - 1)
+    mul_monotonic((number + 1) * (number - count), number * (number - count + 1), before)
+    mul_monotonic(before * (number - count + 1), power(number, count), number)
+  }
+}
+
+// (1 + 1 / number)^count is at most 2.
+proof fn one_more_adds(number: Int, count: Int, bits: Int) {
+  require 0 < 2 * count <= number, bits >= 0
+  claim log_of_power(number + 1, count * bits) <= log_of_power(number, count * bits) + bits
+
+  bernoulli(number, count)
+  (low, high) = (power(number, count), power(number + 1, count))
+  mul_monotonic(number, 2 * (number - count), high)
+  prove high <= 2 * low
+  raise_both(high, 2 * low, bits)
+  raise_product(2, low, bits)
+  raise_power(number, count, bits)
+  raise_power(number + 1, count, bits)
+  log_within(number, number + 1, count * bits, bits)
+}
+
+proof fn logs_keep_order(low: Int, high: Int, exponent: Int) {
+  require 0 < low <= high
+  claim log_of_power(low, exponent) <= log_of_power(high, exponent)
+
+  raise_both(low, high, exponent)
+  log_within(high, low, exponent, 0)
+}
+
+pub proof fn log_is_monotonic(a: Int, b: Int) {
+  claim if 0 < a <= b { true_log2(a) <= true_log2(b) }
+
+  if 0 < a <= b { logs_keep_order(a, b, one_bit) }
+}
+
+pub proof fn log_of_product(a: Int, b: Int) {
+  require a > 0, b > 0
+  claim 0 <= true_log2(a * b) - true_log2(a) - true_log2(b) <= 1
+
+  logs_add(a, b, one_bit)
+}
+
+pub proof fn log_of_double(number: Int) {
+  require number > 0
+  claim true_log2(2 * number) == true_log2(number) + one_bit
+
+  doubling_adds(number, one_bit)
+}
+
+pub proof fn log_of_next(number: Int, bits: Int) {
+  require 1 <= bits <= 64, number >= power(2, bits)
+  claim 0 <= true_log2(number + 1) - true_log2(number) <= power(2, 65 - bits)
+
+  big.exponents_add(2, bits - 1, 65 - bits)
+  big.power_of_two_is_shift(64)
+  one_more_adds(number, power(2, bits - 1), power(2, 65 - bits))
+  log_is_monotonic(number, number + 1)
+}
+
+proof fn log_of_shift(number: Int, bits: Int) {
+  require number > 0, bits >= 0
+  claim true_log2(number * power(2, bits)) == true_log2(number) + one_bit * bits
+
+  if bits > 0 {
+    log_of_shift(number, bits - 1)
+    log_of_double(number * power(2, bits - 1))
+    prove number * power(2, bits) == 2 * (number * power(2, bits - 1))
+  }
+}
+
+proof fn leading_bits_suffice(number: Int, excess: Int, word: Int) {
+  require excess + rough_point >= 0
+  require power(2, excess + rough_point) <= number < power(2, excess + rough_point + 1)
+  require word == if excess >= 0 { number / power(2, excess) } else { number * power(2, -excess) }
+  claim power(2, rough_point) <= word < 2 * power(2, rough_point)
+  claim 0 <= true_log2(number) - true_log2(word) - one_bit * excess <= 8
+
+  if excess >= 0 {
+    unit = power(2, excess)
+    big.exponents_add(2, excess, rough_point)
+    quotient_bound(number, unit, power(2, rough_point))
+    quotient_bound(number, unit, 2 * power(2, rough_point))
+    prove word * unit <= number <= (word + 1) * unit
+    log_of_shift(word, excess)
+    log_of_shift(word + 1, excess)
+    log_is_monotonic(word * unit, number)
+    log_is_monotonic(number, (word + 1) * unit)
+    log_of_next(word, rough_point)
+  } else {
+    shift_brackets(number, excess + rough_point, -excess)
+    log_of_shift(number, -excess)
+  }
+}
+
+proof fn shift_brackets(number: Int, bits: Int, shift: Int) {
+  require bits >= 0, shift >= 0, power(2, bits) <= number < 2 * power(2, bits)
+  claim power(2, bits + shift) <= number * power(2, shift) < 2 * power(2, bits + shift)
+
+  big.exponents_add(2, bits, shift)
+  mul_monotonic(power(2, bits), number, power(2, shift))
+  mul_monotonic(number + 1, 2 * power(2, bits), power(2, shift))
+}
+
+// Squared `count` times, the word is a little above `mantissa * 2^(height - point)`.
+spec fn is_squared(word: Int, count: Int, point: Int, mantissa: Int, height: Int) -> Bool {
+  opaque
+  one = power(2, point)
+  height >= 0
+    and one <= mantissa < 2 * one
+    and mantissa * power(2, height) <= power(word, power(2, count)) * one
+    and power(word, power(2, count)) * one <= (mantissa + slack(count)) * power(2, height)
+}
+
+// Each squaring at most triples the error.
+spec fn slack(count: Int) -> Int {
+  claim result >= 16
+
+  if count <= 0 { 16 } else { 3 * slack(count - 1) }
+}
+
+// Five squarings cost less than eight bits.
+spec fn has_precision(count: Int, point: Int) -> Bool { count >= 0 and 8 * count + 44 <= 5 * point }
+
+proof fn slack_is_small(count: Int, point: Int) {
+  require has_precision(count, point)
+  decreases count
+  claim 16 * slack(count) <= power(2, point)
+
+  big.exponents_add(2, 8, point - 8)
+  if count >= 5 {
+    slack_is_small(count - 5, point - 8)
+    unfold slack(count) 5
+  } else {
+    big.power_of_two_is_monotonic((8 * count + 48) / 5, point)
+    cases count
+  }
+}
+
+proof fn squaring_starts(word: Int, point: Int, bits: Int) {
+  require 0 <= bits <= point, power(2, bits) <= word < 2 * power(2, bits)
+  claim is_squared(word, 0, point, word * power(2, point - bits), bits)
+
+  big.exponents_add(2, bits, point - bits)
+  shift_brackets(word, bits, point - bits)
+  prove power(word, power(2, 0)) == word
+  unfold is_squared(word, 0, point, word * power(2, point - bits), bits)
+}
+
+proof fn squaring_goes_on(word: Int, count: Int, point: Int, mantissa: Int, height: Int) {
+  require is_squared(word, count, point, mantissa, height), has_precision(count, point)
+
+  spec one = power(2, point)
+  spec square = mantissa * mantissa / one
+  claim (square >= 2 * one) == (square / power(2, point + 1) % 2 == 1)
+  claim if square >= 2 * one {
+    is_squared(word, count + 1, point, square / 2, 2 * height + 1)
+  } else {
+    is_squared(word, count + 1, point, square, 2 * height)
+  }
+
+  unfold is_squared(word, count, point, mantissa, height)
+  slack_is_small(count, point)
+  square_is_rounded(mantissa, one, slack(count))
+  big.exponents_add(2, height, height)
+  big.exponents_add(word, power(2, count), power(2, count))
+  (exact, scale) = (power(word, power(2, count)), power(2, height))
+  prove power(word, power(2, count + 1)) == exact * exact
+  prove slack(count + 1) == 3 * slack(count)
+  if square >= 2 * one {
+    division_is_unique(square, power(2, point + 1), 1, square - 2 * one)
+    squares_keep_order(
+      exact,
+      one,
+      scale,
+      mantissa,
+      mantissa + slack(count),
+      2 * (square / 2),
+      2 * (square / 2 + slack(count + 1)),
+    )
+    prove power(2, 2 * height + 1) == 2 * (scale * scale)
+    unfold is_squared(word, count + 1, point, square / 2, 2 * height + 1)
+  } else {
+    division_is_unique(square, power(2, point + 1), 0, square)
+    squares_keep_order(
+      exact,
+      one,
+      scale,
+      mantissa,
+      mantissa + slack(count),
+      square,
+      square + slack(count + 1),
+    )
+    unfold is_squared(word, count + 1, point, square, 2 * height)
+  }
+}
+
+proof fn square_is_rounded(mantissa: Int, one: Int, error: Int) {
+  require one <= mantissa < 2 * one, 16 <= error, 16 * error <= one
+
+  spec square = mantissa * mantissa / one
+  claim one <= square < 4 * one and square * one <= mantissa * mantissa
+  claim 2 * (square / 2) * one <= mantissa * mantissa
+  claim (mantissa + error) * (mantissa + error)
+    <= one * if square >= 2 * one { 2 * (square / 2 + 3 * error) } else { square + 3 * error }
+
+  brackets_multiply(one, mantissa, one, mantissa)
+  quotient_bound(mantissa * mantissa, one, one)
+  quotient_bound(mantissa * mantissa, one, 2 * one)
+  quotient_bound(mantissa * mantissa, one, 4 * one)
+  mul_monotonic(16 * error, one, error)
+  mul_monotonic(16, error, one)
+  mul_monotonic(2 * (square / 2), square, one)
+  if square >= 2 * one {
+    mul_monotonic(mantissa, 2 * one, error)
+    mul_monotonic(square, 2 * (square / 2) + 1, one)
+  } else if 7 * mantissa <= 10 * one {
+    mul_monotonic(7 * mantissa, 10 * one, error)
+  } else {
+    squares_grow(10 * one, 7 * mantissa)
+  }
+}
+
+proof fn squares_grow(a: Int, b: Int) {
+  require 0 <= a <= b
+  claim a * a <= b * b
+}
+
+proof fn squares_keep_order(
+  exact: Int,
+  one: Int,
+  scale: Int,
+  low: Int,
+  high: Int,
+  next_low: Int,
+  next_high: Int,
+) {
+  require one > 0, scale > 0, low > 0, low * scale <= exact * one <= high * scale
+  require next_low * one <= low * low, high * high <= next_high * one
+  claim next_low * (scale * scale) <= exact * exact * one <= next_high * (scale * scale)
+
+  squares_grow(low * scale, exact * one)
+  squares_grow(exact * one, high * scale)
+  mul_monotonic(next_low * one, low * low, scale * scale)
+  mul_monotonic(high * high, next_high * one, scale * scale)
+  factor_cancels(next_low * (scale * scale), exact * exact * one, one)
+  factor_cancels(exact * exact * one, next_high * (scale * scale), one)
+}
+
+proof fn factor_cancels(a: Int, b: Int, factor: Int) {
+  require factor > 0, a * factor <= b * factor
+  claim a <= b
+}
+
+proof fn squaring_ends(word: Int, count: Int, point: Int, mantissa: Int, height: Int) {
+  require is_squared(word, count, point, mantissa, height), has_precision(count - 1, point)
+  require word > 0, count <= 64
+
+  spec unit = power(2, 64 - count)
+  claim 0 <= height and height * unit <= true_log2(word) < (height + 2) * unit
+
+  squared_log(word, count, point, mantissa, height)
+  finer_log(word, power(2, count), unit)
+  big.exponents_add(2, count, 64 - count)
+  big.power_of_two_is_shift(64)
+  mul_monotonic(height, log_of_power(word, power(2, count)), unit)
+  mul_monotonic(log_of_power(word, power(2, count)) + 1, height + 2, unit)
+}
+
+proof fn squared_log(word: Int, count: Int, point: Int, mantissa: Int, height: Int) {
+  require is_squared(word, count, point, mantissa, height),
+    has_precision(count - 1, point),
+    word > 0
+  claim 0 <= height <= log_of_power(word, power(2, count)) <= height + 1
+
+  unfold is_squared(word, count, point, mantissa, height)
+  slack_is_small(count - 1, point)
+  (one, scale, exact) = (power(2, point), power(2, height), power(word, power(2, count)))
+  mul_monotonic(one, mantissa, scale)
+  mul_monotonic(mantissa + slack(count), 3 * one, scale)
+  factor_cancels(scale, exact, one)
+  factor_cancels(exact, 3 * scale, one)
+  log_compares(word, power(2, count), height)
+  log_compares(word, power(2, count), height + 2)
+}
+
+proof fn finer_log(number: Int, exponent: Int, times: Int) {
+  require number > 0, exponent >= 0, times > 0
+
+  spec log = log_of_power(number, exponent)
+  claim log * times <= log_of_power(number, exponent * times) < (log + 1) * times
+
+  log_brackets(number, exponent)
+  (whole, above) = (power(number, exponent), power(2, log + 1))
+  raise_both(power(2, log), whole, times)
+  raise_both(whole, above, times - 1)
+  mul_monotonic(power(whole, times - 1), power(above, times - 1), whole)
+  mul_monotonic(whole + 1, above, power(above, times - 1))
+  prove power(whole, times) < power(above, times)
+  raise_power(number, exponent, times)
+  raise_power(2, log, times)
+  raise_power(2, log + 1, times)
+  log_compares(number, exponent * times, log * times)
+  log_compares(number, exponent * times, (log + 1) * times)
+}
