@@ -45,7 +45,7 @@ pub type Jumper {
   ladder: Ladder,
   odd: Profile,
 }
-  claim @tables.multiplier == @multiplier
+  claim @tables.multiplier == @multiplier and @odd.is_odd_step(@multiplier)
 
 pub fn Jumper.new(multiplier: Multiplier, tuning: Tuning = Tuning {}) -> Jumper {
   Jumper {

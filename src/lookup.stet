@@ -66,6 +66,8 @@ pub type Tables {
 
 // The table is indexed by `most_bits` bits, or by fewer if a factor might not fit an entry.
 pub fn Tables.new(multiplier: Multiplier, most_bits: IndexBits) -> Tables {
+  claim result.multiplier == multiplier
+
   if multiplier > u32.max_value() { return Tables { multiplier } }
 
   // A hop stays within one of a reel's digits, so its length and an entry's should divide that.

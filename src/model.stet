@@ -36,3 +36,12 @@ pub spec fn odd_steps_in(multiplier: Multiplier, start: Int, halvings: Int) -> I
   is_even = after_halvings(multiplier, start, halvings - 1) % 2 == 0
   odd_steps_in(multiplier, start, halvings - 1) + if is_even { 0 } else { 1 }
 }
+
+// Does each odd step within these halvings lead to a number below the bound?
+pub spec fn are_tops_below(multiplier: Multiplier, start: Int, halvings: Int, bound: Int) -> Bool {
+  opaque
+  every at in 0..halvings {
+    number = after_halvings(multiplier, start, at)
+    number % 2 == 0 or multiplier * number + 1 < bound
+  }
+}

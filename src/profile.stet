@@ -4,7 +4,11 @@
 // lowers it by one bit, and an odd step raises it by log2(multiplier) and a little more, because of
 // the added one. The heights here leave that out and round down, so they're never too high, and
 // `max_error` says how much too low they can be.
-import ./logarithm { Height, log2, one_bit }
+part course, proofs/profile
+
+import big { power }
+import ./logarithm { Height, log2, one_bit, true_log2 }
+import ./model
 import ./rule { Multiplier, Span }
 
 // Every number in a stretch is at least 2 to this power, which keeps the added ones negligible.
@@ -30,6 +34,8 @@ pub fn Profile.of_even() -> Profile { Profile { halvings: 1, rise: -one_bit } }
 
 // An odd step, and the halving that follows it.
 pub fn Profile.of_odd(multiplier: Multiplier) -> Profile {
+  claim result.is_odd_step(multiplier)
+
   height = log2(multiplier)
   summit = Summit { height, halvings_before: 0, rival: none }
   Profile { halvings: 1, odd_steps: 1, rise: height - one_bit, summit }
@@ -39,6 +45,8 @@ pub fn Profile.span(self) -> Span { Span { halvings: @halvings, odd_steps: @odd_
 
 // Adds the stretch that comes next.
 pub inline fn Profile.extend(edit self, next: Profile) {
+  claim @is_join_of(old self, next)
+
   if next.summit is some(later) {
     height = @rise + later.height
     earlier = @summit?.height
@@ -55,10 +63,28 @@ pub inline fn Profile.extend(edit self, next: Profile) {
 
 // The profile of this stretch, taken `count` times in a row.
 pub fn Profile.repeated(self, count: Size) -> Profile {
+  proved require @halvings == 1
+  claim result.halvings == count
+  claim every course: Course {
+    if @describes_all_along(course, count) { result.describes_all_along(course, count) }
+  }
+
   var total = Profile {}
+  proof nothing_fits_anywhere(count)
   for bit in reverse 0..count.bit_width() {
-    total.extend(copy total)
-    if (count >> bit) % 2 == 1 { total.extend(self) }
+    invariant total.halvings == count >> bit
+    invariant every course: Course {
+      if @describes_all_along(course, count) { total.describes_all_along(course, count) }
+    }
+
+    half = total
+    total.extend(half)
+    proof joining_all_along(total, half, half, count)
+    if (count >> bit) % 2 == 1 {
+      spec doubled = total
+      total.extend(self)
+      proof joining_all_along(total, doubled, self, count)
+    }
   }
 
   total
@@ -71,6 +97,9 @@ fn higher(a: Height?, b: Height?) -> Height? {
 // For each odd step, `log2` is under 2 units too low. The added one multiplies a number of at least
 // 2^floor_bits by at most 1 + 2^-floor_bits, which is under 2^(1 - floor_bits) of a bit.
 fn Profile.max_error(self, floor_bits: FloorBits) -> Height {
+  claim result == @odd_steps * error_per_odd_step(floor_bits)
+
+  proof error_is_a_shift(floor_bits)
   i128(@odd_steps) * (2 + ((2 * one_bit) >> floor_bits))
 }
 
@@ -82,6 +111,8 @@ pub type Verdict =
 // Says how much of the stretch may be jumped, if the peak so far is at least `headroom` above its
 // first number.
 pub fn Profile.judge(self, headroom: Height, floor_bits: FloorBits) -> Verdict {
+  claim @warrants(result, headroom, floor_bits)
+
   summit = @summit else return :clear
   error = @max_error(floor_bits)
   if summit.height + error <= headroom { return :clear }

@@ -52,3 +52,21 @@ pub proof fn low_bits_decide(m: Multiplier, high: Int, low: Int, halvings: Int) 
     prove m * after_halvings(m, whole, halvings - 1) == 2 * (m * gap) + m * before
   }
 }
+
+pub proof fn odd_steps_grow(m: Multiplier, start: Int, early: Int, late: Int) {
+  require 0 <= early <= late
+  claim 0 <= odd_steps_in(m, start, late) - odd_steps_in(m, start, early) <= late - early
+
+  if late > early { odd_steps_grow(m, start, early, late - 1) }
+}
+
+pub proof fn halvings_take_a_bit_each(m: Multiplier, start: Int, halvings: Int, bits_left: Int) {
+  require halvings >= 0, bits_left >= 0, start >= power(2, halvings + bits_left)
+  decreases halvings
+  claim after_halvings(m, start, halvings) >= power(2, bits_left)
+
+  if halvings > 0 {
+    halvings_take_a_bit_each(m, start, halvings - 1, bits_left + 1)
+    mul_monotonic(1, m, after_halvings(m, start, halvings - 1))
+  }
+}

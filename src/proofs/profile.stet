@@ -1,0 +1,328 @@
+// Why profiles can be joined, and why a verdict on one holds for the true numbers.
+part of profile
+
+pub proof fn rise_from_counts(course: Course, at: Int) {
+  require at >= 0
+  claim course.rise(at) == course.lift * course.odd_steps(at) - one_bit * at
+
+  if at > 0 { rise_from_counts(course, at - 1) }
+}
+
+pub proof fn course_goes_on(course: Course, first: Int, more: Int) {
+  require first >= 0, more >= 0
+  claim course.rise(first + more) == course.rise(first) + course.after(first).rise(more)
+  claim course.number(first + more) == course.after(first).number(more)
+  claim course.odd_steps(first + more)
+    == course.odd_steps(first) + course.after(first).odd_steps(more)
+
+  model.halvings_add(course.multiplier, course.start, first, more)
+  if more > 0 { course_goes_on(course, first, more - 1) }
+}
+
+pub spec fn Profile.is_join_of(self, first: Profile, next: Profile) -> Bool {
+  opaque
+  @halvings == first.halvings + next.halvings
+    and @odd_steps == first.odd_steps + next.odd_steps
+    and @rise == first.rise + next.rise
+    and if next.summit is some(later)
+        and (first.summit is not some(top) or first.rise + later.height > top.height) {
+          @summit is some(summit)
+            and summit.height == first.rise + later.height
+            and summit.halvings_before == first.halvings + later.halvings_before
+            and (first.summit is not some(earlier) or summit.has_rival_from(earlier.height))
+            and (later.rival is not some(rival) or summit.has_rival_from(first.rise + rival))
+            and (summit.rival is none or first.summit is not none or later.rival is not none)
+        } else {
+          @summit == first.summit
+        }
+}
+
+pub proof fn joining_covers(
+  both: Profile,
+  first: Profile,
+  next: Profile,
+  course: Course,
+  cutoff: Int?,
+) {
+  require both.is_join_of(first, next)
+  require first.covers(course, cutoff), next.describes(course.after(first.halvings))
+  claim both.covers(course, cutoff) and both.halvings == first.halvings + next.halvings
+
+  unfold both.is_join_of(first, next)
+  rest = course.after(first.halvings)
+  course_goes_on(course, first.halvings, next.halvings)
+  if next.summit is some(later) {
+    course_goes_on(course, first.halvings, later.halvings_before)
+  }
+
+  prove every at in 0..both.halvings { both.bounds(course, at, cutoff) } by {
+    if at < first.halvings {
+      bounds_one(first, course, at, cutoff)
+    } else {
+      course_goes_on(course, first.halvings, at - first.halvings)
+      bounds_one(next, rest, at - first.halvings, none)
+    }
+  }
+
+  unfold both.bounds_all(course, cutoff)
+}
+
+pub proof fn bounds_one(profile: Profile, course: Course, at: Int, cutoff: Int?) {
+  require profile.bounds_all(course, cutoff), 0 <= at < profile.halvings
+  claim profile.bounds(course, at, cutoff)
+
+  unfold profile.bounds_all(course, cutoff)
+}
+
+pub proof fn odd_step_is_described(odd: Profile, course: Course) {
+  require odd.is_odd_step(course.multiplier), course.lift == odd.rise + one_bit, course.is_odd(0)
+  claim odd.describes(course)
+
+  unfold odd.bounds_all(course, none)
+}
+
+pub proof fn halvings_are_described(evens: Profile, course: Course) {
+  require course.odd_steps(evens.halvings) == 0
+  require evens.odd_steps == 0, evens.summit is none, evens.rise == -one_bit * evens.halvings
+  claim evens.describes(course)
+
+  rise_from_counts(course, evens.halvings)
+  prove every at in 0..evens.halvings { evens.bounds(course, at, none) } by {
+    model.odd_steps_grow(course.multiplier, course.start, at + 1, evens.halvings)
+  }
+
+  unfold evens.bounds_all(course, none)
+}
+
+// Does it fit wherever it's put, within the first `count` halvings?
+pub spec fn Profile.describes_all_along(self, course: Course, count: Int) -> Bool {
+  opaque
+  every at in 0..count - @halvings + 1 { @describes(course.after(at)) }
+}
+
+proof fn joining_all_along(both: Profile, first: Profile, next: Profile, count: Int) {
+  require both.is_join_of(first, next)
+  claim both.halvings == first.halvings + next.halvings
+  claim every course: Course {
+    if first.describes_all_along(course, count) and next.describes_all_along(course, count) {
+      both.describes_all_along(course, count)
+    }
+  } by {
+    joining_along_one(both, first, next, course, count)
+  }
+}
+
+proof fn joining_along_one(
+  both: Profile,
+  first: Profile,
+  next: Profile,
+  course: Course,
+  count: Int,
+) {
+  require both.is_join_of(first, next)
+  require first.describes_all_along(course, count), next.describes_all_along(course, count)
+  claim both.describes_all_along(course, count)
+
+  prove both.halvings == first.halvings + next.halvings
+  prove every at in 0..count - both.halvings + 1 { both.describes(course.after(at)) } by {
+    describes_there(first, course, count, at)
+    describes_there(next, course, count, at + first.halvings)
+    course_goes_on(course, at, first.halvings)
+    joining_covers(both, first, next, course.after(at), none)
+  }
+
+  unfold both.describes_all_along(course, count)
+}
+
+pub proof fn describes_there(profile: Profile, course: Course, count: Int, at: Int) {
+  require profile.describes_all_along(course, count), 0 <= at <= count - profile.halvings
+  claim profile.describes(course.after(at))
+
+  unfold profile.describes_all_along(course, count)
+}
+
+proof fn nothing_fits_anywhere(count: Int) {
+  claim every course: Course { Profile {}.describes_all_along(course, count) } by {
+    prove every at in 0..count + 1 { Profile {}.describes(course.after(at)) } by {
+      halvings_are_described(Profile {}, course.after(at))
+    }
+
+    unfold Profile {}.describes_all_along(course, count)
+  }
+}
+
+// A stretch whose count of odd steps is the most or the least possible has only one kind of step.
+pub proof fn streak_is_uniform(step: Profile, course: Course, count: Int) {
+  require count >= 0, course.odd_steps(count) == if step == Profile.of_even() { 0 } else { count }
+  require step == Profile.of_even()
+    or (step.is_odd_step(course.multiplier) and course.lift == step.rise + one_bit)
+  claim step.describes_all_along(course, count)
+
+  prove every at in 0..count { step.describes(course.after(at)) } by {
+    model.odd_steps_grow(course.multiplier, course.start, at + 1, count)
+    if step == Profile.of_even() {
+      halvings_are_described(step, course.after(at))
+    } else {
+      odd_step_is_described(step, course.after(at))
+    }
+  }
+
+  unfold step.describes_all_along(course, count)
+}
+
+pub proof fn same_low_bits_same_profile(profile: Profile, course: Course, high: Int, bits: Int) {
+  require profile.describes(course), course.start >= 0, high >= 0, bits >= profile.halvings
+
+  spec whole = Course { ..course, start: high * power(2, bits) + course.start }
+  claim profile.describes(whole)
+
+  same_rise(course, high, bits, profile.halvings)
+  if profile.summit is some(summit) {
+    same_rise(course, high, bits, summit.halvings_before)
+    same_rise(course, high, bits, summit.halvings_before + 1)
+  }
+
+  prove every at in 0..profile.halvings { profile.bounds(whole, at, none) } by {
+    same_rise(course, high, bits, at)
+    same_rise(course, high, bits, at + 1)
+    bounds_one(profile, course, at, none)
+  }
+
+  unfold profile.bounds_all(whole, none)
+}
+
+proof fn same_rise(course: Course, high: Int, bits: Int, at: Int) {
+  require course.start >= 0, high >= 0, 0 <= at <= bits
+
+  spec whole = Course { ..course, start: high * power(2, bits) + course.start }
+  claim whole.odd_steps(at) == course.odd_steps(at) and whole.rise(at) == course.rise(at)
+
+  big.exponents_add(2, bits - at, at)
+  multiply_both_sides(power(2, bits), power(2, bits - at) * power(2, at), high)
+  model.low_bits_decide(course.multiplier, high * power(2, bits - at), course.start, at)
+  rise_from_counts(course, at)
+  rise_from_counts(whole, at)
+}
+
+spec fn error_per_odd_step(floor_bits: FloorBits) -> Int { 2 + power(2, 65 - floor_bits) }
+
+proof fn error_is_a_shift(floor_bits: FloorBits) {
+  claim (2 * one_bit) >> floor_bits == power(2, 65 - floor_bits)
+
+  big.power_of_two_is_shift(65 - floor_bits)
+  cases floor_bits
+}
+
+// A true height is at least its estimate, and no more than the error above that.
+proof fn height_is_close(course: Course, at: Int, floor_bits: FloorBits) {
+  require at >= 0, course.has_true_lift(), course.start >= power(2, at + floor_bits)
+
+  spec excess = true_log2(course.number(at)) - true_log2(course.start) - course.rise(at)
+  claim 0 <= excess <= course.odd_steps(at) * error_per_odd_step(floor_bits)
+
+  if at > 0 {
+    height_is_close(course, at - 1, floor_bits)
+    (m, before) = (course.multiplier, course.number(at - 1))
+    model.halvings_take_a_bit_each(m, course.start, at - 1, floor_bits + 1)
+    model.halvings_take_a_bit_each(m, course.start, at, floor_bits)
+    logarithm.log_of_double(course.number(at))
+    if course.is_odd(at - 1) {
+      model.odd_factor_keeps_parity(m, before)
+      mul_monotonic(1, m, before)
+      logarithm.log_of_product(m, before)
+      logarithm.log_of_next(m * before, floor_bits)
+      prove 2 * course.number(at) == m * before + 1
+    }
+  }
+}
+
+proof fn top_is_close(course: Course, at: Int, halvings: Int, floor_bits: FloorBits) {
+  require 0 <= at < halvings, course.is_odd(at)
+  require course.has_true_lift(), course.start >= power(2, halvings + floor_bits)
+
+  spec excess = true_log2(course.top(at)) - true_log2(course.start) - course.top_height(at)
+  claim course.top(at) > 0
+    and 0 <= excess <= course.odd_steps(halvings) * error_per_odd_step(floor_bits)
+
+  big.power_of_two_is_monotonic(at + 1 + floor_bits, halvings + floor_bits)
+  height_is_close(course, at + 1, floor_bits)
+  model.halvings_take_a_bit_each(course.multiplier, course.start, at + 1, floor_bits)
+  model.odd_factor_keeps_parity(course.multiplier, course.number(at))
+  prove course.top(at) == 2 * course.number(at + 1)
+  logarithm.log_of_double(course.number(at + 1))
+  model.odd_steps_grow(course.multiplier, course.start, at + 1, halvings)
+  mul_monotonic(
+    course.odd_steps(at + 1),
+    course.odd_steps(halvings),
+    error_per_odd_step(floor_bits),
+  )
+}
+
+// No odd step of a stretch that's judged clear leads above the peak.
+pub proof fn clear_is_right(
+  profile: Profile,
+  course: Course,
+  headroom: Height,
+  floor_bits: FloorBits,
+  peak: Int,
+) {
+  require profile.may_be_judged(course, floor_bits), profile.warrants(:clear, headroom, floor_bits)
+  require peak > 0, headroom < true_log2(peak) - true_log2(course.start)
+  claim model.are_tops_below(course.multiplier, course.start, profile.halvings, peak)
+
+  prove every at in 0..profile.halvings {
+    if course.is_odd(at) { course.top(at) < peak }
+  } by {
+    bounds_one(profile, course, at, none)
+    top_is_close(course, at, profile.halvings, floor_bits)
+    logarithm.log_is_monotonic(peak, course.top(at))
+  }
+
+  unfold model.are_tops_below(course.multiplier, course.start, profile.halvings, peak)
+}
+
+// A stop is just before an odd step that leads higher than every earlier one of the stretch.
+pub proof fn stop_is_right(
+  profile: Profile,
+  course: Course,
+  headroom: Height,
+  floor_bits: FloorBits,
+  stop: Size,
+) {
+  require profile.may_be_judged(course, floor_bits)
+  require profile.warrants(:stop_after(stop), headroom, floor_bits)
+  claim stop < profile.halvings and course.is_odd(stop)
+  claim model.are_tops_below(course.multiplier, course.start, stop, course.top(stop))
+
+  top_is_close(course, stop, profile.halvings, floor_bits)
+  prove every at in 0..stop {
+    if course.is_odd(at) { course.top(at) < course.top(stop) }
+  } by {
+    bounds_one(profile, course, at, none)
+    top_is_close(course, at, profile.halvings, floor_bits)
+    logarithm.log_is_monotonic(course.top(stop), course.top(at))
+  }
+
+  unfold model.are_tops_below(course.multiplier, course.start, stop, course.top(stop))
+}
+
+// What `judge` found in the heights.
+pub spec fn Profile.warrants(
+  self,
+  verdict: Verdict,
+  headroom: Height,
+  floor_bits: FloorBits,
+) -> Bool {
+  error = @odd_steps * error_per_odd_step(floor_bits)
+  match verdict {
+    :clear => @summit is not some(summit) or summit.height + error <= headroom
+    :stop_after(stop) => @summit is some(summit)
+      and stop == summit.halvings_before
+      and not summit.has_rival_from(summit.height - error)
+    :too_close => @summit is some(summit) and summit.rival is not none
+  }
+}
+
+pub spec fn Profile.may_be_judged(self, course: Course, floor_bits: FloorBits) -> Bool {
+  @describes(course) and course.has_true_lift() and course.start >= power(2, @halvings + floor_bits)
+}
