@@ -2,15 +2,18 @@
 //
 // Hops alone would take time in proportion to the square of a jump's length. So a jump is made of
 // shorter ones, from the rung below it, and nearly all of the work is a few large multiplications.
-import big { Nat }
+part proofs/jump
+
+import big { Nat, limbs_value }
 import parallel
 import ./audit { Audit, Luck }
 import ./glide { Glider }
 import ./ladder { Ladder }
 import ./limbs
+import ./logarithm { one_bit }
 import ./lookup { IndexBits, Tables }
 import ./product
-import ./profile { FloorBits, Profile }
+import ./profile { Course, FloorBits, Profile }
 import ./reel { Reel }
 import ./rule { Multiplier, Point, Span, Steps }
 import ./streak { Streak }
@@ -33,8 +36,10 @@ pub spec fn Jump.keeps_to(self, from: Point, most: Span) -> Bool {
   most.is_used_up_by(@landing.halvings_since(from), @landing.odd_steps - from.odd_steps)
 }
 
-pub spec fn Jump.is_right_from(self, from: Point, multiplier: Multiplier) -> Bool {
-  @landing.is_landing_from(from, multiplier)
+pub spec fn Jump.is_right_from(self, from: Point, jumper: Jumper) -> Bool {
+  @landing.is_landing_from(from, jumper.multiplier)
+    and @profile.halvings == @landing.halvings_since(from)
+    and @profile.describes(jumper.course(from.number.value()))
 }
 
 pub type Jumper {
@@ -55,6 +60,10 @@ pub fn Jumper.new(multiplier: Multiplier, tuning: Tuning = Tuning {}) -> Jumper 
     ladder: Ladder(multiplier, tuning.split_above),
     odd: Profile.of_odd(multiplier),
   }
+}
+
+pub spec fn Jumper.course(self, start: Int) -> Course {
+  Course { multiplier: @multiplier, lift: @odd.rise + one_bit, start }
 }
 
 // Gets ready for a number of this many bits. Without that a long jump is still right, but slow.
@@ -104,7 +113,7 @@ pub fn Jumper.travel(edit self, from: Point, count: Steps) -> Point {
 // Goes on until either count of `most` is used up.
 pub fn Jumper.jump(edit self, from: Point, most: Span) -> Jump {
   claim result.keeps_to(from, most)
-  claim if @luck.holds { old @luck.holds and result.is_right_from(from, @multiplier) }
+  claim if @luck.holds { old @luck.holds and result.is_right_from(from, self) }
 
   run = streak.find(from.number, @multiplier)
   if most == Span.of_halvings(most.halvings) and most.halvings <= run.count {
@@ -122,21 +131,27 @@ pub fn Jumper.jump(edit self, from: Point, most: Span) -> Jump {
 fn Jumper.ride(edit self, from: Point, run: Streak) -> Jump {
   proved require @multiplier == 3 or not run.is_ones
   claim result.keeps_to(from, Span.of_halvings(run.count))
-  claim if @luck.holds { old @luck.holds and result.is_right_from(from, @multiplier) }
+  claim if @luck.holds { old @luck.holds and result.is_right_from(from, self) }
 
   step = if run.is_ones { @odd } else { Profile.of_even() }
   number = run.landing(from.number)
   var audit = Audit(@multiplier, from.number.limbs)
   audit.ride(run)
   audit.confirm(number.limbs, edit @luck)
-  Jump { landing: from.after(run.span(), number), profile: step.repeated(run.count) }
+  steps = step.repeated(run.count)
+  proof if @luck.holds {
+    profile.streak_is_uniform(step, @course(from.number.value()), run.count)
+    profile.describes_there(steps, @course(from.number.value()), run.count, 0)
+  }
+
+  Jump { landing: from.after(run.span(), number), profile: steps }
 }
 
 fn Jumper.land(edit self, from: Point, trail: Trail, take words: List<u64>) -> Jump {
-  proved require trail.multiplier == @multiplier, trail.audit.ledger.start == from.number.value()
+  proved require trail.course() == @course(from.number.value())
   claim result.landing.halvings_since(from) == trail.done.halvings
   claim result.landing.odd_steps == from.odd_steps + trail.done.odd_steps
-  claim if @luck.holds { old @luck.holds and result.is_right_from(from, @multiplier) }
+  claim if @luck.holds { old @luck.holds and result.is_right_from(from, self) }
 
   number = limbs.to_nat(words)
   trail.audit.confirm(number.limbs, edit @luck)
@@ -147,7 +162,7 @@ fn Jumper.land(edit self, from: Point, trail: Trail, take words: List<u64>) -> J
 fn Jumper.glide(edit self, from: Point, most: Span) -> Jump? {
   claim if result is some(jump) { jump.keeps_to(from, most) }
   claim if @luck.holds {
-    old @luck.holds and if result is some(jump) { jump.is_right_from(from, @multiplier) }
+    old @luck.holds and if result is some(jump) { jump.is_right_from(from, self) }
   }
 
   words = from.number.limbs
@@ -174,13 +189,18 @@ fn Jumper.glide(edit self, from: Point, most: Span) -> Jump? {
 
 // Returns the profile that the jump would have, from the number's low words alone.
 pub fn Jumper.scout(edit self, number: Nat, most: Span) -> Profile {
-  claim old @luck.holds or not @luck.holds
+  claim most.is_used_up_by(result.halvings, result.odd_steps)
+  claim if @luck.holds {
+    old @luck.holds and result.describes(@course(number.value()))
+  }
 
   low = number.limbs.first_items(most.words())
   var trail = Trail(@multiplier, @odd, low)
   reached = @cross(@ladder.level(most), low, most, edit trail)
   trail.audit.confirm(reached, edit @luck)
-  trail.profile(@tables, edit @luck)
+  found = trail.profile(@tables, edit @luck)
+  proof if @luck.holds { low_words_suffice(found, self, number.limbs, most.words()) }
+  found
 }
 
 // Returns where a jump takes a number of any length. Its low words are followed as a number of

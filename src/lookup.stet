@@ -245,7 +245,7 @@ fn Tables.look_up(self, lowest: Size, most: Span) -> Hop {
     odd_steps,
   }
 
-  proof fewer_low_bits(lowest, width, halvings)
+  proof model.fewer_low_bits(lowest, width, halvings)
   proof hop_carries_over(hop, @multiplier, low, lowest)
   hop
 }

@@ -45,3 +45,7 @@ pub spec fn are_tops_below(multiplier: Multiplier, start: Int, halvings: Int, bo
     number % 2 == 0 or multiplier * number + 1 < bound
   }
 }
+
+pub spec fn share_low_bits(a: Int, b: Int, bits: Int) -> Bool {
+  a % power(2, bits) == b % power(2, bits)
+}

@@ -2,12 +2,15 @@
 //
 // Heights are too slow to keep at every step. But the counts alone bound how high a leg can have
 // climbed, which rules out nearly all of them. The others are kept, and walked again at the end.
+part proofs/trail
+
 import big { limbs_value }
-import ./audit { Audit, Luck }
+import ./audit { Audit, Ledger, Luck }
 import ./logarithm { Height, one_bit }
-import ./lookup { Tables }
-import ./profile { Profile }
-import ./reel { Reel }
+import ./lookup { Hop, Tables }
+import ./model
+import ./profile { Course, Profile }
+import ./reel { BitCount, Reel }
 import ./rule { Multiplier, Span }
 
 // The odd step before the summit got to within a multiplier of it. So nothing that's lower than
@@ -32,17 +35,21 @@ pub type Trail {
   bar: Height = i128.min_value(),
   high_legs: Deque<Leg> = Deque(),
 }
-  claim @audit.ledger.multiplier == @multiplier
+  claim @audit.ledger.multiplier == @multiplier and @odd.is_odd_step(@multiplier)
   claim @audit.ledger.halvings == @done.halvings and @audit.ledger.odd_steps == @done.odd_steps
-  claim every leg in @high_legs {
-    leg.first_audit.ledger.multiplier == @audit.ledger.multiplier
-      and leg.last_audit.ledger.follows(leg.first_audit.ledger, leg.length)
+  claim every leg in @high_legs { leg.is_part_of(@audit.ledger) }
+  claim if @audit.ledger.is_on_course {
+    is_fair_bar(@bar, @course(), @done.halvings)
+      and are_all_high_legs(@high_legs.items(), @course(), @bar, @done.halvings)
   }
+
+pub spec fn Trail.course(self) -> Course {
+  Course { multiplier: @multiplier, lift: @odd.rise + one_bit, start: @audit.ledger.start }
+}
 
 // Is it the same jump's trail, once it has gone on until either count of `most` is used up?
 pub spec fn Trail.continues(self, earlier: Trail, most: Span) -> Bool {
-  @multiplier == earlier.multiplier
-    and @audit.ledger.start == earlier.audit.ledger.start
+  @course() == earlier.course()
     and most.is_used_up_by(
       @done.halvings - earlier.done.halvings,
       @done.odd_steps - earlier.done.odd_steps,
@@ -51,7 +58,9 @@ pub spec fn Trail.continues(self, earlier: Trail, most: Span) -> Bool {
 
 // `odd` is the profile of one odd step.
 pub fn Trail.new(multiplier: Multiplier, odd: Profile, words: [u64]) -> Trail {
-  claim result.multiplier == multiplier and result.audit.ledger.start == limbs_value(words)
+  proved require odd.is_odd_step(multiplier)
+  claim result.course()
+    == Course { multiplier, lift: odd.rise + one_bit, start: limbs_value(words) }
   claim result.done == Span {}
 
   Trail { multiplier, odd, audit: Audit(multiplier, words) }
@@ -60,25 +69,35 @@ pub fn Trail.new(multiplier: Multiplier, odd: Profile, words: [u64]) -> Trail {
 // `audit` has been carried on to the end of the new leg.
 pub inline fn Trail.add(edit self, length: Span, audit: Audit, first_number: fn() -> Reel) {
   proved require audit.ledger.follows(@audit.ledger, length)
-  claim @audit.ledger == audit.ledger
+  claim @audit.ledger == audit.ledger and @course() == (old self).course()
 
   (start, first_audit) = (@done, @audit)
-  (@done, @audit) = (start.plus(length), audit)
-  if length.odd_steps == 0 { return }
-
+  end = start.plus(length)
   ceiling = @ceiling(@rise(start), length)
-  if ceiling < @bar { return }
+  bar = max(@bar, @rise(end) - margin)
+  spec course = @course()
+  spec is_right = audit.ledger.is_on_course
+  proof if is_right { new_leg_is_bounded(self, audit, length, ceiling, bar) }
+  (@done, @audit) = (end, audit)
+  if length.odd_steps == 0 or ceiling < @bar { return }
 
-  @bar = max(@bar, @rise(@done) - margin)
-  while @high_legs.first() is some(leg) and leg.ceiling < @bar { _ = @high_legs.pop_front() }
-  @high_legs.push_back(Leg {
-    start,
-    length,
-    ceiling,
-    number: first_number(),
-    first_audit,
-    last_audit: audit,
-  })
+  @bar = bar
+  leg = Leg { start, length, ceiling, number: first_number(), first_audit, last_audit: audit }
+  while @high_legs.first() is some(first) and first.ceiling < bar {
+    invariant every kept in @high_legs { kept.is_part_of(audit.ledger) }
+    invariant if is_right {
+      are_all_high_legs(@high_legs.items(), course, bar, start.halvings)
+    }
+
+    proof if is_right {
+      low_leg_may_go(@high_legs.items(), course, bar, start.halvings)
+    }
+
+    _ = @high_legs.pop_front()
+  }
+
+  proof if is_right { new_leg_is_kept(@high_legs.items(), leg, course, bar) }
+  @high_legs.push_back(leg)
 }
 
 inline fn Trail.rise(self, span: Span) -> Height {
@@ -93,46 +112,100 @@ inline fn Trail.ceiling(self, from: Height, length: Span) -> Height {
 // Returns the same profile as single steps would.
 pub simd fn Trail.profile(self, tables: Tables, edit luck: Luck) -> Profile {
   proved require tables.multiplier == @multiplier
-  claim old luck.holds or not luck.holds
+  proved require if luck.holds { @audit.ledger.is_on_course }
+  claim result.span() == @done
+  claim if luck.holds { old luck.holds and result.describes(@course()) }
 
   var total = Profile {}
-  for leg in @high_legs {
-    @skip_to(leg.start, edit total)
-    var number = copy leg.number, audit = copy leg.first_audit
-    _ = tables.walk(
-      edit number,
-      edit audit,
-      Span.of_halvings(leg.length.halvings),
-      is_wanted: false,
-      (low, hop) => {
-        bar = max(@bar, total.summit.map(it => it.height - margin) else @bar)
-        if @ceiling(total.rise, hop.span()) < bar {
-          @skip_to(total.span().plus(hop.span()), edit total)
-        } else {
-          @step_through(u64(low), hop.halvings, edit total)
-        }
-      },
-    )
+  proof profile.halvings_are_described(total, @course())
+  proof cutoff_may_rise(total, @course(), none, @bar)
+  for at, leg in @high_legs {
+    invariant if luck.holds {
+      old luck.holds and @is_surveyed(total, gap_start(@high_legs.items(), at))
+    }
 
-    leg.last_audit.confirm_again(audit, edit luck)
+    spec before = total
+    @skip_to(leg.start, edit total)
+    proof if luck.holds { gap_may_be_skipped(self, at, before, total) }
+    @walk_again(leg, tables, edit total, edit luck)
   }
 
+  spec last = total
   @skip_to(@done, edit total)
+  proof if luck.holds {
+    gap_may_be_skipped(self, @high_legs.size, last, total)
+    cutoff_hides_nothing(self, total)
+  }
+
   total
+}
+
+inline fn Trail.walk_again(self, leg: Leg, tables: Tables, edit total: Profile, edit luck: Luck) {
+  proved require tables.multiplier == @multiplier, leg.is_part_of(@audit.ledger)
+  proved require if luck.holds {
+    leg.last_audit.ledger.is_on_course and @is_surveyed(total, leg.start.halvings)
+  }
+
+  claim if luck.holds { old luck.holds and @is_surveyed(total, leg.end()) }
+
+  var number = copy leg.number, again = copy leg.first_audit
+  most = Span.of_halvings(leg.length.halvings)
+  _ = tables.walk(edit number, edit again, most, is_wanted: false, (low, hop) => {
+    invariant if luck.holds and again.ledger.is_on_course {
+      @is_surveyed(total, again.ledger.halvings)
+    }
+
+    @survey(low, hop, edit total)
+  })
+
+  leg.last_audit.confirm_again(again, edit luck)
+}
+
+// Adds a hop to the profile. Only a high one has its steps looked at.
+inline fn Trail.survey(self, low: Size, hop: Hop, edit total: Profile) {
+  spec at = old total.halvings
+  claim if @is_next_hop(old total, low, hop) { @is_surveyed(total, at + hop.halvings) }
+
+  if @ceiling(total.rise, hop.span()) < @cutoff(total) {
+    @skip_to(total.span().plus(hop.span()), edit total)
+    proof hop_may_be_skipped(self, low, hop, old total, total)
+  } else {
+    @step_through(u64(low), hop.halvings, edit total)
+  }
+}
+
+// An odd step that's lower than this is neither the summit nor its rival.
+inline fn Trail.cutoff(self, total: Profile) -> Height {
+  if total.summit is some(summit) { max(@bar, summit.height - margin) } else { @bar }
 }
 
 fn Trail.skip_to(self, place: Span, edit total: Profile) {
   (total.halvings, total.odd_steps, total.rise) = (place.halvings, place.odd_steps, @rise(place))
 }
 
-fn Trail.step_through(self, word: u64, halvings: Size, edit total: Profile) {
+fn Trail.step_through(self, word: u64, halvings: BitCount, edit total: Profile) {
+  spec end = old total.halvings + halvings
+  spec is_right = @is_stepping(old total, end, word, halvings)
+  claim if is_right { @is_surveyed(total, end) }
+
   var low = word, left = halvings
   loop {
+    invariant 0 <= left <= halvings
+    invariant if is_right { @is_stepping(total, end, low, left) }
+
     zeros = min(low.trailing_zeros(), left)
-    total.extend(Profile { halvings: zeros, rise: -one_bit * zeros })
+    evens = Profile { halvings: zeros, rise: -one_bit * zeros }
+    spec before = total
+    total.extend(evens)
+    proof if is_right { zeros_are_surveyed(self, before, evens, total, low, left) }
     if zeros == left { return }
 
+    spec halved = total
     total.extend(@odd)
+    proof if is_right {
+      odd_step_is_surveyed(self, halved, total, low >> zeros, left - zeros)
+    }
+
     low = ((low >> zeros) *% @multiplier +% 1) >> 1
     left -= zeros + 1
   }

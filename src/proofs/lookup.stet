@@ -36,16 +36,6 @@ proof fn masked_hop_carries_over(hop: Hop, m: Multiplier, lowest: Size) {
   hop_carries_over(hop, m, low, lowest)
 }
 
-proof fn fewer_low_bits(number: Int, many: Int, few: Int) {
-  require number >= 0, 0 <= few <= many
-  claim number % power(2, many) % power(2, few) == number % power(2, few)
-
-  big.exponents_add(2, many - few, few)
-  (high, low) = (number / power(2, many), number % power(2, many))
-  unit = power(2, few)
-  division_is_unique(number, unit, high * power(2, many - few) + low / unit, low % unit)
-}
-
 // The entry for the number that's been reached adds its own steps to those so far.
 proof fn entry_joins(tables: Tables, low: Int, halvings: Int, reached: Int) {
   spec m = tables.multiplier

@@ -70,3 +70,43 @@ pub proof fn halvings_take_a_bit_each(m: Multiplier, start: Int, halvings: Int, 
     mul_monotonic(1, m, after_halvings(m, start, halvings - 1))
   }
 }
+
+pub proof fn fewer_low_bits(number: Int, many: Int, few: Int) {
+  require number >= 0, 0 <= few <= many
+  claim number % power(2, many) % power(2, few) == number % power(2, few)
+
+  big.exponents_add(2, many - few, few)
+  (high, low) = (number / power(2, many), number % power(2, many))
+  unit = power(2, few)
+  division_is_unique(number, unit, high * power(2, many - few) + low / unit, low % unit)
+}
+
+// Two numbers take the same steps while they share low bits, and each halving costs one of those.
+pub proof fn shared_bits_wear_off(m: Multiplier, a: Int, b: Int, bits: Int, halvings: Int) {
+  require a >= 0, b >= 0, 0 <= halvings <= bits, share_low_bits(a, b, bits)
+  claim odd_steps_in(m, a, halvings) == odd_steps_in(m, b, halvings)
+  claim share_low_bits(
+    after_halvings(m, a, halvings),
+    after_halvings(m, b, halvings),
+    bits - halvings,
+  )
+
+  follows_its_low_bits(m, a, bits, halvings)
+  follows_its_low_bits(m, b, bits, halvings)
+}
+
+proof fn follows_its_low_bits(m: Multiplier, number: Int, bits: Int, halvings: Int) {
+  require number >= 0, 0 <= halvings <= bits
+
+  spec low = number % power(2, bits)
+  spec reached = after_halvings(m, low, halvings)
+  claim odd_steps_in(m, number, halvings) == odd_steps_in(m, low, halvings)
+  claim share_low_bits(after_halvings(m, number, halvings), reached, bits - halvings)
+
+  (high, unit) = (number / power(2, bits), power(2, bits - halvings))
+  big.exponents_add(2, bits - halvings, halvings)
+  prove number == high * unit * power(2, halvings) + low
+  low_bits_decide(m, high * unit, low, halvings)
+  quotient = high * power(m, odd_steps_in(m, low, halvings)) + reached / unit
+  division_is_unique(after_halvings(m, number, halvings), unit, quotient, reached % unit)
+}

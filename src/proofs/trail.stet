@@ -1,0 +1,444 @@
+// Why nothing that a trail passes over can be a jump's summit, or that summit's rival.
+part of trail
+
+spec fn Leg.end(self) -> Int { @start.halvings + @length.halvings }
+
+spec fn Leg.is_part_of(self, whole: Ledger) -> Bool {
+  first = @first_audit.ledger
+  first.multiplier == whole.multiplier
+    and first.start == whole.start
+    and first.halvings == @start.halvings
+    and first.odd_steps == @start.odd_steps
+    and @last_audit.ledger.follows(first, @length)
+}
+
+spec fn is_low(course: Course, from: Int, to: Int, bar: Int) -> Bool {
+  opaque
+  from <= to and every at in from..to { not course.is_odd(at) or course.top_height(at) < bar }
+}
+
+spec fn is_fair_bar(bar: Int, course: Course, end: Int) -> Bool {
+  opaque
+  if course.odd_steps(end) == 0 { return bar == i128.min_value() }
+  any at in 0..end { course.is_odd(at) and bar + margin <= course.top_height(at) }
+}
+
+// Each leg has a gap before it, and there's one after the last.
+spec fn gap_start(legs: [Leg], at: Int) -> Int {
+  if 0 < at <= legs.size { legs[at - 1].end() } else { 0 }
+}
+
+spec fn is_gap_right(legs: [Leg], at: Int, course: Course, bar: Int, end: Int) -> Bool {
+  leg = legs.get(at) else return is_low(course, gap_start(legs, at), end, bar)
+  is_low(course, gap_start(legs, at), leg.start.halvings, bar)
+    and is_low(course, leg.start.halvings, leg.end(), leg.ceiling + 1)
+    and leg.last_audit.ledger.is_on_course
+}
+
+spec fn are_all_high_legs(legs: [Leg], course: Course, bar: Int, end: Int) -> Bool {
+  opaque
+  every at in 0..legs.size + 1 { is_gap_right(legs, at, course, bar, end) }
+}
+
+spec fn Trail.least_wanted(self, total: Profile) -> Int {
+  if total.summit is some(summit) { max(@bar, summit.height - margin) } else { @bar }
+}
+
+spec fn Trail.is_surveyed(self, total: Profile, halvings: Int) -> Bool {
+  opaque
+  total.halvings == halvings and total.covers(@course(), @least_wanted(total))
+}
+
+// The word's low bits are right for the halvings that are left before `end`.
+spec fn Trail.is_stepping(self, total: Profile, end: Int, word: Int, left: Int) -> Bool {
+  total.halvings == end - left
+    and @is_surveyed(total, end - left)
+    and model.share_low_bits(@course().number(end - left), word, left)
+}
+
+spec fn Trail.is_next_hop(self, total: Profile, low: Size, hop: Hop) -> Bool {
+  hop.is_right_for(@multiplier, low)
+    and @is_stepping(total, total.halvings + hop.halvings, low, hop.halvings)
+}
+
+proof fn one_gap(legs: [Leg], at: Int, course: Course, bar: Int, end: Int) {
+  require are_all_high_legs(legs, course, bar, end), 0 <= at <= legs.size
+  claim is_gap_right(legs, at, course, bar, end)
+
+  unfold are_all_high_legs(legs, course, bar, end)
+}
+
+proof fn lows_join(
+  course: Course,
+  from: Int,
+  middle: Int,
+  to: Int,
+  first_bar: Int,
+  next_bar: Int,
+  bar: Int,
+) {
+  require is_low(course, from, middle, first_bar),
+    is_low(course, middle, to, next_bar) or middle == to
+  require first_bar <= bar, next_bar <= bar
+  claim is_low(course, from, to, bar)
+
+  unfold is_low(course, from, middle, first_bar)
+  unfold is_low(course, middle, to, next_bar)
+  unfold is_low(course, from, to, bar)
+}
+
+proof fn rise_is_bounded(course: Course, from: Int, to: Int) {
+  require 0 <= from <= to
+  claim course.rise(to) <= ceiling_of(course, from, to) - one_bit
+
+  if to > from { rise_is_bounded(course, from, to - 1) }
+}
+
+spec fn ceiling_of(course: Course, from: Int, to: Int) -> Int {
+  odd_steps = course.odd_steps(to) - course.odd_steps(from)
+  course.rise(from) + max(course.lift - one_bit, 0) * odd_steps + one_bit
+}
+
+proof fn ceiling_holds(course: Course, from: Int, to: Int, bar: Int) {
+  require 0 <= from <= to
+  require ceiling_of(course, from, to) < bar or course.odd_steps(from) == course.odd_steps(to)
+  claim is_low(course, from, to, bar)
+
+  prove every at in from..to {
+    if course.is_odd(at) { course.top_height(at) < bar }
+  } by {
+    rise_is_bounded(course, from, at + 1)
+    model.odd_steps_grow(course.multiplier, course.start, from, at)
+    model.odd_steps_grow(course.multiplier, course.start, at + 1, to)
+    mul_monotonic(course.odd_steps(at + 1), course.odd_steps(to), max(course.lift - one_bit, 0))
+  }
+
+  unfold is_low(course, from, to, bar)
+}
+
+// From the last odd step on, a course only falls.
+spec fn last_odd_step(course: Course, end: Int) -> Int {
+  claim if course.odd_steps(end) > 0 {
+    0 <= result < end
+      and course.is_odd(result)
+      and course.top_height(result) >= course.rise(end) + one_bit
+  }
+
+  if end <= 0 or course.is_odd(end - 1) { end - 1 } else { last_odd_step(course, end - 1) }
+}
+
+proof fn new_leg_is_bounded(
+  trail: Trail,
+  audit: Audit,
+  length: Span,
+  ceiling: Height,
+  bar: Height,
+) {
+  spec course = trail.course()
+  spec start = trail.done.halvings
+  spec end = start + length.halvings
+  spec legs = trail.high_legs.items()
+  spec lowered = course.lift * audit.ledger.odd_steps - one_bit * end - margin
+
+  require audit.ledger.follows(trail.audit.ledger, length), audit.ledger.is_on_course
+  require ceiling
+    == course.lift * trail.done.odd_steps
+      - one_bit * start
+      + max(trail.odd.rise, 0) * length.odd_steps
+      + one_bit
+  require bar == max(trail.bar, lowered), lowered >= i128.min_value()
+
+  claim if length.odd_steps == 0 or ceiling < trail.bar {
+    is_fair_bar(trail.bar, course, end) and are_all_high_legs(legs, course, trail.bar, end)
+  } else {
+    is_fair_bar(bar, course, end)
+      and are_all_high_legs(legs, course, bar, start)
+      and is_low(course, start, end, ceiling + 1)
+  }
+
+  profile.rise_from_counts(course, start)
+  profile.rise_from_counts(course, end)
+  prove length.odd_steps == course.odd_steps(end) - course.odd_steps(start)
+  prove ceiling == ceiling_of(course, start, end)
+  unfold is_fair_bar(trail.bar, course, start)
+  if length.odd_steps == 0 or ceiling < trail.bar {
+    ceiling_holds(course, start, end, trail.bar)
+    gaps_stay_low(legs, course, trail.bar, start, trail.bar, end)
+    unfold is_fair_bar(trail.bar, course, end)
+  } else {
+    ceiling_holds(course, start, end, ceiling + 1)
+    gaps_stay_low(legs, course, trail.bar, start, bar, start)
+    bar_stays_fair(course, trail.bar, start, end)
+  }
+}
+
+proof fn bar_stays_fair(course: Course, bar: Int, start: Int, end: Int) {
+  require is_fair_bar(bar, course, start), start <= end, course.odd_steps(end) > 0
+  require course.rise(end) - margin >= i128.min_value()
+
+  spec raised = max(bar, course.rise(end) - margin)
+  claim is_fair_bar(raised, course, end)
+
+  unfold is_fair_bar(bar, course, start)
+  unfold is_fair_bar(raised, course, end)
+  at = last_odd_step(course, end)
+  prove 0 <= at < end and course.is_odd(at) and course.top_height(at) > course.rise(end)
+}
+
+proof fn gaps_stay_low(
+  legs: [Leg],
+  course: Course,
+  old_bar: Int,
+  old_end: Int,
+  bar: Int,
+  end: Int,
+) {
+  require are_all_high_legs(legs, course, old_bar, old_end), old_bar <= bar
+  require end == old_end or is_low(course, old_end, end, bar)
+  claim are_all_high_legs(legs, course, bar, end)
+
+  prove every at in 0..legs.size + 1 { is_gap_right(legs, at, course, bar, end) } by {
+    one_gap(legs, at, course, old_bar, old_end)
+    if at == legs.size {
+      lows_join(course, gap_start(legs, at), old_end, end, old_bar, bar, bar)
+    } else {
+      to = legs[at].start.halvings
+      lows_join(course, gap_start(legs, at), to, to, old_bar, bar, bar)
+    }
+  }
+
+  unfold are_all_high_legs(legs, course, bar, end)
+}
+
+proof fn low_leg_may_go(legs: [Leg], course: Course, bar: Int, end: Int) {
+  require are_all_high_legs(legs, course, bar, end), legs.size > 0, legs[0].ceiling < bar
+  claim are_all_high_legs(legs[1..], course, bar, end)
+
+  prove every at in 0..legs.size { is_gap_right(legs[1..], at, course, bar, end) } by {
+    one_gap(legs, at + 1, course, bar, end)
+    if at == 0 {
+      one_gap(legs, 0, course, bar, end)
+      next_start = if legs.size > 1 { legs[1].start.halvings } else { end }
+      lows_join(course, 0, legs[0].start.halvings, legs[0].end(), bar, legs[0].ceiling + 1, bar)
+      lows_join(course, 0, legs[0].end(), next_start, bar, bar, bar)
+    }
+  }
+
+  unfold are_all_high_legs(legs[1..], course, bar, end)
+}
+
+proof fn new_leg_is_kept(legs: [Leg], leg: Leg, course: Course, bar: Int) {
+  require are_all_high_legs(legs, course, bar, leg.start.halvings),
+    leg.last_audit.ledger.is_on_course
+  require is_low(course, leg.start.halvings, leg.end(), leg.ceiling + 1)
+  claim are_all_high_legs(legs + [leg], course, bar, leg.end())
+
+  unfold is_low(course, leg.end(), leg.end(), bar)
+  prove every at in 0..legs.size + 2 { is_gap_right(legs + [leg], at, course, bar, leg.end()) } by {
+    if at <= legs.size { one_gap(legs, at, course, bar, leg.start.halvings) }
+  }
+
+  unfold are_all_high_legs(legs + [leg], course, bar, leg.end())
+}
+
+proof fn cutoff_may_rise(total: Profile, course: Course, from: Int?, to: Int) {
+  require total.covers(course, from), from is not some(least) or least <= to
+  claim total.covers(course, to)
+
+  prove every at in 0..total.halvings { total.bounds(course, at, to) } by {
+    profile.bounds_one(total, course, at, from)
+  }
+
+  unfold total.bounds_all(course, to)
+}
+
+// What `skip_to` does.
+spec fn Trail.skips(self, before: Profile, total: Profile, halvings: Int, odd_steps: Int) -> Bool {
+  total.summit == before.summit
+    and total.halvings == halvings
+    and total.odd_steps == odd_steps
+    and total.rise == @course().lift * odd_steps - one_bit * halvings
+}
+
+proof fn low_stretch_may_be_skipped(trail: Trail, before: Profile, total: Profile, bar: Int) {
+  spec course = trail.course()
+
+  require trail.is_surveyed(before, before.halvings), bar <= trail.least_wanted(before)
+  require trail.skips(before, total, total.halvings, course.odd_steps(total.halvings))
+  require is_low(course, before.halvings, total.halvings, bar)
+
+  claim trail.is_surveyed(total, total.halvings)
+
+  cutoff = trail.least_wanted(before)
+  unfold trail.is_surveyed(before, before.halvings)
+  unfold is_low(course, before.halvings, total.halvings, bar)
+  profile.rise_from_counts(course, total.halvings)
+  prove every at in 0..total.halvings { total.bounds(course, at, cutoff) } by {
+    if at < before.halvings { profile.bounds_one(before, course, at, cutoff) }
+  }
+
+  unfold total.bounds_all(course, cutoff)
+  unfold trail.is_surveyed(total, total.halvings)
+}
+
+proof fn gap_may_be_skipped(trail: Trail, at: Int, before: Profile, total: Profile) {
+  spec legs = trail.high_legs.items()
+
+  require trail.audit.ledger.is_on_course, 0 <= at <= legs.size
+
+  spec place = if at < legs.size { legs[at].start } else { trail.done }
+
+  require trail.is_surveyed(before, gap_start(legs, at)),
+    trail.skips(before, total, place.halvings, place.odd_steps)
+
+  claim trail.is_surveyed(total, place.halvings)
+  claim at == legs.size or legs[at].last_audit.ledger.is_on_course
+
+  unfold trail.is_surveyed(before, gap_start(legs, at))
+  one_gap(legs, at, trail.course(), trail.bar, trail.done.halvings)
+  prove place.odd_steps == trail.course().odd_steps(place.halvings)
+  low_stretch_may_be_skipped(trail, before, total, trail.bar)
+}
+
+proof fn hop_may_be_skipped(trail: Trail, low: Size, hop: Hop, before: Profile, total: Profile) {
+  spec course = trail.course()
+  spec at = before.halvings
+
+  require trail.skips(before, total, at + hop.halvings, before.odd_steps + hop.odd_steps)
+  require before.rise + max(trail.odd.rise, 0) * hop.odd_steps + one_bit
+    < trail.least_wanted(before)
+
+  claim if trail.is_next_hop(before, low, hop) { trail.is_surveyed(total, total.halvings) } by {
+    unfold trail.is_surveyed(before, at)
+    model.shared_bits_wear_off(trail.multiplier, course.number(at), low, hop.halvings, hop.halvings)
+    profile.course_goes_on(course, at, hop.halvings)
+    prove hop.odd_steps == course.odd_steps(total.halvings) - course.odd_steps(at)
+    ceiling_holds(course, at, total.halvings, trail.least_wanted(before))
+    low_stretch_may_be_skipped(trail, before, total, trail.least_wanted(before))
+  }
+}
+
+proof fn survey_goes_on(trail: Trail, before: Profile, next: Profile, total: Profile) {
+  require trail.is_surveyed(before, before.halvings), total.is_join_of(before, next)
+  require next.describes(trail.course().after(before.halvings))
+  claim total.halvings == before.halvings + next.halvings
+    and trail.is_surveyed(total, total.halvings)
+
+  unfold trail.is_surveyed(before, before.halvings)
+  unfold total.is_join_of(before, next)
+  profile.joining_covers(total, before, next, trail.course(), trail.least_wanted(before))
+  cutoff_may_rise(total, trail.course(), trail.least_wanted(before), trail.least_wanted(total))
+  unfold trail.is_surveyed(total, total.halvings)
+}
+
+proof fn zeros_are_halved(m: Multiplier, word: u64, zeros: Int) {
+  require 0 <= zeros <= word.trailing_zeros(), zeros < 64
+  claim model.after_halvings(m, word, zeros) == word >> zeros
+    and model.odd_steps_in(m, word, zeros) == 0
+  claim ((word >> zeros) % 2 == 1) == (zeros == word.trailing_zeros())
+
+  if zeros > 0 { zeros_are_halved(m, word, zeros - 1) }
+}
+
+proof fn zeros_are_surveyed(
+  trail: Trail,
+  before: Profile,
+  evens: Profile,
+  total: Profile,
+  low: u64,
+  left: BitCount,
+) {
+  spec end = before.halvings + left
+  spec zeros = min(low.trailing_zeros(), left)
+
+  require trail.is_stepping(before, end, low, left), total.is_join_of(before, evens)
+  require evens == Profile { halvings: zeros, rise: -one_bit * zeros }
+
+  claim trail.is_stepping(total, end, low >> zeros, left - zeros)
+  claim zeros == left or (low >> zeros) % 2 == 1
+
+  rest = trail.course().after(before.halvings)
+  zeros_are_halved(trail.multiplier, low, zeros)
+  model.shared_bits_wear_off(trail.multiplier, rest.start, low, left, zeros)
+  profile.course_goes_on(trail.course(), before.halvings, zeros)
+  profile.halvings_are_described(evens, rest)
+  survey_goes_on(trail, before, evens, total)
+}
+
+proof fn odd_step_is_surveyed(
+  trail: Trail,
+  before: Profile,
+  total: Profile,
+  low: u64,
+  left: BitCount,
+) {
+  spec end = before.halvings + left
+  spec next = (low *% trail.multiplier +% 1) >> 1
+
+  require trail.is_stepping(before, end, low, left), total.is_join_of(before, trail.odd)
+  require left > 0, low % 2 == 1
+
+  claim trail.is_stepping(total, end, next, left - 1)
+
+  rest = trail.course().after(before.halvings)
+  model.shared_bits_wear_off(trail.multiplier, rest.start, low, left, 1)
+  wrapping_keeps_low_bits(trail.multiplier, low, left - 1)
+  profile.course_goes_on(trail.course(), before.halvings, 1)
+  profile.odd_step_is_described(trail.odd, rest)
+  survey_goes_on(trail, before, trail.odd, total)
+}
+
+proof fn wrapping_keeps_low_bits(m: Multiplier, low: u64, bits: BitCount) {
+  require low % 2 == 1
+
+  spec exact = model.after_halvings(m, low, 1)
+  claim model.share_low_bits(exact, (low *% m +% 1) >> 1, bits)
+
+  big.power_of_two_is_shift(63)
+  prove exact == (low * m + 1) / 2
+  prove (low *% m +% 1) >> 1 == exact % 0x8000_0000_0000_0000
+  model.fewer_low_bits(exact, 63, bits)
+}
+
+// The bar and the margin leave the summit, and the odd step before it, above the cutoff.
+proof fn cutoff_hides_nothing(trail: Trail, total: Profile) {
+  spec end = trail.done.halvings
+
+  require trail.audit.ledger.is_on_course, trail.is_surveyed(total, end)
+
+  claim total.describes(trail.course())
+
+  unfold trail.is_surveyed(total, end)
+  prove every at in 0..end { total.bounds(trail.course(), at, none) } by {
+    low_step_is_bounded(total, trail.course(), trail.bar, trail.least_wanted(total), at)
+  }
+
+  unfold total.bounds_all(trail.course(), none)
+}
+
+proof fn low_step_is_bounded(total: Profile, course: Course, bar: Int, cutoff: Int, at: Int) {
+  require cutoff == if total.summit is some(top) { max(bar, top.height - margin) } else { bar }
+  require total.covers(course, cutoff), is_fair_bar(bar, course, total.halvings)
+  require course.has_true_lift(), 0 <= at < total.halvings
+  claim total.bounds(course, at, none)
+
+  if course.is_odd(at) {
+    model.odd_steps_grow(course.multiplier, course.start, at + 1, total.halvings)
+    unfold is_fair_bar(bar, course, total.halvings)
+    prove every high in 0..total.halvings {
+      if course.is_odd(high) and bar + margin <= course.top_height(high) {
+        total.summit is some(top) and cutoff == top.height - margin
+      }
+    } by {
+      profile.bounds_one(total, course, high, cutoff)
+    }
+
+    prove total.summit is some(top) and cutoff == top.height - margin
+    profile.bounds_one(total, course, at, cutoff)
+    if total.summit is some(summit) and at < summit.halvings_before {
+      logarithm.log_of_word(course.multiplier)
+      model.odd_steps_grow(course.multiplier, course.start, at + 1, summit.halvings_before)
+      profile.bounds_one(total, course, last_odd_step(course, summit.halvings_before), cutoff)
+    }
+  }
+}
