@@ -1,31 +1,74 @@
 // Notices when a flight comes back to a number, and measures the cycle.
+part proofs/cycle
+
 import big { Nat }
 import ./jump { Jumper }
-import ./rule { Point, Steps }
+import ./model { number_at }
+import ./rule { Multiplier, Point, Steps }
 
 // `entry` is the flight's first point on the cycle, and `length` the fewest steps that return to
 // it.
 pub data Cycle { entry: Point, length: Steps, smallest: Nat }
 
+pub spec fn Cycle.end(self) -> Int { @entry.steps + @length }
+
+// The flight comes back to the entry after `length` steps, and repeats no number before that.
+pub spec fn Cycle.is_exact(self, multiplier: Multiplier, start: Int) -> Bool {
+  opaque
+  @entry.is_on_flight(multiplier, start)
+    and @length > 0
+    and number_at(multiplier, start, @end()) == @entry.number.value()
+    and is_smallest(@smallest.value(), multiplier, start, @entry.steps, @end())
+    and every late in 0..@end() {
+      every early in 0..late {
+        number_at(multiplier, start, early) != number_at(multiplier, start, late)
+      }
+    }
+}
+
+spec fn is_smallest(number: Int, multiplier: Multiplier, start: Int, from: Int, to: Int) -> Bool {
+  (every step in from..to { number <= number_at(multiplier, start, step) })
+    and any step in from..to { number_at(multiplier, start, step) == number }
+}
+
 // Remembers each number that a flight has stopped at. Jumps are long, so there are few of them.
-pub type Logbook { start: read Nat, steps_by_fingerprint: Map<u64, Steps> }
+pub type Logbook { pub readonly start: read Nat, steps_by_fingerprint: Map<u64, Steps> }
+
+pub spec fn Logbook.ends_before(self, step: Int) -> Bool {
+  every _, seen in @steps_by_fingerprint { seen < step }
+}
 
 pub fn Logbook.new(start: read Nat) -> Logbook { Logbook { start, steps_by_fingerprint: Map() } }
 
 // Records a stop. Returns the cycle if the flight has stopped at this number before.
 pub fn Logbook.visit(edit self, here: Point, edit jumper: Jumper) -> Cycle? {
+  spec first = (old @start).value()
+  spec is_next =
+    here.is_on_flight(old jumper.multiplier, first) and (old self).ends_before(here.steps)
+  claim old jumper.luck.holds or not jumper.luck.holds
+  claim if is_next { @ends_before(here.steps + 1) }
+  claim if is_next and jumper.luck.holds and result is some(found) {
+    found.is_exact(jumper.multiplier, first) and found.end() <= here.steps
+  }
+
   key = fingerprint(here.number)
   seen = @steps_by_fingerprint.get(key)
   @steps_by_fingerprint[key] = here.steps
   seen_at = try seen
 
   // Two numbers may share a fingerprint, so the earlier one is worked out again and compared.
-  start = Point { number: @start }
-  earlier = jumper.travel(start, seen_at)
+  earlier = jumper.travel(Point { number: @start }, seen_at)
   if earlier.number != here.number { return none }
 
-  (length, smallest) = go_around(here.number, jumper)
-  Cycle { entry: find_entry(start, earlier, length, edit jumper), length, smallest }
+  (length, smallest) = go_around(here.number, jumper.multiplier)
+  proof model.steps_add(jumper.multiplier, first, seen_at, length)
+  cycle = Cycle { entry: find_entry(@start, seen_at, length, edit jumper), length, smallest }
+  proof if is_next and jumper.luck.holds {
+    cycle_is_exact(cycle, jumper.multiplier, first, seen_at)
+    no_repeat_comes_sooner(cycle, jumper.multiplier, first, seen_at, here.steps)
+  }
+
+  cycle
 }
 
 // No two numbers of one word have the same fingerprint. Of a long number, only the ends are read.
@@ -40,21 +83,52 @@ fn fingerprint(number: Nat) -> u64 {
 }
 
 // Returns the length and the smallest number of the cycle that `member` is on.
-fn go_around(member: Nat, jumper: Jumper) -> (Steps, Nat) {
+fn go_around(member: Nat, multiplier: Multiplier) -> (Steps, Nat) {
+  claim is_one_turn(multiplier, member.value(), result.0, result.1.value())
+
   var here = Point { number: member }, smallest = member
   loop {
-    here.step(jumper.multiplier)
+    invariant here.number.value() == number_at(multiplier, member.value(), here.steps)
+    invariant is_under_way(multiplier, member.value(), here.steps + 1, smallest.value())
+
+    here.step(multiplier)
+    proof here.number.equals_by_value(member)
     if here.number == member { return (here.steps, smallest) }
     if here.number.compare(smallest) < 0 { smallest = here.number }
   }
 }
 
 // Bisects the flight for its first point on the cycle, since it may have jumped over that one.
-fn find_entry(start: Point, on_cycle: Point, length: Steps, edit jumper: Jumper) -> Point {
-  var earliest = start, latest = on_cycle.steps
+fn find_entry(start: Nat, on_cycle: Steps, length: Steps, edit jumper: Jumper) -> Point {
+  spec m = old jumper.multiplier
+  spec first = start.value()
+  proved require if jumper.luck.holds { comes_back(m, first, on_cycle, length) }
+  claim if jumper.luck.holds {
+    old jumper.luck.holds
+      and result.is_on_flight(m, first)
+      and result.steps <= on_cycle
+      and is_first_to_come_back(m, first, result.steps, length)
+  }
+
+  var earliest = Point { number: start }, latest = on_cycle
   while earliest.steps < latest {
+    invariant earliest.steps <= latest <= on_cycle
+    invariant if jumper.luck.holds {
+      old jumper.luck.holds
+        and earliest.is_on_flight(m, first)
+        and comes_back(m, first, latest, length)
+        and (earliest.steps == 0 or not comes_back(m, first, earliest.steps - 1, length))
+    }
+
     var middle = jumper.travel(earliest, (latest - earliest.steps) / 2)
-    if jumper.travel(middle, length).number == middle.number {
+    later = jumper.travel(middle, length)
+    proof if jumper.luck.holds {
+      rule.stays_on_flight(earliest, middle, m, first)
+      rule.stays_on_flight(middle, later, m, first)
+      later.number.equals_by_value(middle.number)
+    }
+
+    if later.number == middle.number {
       latest = middle.steps
     } else {
       middle.step(jumper.multiplier)

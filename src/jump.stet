@@ -100,11 +100,24 @@ pub fn Jumper.stride(self, here: Point, limit: Steps) -> Span {
 
 // Returns the point that's `count` steps further on, with no regard for peaks.
 pub fn Jumper.travel(edit self, from: Point, count: Steps) -> Point {
+  claim result.steps == from.steps + count
+  claim if @luck.holds {
+    old @luck.holds and result.is_reached_from(from, @multiplier)
+  }
+
   goal = from.steps + count
   var here = from
   while here.steps < goal {
+    invariant here.steps <= goal
+    invariant if @luck.holds { old @luck.holds and here.is_reached_from(from, @multiplier) }
+
+    spec before = here
     most = @stride(here, goal)
     if most.is_empty() { here.step(@multiplier) } else { here = @jump(here, most).landing }
+    proof if @luck.holds {
+      if not most.is_empty() { rule.landing_is_reached(here, before, @multiplier) }
+      rule.stretches_join(from, before, here, @multiplier)
+    }
   }
 
   here

@@ -49,3 +49,9 @@ pub spec fn are_tops_below(multiplier: Multiplier, start: Int, halvings: Int, bo
 pub spec fn share_low_bits(a: Int, b: Int, bits: Int) -> Bool {
   a % power(2, bits) == b % power(2, bits)
 }
+
+// Are the flight's first `count` numbers, starting with step 0, all below the bound?
+pub spec fn are_all_below(multiplier: Multiplier, start: Int, count: Int, bound: Int) -> Bool {
+  opaque
+  every step in 0..count { number_at(multiplier, start, step) < bound }
+}

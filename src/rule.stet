@@ -1,4 +1,6 @@
 // The hailstone rule, one step at a time.
+part proofs/rule
+
 import big { Nat }
 import ./model
 
@@ -43,6 +45,20 @@ pub spec fn Span.is_used_up_by(self, halvings: Int, odd_steps: Int) -> Bool {
 // How many of a number's low words decide these steps.
 pub fn Span.words(self) -> Size { @halvings.ceil_div(64) }
 
+// Are its number and its counts those that single steps reach from the start?
+pub spec fn Point.is_on_flight(self, multiplier: Multiplier, start: Int) -> Bool {
+  @number.value() == model.number_at(multiplier, start, @steps)
+    and @odd_steps == model.odd_steps_at(multiplier, start, @steps)
+}
+
+// The same, from any point.
+pub spec fn Point.is_reached_from(self, from: Point, multiplier: Multiplier) -> Bool {
+  count = @steps - from.steps
+  count >= 0
+    and @number.value() == model.number_at(multiplier, from.number.value(), count)
+    and @odd_steps == from.odd_steps + model.odd_steps_at(multiplier, from.number.value(), count)
+}
+
 pub spec fn Point.halvings_since(self, from: Point) -> Int {
   (@steps - @odd_steps) - (from.steps - from.odd_steps)
 }
@@ -69,6 +85,7 @@ pub fn Point.step(edit self, multiplier: Multiplier) {
   spec before = (old @number).value()
   claim @number.value() == if before % 2 == 0 { before / 2 } else { multiplier * before + 1 }
   claim @steps == old @steps + 1 and @odd_steps == old @odd_steps + before % 2
+  claim @is_reached_from(old self, multiplier)
 
   if @number.is_odd() {
     @number = @number.mul(Nat.from_u64(multiplier)).add(Nat.from_u64(1))

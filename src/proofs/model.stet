@@ -110,3 +110,14 @@ proof fn follows_its_low_bits(m: Multiplier, number: Int, bits: Int, halvings: I
   quotient = high * power(m, odd_steps_in(m, low, halvings)) + reached / unit
   division_is_unique(after_halvings(m, number, halvings), unit, quotient, reached % unit)
 }
+
+pub proof fn steps_add(m: Multiplier, start: Int, first: Int, more: Int) {
+  require first >= 0, more >= 0
+
+  spec middle = number_at(m, start, first)
+  claim number_at(m, start, first + more) == number_at(m, middle, more)
+  claim odd_steps_at(m, start, first + more)
+    == odd_steps_at(m, start, first) + odd_steps_at(m, middle, more)
+
+  if more > 0 { steps_add(m, start, first, more - 1) }
+}
