@@ -14,6 +14,10 @@ pub spec fn Course.is_odd(self, at: Int) -> Bool { @number(at) % 2 != 0 }
 
 pub spec fn Course.after(self, at: Int) -> Course { Course { ..self, start: @number(at) } }
 
+pub spec fn Course.stays_above(self, halvings: Int, floor_bits: FloorBits) -> Bool {
+  model.stays_above(@multiplier, @start, halvings, floor_bits)
+}
+
 pub spec fn Course.rise(self, at: Int) -> Int {
   if at <= 0 { return 0 }
   @rise(at - 1) - one_bit + if @is_odd(at - 1) { @lift } else { 0 }

@@ -1,9 +1,12 @@
 // Follows a number until it reaches 1, repeats or runs out of steps, jumping wherever that's safe.
+part proofs/flight
+
 import big { Nat }
 import ./cycle { Cycle, Logbook }
 import ./jump { Jumper }
 import ./logarithm { Height }
-import ./profile { Profile }
+import ./model { are_all_below, are_tops_below, avoids_one, number_at }
+import ./profile { Course, FloorBits, Profile }
 import ./rule { Multiplier, Point, Span, Steps }
 
 // How far to look ahead, in order to choose between a long jump and a short one.
@@ -18,17 +21,54 @@ pub type Ending = finished | cycle(Cycle) | unfinished
 // first point whose number had been seen before.
 pub data Flight { ending: Ending, last: Point, peak: Point }
 
-pub fn follow(start: Nat, take jumper: Jumper, limit: Steps) -> Flight {
+pub fn follow(start: Nat, edit jumper: Jumper, limit: Steps) -> Flight {
   require not start.is_zero()
   claim if result.ending is :finished { result.last.number.value() == 1 }
   claim if result.ending is :unfinished {
     result.last.steps == limit and result.last.number.value() != 1
   }
 
+  // The rest hold unless a wrong number has passed its check, as `audit.Luck` explains.
+  spec m = old jumper.multiplier
+  spec first = start.value()
+
+  // The last number and the counts are those of single steps, and neither 1 nor the limit is
+  // passed.
+  claim if jumper.luck.holds {
+    result.last.is_on_flight(m, first)
+      and avoids_one(m, first, result.last.steps)
+      and result.last.steps <= limit
+  }
+
+  // The peak is one of the flight's points. Every earlier number is lower, and none is higher.
+  claim if jumper.luck.holds {
+    result.peak.is_on_flight(m, first)
+      and result.peak.steps <= result.last.steps
+      and are_all_below(m, first, result.peak.steps, result.peak.number.value())
+      and are_all_below(m, first, result.last.steps + 1, result.peak.number.value() + 1)
+  }
+
+  claim if jumper.luck.holds and result.ending is :cycle(found) {
+    found.is_exact(m, first) and result.last.steps == found.end()
+  }
+
   var pilot = Pilot.new(start), logbook = Logbook.new(start)
   while not pilot.here.is_finish() {
+    invariant logbook.start.value() == first and pilot.start.value() == first
+    invariant if jumper.luck.holds {
+      pilot.knows_its_peak(m)
+        and pilot.here.steps <= limit
+        and logbook.ends_before(pilot.here.steps)
+    }
+
     if logbook.visit(pilot.here, edit jumper) is some(found) {
       last = jumper.travel(found.entry, found.length)
+      proof if jumper.luck.holds {
+        cycle.no_record_comes_later(found, m, first, pilot.peak.steps)
+        rule.stays_on_flight(found.entry, last, m, first)
+        flight_may_end_early(pilot, m, last.steps)
+      }
+
       return Flight { ending: :cycle(found), last, peak: pilot.peak }
     }
 
@@ -39,10 +79,10 @@ pub fn follow(start: Nat, take jumper: Jumper, limit: Steps) -> Flight {
   pilot.land(:finished)
 }
 
-type Pilot { here: Point, peak: Point }
+type Pilot { here: Point, peak: Point, start: ProofOnly<Nat> }
 
 fn Pilot.new(start: Nat) -> Pilot {
-  Pilot { here: Point { number: start }, peak: Point { number: start } }
+  Pilot { here: Point { number: start }, peak: Point { number: start }, start: proof_only(start) }
 }
 
 fn Pilot.land(take self, ending: Ending) -> Flight { Flight { ending, last: @here, peak: @peak } }
@@ -50,12 +90,30 @@ fn Pilot.land(take self, ending: Ending) -> Flight { Flight { ending, last: @her
 // Moves on by at least one step.
 fn Pilot.advance(edit self, edit jumper: Jumper, limit: Steps) {
   require @here.steps < limit
+  spec m = old jumper.multiplier
+  proved require @here.number.value() != 1 and if jumper.luck.holds { @knows_its_peak(m) }
+  claim if jumper.luck.holds {
+    old jumper.luck.holds and @knows_its_peak(m) and old @here.steps < @here.steps <= limit
+  }
 
+  floor_bits = jumper.tuning.floor_bits
   headroom = logarithm.headroom(@peak.number, @here.number)
+  spec course = jumper.course(@here.number.value())
   if plan_leg(edit jumper, @here, headroom, limit) is some(leg) {
-    :stop_after(stop) = leg.profile.judge(headroom, jumper.tuning.floor_bits) else {
-      @here = leg.landing else jumper.jump(@here, Span.of_halvings(leg.profile.halvings)).landing
+    :stop_after(stop) = leg.profile.judge(headroom, floor_bits) else {
+      stretch = leg.profile
+      landing = leg.landing else jumper.jump(@here, Span.of_halvings(stretch.halvings)).landing
+      proof if jumper.luck.holds {
+        profile.clear_is_right(stretch, course, headroom, floor_bits, @peak.number.value())
+        jump_passes_nothing(self, landing, m, floor_bits, stretch.halvings, 0, @peak.number.value())
+      }
+
+      @here = landing
       return
+    }
+
+    proof if jumper.luck.holds {
+      profile.stop_is_right(leg.profile, course, headroom, floor_bits, stop)
     }
 
     @climb(edit jumper, leg, stop, limit)
@@ -67,19 +125,63 @@ fn Pilot.advance(edit self, edit jumper: Jumper, limit: Steps) {
 // Takes each leg whose summit is certainly beaten in the next one. Stops just before the first
 // summit that isn't.
 fn Pilot.climb(edit self, edit jumper: Jumper, take leg: Leg, first_stop: Size, limit: Steps) {
+  spec m = old jumper.multiplier
+  proved require if jumper.luck.holds {
+    @is_bound_for(
+      first_stop,
+      leg,
+      jumper.course(@here.number.value()),
+      jumper.tuning.floor_bits,
+      limit,
+    )
+  }
+
+  claim if jumper.luck.holds {
+    old jumper.luck.holds and @may_step(m) and old @here.steps <= @here.steps < limit
+  }
+
+  floor_bits = jumper.tuning.floor_bits
   var stop = first_stop
   while leg.landing.take() is some(landing) and is_climbing(leg.profile, stop) {
+    spec course = jumper.course(@here.number.value())
+
+    invariant if jumper.luck.holds {
+      old jumper.luck.holds
+        and old @here.steps <= @here.steps
+        and @is_bound_for(stop, leg, course, floor_bits, limit)
+    }
+
     next = plan_leg(edit jumper, landing, no_headroom, limit) else break
     var both = copy leg.profile
     both.extend(next.profile)
-    :stop_after(later) = both.judge(no_headroom, jumper.tuning.floor_bits) else break
+    :stop_after(later) = both.judge(no_headroom, floor_bits) else break
     if later < leg.profile.halvings { break }
+
+    proof if jumper.luck.holds {
+      end = leg.profile.halvings
+      legs_may_be_judged_together(both, leg.profile, next.profile, course, floor_bits)
+      profile.stop_is_right(both, course, no_headroom, floor_bits, later)
+      later_summit_takes_over(course, stop, end, later)
+      jump_passes_nothing(self, landing, m, floor_bits, end, course.top(stop), course.top(later))
+    }
 
     stop = later - leg.profile.halvings
     (@here, leg) = (landing, next)
   }
 
+  spec foot = self
   if stop > 0 { @here = jumper.jump(@here, Span.of_halvings(stop)).landing }
+  proof if jumper.luck.holds {
+    summit_is_next(
+      foot,
+      @here,
+      stop,
+      leg,
+      jumper.course(foot.here.number.value()),
+      floor_bits,
+      limit,
+    )
+  }
 }
 
 // Is the summit, which comes after `stop` halvings, in the stretch's second half?
@@ -91,7 +193,18 @@ type Leg { profile: Profile, landing: Point? = none }
 // Whatever lies past a summit is worked out for nothing. So a leg is only long if a glance shows
 // the flight keeping below its peak, or climbing. Returns none if there's no room to jump.
 fn plan_leg(edit jumper: Jumper, from: Point, headroom: Height, limit: Steps) -> Leg? {
-  near = jumper.reach(from, limit).within(glance)
+  spec course = (old jumper).course(from.number.value())
+  claim old jumper.luck.holds or not jumper.luck.holds
+  claim if result is some(planned) {
+    planned.profile.judge(headroom, jumper.tuning.floor_bits) is not :too_close
+  }
+
+  claim if jumper.luck.holds and result is some(planned) {
+    planned.is_right_from(from, course, jumper.tuning.floor_bits, limit)
+  }
+
+  reach = jumper.reach(from, limit)
+  near = reach.within(glance)
   if near.is_empty() { return none }
 
   floor_bits = jumper.tuning.floor_bits
@@ -108,9 +221,24 @@ fn plan_leg(edit jumper: Jumper, from: Point, headroom: Height, limit: Steps) ->
     leg = Leg { profile: jump.profile, landing: jump.landing }
   }
 
+  proof model.spare_bits_keep_above(
+    course.multiplier, course.start, reach.halvings, leg.profile.halvings, floor_bits,
+  )
+
   // A stretch of one halving can always be judged.
   while leg.profile.judge(headroom, floor_bits) is :too_close {
+    invariant if jumper.luck.holds {
+      old jumper.luck.holds and leg.is_right_from(from, course, floor_bits, limit)
+    }
+
+    spec longer = leg.profile.halvings
     leg = Leg { profile: jumper.scout(from.number, Span.of_halvings(leg.profile.halvings / 2)) }
+    proof if jumper.luck.holds {
+      model.is_above_sooner(
+        course.multiplier, course.start, longer, floor_bits, leg.profile.halvings,
+      )
+      model.odd_steps_grow(course.multiplier, course.start, leg.profile.halvings, longer)
+    }
   }
 
   leg
@@ -119,7 +247,10 @@ fn plan_leg(edit jumper: Jumper, from: Point, headroom: Height, limit: Steps) ->
 // Only a single step ever sets the peak, and by comparing whole numbers.
 fn Pilot.step(edit self, multiplier: Multiplier) {
   claim @peak == if @here.number.value() > (old @peak).number.value() { @here } else { old @peak }
+  claim @here.steps == old @here.steps + 1
+  claim if (old self).may_step(multiplier) { @knows_its_peak(multiplier) }
 
   @here.step(multiplier)
   if @here.number.compare(@peak.number) > 0 { @peak = @here }
+  proof if (old self).may_step(multiplier) { step_keeps_right(old self, self, multiplier) }
 }

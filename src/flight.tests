@@ -5,8 +5,12 @@ import ./profile
 type Limit = Int where 0 <= it <= 3000
 type SmallMultiplier = u8 where it % 2 == 1
 
+fn follow_with(start: Nat, take jumper: Jumper, limit: Steps) -> Flight {
+  follow(start, edit jumper, limit)
+}
+
 fn fly(start: u64, multiplier: Multiplier, limit: Steps) -> Flight {
-  follow(Nat.from_u64(start), Jumper(multiplier), limit)
+  follow_with(Nat.from_u64(start), Jumper(multiplier), limit)
 }
 
 fn point(number: u64, steps: Steps, odd_steps: Steps) -> Point {
@@ -75,7 +79,7 @@ fn plain_flight(start: Nat, multiplier: Multiplier, limit: Steps, sees_cycles: B
 // A tuning that lets jumps into the known cycles, which are all below 2^20, may hit the limit
 // before it notices one. The real tuning has no such excuse.
 fn expect_plain(start: Nat, jumper: Jumper, limit: Steps) {
-  flown = follow(start, jumper, limit)
+  flown = follow_with(start, jumper, limit)
   may_be_late = jumper.tuning.floor_bits < 20 and flown.ending is :unfinished
   expect flown == plain_flight(start, jumper.multiplier, limit, sees_cycles: not may_be_late)
 }
@@ -128,7 +132,7 @@ test "a cycle is found and measured exactly, even with jumps inside it" {
   jumper = Jumper(multiplier, Tuning { index_bits: 2, floor_bits: each(1, 3, 64) })
   for zeros in 0..80 {
     number = Nat.from_u64(start).shl(zeros)
-    flown = follow(number, jumper, 1000)
+    flown = follow_with(number, jumper, 1000)
     expect flown.ending is :cycle(_)
     expect flown == plain_flight(number, multiplier, 1000, sees_cycles: true)
   }

@@ -53,6 +53,8 @@ pub type Jumper {
   claim @tables.multiplier == @multiplier and @odd.is_odd_step(@multiplier)
 
 pub fn Jumper.new(multiplier: Multiplier, tuning: Tuning = Tuning {}) -> Jumper {
+  claim result.multiplier == multiplier and result.luck.holds
+
   Jumper {
     multiplier,
     tuning,
@@ -87,6 +89,7 @@ pub fn Jumper.reach(self, here: Point, limit: Steps) -> Span {
 pub fn Jumper.stride(self, here: Point, limit: Steps) -> Span {
   claim result.halvings <= @reach(here, limit).halvings
   claim result.odd_steps <= @reach(here, limit).odd_steps
+  claim result.is_empty() == @reach(here, limit).is_empty()
 
   reach = @reach(here, limit)
   spare_bits = here.number.bit_length() - 1 - @tuning.floor_bits

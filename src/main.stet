@@ -39,7 +39,8 @@ fn main() -> u8 {
   }
 
   limit = options.limit else default_limit(start.number)
-  flown = flight.follow(start.number, Jumper(options.multiplier), limit)
+  var jumper = Jumper(options.multiplier)
+  flown = flight.follow(start.number, edit jumper, limit)
   for piece in report.describe(start, options.multiplier, flown, options.full) {
     io.write_stdout(piece) catch e { return io.report(3, "hailstone: the report was lost: {e}") }
   }

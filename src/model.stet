@@ -55,3 +55,21 @@ pub spec fn are_all_below(multiplier: Multiplier, start: Int, count: Int, bound:
   opaque
   every step in 0..count { number_at(multiplier, start, step) < bound }
 }
+
+pub spec fn avoids_one(multiplier: Multiplier, start: Int, count: Int) -> Bool {
+  opaque
+  every step in 0..count { number_at(multiplier, start, step) != 1 }
+}
+
+// Is the number at least 2^floor_bits at first, and after each of these halvings?
+pub spec fn stays_above(
+  multiplier: Multiplier,
+  start: Int,
+  halvings: Int,
+  floor_bits: Int,
+) -> Bool {
+  opaque
+  every at in 0..halvings + 1 {
+    after_halvings(multiplier, start, at) >= power(2, floor_bits)
+  }
+}

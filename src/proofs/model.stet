@@ -60,7 +60,7 @@ pub proof fn odd_steps_grow(m: Multiplier, start: Int, early: Int, late: Int) {
   if late > early { odd_steps_grow(m, start, early, late - 1) }
 }
 
-pub proof fn halvings_take_a_bit_each(m: Multiplier, start: Int, halvings: Int, bits_left: Int) {
+proof fn halvings_take_a_bit_each(m: Multiplier, start: Int, halvings: Int, bits_left: Int) {
   require halvings >= 0, bits_left >= 0, start >= power(2, halvings + bits_left)
   decreases halvings
   claim after_halvings(m, start, halvings) >= power(2, bits_left)
@@ -120,4 +120,93 @@ pub proof fn steps_add(m: Multiplier, start: Int, first: Int, more: Int) {
     == odd_steps_at(m, start, first) + odd_steps_at(m, middle, more)
 
   if more > 0 { steps_add(m, start, first, more - 1) }
+}
+
+pub proof fn spare_bits_keep_above(
+  m: Multiplier,
+  start: Int,
+  spare: Int,
+  halvings: Int,
+  floor_bits: Int,
+) {
+  require halvings <= spare, floor_bits >= 0, start >= power(2, spare + floor_bits)
+  claim stays_above(m, start, halvings, floor_bits)
+
+  prove every at in 0..halvings + 1 { after_halvings(m, start, at) >= power(2, floor_bits) } by {
+    big.power_of_two_is_monotonic(at + floor_bits, spare + floor_bits)
+    halvings_take_a_bit_each(m, start, at, floor_bits)
+  }
+
+  unfold stays_above(m, start, halvings, floor_bits)
+}
+
+pub proof fn is_above_sooner(m: Multiplier, start: Int, halvings: Int, floor_bits: Int, at: Int) {
+  require stays_above(m, start, halvings, floor_bits), 0 <= at <= halvings
+  claim stays_above(m, start, at, floor_bits)
+    and after_halvings(m, start, at) >= power(2, floor_bits)
+
+  unfold stays_above(m, start, halvings, floor_bits)
+  unfold stays_above(m, start, at, floor_bits)
+}
+
+pub proof fn floors_join(m: Multiplier, start: Int, first: Int, more: Int, floor_bits: Int) {
+  spec middle = after_halvings(m, start, first)
+
+  require first >= 0,
+    stays_above(m, start, first, floor_bits),
+    stays_above(m, middle, more, floor_bits)
+
+  claim stays_above(m, start, first + more, floor_bits)
+
+  prove every at in 0..first + more + 1 {
+    after_halvings(m, start, at) >= power(2, floor_bits)
+  } by {
+    if at <= first {
+      is_above_sooner(m, start, first, floor_bits, at)
+    } else {
+      halvings_add(m, start, first, at - first)
+      is_above_sooner(m, middle, more, floor_bits, at - first)
+    }
+  }
+
+  unfold stays_above(m, start, first + more, floor_bits)
+}
+
+// Only an odd step leads upward.
+pub proof fn tops_bound_all(m: Multiplier, start: Int, halvings: Int, bound: Int, step: Int) {
+  require start >= 0, halvings >= 0, are_tops_below(m, start, halvings, bound)
+  require 0 <= step <= halvings + odd_steps_in(m, start, halvings)
+  decreases halvings
+  claim number_at(m, start, step) < max(bound, start + 1)
+
+  if halvings > 0 {
+    earlier = halvings - 1 + odd_steps_in(m, start, halvings - 1)
+    unfold are_tops_below(m, start, halvings, bound)
+    unfold are_tops_below(m, start, halvings - 1, bound)
+    tops_bound_all(m, start, halvings - 1, bound, min(step, earlier))
+    halvings_are_steps(m, start, halvings - 1)
+    halvings_are_steps(m, start, halvings)
+  }
+}
+
+pub proof fn floor_bounds_all(
+  m: Multiplier,
+  start: Int,
+  room: Int,
+  floor_bits: Int,
+  halvings: Int,
+  step: Int,
+) {
+  require start >= 0, 0 <= halvings <= room, floor_bits > 0, stays_above(m, start, room, floor_bits)
+  require 0 <= step <= halvings + odd_steps_in(m, start, halvings)
+  decreases halvings
+  claim number_at(m, start, step) > 1
+
+  is_above_sooner(m, start, room, floor_bits, halvings)
+  if halvings > 0 {
+    earlier = halvings - 1 + odd_steps_in(m, start, halvings - 1)
+    floor_bounds_all(m, start, room, floor_bits, halvings - 1, min(step, earlier))
+    halvings_are_steps(m, start, halvings - 1)
+    halvings_are_steps(m, start, halvings)
+  }
 }

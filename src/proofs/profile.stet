@@ -215,16 +215,16 @@ proof fn error_is_a_shift(floor_bits: FloorBits) {
 
 // A true height is at least its estimate, and no more than the error above that.
 proof fn height_is_close(course: Course, at: Int, floor_bits: FloorBits) {
-  require at >= 0, course.has_true_lift(), course.start >= power(2, at + floor_bits)
+  require at >= 0, course.has_true_lift(), course.stays_above(at, floor_bits)
 
   spec excess = true_log2(course.number(at)) - true_log2(course.start) - course.rise(at)
   claim 0 <= excess <= course.odd_steps(at) * error_per_odd_step(floor_bits)
 
   if at > 0 {
-    height_is_close(course, at - 1, floor_bits)
     (m, before) = (course.multiplier, course.number(at - 1))
-    model.halvings_take_a_bit_each(m, course.start, at - 1, floor_bits + 1)
-    model.halvings_take_a_bit_each(m, course.start, at, floor_bits)
+    model.is_above_sooner(m, course.start, at, floor_bits, at - 1)
+    model.is_above_sooner(m, course.start, at, floor_bits, at)
+    height_is_close(course, at - 1, floor_bits)
     logarithm.log_of_double(course.number(at))
     if course.is_odd(at - 1) {
       model.odd_factor_keeps_parity(m, before)
@@ -238,15 +238,14 @@ proof fn height_is_close(course: Course, at: Int, floor_bits: FloorBits) {
 
 proof fn top_is_close(course: Course, at: Int, halvings: Int, floor_bits: FloorBits) {
   require 0 <= at < halvings, course.is_odd(at)
-  require course.has_true_lift(), course.start >= power(2, halvings + floor_bits)
+  require course.has_true_lift(), course.stays_above(halvings, floor_bits)
 
   spec excess = true_log2(course.top(at)) - true_log2(course.start) - course.top_height(at)
   claim course.top(at) > 0
     and 0 <= excess <= course.odd_steps(halvings) * error_per_odd_step(floor_bits)
 
-  big.power_of_two_is_monotonic(at + 1 + floor_bits, halvings + floor_bits)
+  model.is_above_sooner(course.multiplier, course.start, halvings, floor_bits, at + 1)
   height_is_close(course, at + 1, floor_bits)
-  model.halvings_take_a_bit_each(course.multiplier, course.start, at + 1, floor_bits)
   model.odd_factor_keeps_parity(course.multiplier, course.number(at))
   prove course.top(at) == 2 * course.number(at + 1)
   logarithm.log_of_double(course.number(at + 1))
@@ -324,5 +323,5 @@ pub spec fn Profile.warrants(
 }
 
 pub spec fn Profile.may_be_judged(self, course: Course, floor_bits: FloorBits) -> Bool {
-  @describes(course) and course.has_true_lift() and course.start >= power(2, @halvings + floor_bits)
+  @describes(course) and course.has_true_lift() and course.stays_above(@halvings, floor_bits)
 }

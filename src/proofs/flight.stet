@@ -1,0 +1,183 @@
+// Why a pilot's moves pass neither the finish, nor the limit, nor the peak.
+part of flight
+
+// The flight is right so far, and its numbers are all below the bound. That's just above the peak,
+// except on a climb, when it may be the summit ahead.
+spec fn Pilot.is_right(self, m: Multiplier, bound: Int) -> Bool {
+  start = @start.value()
+  start > 0
+    and @here.is_on_flight(m, start)
+    and @peak.is_on_flight(m, start)
+    and @peak.steps <= @here.steps
+    and avoids_one(m, start, @here.steps)
+    and are_all_below(m, start, @peak.steps, @peak.number.value())
+    and are_all_below(m, start, @here.steps + 1, max(bound, @peak.number.value() + 1))
+}
+
+spec fn Pilot.knows_its_peak(self, m: Multiplier) -> Bool { @is_right(m, 0) }
+
+spec fn Pilot.may_step(self, m: Multiplier) -> Bool {
+  @here.number.value() != 1 and @is_right(m, model.next(m, @here.number.value()))
+}
+
+spec fn Leg.is_right_from(
+  self,
+  from: Point,
+  course: Course,
+  floor_bits: FloorBits,
+  limit: Steps,
+) -> Bool {
+  @profile.halvings > 0
+    and @profile.may_be_judged(course, floor_bits)
+    and from.steps + @profile.halvings + @profile.odd_steps <= limit
+    and if @landing is some(landing) {
+      lands_after(landing, from, course.multiplier, @profile.halvings)
+    }
+}
+
+spec fn lands_after(landing: Point, from: Point, m: Multiplier, halvings: Int) -> Bool {
+  landing.is_landing_from(from, m) and landing.halvings_since(from) == halvings
+}
+
+spec fn is_summit(course: Course, stop: Int) -> Bool {
+  course.is_odd(stop) and are_tops_below(course.multiplier, course.start, stop, course.top(stop))
+}
+
+// The pilot is on its way up to the summit that's `stop` halvings into the leg.
+spec fn Pilot.is_bound_for(
+  self,
+  stop: Int,
+  leg: Leg,
+  course: Course,
+  floor_bits: FloorBits,
+  limit: Steps,
+) -> Bool {
+  course.start == @here.number.value()
+    and leg.is_right_from(@here, course, floor_bits, limit)
+    and 0 <= stop < leg.profile.halvings
+    and is_summit(course, stop)
+    and @is_right(course.multiplier, course.top(stop))
+}
+
+proof fn jump_passes_nothing(
+  pilot: Pilot,
+  landing: Point,
+  m: Multiplier,
+  floor_bits: FloorBits,
+  room: Int,
+  old_bound: Int,
+  bound: Int,
+) {
+  spec number = pilot.here.number.value()
+  spec halvings = landing.halvings_since(pilot.here)
+
+  require pilot.is_right(m, old_bound), old_bound <= bound, landing.is_landing_from(pilot.here, m)
+  require halvings <= room, model.stays_above(m, number, room, floor_bits)
+  require are_tops_below(m, number, halvings, bound)
+
+  claim Pilot { ..pilot, here: landing }.is_right(m, bound)
+
+  (start, done) = (pilot.start.value(), pilot.here.steps)
+  above_peak = pilot.peak.number.value() + 1
+  rule.landing_is_reached(landing, pilot.here, m)
+  rule.stays_on_flight(pilot.here, landing, m, start)
+  unfold are_all_below(m, start, done + 1, max(old_bound, above_peak))
+  unfold avoids_one(m, start, done)
+  prove every step in done..landing.steps + 1 {
+    1 < number_at(m, start, step) < max(bound, above_peak)
+  } by {
+    model.steps_add(m, start, done, step - done)
+    model.tops_bound_all(m, number, halvings, bound, step - done)
+    model.floor_bounds_all(m, number, room, floor_bits, halvings, step - done)
+  }
+
+  unfold are_all_below(m, start, landing.steps + 1, max(bound, above_peak))
+  unfold avoids_one(m, start, landing.steps)
+}
+
+proof fn legs_may_be_judged_together(
+  both: Profile,
+  first: Profile,
+  next: Profile,
+  course: Course,
+  floor_bits: FloorBits,
+) {
+  require both.is_join_of(first, next), first.may_be_judged(course, floor_bits)
+  require next.may_be_judged(course.after(first.halvings), floor_bits)
+  claim both.may_be_judged(course, floor_bits) and both.halvings == first.halvings + next.halvings
+
+  profile.joining_covers(both, first, next, course, none)
+  model.floors_join(course.multiplier, course.start, first.halvings, next.halvings, floor_bits)
+}
+
+// A summit beyond the leg's end beats the leg's own, and is still a summit when seen from there.
+proof fn later_summit_takes_over(course: Course, stop: Int, end: Int, later: Int) {
+  require 0 <= stop < end <= later, course.is_odd(stop), is_summit(course, later)
+
+  spec m = course.multiplier
+  spec top = course.top(later)
+  claim course.top(stop) < top and are_tops_below(m, course.start, end, top)
+  claim is_summit(course.after(end), later - end) and course.after(end).top(later - end) == top
+
+  rest = course.after(end)
+  unfold are_tops_below(m, course.start, later, top)
+  unfold are_tops_below(m, course.start, end, top)
+  profile.course_goes_on(course, end, later - end)
+  prove every at in 0..later - end { not rest.is_odd(at) or rest.top(at) < top } by {
+    profile.course_goes_on(course, end, at)
+  }
+
+  unfold are_tops_below(m, rest.start, later - end, top)
+}
+
+proof fn summit_is_next(
+  pilot: Pilot,
+  landing: Point,
+  stop: Int,
+  leg: Leg,
+  course: Course,
+  floor_bits: FloorBits,
+  limit: Steps,
+) {
+  spec m = course.multiplier
+
+  require pilot.is_bound_for(stop, leg, course, floor_bits, limit),
+    lands_after(landing, pilot.here, m, stop)
+
+  claim Pilot { ..pilot, here: landing }.may_step(m) and landing.steps < limit
+
+  end = leg.profile.halvings
+  jump_passes_nothing(pilot, landing, m, floor_bits, end, course.top(stop), course.top(stop))
+  model.is_above_sooner(m, course.start, end, floor_bits, stop)
+  model.odd_steps_grow(m, course.start, stop, end)
+}
+
+proof fn step_keeps_right(before: Pilot, after: Pilot, m: Multiplier) {
+  require before.may_step(m), after.start == before.start
+  require after.here.is_reached_from(before.here, m), after.here.steps == before.here.steps + 1
+  require after.peak
+    == if after.here.number.value() > before.peak.number.value() { after.here } else { before.peak }
+  claim after.knows_its_peak(m)
+
+  (start, done, number) = (before.start.value(), before.here.steps, after.here.number.value())
+  rule.stays_on_flight(before.here, after.here, m, start)
+  prove number == model.next(m, before.here.number.value())
+  unfold avoids_one(m, start, done)
+  unfold avoids_one(m, start, done + 1)
+  unfold are_all_below(m, start, done + 1, max(number, before.peak.number.value() + 1))
+  unfold are_all_below(m, start, done + 2, after.peak.number.value() + 1)
+}
+
+// The pilot may have gone round more than once, but what holds of all of that holds of its start.
+proof fn flight_may_end_early(pilot: Pilot, m: Multiplier, last: Int) {
+  require pilot.knows_its_peak(m), last <= pilot.here.steps
+
+  spec start = pilot.start.value()
+  spec bound = pilot.peak.number.value() + 1
+  claim avoids_one(m, start, last) and are_all_below(m, start, last + 1, bound)
+
+  unfold avoids_one(m, start, pilot.here.steps)
+  unfold avoids_one(m, start, last)
+  unfold are_all_below(m, start, pilot.here.steps + 1, bound)
+  unfold are_all_below(m, start, last + 1, bound)
+}
