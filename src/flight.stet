@@ -196,7 +196,7 @@ fn plan_leg(edit jumper: Jumper, from: Point, headroom: Height, limit: Steps) ->
   spec course = (old jumper).course(from.number.value())
   claim old jumper.luck.holds or not jumper.luck.holds
   claim if result is some(planned) {
-    planned.profile.judge(headroom, jumper.tuning.floor_bits) is not :too_close
+    not planned.profile.warrants(:too_close, headroom, jumper.tuning.floor_bits)
   }
 
   claim if jumper.luck.holds and result is some(planned) {

@@ -318,7 +318,9 @@ pub spec fn Profile.warrants(
     :stop_after(stop) => @summit is some(summit)
       and stop == summit.halvings_before
       and not summit.has_rival_from(summit.height - error)
-    :too_close => @summit is some(summit) and summit.rival is not none
+    :too_close => @summit is some(summit)
+      and summit.height + error > headroom
+      and summit.has_rival_from(summit.height - error)
   }
 }
 
