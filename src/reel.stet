@@ -3,23 +3,36 @@
 // Its lowest bits are an integer, and the rest are digits of 48 bits in rows of floats. A fused
 // multiply-add gives both halves of a digit's product exactly. Digits may be negative or a little
 // too large, so no carry has to go further than the next one, and a pass takes a row at a time.
+part proofs/reel
+
 import ./complex { lanes }
 import ./limbs { straddle }
 
 pub const digit_bits = 48
 const radix = 1 << digit_bits
+const digit_limit = 1 << 50
 
-// With factors up to this, every digit stays below 2^50. Larger ones take a slower pass.
+// With factors up to this, every digit stays below its limit. Larger ones take a slower pass.
 pub const max_quick_factor = radix / 4 * 3
 
 // Adding this and taking it away again rounds a float to a whole number.
 const rounder = F64(3 << 51)
 
 type Digits = [F64; 8]
+type WholeDigit = Int where -digit_limit <= it <= digit_limit
 pub type BitCount = Int where 0 <= it <= digit_bits
 
 // The number is `low + 2^low_bits * rows`.
 pub type Reel { pub readonly low: Size, pub readonly low_bits: BitCount, rows: List<Digits> }
+  claim are_small(@rows)
+
+spec fn are_small(rows: [Digits]) -> Bool {
+  every row in rows { is_small(row) }
+}
+
+spec fn is_small(row: Digits) -> Bool {
+  every k in 0..8 { row[k].abs() < F64(digit_limit) }
+}
 
 // Holds `(words >> first_bit) + addend`.
 pub simd fn Reel.new(words: [u64], first_bit: Size = 0, addend: Size = 0) -> Reel {
@@ -39,6 +52,8 @@ pub simd fn Reel.new(words: [u64], first_bit: Size = 0, addend: Size = 0) -> Ree
 
 // Six words make a row.
 inline fn cut_row(words: [u64], at: Size, bit: Int) -> Digits {
+  claim is_within(result, F64(radix))
+
   own = limbs.row_at(words, at)
   var moved = [u64(0); 8]
   above = [own[1], own[2], own[3], own[4], own[5], own[6], own[7], own[7]]
@@ -53,7 +68,8 @@ pub inline fn Reel.multiply_add(edit self, shift: BitCount, factor: Int, addend:
   require shift <= @low_bits, 0 <= addend <= factor <= max_quick_factor
 
   if shift == @low_bits {
-    sum = i128(whole(@rows[0][0])) * factor + addend
+    lowest: WholeDigit = whole(@rows[0][0])
+    sum = i128(lowest) * factor + addend
     (@low, @low_bits) = (Int.wrap(sum) & (radix - 1), digit_bits)
     multiply_down(edit @rows, F64(factor), F64(Int(sum >> digit_bits)))
   } else {
@@ -72,19 +88,35 @@ inline fn whole(digit: F64) -> Int { Int((digit + rounder).bits() % (1 << 52)) -
 
 // Returns each product's high digit, and its low digit divided by the radix.
 inline fn split_products(row: Digits, factor: F64) -> (Digits, Digits) {
+  proved require is_small(row), 0.0 <= factor <= F64(max_quick_factor)
+  claim is_within(result.0, most_high()) and is_within(result.1, most_low())
+
   scale = factor * (1.0 / F64(radix))
+  prove every k in 0..8 { splits_well(row[k], scale) } by { product_splits(row[k], factor) }
   high = lanes(k => row[k].mul_add(scale, rounder) - rounder)
   (high, lanes(k => row[k].mul_add(scale, -high[k])))
 }
 
 inline fn join(high: Digits, low: Digits) -> Digits {
+  proved require is_within(high, most_high()), is_within(low, most_low())
+  claim is_small(result)
+
+  prove every k in 0..8 { low[k].mul_add(F64(radix), high[k]).abs() < F64(digit_limit) } by {
+    halves_join(high[k], low[k])
+  }
+
   lanes(k => low[k].mul_add(F64(radix), high[k]))
 }
 
 // The top digit has to be 0.
 inline fn multiply_in_place(edit rows: [Digits], factor: F64, carry: F64) {
+  proved require are_small(rows), 0.0 <= factor <= F64(max_quick_factor), carry.abs() <= most_high()
+  claim are_small(rows)
+
   var below = [carry; 8]
   for edit row in rows {
+    invariant are_small(rows) and is_within(below, most_high())
+
     (high, low) = split_products(row, factor)
     row = join([below[7], high[0], high[1], high[2], high[3], high[4], high[5], high[6]], low)
     below = high
@@ -93,9 +125,14 @@ inline fn multiply_in_place(edit rows: [Digits], factor: F64, carry: F64) {
 
 // Drops the lowest digit, of whose product only `carry` is left.
 inline fn multiply_down(edit rows: [Digits], factor: F64, carry: F64) {
+  proved require are_small(rows), 0.0 <= factor <= F64(max_quick_factor), carry.abs() <= most_high()
+  claim are_small(rows)
+
   var (high, low) = split_products(rows[0], factor)
   high = [carry, high[1], high[2], high[3], high[4], high[5], high[6], high[7]]
   for at in 1..rows.size {
+    invariant are_small(rows) and is_within(high, most_high()) and is_within(low, most_low())
+
     above = split_products(rows[at], factor)
     rows[at - 1] = join(high, moved_down(low, above.1))
     (high, low) = above
