@@ -98,3 +98,30 @@ test "a start is shown in full the same way, however it was written" with scenar
     expect run_command("013 -m 5 --full") == run_command("13 -m 5")
   })
 }
+
+test "the default limit is a million steps, and 50 for each bit of the start" {
+  expect default_limit(Nat.from_u64(7)) == 1_000_150
+  expect default_limit(Nat.from_u64(1).shl(1000)) == 1_050_050
+}
+
+// With --full, those reuse the start's digits, and are put back among the others afterward.
+test "a cycle's numbers are shown rightly, whichever of them equal the start" with scenarios {
+  (start, entry, steps, peak) = each(
+    (13, "13 at step 0", "10 (3 odd, 7 even)", "416 at step 5"),
+    (416, "416 at step 0", "10 (3 odd, 7 even)", "416 at step 0"),
+    (66, "66 at step 0", "10 (3 odd, 7 even)", "416 at step 4"),
+    (832, "416 at step 1", "11 (3 odd, 8 even)", "832 at step 0"),
+  )
+
+  command = each("{start} -m 5", "{start} -m 5 --full", "{start}+0 -m 5 --full")
+  with_tool(() => {
+    expect run_command(command) == printed(0, [
+      "start:   {start}",
+      "rule:    5n+1",
+      "outcome: a cycle of 10 steps, whose smallest number is 13",
+      "entry:   {entry}",
+      "steps:   {steps}",
+      "peak:    {peak}",
+    ])
+  })
+}

@@ -24,6 +24,9 @@ expect_text out 'steps:   111 (41 odd, 70 even)'
 expect_exit 1 27 --limit 110
 expect_text out 'outcome: unfinished'
 
+expect_exit 1 7 --multiplier 5
+expect_text out 'steps:   1000150 ('
+
 expect_exit 2 0
 expect_text err 'above 0'
 
