@@ -147,7 +147,6 @@ inline fn moved(
   claim result == moved_residue(number, low, inverse, factor, addend % prime)
 
   high = residue.fold(i128(number + prime - low) * inverse)
-  proof residue.multiply_add_agrees(high, factor, addend)
   residue.multiply_add(high, factor, addend)
 }
 
@@ -164,7 +163,6 @@ pub fn Audit.confirm(self, words: [u64], edit luck: Luck) {
 
   residue.confirm(residue.of_words(words), @expected)
   spec found = limbs_value(words)
-  proof landing_error(@ledger, found)
   luck.risk(proof_only(Error { amount: found * power(2, @ledger.halvings) - @ledger.scaled }))
 }
 

@@ -65,7 +65,6 @@ pub fn Logbook.visit(edit self, here: Point, edit jumper: Jumper) -> Cycle? {
   cycle = Cycle { entry: find_entry(@start, seen_at, length, edit jumper), length, smallest }
   proof if is_next and jumper.luck.holds {
     cycle_is_exact(cycle, jumper.multiplier, first, seen_at)
-    no_repeat_comes_sooner(cycle, jumper.multiplier, first, seen_at, here.steps)
   }
 
   cycle
@@ -123,7 +122,6 @@ fn find_entry(start: Nat, on_cycle: Steps, length: Steps, edit jumper: Jumper) -
     var middle = jumper.travel(earliest, (latest - earliest.steps) / 2)
     later = jumper.travel(middle, length)
     proof if jumper.luck.holds {
-      rule.stays_on_flight(earliest, middle, m, first)
       rule.stays_on_flight(middle, later, m, first)
       later.number.equals_by_value(middle.number)
     }

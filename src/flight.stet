@@ -54,7 +54,6 @@ pub fn follow(start: Nat, edit jumper: Jumper, limit: Steps) -> Flight {
 
   var pilot = Pilot.new(start), logbook = Logbook.new(start)
   while not pilot.here.is_finish() {
-    invariant logbook.start.value() == first and pilot.start.value() == first
     invariant if jumper.luck.holds {
       pilot.knows_its_peak(m)
         and pilot.here.steps <= limit
@@ -66,7 +65,6 @@ pub fn follow(start: Nat, edit jumper: Jumper, limit: Steps) -> Flight {
       proof if jumper.luck.holds {
         cycle.no_record_comes_later(found, m, first, pilot.peak.steps)
         rule.stays_on_flight(found.entry, last, m, first)
-        flight_may_end_early(pilot, m, last.steps)
       }
 
       return Flight { ending: :cycle(found), last, peak: pilot.peak }

@@ -111,7 +111,6 @@ pub fn Jumper.travel(edit self, from: Point, count: Steps) -> Point {
   goal = from.steps + count
   var here = from
   while here.steps < goal {
-    invariant here.steps <= goal
     invariant if @luck.holds { old @luck.holds and here.is_reached_from(from, @multiplier) }
 
     spec before = here

@@ -34,6 +34,7 @@ pub fn log2(word: u64) -> Height {
   var mantissa = Nat.from_u64(word).shl(128 - whole_bits), height = i128(whole_bits)
   proof squaring_starts(word, 128, whole_bits)
   for done in 0..64 {
+    // The mantissa and the height stand for the word, squared `done` times.
     invariant is_squared(word, done, 128, mantissa.value(), height)
 
     proof squaring_goes_on(word, done, 128, mantissa.value(), height)

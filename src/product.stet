@@ -103,7 +103,6 @@ pub fn power(base: Nat, exponent: Size) -> Nat {
 pub fn checked_multiply(a: Nat, b: Nat) -> Nat {
   claim result.value() % prime == a.value() * b.value() % prime
 
-  proof residue.multiply_add_agrees(a.value(), b.value(), 0)
   total = limbs.to_nat(multiply(a.limbs, b.limbs))
   expected = residue.multiply_add(residue.of_words(a.limbs), residue.of_words(b.limbs))
   residue.confirm(residue.of_words(total.limbs), expected)

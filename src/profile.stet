@@ -70,12 +70,8 @@ pub fn Profile.repeated(self, count: Size) -> Profile {
   }
 
   var total = Profile {}
-  proof nothing_fits_anywhere(count)
   for bit in reverse 0..count.bit_width() {
     invariant total.halvings == count >> bit
-    invariant every course: Course {
-      if @describes_all_along(course, count) { total.describes_all_along(course, count) }
-    }
 
     half = total
     total.extend(half)

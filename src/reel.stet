@@ -92,7 +92,7 @@ inline fn split_products(row: Digits, factor: F64) -> (Digits, Digits) {
   claim is_within(result.0, most_high()) and is_within(result.1, most_low())
 
   scale = factor * (1.0 / F64(radix))
-  prove every k in 0..8 { splits_well(row[k], scale) } by { product_splits(row[k], factor) }
+  prove every k in 0..8 { splits_well(row[k], scale) }
   high = lanes(k => row[k].mul_add(scale, rounder) - rounder)
   (high, lanes(k => row[k].mul_add(scale, -high[k])))
 }
@@ -100,10 +100,6 @@ inline fn split_products(row: Digits, factor: F64) -> (Digits, Digits) {
 inline fn join(high: Digits, low: Digits) -> Digits {
   proved require is_within(high, most_high()), is_within(low, most_low())
   claim is_small(result)
-
-  prove every k in 0..8 { low[k].mul_add(F64(radix), high[k]).abs() < F64(digit_limit) } by {
-    halves_join(high[k], low[k])
-  }
 
   lanes(k => low[k].mul_add(F64(radix), high[k]))
 }
@@ -115,8 +111,6 @@ inline fn multiply_in_place(edit rows: [Digits], factor: F64, carry: F64) {
 
   var below = [carry; 8]
   for edit row in rows {
-    invariant are_small(rows) and is_within(below, most_high())
-
     (high, low) = split_products(row, factor)
     row = join([below[7], high[0], high[1], high[2], high[3], high[4], high[5], high[6]], low)
     below = high

@@ -81,6 +81,7 @@ simd fn of_blocks(words: [u64]) -> Residue {
 
   var total: Residue = 0, place: Residue = 1, at: Size = 0
   while at < words.size {
+    // The total is that of the words so far.
     invariant at <= words.size and total == limbs_value(words[..at]) % prime
     invariant place == big.power(2, 64 * at) % prime
 

@@ -84,11 +84,6 @@ pub inline fn Trail.add(edit self, length: Span, audit: Audit, first_number: fn(
   @bar = bar
   leg = Leg { start, length, ceiling, number: first_number(), first_audit, last_audit: audit }
   while @high_legs.first() is some(first) and first.ceiling < bar {
-    invariant every kept in @high_legs { kept.is_part_of(audit.ledger) }
-    invariant if is_right {
-      are_all_high_legs(@high_legs.items(), course, bar, start.halvings)
-    }
-
     proof if is_right {
       low_leg_may_go(@high_legs.items(), course, bar, start.halvings)
     }
@@ -117,8 +112,6 @@ pub simd fn Trail.profile(self, tables: Tables, edit luck: Luck) -> Profile {
   claim if luck.holds { old luck.holds and result.describes(@course()) }
 
   var total = Profile {}
-  proof profile.halvings_are_described(total, @course())
-  proof cutoff_may_rise(total, @course(), none, @bar)
   for at, leg in @high_legs {
     invariant if luck.holds {
       old luck.holds and @is_surveyed(total, gap_start(@high_legs.items(), at))
@@ -190,7 +183,6 @@ fn Trail.step_through(self, word: u64, halvings: BitCount, edit total: Profile) 
 
   var low = word, left = halvings
   loop {
-    invariant 0 <= left <= halvings
     invariant if is_right { @is_stepping(total, end, low, left) }
 
     zeros = min(low.trailing_zeros(), left)

@@ -21,7 +21,6 @@ proof fn ledger_moves(ledger: Ledger, expected: Residue, low: Int, halvings: Int
   big.exponents_add(2, ledger.halvings, halvings)
   half_undoes_two(halvings)
   residues_stand_in(expected, low, inverse, factor, addend)
-  unfold ledger.has_residue(expected)
   (scale, unit) = (power(2, ledger.halvings), power(2, halvings))
   errors_stay_multiples(
     ledger.scaled - low * scale,
@@ -32,18 +31,13 @@ proof fn ledger_moves(ledger: Ledger, expected: Residue, low: Int, halvings: Int
     inverse,
     factor,
   )
-  unfold ledger.after(low, halvings).has_residue(next)
 }
 
 proof fn half_undoes_two(count: Int) {
   require count >= 0
   claim (power(half, count) * power(2, count) - 1) % prime == 0
 
-  if count > 0 {
-    half_undoes_two(count - 1)
-    before = power(half, count - 1) * power(2, count - 1)
-    prove power(half, count) * power(2, count) == (prime + 1) * before
-  }
+  if count > 0 { half_undoes_two(count - 1) }
 }
 
 proof fn residues_stand_in(number: Residue, low: Int, inverse: Int, factor: Int, addend: Int) {
@@ -51,16 +45,6 @@ proof fn residues_stand_in(number: Residue, low: Int, inverse: Int, factor: Int,
 
   spec next = moved_residue(number, low % prime, inverse % prime, factor % prime, addend % prime)
   claim (next - addend - (number - low) * inverse * factor) % prime == 0
-
-  cleared = number + prime - low % prime
-  residue.multiply_add_agrees(cleared, inverse, 0)
-  residue.multiply_add_agrees(cleared, inverse % prime, 0)
-  residue.multiply_add_agrees(cleared * inverse, factor, addend)
-  whole = cleared * inverse * factor + addend
-  prove next == whole % prime
-  multiply_both_sides(cleared, number - low + prime * (1 + low / prime), inverse * factor)
-  prove next - addend - (number - low) * inverse * factor
-    == prime * ((1 + low / prime) * inverse * factor - whole / prime)
 }
 
 proof fn errors_stay_multiples(
@@ -79,17 +63,6 @@ proof fn errors_stay_multiples(
   require old_error % prime == 0, halving_error % prime == 0, step_error % prime == 0
 
   claim (after * scale * unit - scaled * factor) % prime == 0
-
-  multiples_multiply(old_error, factor)
-  multiples_multiply(halving_error, before * scale * factor)
-  multiples_multiply(step_error, scale * unit)
-}
-
-proof fn multiples_multiply(multiple: Int, by: Int) {
-  require multiple % prime == 0
-  claim multiple * by == prime * (multiple / prime * by)
-
-  multiply_both_sides(multiple, prime * (multiple / prime), by)
 }
 
 proof fn stays_sound(ledger: Ledger, low: Int, halvings: Int) {
@@ -106,33 +79,23 @@ proof fn stays_sound(ledger: Ledger, low: Int, halvings: Int) {
     prove ledger.true_number() == high * unit + low
     model.low_bits_decide(m, high, low, halvings)
     model.halvings_add(m, ledger.start, ledger.halvings, halvings)
-    multiply_both_sides(ledger.true_number(), high * unit + low, scale)
     multiply_both_sides(ledger.scaled - low * scale, high * unit * scale, factor)
-    multiply_both_sides(next.true_number(), high * factor + addend, scale * unit)
   } else if not next.is_fraction() {
-    unfold next.is_fraction()
     unfold ledger.is_fraction()
     both = power(2, next.halvings)
-    big.difference_is_multiple(next.scaled, 0, both)
     powers_are_odd(m, odd_steps_in(m, low, halvings))
     cleared = ledger.scaled - low * scale
     odd_factor_cancels(factor, cleared, next.scaled / both - addend, next.halvings)
     high = cleared / both
-    big.difference_is_multiple(cleared, 0, both)
-    prove ledger.scaled == (high * unit + low) * scale
     big.congruent_by_multiple(ledger.scaled, 0, high * unit + low, scale)
     prove ledger.true_number() == high * unit + low
-    division_is_unique(ledger.true_number(), unit, high, low)
   }
 }
 
 proof fn powers_are_odd(m: Multiplier, count: Int) {
   claim power(m, count) % 2 == 1
 
-  if count > 0 {
-    powers_are_odd(m, count - 1)
-    model.odd_factor_keeps_parity(m, power(m, count - 1))
-  }
+  if count > 0 { powers_are_odd(m, count - 1) }
 }
 
 // This is why no later hop can clear a fraction.
@@ -141,15 +104,7 @@ proof fn odd_factor_cancels(factor: Int, number: Int, quotient: Int, twos: Int) 
   decreases twos
   claim number % power(2, twos) == 0
 
-  if twos > 0 {
-    below = power(2, twos - 1)
-    prove factor * number == 2 * (quotient * below)
-    model.odd_factor_keeps_parity(factor, number)
-    multiply_both_sides(number, 2 * (number / 2), factor)
-    odd_factor_cancels(factor, number / 2, quotient, twos - 1)
-    big.difference_is_multiple(number / 2, 0, below)
-    big.congruent_by_multiple(number, 0, number / 2 / below, power(2, twos))
-  }
+  if twos > 0 { odd_factor_cancels(factor, number / 2, quotient, twos - 1) }
 }
 
 proof fn hop_in_ledger(hop: Hop, m: Multiplier, lowest: Size) {
@@ -161,7 +116,6 @@ proof fn hop_in_ledger(hop: Hop, m: Multiplier, lowest: Size) {
   claim hop.addend == after_halvings(m, low, hop.halvings)
 
   lookup.shift_and_mask(lowest, hop.halvings)
-  division_is_unique(low, power(2, hop.halvings), 0, low)
   lookup.hop_carries_over(hop, m, lowest, low)
 }
 
@@ -186,24 +140,7 @@ proof fn ones_climb(high: Int, count: Int) {
   claim after_halvings(3, high * power(2, count) - 1, count) == high * power(3, count) - 1
   claim odd_steps_in(3, high * power(2, count) - 1, count) == count
 
-  if count > 0 {
-    ones_climb(2 * high, count - 1)
-    prove 2 * high * power(2, count - 1) - 1 == high * power(2, count) - 1
-    prove high * power(3, count - 1) > 0
-  }
-}
-
-proof fn landing_error(ledger: Ledger, found: Int) {
-  require found >= 0, ledger.is_sound(), ledger.has_residue(found % prime)
-
-  spec scale = power(2, ledger.halvings)
-  claim (found * scale - ledger.scaled) % prime == 0
-  claim (found * scale == ledger.scaled) == (ledger.is_on_course and found == ledger.true_number())
-
-  unfold ledger.has_residue(found % prime)
-  unfold ledger.is_fraction()
-  multiply_both_sides(found, prime * (found / prime) + found % prime, scale)
-  big.congruent_by_multiple(found * scale, 0, found, scale)
+  if count > 0 { ones_climb(2 * high, count - 1) }
 }
 
 proof fn walks_agree(first: Ledger, second: Ledger, expected: Residue) {
@@ -212,11 +149,6 @@ proof fn walks_agree(first: Ledger, second: Ledger, expected: Residue) {
   claim (second.scaled - first.scaled) % prime == 0
   claim if first.scaled == second.scaled { first.is_on_course == second.is_on_course }
 
-  unfold first.has_residue(expected)
-  unfold second.has_residue(expected)
   unfold first.is_fraction()
   unfold second.is_fraction()
-  scale = power(2, first.halvings)
-  big.congruent_by_multiple(first.true_number() * scale, 0, first.true_number(), scale)
-  big.congruent_by_multiple(second.true_number() * scale, 0, second.true_number(), scale)
 }

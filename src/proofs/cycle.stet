@@ -101,8 +101,6 @@ proof fn cycle_is_exact(found: Cycle, m: Multiplier, start: Int, seen: Int) {
     model.steps_add(m, start, seen, offset)
     turns_are_alike(m, start, entry, length, seen + offset, entry)
   }
-
-  unfold found.is_exact(m, start)
 }
 
 proof fn no_earlier_repeat(
@@ -142,29 +140,12 @@ proof fn no_earlier_repeat(
   }
 }
 
-pub proof fn no_repeat_comes_sooner(
-  found: Cycle,
-  m: Multiplier,
-  start: Int,
-  early: Int,
-  late: Int,
-) {
-  require found.is_exact(m, start),
-    0 <= early < late,
-    number_at(m, start, early) == number_at(m, start, late)
-  claim found.end() <= late
-
-  unfold found.is_exact(m, start)
-}
-
 // A step that's higher than all before it can't come once the cycle has closed.
 pub proof fn no_record_comes_later(found: Cycle, m: Multiplier, start: Int, step: Int) {
   require found.is_exact(m, start), model.are_all_below(m, start, step, number_at(m, start, step))
   claim step < found.end() and found.entry.is_on_flight(m, start)
 
-  unfold found.is_exact(m, start)
   if step >= found.end() {
     goes_on_coming_back(m, start, found.entry.steps, step - found.length, found.length)
-    unfold model.are_all_below(m, start, step, number_at(m, start, step))
   }
 }

@@ -81,8 +81,6 @@ proof fn jump_passes_nothing(
   above_peak = pilot.peak.number.value() + 1
   rule.landing_is_reached(landing, pilot.here, m)
   rule.stays_on_flight(pilot.here, landing, m, start)
-  unfold are_all_below(m, start, done + 1, max(old_bound, above_peak))
-  unfold avoids_one(m, start, done)
   prove every step in done..landing.steps + 1 {
     1 < number_at(m, start, step) < max(bound, above_peak)
   } by {
@@ -90,9 +88,6 @@ proof fn jump_passes_nothing(
     model.tops_bound_all(m, number, halvings, bound, step - done)
     model.floor_bounds_all(m, number, room, floor_bits, halvings, step - done)
   }
-
-  unfold are_all_below(m, start, landing.steps + 1, max(bound, above_peak))
-  unfold avoids_one(m, start, landing.steps)
 }
 
 proof fn legs_may_be_judged_together(
@@ -120,14 +115,10 @@ proof fn later_summit_takes_over(course: Course, stop: Int, end: Int, later: Int
   claim is_summit(course.after(end), later - end) and course.after(end).top(later - end) == top
 
   rest = course.after(end)
-  unfold are_tops_below(m, course.start, later, top)
-  unfold are_tops_below(m, course.start, end, top)
   profile.course_goes_on(course, end, later - end)
   prove every at in 0..later - end { not rest.is_odd(at) or rest.top(at) < top } by {
     profile.course_goes_on(course, end, at)
   }
-
-  unfold are_tops_below(m, rest.start, later - end, top)
 }
 
 proof fn summit_is_next(
@@ -148,8 +139,6 @@ proof fn summit_is_next(
 
   end = leg.profile.halvings
   jump_passes_nothing(pilot, landing, m, floor_bits, end, course.top(stop), course.top(stop))
-  model.is_above_sooner(m, course.start, end, floor_bits, stop)
-  model.odd_steps_grow(m, course.start, stop, end)
 }
 
 proof fn step_keeps_right(before: Pilot, after: Pilot, m: Multiplier) {
@@ -158,26 +147,4 @@ proof fn step_keeps_right(before: Pilot, after: Pilot, m: Multiplier) {
   require after.peak
     == if after.here.number.value() > before.peak.number.value() { after.here } else { before.peak }
   claim after.knows_its_peak(m)
-
-  (start, done, number) = (before.start.value(), before.here.steps, after.here.number.value())
-  rule.stays_on_flight(before.here, after.here, m, start)
-  prove number == model.next(m, before.here.number.value())
-  unfold avoids_one(m, start, done)
-  unfold avoids_one(m, start, done + 1)
-  unfold are_all_below(m, start, done + 1, max(number, before.peak.number.value() + 1))
-  unfold are_all_below(m, start, done + 2, after.peak.number.value() + 1)
-}
-
-// The pilot may have gone round more than once, but what holds of all of that holds of its start.
-proof fn flight_may_end_early(pilot: Pilot, m: Multiplier, last: Int) {
-  require pilot.knows_its_peak(m), last <= pilot.here.steps
-
-  spec start = pilot.start.value()
-  spec bound = pilot.peak.number.value() + 1
-  claim avoids_one(m, start, last) and are_all_below(m, start, last + 1, bound)
-
-  unfold avoids_one(m, start, pilot.here.steps)
-  unfold avoids_one(m, start, last)
-  unfold are_all_below(m, start, pilot.here.steps + 1, bound)
-  unfold are_all_below(m, start, last + 1, bound)
 }

@@ -1,10 +1,6 @@
 // The laws of `true_log2`. Each is first shown for any exponent, since 2^64 is too large to unfold.
 part of logarithm
 
-proof fn is_std_power(base: Int, exponent: Int) {
-  claim power(base, exponent) == base.power(exponent)
-}
-
 proof fn raise_product(a: Int, b: Int, exponent: Int) {
   claim power(a * b, exponent) == power(a, exponent) * power(b, exponent)
 
@@ -24,10 +20,6 @@ proof fn raise_power(base: Int, inner: Int, outer: Int) {
 proof fn raise_both(low: Int, high: Int, exponent: Int) {
   require 0 <= low <= high
   claim power(low, exponent) <= power(high, exponent)
-
-  power_grows_with_base(low, high, exponent)
-  is_std_power(low, exponent)
-  is_std_power(high, exponent)
 }
 
 proof fn log_compares(number: Int, exponent: Int, bits: Int) {
@@ -35,15 +27,9 @@ proof fn log_compares(number: Int, exponent: Int, bits: Int) {
   claim log_of_power(number, exponent) >= 0
   claim (log_of_power(number, exponent) >= bits) == (power(number, exponent) >= power(2, bits))
 
-  unfold log_of_power(number, exponent)
   whole = power(number, exponent)
   big.bit_size_lower_bound(whole)
   big.bit_size_upper_bound(whole)
-  if bit_size(whole) > bits {
-    big.power_of_two_is_monotonic(bits, bit_size(whole) - 1)
-  } else {
-    big.power_of_two_is_monotonic(bit_size(whole), bits)
-  }
 }
 
 proof fn log_brackets(number: Int, exponent: Int) {
@@ -53,8 +39,6 @@ proof fn log_brackets(number: Int, exponent: Int) {
   claim log >= 0 and power(2, log) <= power(number, exponent) < 2 * power(2, log)
 
   log_compares(number, exponent, 0)
-  log_compares(number, exponent, log)
-  log_compares(number, exponent, log + 1)
 }
 
 proof fn logs_add(a: Int, b: Int, exponent: Int) {
@@ -64,15 +48,8 @@ proof fn logs_add(a: Int, b: Int, exponent: Int) {
   claim sum <= log_of_power(a * b, exponent) <= sum + 1
 
   log_brackets(a, exponent)
-  log_brackets(b, exponent)
   raise_product(a, b, exponent)
   big.exponents_add(2, log_of_power(a, exponent), log_of_power(b, exponent))
-  brackets_multiply(
-    power(2, log_of_power(a, exponent)),
-    power(a, exponent),
-    power(2, log_of_power(b, exponent)),
-    power(b, exponent),
-  )
   log_compares(a * b, exponent, sum)
   log_compares(a * b, exponent, sum + 2)
 }
@@ -90,9 +67,7 @@ proof fn log_within(low: Int, high: Int, exponent: Int, bits: Int) {
   spec log = log_of_power(low, exponent)
   claim log_of_power(high, exponent) <= log + bits
 
-  log_brackets(low, exponent)
   big.exponents_add(2, log + 1, bits)
-  mul_monotonic(power(low, exponent) + 1, power(2, log + 1), power(2, bits))
   log_compares(high, exponent, log + 1 + bits)
 }
 
@@ -112,12 +87,7 @@ proof fn bernoulli(number: Int, count: Int) {
   require 0 <= count <= number
   claim power(number + 1, count) * (number - count) <= power(number, count) * number
 
-  if count > 0 {
-    bernoulli(number, count - 1)
-    before = power(number + 1, count - 1)
-    mul_monotonic((number + 1) * (number - count), number * (number - count + 1), before)
-    mul_monotonic(before * (number - count + 1), power(number, count), number)
-  }
+  if count > 0 { bernoulli(number, count - 1) }
 }
 
 // (1 + 1 / number)^count is at most 2.
@@ -127,12 +97,9 @@ proof fn one_more_adds(number: Int, count: Int, bits: Int) {
 
   bernoulli(number, count)
   (low, high) = (power(number, count), power(number + 1, count))
-  mul_monotonic(number, 2 * (number - count), high)
-  prove high <= 2 * low
   raise_both(high, 2 * low, bits)
   raise_product(2, low, bits)
   raise_power(number, count, bits)
-  raise_power(number + 1, count, bits)
   log_within(number, number + 1, count * bits, bits)
 }
 
@@ -169,7 +136,6 @@ pub proof fn log_of_next(number: Int, bits: Int) {
   claim 0 <= true_log2(number + 1) - true_log2(number) <= power(2, 65 - bits)
 
   big.exponents_add(2, bits - 1, 65 - bits)
-  big.power_of_two_is_shift(64)
   one_more_adds(number, power(2, bits - 1), power(2, 65 - bits))
   log_is_monotonic(number, number + 1)
 }
@@ -181,7 +147,6 @@ proof fn log_of_shift(number: Int, bits: Int) {
   if bits > 0 {
     log_of_shift(number, bits - 1)
     log_of_double(number * power(2, bits - 1))
-    prove number * power(2, bits) == 2 * (number * power(2, bits - 1))
   }
 }
 
@@ -191,7 +156,6 @@ pub proof fn log_of_word(word: u64) {
 
   log_of_product(1, 1)
   log_of_shift(1, 64)
-  big.power_of_two_is_shift(64)
   log_is_monotonic(word, power(2, 64))
 }
 
@@ -205,10 +169,7 @@ proof fn leading_bits_suffice(number: Int, excess: Int, word: Int) {
   if excess >= 0 {
     unit = power(2, excess)
     big.exponents_add(2, excess, rough_point)
-    quotient_bound(number, unit, power(2, rough_point))
-    quotient_bound(number, unit, 2 * power(2, rough_point))
     prove word * unit <= number <= (word + 1) * unit
-    log_of_shift(word, excess)
     log_of_shift(word + 1, excess)
     log_is_monotonic(word * unit, number)
     log_is_monotonic(number, (word + 1) * unit)
@@ -222,10 +183,6 @@ proof fn leading_bits_suffice(number: Int, excess: Int, word: Int) {
 proof fn shift_brackets(number: Int, bits: Int, shift: Int) {
   require bits >= 0, shift >= 0, power(2, bits) <= number < 2 * power(2, bits)
   claim power(2, bits + shift) <= number * power(2, shift) < 2 * power(2, bits + shift)
-
-  big.exponents_add(2, bits, shift)
-  mul_monotonic(power(2, bits), number, power(2, shift))
-  mul_monotonic(number + 1, 2 * power(2, bits), power(2, shift))
 }
 
 // Squared `count` times, the word is a little above `mantissa * 2^(height - point)`.
@@ -253,14 +210,7 @@ proof fn slack_is_small(count: Int, point: Int) {
   decreases count
   claim 16 * slack(count) <= power(2, point)
 
-  big.exponents_add(2, 8, point - 8)
-  if count >= 5 {
-    slack_is_small(count - 5, point - 8)
-    unfold slack(count) 5
-  } else {
-    big.power_of_two_is_monotonic((8 * count + 48) / 5, point)
-    cases count
-  }
+  if count >= 5 { slack_is_small(count - 5, point - 8) }
 }
 
 proof fn squaring_starts(word: Int, point: Int, bits: Int) {
@@ -268,9 +218,7 @@ proof fn squaring_starts(word: Int, point: Int, bits: Int) {
   claim is_squared(word, 0, point, word * power(2, point - bits), bits)
 
   big.exponents_add(2, bits, point - bits)
-  shift_brackets(word, bits, point - bits)
   prove power(word, power(2, 0)) == word
-  unfold is_squared(word, 0, point, word * power(2, point - bits), bits)
 }
 
 proof fn squaring_goes_on(word: Int, count: Int, point: Int, mantissa: Int, height: Int) {
@@ -285,7 +233,6 @@ proof fn squaring_goes_on(word: Int, count: Int, point: Int, mantissa: Int, heig
     is_squared(word, count + 1, point, square, 2 * height)
   }
 
-  unfold is_squared(word, count, point, mantissa, height)
   slack_is_small(count, point)
   square_is_rounded(mantissa, one, slack(count))
   big.exponents_add(2, height, height)
@@ -294,7 +241,6 @@ proof fn squaring_goes_on(word: Int, count: Int, point: Int, mantissa: Int, heig
   prove power(word, power(2, count + 1)) == exact * exact
   prove slack(count + 1) == 3 * slack(count)
   if square >= 2 * one {
-    division_is_unique(square, power(2, point + 1), 1, square - 2 * one)
     squares_keep_order(
       exact,
       one,
@@ -305,9 +251,7 @@ proof fn squaring_goes_on(word: Int, count: Int, point: Int, mantissa: Int, heig
       2 * (square / 2 + slack(count + 1)),
     )
     prove power(2, 2 * height + 1) == 2 * (scale * scale)
-    unfold is_squared(word, count + 1, point, square / 2, 2 * height + 1)
   } else {
-    division_is_unique(square, power(2, point + 1), 0, square)
     squares_keep_order(
       exact,
       one,
@@ -317,7 +261,6 @@ proof fn squaring_goes_on(word: Int, count: Int, point: Int, mantissa: Int, heig
       square,
       square + slack(count + 1),
     )
-    unfold is_squared(word, count + 1, point, square, 2 * height)
   }
 }
 
@@ -365,17 +308,7 @@ proof fn squares_keep_order(
   require next_low * one <= low * low, high * high <= next_high * one
   claim next_low * (scale * scale) <= exact * exact * one <= next_high * (scale * scale)
 
-  squares_grow(low * scale, exact * one)
   squares_grow(exact * one, high * scale)
-  mul_monotonic(next_low * one, low * low, scale * scale)
-  mul_monotonic(high * high, next_high * one, scale * scale)
-  factor_cancels(next_low * (scale * scale), exact * exact * one, one)
-  factor_cancels(exact * exact * one, next_high * (scale * scale), one)
-}
-
-proof fn factor_cancels(a: Int, b: Int, factor: Int) {
-  require factor > 0, a * factor <= b * factor
-  claim a <= b
 }
 
 proof fn squaring_ends(word: Int, count: Int, point: Int, mantissa: Int, height: Int) {
@@ -388,9 +321,6 @@ proof fn squaring_ends(word: Int, count: Int, point: Int, mantissa: Int, height:
   squared_log(word, count, point, mantissa, height)
   finer_log(word, power(2, count), unit)
   big.exponents_add(2, count, 64 - count)
-  big.power_of_two_is_shift(64)
-  mul_monotonic(height, log_of_power(word, power(2, count)), unit)
-  mul_monotonic(log_of_power(word, power(2, count)) + 1, height + 2, unit)
 }
 
 proof fn squared_log(word: Int, count: Int, point: Int, mantissa: Int, height: Int) {
@@ -399,13 +329,9 @@ proof fn squared_log(word: Int, count: Int, point: Int, mantissa: Int, height: I
     word > 0
   claim 0 <= height <= log_of_power(word, power(2, count)) <= height + 1
 
-  unfold is_squared(word, count, point, mantissa, height)
   slack_is_small(count - 1, point)
   (one, scale, exact) = (power(2, point), power(2, height), power(word, power(2, count)))
   mul_monotonic(one, mantissa, scale)
-  mul_monotonic(mantissa + slack(count), 3 * one, scale)
-  factor_cancels(scale, exact, one)
-  factor_cancels(exact, 3 * scale, one)
   log_compares(word, power(2, count), height)
   log_compares(word, power(2, count), height + 2)
 }
@@ -416,14 +342,11 @@ proof fn finer_log(number: Int, exponent: Int, times: Int) {
   spec log = log_of_power(number, exponent)
   claim log * times <= log_of_power(number, exponent * times) < (log + 1) * times
 
-  log_brackets(number, exponent)
   (whole, above) = (power(number, exponent), power(2, log + 1))
   raise_both(power(2, log), whole, times)
   raise_both(whole, above, times - 1)
   mul_monotonic(power(whole, times - 1), power(above, times - 1), whole)
   mul_monotonic(whole + 1, above, power(above, times - 1))
-  prove power(whole, times) < power(above, times)
-  raise_power(number, exponent, times)
   raise_power(2, log, times)
   raise_power(2, log + 1, times)
   log_compares(number, exponent * times, log * times)

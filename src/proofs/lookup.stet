@@ -19,8 +19,6 @@ pub proof fn hop_carries_over(hop: Hop, m: Multiplier, known: Int, other: Int) {
 
   model.low_bits_decide(m, known / unit, known % unit, hop.halvings)
   model.low_bits_decide(m, other / unit, known % unit, hop.halvings)
-  prove known / unit * unit + known % unit == known
-  prove other / unit * unit + known % unit == other
 }
 
 proof fn masked_hop_carries_over(hop: Hop, m: Multiplier, lowest: Size) {
@@ -32,7 +30,6 @@ proof fn masked_hop_carries_over(hop: Hop, m: Multiplier, lowest: Size) {
   claim hop.is_right_for(m, lowest)
 
   shift_and_mask(lowest, hop.halvings)
-  division_is_unique(low, power(2, hop.halvings), 0, low)
   hop_carries_over(hop, m, low, lowest)
 }
 
@@ -53,7 +50,6 @@ proof fn entry_joins(tables: Tables, low: Int, halvings: Int, reached: Int) {
 
   shift_and_mask(reached, tables.bits)
   prove is_entry_for(entry, tables.odd_steps[index], m, index, tables.bits)
-  prove (reached >> tables.bits) * power(2, tables.bits) + index == reached
   model.low_bits_decide(m, reached >> tables.bits, index, tables.bits)
   model.halvings_add(m, low, halvings, tables.bits)
   big.exponents_add(m, odd_steps, tables.odd_steps[index])
@@ -78,7 +74,4 @@ proof fn hop_grows(hop: Hop, m: Multiplier, low: Size) {
   prove low / power(2, hop.halvings) == 2 * high + ((low >> hop.halvings) & 1)
   now = after_halvings(m, low, hop.halvings)
   prove now == 2 * (high * hop.factor) + reached
-  if reached % 2 != 0 {
-    prove m * now == 2 * (high * (hop.factor * m) + m * (reached / 2)) + m
-  }
 }

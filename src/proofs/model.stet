@@ -1,13 +1,6 @@
 // Facts about every flight. In all of the lemmas, `m` is the multiplier.
 part of model
 
-pub proof fn odd_factor_keeps_parity(factor: Int, number: Int) {
-  require factor % 2 == 1
-  claim (factor * number % 2 == 0) == (number % 2 == 0)
-
-  prove factor * number == 2 * (factor / 2 * number) + number
-}
-
 pub proof fn halvings_are_steps(m: Multiplier, start: Int, halvings: Int) {
   require start >= 0, halvings >= 0
 
@@ -15,10 +8,7 @@ pub proof fn halvings_are_steps(m: Multiplier, start: Int, halvings: Int) {
   claim number_at(m, start, halvings + odd_steps) == after_halvings(m, start, halvings)
   claim odd_steps_at(m, start, halvings + odd_steps) == odd_steps
 
-  if halvings > 0 {
-    halvings_are_steps(m, start, halvings - 1)
-    odd_factor_keeps_parity(m, after_halvings(m, start, halvings - 1))
-  }
+  if halvings > 0 { halvings_are_steps(m, start, halvings - 1) }
 }
 
 pub proof fn halvings_add(m: Multiplier, start: Int, first: Int, more: Int) {
@@ -43,14 +33,7 @@ pub proof fn low_bits_decide(m: Multiplier, high: Int, low: Int, halvings: Int) 
   claim after_halvings(m, whole, halvings)
     == high * power(m, odd_steps) + after_halvings(m, low, halvings)
 
-  if halvings > 0 {
-    low_bits_decide(m, 2 * high, low, halvings - 1)
-    prove 2 * high * power(2, halvings - 1) + low == whole
-    gap = high * power(m, odd_steps_in(m, low, halvings - 1))
-    before = after_halvings(m, low, halvings - 1)
-    prove gap >= 0 and after_halvings(m, whole, halvings - 1) == 2 * gap + before
-    prove m * after_halvings(m, whole, halvings - 1) == 2 * (m * gap) + m * before
-  }
+  if halvings > 0 { low_bits_decide(m, 2 * high, low, halvings - 1) }
 }
 
 pub proof fn odd_steps_grow(m: Multiplier, start: Int, early: Int, late: Int) {
@@ -67,7 +50,6 @@ proof fn halvings_take_a_bit_each(m: Multiplier, start: Int, halvings: Int, bits
 
   if halvings > 0 {
     halvings_take_a_bit_each(m, start, halvings - 1, bits_left + 1)
-    mul_monotonic(1, m, after_halvings(m, start, halvings - 1))
   }
 }
 
@@ -76,9 +58,6 @@ pub proof fn fewer_low_bits(number: Int, many: Int, few: Int) {
   claim number % power(2, many) % power(2, few) == number % power(2, few)
 
   big.exponents_add(2, many - few, few)
-  (high, low) = (number / power(2, many), number % power(2, many))
-  unit = power(2, few)
-  division_is_unique(number, unit, high * power(2, many - few) + low / unit, low % unit)
 }
 
 // Two numbers take the same steps while they share low bits, and each halving costs one of those.
@@ -105,10 +84,7 @@ proof fn follows_its_low_bits(m: Multiplier, number: Int, bits: Int, halvings: I
 
   (high, unit) = (number / power(2, bits), power(2, bits - halvings))
   big.exponents_add(2, bits - halvings, halvings)
-  prove number == high * unit * power(2, halvings) + low
   low_bits_decide(m, high * unit, low, halvings)
-  quotient = high * power(m, odd_steps_in(m, low, halvings)) + reached / unit
-  division_is_unique(after_halvings(m, number, halvings), unit, quotient, reached % unit)
 }
 
 pub proof fn steps_add(m: Multiplier, start: Int, first: Int, more: Int) {
@@ -133,20 +109,14 @@ pub proof fn spare_bits_keep_above(
   claim stays_above(m, start, halvings, floor_bits)
 
   prove every at in 0..halvings + 1 { after_halvings(m, start, at) >= power(2, floor_bits) } by {
-    big.power_of_two_is_monotonic(at + floor_bits, spare + floor_bits)
     halvings_take_a_bit_each(m, start, at, floor_bits)
   }
-
-  unfold stays_above(m, start, halvings, floor_bits)
 }
 
 pub proof fn is_above_sooner(m: Multiplier, start: Int, halvings: Int, floor_bits: Int, at: Int) {
   require stays_above(m, start, halvings, floor_bits), 0 <= at <= halvings
   claim stays_above(m, start, at, floor_bits)
     and after_halvings(m, start, at) >= power(2, floor_bits)
-
-  unfold stays_above(m, start, halvings, floor_bits)
-  unfold stays_above(m, start, at, floor_bits)
 }
 
 pub proof fn floors_join(m: Multiplier, start: Int, first: Int, more: Int, floor_bits: Int) {
@@ -161,15 +131,8 @@ pub proof fn floors_join(m: Multiplier, start: Int, first: Int, more: Int, floor
   prove every at in 0..first + more + 1 {
     after_halvings(m, start, at) >= power(2, floor_bits)
   } by {
-    if at <= first {
-      is_above_sooner(m, start, first, floor_bits, at)
-    } else {
-      halvings_add(m, start, first, at - first)
-      is_above_sooner(m, middle, more, floor_bits, at - first)
-    }
+    if at > first { halvings_add(m, start, first, at - first) }
   }
-
-  unfold stays_above(m, start, first + more, floor_bits)
 }
 
 // Only an odd step leads upward.
@@ -181,11 +144,8 @@ pub proof fn tops_bound_all(m: Multiplier, start: Int, halvings: Int, bound: Int
 
   if halvings > 0 {
     earlier = halvings - 1 + odd_steps_in(m, start, halvings - 1)
-    unfold are_tops_below(m, start, halvings, bound)
-    unfold are_tops_below(m, start, halvings - 1, bound)
     tops_bound_all(m, start, halvings - 1, bound, min(step, earlier))
     halvings_are_steps(m, start, halvings - 1)
-    halvings_are_steps(m, start, halvings)
   }
 }
 
@@ -207,6 +167,5 @@ pub proof fn floor_bounds_all(
     earlier = halvings - 1 + odd_steps_in(m, start, halvings - 1)
     floor_bounds_all(m, start, room, floor_bits, halvings - 1, min(step, earlier))
     halvings_are_steps(m, start, halvings - 1)
-    halvings_are_steps(m, start, halvings)
   }
 }

@@ -15,7 +15,6 @@ pub proof fn course_goes_on(course: Course, first: Int, more: Int) {
   claim course.odd_steps(first + more)
     == course.odd_steps(first) + course.after(first).odd_steps(more)
 
-  model.halvings_add(course.multiplier, course.start, first, more)
   if more > 0 { course_goes_on(course, first, more - 1) }
 }
 
@@ -48,7 +47,6 @@ pub proof fn joining_covers(
   require first.covers(course, cutoff), next.describes(course.after(first.halvings))
   claim both.covers(course, cutoff) and both.halvings == first.halvings + next.halvings
 
-  unfold both.is_join_of(first, next)
   rest = course.after(first.halvings)
   course_goes_on(course, first.halvings, next.halvings)
   if next.summit is some(later) {
@@ -56,29 +54,16 @@ pub proof fn joining_covers(
   }
 
   prove every at in 0..both.halvings { both.bounds(course, at, cutoff) } by {
-    if at < first.halvings {
-      bounds_one(first, course, at, cutoff)
-    } else {
+    if at >= first.halvings {
       course_goes_on(course, first.halvings, at - first.halvings)
       bounds_one(next, rest, at - first.halvings, none)
     }
   }
-
-  unfold both.bounds_all(course, cutoff)
 }
 
 pub proof fn bounds_one(profile: Profile, course: Course, at: Int, cutoff: Int?) {
   require profile.bounds_all(course, cutoff), 0 <= at < profile.halvings
   claim profile.bounds(course, at, cutoff)
-
-  unfold profile.bounds_all(course, cutoff)
-}
-
-pub proof fn odd_step_is_described(odd: Profile, course: Course) {
-  require odd.is_odd_step(course.multiplier), course.lift == odd.rise + one_bit, course.is_odd(0)
-  claim odd.describes(course)
-
-  unfold odd.bounds_all(course, none)
 }
 
 pub proof fn halvings_are_described(evens: Profile, course: Course) {
@@ -87,11 +72,6 @@ pub proof fn halvings_are_described(evens: Profile, course: Course) {
   claim evens.describes(course)
 
   rise_from_counts(course, evens.halvings)
-  prove every at in 0..evens.halvings { evens.bounds(course, at, none) } by {
-    model.odd_steps_grow(course.multiplier, course.start, at + 1, evens.halvings)
-  }
-
-  unfold evens.bounds_all(course, none)
 }
 
 // Does it fit wherever it's put, within the first `count` halvings?
@@ -123,32 +103,15 @@ proof fn joining_along_one(
   require first.describes_all_along(course, count), next.describes_all_along(course, count)
   claim both.describes_all_along(course, count)
 
-  prove both.halvings == first.halvings + next.halvings
   prove every at in 0..count - both.halvings + 1 { both.describes(course.after(at)) } by {
-    describes_there(first, course, count, at)
-    describes_there(next, course, count, at + first.halvings)
     course_goes_on(course, at, first.halvings)
     joining_covers(both, first, next, course.after(at), none)
   }
-
-  unfold both.describes_all_along(course, count)
 }
 
 pub proof fn describes_there(profile: Profile, course: Course, count: Int, at: Int) {
   require profile.describes_all_along(course, count), 0 <= at <= count - profile.halvings
   claim profile.describes(course.after(at))
-
-  unfold profile.describes_all_along(course, count)
-}
-
-proof fn nothing_fits_anywhere(count: Int) {
-  claim every course: Course { Profile {}.describes_all_along(course, count) } by {
-    prove every at in 0..count + 1 { Profile {}.describes(course.after(at)) } by {
-      halvings_are_described(Profile {}, course.after(at))
-    }
-
-    unfold Profile {}.describes_all_along(course, count)
-  }
 }
 
 // A stretch whose count of odd steps is the most or the least possible has only one kind of step.
@@ -157,17 +120,6 @@ pub proof fn streak_is_uniform(step: Profile, course: Course, count: Int) {
   require step == Profile.of_even()
     or (step.is_odd_step(course.multiplier) and course.lift == step.rise + one_bit)
   claim step.describes_all_along(course, count)
-
-  prove every at in 0..count { step.describes(course.after(at)) } by {
-    model.odd_steps_grow(course.multiplier, course.start, at + 1, count)
-    if step == Profile.of_even() {
-      halvings_are_described(step, course.after(at))
-    } else {
-      odd_step_is_described(step, course.after(at))
-    }
-  }
-
-  unfold step.describes_all_along(course, count)
 }
 
 pub proof fn same_low_bits_same_profile(profile: Profile, course: Course, high: Int, bits: Int) {
@@ -185,10 +137,7 @@ pub proof fn same_low_bits_same_profile(profile: Profile, course: Course, high: 
   prove every at in 0..profile.halvings { profile.bounds(whole, at, none) } by {
     same_rise(course, high, bits, at)
     same_rise(course, high, bits, at + 1)
-    bounds_one(profile, course, at, none)
   }
-
-  unfold profile.bounds_all(whole, none)
 }
 
 proof fn same_rise(course: Course, high: Int, bits: Int, at: Int) {
@@ -198,7 +147,6 @@ proof fn same_rise(course: Course, high: Int, bits: Int, at: Int) {
   claim whole.odd_steps(at) == course.odd_steps(at) and whole.rise(at) == course.rise(at)
 
   big.exponents_add(2, bits - at, at)
-  multiply_both_sides(power(2, bits), power(2, bits - at) * power(2, at), high)
   model.low_bits_decide(course.multiplier, high * power(2, bits - at), course.start, at)
   rise_from_counts(course, at)
   rise_from_counts(whole, at)
@@ -208,9 +156,6 @@ spec fn error_per_odd_step(floor_bits: FloorBits) -> Int { 2 + power(2, 65 - flo
 
 proof fn error_is_a_shift(floor_bits: FloorBits) {
   claim (2 * one_bit) >> floor_bits == power(2, 65 - floor_bits)
-
-  big.power_of_two_is_shift(65 - floor_bits)
-  cases floor_bits
 }
 
 // A true height is at least its estimate, and no more than the error above that.
@@ -222,16 +167,11 @@ proof fn height_is_close(course: Course, at: Int, floor_bits: FloorBits) {
 
   if at > 0 {
     (m, before) = (course.multiplier, course.number(at - 1))
-    model.is_above_sooner(m, course.start, at, floor_bits, at - 1)
-    model.is_above_sooner(m, course.start, at, floor_bits, at)
     height_is_close(course, at - 1, floor_bits)
     logarithm.log_of_double(course.number(at))
     if course.is_odd(at - 1) {
-      model.odd_factor_keeps_parity(m, before)
-      mul_monotonic(1, m, before)
       logarithm.log_of_product(m, before)
       logarithm.log_of_next(m * before, floor_bits)
-      prove 2 * course.number(at) == m * before + 1
     }
   }
 }
@@ -246,15 +186,8 @@ proof fn top_is_close(course: Course, at: Int, halvings: Int, floor_bits: FloorB
 
   model.is_above_sooner(course.multiplier, course.start, halvings, floor_bits, at + 1)
   height_is_close(course, at + 1, floor_bits)
-  model.odd_factor_keeps_parity(course.multiplier, course.number(at))
-  prove course.top(at) == 2 * course.number(at + 1)
   logarithm.log_of_double(course.number(at + 1))
   model.odd_steps_grow(course.multiplier, course.start, at + 1, halvings)
-  mul_monotonic(
-    course.odd_steps(at + 1),
-    course.odd_steps(halvings),
-    error_per_odd_step(floor_bits),
-  )
 }
 
 // No odd step of a stretch that's judged clear leads above the peak.
@@ -272,12 +205,9 @@ pub proof fn clear_is_right(
   prove every at in 0..profile.halvings {
     if course.is_odd(at) { course.top(at) < peak }
   } by {
-    bounds_one(profile, course, at, none)
     top_is_close(course, at, profile.halvings, floor_bits)
     logarithm.log_is_monotonic(peak, course.top(at))
   }
-
-  unfold model.are_tops_below(course.multiplier, course.start, profile.halvings, peak)
 }
 
 // A stop is just before an odd step that leads higher than every earlier one of the stretch.
@@ -297,12 +227,9 @@ pub proof fn stop_is_right(
   prove every at in 0..stop {
     if course.is_odd(at) { course.top(at) < course.top(stop) }
   } by {
-    bounds_one(profile, course, at, none)
     top_is_close(course, at, profile.halvings, floor_bits)
     logarithm.log_is_monotonic(course.top(stop), course.top(at))
   }
-
-  unfold model.are_tops_below(course.multiplier, course.start, stop, course.top(stop))
 }
 
 // What `judge` found in the heights.

@@ -14,17 +14,3 @@ spec fn splits_well(digit: F64, scale: F64) -> Bool {
   high = digit.mul_add(scale, rounder) - rounder
   high.abs() <= most_high() and digit.mul_add(scale, -high).abs() <= most_low()
 }
-
-proof fn product_splits(digit: F64, scale: F64) {
-  require digit.abs() < F64(digit_limit), 0.0 <= scale <= 0.75
-  claim splits_well(digit, scale)
-
-  high = digit.mul_add(scale, rounder) - rounder
-  prove high.abs() <= 0.76 * F64(digit_limit)
-  cases digit.mul_add(scale, -high) >= 0.0, high >= 0.0
-}
-
-proof fn halves_join(high: F64, low: F64) {
-  require high.abs() <= most_high(), low.abs() <= most_low()
-  claim low.mul_add(F64(radix), high).abs() < F64(digit_limit)
-}

@@ -64,27 +64,6 @@ spec fn Trail.is_next_hop(self, total: Profile, low: Size, hop: Hop) -> Bool {
 proof fn one_gap(legs: [Leg], at: Int, course: Course, bar: Int, end: Int) {
   require are_all_high_legs(legs, course, bar, end), 0 <= at <= legs.size
   claim is_gap_right(legs, at, course, bar, end)
-
-  unfold are_all_high_legs(legs, course, bar, end)
-}
-
-proof fn lows_join(
-  course: Course,
-  from: Int,
-  middle: Int,
-  to: Int,
-  first_bar: Int,
-  next_bar: Int,
-  bar: Int,
-) {
-  require is_low(course, from, middle, first_bar),
-    is_low(course, middle, to, next_bar) or middle == to
-  require first_bar <= bar, next_bar <= bar
-  claim is_low(course, from, to, bar)
-
-  unfold is_low(course, from, middle, first_bar)
-  unfold is_low(course, middle, to, next_bar)
-  unfold is_low(course, from, to, bar)
 }
 
 proof fn rise_is_bounded(course: Course, from: Int, to: Int) {
@@ -109,11 +88,7 @@ proof fn ceiling_holds(course: Course, from: Int, to: Int, bar: Int) {
   } by {
     rise_is_bounded(course, from, at + 1)
     model.odd_steps_grow(course.multiplier, course.start, from, at)
-    model.odd_steps_grow(course.multiplier, course.start, at + 1, to)
-    mul_monotonic(course.odd_steps(at + 1), course.odd_steps(to), max(course.lift - one_bit, 0))
   }
-
-  unfold is_low(course, from, to, bar)
 }
 
 // From the last odd step on, a course only falls.
@@ -157,16 +132,12 @@ proof fn new_leg_is_bounded(
   }
 
   profile.rise_from_counts(course, start)
-  profile.rise_from_counts(course, end)
   prove length.odd_steps == course.odd_steps(end) - course.odd_steps(start)
   prove ceiling == ceiling_of(course, start, end)
-  unfold is_fair_bar(trail.bar, course, start)
   if length.odd_steps == 0 or ceiling < trail.bar {
     ceiling_holds(course, start, end, trail.bar)
     gaps_stay_low(legs, course, trail.bar, start, trail.bar, end)
-    unfold is_fair_bar(trail.bar, course, end)
   } else {
-    ceiling_holds(course, start, end, ceiling + 1)
     gaps_stay_low(legs, course, trail.bar, start, bar, start)
     bar_stays_fair(course, trail.bar, start, end)
   }
@@ -178,11 +149,6 @@ proof fn bar_stays_fair(course: Course, bar: Int, start: Int, end: Int) {
 
   spec raised = max(bar, course.rise(end) - margin)
   claim is_fair_bar(raised, course, end)
-
-  unfold is_fair_bar(bar, course, start)
-  unfold is_fair_bar(raised, course, end)
-  at = last_odd_step(course, end)
-  prove 0 <= at < end and course.is_odd(at) and course.top_height(at) > course.rise(end)
 }
 
 proof fn gaps_stay_low(
@@ -196,35 +162,11 @@ proof fn gaps_stay_low(
   require are_all_high_legs(legs, course, old_bar, old_end), old_bar <= bar
   require end == old_end or is_low(course, old_end, end, bar)
   claim are_all_high_legs(legs, course, bar, end)
-
-  prove every at in 0..legs.size + 1 { is_gap_right(legs, at, course, bar, end) } by {
-    one_gap(legs, at, course, old_bar, old_end)
-    if at == legs.size {
-      lows_join(course, gap_start(legs, at), old_end, end, old_bar, bar, bar)
-    } else {
-      to = legs[at].start.halvings
-      lows_join(course, gap_start(legs, at), to, to, old_bar, bar, bar)
-    }
-  }
-
-  unfold are_all_high_legs(legs, course, bar, end)
 }
 
 proof fn low_leg_may_go(legs: [Leg], course: Course, bar: Int, end: Int) {
   require are_all_high_legs(legs, course, bar, end), legs.size > 0, legs[0].ceiling < bar
   claim are_all_high_legs(legs[1..], course, bar, end)
-
-  prove every at in 0..legs.size { is_gap_right(legs[1..], at, course, bar, end) } by {
-    one_gap(legs, at + 1, course, bar, end)
-    if at == 0 {
-      one_gap(legs, 0, course, bar, end)
-      next_start = if legs.size > 1 { legs[1].start.halvings } else { end }
-      lows_join(course, 0, legs[0].start.halvings, legs[0].end(), bar, legs[0].ceiling + 1, bar)
-      lows_join(course, 0, legs[0].end(), next_start, bar, bar, bar)
-    }
-  }
-
-  unfold are_all_high_legs(legs[1..], course, bar, end)
 }
 
 proof fn new_leg_is_kept(legs: [Leg], leg: Leg, course: Course, bar: Int) {
@@ -232,24 +174,11 @@ proof fn new_leg_is_kept(legs: [Leg], leg: Leg, course: Course, bar: Int) {
     leg.last_audit.ledger.is_on_course
   require is_low(course, leg.start.halvings, leg.end(), leg.ceiling + 1)
   claim are_all_high_legs(legs + [leg], course, bar, leg.end())
-
-  unfold is_low(course, leg.end(), leg.end(), bar)
-  prove every at in 0..legs.size + 2 { is_gap_right(legs + [leg], at, course, bar, leg.end()) } by {
-    if at <= legs.size { one_gap(legs, at, course, bar, leg.start.halvings) }
-  }
-
-  unfold are_all_high_legs(legs + [leg], course, bar, leg.end())
 }
 
 proof fn cutoff_may_rise(total: Profile, course: Course, from: Int?, to: Int) {
   require total.covers(course, from), from is not some(least) or least <= to
   claim total.covers(course, to)
-
-  prove every at in 0..total.halvings { total.bounds(course, at, to) } by {
-    profile.bounds_one(total, course, at, from)
-  }
-
-  unfold total.bounds_all(course, to)
 }
 
 // What `skip_to` does.
@@ -270,15 +199,8 @@ proof fn low_stretch_may_be_skipped(trail: Trail, before: Profile, total: Profil
   claim trail.is_surveyed(total, total.halvings)
 
   cutoff = trail.least_wanted(before)
-  unfold trail.is_surveyed(before, before.halvings)
-  unfold is_low(course, before.halvings, total.halvings, bar)
   profile.rise_from_counts(course, total.halvings)
-  prove every at in 0..total.halvings { total.bounds(course, at, cutoff) } by {
-    if at < before.halvings { profile.bounds_one(before, course, at, cutoff) }
-  }
-
-  unfold total.bounds_all(course, cutoff)
-  unfold trail.is_surveyed(total, total.halvings)
+  prove every at in 0..total.halvings { total.bounds(course, at, cutoff) }
 }
 
 proof fn gap_may_be_skipped(trail: Trail, at: Int, before: Profile, total: Profile) {
@@ -294,9 +216,7 @@ proof fn gap_may_be_skipped(trail: Trail, at: Int, before: Profile, total: Profi
   claim trail.is_surveyed(total, place.halvings)
   claim at == legs.size or legs[at].last_audit.ledger.is_on_course
 
-  unfold trail.is_surveyed(before, gap_start(legs, at))
   one_gap(legs, at, trail.course(), trail.bar, trail.done.halvings)
-  prove place.odd_steps == trail.course().odd_steps(place.halvings)
   low_stretch_may_be_skipped(trail, before, total, trail.bar)
 }
 
@@ -312,7 +232,6 @@ proof fn hop_may_be_skipped(trail: Trail, low: Size, hop: Hop, before: Profile, 
     unfold trail.is_surveyed(before, at)
     model.shared_bits_wear_off(trail.multiplier, course.number(at), low, hop.halvings, hop.halvings)
     profile.course_goes_on(course, at, hop.halvings)
-    prove hop.odd_steps == course.odd_steps(total.halvings) - course.odd_steps(at)
     ceiling_holds(course, at, total.halvings, trail.least_wanted(before))
     low_stretch_may_be_skipped(trail, before, total, trail.least_wanted(before))
   }
@@ -324,11 +243,8 @@ proof fn survey_goes_on(trail: Trail, before: Profile, next: Profile, total: Pro
   claim total.halvings == before.halvings + next.halvings
     and trail.is_surveyed(total, total.halvings)
 
-  unfold trail.is_surveyed(before, before.halvings)
-  unfold total.is_join_of(before, next)
   profile.joining_covers(total, before, next, trail.course(), trail.least_wanted(before))
   cutoff_may_rise(total, trail.course(), trail.least_wanted(before), trail.least_wanted(total))
-  unfold trail.is_surveyed(total, total.halvings)
 }
 
 proof fn zeros_are_halved(m: Multiplier, word: u64, zeros: Int) {
@@ -383,8 +299,6 @@ proof fn odd_step_is_surveyed(
   rest = trail.course().after(before.halvings)
   model.shared_bits_wear_off(trail.multiplier, rest.start, low, left, 1)
   wrapping_keeps_low_bits(trail.multiplier, low, left - 1)
-  profile.course_goes_on(trail.course(), before.halvings, 1)
-  profile.odd_step_is_described(trail.odd, rest)
   survey_goes_on(trail, before, trail.odd, total)
 }
 
@@ -394,9 +308,6 @@ proof fn wrapping_keeps_low_bits(m: Multiplier, low: u64, bits: BitCount) {
   spec exact = model.after_halvings(m, low, 1)
   claim model.share_low_bits(exact, (low *% m +% 1) >> 1, bits)
 
-  big.power_of_two_is_shift(63)
-  prove exact == (low * m + 1) / 2
-  prove (low *% m +% 1) >> 1 == exact % 0x8000_0000_0000_0000
   model.fewer_low_bits(exact, 63, bits)
 }
 
@@ -424,16 +335,7 @@ proof fn low_step_is_bounded(total: Profile, course: Course, bar: Int, cutoff: I
 
   if course.is_odd(at) {
     model.odd_steps_grow(course.multiplier, course.start, at + 1, total.halvings)
-    unfold is_fair_bar(bar, course, total.halvings)
-    prove every high in 0..total.halvings {
-      if course.is_odd(high) and bar + margin <= course.top_height(high) {
-        total.summit is some(top) and cutoff == top.height - margin
-      }
-    } by {
-      profile.bounds_one(total, course, high, cutoff)
-    }
 
-    prove total.summit is some(top) and cutoff == top.height - margin
     profile.bounds_one(total, course, at, cutoff)
     if total.summit is some(summit) and at < summit.halvings_before {
       logarithm.log_of_word(course.multiplier)
