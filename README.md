@@ -32,7 +32,7 @@ Follows a number under the rule of halving it when it's even, and tripling it an
 
 Each halving is a step, and so is each multiply-and-add. A flight ends at its first 1, or at the first number that it has been at before. The peak may be the start, which is step 0.
 
-The exit code is 0 for reaching 1 or a cycle, 1 for unfinished, 2 for wrong input, 3 if the report couldn't be written, and 102 if memory ran out.
+The exit code is 0 for reaching 1 or a cycle, 1 for unfinished, 2 for wrong input, 3 if the report couldn't be written, 101 if one of the program's own checks failed, and 102 if memory ran out.
 
 ## How it works
 A number's lowest h bits decide all of its steps up to the h-th halving, and those steps amount to one multiplication and one addition.
@@ -53,15 +53,35 @@ These times are from four cores of a 2.7 GHz Xeon with AVX-512. One core takes a
 | 7 under 5n+1 | 200,000,000 | 0.33 s | 40 MB |
 | 2^136279841-1 | 1,833,585,702 | 2.4 s | 340 MB |
 
+## What's checked as it runs
+The glide, the transforms and a hop's pass work in floats, and none of them is proved exact. So their results are checked in whole numbers, modulo the prime 2^56 - 5, as in casting out nines. If a check fails, the program prints no report and exits with 101. The checks add about 5% to the times above.
+- **Every jump.** src/audit.stet applies each hop or streak to the remainder of the jump's first number, and the landing has to have the remainder that results. So does a stretch that's only looked at, or is walked again to find its summit.
+- **Every long decimal numeral** that's read or written in full, and a formula's products and powers, unless a shift is all that they need.
+
+Before that, a transform's product is worked out again without floats unless every digit is within a quarter of a whole number, and a glide is dropped if a bound on its rounding gets too high. Neither test is proved to catch every error.
+
+That no part of a jump overruns its length is checked on every call too, and so are indexes and overflow wherever they aren't proved.
+
 ## What's proved
-- A single step follows the rule exactly, and is counted once, as odd or even.
-- After a single step, the peak moves to the new number if that's higher, and otherwise stays.
-- The longest jump that's allowed from a point is too short to pass the limit or to halve its way down to 1. A long jump is never planned to go further. That jumps keep to that length is only tested.
+The claims of `follow` in src/flight.stet compare a flight with the single steps of src/model.stet, for every start, multiplier and limit. They have one condition, which is that **no wrong result has passed its check**. It's proved that one could only pass if its error were an exact multiple of the prime, which is true of about one random error in 7 × 10^16.
+- The last number and the counts of odd and even steps are those of single steps.
+- The peak is the flight's largest number, at the step that first reached it.
+- The flight passes neither a 1 nor its limit.
+- A cycle that's reported is real, no number repeats before it closes, and its entry, length and smallest number are exact.
+
+These have no condition:
+- A single step follows the rule exactly. Each table entry, and each hop, has the effect and the counts of its single steps.
 - A flight is only called finished if its last number is 1. It's only called unfinished if its step count is exactly the limit, and its last number isn't 1.
+- The logarithms that judge a jump's height are within their stated errors. They use no floats.
+- A reel's digits stay below 2^50, however they round. The lowest is read through its bits, which the proof can't follow, so its size is checked each time.
 - A start that's accepted is above 0.
 
-## What's checked as it runs
-Floats round, so a transform's product is only used if every digit is within a quarter of a whole number, and small enough for that to show. Otherwise it's worked out again in whole numbers. That this check catches every rounding error isn't proved. In the same way, a glide is dropped for an exact jump if a bound on its rounding gets too high, and that bound is only argued in a comment.
+The proofs are about runs that give an answer, and don't show that a run ends or passes its checks. They begin once the start has been read, and stop before the report is worded. They take the claims of std and lib `big` as given. Their lemmas are in src/proofs/.
 
 ## What's only tested
-That the tables and jumps give the same numbers, counts and peaks as single steps, and never pass a peak, is only tested. So are the long arithmetic, which is compared with lib `big`'s, and cycles, formulas and the report's wording and digits. The tests compare whole flights with a plain version that takes one step at a time, on generated starts, multipliers and limits, on near ties for the peak, and with jumps allowed on small numbers too. The scripts in test/ compare the built program with Python on up to 60,000 bits, and with known figures on up to 32 million. Indexes and overflow are checked at run time wherever they aren't proved.
+- That the long arithmetic is right, so that the checks pass. It's compared with lib `big`'s, and the glide's error bound with exact fractions.
+- That a cycle is noticed on the step that closes it. The proofs would allow such a flight to be called unfinished.
+- Reading the options and the formula, the default limit, and the report's wording and digits.
+- That a flight jumps at all, and so is fast.
+
+The tests also compare whole flights with a plain version that takes one step at a time, on generated starts, multipliers and limits, on near ties for the peak, and with jumps allowed on small numbers too. Others put in wrong bits and wrong products, to see that the checks catch them. The scripts in test/ compare the built program with Python on up to 60,000 bits, and with known figures on up to 32 million.

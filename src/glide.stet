@@ -15,7 +15,8 @@ import ./reel { Reel }
 
 // An error grows as the flight climbs, but so does the drift. Each hop's rounding costs under 2^-50
 // of the drift, and each window's far less. So if the drift times the count of halvings is below
-// this, they come to less than a quarter, and the rounding is right.
+// this, they come to less than a quarter, and the rounding is right. That's only tested, but the
+// jump's audit would catch a miss.
 const most_drift_by_halvings = F64(1 << 47)
 
 // The stretch climbed too far for a float to hold its drift.
