@@ -24,12 +24,22 @@ fn hovering(seed: Int, halvings: Size, bits_up: Int) -> Nat {
 }
 
 test "a glide's drift is off by less than a quarter, right up to where it gives up" (seed: u32) {
+  expect_close_drifts(seed)
+}
+
+test "so it is if the flight dips at its end, and glides from higher than usual" {
+  expect_close_drifts(3_623_480_284)
+}
+
+fn expect_close_drifts(seed: u32) {
   halvings = 500 + Int(seed % 2000)
   most = Span.of_halvings(halvings)
   var rungs = Ladder(3, 64 << Int(seed % 6)), glided = 0, refused = 0
   rungs.extend(halvings, halvings)
   glider = Glider { tables: wide_tables, ladder: rungs, share_above: 300 }
-  for bits_up in 26..42 by 2 {
+
+  // Only the last height is so far up that no dip brings it back within the limit.
+  for bits_up in [26, 28, 30, 32, 34, 36, 38, 40, 64] {
     start = hovering(seed, halvings, bits_up)
     var trail = Trail(3, Profile.of_odd(3), start.limbs)
     drift = glider.glide(start.low_limbs(most.words()), most, edit trail) catch _ {
