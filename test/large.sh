@@ -47,3 +47,7 @@ END
 "$PROGRAM" 7^7100000 --full > out
 [ "$(cksum < out)" = "395438475 12000506" ] || { echo "7^7100000 has the wrong digits"; exit 1; }
 head -n 1 out | cut -c 10- | "$PROGRAM" - --full | cmp - out
+
+# A factorial has to be written out as a product. Its digits are from GMP.
+seq -s '*' 1000000 | timeout 30 "$PROGRAM" - --limit 0 > out || [ $? -eq 1 ]
+grep -qxF 'start:   82639316883312400623...00000000000000000000 (5565709 digits)' out
