@@ -28,6 +28,26 @@ test "a formula has the value that plain arithmetic gives" (a: u8, b: u8, c: u8,
   }
 }
 
+test "so has one of any number of terms and factors" (terms: List<(Bool, u8, List<u8>)>) {
+  var formula = "1000", total = Integer.from_int(1000)
+  for (is_subtracted, first, others) in terms {
+    formula.add(if is_subtracted { "-{first}" } else { "+{first}" })
+    var term = Integer.from_int(first)
+    for factor in others {
+      formula.add("*{factor}")
+      term = term.mul_int(factor)
+    }
+
+    total = if is_subtracted { total.sub(term) } else { total.add(term) }
+  }
+
+  if total.sign() > 0 {
+    expect decimal(formula) == total.decimal()
+  } else {
+    expect evaluate(formula) fails :not_positive
+  }
+}
+
 test "what isn't a formula is refused" {
   formula =
     each("", " ", "-5", "+5", "5+", "2^", "2**3", "2^-1", "1 2", "1.5", "1e9", "0x", "(3)", "٣")

@@ -1,0 +1,40 @@
+#!/usr/bin/env python3
+# However a formula's parts are joined, and wherever its long ones are, it's read in a few seconds.
+# Each of these would take minutes if every part cost a pass over the whole number.
+import os
+import random
+import re
+import subprocess
+import sys
+
+PARTS = 400_000
+SECONDS = 30
+TAIL = 10**20  # An abridged number shows its last 20 digits.
+
+
+def tail_of(formula):
+    total = 0
+    for sign, term in re.findall(r"([+-]?)([^+-]+)", formula):
+        product = -1 if sign == "-" else 1
+        for factor in term.split("*"):
+            base, _, exponent = factor.partition("^")
+            product = product * pow(int(base), int(exponent or 1), TAIL) % TAIL
+        total += product
+    return total % TAIL
+
+
+rng = random.Random(1)
+for operators in ["*", "+", "+-", "+-*"]:
+    for long_at in [0, rng.randrange(PARTS), PARTS - 1]:
+        # No part is a multiple of 2 or 5, so a product's tail depends on all of them.
+        parts = [rng.choice(operators) + f"{rng.randrange(10**6)}7" for _ in range(PARTS)]
+        parts[long_at] = f"{operators[0]}3^20000000"
+        formula = "".join(parts)[1:]
+        case = f"a formula of {operators} whose part {long_at} is long"
+        command = [os.environ["PROGRAM"], "-", "--limit=0"]
+        try:
+            run = subprocess.run(command, input=formula, capture_output=True, text=True, timeout=SECONDS)
+        except subprocess.TimeoutExpired:
+            sys.exit(f"{case} took over {SECONDS} s")
+        if f"...{tail_of(formula):020} (" not in run.stdout:
+            sys.exit(f"{case} has the wrong value: {run.stdout}{run.stderr}")
