@@ -10,8 +10,6 @@ import ./product { checked_multiply, power }
 // No machine has the memory for this many bits, so such a power is refused before any work is done.
 const impossible_bits = 1 << 48
 
-const signs = ascii_set("+-")
-
 pub table Problem | message: LogLine {
   malformed       | "has to be a whole number, or a formula such as 3*2^1000-1"
   not_positive    | "has to be above 0"
@@ -21,16 +19,7 @@ pub table Problem | message: LogLine {
 pub fn evaluate(formula: [u8]) -> Nat fails Problem {
   claim if succeeds { result.value() > 0 }
 
-  var total = Integer.from_int(0), rest = formula, is_subtracted = false
-  loop {
-    end = rest.find_in(signs) else rest.size
-    term = multiply_out(rest[..end]).to_integer()
-    total = if is_subtracted { total.sub(term) } else { total.add(term) }
-    if end == rest.size { break }
-    is_subtracted = rest[end] == '-'
-    rest = rest[end + 1..]
-  }
-
+  total = add_up(terms_of(formula))
   if total.sign() <= 0 { fail :not_positive }
   total.magnitude
 }
@@ -44,14 +33,38 @@ pub fn own_digits(take formula: List<u8>) -> Text? {
   formula.into_text()
 }
 
-fn multiply_out(term: [u8]) -> Nat fails Problem {
-  var total = Nat.from_u64(1)
-  for factor in term.split('*') {
-    next = tower(factor)
-    total = if total.to_u64() == 1 { next } else { checked_multiply(total, next) }
+type Term { written: [u8], is_subtracted: Bool }
+
+fn terms_of(formula: [u8]) -> List<Term> {
+  var terms = List<Term>()
+  for run in formula.split('+') {
+    for at, written in run.split('-').list() { terms.push(Term { written, is_subtracted: at > 0 }) }
   }
 
-  total
+  terms
+}
+
+// Sums and products are worked out in halves, since a running total would take a pass over a long
+// number for each part.
+fn add_up(terms: [Term]) -> Integer fails Problem {
+  require not terms.is_empty()
+
+  if terms is [term] {
+    magnitude = multiply_out(term.written.split('*').list())
+    return Integer.from_sign_and_magnitude(term.is_subtracted, magnitude)
+  }
+
+  half = terms.size / 2
+  add_up(terms[..half]).add(add_up(terms[half..]))
+}
+
+fn multiply_out(factors: [[u8]]) -> Nat fails Problem {
+  require not factors.is_empty()
+
+  if factors is [factor] { return tower(factor) }
+
+  half = factors.size / 2
+  checked_multiply(multiply_out(factors[..half]), multiply_out(factors[half..]))
 }
 
 fn tower(factor: [u8]) -> Nat fails Problem {
