@@ -51,3 +51,15 @@ head -n 1 out | cut -c 10- | "$PROGRAM" - --full | cmp - out
 # A factorial has to be written out as a product. Its digits are from GMP.
 seq -s '*' 1000000 | timeout 30 "$PROGRAM" - --limit 0 > out || [ $? -eq 1 ]
 grep -qxF 'start:   82639316883312400623...00000000000000000000 (5565709 digits)' out
+
+# Follows a flight whose summits nearly tie, and compares its last number with a formula's value.
+expect_near_ties() {
+  timeout 30 "$PROGRAM" "$1" --multiplier "$2" --limit "$3" > out || [ $? -eq 1 ]
+  "$PROGRAM" "$4" --limit 0 > expected || [ $? -eq 1 ]
+  [ "$(grep ^last: out)" = "$(grep ^last: expected)" ] || { cat out expected; exit 1; }
+  grep -q "^peak: .* at step $5\$" out || { cat out; exit 1; }
+}
+
+# Under m = 2^60 + 1, each 61 steps take n * 2^60 - 1 to n * m - 1, which is barely higher.
+m=1152921504606846977
+expect_near_ties 2^10000000-1 $m $((61 * 160000)) "$m^160000*2^400000-1" $((61 * 159999 + 1))
