@@ -1,3 +1,4 @@
+import big { Integer }
 import ./jump { Tuning }
 import ./plain { random_number }
 import ./profile
@@ -186,4 +187,32 @@ test "a long flight is mostly jumps, whether it falls or climbs" {
   }
 
   expect moves < 100
+}
+
+// Returns a start whose flight under 2^bits + gap has one odd step and `bits` halvings, `turns`
+// times over. Its low bits are those of -1 / gap, which such a turn leaves as it is.
+fn repeating(bits: Size, gap: Int, turns: Size) -> Nat {
+  for high in 1..=gap.abs() {
+    above = Integer.from_int(high).shl(bits * turns + 100).sub_int(gap.sign())
+    division = above.magnitude.long_div_rem(Nat.from_u64(u64(gap.abs()))) else panic("it's odd")
+    if division.remainder.is_zero() { return division.quotient }
+  }
+
+  panic("an odd gap has no factor in common with a power of 2")
+}
+
+// Each move costs a pass over the number, so one for every few turns would be ruinous.
+test "so is a flight whose summits nearly tie" {
+  (bits, gap) = (each(8..64), each(1, 3, 11))
+  turns = 1000
+  limit = turns * (bits + 1)
+  var jumper = Jumper(u64((i128(1) << bits) + gap))
+  var pilot = Pilot(repeating(bits, gap, turns)), moves = 0
+  while pilot.here.steps < limit {
+    pilot.advance(edit jumper, limit)
+    moves += 1
+  }
+
+  expect moves < 100
+  expect pilot.here.odd_steps == turns and pilot.peak.steps == limit - bits
 }
