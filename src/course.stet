@@ -29,7 +29,7 @@ pub spec fn Course.top(self, at: Int) -> Int { @multiplier * @number(at) + 1 }
 pub spec fn Course.top_height(self, at: Int) -> Int { @rise(at) + @lift }
 
 // It has the course's counts and rise. Its summit is one of the course's odd steps, no other is
-// higher, and no earlier one is above its rival.
+// higher, and no earlier one is as high.
 pub spec fn Profile.describes(self, course: Course) -> Bool { @covers(course, none) }
 
 // The same, but for any odd steps that are lower than the cutoff.
@@ -41,9 +41,7 @@ pub spec fn Profile.covers(self, course: Course, cutoff: Int?) -> Bool {
 }
 
 spec fn Summit.is_on(self, course: Course) -> Bool {
-  course.is_odd(@halvings_before)
-    and @height == course.top_height(@halvings_before)
-    and (@rival is none or @halvings_before > 0)
+  course.is_odd(@halvings_before) and @height == course.top_height(@halvings_before)
 }
 
 pub spec fn Profile.bounds_all(self, course: Course, cutoff: Int?) -> Bool {
@@ -56,11 +54,7 @@ pub spec fn Profile.bounds(self, course: Course, at: Int, cutoff: Int?) -> Bool 
   if not course.is_odd(at) or (cutoff is some(least) and height < least) { return true }
   @summit is some(summit)
     and height <= summit.height
-    and (at >= summit.halvings_before or summit.has_rival_from(height))
-}
-
-pub spec fn Summit.has_rival_from(self, height: Int) -> Bool {
-  @rival is some(rival) and rival >= height
+    and (at >= summit.halvings_before or height < summit.height)
 }
 
 pub spec fn Profile.is_odd_step(self, multiplier: Multiplier) -> Bool {
@@ -71,5 +65,4 @@ pub spec fn Profile.is_odd_step(self, multiplier: Multiplier) -> Bool {
     and @summit is some(summit)
     and summit.height == lift
     and summit.halvings_before == 0
-    and summit.rival is none
 }

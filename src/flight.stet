@@ -185,7 +185,7 @@ fn Pilot.climb(edit self, edit jumper: Jumper, take leg: Leg, first_stop: Size, 
 // Is the summit, which comes after `stop` halvings, in the stretch's second half?
 fn is_climbing(stretch: Profile, stop: Size) -> Bool { 2 * stop >= stretch.halvings }
 
-// A stretch that isn't too close to judge. It has no landing yet if that's unlikely to be used.
+// A stretch of the flight ahead. It has no landing yet if that's unlikely to be used.
 type Leg { profile: Profile, landing: Point? = none }
 
 // Whatever lies past a summit is worked out for nothing. So a leg is only long if a glance shows
@@ -193,10 +193,6 @@ type Leg { profile: Profile, landing: Point? = none }
 fn plan_leg(edit jumper: Jumper, from: Point, headroom: Height, limit: Steps) -> Leg? {
   spec course = (old jumper).course(from.number.value())
   claim old jumper.luck.holds or not jumper.luck.holds
-  claim if result is some(planned) {
-    not planned.profile.warrants(:too_close, headroom, jumper.tuning.floor_bits)
-  }
-
   claim if jumper.luck.holds and result is some(planned) {
     planned.is_right_from(from, course, jumper.tuning.floor_bits, limit)
   }
@@ -210,7 +206,6 @@ fn plan_leg(edit jumper: Jumper, from: Point, headroom: Height, limit: Steps) ->
   is_promising = match leg.profile.judge(headroom, floor_bits) {
     :clear => true
     :stop_after(stop) => is_climbing(leg.profile, stop)
-    :too_close => false
   }
 
   if is_promising {
@@ -222,22 +217,6 @@ fn plan_leg(edit jumper: Jumper, from: Point, headroom: Height, limit: Steps) ->
   proof model.spare_bits_keep_above(
     course.multiplier, course.start, reach.halvings, leg.profile.halvings, floor_bits,
   )
-
-  // A stretch of one halving can always be judged.
-  while leg.profile.judge(headroom, floor_bits) is :too_close {
-    invariant if jumper.luck.holds {
-      old jumper.luck.holds and leg.is_right_from(from, course, floor_bits, limit)
-    }
-
-    spec longer = leg.profile.halvings
-    leg = Leg { profile: jumper.scout(from.number, Span.of_halvings(leg.profile.halvings / 2)) }
-    proof if jumper.luck.holds {
-      model.is_above_sooner(
-        course.multiplier, course.start, longer, floor_bits, leg.profile.halvings,
-      )
-      model.odd_steps_grow(course.multiplier, course.start, leg.profile.halvings, longer)
-    }
-  }
 
   leg
 }

@@ -145,7 +145,7 @@ test "a flight stops on exactly its limit, whatever that is" {
 }
 
 // Under 2^63 + 1 a number that ends in many ones has an odd step and 63 halvings, over and over,
-// and so does one that ends in 00…01 under 2^63 - 1. The heights can't tell those summits apart.
+// and so does one that ends in 00…01 under 2^63 - 1. Those summits' heights barely differ.
 test "near ties for the peak are settled exactly" {
   one = Nat.from_u64(1)
   power = one.shl(each(400, 2000))

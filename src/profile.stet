@@ -3,7 +3,8 @@
 // A height is log2(number / the stretch's first number), in units of 2^-64 of a bit. A halving
 // lowers it by one bit, and an odd step raises it by log2(multiplier) and a little more, because of
 // the added one. The heights here leave that out and round down, so they're never too high, and
-// `max_error` says how much too low they can be.
+// `max_error` says how much too low they can be. What's left out only grows along a stretch, so a
+// number with a greater height than an earlier one is truly the higher, however slight the gap.
 part course, proofs/profile
 
 import big { power }
@@ -18,7 +19,6 @@ pub type FloorBits = Int where 1 <= it <= 64
 pub data Summit {
   height: Height,
   halvings_before: Size,  // Where the odd step is.
-  rival: Height?,         // The highest that an earlier odd step of the stretch got.
 }
 
 // A stretch is measured in halvings, since each of them uses up one low bit of its first number.
@@ -37,7 +37,7 @@ pub fn Profile.of_odd(multiplier: Multiplier) -> Profile {
   claim result.is_odd_step(multiplier)
 
   height = log2(multiplier)
-  summit = Summit { height, halvings_before: 0, rival: none }
+  summit = Summit { height, halvings_before: 0 }
   Profile { halvings: 1, odd_steps: 1, rise: height - one_bit, summit }
 }
 
@@ -49,10 +49,8 @@ pub inline fn Profile.extend(edit self, next: Profile) {
 
   if next.summit is some(later) {
     height = @rise + later.height
-    earlier = @summit?.height
-    if earlier is not some(top) or height > top {
-      rival = higher(earlier, later.rival.map(it => @rise + it))
-      @summit = Summit { height, halvings_before: @halvings + later.halvings_before, rival }
+    if @summit is not some(earlier) or height > earlier.height {
+      @summit = Summit { height, halvings_before: @halvings + later.halvings_before }
     }
   }
 
@@ -86,10 +84,6 @@ pub fn Profile.repeated(self, count: Size) -> Profile {
   total
 }
 
-fn higher(a: Height?, b: Height?) -> Height? {
-  if a is some(first) and b is some(second) { max(first, second) } else { a else b }
-}
-
 // For each odd step, `log2` is under 2 units too low. The added one multiplies a number of at least
 // 2^floor_bits by at most 1 + 2^-floor_bits, which is under 2^(1 - floor_bits) of a bit.
 fn Profile.max_error(self, floor_bits: FloorBits) -> Height {
@@ -102,7 +96,6 @@ fn Profile.max_error(self, floor_bits: FloorBits) -> Height {
 pub type Verdict =
   | clear             // Nothing in the stretch is above the peak.
   | stop_after(Size)  // The odd step after this many halvings leads higher than all before it.
-  | too_close         // The heights can't tell which of two numbers is the higher.
 
 // Says how much of the stretch may be jumped, if the peak so far is at least `headroom` above its
 // first number.
@@ -110,8 +103,6 @@ pub fn Profile.judge(self, headroom: Height, floor_bits: FloorBits) -> Verdict {
   claim @warrants(result, headroom, floor_bits)
 
   summit = @summit else return :clear
-  error = @max_error(floor_bits)
-  if summit.height + error <= headroom { return :clear }
-  if summit.rival is some(rival) and rival + error >= summit.height { return :too_close }
+  if summit.height + @max_error(floor_bits) <= headroom { return :clear }
   :stop_after(summit.halvings_before)
 }

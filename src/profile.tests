@@ -36,7 +36,6 @@ test "a verdict never lets a jump hide a peak" {
             (_, summit) = tops.first_where(((at, _)) => at == stop) else panic("no odd step there")
             expect tops.all(((at, top)) => at >= stop or top.compare(summit) < 0)
           }
-          :too_close => expect tops.size >= 2
         }
       }
     }
@@ -68,11 +67,11 @@ test "far above the floor, the verdict picks out the true summit" (low: u64, mul
   expect tops.all(((_, top)) => top.compare(summit) <= 0)
 }
 
-test "two numbers that differ by one part in 2^63 are too close to call" {
+test "a summit is picked out even if it's higher by one part in 2^63" {
   var profile = Profile.of_odd(0x8000_0000_0000_0001)
   for _ in 0..62 { profile.extend(Profile.of_even()) }
   profile.extend(Profile.of_odd(0x8000_0000_0000_0001))
-  expect profile.judge(0, 64) == :too_close
+  expect profile.judge(0, 64) == :stop_after(63)
 }
 
 test "a profile is the same however its stretch is split" (first: List<Bool>, second: List<Bool>) {

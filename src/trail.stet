@@ -13,10 +13,6 @@ import ./profile { Course, Profile }
 import ./reel { BitCount, Reel }
 import ./rule { Multiplier, Span }
 
-// The odd step before the summit got to within a multiplier of it. So nothing that's lower than
-// this can be the summit, or its rival.
-const margin = 64 * one_bit
-
 type Leg {
   start: Span,
   length: Span,
@@ -26,7 +22,7 @@ type Leg {
   last_audit: Audit,
 }
 
-// `bar` is a margin below some odd step's height.
+// `bar` is no higher than some odd step's height, and so than the summit's.
 pub type Trail {
   pub readonly multiplier: Multiplier,
   pub readonly done: Span = Span {},
@@ -74,7 +70,7 @@ pub inline fn Trail.add(edit self, length: Span, audit: Audit, first_number: fn(
   (start, first_audit) = (@done, @audit)
   end = start.plus(length)
   ceiling = @ceiling(@rise(start), length)
-  bar = max(@bar, @rise(end) - margin)
+  bar = max(@bar, @rise(end))
   spec course = @course()
   spec is_right = audit.ledger.is_on_course
   proof if is_right { new_leg_is_bounded(self, audit, length, ceiling, bar) }
@@ -167,9 +163,9 @@ inline fn Trail.survey(self, low: Size, hop: Hop, edit total: Profile) {
   }
 }
 
-// An odd step that's lower than this is neither the summit nor its rival.
+// An odd step that's lower than this isn't the summit.
 inline fn Trail.cutoff(self, total: Profile) -> Height {
-  if total.summit is some(summit) { max(@bar, summit.height - margin) } else { @bar }
+  if total.summit is some(summit) { max(@bar, summit.height) } else { @bar }
 }
 
 fn Trail.skip_to(self, place: Span, edit total: Profile) {

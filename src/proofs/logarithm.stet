@@ -150,15 +150,6 @@ proof fn log_of_shift(number: Int, bits: Int) {
   }
 }
 
-pub proof fn log_of_word(word: u64) {
-  require word > 0
-  claim true_log2(word) <= 64 * one_bit
-
-  log_of_product(1, 1)
-  log_of_shift(1, 64)
-  log_is_monotonic(word, power(2, 64))
-}
-
 proof fn leading_bits_suffice(number: Int, excess: Int, word: Int) {
   require excess + rough_point >= 0
   require power(2, excess + rough_point) <= number < power(2, excess + rough_point + 1)

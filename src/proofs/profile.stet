@@ -28,9 +28,6 @@ pub spec fn Profile.is_join_of(self, first: Profile, next: Profile) -> Bool {
           @summit is some(summit)
             and summit.height == first.rise + later.height
             and summit.halvings_before == first.halvings + later.halvings_before
-            and (first.summit is not some(earlier) or summit.has_rival_from(earlier.height))
-            and (later.rival is not some(rival) or summit.has_rival_from(first.rise + rival))
-            and (summit.rival is none or first.summit is not none or later.rival is not none)
         } else {
           @summit == first.summit
         }
@@ -176,6 +173,23 @@ proof fn height_is_close(course: Course, at: Int, floor_bits: FloorBits) {
   }
 }
 
+// Between any two places, the true height gains at least as much as the estimate.
+proof fn shortfall_grows(course: Course, from: Int, to: Int, floor_bits: FloorBits) {
+  require 0 <= from <= to, course.has_true_lift(), course.stays_above(to, floor_bits)
+  claim true_log2(course.number(to)) - true_log2(course.number(from))
+    >= course.rise(to) - course.rise(from)
+
+  if to > from {
+    (m, before) = (course.multiplier, course.number(to - 1))
+    shortfall_grows(course, from, to - 1, floor_bits)
+    logarithm.log_of_double(course.number(to))
+    if course.is_odd(to - 1) {
+      logarithm.log_of_product(m, before)
+      logarithm.log_of_next(m * before, floor_bits)
+    }
+  }
+}
+
 proof fn top_is_close(course: Course, at: Int, halvings: Int, floor_bits: FloorBits) {
   require 0 <= at < halvings, course.is_odd(at)
   require course.has_true_lift(), course.stays_above(halvings, floor_bits)
@@ -228,6 +242,10 @@ pub proof fn stop_is_right(
     if course.is_odd(at) { course.top(at) < course.top(stop) }
   } by {
     top_is_close(course, at, profile.halvings, floor_bits)
+    model.is_above_sooner(course.multiplier, course.start, profile.halvings, floor_bits, stop + 1)
+    shortfall_grows(course, at + 1, stop + 1, floor_bits)
+    logarithm.log_of_double(course.number(at + 1))
+    logarithm.log_of_double(course.number(stop + 1))
     logarithm.log_is_monotonic(course.top(stop), course.top(at))
   }
 }
@@ -242,12 +260,7 @@ pub spec fn Profile.warrants(
   error = @odd_steps * error_per_odd_step(floor_bits)
   match verdict {
     :clear => @summit is not some(summit) or summit.height + error <= headroom
-    :stop_after(stop) => @summit is some(summit)
-      and stop == summit.halvings_before
-      and not summit.has_rival_from(summit.height - error)
-    :too_close => @summit is some(summit)
-      and summit.height + error > headroom
-      and summit.has_rival_from(summit.height - error)
+    :stop_after(stop) => @summit is some(summit) and stop == summit.halvings_before
   }
 }
 

@@ -1,4 +1,4 @@
-// Why nothing that a trail passes over can be a jump's summit, or that summit's rival.
+// Why nothing that a trail passes over can be a jump's summit.
 part of trail
 
 spec fn Leg.end(self) -> Int { @start.halvings + @length.halvings }
@@ -20,7 +20,7 @@ spec fn is_low(course: Course, from: Int, to: Int, bar: Int) -> Bool {
 spec fn is_fair_bar(bar: Int, course: Course, end: Int) -> Bool {
   opaque
   if course.odd_steps(end) == 0 { return bar == i128.min_value() }
-  any at in 0..end { course.is_odd(at) and bar + margin <= course.top_height(at) }
+  any at in 0..end { course.is_odd(at) and bar <= course.top_height(at) }
 }
 
 // Each leg has a gap before it, and there's one after the last.
@@ -41,7 +41,7 @@ spec fn are_all_high_legs(legs: [Leg], course: Course, bar: Int, end: Int) -> Bo
 }
 
 spec fn Trail.least_wanted(self, total: Profile) -> Int {
-  if total.summit is some(summit) { max(@bar, summit.height - margin) } else { @bar }
+  if total.summit is some(summit) { max(@bar, summit.height) } else { @bar }
 }
 
 spec fn Trail.is_surveyed(self, total: Profile, halvings: Int) -> Bool {
@@ -91,17 +91,6 @@ proof fn ceiling_holds(course: Course, from: Int, to: Int, bar: Int) {
   }
 }
 
-// From the last odd step on, a course only falls.
-spec fn last_odd_step(course: Course, end: Int) -> Int {
-  claim if course.odd_steps(end) > 0 {
-    0 <= result < end
-      and course.is_odd(result)
-      and course.top_height(result) >= course.rise(end) + one_bit
-  }
-
-  if end <= 0 or course.is_odd(end - 1) { end - 1 } else { last_odd_step(course, end - 1) }
-}
-
 proof fn new_leg_is_bounded(
   trail: Trail,
   audit: Audit,
@@ -113,7 +102,7 @@ proof fn new_leg_is_bounded(
   spec start = trail.done.halvings
   spec end = start + length.halvings
   spec legs = trail.high_legs.items()
-  spec lowered = course.lift * audit.ledger.odd_steps - one_bit * end - margin
+  spec lowered = course.lift * audit.ledger.odd_steps - one_bit * end
 
   require audit.ledger.follows(trail.audit.ledger, length), audit.ledger.is_on_course
   require ceiling
@@ -145,9 +134,9 @@ proof fn new_leg_is_bounded(
 
 proof fn bar_stays_fair(course: Course, bar: Int, start: Int, end: Int) {
   require is_fair_bar(bar, course, start), start <= end, course.odd_steps(end) > 0
-  require course.rise(end) - margin >= i128.min_value()
+  require course.rise(end) >= i128.min_value()
 
-  spec raised = max(bar, course.rise(end) - margin)
+  spec raised = max(bar, course.rise(end))
   claim is_fair_bar(raised, course, end)
 }
 
@@ -311,7 +300,7 @@ proof fn wrapping_keeps_low_bits(m: Multiplier, low: u64, bits: BitCount) {
   model.fewer_low_bits(exact, 63, bits)
 }
 
-// The bar and the margin leave the summit, and the odd step before it, above the cutoff.
+// The summit isn't below the bar, so whatever is below the cutoff is below the summit.
 proof fn cutoff_hides_nothing(trail: Trail, total: Profile) {
   spec end = trail.done.halvings
 
@@ -328,7 +317,7 @@ proof fn cutoff_hides_nothing(trail: Trail, total: Profile) {
 }
 
 proof fn low_step_is_bounded(total: Profile, course: Course, bar: Int, cutoff: Int, at: Int) {
-  require cutoff == if total.summit is some(top) { max(bar, top.height - margin) } else { bar }
+  require cutoff == if total.summit is some(top) { max(bar, top.height) } else { bar }
   require total.covers(course, cutoff), is_fair_bar(bar, course, total.halvings)
   require course.has_true_lift(), 0 <= at < total.halvings
   claim total.bounds(course, at, none)
@@ -337,10 +326,5 @@ proof fn low_step_is_bounded(total: Profile, course: Course, bar: Int, cutoff: I
     model.odd_steps_grow(course.multiplier, course.start, at + 1, total.halvings)
 
     profile.bounds_one(total, course, at, cutoff)
-    if total.summit is some(summit) and at < summit.halvings_before {
-      logarithm.log_of_word(course.multiplier)
-      model.odd_steps_grow(course.multiplier, course.start, at + 1, summit.halvings_before)
-      profile.bounds_one(total, course, last_odd_step(course, summit.halvings_before), cutoff)
-    }
   }
 }
