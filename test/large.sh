@@ -63,3 +63,7 @@ expect_near_ties() {
 # Under m = 2^60 + 1, each 61 steps take n * 2^60 - 1 to n * m - 1, which is barely higher.
 m=1152921504606846977
 expect_near_ties 2^10000000-1 $m $((61 * 160000)) "$m^160000*2^400000-1" $((61 * 159999 + 1))
+
+# Under m = 2^64 - 1, each 65 steps take n * 2^64 + 1 to n * m + 1, which is barely lower.
+m=18446744073709551615
+expect_near_ties 2^10000000+1 $m $((65 * 150000)) "$m^150000*2^400000+1" 1
