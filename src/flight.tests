@@ -202,11 +202,12 @@ fn repeating(bits: Size, gap: Int, turns: Size) -> Nat {
 }
 
 // Each move costs a pass over the number, so one for every few turns would be ruinous.
-test "so is a flight whose summits nearly tie" {
-  (bits, gap) = (each(8..64), each(1, 3, 11))
+test "so is a flight whose summits nearly tie, whether they rise or fall" {
+  (bits, gap) = (each(8..=64), each(1, 3, 11, -1, -3, -11))
+  multiplier = u64.of((i128(1) << bits) + gap) else return
   turns = 1000
   limit = turns * (bits + 1)
-  var jumper = Jumper(u64((i128(1) << bits) + gap))
+  var jumper = Jumper(multiplier)
   var pilot = Pilot(repeating(bits, gap, turns)), moves = 0
   while pilot.here.steps < limit {
     pilot.advance(edit jumper, limit)
@@ -214,5 +215,6 @@ test "so is a flight whose summits nearly tie" {
   }
 
   expect moves < 100
-  expect pilot.here.odd_steps == turns and pilot.peak.steps == limit - bits
+  expect pilot.here.odd_steps == turns
+  expect pilot.peak.steps == if gap > 0 { limit - bits } else { 1 }
 }
