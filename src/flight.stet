@@ -94,6 +94,9 @@ fn Pilot.advance(edit self, edit jumper: Jumper, limit: Steps) {
     old jumper.luck.holds and @knows_its_peak(m) and old @here.steps < @here.steps <= limit
   }
 
+  // The headroom costs far more than a step of a small number does.
+  if jumper.reach(@here, limit).is_empty() { return @step(jumper.multiplier) }
+
   floor_bits = jumper.tuning.floor_bits
   headroom = logarithm.headroom(@peak.number, @here.number)
   spec course = jumper.course(@here.number.value())
@@ -210,7 +213,8 @@ fn plan_leg(edit jumper: Jumper, from: Point, headroom: Height, limit: Steps) ->
 
   if is_promising {
     jumper.prepare(from.number.bit_length(), limit - from.steps)
-    jump = jumper.jump(from, jumper.stride(from, limit))
+    most = leg.profile.keep_clear(jumper.stride(from, limit), headroom, floor_bits)
+    jump = jumper.jump(from, most)
     leg = Leg { profile: jump.profile, landing: jump.landing }
   }
 

@@ -8,11 +8,6 @@ pub type Height = i128
 
 pub const one_bit: Height = 0x1_0000_0000_0000_0000
 
-// A rough logarithm has this many bits after its point, and works with `rough_point` after its own.
-const rough_bits = 34
-const rough_point = 62
-const rough_unit = one_bit >> rough_bits
-
 // The true logarithm, rounded down to a unit.
 pub spec fn true_log2(number: Int) -> Int {
   opaque
@@ -50,38 +45,23 @@ pub fn log2(word: u64) -> Height {
   height
 }
 
-// Returns a height that's below log2(peak / number), by less than 2^-31 of a bit.
+// Returns a height that's below log2(peak / number), by no more than 11 units. It has to be that
+// close, since one summit may be under 2 units below another.
 pub fn headroom(peak: Nat, number: Nat) -> Height {
   require not peak.is_zero(), not number.is_zero()
   spec truth = true_log2(peak.value()) - true_log2(number.value())
-  claim truth - (one_bit >> 31) < result < truth
+  claim truth - 11 <= result < truth
 
-  rough_log2(peak) - rough_log2(number) - 3 * rough_unit
+  long_log2(peak) - long_log2(number) - 6
 }
 
-// Works as `log2` does, on the number's leading bits. It's far quicker, for use at every stop.
-fn rough_log2(number: Nat) -> Height {
+// Looks only at the number's leading 64 bits.
+fn long_log2(number: Nat) -> Height {
   require not number.is_zero()
-  claim result <= true_log2(number.value()) < result + 3 * rough_unit
+  claim result <= true_log2(number.value()) <= result + 5
 
-  excess = number.bit_length() - 1 - rough_point
-  leading = if excess >= 0 { number.shr(excess) } else { number.shl(-excess) }
-  word = leading.to_u64() else panic("it has 63 bits")
-  var mantissa = word, height = rough_point
-  proof leading_bits_suffice(number.value(), excess, word)
-  proof squaring_starts(word, rough_point, rough_point)
-  for done in 0..rough_bits {
-    invariant is_squared(word, done, rough_point, mantissa, height)
-
-    proof squaring_goes_on(word, done, rough_point, mantissa, height)
-    square = u64((i128(mantissa) * mantissa) >> rough_point)
-    (mantissa, height) = if square >= u64(2) << rough_point {
-      (square / 2, 2 * height + 1)
-    } else {
-      (square, 2 * height)
-    }
-  }
-
-  proof squaring_ends(word, rough_bits, rough_point, mantissa, height)
-  one_bit * excess + rough_unit * height
+  excess = max(0, number.bit_length() - 64)
+  word = number.shr(excess).to_u64() else panic("it has at most 64 bits")
+  proof if excess > 0 { leading_bits_suffice(number.value(), excess, word) }
+  one_bit * excess + log2(word)
 }

@@ -14,5 +14,5 @@ test log2 {
 test "headroom is never too high, and is barely too low" (words: List<u64>, ratio: Multiplier) {
   number = Nat.from_limbs(words).add(Nat.from_u64(1))
   room = headroom(number.mul(Nat.from_u64(ratio)), number)
-  expect log2(ratio) - (one_bit >> 30) < room <= log2(ratio)
+  expect log2(ratio) - 11 <= room <= log2(ratio)
 }

@@ -84,13 +84,29 @@ pub fn Profile.repeated(self, count: Size) -> Profile {
   total
 }
 
+fn Profile.max_error(self, floor_bits: FloorBits) -> Height {
+  i128(@odd_steps) * odd_step_error(floor_bits)
+}
+
 // For each odd step, `log2` is under 2 units too low. The added one multiplies a number of at least
 // 2^floor_bits by at most 1 + 2^-floor_bits, which is under 2^(1 - floor_bits) of a bit.
-fn Profile.max_error(self, floor_bits: FloorBits) -> Height {
-  claim result == @odd_steps * error_per_odd_step(floor_bits)
+fn odd_step_error(floor_bits: FloorBits) -> Height {
+  claim result == error_per_odd_step(floor_bits)
 
   proof error_is_a_shift(floor_bits)
-  i128(@odd_steps) * (2 + ((2 * one_bit) >> floor_bits))
+  2 + ((2 * one_bit) >> floor_bits)
+}
+
+// Shortens a longer stretch that begins with this one, if its error alone would otherwise take a
+// summit that's clear here up past the peak.
+pub fn Profile.keep_clear(self, longer: Span, headroom: Height, floor_bits: FloorBits) -> Span {
+  claim result.fits(longer) and result.is_empty() == longer.is_empty()
+
+  summit = @summit else return longer
+  if @judge(headroom, floor_bits) is not :clear { return longer }
+
+  most_odd_steps = max(1, (headroom - summit.height) / odd_step_error(floor_bits))
+  Span { ..longer, odd_steps: Int(min(i128(longer.odd_steps), most_odd_steps)) }
 }
 
 pub type Verdict =

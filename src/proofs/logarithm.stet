@@ -151,29 +151,17 @@ proof fn log_of_shift(number: Int, bits: Int) {
 }
 
 proof fn leading_bits_suffice(number: Int, excess: Int, word: Int) {
-  require excess + rough_point >= 0
-  require power(2, excess + rough_point) <= number < power(2, excess + rough_point + 1)
-  require word == if excess >= 0 { number / power(2, excess) } else { number * power(2, -excess) }
-  claim power(2, rough_point) <= word < 2 * power(2, rough_point)
-  claim 0 <= true_log2(number) - true_log2(word) - one_bit * excess <= 8
+  require excess >= 0, number >= power(2, excess + 63), word == number / power(2, excess)
+  claim word > 0 and 0 <= true_log2(number) - true_log2(word) - one_bit * excess <= 4
 
-  if excess >= 0 {
-    unit = power(2, excess)
-    big.exponents_add(2, excess, rough_point)
-    prove word * unit <= number <= (word + 1) * unit
-    log_of_shift(word + 1, excess)
-    log_is_monotonic(word * unit, number)
-    log_is_monotonic(number, (word + 1) * unit)
-    log_of_next(word, rough_point)
-  } else {
-    shift_brackets(number, excess + rough_point, -excess)
-    log_of_shift(number, -excess)
-  }
-}
-
-proof fn shift_brackets(number: Int, bits: Int, shift: Int) {
-  require bits >= 0, shift >= 0, power(2, bits) <= number < 2 * power(2, bits)
-  claim power(2, bits + shift) <= number * power(2, shift) < 2 * power(2, bits + shift)
+  unit = power(2, excess)
+  big.exponents_add(2, excess, 63)
+  prove word * unit <= number <= (word + 1) * unit
+  log_of_shift(word, excess)
+  log_of_shift(word + 1, excess)
+  log_is_monotonic(word * unit, number)
+  log_is_monotonic(number, (word + 1) * unit)
+  log_of_next(word, 63)
 }
 
 // Squared `count` times, the word is a little above `mantissa * 2^(height - point)`.
