@@ -173,6 +173,9 @@ pub fn Audit.confirm_again(self, again: Audit, edit luck: Luck) {
     old luck.holds and again.ledger.is_on_course == @ledger.is_on_course
   }
 
+  // Luck only runs out if the two walks differ.
+  claim if old luck.holds and again.ledger.scaled == @ledger.scaled { luck.holds }
+
   residue.confirm(again.expected, @expected)
   proof walks_agree(@ledger, again.ledger, @expected)
   luck.risk(proof_only(Error { amount: again.ledger.scaled - @ledger.scaled }))
