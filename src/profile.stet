@@ -93,7 +93,6 @@ fn Profile.max_error(self, floor_bits: FloorBits) -> Height {
 fn odd_step_error(floor_bits: FloorBits) -> Height {
   claim result == error_per_odd_step(floor_bits)
 
-  proof error_is_a_shift(floor_bits)
   2 + ((2 * one_bit) >> floor_bits)
 }
 

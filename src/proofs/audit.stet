@@ -76,12 +76,10 @@ proof fn stays_sound(ledger: Ledger, low: Int, halvings: Int) {
   big.exponents_add(2, ledger.halvings, halvings)
   if next.is_on_course {
     high = ledger.true_number() / unit
-    prove ledger.true_number() == high * unit + low
     model.low_bits_decide(m, high, low, halvings)
     model.halvings_add(m, ledger.start, ledger.halvings, halvings)
     multiply_both_sides(ledger.scaled - low * scale, high * unit * scale, factor)
   } else if not next.is_fraction() {
-    unfold ledger.is_fraction()
     both = power(2, next.halvings)
     powers_are_odd(m, odd_steps_in(m, low, halvings))
     cleared = ledger.scaled - low * scale
@@ -150,5 +148,4 @@ proof fn walks_agree(first: Ledger, second: Ledger, expected: Residue) {
   claim if first.scaled == second.scaled { first.is_on_course == second.is_on_course }
 
   unfold first.is_fraction()
-  unfold second.is_fraction()
 }

@@ -156,8 +156,6 @@ proof fn leading_bits_suffice(number: Int, excess: Int, word: Int) {
 
   unit = power(2, excess)
   big.exponents_add(2, excess, 63)
-  prove word * unit <= number <= (word + 1) * unit
-  log_of_shift(word, excess)
   log_of_shift(word + 1, excess)
   log_is_monotonic(word * unit, number)
   log_is_monotonic(number, (word + 1) * unit)
@@ -197,7 +195,6 @@ proof fn squaring_starts(word: Int, point: Int, bits: Int) {
   claim is_squared(word, 0, point, word * power(2, point - bits), bits)
 
   big.exponents_add(2, bits, point - bits)
-  prove power(word, power(2, 0)) == word
 }
 
 proof fn squaring_goes_on(word: Int, count: Int, point: Int, mantissa: Int, height: Int) {
@@ -229,7 +226,6 @@ proof fn squaring_goes_on(word: Int, count: Int, point: Int, mantissa: Int, heig
       2 * (square / 2),
       2 * (square / 2 + slack(count + 1)),
     )
-    prove power(2, 2 * height + 1) == 2 * (scale * scale)
   } else {
     squares_keep_order(
       exact,
@@ -324,9 +320,7 @@ proof fn finer_log(number: Int, exponent: Int, times: Int) {
   (whole, above) = (power(number, exponent), power(2, log + 1))
   raise_both(power(2, log), whole, times)
   raise_both(whole, above, times - 1)
-  mul_monotonic(power(whole, times - 1), power(above, times - 1), whole)
   mul_monotonic(whole + 1, above, power(above, times - 1))
-  raise_power(2, log, times)
   raise_power(2, log + 1, times)
   log_compares(number, exponent * times, log * times)
   log_compares(number, exponent * times, (log + 1) * times)

@@ -151,10 +151,6 @@ proof fn same_rise(course: Course, high: Int, bits: Int, at: Int) {
 
 spec fn error_per_odd_step(floor_bits: FloorBits) -> Int { 2 + power(2, 65 - floor_bits) }
 
-proof fn error_is_a_shift(floor_bits: FloorBits) {
-  claim (2 * one_bit) >> floor_bits == power(2, 65 - floor_bits)
-}
-
 // A true height is at least its estimate, and no more than the error above that.
 proof fn height_is_close(course: Course, at: Int, floor_bits: FloorBits) {
   require at >= 0, course.has_true_lift(), course.stays_above(at, floor_bits)
@@ -184,6 +180,7 @@ proof fn shortfall_grows(course: Course, from: Int, to: Int, floor_bits: FloorBi
     shortfall_grows(course, from, to - 1, floor_bits)
     logarithm.log_of_double(course.number(to))
     if course.is_odd(to - 1) {
+      // The multiplier adds at least the lift, and the added one never takes any away.
       logarithm.log_of_product(m, before)
       logarithm.log_of_next(m * before, floor_bits)
     }
@@ -241,8 +238,6 @@ pub proof fn stop_is_right(
   prove every at in 0..stop {
     if course.is_odd(at) { course.top(at) < course.top(stop) }
   } by {
-    top_is_close(course, at, profile.halvings, floor_bits)
-    model.is_above_sooner(course.multiplier, course.start, profile.halvings, floor_bits, stop + 1)
     shortfall_grows(course, at + 1, stop + 1, floor_bits)
     logarithm.log_of_double(course.number(at + 1))
     logarithm.log_of_double(course.number(stop + 1))

@@ -61,11 +61,6 @@ spec fn Trail.is_next_hop(self, total: Profile, low: Size, hop: Hop) -> Bool {
     and @is_stepping(total, total.halvings + hop.halvings, low, hop.halvings)
 }
 
-proof fn one_gap(legs: [Leg], at: Int, course: Course, bar: Int, end: Int) {
-  require are_all_high_legs(legs, course, bar, end), 0 <= at <= legs.size
-  claim is_gap_right(legs, at, course, bar, end)
-}
-
 proof fn rise_is_bounded(course: Course, from: Int, to: Int) {
   require 0 <= from <= to
   claim course.rise(to) <= ceiling_of(course, from, to) - one_bit
@@ -121,7 +116,6 @@ proof fn new_leg_is_bounded(
   }
 
   profile.rise_from_counts(course, start)
-  prove length.odd_steps == course.odd_steps(end) - course.odd_steps(start)
   prove ceiling == ceiling_of(course, start, end)
   if length.odd_steps == 0 or ceiling < trail.bar {
     ceiling_holds(course, start, end, trail.bar)
@@ -205,7 +199,6 @@ proof fn gap_may_be_skipped(trail: Trail, at: Int, before: Profile, total: Profi
   claim trail.is_surveyed(total, place.halvings)
   claim at == legs.size or legs[at].last_audit.ledger.is_on_course
 
-  one_gap(legs, at, trail.course(), trail.bar, trail.done.halvings)
   low_stretch_may_be_skipped(trail, before, total, trail.bar)
 }
 
@@ -218,7 +211,6 @@ proof fn hop_may_be_skipped(trail: Trail, low: Size, hop: Hop, before: Profile, 
     < trail.least_wanted(before)
 
   claim if trail.is_next_hop(before, low, hop) { trail.is_surveyed(total, total.halvings) } by {
-    unfold trail.is_surveyed(before, at)
     model.shared_bits_wear_off(trail.multiplier, course.number(at), low, hop.halvings, hop.halvings)
     profile.course_goes_on(course, at, hop.halvings)
     ceiling_holds(course, at, total.halvings, trail.least_wanted(before))
@@ -308,12 +300,9 @@ proof fn cutoff_hides_nothing(trail: Trail, total: Profile) {
 
   claim total.describes(trail.course())
 
-  unfold trail.is_surveyed(total, end)
   prove every at in 0..end { total.bounds(trail.course(), at, none) } by {
     low_step_is_bounded(total, trail.course(), trail.bar, trail.least_wanted(total), at)
   }
-
-  unfold total.bounds_all(trail.course(), none)
 }
 
 proof fn low_step_is_bounded(total: Profile, course: Course, bar: Int, cutoff: Int, at: Int) {
@@ -324,7 +313,5 @@ proof fn low_step_is_bounded(total: Profile, course: Course, bar: Int, cutoff: I
 
   if course.is_odd(at) {
     model.odd_steps_grow(course.multiplier, course.start, at + 1, total.halvings)
-
-    profile.bounds_one(total, course, at, cutoff)
   }
 }
