@@ -58,12 +58,14 @@ The glide, the transforms and a hop's pass work in floats, and none of them is p
 - **Every jump.** src/audit.stet applies each hop or streak to the remainder of the jump's first number, and the landing has to have the remainder that results. So does a stretch that's only looked at, or is walked again to find its summit.
 - **Every long decimal numeral** that's read or written in full, and a formula's products and powers, unless a shift is all that they need.
 
-Before that, a transform's product is worked out again without floats unless every digit is within a quarter of a whole number, and a glide is dropped if a bound on its rounding gets too high. Neither test is proved to catch every error.
+The check of a jump is much weaker under the 128 multipliers that are multiples of that prime, of which the least is 72057594037927931. There each odd step wipes out the remainder, so an error before a jump's last odd step can pass unnoticed.
+
+Before any check, a transform's product is worked out again without floats unless every digit is within a quarter of a whole number, and a glide is dropped if a bound on its rounding gets too high. Neither test is proved to catch every error.
 
 That no part of a jump overruns its length is checked on every call too, and so are indexes and overflow wherever they aren't proved.
 
 ## What's proved
-The claims of `follow` in src/flight.stet compare a flight with the single steps of src/model.stet, for every start, multiplier and limit. They have one condition, which is that **no wrong result has passed its check**. It's proved that one could only pass if its error were an exact multiple of the prime, which is true of about one random error in 7 × 10^16.
+The claims of `follow` in src/flight.stet compare a flight with the single steps of src/model.stet, for every start, multiplier and limit. They have one condition, which is that **no wrong result has passed its check**. It's proved that one could only pass if its error were an exact multiple of the prime, which is true of about one random error in 7 × 10^16, except under those 128 multipliers.
 - The last number and the counts of odd and even steps are those of single steps.
 - The peak is the flight's largest number, at the step that first reached it.
 - The flight passes neither a 1 nor its limit.
@@ -82,6 +84,6 @@ The proofs are about runs that give an answer, and don't show that a run ends or
 - That the long arithmetic is right, so that the checks pass. It's compared with lib `big`'s, and the glide's error bound with exact fractions.
 - That a cycle is noticed on the step that closes it. The proofs would allow such a flight to be called unfinished.
 - Reading the options and the formula, the default limit, and the report's wording and digits.
-- That a flight jumps at all, and so is fast.
+- Speed: that a flight jumps at all, that it still does when its summits nearly tie, and that a formula of many parts is read quickly.
 
-The tests also compare whole flights with a plain version that takes one step at a time, on generated starts, multipliers and limits, on near ties for the peak, and with jumps allowed on small numbers too. Others put in wrong bits and wrong products, to see that the checks catch them. The scripts in test/ compare the built program with Python on up to 60,000 bits, and with known figures on up to 32 million.
+The tests also compare whole flights with a plain version that takes one step at a time, on generated starts, multipliers and limits, on near ties for the peak, and with jumps allowed on small numbers too. Others put in wrong bits and wrong products, to see that the checks catch them. The scripts in test/ compare the built program with Python on flights of up to 60,000 bits and on long formulas, and with known figures on up to 32 million.
