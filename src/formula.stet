@@ -1,7 +1,8 @@
 // Reads a starting number, which may be a formula such as 3*2^1000-1.
 //
 // The operators are + and -, then *, then ^, which binds tightest and groups from the right. A
-// numeral is decimal, or hexadecimal after 0x, and may have whitespace around it.
+// numeral is decimal, or hexadecimal after 0x, and may have whitespace around it. In a survey's
+// formula, k may stand for any numeral.
 import big { Integer, Nat }
 import system
 import ./numerals
@@ -10,18 +11,38 @@ import ./product { checked_multiply, power }
 // No machine has the memory for this many bits, so such a power is refused before any work is done.
 const impossible_bits = 1 << 48
 
+const operators = ascii_set("+-*^")
+const hex_digits = ascii_set("0123456789abcdefABCDEF")
+
 pub table Problem | message: LogLine {
   malformed       | "has to be a whole number, or a formula such as 3*2^1000-1"
   not_positive    | "has to be above 0"
   too_large       | "has a power that's too large for any memory"
+  stray_k         | "has a k, which needs --over"
+  missing_k       | "has to have a k, for --over"
 }
 
-pub fn evaluate(formula: [u8]) -> Nat fails Problem {
+pub fn evaluate(formula: [u8], k: u64? = none) -> Nat fails Problem {
   claim if succeeds { result.value() > 0 }
 
-  total = add_up(terms_of(formula))
+  total = add_up(terms_of(formula), k)
   if total.sign() <= 0 { fail :not_positive }
   total.magnitude
+}
+
+// Checks a survey's formula without working anything out. Whatever k is, `evaluate` can then only
+// find it not positive, or too large.
+pub fn check_family(formula: [u8]) fails Problem {
+  operands = formula.split_in(operators)
+  if not operands.all(written => is_k(written) or is_numeral(written)) { fail :malformed }
+  if not operands.any(written => is_k(written)) { fail :missing_k }
+}
+
+fn is_k(written: [u8]) -> Bool { written.trim() == "k" }
+
+fn is_numeral(written: [u8]) -> Bool {
+  digits = written.trim().strip_prefix("0x") else return numerals.is_numeral(written.trim())
+  not digits.is_empty() and digits.skip(0, hex_digits) == digits.size
 }
 
 // Returns the digits of a valid formula's value, if it's just a decimal numeral.
@@ -46,30 +67,30 @@ fn terms_of(formula: [u8]) -> List<Term> {
 
 // Sums and products are worked out in halves, since a running total would take a pass over a long
 // number for each part.
-fn add_up(terms: [Term]) -> Integer fails Problem {
+fn add_up(terms: [Term], k: u64?) -> Integer fails Problem {
   require not terms.is_empty()
 
   if terms is [term] {
-    magnitude = multiply_out(term.written.split('*').list())
+    magnitude = multiply_out(term.written.split('*').list(), k)
     return Integer.from_sign_and_magnitude(term.is_subtracted, magnitude)
   }
 
   half = terms.size / 2
-  add_up(terms[..half]).add(add_up(terms[half..]))
+  add_up(terms[..half], k).add(add_up(terms[half..], k))
 }
 
-fn multiply_out(factors: [[u8]]) -> Nat fails Problem {
+fn multiply_out(factors: [[u8]], k: u64?) -> Nat fails Problem {
   require not factors.is_empty()
 
-  if factors is [factor] { return tower(factor) }
+  if factors is [factor] { return tower(factor, k) }
 
   half = factors.size / 2
-  checked_multiply(multiply_out(factors[..half]), multiply_out(factors[half..]))
+  checked_multiply(multiply_out(factors[..half], k), multiply_out(factors[half..], k))
 }
 
-fn tower(factor: [u8]) -> Nat fails Problem {
+fn tower(factor: [u8], k: u64?) -> Nat fails Problem {
   var total = Nat.from_u64(1)
-  for base in reverse factor.split('^').list() { total = raise(numeral(base), total) }
+  for base in reverse factor.split('^').list() { total = raise(operand(base, k), total) }
   total
 }
 
@@ -82,7 +103,9 @@ fn raise(take base: Nat, exponent: Nat) -> Nat fails Problem {
   if base.to_u64() == 2 { Nat.from_u64(1).shl(Int(count)) } else { power(base, Int(count)) }
 }
 
-fn numeral(written: [u8]) -> Nat fails Problem {
+fn operand(written: [u8], k: u64?) -> Nat fails Problem {
+  if is_k(written) { return Nat.from_u64(k else fail :stray_k) }
+
   text = written.trim().utf8() else fail :malformed
   number = if text.strip_prefix("0x") is some(digits) {
     Nat.parse_radix(digits, 16, system.no_limit)

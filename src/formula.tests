@@ -57,3 +57,41 @@ test "what isn't a formula is refused" {
 test "a power that no machine could hold is refused" {
   expect evaluate(each("2^2^48", "10^10^18", "3^2^64", "1+9^9^81").bytes) fails :too_large
 }
+
+test "k stands for its value, wherever a numeral may" (k: u64) {
+  formula = each("k+1", "k*k*k-k+1", " k ^ 2 + 0xf\n", "1+0^k^1", "1^k*k+1")
+  check_family(formula)
+  expect evaluate(formula, k) == evaluate(formula.replace("k", "{k}"))
+}
+
+test "k may stand alone, or be an exponent" {
+  expect evaluate("k", 27) == evaluate("27")
+  expect evaluate("2^k-1", 5) == evaluate("31")
+  expect evaluate("2^k-1", 0) fails :not_positive
+  expect evaluate("2^k-1", 1 << 48) fails :too_large
+}
+
+test "a formula has a k just if it's a family's" {
+  expect evaluate("2^k-1") fails :stray_k
+  expect check_family("27") fails :missing_k
+}
+
+test "a malformed family is refused, even behind a power that's too large" {
+  formula = each("2k", "k2", "kk", "k k", "K", "0xk", "k+0x", "k+0xg", "-k", "k^", "", "2^2^48+2k")
+  expect check_family(formula) fails :malformed
+}
+
+test "a family passes its check just if it can be read" {
+  pieces: List<Text> = ["", "k", "0", "0x", "F", "g", " ", "\n", "+", "-", "*", "^", "٣"]
+  for a in pieces {
+    for b in pieces {
+      for c in pieces {
+        formula = "k+{a}{b}{c}"
+        var is_read = true, is_passed = true
+        _ = evaluate(formula, 2) catch problem { is_read = problem != :malformed }
+        check_family(formula) catch _ { is_passed = false }
+        expect is_passed == is_read
+      }
+    }
+  }
+}

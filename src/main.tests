@@ -84,6 +84,7 @@ test "a wrong command line is refused" with scenarios {
     expect run_command("0") == refused("START has to be above 0")
     expect run_command("-5")
       == refused("START has to be a whole number, or a formula such as 3*2^1000-1")
+    expect run_command("2^k-1") == refused("START has a k, which needs --over")
     expect run_command("7 -m 4") == refused("--multiplier: has to be odd (see --help)")
     expect run_command("7 -l -1") == refused("--limit: can't be negative (see --help)")
     expect run_command("7 -m -3").exit_code == 2
