@@ -21,6 +21,9 @@ pub type Ending = finished | cycle(Cycle) | unfinished
 // first point whose number had been seen before.
 pub data Flight { ending: Ending, last: Point, peak: Point }
 
+// Under 3n+1 a random number takes about 7 steps for each of its bits, and 2^n - 1 about 13.
+pub fn default_limit(start: Nat) -> Steps { 1_000_000 + 50 * start.bit_length() }
+
 pub fn follow(start: Nat, edit jumper: Jumper, limit: Steps) -> Flight {
   require not start.is_zero()
   claim if result.ending is :finished { result.last.number.value() == 1 }

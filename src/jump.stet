@@ -73,6 +73,10 @@ pub fn Jumper.prepare(edit self, bits: Size, steps_left: Steps = Int.max_value()
   @ladder.extend(bits, steps_left / 3)
 }
 
+// Forgets what was prepared. That decides where a flight stops, and so how long it takes, and when
+// it notices a cycle of long numbers.
+pub fn Jumper.start_afresh(edit self) { @ladder = Ladder(@multiplier, @tuning.split_above) }
+
 // Returns the most steps of each kind that a jump from here may have. A halving takes one bit off
 // the number, and about a third of all steps are odd.
 pub fn Jumper.reach(self, here: Point, limit: Steps) -> Span {

@@ -1,5 +1,4 @@
-// hailstone START [--multiplier ODD] [--limit STEPS] [--full]
-import big { Nat }
+// hailstone START [--multiplier ODD] [--limit STEPS] [--full] [--over A..B]
 import cli
 import io
 import ./flight
@@ -7,6 +6,7 @@ import ./formula
 import ./jump { Jumper }
 import ./report
 import ./rule { Multiplier, Steps }
+import ./survey { Survey }
 
 // Follows START, halving it when it's even, and tripling it and adding one when it's odd.
 data Options {
@@ -14,36 +14,66 @@ data Options {
   multiplier: Multiplier = 3,  // multiply by this odd number in place of 3
   limit: Steps?,               // the most steps to take (default: a million, and 50 for each bit)
   full: Bool,                  // print every digit of long numbers
+  over: survey.Range?,         // print a table, with a row for each value of k in the formula
 }
 
 Options is cli.Cli {
-  start as "START", multiplier as "-m --multiplier ODD", limit as "-l --limit STEPS"
-}
-
-// Under 3n+1 a random number takes about 7 steps for each of its bits, and 2^n - 1 about 13.
-fn default_limit(start: Nat) -> Steps { 1_000_000 + 50 * start.bit_length() }
-
-fn read_start(options: Options) -> report.Start {
-  written = if options.start == "-" { io.read_stdin() } else { copy options.start.bytes }
-  number = formula.evaluate(written)
-  report.Start { number, digits: if options.full { formula.own_digits(written) } else { none } }
+  start as "START",
+  multiplier as "-m --multiplier ODD",
+  limit as "-l --limit STEPS",
+  over as "--over A..B"
 }
 
 fn main() -> u8 {
   options = cli.read<Options>("hailstone") catch e { return cli.report(e) }
-  start = read_start(options) catch e {
+  written = read_formula(options) catch e { return io.report(2, "hailstone: {e}") }
+  is_unfinished = (if options.over is some(range) {
+    print_survey(written, range, options)
+  } else {
+    print_flight(written, options)
+  }) catch e {
     return match e {
       formula.Problem(problem) => io.report(2, "hailstone: START {problem.message}")
-      io.Error(reason) => io.report(2, "hailstone: {reason}")
+      survey.Stopped(at) => io.report(2, "hailstone: at k={at.k}, START {at.problem.message}")
+      io.Error(reason) => io.report(3, "hailstone: the report was lost: {reason}")
     }
   }
 
-  limit = options.limit else default_limit(start.number)
+  if is_unfinished { 1 } else { 0 }
+}
+
+fn read_formula(options: Options) -> List<u8> {
+  if options.start == "-" { io.read_stdin() } else { copy options.start.bytes }
+}
+
+// Returns whether the flight was unfinished.
+fn print_flight(take written: List<u8>, options: Options) -> Bool {
+  start = start_of(written, options.full)
+  limit = options.limit else flight.default_limit(start.number)
   var jumper = Jumper(options.multiplier)
   flown = flight.follow(start.number, edit jumper, limit)
   for piece in report.describe(start, options.multiplier, flown, options.full) {
-    io.write_stdout(piece) catch e { return io.report(3, "hailstone: the report was lost: {e}") }
+    io.write_stdout(piece)
   }
 
-  if flown.ending is :unfinished { 1 } else { 0 }
+  flown.ending is :unfinished
+}
+
+fn start_of(take written: List<u8>, in_full: Bool) -> report.Start {
+  number = formula.evaluate(written)
+  report.Start { number, digits: if in_full { formula.own_digits(written) } else { none } }
+}
+
+// Returns whether any flight was unfinished. No row waits in a buffer, since the next start might
+// take hours.
+fn print_survey(take family: List<u8>, range: survey.Range, options: Options) -> Bool {
+  formula.check_family(family)
+  io.write_stdout(report.header)
+  var is_any_unfinished = false
+  Survey { family, range, multiplier: options.multiplier, limit: options.limit }.run(row => {
+    if row.flown.ending is :unfinished { is_any_unfinished = true }
+    io.write_stdout(report.describe_row(row, options.full))
+  })
+
+  is_any_unfinished
 }

@@ -1,4 +1,5 @@
 // These tests run the real main on a simulated machine.
+import big { Nat }
 import server/scenarios { CommandResult, run_command }
 
 fn with_tool(scene: fn()) { scenarios.run(main, autostart: false, scene) }
@@ -101,8 +102,8 @@ test "a start is shown in full the same way, however it was written" with scenar
 }
 
 test "the default limit is a million steps, and 50 for each bit of the start" {
-  expect default_limit(Nat.from_u64(7)) == 1_000_150
-  expect default_limit(Nat.from_u64(1).shl(1000)) == 1_050_050
+  expect flight.default_limit(Nat.from_u64(7)) == 1_000_150
+  expect flight.default_limit(Nat.from_u64(1).shl(1000)) == 1_050_050
 }
 
 // With --full, those reuse the start's digits, and are put back among the others afterward.
@@ -124,5 +125,40 @@ test "a cycle's numbers are shown rightly, whichever of them equal the start" wi
       "steps:   {steps}",
       "peak:    {peak}",
     ])
+  })
+}
+
+// In the lines of a table, | stands for a tab.
+fn tabled(exit_code: Int, lines: [Str]) -> CommandResult {
+  text = "k|start|outcome|steps|odd|peak|at\n" + lines.join("\n") + "\n"
+  CommandResult { exit_code, stdout: text.replace("|", "\t") }
+}
+
+test "a survey has a row for each start that's above 0" with scenarios {
+  with_tool(() => {
+    expect run_command("2*k-1 --over 0..4 -m 5 --limit 100") == tabled(1, [
+      "1|1|reached 1|0|0|1|0",
+      "2|3|reached 1|5|1|16|1",
+      "3|5|cycle 13|11|4|416|7",
+      "4|7|unfinished|100|36|39788416|74",
+    ])
+  })
+}
+
+test "a power that's too large stops a survey, and the earlier rows stay" with scenarios {
+  with_tool(() => {
+    rows = tabled(2, ["0|2|reached 1|1|0|2|0", "1|3|reached 1|7|2|16|3"])
+    stderr = "hailstone: at k=2, START has a power that's too large for any memory\n"
+    expect run_command("2^k^60+1 --over 0..3") == CommandResult { ..rows, stderr }
+  })
+}
+
+test "a wrong survey is refused before anything is printed" with scenarios {
+  with_tool(() => {
+    expect run_command("27 --over 1..5") == refused("START has to have a k, for --over")
+    expect run_command("{each("2k", "2^k^60+2k")} --over 2..5")
+      == refused("START has to be a whole number, or a formula such as 3*2^1000-1")
+    expect run_command("k --over {each("5..1", "-1..5", "1..18446744073709551616")}")
+      == refused("--over has to be A..B in decimal, with 0 <= A <= B < 2^64 (see --help)")
   })
 }

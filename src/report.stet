@@ -1,9 +1,10 @@
-// Words the result of a flight.
+// Words the result of a flight, or the table of a survey.
 import big { Nat }
 import ./abridged
 import ./digits
 import ./flight { Flight }
 import ./rule { Multiplier }
+import ./survey { Row }
 
 // A report that fits a pipe is written all at once, so that `| head -1` can't make that fail.
 const most_joined_bytes = 1 << 20
@@ -42,14 +43,32 @@ pub fn describe(
   wording.push(" at step {flown.peak.steps}\n")
 
   // The numbers go between the pieces of wording.
-  var shown = if in_full {
-    all_digits(numbers, take start.digits)
-  } else {
-    numbers.map(number => abridged.text(number))
-  }
-
+  var shown = show_each(numbers, in_full, take start.digits)
   while shown.pop() is some(text) { wording.insert(shown.size + 1, text) }
   if wording.sum(piece => piece.size) > most_joined_bytes { wording } else { [wording.join("")] }
+}
+
+pub const header = "k\tstart\toutcome\tsteps\todd\tpeak\tat\n"
+
+pub fn describe_row(row: Row, in_full: Bool) -> Text {
+  flown = row.flown
+  var numbers: List<read Nat> = [row.start, flown.peak.number]
+  if flown.ending is :cycle(found) { numbers.push(found.smallest) }
+
+  shown = show_each(numbers, in_full)
+  outcome = match flown.ending {
+    :finished => "reached 1"
+    :cycle(_) => "cycle {shown[2]}"
+    :unfinished => "unfinished"
+  }
+
+  counts = "{flown.last.steps}\t{flown.last.odd_steps}"
+  "{row.k}\t{shown[0]}\t{outcome}\t{counts}\t{shown[1]}\t{flown.peak.steps}\n"
+}
+
+// `known` has the first number's digits.
+fn show_each(numbers: [read Nat], in_full: Bool, take known: Text? = none) -> List<Text> {
+  if in_full { all_digits(numbers, known) } else { numbers.map(number => abridged.text(number)) }
 }
 
 // The first number is the start. The peak is often the same, and isn't worked out twice.

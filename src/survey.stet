@@ -1,0 +1,44 @@
+// Follows a family of starts, one for each k in a range.
+import big { Nat }
+import ./flight { Flight }
+import ./formula
+import ./jump { Jumper }
+import ./rule { Multiplier, Steps }
+
+// It includes both ends.
+pub data Range { first: u64, last: u64 } where first <= last
+
+pub Range is Shown, FromText {
+  misfit = "has to be A..B in decimal, with 0 <= A <= B < 2^64"
+
+  fn text(self) -> Text { "{@first}..{@last}" }
+
+  fn read(text: Str) -> Range? {
+    (before, after) = text.cut_text("..")
+    (first, last) = (try before.to_u64(), try (try after).to_u64())
+    if first <= last { Range { first, last } } else { none }
+  }
+}
+
+// With no `limit`, each start has its own default.
+pub data Survey { family: List<u8>, range: Range, multiplier: Multiplier, limit: Steps? }
+
+pub data Row { k: u64, start: Nat, flown: Flight }
+
+// The start for this k couldn't be worked out.
+pub data Stopped { k: u64, problem: formula.Problem }
+
+// Shows each row as soon as its flight is done.
+pub fn Survey.run<E>(self, show: fn(Row) fails E) {
+  var jumper = Jumper(@multiplier)
+  for k in @range.first..=@range.last {
+    start = formula.evaluate(@family, k) catch problem {
+      if problem is not :not_positive { fail Stopped { k, problem } }
+      continue
+    }
+
+    jumper.start_afresh()
+    flown = flight.follow(start, edit jumper, @limit else flight.default_limit(start))
+    show(Row { k, start, flown })
+  }
+}
