@@ -1,4 +1,4 @@
-// hailstone START [--multiplier ODD] [--limit STEPS] [--full] [--over A..B]
+// hailstone START [--multiplier ODD] [--limit STEPS] [--full] [--over A..B [--records]]
 import cli
 import io
 import ./flight
@@ -15,7 +15,8 @@ data Options {
   limit: Steps?,               // the most steps to take (default: a million, and 50 for each bit)
   full: Bool,                  // print every digit of long numbers
   over: survey.Range?,         // print a table, with a row for each value of k in the formula
-}
+  records: Bool,               // print only the rows that set a record
+} where over is not none or not records, "--records needs --over"
 
 Options is cli.Cli {
   start as "START",
@@ -72,7 +73,9 @@ fn print_survey(take family: List<u8>, range: survey.Range, options: Options) ->
   var is_any_unfinished = false
   Survey { family, range, multiplier: options.multiplier, limit: options.limit }.run(row => {
     if row.flown.ending is :unfinished { is_any_unfinished = true }
-    io.write_stdout(report.describe_row(row, options.full))
+    if row.record.is_set() or not options.records {
+      io.write_stdout(report.describe_row(row, options.full))
+    }
   })
 
   is_any_unfinished

@@ -130,24 +130,24 @@ test "a cycle's numbers are shown rightly, whichever of them equal the start" wi
 
 // In the lines of a table, | stands for a tab.
 fn tabled(exit_code: Int, lines: [Str]) -> CommandResult {
-  text = "k|start|outcome|steps|odd|peak|at\n" + lines.join("\n") + "\n"
+  text = "k|start|outcome|steps|odd|peak|at|record\n" + lines.join("\n") + "\n"
   CommandResult { exit_code, stdout: text.replace("|", "\t") }
 }
 
 test "a survey has a row for each start that's above 0" with scenarios {
   with_tool(() => {
     expect run_command("2*k-1 --over 0..4 -m 5 --limit 100") == tabled(1, [
-      "1|1|reached 1|0|0|1|0",
-      "2|3|reached 1|5|1|16|1",
-      "3|5|cycle 13|11|4|416|7",
-      "4|7|unfinished|100|36|39788416|74",
+      "1|1|reached 1|0|0|1|0|steps,peak",
+      "2|3|reached 1|5|1|16|1|steps,peak",
+      "3|5|cycle 13|11|4|416|7|-",
+      "4|7|unfinished|100|36|39788416|74|-",
     ])
   })
 }
 
 test "a power that's too large stops a survey, and the earlier rows stay" with scenarios {
   with_tool(() => {
-    rows = tabled(2, ["0|2|reached 1|1|0|2|0", "1|3|reached 1|7|2|16|3"])
+    rows = tabled(2, ["0|2|reached 1|1|0|2|0|steps,peak", "1|3|reached 1|7|2|16|3|steps,peak"])
     stderr = "hailstone: at k=2, START has a power that's too large for any memory\n"
     expect run_command("2^k^60+1 --over 0..3") == CommandResult { ..rows, stderr }
   })
@@ -155,10 +155,22 @@ test "a power that's too large stops a survey, and the earlier rows stay" with s
 
 test "a wrong survey is refused before anything is printed" with scenarios {
   with_tool(() => {
+    expect run_command("27 --records") == refused("--records needs --over (see --help)")
     expect run_command("27 --over 1..5") == refused("START has to have a k, for --over")
     expect run_command("{each("2k", "2^k^60+2k")} --over 2..5")
       == refused("START has to be a whole number, or a formula such as 3*2^1000-1")
     expect run_command("k --over {each("5..1", "-1..5", "1..18446744073709551616")}")
       == refused("--over has to be A..B in decimal, with 0 <= A <= B < 2^64 (see --help)")
+  })
+}
+
+test "records can be asked for alone, and are in doubt after an unfinished flight" with scenarios {
+  with_tool(() => {
+    expect run_command("k --over 24..260 --limit 111 --records") == tabled(1, [
+      "24|24|reached 1|10|2|24|0|steps,peak",
+      "25|25|reached 1|23|7|88|6|steps,peak",
+      "27|27|reached 1|111|41|9232|77|steps,peak",
+      "255|255|reached 1|47|15|13120|15|peak?",
+    ])
   })
 }

@@ -3,6 +3,7 @@ import big { Nat }
 import ./abridged
 import ./digits
 import ./flight { Flight }
+import ./records { Record }
 import ./rule { Multiplier }
 import ./survey { Row }
 
@@ -48,7 +49,7 @@ pub fn describe(
   if wording.sum(piece => piece.size) > most_joined_bytes { wording } else { [wording.join("")] }
 }
 
-pub const header = "k\tstart\toutcome\tsteps\todd\tpeak\tat\n"
+pub const header = "k\tstart\toutcome\tsteps\todd\tpeak\tat\trecord\n"
 
 pub fn describe_row(row: Row, in_full: Bool) -> Text {
   flown = row.flown
@@ -63,7 +64,19 @@ pub fn describe_row(row: Row, in_full: Bool) -> Text {
   }
 
   counts = "{flown.last.steps}\t{flown.last.odd_steps}"
-  "{row.k}\t{shown[0]}\t{outcome}\t{counts}\t{shown[1]}\t{flown.peak.steps}\n"
+  ending = "{flown.peak.steps}\t{describe_record(row.record)}\n"
+  "{row.k}\t{shown[0]}\t{outcome}\t{counts}\t{shown[1]}\t{ending}"
+}
+
+fn describe_record(record: Record) -> Text {
+  beaten(record.steps, record.peak) + if record.is_in_doubt { "?" } else { "" }
+}
+
+table beaten(steps: Bool, peak: Bool) -> Str {
+  true  | true  => "steps,peak"
+  true  | false => "steps"
+  false | true  => "peak"
+  false | false => "-"
 }
 
 // `known` has the first number's digits.

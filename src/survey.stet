@@ -3,6 +3,7 @@ import big { Nat }
 import ./flight { Flight }
 import ./formula
 import ./jump { Jumper }
+import ./records { Record, Records }
 import ./rule { Multiplier, Steps }
 
 // It includes both ends.
@@ -23,14 +24,14 @@ pub Range is Shown, FromText {
 // With no `limit`, each start has its own default.
 pub data Survey { family: List<u8>, range: Range, multiplier: Multiplier, limit: Steps? }
 
-pub data Row { k: u64, start: Nat, flown: Flight }
+pub data Row { k: u64, start: Nat, flown: Flight, record: Record }
 
 // The start for this k couldn't be worked out.
 pub data Stopped { k: u64, problem: formula.Problem }
 
 // Shows each row as soon as its flight is done.
 pub fn Survey.run<E>(self, show: fn(Row) fails E) {
-  var jumper = Jumper(@multiplier)
+  var jumper = Jumper(@multiplier), bests = Records.new()
   for k in @range.first..=@range.last {
     start = formula.evaluate(@family, k) catch problem {
       if problem is not :not_positive { fail Stopped { k, problem } }
@@ -39,6 +40,7 @@ pub fn Survey.run<E>(self, show: fn(Row) fails E) {
 
     jumper.start_afresh()
     flown = flight.follow(start, edit jumper, @limit else flight.default_limit(start))
-    show(Row { k, start, flown })
+    record = bests.enter(flown)
+    show(Row { k, start, flown, record })
   }
 }
