@@ -70,13 +70,13 @@ fn start_of(take written: List<u8>, in_full: Bool) -> report.Start {
 fn print_survey(take family: List<u8>, range: survey.Range, options: Options) -> Bool {
   formula.check_family(family)
   io.write_stdout(report.header)
-  var is_any_unfinished = false
-  Survey { family, range, multiplier: options.multiplier, limit: options.limit }.run(row => {
-    if row.flown.ending is :unfinished { is_any_unfinished = true }
+  asked = Survey { family, range, multiplier: options.multiplier, limit: options.limit }
+  counts = asked.run(row => {
     if row.record.is_set() or not options.records {
       io.write_stdout(report.describe_row(row, options.full))
     }
   })
 
-  is_any_unfinished
+  io.write_stdout(report.describe_summary(counts.lines, options.full))
+  counts.has(:unfinished)
 }

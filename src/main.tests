@@ -141,11 +141,16 @@ test "a survey has a row for each start that's above 0" with scenarios {
       "2|3|reached 1|5|1|16|1|steps,peak",
       "3|5|cycle 13|11|4|416|7|-",
       "4|7|unfinished|100|36|39788416|74|-",
+      "# reached 1: 2, first at k=1",
+      "# cycle 13 (10 steps): 1, first at k=3",
+      "# unfinished: 1, first at k=4",
+      "# skipped: 1, first at k=0",
     ])
   })
 }
 
-test "a power that's too large stops a survey, and the earlier rows stay" with scenarios {
+test "a power that's too large stops a survey, which keeps its rows and has no summary"
+    with scenarios {
   with_tool(() => {
     rows = tabled(2, ["0|2|reached 1|1|0|2|0|steps,peak", "1|3|reached 1|7|2|16|3|steps,peak"])
     stderr = "hailstone: at k=2, START has a power that's too large for any memory\n"
@@ -171,6 +176,18 @@ test "records can be asked for alone, and are in doubt after an unfinished fligh
       "25|25|reached 1|23|7|88|6|steps,peak",
       "27|27|reached 1|111|41|9232|77|steps,peak",
       "255|255|reached 1|47|15|13120|15|peak?",
+      "# reached 1: 212, first at k=24",
+      "# unfinished: 25, first at k=54",
+    ])
+  })
+}
+
+test "a survey may have no rows, and cycles alone set no records" with scenarios {
+  with_tool(() => {
+    expect run_command("k-9 --over 3..9") == tabled(0, ["# skipped: 7, first at k=3"])
+    expect run_command("21-4*k --over 1..2 -m 5 --records") == tabled(0, [
+      "# cycle 13 (10 steps): 1, first at k=2",
+      "# cycle 17 (10 steps): 1, first at k=1",
     ])
   })
 }

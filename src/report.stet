@@ -6,6 +6,7 @@ import ./flight { Flight }
 import ./records { Record }
 import ./rule { Multiplier }
 import ./survey { Row }
+import ./tally { Line }
 
 // A report that fits a pipe is written all at once, so that `| head -1` can't make that fail.
 const most_joined_bytes = 1 << 20
@@ -77,6 +78,22 @@ table beaten(steps: Bool, peak: Bool) -> Str {
   true  | false => "steps"
   false | true  => "peak"
   false | false => "-"
+}
+
+pub fn describe_summary(lines: [Line], in_full: Bool) -> Text {
+  var summary = ""
+  for line in lines {
+    outcome = match line.outcome {
+      :finished => "reached 1"
+      :cycle(smallest, length) => "cycle {show_each([smallest], in_full)[0]} ({length} steps)"
+      :unfinished => "unfinished"
+      :skipped => "skipped"
+    }
+
+    summary.add("# {outcome}: {line.count}, first at k={line.first_k}\n")
+  }
+
+  summary
 }
 
 // `known` has the first number's digits.

@@ -5,6 +5,7 @@ import ./formula
 import ./jump { Jumper }
 import ./records { Record, Records }
 import ./rule { Multiplier, Steps }
+import ./tally { Outcome, Tally }
 
 // It includes both ends.
 pub data Range { first: u64, last: u64 } where first <= last
@@ -30,17 +31,21 @@ pub data Row { k: u64, start: Nat, flown: Flight, record: Record }
 pub data Stopped { k: u64, problem: formula.Problem }
 
 // Shows each row as soon as its flight is done.
-pub fn Survey.run<E>(self, show: fn(Row) fails E) {
-  var jumper = Jumper(@multiplier), bests = Records.new()
+pub fn Survey.run<E>(self, show: fn(Row) fails E) -> Tally {
+  var jumper = Jumper(@multiplier), bests = Records.new(), counts = Tally.new()
   for k in @range.first..=@range.last {
     start = formula.evaluate(@family, k) catch problem {
       if problem is not :not_positive { fail Stopped { k, problem } }
+      counts.add(k, :skipped)
       continue
     }
 
     jumper.start_afresh()
     flown = flight.follow(start, edit jumper, @limit else flight.default_limit(start))
     record = bests.enter(flown)
+    counts.add(k, Outcome.of(flown.ending))
     show(Row { k, start, flown, record })
   }
+
+  counts
 }

@@ -1,6 +1,6 @@
 fn rows_of(survey: Survey) -> List<Row> {
   var rows = List<Row>()
-  survey.run(row => rows.push(row))
+  _ = survey.run(row => rows.push(row))
   rows
 }
 

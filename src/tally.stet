@@ -1,0 +1,47 @@
+// Counts how a survey's starts turned out.
+import big { Nat }
+import ./flight { Ending }
+import ./rule { Steps }
+
+// Under one multiplier, two cycles with the same smallest number are the same cycle.
+pub type Outcome = finished | cycle(smallest: Nat, length: Steps) | unfinished | skipped
+
+pub fn Outcome.of(ending: Ending) -> Outcome {
+  match ending {
+    :finished => :finished
+    :cycle(found) => :cycle(found.smallest, found.length)
+    :unfinished => :unfinished
+  }
+}
+
+fn Outcome.comes_before(self, other: Outcome) -> Bool {
+  if self is :cycle(mine, _) and other is :cycle(theirs, _) { return mine.compare(theirs) < 0 }
+  rank(self) < rank(other)
+}
+
+table rank(outcome: Outcome) -> Int {
+  :finished    => 0
+  :cycle(_, _) => 1
+  :unfinished  => 2
+  :skipped     => 3
+}
+
+// A line of the summary.
+pub data Line { outcome: Outcome, count: Int, first_k: u64 }
+
+// Its lines are in the order that they're shown in.
+pub type Tally { pub readonly lines: List<Line> = [] }
+
+pub fn Tally.new() -> Tally { Tally {} }
+
+// A multiplier has few cycles, so a search for the line is quick.
+pub fn Tally.add(edit self, k: u64, take outcome: Outcome) {
+  if @lines.find_where(line => line.outcome == outcome) is some(at) {
+    @lines[at].count += 1
+  } else {
+    at = @lines.count(line => line.outcome.comes_before(outcome))
+    @lines.insert(at, Line { outcome, count: 1, first_k: k })
+  }
+}
+
+pub fn Tally.has(self, outcome: Outcome) -> Bool { @lines.any(line => line.outcome == outcome) }
