@@ -191,3 +191,139 @@ test "a survey may have no rows, and cycles alone set no records" with scenarios
     ])
   })
 }
+
+test "a survey of 2^k-1" with scenarios {
+  with_tool(() => {
+    expect run_command("2^k-1 --over 0..8") == tabled(0, [
+      "1|1|reached 1|0|0|1|0|steps,peak",
+      "2|3|reached 1|7|2|16|3|steps,peak",
+      "3|7|reached 1|16|5|52|5|steps,peak",
+      "4|15|reached 1|17|5|160|7|steps,peak",
+      "5|31|reached 1|106|39|9232|72|steps,peak",
+      "6|63|reached 1|107|39|9232|73|steps",
+      "7|127|reached 1|46|15|4372|13|-",
+      "8|255|reached 1|47|15|13120|15|peak",
+      "# reached 1: 8, first at k=1",
+      "# skipped: 1, first at k=0",
+    ])
+  })
+}
+
+test "the records of the first ten thousand starts" with scenarios {
+  with_tool(() => {
+    expect run_command("k --over 1..10000 --records") == tabled(0, [
+      "1|1|reached 1|0|0|1|0|steps,peak",
+      "2|2|reached 1|1|0|2|0|steps,peak",
+      "3|3|reached 1|7|2|16|3|steps,peak",
+      "6|6|reached 1|8|2|16|4|steps",
+      "7|7|reached 1|16|5|52|5|steps,peak",
+      "9|9|reached 1|19|6|52|8|steps",
+      "15|15|reached 1|17|5|160|7|peak",
+      "18|18|reached 1|20|6|52|9|steps",
+      "25|25|reached 1|23|7|88|6|steps",
+      "27|27|reached 1|111|41|9232|77|steps,peak",
+      "54|54|reached 1|112|41|9232|78|steps",
+      "73|73|reached 1|115|42|9232|81|steps",
+      "97|97|reached 1|118|43|9232|84|steps",
+      "129|129|reached 1|121|44|9232|87|steps",
+      "171|171|reached 1|124|45|9232|90|steps",
+      "231|231|reached 1|127|46|9232|93|steps",
+      "255|255|reached 1|47|15|13120|15|peak",
+      "313|313|reached 1|130|47|9232|96|steps",
+      "327|327|reached 1|143|52|9232|109|steps",
+      "447|447|reached 1|97|34|39364|53|peak",
+      "639|639|reached 1|131|47|41524|25|peak",
+      "649|649|reached 1|144|52|9232|110|steps",
+      "703|703|reached 1|170|62|250504|82|steps,peak",
+      "871|871|reached 1|178|65|190996|31|steps",
+      "1161|1161|reached 1|181|66|190996|34|steps",
+      "1819|1819|reached 1|161|58|1276936|50|peak",
+      "2223|2223|reached 1|182|66|250504|94|steps",
+      "2463|2463|reached 1|208|76|250504|120|steps",
+      "2919|2919|reached 1|216|79|250504|128|steps",
+      "3711|3711|reached 1|237|87|481624|24|steps",
+      "4255|4255|reached 1|201|73|6810136|85|peak",
+      "4591|4591|reached 1|170|61|8153620|59|peak",
+      "6171|6171|reached 1|261|96|975400|78|steps",
+      "9663|9663|reached 1|184|66|27114424|48|peak",
+      "# reached 1: 10000, first at k=1",
+    ])
+  })
+}
+
+test "a survey with every kind of outcome" with scenarios {
+  with_tool(() => {
+    expect run_command("k --over 0..19 -m 5 --limit 100") == tabled(1, [
+      "1|1|reached 1|0|0|1|0|steps,peak",
+      "2|2|reached 1|1|0|2|0|steps,peak",
+      "3|3|reached 1|5|1|16|1|steps,peak",
+      "4|4|reached 1|2|0|4|0|-",
+      "5|5|cycle 13|11|4|416|7|-",
+      "6|6|reached 1|6|1|16|2|steps",
+      "7|7|unfinished|100|36|39788416|74|-",
+      "8|8|reached 1|3|0|8|0|-",
+      "9|9|unfinished|100|36|39788416|71|-",
+      "10|10|cycle 13|12|4|416|8|-",
+      "11|11|unfinished|100|35|39788416|78|-",
+      "12|12|reached 1|7|1|16|3|steps?",
+      "13|13|cycle 13|10|3|416|5|-",
+      "14|14|unfinished|100|36|39788416|75|-",
+      "15|15|reached 1|14|3|96|4|steps,peak?",
+      "16|16|reached 1|4|0|16|0|-",
+      "17|17|cycle 17|10|3|216|3|-",
+      "18|18|unfinished|100|36|39788416|72|-",
+      "19|19|reached 1|11|2|96|1|-",
+      "# reached 1: 10, first at k=1",
+      "# cycle 13 (10 steps): 3, first at k=5",
+      "# cycle 17 (10 steps): 1, first at k=17",
+      "# unfinished: 5, first at k=7",
+      "# skipped: 1, first at k=0",
+    ])
+  })
+}
+
+test "a survey's formula may come from standard input, and long numbers are abridged"
+    with scenarios {
+  (near, size) = ("10715086071862673209...24386837205668069", " (302 digits)")
+  with_tool(() => {
+    expect run_command("- --over 0..9", input: "2^1000 + k\n") == tabled(0, [
+      "0|{near}376{size}|reached 1|1000|0|{near}376{size}|0|steps,peak",
+      "1|{near}377{size}|reached 1|7248|2417|"
+        + "32145258215588019628...73160511617004208132{size}|1|steps,peak",
+      "2|{near}378{size}|reached 1|7248|2417|"
+        + "16072629107794009814...36580255808502104068{size}|2|-",
+      "3|{near}379{size}|reached 1|7248|2417|"
+        + "48217887323382029442...09740767425506312208{size}|3|peak",
+      "4|{near}380{size}|reached 1|7248|2417|{near}380{size}|0|-",
+      "5|{near}381{size}|reached 1|7248|2417|"
+        + "32145258215588019628...73160511617004208144{size}|1|-",
+      "6|{near}382{size}|reached 1|7248|2417|"
+        + "24108943661691014721...04870383712753156112{size}|4|-",
+      "7|{near}383{size}|reached 1|7248|2417|"
+        + "72326830985073044164...14611151138259468340{size}|5|peak",
+      "8|{near}384{size}|reached 1|7248|2417|{near}384{size}|0|-",
+      "9|{near}385{size}|reached 1|7248|2417|"
+        + "54245123238804783123...10958363353694601268{size}|8|-",
+      "# reached 1: 10, first at k=0",
+    ])
+  })
+}
+
+test "a survey may end at the largest k, and show every digit" with scenarios {
+  range = "18446744073709551614..18446744073709551615"
+  with_tool(() => {
+    expect run_command("k*k*k*k-k --over {range} --full") == tabled(0, [
+      "18446744073709551614"
+        + "|115792089237316195373354171125594461750750446086081755833150988476130875408402"
+        + "|reached 1|1621|528"
+        + "|293098725881956619538802745661660981306587066655394444452663439580206278377524"
+        + "|9|steps,peak",
+      "18446744073709551615"
+        + "|115792089237316195398462578067141184799968521174335529155736176154279053099010"
+        + "|reached 1|1771|586"
+        + "|173688133855974293097693867100711777199952781761503293733604264231418579648516"
+        + "|2|steps",
+      "# reached 1: 2, first at k=18446744073709551614",
+    ])
+  })
+}
