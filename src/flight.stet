@@ -8,6 +8,7 @@ import ./logarithm { Height }
 import ./model { are_all_below, are_tops_below, avoids_one, number_at }
 import ./profile { Course, FloorBits, Profile }
 import ./rule { Multiplier, Point, Span, Steps }
+import ./word
 
 // How far to look ahead, in order to choose between a long jump and a short one.
 const glance = Span.of_halvings(256)
@@ -53,6 +54,11 @@ pub fn follow(start: Nat, edit jumper: Jumper, limit: Steps) -> Flight {
 
   claim if jumper.luck.holds and result.ending is :cycle(found) {
     found.is_exact(m, first) and result.last.steps == found.end()
+  }
+
+  // A survey has millions of small flights, which have no room for a jump unless a test makes it.
+  if jumper.tuning.floor_bits == 64 and start.to_u64() is some(small) {
+    if word.follow(small, jumper.multiplier, limit) is some(flown) { return flown }
   }
 
   var pilot = Pilot.new(start), logbook = Logbook.new(start)

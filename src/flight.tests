@@ -110,6 +110,24 @@ test "so does every small flight, with jumps allowed all the way down" {
   for start in 1..300 { expect_plain(Nat.from_u64(u64(start)), jumper, 150) }
 }
 
+test "so does every small flight that's followed in a word, whatever its limit" {
+  jumper = Jumper(each(1, 3, 5, 181), Tuning { index_bits: 2 })
+  for start in 1..60 {
+    for limit in 0..40 { expect_plain(Nat.from_u64(u64(start)), jumper, limit) }
+  }
+}
+
+// Under 3n+1 the middle start's first product is 2^64 - 1, so only the adding of one overflows.
+test "so does a flight that just fits a word, or just doesn't" {
+  multiplier = each(u64(1), 3, 5, u64.max_value())
+  limit = each(0, 1, 2, 900)
+  jumper = Jumper(multiplier, Tuning { index_bits: 2 })
+  for below in 0..5 {
+    start = Nat.from_u64(u64.max_value() / multiplier).to_integer().add_int(2 - below)
+    if start.sign() > 0 { expect_plain(start.magnitude, jumper, limit) }
+  }
+}
+
 test "so do long climbs, long falls, and a climb that comes after a fall" {
   jumper = Jumper(each(1, 3, 5))
   one = Nat.from_u64(1)

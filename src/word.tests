@@ -1,0 +1,9 @@
+// flight.tests checks the answers. These check that there is one, which is what saves the time.
+test "the small starts of 3n+1 stay in a word, whether or not they finish" {
+  limit = each(50, 1000)
+  for start in 1..1000 { expect follow(u64(start), 3, limit) is not none }
+}
+
+test "a cycle is left for the caller to measure, however high the limit" {
+  expect follow(each(5, 13, 17, 13 << 50), 5, Int.max_value()) is none
+}
