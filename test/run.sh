@@ -40,4 +40,8 @@ if [ -w /dev/full ]; then
   code=0
   "$PROGRAM" 27 > /dev/full 2> err || code=$?
   [ "$code" = 3 ] || { echo "a lost report gave exit code $code"; exit 1; }
+
+  code=0
+  "$PROGRAM" k --over 1..3 > /dev/full 2> err || code=$?
+  [ "$code" = 3 ] || { echo "a lost survey gave exit code $code"; exit 1; }
 fi
