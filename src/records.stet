@@ -7,12 +7,70 @@ pub data Record { steps: Bool = false, peak: Bool = false, is_in_doubt: Bool = f
 
 pub fn Record.is_set(self) -> Bool { @steps or @peak }
 
-// The bests start below any flight's, so the first that reaches 1 beats both.
-pub type Records { most_steps: Int = -1, highest_peak: Nat? = none, has_unfinished: Bool = false }
+// A flight that has been entered. Only proofs keep these.
+pub spec data Entry { is_finished: Bool, is_unfinished: Bool, steps: Int, peak: Int }
 
-pub fn Records.new() -> Records { Records {} }
+pub spec fn entry_of(flown: Flight) -> Entry {
+  Entry {
+    is_finished: flown.ending is :finished,
+    is_unfinished: flown.ending is :unfinished,
+    steps: flown.last.steps,
+    peak: flown.peak.number.value(),
+  }
+}
+
+// The bests start below any flight's, so the first that reaches 1 beats both.
+pub type Records {
+  most_steps: Int = -1,
+  highest_peak: Nat? = none,
+  has_unfinished: Bool = false,
+  pub readonly entries: ProofOnly<List<Entry>> = proof_only([]),
+}
+  claim every it in @entries {
+    if it.is_finished { it.steps <= @most_steps }
+  }
+  claim @most_steps == -1 or any it in @entries { it.is_finished and it.steps == @most_steps }
+  claim if @highest_peak is some(highest) {
+    (every it in @entries {
+      if it.is_finished { it.peak <= highest.value() }
+    }) and any it in @entries { it.is_finished and it.peak == highest.value() }
+  } else {
+    every it in @entries { not it.is_finished }
+  }
+  claim @has_unfinished == any it in @entries { it.is_unfinished }
+
+pub fn Records.new() -> Records {
+  claim result.entries.is_empty()
+
+  Records {}
+}
 
 pub fn Records.enter(edit self, flown: Flight) -> Record {
+  spec earlier = old @entries
+  spec new = entry_of(flown)
+  claim @entries == earlier + [new]
+  claim result.steps
+    == (new.is_finished and every it in earlier {
+      if it.is_finished { new.steps > it.steps }
+    })
+
+  claim result.peak
+    == (new.is_finished and every it in earlier {
+      if it.is_finished { new.peak > it.peak }
+    })
+
+  claim result.is_in_doubt
+    == ((result.steps or result.peak) and any it in earlier { it.is_unfinished })
+
+  // A record that's shown as certain stands, however the unfinished flights might end.
+  claim every it in earlier {
+    if not result.is_in_doubt and (it.is_finished or it.is_unfinished) {
+      (if result.steps { it.is_finished and it.steps < new.steps })
+        and if result.peak { it.is_finished and it.peak < new.peak }
+    }
+  }
+
+  @entries = proof_only(@entries + [entry_of(flown)])
   if flown.ending is :unfinished { @has_unfinished = true }
   if flown.ending is not :finished { return Record {} }
 

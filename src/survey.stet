@@ -32,8 +32,17 @@ pub data Stopped { k: u64, problem: formula.Problem }
 
 // Shows each row as soon as its flight is done.
 pub fn Survey.run<E>(self, show: fn(Row) fails E) -> Tally {
+  // Each k of the range is counted once, in rising order.
+  claim if succeeds {
+    result.entries.size == @range.last - @range.first + 1
+      and every at in 0..result.entries.size { result.entries[at].k == @range.first + at }
+  }
+
   var jumper = Jumper(@multiplier), bests = Records.new(), counts = Tally.new()
   for k in @range.first..=@range.last {
+    invariant counts.entries.size == k - @range.first
+    invariant every at in 0..counts.entries.size { counts.entries[at].k == @range.first + at }
+
     start = formula.evaluate(@family, k) catch problem {
       if problem is not :not_positive { fail Stopped { k, problem } }
       counts.add(k, :skipped)

@@ -1,18 +1,40 @@
 // Takes single steps in a machine word, which allocates nothing and remembers no path.
 import big { Nat }
 import ./flight { Ending, Flight }
+import ./model { are_all_below, avoids_one, number_at, odd_steps_at }
 import ./rule { Multiplier, Point, Steps }
 
 // Returns none if the flight outgrows a word before its limit, or is bound for a cycle.
 pub fn follow(start: u64, multiplier: Multiplier, limit: Steps) -> Flight? {
-  var walk = Walk { here: Place { number: start }, peak: Place { number: start } }
-  match walk.go(multiplier, limit) {
+  claim if result is some(flown) {
+    flown.last.is_on_flight(multiplier, start)
+      and avoids_one(multiplier, start, flown.last.steps)
+      and flown.last.steps <= limit
+      and (flown.ending is :finished) == (flown.last.number.value() == 1)
+      and (flown.ending is :finished or (flown.ending is :unfinished and flown.last.steps == limit))
+  }
+
+  claim if result is some(flown) {
+    flown.peak.is_on_flight(multiplier, start)
+      and flown.peak.steps <= flown.last.steps
+      and are_all_below(multiplier, start, flown.peak.steps, flown.peak.number.value())
+      and are_all_below(multiplier, start, flown.last.steps + 1, flown.peak.number.value() + 1)
+  }
+
+  var walk = Walk {
+    start,
+    multiplier,
+    here: Place { number: start },
+    peak: Place { number: start },
+  }
+
+  match walk.go(limit) {
     :at_one => walk.land(:finished)
     :too_large | :in_a_cycle => none
     :at_limit => {
       // A cycle is noticed late here. But if one had closed, nothing new could come after it.
       unfinished = walk.land(:unfinished)
-      if walk.go(multiplier, Int.max_value()) is :in_a_cycle { none } else { unfinished }
+      if walk.go(Int.max_value()) is :in_a_cycle { none } else { unfinished }
     }
   }
 }
@@ -23,7 +45,17 @@ fn Place.point(self) -> Point {
   Point { number: Nat.from_u64(@number), steps: @steps, odd_steps: @odd_steps }
 }
 
-type Walk { here: Place, peak: Place }
+spec fn Place.is_on_flight(self, multiplier: Multiplier, start: Int) -> Bool {
+  @number == number_at(multiplier, start, @steps)
+    and @odd_steps == odd_steps_at(multiplier, start, @steps)
+}
+
+type Walk { start: u64, multiplier: Multiplier, here: Place, peak: Place }
+  claim @here.is_on_flight(@multiplier, @start) and avoids_one(@multiplier, @start, @here.steps)
+  claim @peak.is_on_flight(@multiplier, @start) and @peak.steps <= @here.steps
+  claim are_all_below(@multiplier, @start, @peak.steps, @peak.number)
+  claim are_all_below(@multiplier, @start, @here.steps + 1, @peak.number + 1)
+
 type Stop = at_one | at_limit | too_large | in_a_cycle
 
 fn Walk.land(self, ending: Ending) -> Flight {
@@ -31,7 +63,12 @@ fn Walk.land(self, ending: Ending) -> Flight {
 }
 
 // Finds a cycle by Brent's method, with a landmark that moves up whenever the steps have doubled.
-fn Walk.go(edit self, multiplier: Multiplier, limit: Steps) -> Stop {
+fn Walk.go(edit self, limit: Steps) -> Stop {
+  proved require @here.steps <= limit
+  claim @here.steps <= limit
+  claim if result is :at_one { @here.number == 1 }
+  claim if result is :at_limit { @here.number != 1 and @here.steps == limit }
+
   var landmark = @here
   while @here.number != 1 {
     if @here.steps == limit { return :at_limit }
@@ -39,7 +76,7 @@ fn Walk.go(edit self, multiplier: Multiplier, limit: Steps) -> Stop {
     if @here.number % 2 == 0 {
       @here.number /= 2
     } else {
-      @here.number = @here.number.checked_mul(multiplier)?.checked_add(1) else return :too_large
+      @here.number = @here.number.checked_mul(@multiplier)?.checked_add(1) else return :too_large
       @here.odd_steps += 1
     }
 
