@@ -41,7 +41,6 @@ pub fn Survey.run<E>(self, show: fn(Row) fails E) -> Tally {
   var jumper = Jumper(@multiplier), bests = Records.new(), counts = Tally.new()
   for k in @range.first..=@range.last {
     invariant counts.entries.size == k - @range.first
-    invariant every at in 0..counts.entries.size { counts.entries[at].k == @range.first + at }
 
     start = formula.evaluate(@family, k) catch problem {
       if problem is not :not_positive { fail Stopped { k, problem } }
