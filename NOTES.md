@@ -1,7 +1,7 @@
 # Notes
 
 ## Open questions about the spec
-- **Which powers are too large for a survey to hold?** We take those that a single flight refuses, of 2^48 bits or more. A smaller one that doesn't fit the machine's memory ends the survey as it would a single flight, with exit 102 and no k named. The earlier rows stay, and there's no summary.
+- **Which powers are too large for a survey to hold?** We take those that a single flight refuses, which have 2^48 bits or more. A smaller one that doesn't fit the machine's memory ends the survey as it would a single flight, with exit 102 and no k named. The earlier rows stay, and there's no summary.
 
 ## Rules that must always hold
 1. My step counts are the ones that I'd get by taking one step at a time.

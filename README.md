@@ -34,13 +34,38 @@ Each halving is a step, and so is each multiply-and-add. A flight ends at its fi
 
 The exit code is 0 for reaching 1 or a cycle, 1 for unfinished, 2 for wrong input, 3 if the report couldn't be written, 101 if one of the program's own checks failed, and 102 if memory ran out.
 
+## Surveys
+`--over A..B` follows one start for each k from A to B, where 0 ≤ A ≤ B ≤ 2^64 - 1. In the formula, `k` may stand wherever a numeral may. Fields are separated by one tab, and are lined up here.
+
+    $ ./hailstone '3*k-2' --over 0..6 --multiplier 5 --limit 100
+    k  start  outcome     steps  odd  peak      at  record
+    1  1      reached 1   0      0    1         0   steps,peak
+    2  4      reached 1   2      0    4         0   steps,peak
+    3  7      unfinished  100    36   39788416  74  -
+    4  10     cycle 13    12     4    416       8   -
+    5  13     cycle 13    10     3    416       5   -
+    6  16     reached 1   4      0    16        0   steps,peak?
+    # reached 1: 3, first at k=1
+    # cycle 13 (10 steps): 2, first at k=4
+    # unfinished: 1, first at k=3
+    # skipped: 1, first at k=0
+
+- **A row** has the figures that its start has alone, and the other options apply to each flight. `odd` counts the odd steps, and `at` is the peak's step. A start that isn't above 0 is skipped.
+- **A record** is set by a flight that reaches 1, if its steps or its peak exceed those of every earlier one that did. After any unfinished flight it ends in `?`, since that one might yet beat it. **`--records`** leaves out the rows that set none.
+- **The summary** counts each outcome, and each distinct cycle. A survey that stops early has none.
+
+The exit code is 1 if any flight was unfinished. A power that can't be held stops the survey with 2, and a message that names its k. Output that can't be written stops it with 3.
+
+Flights are followed in turn, each row is written at once, and memory doesn't grow with their number. `k --over 1..1000000` takes about 2.5 s, or 1 s with `--records`. A start just above 2^64 takes about 0.1 ms. Under 5n+1 most flights run to their limit, so a low `--limit` saves a lot of time.
+
 ## How it works
 A number's lowest h bits decide all of its steps up to the h-th halving, and those steps amount to one multiplication and one addition.
 - src/lookup.stet has those for every value of the low 12 bits, or fewer for a multiplier above 5. It joins entries into a hop, which src/reel.stet applies in one multiply-and-add pass.
 - src/jump.stet makes jumps from hops, and long jumps from shorter ones, so that the time grows little faster than the number's length. A long jump has a standard count of odd steps (src/ladder.stet). So its factor is known ahead, and other cores multiply the high words while the low ones are followed.
 - While a flight falls, src/glide.stet works out only the bits that decide the next steps. src/streak.stet takes a run of zeros, or of ones under 3n+1, in one go.
-- src/trail.stet and src/profile.stet bound how high a jump would climb. If it might hide the peak, src/flight.stet stops it short, and takes a single step onto the summit. Below 2^64 every step is single.
+- src/trail.stet and src/profile.stet bound how high a jump would climb. If it might hide the peak, src/flight.stet stops it short, and takes a single step onto the summit. Below 2^64 every step is single, and src/word.stet takes them in a machine word if the whole flight fits one.
 - src/product.stet multiplies by Fourier transforms in floating point. src/numerals.stet reads decimal with it, and src/digits.stet writes it.
+- src/survey.stet follows a family, whose flights share only the tables. src/records.stet judges each one, and src/tally.stet counts it.
 
 These times are from four cores of a 2.7 GHz Xeon with AVX-512. One core takes about three times as long, and AVX2 about 1.7 times.
 
@@ -65,7 +90,7 @@ Before any check, a transform's product is worked out again without floats unles
 That no part of a jump overruns its length is checked on every call too, and so are indexes and overflow wherever they aren't proved.
 
 ## What's proved
-The claims of `follow` in src/flight.stet compare a flight with the single steps of src/model.stet, for every start, multiplier and limit. They have one condition, which is that **no wrong result has passed its check**. It's proved that one could only pass if its error were an exact multiple of the prime, which is true of about one random error in 7 × 10^16, except under those 128 multipliers.
+The claims of `follow` in src/flight.stet compare a flight with the single steps of src/model.stet, for every start, multiplier and limit, alone or in a survey. They have one condition, which is that **no wrong result has passed its check**. It's proved that one could only pass if its error were an exact multiple of the prime, which is true of about one random error in 7 × 10^16, except under those 128 multipliers.
 - The last number and the counts of odd and even steps are those of single steps.
 - The peak is the flight's largest number, at the step that first reached it.
 - The flight passes neither a 1 nor its limit.
@@ -77,13 +102,18 @@ These have no condition:
 - The logarithms that judge a jump's height are within their stated errors. They use no floats.
 - A reel's digits stay below 2^50, however they round. The lowest is read through its bits, which the proof can't follow, so its size is checked each time.
 - A start that's accepted is above 0.
+- Of the flights that it's given, src/records.stet marks just those that reach 1 and beat every earlier one that did, in steps or in the whole peak. A record is in doubt just if an earlier flight was unfinished.
+- A survey that runs to its end counts each k once. Each outcome that it counted has one line, with the right count and first k, and the counts add up to the size of the range.
 
 The proofs are about runs that give an answer, and don't show that a run ends or passes its checks. They begin once the start has been read, and stop before the report is worded. They take the claims of std and lib `big` as given. Their lemmas are in src/proofs/.
 
 ## What's only tested
 - That the long arithmetic is right, so that the checks pass. It's compared with lib `big`'s, and the glide's error bound with exact fractions.
 - That a cycle is noticed on the step that closes it. The proofs would allow such a flight to be called unfinished.
+- That a survey passes each flight on to be judged and shown, and counts it under the right outcome.
+- The summary's order, the rows that `--records` keeps, and the exit code.
 - Reading the options and the formula, the default limit, and the report's wording and digits.
 - Speed: that a flight jumps at all, that it still does when its summits nearly tie, and that a formula of many parts is read quickly.
+- A survey's speed and memory, and that its rows don't wait.
 
-The tests also compare whole flights with a plain version that takes one step at a time, on generated starts, multipliers and limits, on near ties for the peak, and with jumps allowed on small numbers too. Others put in wrong bits and wrong products, to see that the checks catch them. The scripts in test/ compare the built program with Python on flights of up to 60,000 bits and on long formulas, and with known figures on up to 32 million.
+The tests also compare whole flights with a plain version that takes one step at a time, on generated starts, multipliers and limits, on near ties for the peak, and with jumps allowed on small numbers too. Others put in wrong bits and wrong products, to see that the checks catch them. The scripts in test/ compare the built program with Python on flights of up to 60,000 bits, on whole surveys and on long formulas, and with known figures on up to 32 million bits and a million starts. Their time limits are for the optimized build, which `stet test --thorough --scripts` makes.
