@@ -25,14 +25,14 @@ Follows a number under the rule of halving it when it's even, and tripling it an
     steps:   100 (36 odd, 64 even)
     peak:    39788416 at step 74
 
-- **The start** is a number above 0, in decimal or after `0x` in hexadecimal, or a formula with `+`, `-`, `*` and `^` and no parentheses. `-` reads it from standard input. A power of 2^48 bits or more can't be held.
+- **The start** is a number above 0, in decimal or after `0x` in hexadecimal, or a formula with `+`, `-`, `*` and `^` and no parentheses. `-` reads it from standard input. A power of 2^48 bits or more is refused. **A smaller one can still use up the memory,** and the system may then kill the program, with no message and no exit 102. `k^k^k^k --over 0..3` can end that way.
 - **`-m`, `--multiplier`** replaces the 3 with any odd number from 1 to 2^64 - 1.
 - **`-l`, `--limit`** is the most steps to take. By default that's a million, and 50 more for each bit of the start. A run that hits it is unfinished, which says nothing about where the flight would go.
 - **`--full`** prints every digit. Otherwise a number of over 60 digits shows 20 at each end.
 
 Each halving is a step, and so is each multiply-and-add. A flight ends at its first 1, or at the first number that it has been at before. The peak may be the start, which is step 0.
 
-The exit code is 0 for reaching 1 or a cycle, 1 for unfinished, 2 for wrong input, 3 if the report couldn't be written, 101 if one of the program's own checks failed, and 102 if memory ran out.
+The exit code is 0 for reaching 1 or a cycle, 1 for unfinished, 2 for wrong input, 3 if the report couldn't be written, 101 if one of the program's own checks failed, and 102 if the system refused it memory.
 
 ## Surveys
 `--over A..B` follows one start for each k from A to B, where 0 ≤ A ≤ B ≤ 2^64 - 1. In the formula, `k` may stand wherever a numeral may. Fields are separated by one tab, and are lined up here.
@@ -54,7 +54,7 @@ The exit code is 0 for reaching 1 or a cycle, 1 for unfinished, 2 for wrong inpu
 - **A record** is set by a flight that reaches 1, if its steps or its peak exceed those of every earlier one that did. After any unfinished flight it ends in `?`, since that one might yet beat it. **`--records`** leaves out the rows that set none.
 - **The summary** counts each outcome, and each distinct cycle. A survey that stops early has none.
 
-The exit code is 1 if any flight was unfinished. A power that can't be held stops the survey with 2, and a message that names its k. Output that can't be written stops it with 3.
+The exit code is 1 if any flight was unfinished. A power of 2^48 bits or more stops the survey with 2, and a message that names its k. Output that can't be written stops it with 3.
 
 Flights are followed in turn, each row is written at once, and memory doesn't grow with their number. `k --over 1..1000000` takes about 2.5 s, or 1 s with `--records`. A start just above 2^64 takes about 0.1 ms. Under 5n+1 most flights run to their limit, so a low `--limit` saves a lot of time.
 
