@@ -1,4 +1,5 @@
 // Follows a number until it reaches 1, repeats or runs out of steps, jumping wherever that's safe.
+// On request it also stops at its drop, which is its first number below its start.
 part proofs/flight
 
 import big { Nat }
@@ -16,7 +17,7 @@ const glance = Span.of_halvings(256)
 // The headroom to judge by in order to be told of a stretch's summit, however low that is.
 const no_headroom = i128.min_value()
 
-pub type Ending = finished | cycle(Cycle) | unfinished
+pub type Ending = finished | dropped | cycle(Cycle) | unfinished
 
 // `peak` is the first point at which the flight had its largest number. For a cycle, `last` is the
 // first point whose number had been seen before.
@@ -25,7 +26,7 @@ pub data Flight { ending: Ending, last: Point, peak: Point }
 // Under 3n+1 a random number takes about 7 steps for each of its bits, and 2^n - 1 about 13.
 pub fn default_limit(start: Nat) -> Steps { 1_000_000 + 50 * start.bit_length() }
 
-pub fn follow(start: Nat, edit jumper: Jumper, limit: Steps) -> Flight {
+pub fn follow(start: Nat, edit jumper: Jumper, limit: Steps, until_drop: Bool = false) -> Flight {
   require not start.is_zero()
   claim if result.ending is :finished { result.last.number.value() == 1 }
   claim if result.ending is :unfinished {
@@ -58,16 +59,19 @@ pub fn follow(start: Nat, edit jumper: Jumper, limit: Steps) -> Flight {
 
   // A survey has millions of small flights, which have no room for a jump unless a test makes it.
   if jumper.tuning.floor_bits == 64 and start.to_u64() is some(small) {
-    if word.follow(small, jumper.multiplier, limit) is some(flown) { return flown }
+    if word.follow(small, jumper.multiplier, limit, until_drop) is some(flown) { return flown }
   }
 
   var pilot = Pilot.new(start), logbook = Logbook.new(start)
-  while not pilot.here.is_finish() {
+  loop {
     invariant if jumper.luck.holds {
       pilot.knows_its_peak(m)
         and pilot.here.steps <= limit
         and logbook.ends_before(pilot.here.steps)
     }
+
+    if until_drop and pilot.here.number.compare(start) < 0 { return pilot.land(:dropped) }
+    if pilot.here.is_finish() { return pilot.land(:finished) }
 
     if logbook.visit(pilot.here, edit jumper) is some(found) {
       last = jumper.travel(found.entry, found.length)
@@ -80,10 +84,10 @@ pub fn follow(start: Nat, edit jumper: Jumper, limit: Steps) -> Flight {
     }
 
     if pilot.here.steps == limit { return pilot.land(:unfinished) }
-    pilot.advance(edit jumper, limit)
-  }
 
-  pilot.land(:finished)
+    // A jump could pass the drop.
+    if until_drop { pilot.step(jumper.multiplier) } else { pilot.advance(edit jumper, limit) }
+  }
 }
 
 type Pilot { here: Point, peak: Point, start: ProofOnly<Nat> }

@@ -6,8 +6,8 @@ import ./profile
 type Limit = Int where 0 <= it <= 3000
 type SmallMultiplier = u8 where it % 2 == 1
 
-fn follow_with(start: Nat, take jumper: Jumper, limit: Steps) -> Flight {
-  follow(start, edit jumper, limit)
+fn follow_with(start: Nat, take jumper: Jumper, limit: Steps, until_drop: Bool = false) -> Flight {
+  follow(start, edit jumper, limit, until_drop)
 }
 
 fn fly(start: u64, multiplier: Multiplier, limit: Steps) -> Flight {
@@ -49,10 +49,20 @@ test "the known cycles" {
 }
 
 // The spec, one step at a time.
-fn plain_flight(start: Nat, multiplier: Multiplier, limit: Steps, sees_cycles: Bool) -> Flight {
+fn plain_flight(
+  start: Nat,
+  multiplier: Multiplier,
+  limit: Steps,
+  sees_cycles: Bool,
+  until_drop: Bool = false,
+) -> Flight {
   var last = Point { number: start }, peak = Point { number: start }
   var path = List<Point>(), seen = Map<List<u64>, Int>()
   loop {
+    if until_drop and last.number.compare(start) < 0 {
+      return Flight { ending: :dropped, last, peak }
+    }
+
     if last.number == Nat.from_u64(1) { return Flight { ending: :finished, last, peak } }
     if sees_cycles and seen.get(last.number.limbs) is some(at) {
       var smallest = last.number
@@ -80,9 +90,11 @@ fn plain_flight(start: Nat, multiplier: Multiplier, limit: Steps, sees_cycles: B
 // A tuning that lets jumps into the known cycles, which are all below 2^20, may hit the limit
 // before it notices one. The real tuning has no such excuse.
 fn expect_plain(start: Nat, jumper: Jumper, limit: Steps) {
-  flown = follow_with(start, jumper, limit)
-  may_be_late = jumper.tuning.floor_bits < 20 and flown.ending is :unfinished
-  expect flown == plain_flight(start, jumper.multiplier, limit, sees_cycles: not may_be_late)
+  for until_drop in [false, true] {
+    flown = follow_with(start, jumper, limit, until_drop)
+    may_be_late = jumper.tuning.floor_bits < 20 and flown.ending is :unfinished
+    expect flown == plain_flight(start, jumper.multiplier, limit, not may_be_late, until_drop)
+  }
 }
 
 test "any flight equals the one that's taken a step at a time" (

@@ -1,4 +1,4 @@
-// hailstone START [--multiplier ODD] [--limit STEPS] [--full] [--over A..B [--records]]
+// hailstone START [-m ODD] [-l STEPS] [--until-drop] [--full] [--over A..B [--records]]
 import cli
 import io
 import ./flight
@@ -13,6 +13,7 @@ data Options {
   start: Text,                 // a number, a formula such as 2^1000-1, or - to read standard input
   multiplier: Multiplier = 3,  // multiply by this odd number in place of 3
   limit: Steps?,               // the most steps to take (default: a million, and 50 for each bit)
+  until_drop: Bool,            // stop at the first number that's smaller than the start
   full: Bool,                  // print every digit of long numbers
   over: survey.Range?,         // print a table, with a row for each value of k in the formula
   records: Bool,               // print only the rows that set a record
@@ -52,7 +53,7 @@ fn print_flight(take written: List<u8>, options: Options) -> Bool {
   start = start_of(written, options.full)
   limit = options.limit else flight.default_limit(start.number)
   var jumper = Jumper(options.multiplier)
-  flown = flight.follow(start.number, edit jumper, limit)
+  flown = flight.follow(start.number, edit jumper, limit, options.until_drop)
   for piece in report.describe(start, options.multiplier, flown, options.full) {
     io.write_stdout(piece)
   }
@@ -70,7 +71,14 @@ fn start_of(take written: List<u8>, in_full: Bool) -> report.Start {
 fn print_survey(take family: List<u8>, range: survey.Range, options: Options) -> Bool {
   formula.check_family(family)
   io.write_stdout(report.header)
-  asked = Survey { family, range, multiplier: options.multiplier, limit: options.limit }
+  asked = Survey {
+    family,
+    range,
+    multiplier: options.multiplier,
+    limit: options.limit,
+    until_drop: options.until_drop,
+  }
+
   counts = asked.run(row => {
     if row.record.is_set() or not options.records {
       io.write_stdout(report.describe_row(row, options.full))

@@ -327,3 +327,78 @@ test "a survey may end at the largest k, and show every digit" with scenarios {
     ])
   })
 }
+
+test "a flight may stop at its drop, even on the last step that's allowed" with scenarios {
+  with_tool(() => {
+    expect run_command(each("27 --until-drop", "27 --until-drop --limit 96")) == printed(0, [
+      "start:   27",
+      "rule:    3n+1",
+      "outcome: dropped below its start",
+      "last:    23",
+      "steps:   96 (37 odd, 59 even)",
+      "peak:    9232 at step 77",
+    ])
+  })
+}
+
+test "a flight that hasn't dropped by its limit is unfinished" with scenarios {
+  with_tool(() => {
+    expect run_command("27 --until-drop --limit 95") == printed(1, [
+      "start:   27",
+      "rule:    3n+1",
+      "outcome: unfinished, stopped at the step limit",
+      "last:    46",
+      "steps:   95 (37 odd, 58 even)",
+      "peak:    9232 at step 77",
+    ])
+  })
+}
+
+test "a start of 2 drops, and a start of 1 reaches 1" with scenarios {
+  with_tool(() => {
+    expect run_command("1 --until-drop") == run_command("1")
+    expect run_command("2 --until-drop") == printed(0, [
+      "start:   2",
+      "rule:    3n+1",
+      "outcome: dropped below its start",
+      "last:    1",
+      "steps:   1 (0 odd, 1 even)",
+      "peak:    2 at step 0",
+    ])
+  })
+}
+
+test "coming back to the start isn't a drop" with scenarios {
+  with_tool(() => {
+    expect run_command("13 -m 5 --until-drop") == printed(0, [
+      "start:   13",
+      "rule:    5n+1",
+      "outcome: a cycle of 10 steps, whose smallest number is 13",
+      "entry:   13 at step 0",
+      "steps:   10 (3 odd, 7 even)",
+      "peak:    416 at step 5",
+    ])
+  })
+}
+
+test "a long drop is abridged, unless it's asked for in full" with scenarios {
+  (flag, start, last) = each<(Text, Text, Text)>(
+    (
+      "",
+      "10000000000000000000...00000000000000000000 (101 digits)",
+      "50000000000000000000...00000000000000000000 (100 digits)",
+    ),
+    (" --full", "1" + "0".repeat(100), "5" + "0".repeat(99)),
+  )
+
+  with_tool(() => {
+    expect run_command("10^100 --until-drop{flag}") == printed(0, [
+      "start:   {start}",
+      "rule:    3n+1",
+      "outcome: dropped below its start",
+      "last:    {last}",
+      "steps:   1 (0 odd, 1 even)",
+      "peak:    {start} at step 0",
+    ])
+  })
+}

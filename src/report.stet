@@ -27,6 +27,11 @@ pub fn describe(
   counts = "\nsteps:   {last.steps} ({last.odd_steps} odd, {last.steps - last.odd_steps} even)"
   match flown.ending {
     :finished => wording.push("{outcome}reached 1{counts}\npeak:    ")
+    :dropped => {
+      wording.push("{outcome}dropped below its start\nlast:    ")
+      numbers.push(last.number)
+      wording.push("{counts}\npeak:    ")
+    }
     :cycle(found) => {
       wording.push("{outcome}a cycle of {found.length} steps, whose smallest number is ")
       numbers.push(found.smallest)
@@ -60,6 +65,7 @@ pub fn describe_row(row: Row, in_full: Bool) -> Text {
   shown = show_each(numbers, in_full)
   outcome = match flown.ending {
     :finished => "reached 1"
+    :dropped => "dropped"
     :cycle(_) => "cycle {shown[2]}"
     :unfinished => "unfinished"
   }
@@ -85,6 +91,7 @@ pub fn describe_summary(lines: [Line], in_full: Bool) -> Text {
   for line in lines {
     outcome = match line.outcome {
       :finished => "reached 1"
+      :dropped => "dropped"
       :cycle(smallest, length) => "cycle {show_each([smallest], in_full)[0]} ({length} steps)"
       :unfinished => "unfinished"
       :skipped => "skipped"

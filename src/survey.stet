@@ -23,7 +23,13 @@ pub Range is Shown, FromText {
 }
 
 // With no `limit`, each start has its own default.
-pub data Survey { family: List<u8>, range: Range, multiplier: Multiplier, limit: Steps? }
+pub data Survey {
+  family: List<u8>,
+  range: Range,
+  multiplier: Multiplier,
+  limit: Steps?,
+  until_drop: Bool = false,
+}
 
 pub data Row { k: u64, start: Nat, flown: Flight, record: Record }
 
@@ -49,7 +55,8 @@ pub fn Survey.run<E>(self, show: fn(Row) fails E) -> Tally {
     }
 
     jumper.start_afresh()
-    flown = flight.follow(start, edit jumper, @limit else flight.default_limit(start))
+    limit = @limit else flight.default_limit(start)
+    flown = flight.follow(start, edit jumper, limit, @until_drop)
     record = bests.enter(flown)
     counts.add(k, Outcome.of(flown.ending))
     show(Row { k, start, flown, record })

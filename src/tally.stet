@@ -4,11 +4,12 @@ import ./flight { Ending }
 import ./rule { Steps }
 
 // Under one multiplier, two cycles with the same smallest number are the same cycle.
-pub type Outcome = finished | cycle(smallest: Nat, length: Steps) | unfinished | skipped
+pub type Outcome = finished | dropped | cycle(smallest: Nat, length: Steps) | unfinished | skipped
 
 pub fn Outcome.of(ending: Ending) -> Outcome {
   match ending {
     :finished => :finished
+    :dropped => :dropped
     :cycle(found) => :cycle(found.smallest, found.length)
     :unfinished => :unfinished
   }
@@ -21,9 +22,10 @@ fn Outcome.comes_before(self, other: Outcome) -> Bool {
 
 table rank(outcome: Outcome) -> Int {
   :finished    => 0
-  :cycle(_, _) => 1
-  :unfinished  => 2
-  :skipped     => 3
+  :dropped     => 1
+  :cycle(_, _) => 2
+  :unfinished  => 3
+  :skipped     => 4
 }
 
 // A line of the summary.

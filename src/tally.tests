@@ -4,6 +4,7 @@ fn cycle_of(limbs: [u64]) -> Outcome { :cycle(Nat.from_limbs(limbs), 10) }
 fn in_order() -> List<Outcome> {
   [
     :finished,
+    :dropped,
     cycle_of([9]),
     cycle_of([13]),
     cycle_of([100]),
@@ -16,7 +17,7 @@ fn in_order() -> List<Outcome> {
 test "each outcome that occurred has one line, in order, with its count and first k" (
   picks: List<u8>,
 ) {
-  outcomes = picks.map(pick => in_order()[pick % 7])
+  outcomes = picks.map(pick => in_order()[pick % 8])
   var tally = Tally.new(), expected = List<Line>()
   for k, outcome in outcomes { tally.add(u64(k), outcome) }
   for outcome in in_order() {

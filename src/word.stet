@@ -5,7 +5,13 @@ import ./model { are_all_below, avoids_one, number_at, odd_steps_at }
 import ./rule { Multiplier, Point, Steps }
 
 // Returns none if the flight outgrows a word before its limit, or is bound for a cycle.
-pub fn follow(start: u64, multiplier: Multiplier, limit: Steps) -> Flight? {
+pub fn follow(
+  start: u64,
+  multiplier: Multiplier,
+  limit: Steps,
+  until_drop: Bool = false,
+) -> Flight? {
+  require start > 0
   claim if result is some(flown) {
     flown.last.is_on_flight(multiplier, start)
       and avoids_one(multiplier, start, flown.last.steps)
@@ -28,13 +34,20 @@ pub fn follow(start: u64, multiplier: Multiplier, limit: Steps) -> Flight? {
     peak: Place { number: start },
   }
 
-  match walk.go(limit) {
-    :at_one => walk.land(:finished)
+  // Only a start of 1 can reach 1 without a drop.
+  (lowest, ending): (u64, Ending) = if until_drop and start > 1 {
+    (start, :dropped)
+  } else {
+    (2, :finished)
+  }
+
+  match walk.go(lowest, limit) {
+    :too_low => walk.land(ending)
     :too_large | :in_a_cycle => none
     :at_limit => {
       // A cycle is noticed late here. But if one had closed, nothing new could come after it.
       unfinished = walk.land(:unfinished)
-      if walk.go(Int.max_value()) is :in_a_cycle { none } else { unfinished }
+      if walk.go(lowest, Int.max_value()) is :in_a_cycle { none } else { unfinished }
     }
   }
 }
@@ -56,21 +69,21 @@ type Walk { start: u64, multiplier: Multiplier, here: Place, peak: Place }
   claim are_all_below(@multiplier, @start, @peak.steps, @peak.number)
   claim are_all_below(@multiplier, @start, @here.steps + 1, @peak.number + 1)
 
-type Stop = at_one | at_limit | too_large | in_a_cycle
+type Stop = too_low | at_limit | too_large | in_a_cycle
 
 fn Walk.land(self, ending: Ending) -> Flight {
   Flight { ending, last: @here.point(), peak: @peak.point() }
 }
 
 // Finds a cycle by Brent's method, with a landmark that moves up whenever the steps have doubled.
-fn Walk.go(edit self, limit: Steps) -> Stop {
-  proved require @here.steps <= limit
+fn Walk.go(edit self, lowest: u64, limit: Steps) -> Stop {
+  proved require @here.steps <= limit, lowest > 1
   claim @here.steps <= limit
-  claim if result is :at_one { @here.number == 1 }
-  claim if result is :at_limit { @here.number != 1 and @here.steps == limit }
+  claim if result is :too_low { @here.number < lowest }
+  claim if result is :at_limit { @here.number >= lowest and @here.steps == limit }
 
   var landmark = @here
-  while @here.number != 1 {
+  while @here.number >= lowest {
     if @here.steps == limit { return :at_limit }
 
     if @here.number % 2 == 0 {
@@ -86,5 +99,5 @@ fn Walk.go(edit self, limit: Steps) -> Stop {
     if @here.steps / 2 >= landmark.steps { landmark = @here }
   }
 
-  :at_one
+  :too_low
 }

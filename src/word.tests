@@ -1,7 +1,8 @@
 // flight.tests checks the answers. These check that there is one, which is what saves the time.
 test "the small starts of 3n+1 stay in a word, whether or not they finish" {
   limit = each(50, 1000)
-  for start in 1..1000 { expect follow(u64(start), 3, limit) is not none }
+  until_drop = each(false, true)
+  for start in 1..1000 { expect follow(u64(start), 3, limit, until_drop) is not none }
 }
 
 test "a cycle is left for the caller to measure, however high the limit" {

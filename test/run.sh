@@ -32,6 +32,7 @@ expect_text err 'above 0'
 
 expect_exit 0 --help
 expect_text out usage
+expect_text out --until-drop
 
 printf '\377' | expect_exit 2 -
 expect_text err 'a whole number'
