@@ -402,3 +402,93 @@ test "a long drop is abridged, unless it's asked for in full" with scenarios {
     ])
   })
 }
+
+test "in a survey, each flight is measured against its own start" with scenarios {
+  with_tool(() => {
+    expect run_command("k --over 0..9 --until-drop") == tabled(0, [
+      "1|1|reached 1|0|0|1|0|steps,peak",
+      "2|2|dropped|1|0|2|0|steps,peak",
+      "3|3|dropped|6|2|16|3|steps,peak",
+      "4|4|dropped|1|0|4|0|-",
+      "5|5|dropped|3|1|16|1|-",
+      "6|6|dropped|1|0|6|0|-",
+      "7|7|dropped|11|4|52|5|steps,peak",
+      "8|8|dropped|1|0|8|0|-",
+      "9|9|dropped|3|1|28|1|-",
+      "# reached 1: 1, first at k=1",
+      "# dropped: 8, first at k=2",
+      "# skipped: 1, first at k=0",
+    ])
+  })
+}
+
+test "the stopping-time records of the first hundred thousand starts" with scenarios {
+  with_tool(() => {
+    expect run_command("k --over 1..100000 --until-drop --records") == tabled(0, [
+      "1|1|reached 1|0|0|1|0|steps,peak",
+      "2|2|dropped|1|0|2|0|steps,peak",
+      "3|3|dropped|6|2|16|3|steps,peak",
+      "7|7|dropped|11|4|52|5|steps,peak",
+      "15|15|dropped|11|4|160|7|peak",
+      "27|27|dropped|96|37|9232|77|steps,peak",
+      "255|255|dropped|21|8|13120|15|peak",
+      "447|447|dropped|65|25|39364|53|peak",
+      "639|639|dropped|37|14|41524|25|peak",
+      "703|703|dropped|132|51|250504|82|steps,peak",
+      "1819|1819|dropped|99|38|1276936|50|peak",
+      "4255|4255|dropped|114|44|6810136|85|peak",
+      "4591|4591|dropped|106|41|8153620|59|peak",
+      "9663|9663|dropped|88|34|27114424|48|peak",
+      "10087|10087|dropped|171|66|2484916|36|steps",
+      "20895|20895|dropped|117|45|50143264|87|peak",
+      "26623|26623|dropped|106|41|106358020|63|peak",
+      "31911|31911|dropped|96|37|121012864|76|peak",
+      "35655|35655|dropped|220|85|41163712|132|steps",
+      "60975|60975|dropped|207|80|593279152|116|peak",
+      "77671|77671|dropped|171|66|1570824736|71|peak",
+      "# reached 1: 1, first at k=1",
+      "# dropped: 99999, first at k=2",
+    ])
+  })
+}
+
+test "drops come before the cycles in a summary" with scenarios {
+  with_tool(() => {
+    expect run_command("2*k-1 --over 0..10 -m 5 --limit 100 --until-drop") == tabled(1, [
+      "1|1|reached 1|0|0|1|0|steps,peak",
+      "2|3|dropped|4|1|16|1|steps,peak",
+      "3|5|cycle 13|11|4|416|7|-",
+      "4|7|unfinished|100|36|39788416|74|-",
+      "5|9|unfinished|100|36|39788416|71|-",
+      "6|11|dropped|4|1|56|1|peak?",
+      "7|13|cycle 13|10|3|416|5|-",
+      "8|15|dropped|7|2|96|4|steps,peak?",
+      "9|17|cycle 17|10|3|216|3|-",
+      "10|19|dropped|4|1|96|1|-",
+      "# reached 1: 1, first at k=1",
+      "# dropped: 4, first at k=2",
+      "# cycle 13 (10 steps): 2, first at k=3",
+      "# cycle 17 (10 steps): 1, first at k=9",
+      "# unfinished: 2, first at k=4",
+      "# skipped: 1, first at k=0",
+    ])
+  })
+}
+
+test "a drop's record is in doubt after an unfinished flight" with scenarios {
+  with_tool(() => {
+    expect run_command("k --over 20..300 --limit 60 --until-drop --records") == tabled(1, [
+      "20|20|dropped|1|0|20|0|steps,peak",
+      "21|21|dropped|3|1|64|1|steps,peak",
+      "23|23|dropped|8|3|160|5|steps,peak",
+      "39|39|dropped|13|5|304|10|steps,peak?",
+      "55|55|dropped|8|3|376|5|peak?",
+      "79|79|dropped|13|5|808|7|peak?",
+      "95|95|dropped|13|5|1456|9|peak?",
+      "111|111|dropped|50|19|9232|35|steps,peak?",
+      "255|255|dropped|21|8|13120|15|peak?",
+      "# dropped: 273, first at k=20",
+      "# unfinished: 8, first at k=27",
+    ])
+  })
+}

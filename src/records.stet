@@ -7,19 +7,19 @@ pub data Record { steps: Bool = false, peak: Bool = false, is_in_doubt: Bool = f
 
 pub fn Record.is_set(self) -> Bool { @steps or @peak }
 
-// A flight that has been entered. Only proofs keep these.
+// A flight that has been entered. One that dropped counts as finished. Only proofs keep these.
 pub spec data Entry { is_finished: Bool, is_unfinished: Bool, steps: Int, peak: Int }
 
 pub spec fn entry_of(flown: Flight) -> Entry {
   Entry {
-    is_finished: flown.ending is :finished,
+    is_finished: flown.ending is :finished | :dropped,
     is_unfinished: flown.ending is :unfinished,
     steps: flown.last.steps,
     peak: flown.peak.number.value(),
   }
 }
 
-// The bests start below any flight's, so the first that reaches 1 beats both.
+// The bests start below any flight's, so the first that reaches 1 or drops beats both.
 pub type Records {
   most_steps: Int = -1,
   highest_peak: Nat? = none,
@@ -72,7 +72,7 @@ pub fn Records.enter(edit self, flown: Flight) -> Record {
 
   @entries = proof_only(@entries + [entry_of(flown)])
   if flown.ending is :unfinished { @has_unfinished = true }
-  if flown.ending is not :finished { return Record {} }
+  if flown.ending is not :finished | :dropped { return Record {} }
 
   steps = flown.last.steps > @most_steps
   peak = @highest_peak is not some(highest) or flown.peak.number.compare(highest) > 0

@@ -2,13 +2,14 @@ import ./cycle { Cycle }
 import ./flight { Ending }
 import ./rule { Point }
 
-type Kind = finished | cycle | unfinished
+type Kind = finished | dropped | cycle | unfinished
 
 // Peaks share their leading and trailing digits, and there are few of them, so that many tie.
 fn flight_of(kind: Kind, steps: u8, height: u8) -> Flight {
   one = Point { number: Nat.from_u64(1) }
   ending: Ending = match kind {
     :finished => :finished
+    :dropped => :dropped
     :cycle => :cycle(Cycle { entry: one, length: 1, smallest: one.number })
     :unfinished => :unfinished
   }
@@ -17,13 +18,16 @@ fn flight_of(kind: Kind, steps: u8, height: u8) -> Flight {
   Flight { ending, last: Point { ..one, steps: steps % 8 }, peak: Point { number: peak } }
 }
 
-test "a record beats every earlier flight that reached 1" (flights: List<(Kind, u8, u8)>) {
+test "a record beats every earlier flight that reached 1 or dropped" (
+  flights: List<(Kind, u8, u8)>,
+) {
   var records = Records.new()
   for at, (kind, steps, height) in flights {
-    rivals = flights[..at].filter(it => it.0 is :finished)
+    rivals = flights[..at].filter(it => it.0 is :finished | :dropped)
+    competes = kind is :finished | :dropped
     record = records.enter(flight_of(kind, steps, height))
-    expect record.steps == (kind is :finished and rivals.all(it => it.1 % 8 < steps % 8))
-    expect record.peak == (kind is :finished and rivals.all(it => it.2 % 8 < height % 8))
+    expect record.steps == (competes and rivals.all(it => it.1 % 8 < steps % 8))
+    expect record.peak == (competes and rivals.all(it => it.2 % 8 < height % 8))
     expect record.is_in_doubt == (record.is_set() and flights[..at].any(it => it.0 is :unfinished))
   }
 }
