@@ -19,30 +19,62 @@ spec fn log_of_power(number: Int, exponent: Int) -> Int {
   bit_size(power(number, exponent)) - 1
 }
 
-// Squaring a number in [1, 2) doubles its logarithm, and so shows that logarithm's next bit. With
-// 128 bits after the point, all of the rounding costs less than a unit.
 pub fn log2(word: u64) -> Height {
   require word > 0
   claim 0 <= result <= true_log2(word) <= result + 1
 
-  whole_bits = Nat.from_u64(word).bit_length() - 1
-  var mantissa = Nat.from_u64(word).shl(128 - whole_bits), height = i128(whole_bits)
-  proof squaring_starts(word, 128, whole_bits)
-  for done in 0..64 {
-    // The mantissa and the height stand for the word, squared `done` times.
-    invariant is_squared(word, done, 128, mantissa.value(), height)
+  log2_to(word, 64, 128)
+}
 
-    proof squaring_goes_on(word, done, 128, mantissa.value(), height)
-    mantissa = mantissa.mul(mantissa).shr(128)
+// Squaring a number in [1, 2) doubles its logarithm, and so shows that logarithm's next bit. With
+// enough bits after the point, all of the rounding costs less than the last place.
+inline fn log2_to(word: u64, places: Size, point: Size) -> i128 {
+  proved require word > 0, point >= 64, has_precision(places - 1, point)
+  claim 0 <= result <= log_of_power(word, power(2, places)) <= result + 1
+
+  whole_bits = Nat.from_u64(word).bit_length() - 1
+  var mantissa = Nat.from_u64(word).shl(point - whole_bits), height = i128(whole_bits)
+  proof squaring_starts(word, point, whole_bits)
+  for done in 0..places {
+    // The mantissa and the height stand for the word, squared `done` times.
+    invariant is_squared(word, done, point, mantissa.value(), height)
+
+    proof squaring_goes_on(word, done, point, mantissa.value(), height)
+    mantissa = mantissa.mul(mantissa).shr(point)
     height *= 2
-    if mantissa.has_bit(129) {
+    if mantissa.has_bit(point + 1) {
       mantissa = mantissa.shr(1)
       height += 1
     }
   }
 
-  proof squaring_ends(word, 64, 128, mantissa.value(), height)
+  proof squared_log(word, places, point, mantissa.value(), height)
   height
+}
+
+// A logarithm to 112 places, in two parts. A Height won't do for finding a drop, since a multiplier
+// such as 2^(443/7), rounded up, can keep a flight above its start by less than a unit a step.
+pub type FineLog { pub readonly word: u64, high: HighPart, low: LowPart }
+  claim @word > 0 and (@high << part_bits) + @low <= log_of_power(@word, power(2, 2 * part_bits))
+
+const part_bits = 56
+
+type HighPart = Int where 0 <= it < 64 << part_bits
+type LowPart = Int where 0 <= it < 1 << part_bits
+
+pub fn FineLog.new(word: u64) -> FineLog {
+  require word > 0
+  claim result.word == word
+
+  log = log2_to(word, 2 * part_bits, 192)
+  FineLog { word, high: Int(log >> part_bits), low: Int(log % (1 << part_bits)) }
+}
+
+// Returns the logarithm of the word to this power, rounded down to whole bits.
+pub inline fn FineLog.times(self, exponent: Size) -> Int {
+  claim result >= 0 and power(2, result) <= power(@word, exponent)
+
+  Int((i128(@high) * exponent + ((i128(@low) * exponent) >> part_bits)) >> part_bits)
 }
 
 // Returns a height that's below log2(peak / number), by no more than 11 units. It has to be that

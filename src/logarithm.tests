@@ -16,3 +16,19 @@ test "headroom is never too high, and is barely too low" (words: List<u64>, rati
   room = headroom(number.mul(Nat.from_u64(ratio)), number)
   expect log2(ratio) - 11 <= room <= log2(ratio)
 }
+
+test "a fine logarithm gives a power's exact length" (word: Multiplier, exponent: u8) {
+  expect FineLog(word).times(exponent) == Nat.from_u64(word).pow(exponent).bit_length() - 1
+}
+
+test "so it does if that's barely over a whole number, or barely under" {
+  (word, exponent, bits) = each<(u64, Size, Int)>(
+    (1, 1 << 50, 0),
+    (0x8000_0000_0000_0001, 1 << 50, 63 << 50),
+    (0xffff_ffff_ffff_ffff, 1 << 50, (64 << 50) - 1),
+    (11243416450733715989, 7 << 40, 443 << 40),
+    (11243416450733715989 - 2, 7 << 40, (443 << 40) - 1),
+  )
+
+  expect FineLog(word).times(exponent) == bits
+}

@@ -286,18 +286,6 @@ proof fn squares_keep_order(
   squares_grow(exact * one, high * scale)
 }
 
-proof fn squaring_ends(word: Int, count: Int, point: Int, mantissa: Int, height: Int) {
-  require is_squared(word, count, point, mantissa, height), has_precision(count - 1, point)
-  require word > 0, count <= 64
-
-  spec unit = power(2, 64 - count)
-  claim 0 <= height and height * unit <= true_log2(word) < (height + 2) * unit
-
-  squared_log(word, count, point, mantissa, height)
-  finer_log(word, power(2, count), unit)
-  big.exponents_add(2, count, 64 - count)
-}
-
 proof fn squared_log(word: Int, count: Int, point: Int, mantissa: Int, height: Int) {
   require is_squared(word, count, point, mantissa, height),
     has_precision(count - 1, point),
@@ -309,19 +297,4 @@ proof fn squared_log(word: Int, count: Int, point: Int, mantissa: Int, height: I
   mul_monotonic(one, mantissa, scale)
   log_compares(word, power(2, count), height)
   log_compares(word, power(2, count), height + 2)
-}
-
-proof fn finer_log(number: Int, exponent: Int, times: Int) {
-  require number > 0, exponent >= 0, times > 0
-
-  spec log = log_of_power(number, exponent)
-  claim log * times <= log_of_power(number, exponent * times) < (log + 1) * times
-
-  (whole, above) = (power(number, exponent), power(2, log + 1))
-  raise_both(power(2, log), whole, times)
-  raise_both(whole, above, times - 1)
-  mul_monotonic(whole + 1, above, power(above, times - 1))
-  raise_power(2, log + 1, times)
-  log_compares(number, exponent * times, log * times)
-  log_compares(number, exponent * times, (log + 1) * times)
 }
