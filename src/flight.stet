@@ -218,7 +218,7 @@ fn plan_leg(edit jumper: Jumper, from: Point, headroom: Height, limit: Steps) ->
   if near.is_empty() { return none }
 
   floor_bits = jumper.tuning.floor_bits
-  var leg = Leg { profile: jumper.scout(from.number, near) }
+  var leg = Leg { profile: jumper.scout(from.number, near).0 }
   is_promising = match leg.profile.judge(headroom, floor_bits) {
     :clear => true
     :stop_after(stop) => is_climbing(leg.profile, stop)

@@ -123,7 +123,7 @@ simd fn Glider.hop_through(
     drift = drift_after(hop, low, drift)
   })
 
-  trail.add(covered, audit, () => Reel(window.words, window.point, addend))
+  trail.add(@tables, covered, audit, () => Reel(window.words, window.point, addend))
   if not (drift * F64(trail.done.halvings) < most_drift_by_halvings) { fail TooSteep {} }
   drift
 }

@@ -8,9 +8,10 @@ import big { Nat, limbs_value }
 import parallel
 import ./audit { Audit, Luck }
 import ./glide { Glider }
+import ./ground { Ground }
 import ./ladder { Ladder }
 import ./limbs
-import ./logarithm { one_bit }
+import ./logarithm { FineLog, one_bit }
 import ./lookup { IndexBits, Tables }
 import ./product
 import ./profile { Course, FloorBits, Profile }
@@ -30,7 +31,8 @@ pub data Tuning {
   share_above: Size = 12_000,    // A jump of more halvings is multiplied out on another core.
 }
 
-pub data Jump { landing: Point, profile: Profile }
+// A jump that was given a ground, and might have gone below it, says how many halvings were safe.
+pub data Jump { landing: Point, profile: Profile, safe_halvings: Size? }
 
 pub spec fn Jump.keeps_to(self, from: Point, most: Span) -> Bool {
   most.is_used_up_by(@landing.halvings_since(from), @landing.odd_steps - from.odd_steps)
@@ -49,8 +51,10 @@ pub type Jumper {
   tables: Tables,
   ladder: Ladder,
   odd: Profile,
+  log: FineLog,
 }
   claim @tables.multiplier == @multiplier and @odd.is_odd_step(@multiplier)
+  claim @log.word == @multiplier
 
 pub fn Jumper.new(multiplier: Multiplier, tuning: Tuning = Tuning {}) -> Jumper {
   claim result.multiplier == multiplier and result.luck.holds
@@ -61,12 +65,15 @@ pub fn Jumper.new(multiplier: Multiplier, tuning: Tuning = Tuning {}) -> Jumper 
     tables: Tables(multiplier, tuning.index_bits),
     ladder: Ladder(multiplier, tuning.split_above),
     odd: Profile.of_odd(multiplier),
+    log: FineLog(multiplier),
   }
 }
 
 pub spec fn Jumper.course(self, start: Int) -> Course {
   Course { multiplier: @multiplier, lift: @odd.rise + one_bit, start }
 }
+
+pub fn Jumper.ground(self, from: Point) -> Ground { Ground(@log, from) }
 
 // Gets ready for a number of this many bits. Without that a long jump is still right, but slow.
 pub fn Jumper.prepare(edit self, bits: Size, steps_left: Steps = Int.max_value()) {
@@ -130,24 +137,24 @@ pub fn Jumper.travel(edit self, from: Point, count: Steps) -> Point {
 }
 
 // Goes on until either count of `most` is used up.
-pub fn Jumper.jump(edit self, from: Point, most: Span) -> Jump {
+pub fn Jumper.jump(edit self, from: Point, most: Span, ground: Ground? = none) -> Jump {
   claim result.keeps_to(from, most)
   claim if @luck.holds { old @luck.holds and result.is_right_from(from, self) }
 
   run = streak.find(from.number, @multiplier)
   if most == Span.of_halvings(most.halvings) and most.halvings <= run.count {
-    return @ride(from, Streak { ..run, count: most.halvings })
+    return @ride(from, Streak { ..run, count: most.halvings }, ground)
   }
 
   // Only these multipliers make a flight fall, on average.
-  if @multiplier <= 3 and @glide(from, most) is some(jump) { return jump }
+  if @multiplier <= 3 and @glide(from, most, ground) is some(jump) { return jump }
 
-  var trail = Trail(@multiplier, @odd, from.number.limbs)
+  var trail = Trail(@multiplier, @odd, from.number.limbs, ground)
   words = @leap(@ladder.level(most), from.number.limbs, most, edit trail)
   @land(from, trail, words)
 }
 
-fn Jumper.ride(edit self, from: Point, run: Streak) -> Jump {
+fn Jumper.ride(edit self, from: Point, run: Streak, ground: Ground?) -> Jump {
   proved require @multiplier == 3 or not run.is_ones
   claim result.keeps_to(from, Span.of_halvings(run.count))
   claim if @luck.holds { old @luck.holds and result.is_right_from(from, self) }
@@ -163,7 +170,8 @@ fn Jumper.ride(edit self, from: Point, run: Streak) -> Jump {
     profile.describes_there(steps, @course(from.number.value()), run.count, 0)
   }
 
-  Jump { landing: from.after(run.span(), number), profile: steps }
+  safe_halvings = if ground is some(level) { level.limit_streak(run) } else { none }
+  Jump { landing: from.after(run.span(), number), profile: steps, safe_halvings }
 }
 
 fn Jumper.land(edit self, from: Point, trail: Trail, take words: List<u64>) -> Jump {
@@ -174,11 +182,15 @@ fn Jumper.land(edit self, from: Point, trail: Trail, take words: List<u64>) -> J
 
   number = limbs.to_nat(words)
   trail.audit.confirm(number.limbs, edit @luck)
-  Jump { landing: from.after(trail.done, number), profile: trail.profile(@tables, edit @luck) }
+  Jump {
+    landing: from.after(trail.done, number),
+    profile: trail.profile(@tables, edit @luck),
+    safe_halvings: trail.safe_halvings,
+  }
 }
 
 // Returns none if the stretch turns out to climb too far.
-fn Jumper.glide(edit self, from: Point, most: Span) -> Jump? {
+fn Jumper.glide(edit self, from: Point, most: Span, ground: Ground? = none) -> Jump? {
   claim if result is some(jump) { jump.keeps_to(from, most) }
   claim if @luck.holds {
     old @luck.holds and if result is some(jump) { jump.is_right_from(from, self) }
@@ -189,7 +201,7 @@ fn Jumper.glide(edit self, from: Point, most: Span) -> Jump? {
 
   glider = Glider { tables: @tables, ladder: @ladder, share_above: @tuning.share_above }
   level = @ladder.level(most)
-  var trail = Trail(@multiplier, @odd, words)
+  var trail = Trail(@multiplier, @odd, words, ground)
   (drift, ready) = (if @is_worth_sharing(level, most) {
     parallel.both_complete(
       () => glider.glide(words, most, edit trail),
@@ -206,20 +218,26 @@ fn Jumper.glide(edit self, from: Point, most: Span) -> Jump? {
   @land(from, trail, scaled)
 }
 
-// Returns the profile that the jump would have, from the number's low words alone.
-pub fn Jumper.scout(edit self, number: Nat, most: Span) -> Profile {
-  claim most.is_used_up_by(result.halvings, result.odd_steps)
+// Returns the profile and the safe halvings that the jump would have, from the number's low words
+// alone.
+pub fn Jumper.scout(
+  edit self,
+  number: Nat,
+  most: Span,
+  ground: Ground? = none,
+) -> (Profile, Size?) {
+  claim most.is_used_up_by(result.0.halvings, result.0.odd_steps)
   claim if @luck.holds {
-    old @luck.holds and result.describes(@course(number.value()))
+    old @luck.holds and result.0.describes(@course(number.value()))
   }
 
   low = number.limbs.first_items(most.words())
-  var trail = Trail(@multiplier, @odd, low)
+  var trail = Trail(@multiplier, @odd, low, ground)
   reached = @cross(@ladder.level(most), low, most, edit trail)
   trail.audit.confirm(reached, edit @luck)
   found = trail.profile(@tables, edit @luck)
   proof if @luck.holds { low_words_suffice(found, self, number.limbs, most.words()) }
-  found
+  (found, trail.safe_halvings)
 }
 
 // Returns where a jump takes a number of any length. Its low words are followed as a number of
@@ -287,6 +305,6 @@ simd fn Jumper.hop_through(self, low: [u64], most: Span, edit trail: Trail) -> L
 
   var number = Reel(low), audit = copy trail.audit
   covered = @tables.walk(edit number, edit audit, most, is_wanted: true, (_, _) => {})
-  trail.add(covered, audit, () => Reel(low))
+  trail.add(@tables, covered, audit, () => Reel(low))
   number.words()
 }

@@ -111,3 +111,36 @@ test "a glide, a leap or a scout with wrong products gives no answer" {
     _ = own.scout(from.number, Span.of_halvings(500))
   })
 }
+
+// Counts the halvings before the first that leaves multiplier^odd_steps below 2^halvings.
+fn plain_safe_halvings(from: Point, multiplier: Multiplier, halvings: Size) -> Size? {
+  var number = from.number, factor = Nat.from_u64(multiplier).pow(from.odd_steps)
+  for done in 0..halvings {
+    if number.is_odd() { factor = factor.mul(Nat.from_u64(multiplier)) }
+    if factor.bit_length() <= from.steps - from.odd_steps + done + 1 { return done }
+    number = plain.after_halvings(number, multiplier, 1).0
+  }
+
+  none
+}
+
+test "a jump or a scout finds just where its flight might drop" (
+  seed: u32,
+  odd_steps: u8,
+  halvings: Halvings,
+  split_above: u8,
+) {
+  multiplier: Multiplier = each(1, 3, 5, u64.max_value())
+  number = Nat.from_limbs(plain.patchy_words(seed, 8) + [1])
+  behind = Int(odd_steps) * (multiplier.bit_width() - 1)
+  from = Point { number, steps: behind + odd_steps, odd_steps }
+  tuning = Tuning { index_bits: 3, split_above: Int(split_above) + 1, share_above: 100 }
+  var jumper = Jumper(multiplier, tuning)
+  jumper.prepare(number.bit_length())
+  (most, ground) = (Span.of_halvings(halvings), jumper.ground(from))
+  safe_halvings = plain_safe_halvings(from, multiplier, halvings)
+  unwatched = jumper.jump(from, most)
+  expect unwatched.safe_halvings is none
+  expect jumper.jump(from, most, ground) == Jump { ..unwatched, safe_halvings }
+  expect jumper.scout(number, most, ground) == (unwatched.profile, safe_halvings)
+}

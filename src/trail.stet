@@ -6,6 +6,7 @@ part proofs/trail
 
 import big { limbs_value }
 import ./audit { Audit, Ledger, Luck }
+import ./ground { Ground }
 import ./logarithm { Height, one_bit }
 import ./lookup { Hop, Tables }
 import ./model
@@ -22,11 +23,14 @@ type Leg {
   last_audit: Audit,
 }
 
-// `bar` is no higher than some odd step's height, and so than the summit's.
+// `bar` is no higher than some odd step's height, and so than the summit's. If there's a `ground`,
+// `safe_halvings` is set once the flight might have dropped, to the halvings before that.
 pub type Trail {
   pub readonly multiplier: Multiplier,
   pub readonly done: Span = Span {},
   pub readonly audit: Audit,
+  pub readonly safe_halvings: Size? = none,
+  pub readonly ground: Ground?,
   odd: Profile,
   bar: Height = i128.min_value(),
   high_legs: Deque<Leg> = Deque(),
@@ -53,28 +57,49 @@ pub spec fn Trail.continues(self, earlier: Trail, most: Span) -> Bool {
 }
 
 // `odd` is the profile of one odd step.
-pub fn Trail.new(multiplier: Multiplier, odd: Profile, words: [u64]) -> Trail {
+pub fn Trail.new(
+  multiplier: Multiplier,
+  odd: Profile,
+  words: [u64],
+  ground: Ground? = none,
+) -> Trail {
   proved require odd.is_odd_step(multiplier)
   claim result.course()
     == Course { multiplier, lift: odd.rise + one_bit, start: limbs_value(words) }
   claim result.done == Span {}
 
-  Trail { multiplier, odd, audit: Audit(multiplier, words) }
+  Trail { multiplier, ground, odd, audit: Audit(multiplier, words) }
 }
 
 // `audit` has been carried on to the end of the new leg.
-pub inline fn Trail.add(edit self, length: Span, audit: Audit, first_number: fn() -> Reel) {
-  proved require audit.ledger.follows(@audit.ledger, length)
-  claim @audit.ledger == audit.ledger and @course() == (old self).course()
+pub inline fn Trail.add(
+  edit self,
+  tables: Tables,
+  length: Span,
+  take audit: Audit,
+  first_number: fn() -> Reel,
+) {
+  proved require audit.ledger.follows(@audit.ledger, length), tables.multiplier == @multiplier
+  claim @audit.ledger.follows(old @audit.ledger, length) and @course() == (old self).course()
 
   (start, first_audit) = (@done, @audit)
   end = start.plus(length)
+
+  // A leg that's near the ground is walked again. The jump's check then has to cover that walk.
+  var safe_halvings = @safe_halvings
+  if @ground is some(ground)
+      and safe_halvings is none
+      and end.halvings > ground.allowance(start.odd_steps) {
+    audit = first_audit
+    safe_halvings = ground.limit_leg(tables, first_number(), edit audit, start, length)
+  }
+
   ceiling = @ceiling(@rise(start), length)
   bar = max(@bar, @rise(end))
   spec course = @course()
   spec is_right = audit.ledger.is_on_course
   proof if is_right { new_leg_is_bounded(self, audit, length, ceiling, bar) }
-  (@done, @audit) = (end, audit)
+  (@done, @audit, @safe_halvings) = (end, audit, safe_halvings)
   if length.odd_steps == 0 or ceiling < @bar { return }
 
   @bar = bar
