@@ -62,7 +62,7 @@ pub fn follow(start: Nat, edit jumper: Jumper, limit: Steps, until_drop: Bool = 
     if word.follow(small, jumper.multiplier, limit, until_drop) is some(flown) { return flown }
   }
 
-  var pilot = Pilot.new(start), logbook = Logbook.new(start)
+  var pilot = Pilot.new(start, until_drop), logbook = Logbook.new(start)
   loop {
     invariant if jumper.luck.holds {
       pilot.knows_its_peak(m)
@@ -84,16 +84,19 @@ pub fn follow(start: Nat, edit jumper: Jumper, limit: Steps, until_drop: Bool = 
     }
 
     if pilot.here.steps == limit { return pilot.land(:unfinished) }
-
-    // A jump could pass the drop.
-    if until_drop { pilot.step(jumper.multiplier) } else { pilot.advance(edit jumper, limit) }
+    pilot.advance(edit jumper, limit)
   }
 }
 
-type Pilot { here: Point, peak: Point, start: ProofOnly<Nat> }
+type Pilot { here: Point, peak: Point, until_drop: Bool, start: ProofOnly<Nat> }
 
-fn Pilot.new(start: Nat) -> Pilot {
-  Pilot { here: Point { number: start }, peak: Point { number: start }, start: proof_only(start) }
+fn Pilot.new(start: Nat, until_drop: Bool = false) -> Pilot {
+  Pilot {
+    here: Point { number: start },
+    peak: Point { number: start },
+    until_drop,
+    start: proof_only(start),
+  }
 }
 
 fn Pilot.land(take self, ending: Ending) -> Flight { Flight { ending, last: @here, peak: @peak } }
@@ -113,7 +116,7 @@ fn Pilot.advance(edit self, edit jumper: Jumper, limit: Steps) {
   floor_bits = jumper.tuning.floor_bits
   headroom = logarithm.headroom(@peak.number, @here.number)
   spec course = jumper.course(@here.number.value())
-  if plan_leg(edit jumper, @here, headroom, limit) is some(leg) {
+  if plan_leg(edit jumper, @here, headroom, limit, @until_drop) is some(leg) {
     :stop_after(stop) = leg.profile.judge(headroom, floor_bits) else {
       stretch = leg.profile
       landing = leg.landing else jumper.jump(@here, Span.of_halvings(stretch.halvings)).landing
@@ -165,7 +168,7 @@ fn Pilot.climb(edit self, edit jumper: Jumper, take leg: Leg, first_stop: Size, 
         and @is_bound_for(stop, leg, course, floor_bits, limit)
     }
 
-    next = plan_leg(edit jumper, landing, no_headroom, limit) else break
+    next = plan_leg(edit jumper, landing, no_headroom, limit, @until_drop) else break
     var both = copy leg.profile
     both.extend(next.profile)
     :stop_after(later) = both.judge(no_headroom, floor_bits) else break
@@ -205,8 +208,15 @@ fn is_climbing(stretch: Profile, stop: Size) -> Bool { 2 * stop >= stretch.halvi
 type Leg { profile: Profile, landing: Point? = none }
 
 // Whatever lies past a summit is worked out for nothing. So a leg is only long if a glance shows
-// the flight keeping below its peak, or climbing. Returns none if there's no room to jump.
-fn plan_leg(edit jumper: Jumper, from: Point, headroom: Height, limit: Steps) -> Leg? {
+// the flight keeping below its peak, or climbing. Under `until_drop` it ends before any halving
+// that might be the drop. Returns none if there's no room to jump.
+fn plan_leg(
+  edit jumper: Jumper,
+  from: Point,
+  headroom: Height,
+  limit: Steps,
+  until_drop: Bool,
+) -> Leg? {
   spec course = (old jumper).course(from.number.value())
   claim old jumper.luck.holds or not jumper.luck.holds
   claim if jumper.luck.holds and result is some(planned) {
@@ -218,16 +228,28 @@ fn plan_leg(edit jumper: Jumper, from: Point, headroom: Height, limit: Steps) ->
   if near.is_empty() { return none }
 
   floor_bits = jumper.tuning.floor_bits
-  var leg = Leg { profile: jumper.scout(from.number, near).0 }
+  ground = if until_drop { some(jumper.ground(from)) } else { none }
+  var (seen, safe_halvings) = jumper.scout(from.number, near, ground)
+  if safe_halvings is some(safe) {
+    if safe == 0 { return none }
+    seen = jumper.scout(from.number, Span.of_halvings(safe)).0
+  }
+
+  var leg = Leg { profile: seen }
   is_promising = match leg.profile.judge(headroom, floor_bits) {
     :clear => true
     :stop_after(stop) => is_climbing(leg.profile, stop)
   }
 
-  if is_promising {
+  if is_promising and safe_halvings is none {
     jumper.prepare(from.number.bit_length(), limit - from.steps)
     most = leg.profile.keep_clear(jumper.stride(from, limit), headroom, floor_bits)
-    jump = jumper.jump(from, most)
+    var jump = jumper.jump(from, most, ground)
+    if jump.safe_halvings is some(safe) {
+      if safe == 0 { panic("the glance was safe") }
+      jump = jumper.jump(from, Span.of_halvings(safe))
+    }
+
     leg = Leg { profile: jump.profile, landing: jump.landing }
   }
 

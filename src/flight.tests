@@ -248,3 +248,83 @@ test "so is a flight whose summits nearly tie, whether they rise or fall" {
   expect pilot.here.odd_steps == turns
   expect pilot.peak.steps == if gap > 0 { limit - bits } else { 1 }
 }
+
+// Returns a long start whose halvings follow an odd step just where these say so.
+fn with_parities(multiplier: Multiplier, parities: [Bool]) -> Nat {
+  one = Nat.from_u64(1)
+  var low = Nat.zero(), reached = Nat.zero(), factor = one
+  for done, is_odd in parities {
+    if reached.is_odd() != is_odd {
+      (low, reached) = (low.add(one.shl(done)), reached.add(factor))
+    }
+
+    if is_odd { factor = factor.mul(Nat.from_u64(multiplier)) }
+    reached = plain.after_halvings(reached, multiplier, 1).0
+  }
+
+  low.add(one.shl(parities.size + 200))
+}
+
+// Returns a start whose flight climbs this many bits, comes back, and keeps as little above its
+// start as it can. After `halvings` in all, it falls.
+fn skimming(multiplier: Multiplier, bits_up: Size, halvings: Size) -> Nat {
+  var parities = List<Bool>(), factor = Nat.from_u64(1), is_rising = true
+  for done in 0..halvings {
+    spare_bits = factor.bit_length() - 1 - done
+    if spare_bits >= bits_up { is_rising = false }
+    parities.push(is_rising or spare_bits == 0)
+    if parities[done] { factor = factor.mul(Nat.from_u64(multiplier)) }
+  }
+
+  with_parities(multiplier, parities + List.filled(bits_up + 128, false))
+}
+
+// This is 2^(443/7), rounded up. Seven odd steps and 443 halvings gain under one part in 2^66.
+const barely_rising: Multiplier = 11_243_416_450_733_715_989
+
+test "a flight that skims its start drops exactly where single steps do" {
+  multiplier: Multiplier = each(3, 5, 0x8000_0000_0000_0001, barely_rising)
+  jumper = Jumper(multiplier, Tuning { index_bits: 4, split_above: each(40, 8192) })
+  bits_up = each(0, 100)
+  for halvings in 0..1500 by 149 {
+    start = skimming(multiplier, bits_up, halvings)
+    flown = follow_with(start, jumper, 5000, until_drop: true)
+    expect flown.ending is :dropped
+    expect flown == plain_flight(start, multiplier, 5000, sees_cycles: true, until_drop: true)
+    for limit in max(0, flown.last.steps - 1)..=flown.last.steps {
+      expect follow_with(start, jumper, limit, until_drop: true)
+        == plain_flight(start, multiplier, limit, sees_cycles: true, until_drop: true)
+    }
+  }
+}
+
+test "a flight that dips below its start for a single step has dropped" {
+  for ones in 1..400 by 7 {
+    // The ones take it up, the zeros bring it just below its start, and more ones take it up again.
+    zeros = Nat.from_u64(3).pow(ones).bit_length() - ones
+    start =
+      with_parities(3, List.filled(ones, true) + List.filled(zeros, false) + List.filled(900, true))
+    flown = follow_with(start, Jumper(3, Tuning { index_bits: 4 }), 5000, until_drop: true)
+    expect flown.ending is :dropped and flown.last.steps == 2 * ones + zeros
+  }
+}
+
+test "a flight that skims its start takes hardly more moves for watching it" {
+  multiplier: Multiplier = each(3, 5, 0x8000_0000_0000_0001, barely_rising)
+  start = skimming(multiplier, 1000, 20_000)
+  (watched, unwatched) =
+    (moves_to_drop(start, multiplier, true), moves_to_drop(start, multiplier, false))
+  expect watched <= unwatched + 3 < 100
+}
+
+fn moves_to_drop(start: Nat, multiplier: Multiplier, until_drop: Bool) -> Int {
+  var jumper = Jumper(multiplier)
+  var pilot = Pilot(start, until_drop), moves = 0
+  while pilot.here.steps - pilot.here.odd_steps <= 20_000
+      or (until_drop and pilot.here.number.compare(start) >= 0) {
+    pilot.advance(edit jumper, 1_000_000)
+    moves += 1
+  }
+
+  moves
+}
