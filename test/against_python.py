@@ -11,9 +11,9 @@ if hasattr(sys, "set_int_max_str_digits"):
 
 
 # None of these flights has a cycle.
-def plain_report(start, multiplier, limit):
+def plain_report(start, multiplier, limit, until_drop):
     number, steps, odd_steps, peak, peak_step = start, 0, 0, start, 0
-    while number != 1 and steps < limit:
+    while number != 1 and steps < limit and not (until_drop and number < start):
         odd_steps += number & 1
         number = multiplier * number + 1 if number & 1 else number >> 1
         steps += 1
@@ -21,7 +21,9 @@ def plain_report(start, multiplier, limit):
             peak, peak_step = number, steps
 
     outcome = "reached 1" if number == 1 else f"unfinished, stopped at the step limit\nlast:    {number}"
-    return int(number != 1), (
+    if until_drop and number < start:
+        outcome = f"dropped below its start\nlast:    {number}"
+    return int(outcome.startswith("unfinished")), (
         f"start:   {start}\nrule:    {multiplier}n+1\noutcome: {outcome}\n"
         f"steps:   {steps} ({odd_steps} odd, {steps - odd_steps} even)\n"
         f"peak:    {peak} at step {peak_step}\n"
@@ -29,10 +31,12 @@ def plain_report(start, multiplier, limit):
 
 
 # Returns a number whose steps keep it near its starting height, so that records come and go.
-def hovering(rng, multiplier, halvings):
+# With `stays_above`, they don't take it below that height.
+def hovering(rng, multiplier, halvings, stays_above=False):
     low, landing, factor = 0, 0, 1
     for done in range(halvings):
         is_odd = rng.random() < (0.9 if factor.bit_length() <= done else 0.1)
+        is_odd |= stays_above and factor.bit_length() <= done + 1
         if landing & 1 != is_odd:
             low, landing = low + (1 << done), landing + factor
         if is_odd:
@@ -54,9 +58,14 @@ cases = [
     (rng.getrandbits(50_000), 7, 100_001),
     (rng.getrandbits(50_000), 2**64 - 1, 20_000),
     (2**50_000 - 1, 2**63 + 1, 55_000),
+    (hovering(rng, 3, 40_000, stays_above=True), 3, 100_000),
+    (hovering(rng, 5, 40_000, stays_above=True), 5, 60_000),
+    (rng.getrandbits(40_000) << 10_000 | 2**10_000 - 1, 3, 100_000),
+    (2**50_000 + 2**10_000 - 1, 1, 1000),
 ]
 for index, (start, multiplier, limit) in enumerate(cases):
     command = [os.environ["PROGRAM"], "-", "--full", f"--multiplier={multiplier}", f"--limit={limit}"]
-    run = subprocess.run(command, input=str(start), capture_output=True, text=True)
-    if (run.returncode, run.stdout) != plain_report(start, multiplier, limit):
-        sys.exit(f"case {index} differs from Python's report: {run.stderr}")
+    for flags in [[], ["--until-drop"]]:
+        run = subprocess.run(command + flags, input=str(start), capture_output=True, text=True)
+        if (run.returncode, run.stdout) != plain_report(start, multiplier, limit, bool(flags)):
+            sys.exit(f"case {index} {flags} differs from Python's report: {run.stderr}")
