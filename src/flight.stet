@@ -6,7 +6,7 @@ import big { Nat }
 import ./cycle { Cycle, Logbook }
 import ./jump { Jumper }
 import ./logarithm { Height }
-import ./model { are_all_below, are_tops_below, avoids_one, number_at }
+import ./model { are_all_below, are_tops_below, avoids_one, has_no_drop, number_at }
 import ./profile { Course, FloorBits, Profile }
 import ./rule { Multiplier, Point, Span, Steps }
 import ./word
@@ -33,6 +33,8 @@ pub fn follow(start: Nat, edit jumper: Jumper, limit: Steps, until_drop: Bool = 
     result.last.steps == limit and result.last.number.value() != 1
   }
 
+  claim if result.ending is :dropped { until_drop and result.last.number.value() < start.value() }
+
   // The rest hold unless a wrong number has passed its check, as `audit.Luck` explains.
   spec m = old jumper.multiplier
   spec first = start.value()
@@ -53,6 +55,12 @@ pub fn follow(start: Nat, edit jumper: Jumper, limit: Steps, until_drop: Bool = 
       and are_all_below(m, first, result.last.steps + 1, result.peak.number.value() + 1)
   }
 
+  // No number before the last is below the start, and the last is only if it's called a drop.
+  claim if jumper.luck.holds and until_drop {
+    has_no_drop(m, first, result.last.steps)
+      and (result.ending is :dropped) == (number_at(m, first, result.last.steps) < first)
+  }
+
   claim if jumper.luck.holds and result.ending is :cycle(found) {
     found.is_exact(m, first) and result.last.steps == found.end()
   }
@@ -64,8 +72,10 @@ pub fn follow(start: Nat, edit jumper: Jumper, limit: Steps, until_drop: Bool = 
 
   var pilot = Pilot.new(start, until_drop), logbook = Logbook.new(start)
   loop {
+    invariant pilot.until_drop == until_drop
     invariant if jumper.luck.holds {
       pilot.knows_its_peak(m)
+        and pilot.has_passed_no_drop(m)
         and pilot.here.steps <= limit
         and logbook.ends_before(pilot.here.steps)
     }
@@ -106,6 +116,8 @@ fn Pilot.advance(edit self, edit jumper: Jumper, limit: Steps) {
   require @here.steps < limit
   spec m = old jumper.multiplier
   proved require @here.number.value() != 1 and if jumper.luck.holds { @knows_its_peak(m) }
+  proved require if jumper.luck.holds { @has_not_dropped(m) }
+  claim if jumper.luck.holds { @has_passed_no_drop(m) }
   claim if jumper.luck.holds {
     old jumper.luck.holds and @knows_its_peak(m) and old @here.steps < @here.steps <= limit
   }
@@ -123,6 +135,7 @@ fn Pilot.advance(edit self, edit jumper: Jumper, limit: Steps) {
       proof if jumper.luck.holds {
         profile.clear_is_right(stretch, course, headroom, floor_bits, @peak.number.value())
         jump_passes_nothing(self, landing, m, floor_bits, stretch.halvings, 0, @peak.number.value())
+        jump_passes_no_drop(self, landing, m, stretch.halvings)
       }
 
       @here = landing
@@ -153,6 +166,11 @@ fn Pilot.climb(edit self, edit jumper: Jumper, take leg: Leg, first_stop: Size, 
     )
   }
 
+  proved require if jumper.luck.holds {
+    @has_not_dropped(m) and leg.is_safe_from(@here, m, @until_drop)
+  }
+
+  claim if jumper.luck.holds { @has_not_dropped(m) }
   claim if jumper.luck.holds {
     old jumper.luck.holds and @may_step(m) and old @here.steps <= @here.steps < limit
   }
@@ -166,6 +184,8 @@ fn Pilot.climb(edit self, edit jumper: Jumper, take leg: Leg, first_stop: Size, 
       old jumper.luck.holds
         and old @here.steps <= @here.steps
         and @is_bound_for(stop, leg, course, floor_bits, limit)
+        and @has_not_dropped(m)
+        and leg.is_safe_from(@here, m, @until_drop)
     }
 
     next = plan_leg(edit jumper, landing, no_headroom, limit, @until_drop) else break
@@ -180,6 +200,7 @@ fn Pilot.climb(edit self, edit jumper: Jumper, take leg: Leg, first_stop: Size, 
       profile.stop_is_right(both, course, no_headroom, floor_bits, later)
       later_summit_takes_over(course, stop, end, later)
       jump_passes_nothing(self, landing, m, floor_bits, end, course.top(stop), course.top(later))
+      jump_passes_no_drop(self, landing, m, end)
     }
 
     stop = later - leg.profile.halvings
@@ -198,6 +219,7 @@ fn Pilot.climb(edit self, edit jumper: Jumper, take leg: Leg, first_stop: Size, 
       floor_bits,
       limit,
     )
+    jump_passes_no_drop(foot, @here, m, leg.profile.halvings)
   }
 }
 
@@ -221,6 +243,7 @@ fn plan_leg(
   claim old jumper.luck.holds or not jumper.luck.holds
   claim if jumper.luck.holds and result is some(planned) {
     planned.is_right_from(from, course, jumper.tuning.floor_bits, limit)
+      and planned.is_safe_from(from, course.multiplier, until_drop)
   }
 
   reach = jumper.reach(from, limit)
@@ -230,6 +253,7 @@ fn plan_leg(
   floor_bits = jumper.tuning.floor_bits
   ground = if until_drop { some(jumper.ground(from)) } else { none }
   var (seen, safe_halvings) = jumper.scout(from.number, near, ground)
+  spec var looked = seen
   if safe_halvings is some(safe) {
     if safe == 0 { return none }
     seen = jumper.scout(from.number, Span.of_halvings(safe)).0
@@ -245,6 +269,7 @@ fn plan_leg(
     jumper.prepare(from.number.bit_length(), limit - from.steps)
     most = leg.profile.keep_clear(jumper.stride(from, limit), headroom, floor_bits)
     var jump = jumper.jump(from, most, ground)
+    spec looked = jump.profile
     if jump.safe_halvings is some(safe) {
       if safe == 0 { panic("the glance was safe") }
       jump = jumper.jump(from, Span.of_halvings(safe))
@@ -253,9 +278,12 @@ fn plan_leg(
     leg = Leg { profile: jump.profile, landing: jump.landing }
   }
 
-  proof model.spare_bits_keep_above(
-    course.multiplier, course.start, reach.halvings, leg.profile.halvings, floor_bits,
-  )
+  proof if jumper.luck.holds {
+    model.odd_steps_grow(course.multiplier, course.start, leg.profile.halvings, looked.halvings)
+    model.spare_bits_keep_above(
+      course.multiplier, course.start, reach.halvings, leg.profile.halvings, floor_bits,
+    )
+  }
 
   leg
 }
@@ -265,6 +293,7 @@ fn Pilot.step(edit self, multiplier: Multiplier) {
   claim @peak == if @here.number.value() > (old @peak).number.value() { @here } else { old @peak }
   claim @here.steps == old @here.steps + 1
   claim if (old self).may_step(multiplier) { @knows_its_peak(multiplier) }
+  claim if (old self).has_not_dropped(multiplier) { @has_passed_no_drop(multiplier) }
 
   @here.step(multiplier)
   if @here.number.compare(@peak.number) > 0 { @peak = @here }

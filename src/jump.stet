@@ -8,7 +8,7 @@ import big { Nat, limbs_value }
 import parallel
 import ./audit { Audit, Luck }
 import ./glide { Glider }
-import ./ground { Ground }
+import ./ground { Ground, none_are_safe, stretches_join }
 import ./ladder { Ladder }
 import ./limbs
 import ./logarithm { FineLog, one_bit }
@@ -44,6 +44,16 @@ pub spec fn Jump.is_right_from(self, from: Point, jumper: Jumper) -> Bool {
     and @profile.describes(jumper.course(from.number.value()))
 }
 
+// Does a jump from this number keep above any ground, for its safe halvings or else for all?
+pub spec fn is_watched(ground: Ground?, number: Int, safe_halvings: Size?, halvings: Int) -> Bool {
+  (safe_halvings else 0) <= halvings
+    and if ground is some(level) { level.is_safe_for(number, safe_halvings else halvings) }
+}
+
+pub spec fn Jump.is_watched(self, from: Point, ground: Ground?) -> Bool {
+  is_watched(ground, from.number.value(), @safe_halvings, @profile.halvings)
+}
+
 pub type Jumper {
   pub readonly multiplier: Multiplier,
   pub readonly tuning: Tuning,
@@ -54,7 +64,7 @@ pub type Jumper {
   log: FineLog,
 }
   claim @tables.multiplier == @multiplier and @odd.is_odd_step(@multiplier)
-  claim @log.word == @multiplier
+  claim @log.multiplier == @multiplier
 
 pub fn Jumper.new(multiplier: Multiplier, tuning: Tuning = Tuning {}) -> Jumper {
   claim result.multiplier == multiplier and result.luck.holds
@@ -74,6 +84,10 @@ pub spec fn Jumper.course(self, start: Int) -> Course {
 }
 
 pub fn Jumper.ground(self, from: Point) -> Ground { Ground(@log, from) }
+
+pub spec fn Jumper.suits(self, ground: Ground?) -> Bool {
+  ground is not some(level) or level.log.multiplier == @multiplier
+}
 
 // Gets ready for a number of this many bits. Without that a long jump is still right, but slow.
 pub fn Jumper.prepare(edit self, bits: Size, steps_left: Steps = Int.max_value()) {
@@ -138,7 +152,9 @@ pub fn Jumper.travel(edit self, from: Point, count: Steps) -> Point {
 
 // Goes on until either count of `most` is used up.
 pub fn Jumper.jump(edit self, from: Point, most: Span, ground: Ground? = none) -> Jump {
+  proved require @suits(ground)
   claim result.keeps_to(from, most)
+  claim if @luck.holds { result.is_watched(from, ground) }
   claim if @luck.holds { old @luck.holds and result.is_right_from(from, self) }
 
   run = streak.find(from.number, @multiplier)
@@ -156,7 +172,9 @@ pub fn Jumper.jump(edit self, from: Point, most: Span, ground: Ground? = none) -
 
 fn Jumper.ride(edit self, from: Point, run: Streak, ground: Ground?) -> Jump {
   proved require @multiplier == 3 or not run.is_ones
+  proved require @suits(ground)
   claim result.keeps_to(from, Span.of_halvings(run.count))
+  claim if @luck.holds { result.is_watched(from, ground) }
   claim if @luck.holds { old @luck.holds and result.is_right_from(from, self) }
 
   step = if run.is_ones { @odd } else { Profile.of_even() }
@@ -166,11 +184,17 @@ fn Jumper.ride(edit self, from: Point, run: Streak, ground: Ground?) -> Jump {
   audit.confirm(number.limbs, edit @luck)
   steps = step.repeated(run.count)
   proof if @luck.holds {
+    prove @course(from.number.value()).odd_steps(run.count) == run.span().odd_steps
     profile.streak_is_uniform(step, @course(from.number.value()), run.count)
     profile.describes_there(steps, @course(from.number.value()), run.count, 0)
   }
 
-  safe_halvings = if ground is some(level) { level.limit_streak(run) } else { none }
+  safe_halvings = if ground is some(level) {
+    level.limit_streak(run, proof_only(from.number))
+  } else {
+    none
+  }
+
   Jump { landing: from.after(run.span(), number), profile: steps, safe_halvings }
 }
 
@@ -178,6 +202,7 @@ fn Jumper.land(edit self, from: Point, trail: Trail, take words: List<u64>) -> J
   proved require trail.course() == @course(from.number.value())
   claim result.landing.halvings_since(from) == trail.done.halvings
   claim result.landing.odd_steps == from.odd_steps + trail.done.odd_steps
+  claim if @luck.holds { result.is_watched(from, trail.ground) }
   claim if @luck.holds { old @luck.holds and result.is_right_from(from, self) }
 
   number = limbs.to_nat(words)
@@ -191,7 +216,9 @@ fn Jumper.land(edit self, from: Point, trail: Trail, take words: List<u64>) -> J
 
 // Returns none if the stretch turns out to climb too far.
 fn Jumper.glide(edit self, from: Point, most: Span, ground: Ground? = none) -> Jump? {
+  proved require @suits(ground)
   claim if result is some(jump) { jump.keeps_to(from, most) }
+  claim if @luck.holds and result is some(jump) { jump.is_watched(from, ground) }
   claim if @luck.holds {
     old @luck.holds and if result is some(jump) { jump.is_right_from(from, self) }
   }
@@ -226,7 +253,12 @@ pub fn Jumper.scout(
   most: Span,
   ground: Ground? = none,
 ) -> (Profile, Size?) {
+  proved require @suits(ground)
   claim most.is_used_up_by(result.0.halvings, result.0.odd_steps)
+  claim if @luck.holds {
+    is_watched(ground, number.value(), result.1, result.0.halvings)
+  }
+
   claim if @luck.holds {
     old @luck.holds and result.0.describes(@course(number.value()))
   }
@@ -237,6 +269,15 @@ pub fn Jumper.scout(
   trail.audit.confirm(reached, edit @luck)
   found = trail.profile(@tables, edit @luck)
   proof if @luck.holds { low_words_suffice(found, self, number.limbs, most.words()) }
+  proof if @luck.holds and ground is some(level) {
+    low_words_are_as_safe(
+      level,
+      number.limbs,
+      most.words(),
+      trail.safe_halvings else found.halvings,
+    )
+  }
+
   (found, trail.safe_halvings)
 }
 

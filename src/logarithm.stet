@@ -2,6 +2,7 @@
 part proofs/logarithm
 
 import big { Nat, bit_size, power }
+import ./rule { Multiplier }
 
 // In units of 2^-64 of a bit.
 pub type Height = i128
@@ -54,27 +55,34 @@ inline fn log2_to(word: u64, places: Size, point: Size) -> i128 {
 
 // A logarithm to 112 places, in two parts. A Height won't do for finding a drop, since a multiplier
 // such as 2^(443/7), rounded up, can keep a flight above its start by less than a unit a step.
-pub type FineLog { pub readonly word: u64, high: HighPart, low: LowPart }
-  claim @word > 0 and (@high << part_bits) + @low <= log_of_power(@word, power(2, 2 * part_bits))
+pub type FineLog { pub readonly multiplier: Multiplier, high: HighPart, low: LowPart }
+  claim @high * power(2, part_bits) + @low <= log_of_power(@multiplier, power(2, 2 * part_bits))
 
 const part_bits = 56
 
 type HighPart = Int where 0 <= it < 64 << part_bits
 type LowPart = Int where 0 <= it < 1 << part_bits
 
-pub fn FineLog.new(word: u64) -> FineLog {
-  require word > 0
-  claim result.word == word
+pub fn FineLog.new(multiplier: Multiplier) -> FineLog {
+  claim result.multiplier == multiplier
 
-  log = log2_to(word, 2 * part_bits, 192)
-  FineLog { word, high: Int(log >> part_bits), low: Int(log % (1 << part_bits)) }
+  log = log2_to(multiplier, 2 * part_bits, 192)
+  FineLog { multiplier, high: Int(log >> part_bits), low: Int(log % (1 << part_bits)) }
 }
 
-// Returns the logarithm of the word to this power, rounded down to whole bits.
+// Returns the logarithm of the multiplier to this power, rounded down to whole bits.
 pub inline fn FineLog.times(self, exponent: Size) -> Int {
-  claim result >= 0 and power(2, result) <= power(@word, exponent)
+  claim result >= 0 and power(2, result) <= power(@multiplier, exponent)
 
-  Int((i128(@high) * exponent + ((i128(@low) * exponent) >> part_bits)) >> part_bits)
+  bits = Int((i128(@high) * exponent + ((i128(@low) * exponent) >> part_bits)) >> part_bits)
+  proof log_bounds_power(
+    @multiplier,
+    power(2, 2 * part_bits),
+    @high * power(2, part_bits) + @low,
+    exponent,
+    bits,
+  )
+  bits
 }
 
 // Returns a height that's below log2(peak / number), by no more than 11 units. It has to be that

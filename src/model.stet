@@ -61,6 +61,36 @@ pub spec fn avoids_one(multiplier: Multiplier, start: Int, count: Int) -> Bool {
   every step in 0..count { number_at(multiplier, start, step) != 1 }
 }
 
+// Are the flight's first `count` numbers all at least its start?
+pub spec fn has_no_drop(multiplier: Multiplier, start: Int, count: Int) -> Bool {
+  opaque
+  every step in 0..count { number_at(multiplier, start, step) >= start }
+}
+
+// Do the odd steps make up for the halvings, even without their added ones?
+pub spec fn affords(multiplier: Multiplier, halvings: Int, odd_steps: Int) -> Bool {
+  opaque
+  power(2, halvings) <= power(multiplier, odd_steps)
+}
+
+// Do they after each of these halvings from `number`, which was reached with the earlier steps?
+pub spec fn affords_all(
+  multiplier: Multiplier,
+  number: Int,
+  halvings: Int,
+  earlier_halvings: Int,
+  earlier_odd_steps: Int,
+) -> Bool {
+  opaque
+  every at in 1..halvings + 1 {
+    affords(
+      multiplier,
+      earlier_halvings + at,
+      earlier_odd_steps + odd_steps_in(multiplier, number, at),
+    )
+  }
+}
+
 // Is the number at least 2^floor_bits at first, and after each of these halvings?
 pub spec fn stays_above(
   multiplier: Multiplier,

@@ -6,7 +6,7 @@ part proofs/trail
 
 import big { limbs_value }
 import ./audit { Audit, Ledger, Luck }
-import ./ground { Ground }
+import ./ground { Ground, allowance_covers, fewer_are_safe }
 import ./logarithm { Height, one_bit }
 import ./lookup { Hop, Tables }
 import ./model
@@ -37,6 +37,13 @@ pub type Trail {
 }
   claim @audit.ledger.multiplier == @multiplier and @odd.is_odd_step(@multiplier)
   claim @audit.ledger.halvings == @done.halvings and @audit.ledger.odd_steps == @done.odd_steps
+  claim (@safe_halvings else 0) <= @done.halvings
+  claim if @ground is some(ground) {
+    ground.log.multiplier == @multiplier
+      and if @audit.ledger.is_on_course {
+        ground.is_safe_for(@audit.ledger.start, @safe_halvings else @done.halvings)
+      }
+  }
   claim every leg in @high_legs { leg.is_part_of(@audit.ledger) }
   claim if @audit.ledger.is_on_course {
     is_fair_bar(@bar, @course(), @done.halvings)
@@ -50,6 +57,7 @@ pub spec fn Trail.course(self) -> Course {
 // Is it the same jump's trail, once it has gone on until either count of `most` is used up?
 pub spec fn Trail.continues(self, earlier: Trail, most: Span) -> Bool {
   @course() == earlier.course()
+    and @ground == earlier.ground
     and most.is_used_up_by(
       @done.halvings - earlier.done.halvings,
       @done.odd_steps - earlier.done.odd_steps,
@@ -64,9 +72,10 @@ pub fn Trail.new(
   ground: Ground? = none,
 ) -> Trail {
   proved require odd.is_odd_step(multiplier)
+  proved require if ground is some(level) { level.log.multiplier == multiplier }
   claim result.course()
     == Course { multiplier, lift: odd.rise + one_bit, start: limbs_value(words) }
-  claim result.done == Span {}
+  claim result.done == Span {} and result.ground == ground
 
   Trail { multiplier, ground, odd, audit: Audit(multiplier, words) }
 }
@@ -81,6 +90,7 @@ pub inline fn Trail.add(
 ) {
   proved require audit.ledger.follows(@audit.ledger, length), tables.multiplier == @multiplier
   claim @audit.ledger.follows(old @audit.ledger, length) and @course() == (old self).course()
+  claim @ground == old @ground
 
   (start, first_audit) = (@done, @audit)
   end = start.plus(length)
@@ -92,6 +102,17 @@ pub inline fn Trail.add(
       and end.halvings > ground.allowance(start.odd_steps) {
     audit = first_audit
     safe_halvings = ground.limit_leg(tables, first_number(), edit audit, start, length)
+  } else {
+    proof if @ground is some(ground) and safe_halvings is none and audit.ledger.is_on_course {
+      fewer_are_safe(ground, @audit.ledger.start, start.halvings, start.halvings - 1)
+      allowance_covers(
+        ground,
+        @audit.ledger.start,
+        start.halvings,
+        end.halvings,
+        ground.behind.halvings + ground.allowance(start.odd_steps),
+      )
+    }
   }
 
   ceiling = @ceiling(@rise(start), length)

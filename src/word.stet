@@ -1,7 +1,7 @@
 // Takes single steps in a machine word, which allocates nothing and remembers no path.
 import big { Nat }
 import ./flight { Ending, Flight }
-import ./model { are_all_below, avoids_one, number_at, odd_steps_at }
+import ./model { are_all_below, avoids_one, has_no_drop, number_at, odd_steps_at }
 import ./rule { Multiplier, Point, Steps }
 
 // Returns none if the flight outgrows a word before its limit, or is bound for a cycle.
@@ -16,8 +16,12 @@ pub fn follow(
     flown.last.is_on_flight(multiplier, start)
       and avoids_one(multiplier, start, flown.last.steps)
       and flown.last.steps <= limit
-      and (flown.ending is :finished) == (flown.last.number.value() == 1)
-      and (flown.ending is :finished or (flown.ending is :unfinished and flown.last.steps == limit))
+      and (flown.ending is :dropped) == (until_drop and flown.last.number.value() < start)
+      and (flown.ending is :finished)
+        == (flown.last.number.value() == 1 and flown.ending is not :dropped)
+      and (flown.ending is :finished | :dropped
+        or (flown.ending is :unfinished and flown.last.steps == limit))
+      and if until_drop { has_no_drop(multiplier, start, flown.last.steps) }
   }
 
   claim if result is some(flown) {
@@ -79,11 +83,19 @@ fn Walk.land(self, ending: Ending) -> Flight {
 fn Walk.go(edit self, lowest: u64, limit: Steps) -> Stop {
   proved require @here.steps <= limit, lowest > 1
   claim @here.steps <= limit
+  claim if lowest >= @start and has_no_drop(@multiplier, @start, old @here.steps) {
+    has_no_drop(@multiplier, @start, @here.steps)
+  }
+
   claim if result is :too_low { @here.number < lowest }
   claim if result is :at_limit { @here.number >= lowest and @here.steps == limit }
 
   var landmark = @here
   while @here.number >= lowest {
+    invariant if lowest >= @start and has_no_drop(@multiplier, @start, old @here.steps) {
+      has_no_drop(@multiplier, @start, @here.steps)
+    }
+
     if @here.steps == limit { return :at_limit }
 
     if @here.number % 2 == 0 {

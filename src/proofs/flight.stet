@@ -1,4 +1,4 @@
-// Why a pilot's moves pass neither the finish, nor the limit, nor the peak.
+// Why a pilot's moves pass neither the finish, nor the limit, nor the peak, nor the drop.
 part of flight
 
 // The flight is right so far, and its numbers are all below the bound. That's just above the peak,
@@ -18,6 +18,23 @@ spec fn Pilot.knows_its_peak(self, m: Multiplier) -> Bool { @is_right(m, 0) }
 
 spec fn Pilot.may_step(self, m: Multiplier) -> Bool {
   @here.number.value() != 1 and @is_right(m, model.next(m, @here.number.value()))
+}
+
+// The number that it's at may be the drop.
+spec fn Pilot.has_passed_no_drop(self, m: Multiplier) -> Bool {
+  not @until_drop or has_no_drop(m, @start.value(), @here.steps)
+}
+
+spec fn Pilot.has_not_dropped(self, m: Multiplier) -> Bool {
+  not @until_drop or has_no_drop(m, @start.value(), @here.steps + 1)
+}
+
+spec fn is_afforded(from: Point, m: Multiplier, halvings: Int) -> Bool {
+  model.affords_all(m, from.number.value(), halvings, from.steps - from.odd_steps, from.odd_steps)
+}
+
+spec fn Leg.is_safe_from(self, from: Point, m: Multiplier, until_drop: Bool) -> Bool {
+  not until_drop or is_afforded(from, m, @profile.halvings)
 }
 
 spec fn Leg.is_right_from(
@@ -87,6 +104,31 @@ proof fn jump_passes_nothing(
     model.steps_add(m, start, done, step - done)
     model.tops_bound_all(m, number, halvings, bound, step - done)
     model.floor_bounds_all(m, number, room, floor_bits, halvings, step - done)
+  }
+}
+
+proof fn jump_passes_no_drop(pilot: Pilot, landing: Point, m: Multiplier, room: Int) {
+  spec halvings = landing.halvings_since(pilot.here)
+
+  require pilot.here.is_on_flight(m, pilot.start.value()), pilot.has_not_dropped(m)
+  require landing.is_landing_from(pilot.here, m), halvings <= room
+  require not pilot.until_drop or is_afforded(pilot.here, m, room)
+
+  claim Pilot { ..pilot, here: landing }.has_not_dropped(m)
+
+  (start, number, done) = (pilot.start.value(), pilot.here.number.value(), pilot.here.steps)
+  if pilot.until_drop {
+    prove every at in 0..halvings + 1 { model.after_halvings(m, number, at) >= start } by {
+      count = at + model.odd_steps_in(m, number, at)
+      model.halvings_are_steps(m, number, at)
+      model.steps_add(m, start, done, count)
+      if at > 0 { model.afforded_is_no_drop(m, start, done + count) }
+    }
+
+    prove every step in done..landing.steps + 1 { number_at(m, start, step) >= start } by {
+      model.steps_add(m, start, done, step - done)
+      model.landings_bound_all(m, number, halvings, start, step - done)
+    }
   }
 }
 

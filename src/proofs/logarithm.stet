@@ -298,3 +298,28 @@ proof fn squared_log(word: Int, count: Int, point: Int, mantissa: Int, height: I
   log_compares(word, power(2, count), height)
   log_compares(word, power(2, count), height + 2)
 }
+
+// If log / unit is no more than the number's logarithm, its multiples are no more than its powers'.
+proof fn log_bounds_power(number: Int, unit: Int, log: Int, exponent: Int, bits: Int) {
+  require number > 0, unit > 0, exponent >= 0, bits >= 0
+  require 0 <= log <= log_of_power(number, unit), bits * unit <= log * exponent
+  claim power(2, bits) <= power(number, exponent)
+
+  log_compares(number, unit, log)
+  raise_both(power(2, log), power(number, unit), exponent)
+  raise_power(2, log, exponent)
+  raise_power(number, unit, exponent)
+  raise_power(number, exponent, unit)
+  raise_power(2, bits, unit)
+  big.power_of_two_is_monotonic(bits * unit, log * exponent)
+  if power(number, exponent) < power(2, bits) {
+    raise_strictly(power(number, exponent), power(2, bits), unit)
+  }
+}
+
+proof fn raise_strictly(low: Int, high: Int, exponent: Int) {
+  require 0 < low < high, exponent > 0
+  claim power(low, exponent) < power(high, exponent)
+
+  if exponent > 1 { raise_strictly(low, high, exponent - 1) }
+}

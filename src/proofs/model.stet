@@ -169,3 +169,47 @@ pub proof fn floor_bounds_all(
     halvings_are_steps(m, start, halvings - 1)
   }
 }
+
+pub proof fn affords_less(m: Multiplier, most: Int, least: Int, halvings: Int, odd_steps: Int) {
+  require 0 <= halvings <= most, 0 <= least <= odd_steps, power(2, most) <= power(m, least)
+  claim affords(m, halvings, odd_steps)
+
+  big.power_of_two_is_monotonic(halvings, most)
+  big.exponents_add(m, least, odd_steps - least)
+}
+
+proof fn added_ones_only_raise(m: Multiplier, start: Int, step: Int) {
+  require start >= 0, step >= 0
+
+  spec odd_steps = odd_steps_at(m, start, step)
+  claim 0 <= odd_steps <= step
+  claim number_at(m, start, step) * power(2, step - odd_steps) >= start * power(m, odd_steps)
+
+  if step > 0 { added_ones_only_raise(m, start, step - 1) }
+}
+
+pub proof fn afforded_is_no_drop(m: Multiplier, start: Int, step: Int) {
+  spec odd_steps = odd_steps_at(m, start, step)
+
+  require start >= 0, step >= 0, affords(m, step - odd_steps, odd_steps)
+
+  claim number_at(m, start, step) >= start
+
+  added_ones_only_raise(m, start, step)
+  mul_monotonic(power(2, step - odd_steps), power(m, odd_steps), start)
+}
+
+// Only a halving leads downward.
+pub proof fn landings_bound_all(m: Multiplier, start: Int, halvings: Int, bound: Int, step: Int) {
+  require start >= 0, halvings >= 0, 0 <= step <= halvings + odd_steps_in(m, start, halvings)
+  require every at in 0..halvings + 1 { after_halvings(m, start, at) >= bound }
+  decreases halvings
+  claim number_at(m, start, step) >= bound
+
+  if halvings > 0 {
+    earlier = halvings - 1 + odd_steps_in(m, start, halvings - 1)
+    landings_bound_all(m, start, halvings - 1, bound, min(step, earlier))
+    halvings_are_steps(m, start, halvings - 1)
+    halvings_are_steps(m, start, halvings)
+  }
+}

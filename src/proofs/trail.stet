@@ -228,7 +228,7 @@ proof fn survey_goes_on(trail: Trail, before: Profile, next: Profile, total: Pro
   cutoff_may_rise(total, trail.course(), trail.least_wanted(before), trail.least_wanted(total))
 }
 
-proof fn zeros_are_halved(m: Multiplier, word: u64, zeros: Int) {
+pub proof fn zeros_are_halved(m: Multiplier, word: u64, zeros: Int) {
   require 0 <= zeros <= word.trailing_zeros(), zeros < 64
   claim model.after_halvings(m, word, zeros) == word >> zeros
     and model.odd_steps_in(m, word, zeros) == 0
@@ -283,7 +283,7 @@ proof fn odd_step_is_surveyed(
   survey_goes_on(trail, before, trail.odd, total)
 }
 
-proof fn wrapping_keeps_low_bits(m: Multiplier, low: u64, bits: BitCount) {
+pub proof fn wrapping_keeps_low_bits(m: Multiplier, low: u64, bits: BitCount) {
   require low % 2 == 1
 
   spec exact = model.after_halvings(m, low, 1)
