@@ -72,7 +72,6 @@ pub fn follow(start: Nat, edit jumper: Jumper, limit: Steps, until_drop: Bool = 
 
   var pilot = Pilot.new(start, until_drop), logbook = Logbook.new(start)
   loop {
-    invariant pilot.until_drop == until_drop
     invariant if jumper.luck.holds {
       pilot.knows_its_peak(m)
         and pilot.has_passed_no_drop(m)

@@ -110,6 +110,8 @@ inline fn Ground.limit_hop(self, word: u64, halvings: BitCount) -> Size? {
   var low = word, at = Span {}
   loop {
     invariant is_stepping(m, word, at.halvings, at.odd_steps, low, halvings - at.halvings)
+
+    // The halving after an odd step is only judged on the next turn, with the zeros that follow it.
     invariant @is_safe_for(word, at.halvings - 1)
 
     allowance = @allowance(at.odd_steps)

@@ -8,7 +8,7 @@ import big { Nat, limbs_value }
 import parallel
 import ./audit { Audit, Luck }
 import ./glide { Glider }
-import ./ground { Ground, none_are_safe, stretches_join }
+import ./ground { Ground, stretches_join }
 import ./ladder { Ladder }
 import ./limbs
 import ./logarithm { FineLog, one_bit }
@@ -184,7 +184,6 @@ fn Jumper.ride(edit self, from: Point, run: Streak, ground: Ground?) -> Jump {
   audit.confirm(number.limbs, edit @luck)
   steps = step.repeated(run.count)
   proof if @luck.holds {
-    prove @course(from.number.value()).odd_steps(run.count) == run.span().odd_steps
     profile.streak_is_uniform(step, @course(from.number.value()), run.count)
     profile.describes_there(steps, @course(from.number.value()), run.count, 0)
   }

@@ -6,7 +6,7 @@ part proofs/trail
 
 import big { limbs_value }
 import ./audit { Audit, Ledger, Luck }
-import ./ground { Ground, allowance_covers, fewer_are_safe }
+import ./ground { Ground, allowance_covers }
 import ./logarithm { Height, one_bit }
 import ./lookup { Hop, Tables }
 import ./model
@@ -104,7 +104,6 @@ pub inline fn Trail.add(
     safe_halvings = ground.limit_leg(tables, first_number(), edit audit, start, length)
   } else {
     proof if @ground is some(ground) and safe_halvings is none and audit.ledger.is_on_course {
-      fewer_are_safe(ground, @audit.ledger.start, start.halvings, start.halvings - 1)
       allowance_covers(
         ground,
         @audit.ledger.start,

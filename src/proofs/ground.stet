@@ -18,7 +18,6 @@ pub proof fn allowance_covers(ground: Ground, number: Int, from: Int, to: Int, m
       ground.behind.odd_steps + odd_steps_in(m, number, at),
     )
   } by {
-    model.odd_steps_grow(m, number, from, at)
     model.affords_less(
       m,
       most,
@@ -27,16 +26,6 @@ pub proof fn allowance_covers(ground: Ground, number: Int, from: Int, to: Int, m
       ground.behind.odd_steps + odd_steps_in(m, number, at),
     )
   }
-}
-
-pub proof fn fewer_are_safe(ground: Ground, number: Int, many: Int, few: Int) {
-  require ground.is_safe_for(number, many), few <= many
-  claim ground.is_safe_for(number, few)
-}
-
-pub proof fn none_are_safe(ground: Ground, number: Int, few: Int) {
-  require few <= 0
-  claim ground.is_safe_for(number, few)
 }
 
 // A stretch may be judged by any number that has its low bits.
@@ -85,7 +74,6 @@ proof fn ones_are_safe(ground: Ground, number: Int, count: Int, most: Int) {
       ground.behind.odd_steps + odd_steps_in(3, number, at),
     )
   } by {
-    model.odd_steps_grow(3, number, at, count)
     model.affords_less(
       3,
       most,
@@ -93,15 +81,7 @@ proof fn ones_are_safe(ground: Ground, number: Int, count: Int, most: Int) {
       ground.behind.halvings,
       ground.behind.odd_steps,
     )
-    odd_steps_pay_their_way(ground.behind.halvings, ground.behind.odd_steps, at)
   }
-}
-
-proof fn odd_steps_pay_their_way(halvings: Int, odd_steps: Int, count: Int) {
-  require halvings >= 0, odd_steps >= 0, count >= 0, model.affords(3, halvings, odd_steps)
-  claim model.affords(3, halvings + count, odd_steps + count)
-
-  if count > 0 { odd_steps_pay_their_way(halvings, odd_steps, count - 1) }
 }
 
 // The state of `limit_hop`, `done` halvings into the hop.

@@ -24,13 +24,6 @@ proof fn low_words_are_as_safe(ground: Ground, words: [u64], count: Size, halvin
   if count < words.size {
     big.value_split_at_limb(words, count)
     big.limb_place_value(count)
-    big.congruent_by_multiple(
-      limbs_value(words),
-      low,
-      limbs_value(words[count..]),
-      big.power(2, 64 * count),
-    )
-    none_are_safe(ground, limbs_value(words), 0)
     stretches_join(ground, limbs_value(words), 0, ground, low, 64 * count, halvings)
   }
 }

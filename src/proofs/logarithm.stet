@@ -308,9 +308,6 @@ proof fn log_bounds_power(number: Int, unit: Int, log: Int, exponent: Int, bits:
   log_compares(number, unit, log)
   raise_both(power(2, log), power(number, unit), exponent)
   raise_power(2, log, exponent)
-  raise_power(number, unit, exponent)
-  raise_power(number, exponent, unit)
-  raise_power(2, bits, unit)
   big.power_of_two_is_monotonic(bits * unit, log * exponent)
   if power(number, exponent) < power(2, bits) {
     raise_strictly(power(number, exponent), power(2, bits), unit)

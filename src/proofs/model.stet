@@ -175,7 +175,6 @@ pub proof fn affords_less(m: Multiplier, most: Int, least: Int, halvings: Int, o
   claim affords(m, halvings, odd_steps)
 
   big.power_of_two_is_monotonic(halvings, most)
-  big.exponents_add(m, least, odd_steps - least)
 }
 
 proof fn added_ones_only_raise(m: Multiplier, start: Int, step: Int) {
@@ -196,7 +195,6 @@ pub proof fn afforded_is_no_drop(m: Multiplier, start: Int, step: Int) {
   claim number_at(m, start, step) >= start
 
   added_ones_only_raise(m, start, step)
-  mul_monotonic(power(2, step - odd_steps), power(m, odd_steps), start)
 }
 
 // Only a halving leads downward.
