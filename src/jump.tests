@@ -101,14 +101,15 @@ test "a glide, a leap or a scout with wrong products gives no answer" {
   jumper.ladder = Ladder(7, 64)
   jumper.prepare(1000)
   from = Point { number: plain.random_number(1, 1000) }
+  ground = each(none, some(jumper.ground(from)))
   expect plain.fails_its_check(() => {
     var own = copy jumper
-    _ = own.jump(from, Span.of_halvings(500))
+    _ = own.jump(from, Span.of_halvings(500), ground)
   })
 
   expect plain.fails_its_check(() => {
     var own = copy jumper
-    _ = own.scout(from.number, Span.of_halvings(500))
+    _ = own.scout(from.number, Span.of_halvings(500), ground)
   })
 }
 
