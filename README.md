@@ -28,11 +28,27 @@ Follows a number under the rule of halving it when it's even, and tripling it an
 - **The start** is a number above 0, in decimal or after `0x` in hexadecimal, or a formula with `+`, `-`, `*` and `^` and no parentheses. `-` reads it from standard input. A power of 2^48 bits or more is refused. **A smaller one can still use up the memory,** and the system may then kill the program, with no message and no exit 102. `k^k^k^k --over 0..3` can end that way.
 - **`-m`, `--multiplier`** replaces the 3 with any odd number from 1 to 2^64 - 1.
 - **`-l`, `--limit`** is the most steps to take. By default that's a million, and 50 more for each bit of the start. A run that hits it is unfinished, which says nothing about where the flight would go.
+- **`--until-drop`** ends a flight at its first number that's smaller than its start, as described below.
 - **`--full`** prints every digit. Otherwise a number of over 60 digits shows 20 at each end.
 
 Each halving is a step, and so is each multiply-and-add. A flight ends at its first 1, or at the first number that it has been at before. The peak may be the start, which is step 0.
 
-The exit code is 0 for reaching 1 or a cycle, 1 for unfinished, 2 for wrong input, 3 if the report couldn't be written, 101 if one of the program's own checks failed, and 102 if the system refused it memory.
+The exit code is 0 for reaching 1, a drop or a cycle, 1 for unfinished, 2 for wrong input, 3 if the report couldn't be written, 101 if one of the program's own checks failed, and 102 if the system refused it memory.
+
+## Stopping times
+`--until-drop` gives a start's stopping time, which is the steps that it takes to get below itself.
+
+    $ ./hailstone 27 --until-drop
+    start:   27
+    rule:    3n+1
+    outcome: dropped below its start
+    last:    23
+    steps:   96 (37 odd, 59 even)
+    peak:    9232 at step 77
+
+The counts and the peak cover only the steps up to the drop. Coming back to exactly the start isn't one. A start of 2 drops to 1, and a start of 1 reaches 1. A flight that closes a cycle or hits its limit without having dropped is reported as usual, and a drop on the last allowed step isn't unfinished.
+
+The flight still jumps, and each step costs about what it does without the option. One that's built to stay within a few bits of its start for millions of steps can take up to half as long again.
 
 ## Surveys
 `--over A..B` follows one start for each k from A to B, where 0 ≤ A ≤ B ≤ 2^64 - 1. In the formula, `k` may stand wherever a numeral may. Fields are separated by one tab, and are lined up here.
@@ -50,9 +66,9 @@ The exit code is 0 for reaching 1 or a cycle, 1 for unfinished, 2 for wrong inpu
     # unfinished: 1, first at k=3
     # skipped: 1, first at k=0
 
-- **A row** has the figures that its start has alone, and the other options apply to each flight. `odd` counts the odd steps, and `at` is the peak's step. A start that isn't above 0 is skipped.
-- **A record** is set by a flight that reaches 1, if its steps or its peak exceed those of every earlier one that did. After any unfinished flight it ends in `?`, since that one might yet beat it. **`--records`** leaves out the rows that set none.
-- **The summary** counts each outcome, and each distinct cycle. A survey that stops early has none.
+- **A row** has the figures that its start has alone, and the other options apply to each flight. `odd` counts the odd steps, and `at` is the peak's step. A start that isn't above 0 is skipped. Under `--until-drop` each flight is measured against its own start, and its outcome may be `dropped`.
+- **A record** is set by a flight that reaches 1 or drops, if its steps or its peak exceed those of every earlier one that did either. After any unfinished flight it ends in `?`, since that one might yet beat it. **`--records`** leaves out the rows that set none.
+- **The summary** counts each outcome, and each distinct cycle. Drops come after `reached 1`, and before the cycles. A survey that stops early has none.
 
 The exit code is 1 if any flight was unfinished. A power of 2^48 bits or more stops the survey with 2, and a message that names its k. Output that can't be written stops it with 3.
 
@@ -64,6 +80,7 @@ A number's lowest h bits decide all of its steps up to the h-th halving, and tho
 - src/jump.stet makes jumps from hops, and long jumps from shorter ones, so that the time grows little faster than the number's length. A long jump has a standard count of odd steps (src/ladder.stet). So its factor is known ahead, and other cores multiply the high words while the low ones are followed.
 - While a flight falls, src/glide.stet works out only the bits that decide the next steps. src/streak.stet takes a run of zeros, or of ones under 3n+1, in one go.
 - src/trail.stet and src/profile.stet bound how high a jump would climb. If it might hide the peak, src/flight.stet stops it short, and takes a single step onto the summit. Below 2^64 every step is single, and src/word.stet takes them in a machine word if the whole flight fits one.
+- src/ground.stet watches for a drop. None can come while multiplier^(odd steps) is at least 2^(halvings), so a jump is cut short just before that fails. A single step follows, and only a comparison of whole numbers declares a drop.
 - src/product.stet multiplies by Fourier transforms in floating point. src/numerals.stet reads decimal with it, and src/digits.stet writes it.
 - src/survey.stet follows a family, whose flights share only the tables. src/records.stet judges each one, and src/tally.stet counts it.
 
@@ -80,7 +97,7 @@ These times are from four cores of a 2.7 GHz Xeon with AVX-512. One core takes a
 
 ## What's checked as it runs
 The glide, the transforms and a hop's pass work in floats, and none of them is proved exact. So their results are checked in whole numbers, modulo the prime 2^56 - 5, as in casting out nines. If a check fails, the program prints no report and exits with 101. The checks add about 5% to the times above.
-- **Every jump.** src/audit.stet applies each hop or streak to the remainder of the jump's first number, and the landing has to have the remainder that results. So does a stretch that's only looked at, or is walked again to find its summit.
+- **Every jump.** src/audit.stet applies each hop or streak to the remainder of the jump's first number, and the landing has to have the remainder that results. So does a stretch that's only looked at, or is walked again to find its summit or a drop.
 - **Every long decimal numeral** that's read or written in full, and a formula's products and powers, unless a shift is all that they need.
 
 The check of a jump is much weaker under the 128 multipliers that are multiples of that prime, of which the least is 72057594037927931. There each odd step wipes out the remainder, so an error before a jump's last odd step can pass unnoticed.
@@ -94,15 +111,17 @@ The claims of `follow` in src/flight.stet compare a flight with the single steps
 - The last number and the counts of odd and even steps are those of single steps.
 - The peak is the flight's largest number, at the step that first reached it.
 - The flight passes neither a 1 nor its limit.
+- Under `--until-drop`, no number before the last is below the start, and the flight is called dropped just if the last one is.
 - A cycle that's reported is real, no number repeats before it closes, and its entry, length and smallest number are exact.
 
 These have no condition:
 - A single step follows the rule exactly. Each table entry, and each hop, has the effect and the counts of its single steps.
 - A flight is only called finished if its last number is 1. It's only called unfinished if its step count is exactly the limit, and its last number isn't 1.
-- The logarithms that judge a jump's height are within their stated errors. They use no floats.
+- A flight is only called dropped under `--until-drop`, and only if its last number is below its start.
+- The logarithms that judge a jump's height are within their stated errors, and the one that watches for a drop is never too high. They use no floats.
 - A reel's digits stay below 2^50, however they round. The lowest is read through its bits, which the proof can't follow, so its size is checked each time.
 - A start that's accepted is above 0.
-- Of the flights that it's given, src/records.stet marks just those that reach 1 and beat every earlier one that did, in steps or in the whole peak. A record is in doubt just if an earlier flight was unfinished.
+- Of the flights that it's given, src/records.stet marks just those that reach 1 or drop, and beat every earlier one that did either, in steps or in the whole peak. A record is in doubt just if an earlier flight was unfinished.
 - A survey that runs to its end counts each k once. Each outcome that it counted has one line, with the right count and first k, and the counts add up to the size of the range.
 
 The proofs are about runs that give an answer, and don't show that a run ends or passes its checks. They begin once the start has been read, and stop before the report is worded. They take the claims of std and lib `big` as given. Their lemmas are in src/proofs/.
@@ -113,7 +132,7 @@ The proofs are about runs that give an answer, and don't show that a run ends or
 - That a survey passes each flight on to be judged and shown, and counts it under the right outcome.
 - The summary's order, the rows that `--records` keeps, and the exit code.
 - Reading the options and the formula, the default limit, and the report's wording and digits.
-- Speed: that a flight jumps at all, that it still does when its summits nearly tie, and that a formula of many parts is read quickly.
+- Speed: that a flight jumps at all, that it still does when its summits nearly tie or it skims its start on the way to a drop, and that a formula of many parts is read quickly.
 - A survey's speed and memory, and that its rows don't wait.
 
-The tests also compare whole flights with a plain version that takes one step at a time, on generated starts, multipliers and limits, on near ties for the peak, and with jumps allowed on small numbers too. Others put in wrong bits and wrong products, to see that the checks catch them. The scripts in test/ compare the built program with Python on flights of up to 60,000 bits, on whole surveys and on long formulas, and with known figures on up to 32 million bits and a million starts. Their time limits are for the optimized build, which `stet test --thorough --scripts` makes.
+The tests also compare whole flights with a plain version that takes one step at a time, on generated starts, multipliers and limits, on near ties for the peak, on flights that skim their starts, with and without `--until-drop`, and with jumps allowed on small numbers too. Others put in wrong bits and wrong products, to see that the checks catch them. The scripts in test/ compare the built program with Python on flights of up to 60,000 bits, on whole surveys and on long formulas, and with known figures on up to 32 million bits and a million starts. Their time limits are for the optimized build, which `stet test --thorough --scripts` makes.
