@@ -107,29 +107,31 @@ Before any check, a transform's product is worked out again without floats unles
 That no part of a jump overruns its length is checked on every call too, and so are indexes and overflow wherever they aren't proved.
 
 ## What's proved
-The claims of `follow` in src/flight.stet compare a flight with the single steps of src/model.stet, for every start, multiplier and limit, alone or in a survey. They have one condition, which is that **no wrong result has passed its check**. It's proved that one could only pass if its error were an exact multiple of the prime, which is true of about one random error in 7 × 10^16, except under those 128 multipliers.
+For every start, multiplier and limit, a flight gives the same figures as taking one step at a time. That has one condition, which is that **no wrong result has passed the checks above**. It's proved that one could only pass if its error were an exact multiple of their prime. About one random error in 7 × 10^16 is, but far more are under the 128 multipliers whose check is weak.
 - The last number and the counts of odd and even steps are those of single steps.
 - The peak is the flight's largest number, at the step that first reached it.
 - The flight passes neither a 1 nor its limit.
-- Under `--until-drop`, no number before the last is below the start, and the flight is called dropped just if the last one is.
+- Under `--until-drop`, no number before the last is below the start. The flight is called dropped if the last one is below it, and not otherwise.
 - A cycle that's reported is real, no number repeats before it closes, and its entry, length and smallest number are exact.
 
 These have no condition:
-- A single step follows the rule exactly. Each table entry, and each hop, has the effect and the counts of its single steps.
-- A flight is only called finished if its last number is 1. It's only called unfinished if its step count is exactly the limit, and its last number isn't 1.
-- A flight is only called dropped under `--until-drop`, and only if its last number is below its start.
-- The logarithms that judge a jump's height are within their stated errors, and the one that watches for a drop is never too high. They use no floats.
-- A reel's digits stay below 2^50, however they round. The lowest is read through its bits, which the proof can't follow, so its size is checked each time.
 - A start that's accepted is above 0.
-- Of the flights that it's given, src/records.stet marks just those that reach 1 or drop, and beat every earlier one that did either, in steps or in the whole peak. A record is in doubt just if an earlier flight was unfinished.
+- A flight is only said to have reached 1 if its last number is 1. It's only called unfinished if its step count is exactly the limit, and its last number isn't 1.
+- A flight is only called dropped under `--until-drop`, and only if its last number is below its start.
+- A flight that's judged for records gets one exactly when it reaches 1 or drops, and beats every earlier one that did either, in steps or in peak. The record has a `?` exactly when an earlier flight was unfinished.
 - A survey that runs to its end counts each k once. Each outcome that it counted has one line, with the right count and first k, and the counts add up to the size of the range.
+- A single step follows the rule exactly. Each table entry, and each hop, has the effect and the counts of its single steps.
+- The logarithms that judge a jump's height are within their stated errors, and the one that watches for a drop is never too high. They use no floats.
+- The floats that hold a number during a hop stay below 2^50, however they round. The lowest one's size is also checked each time that it's read.
 
-The proofs are about runs that give an answer, and don't show that a run ends or passes its checks. They begin once the start has been read, and stop before the report is worded. They take the claims of std and lib `big` as given. Their lemmas are in src/proofs/.
+The proofs begin once the start and the options have been read, and stop before the report is worded. They cover each flight of a survey, but not the code that gives it its start and options and passes its result on. They don't show that a run ends or passes its checks, and they take the claims of std and lib `big` as given.
+
+A flight's claims are on `follow` in src/flight.stet, the single steps are defined in src/model.stet, and the lemmas are in src/proofs/.
 
 ## What's only tested
 - That the long arithmetic is right, so that the checks pass. It's compared with lib `big`'s, and the glide's error bound with exact fractions.
-- That a cycle is noticed on the step that closes it. The proofs would allow such a flight to be called unfinished.
-- That a survey passes each flight on to be judged and shown, and counts it under the right outcome.
+- That a cycle of numbers below 2^64, as every known one is, is noticed on the step that closes it. The proofs would allow its flight to be called unfinished. A cycle with a larger number can be noticed late, so the limit could come first.
+- That a survey's row has the figures that its start has alone, with the options that were asked for, and that each flight is judged for records and counted under the right outcome.
 - The summary's order, the rows that `--records` keeps, and the exit code.
 - Reading the options and the formula, the default limit, and the report's wording and digits.
 - Speed: that a flight jumps at all, that it still does when its summits nearly tie or it skims its start on the way to a drop, and that a formula of many parts is read quickly.
