@@ -27,3 +27,31 @@ I found two bugs, and no wrong count, peak, cycle or digit.
 ### Known gaps, for the owner to decide
 - **The 128 multipliers whose check is weak.** README.md says that an error could pass unnoticed under a multiple of 2^56 - 5, but the report itself gives no warning. Some thousands of the flights above had such a multiplier, and all were right.
 - **A survey under `--records` outlives its reader.** `hailstone k --over 319804831..1000000000000 --until-drop --records | (sleep 3; head -1)` ran for 9 s after its reader had gone. NOTES.md allows that, but it keeps a core and a pipeline busy until the next record, and those get rarer.
+
+## 2027-01-08, a second look, of 6bd4d37
+I found two bugs, both slow surveys, and no wrong count, peak, record or digit. The code hasn't changed since the review above, so its bugs still stand.
+
+### What I tried
+- About 1,100 long flights, with whole reports compared against a separate program on GMP. Most starts had 200,000 to 10 million bits, and were built to rise and fall in saw teeth, plateaus and bursts of many lengths. They ran with and without AVX-512, on one core and on four. None was slow.
+- About 5,300 patterned numerals against GMP, read and written in full or shortened, most with lengths on and beside those where a numeral is split. Also all 143 million digits of `3^300000000`, the shortened digits of `2^5000000000` and `9^9^9`, and the time to square patterned numbers of 80 million bits.
+- About 36,000 formulas with `k`, towers, zeros and odd spacing, against Python. Only their values and skipped starts were compared.
+- Signals during a flight or a survey, pipes that don't block, a limit on file size, and limits on memory, which gave 102 or a report.
+- The time that `--until-drop` adds to eight long flights, which was none, and the time and memory of long surveys.
+
+### Bugs
+The times are from one machine, on which `k --over 1..1000000 --records` takes 1 s, as README.md says. The answers were right as far as I compared them.
+
+**1. A survey whose numbers are a little over 64 bits is about ten times slower than taking single steps.** That's the usual case under 5n+1, with the low limit that README.md advises.
+- Input: `hailstone k --over 1..1000000 -m 5 -l 1000 --records`.
+- Right answer: the table in well under a minute. SPEC.md has single steps as the slow way, and a plain program that takes every one of them in GMP gives the same rows and totals in 36 s.
+- What it did: it took 368 s. For 10,000 of these starts, limits of 200, 500, 1,000 and 100,000 took 0.07, 1.9, 4.3 and 12 s. So the first thousand steps cost over a third as much as a hundred thousand.
+- 3n+1 does the same. `2^71+k --over 1..10000 --records` took 2.9 s and `2^200+k` took 5.9 s, where single steps took 0.4 and 0.7 s. README.md's 0.1 ms a flight holds at `2^64+k`, which took 1.4 s.
+
+**2. A survey of an enormous number's neighbours takes minutes or seconds, depending on which number it is and how it's written.**
+- Input: `hailstone 10^1000000+k --over 1..20000 --until-drop`.
+- Right answer: the table in about 12 s, which is what `2^3321928+k` takes. Those starts are as long, and their flights have the same steps, never more than 171.
+- What it did: it took 149 s.
+- Over 1..2000 with `--records`, `2^3321928+k` took 1 s, and `10^1000000+k` and `3^2095903+k` took 8 s each. A random number of that length, followed by `+k` on standard input, took 5 s in hexadecimal and 22 s in decimal.
+
+### Known gaps, for the owner to decide
+- **A formula that's bound to be refused can fill the memory first.** `10^10^10^10` is a power of far more than 2^48 bits, but it gave no message and passed 8 GB in 5 s, when I killed it. README.md's warning covers that, since the exponent is itself a smaller power. Without `--over`, a slip in typing does likewise: `3^3000000000+k` took 4 s and 5.6 GB before it said that a k needs `--over`.
