@@ -1,6 +1,7 @@
 #!/usr/bin/env python3
 # A formula that's bound to be refused is refused at once, and in little memory.
 import os
+import random
 import resource
 import subprocess
 import sys
@@ -31,3 +32,31 @@ expect_refused(["3^3000000000+x"], MALFORMED)
 expect_refused(["3^3000000000+"], MALFORMED)
 expect_refused(["3^30000000000+1O"], MALFORMED)
 expect_refused(["3^3000000000+k"], STRAY_K)
+
+# Each of these could be worked out, given gigabytes.
+ENORMOUS = ["3^30000000000", "10^10^10", "0x2^99999999999", "7 ^ 2^36"]
+SMALL = ["0", "1", "27", " 0xff ", "2^64", "0^0", "1^2^100"]
+SLIPS = ["", " ", "x", "1O", "0x", "0xg", "1 2", "1.5", "(3)", "2k", "K", "\u0663"]
+rng = random.Random(1)
+
+
+# Returns a formula that has these parts and an enormous one, in any order, among some small ones.
+def formula_with(*parts):
+    parts = [*parts, rng.choice(ENORMOUS), *rng.choices(SMALL, k=rng.randrange(3))]
+    rng.shuffle(parts)
+    return "1" + "".join(rng.choice("+-*") + part for part in parts)
+
+
+# A slip comes first, even in a tower that's also too large.
+for _ in range(100):
+    tower = rng.choice(["{}", "2^{}", "{}^2", "{}^10^10^10", "{}^9^9^81", "9^9^81+{}"])
+    slip = tower.format(rng.choice(SLIPS))
+    expect_refused([formula_with(slip)], MALFORMED)
+    expect_refused(["-"], MALFORMED, input=formula_with(slip))
+    expect_refused([formula_with(slip, "k"), "--over=2..3"], MALFORMED)
+    expect_refused([formula_with(tower.format("k"))], STRAY_K)
+
+# Nor is input read to its end, once it can't be a formula.
+for line, message in [("y", MALFORMED), ("27", MALFORMED), ("1++", MALFORMED), ("k+", STRAY_K)]:
+    with subprocess.Popen(["yes", line], stdout=subprocess.PIPE) as endless:
+        expect_refused(["-"], message, stdin=endless.stdout)
