@@ -15,6 +15,7 @@ None.
 9. The summary counts every k exactly once.
 10. Under `--until-drop`, a drop that I'm shown is the flight's first number below its start, and a flight that's given another outcome hasn't had one.
 11. Without `--until-drop`, no flight ends at a drop, or is slowed by looking for one.
+12. A malformed formula is refused before it can use up my memory.
 
 ## Other rules
 - A jump may pass a number only if that's certainly no higher than the peak so far, or certainly lower than a later one. So on a climb, where nearly every odd step is a new high, only the last is reached by a single step.
@@ -25,6 +26,6 @@ None.
 - Under `--until-drop`, only a start of 1 reaches 1, since any other drops by then. A flight that's bound for a cycle is called dropped if it gets below its start before the cycle closes.
 - Only a power of 2^48 bits or more is refused, alone or in a survey. A smaller one is tried, whether or not it fits the machine's memory.
 - A range's ends are digits alone, with no sign or space, and may have leading zeros. `k` is lowercase.
-- A malformed formula is refused before a survey prints anything, even if it also has a power that's too large.
+- A slip in a formula, which includes a k without `--over`, is reported ahead of a power that's too large, and before a survey prints anything. Standard input isn't read to its end once it has one.
 - `--full` also applies to a cycle's smallest number, in a row and in the summary.
 - A survey only learns that its output is closed when it next has a line to write, which under `--records` may be much later.

@@ -12,6 +12,7 @@ import ./product { checked_multiply, power }
 const impossible_bits = 1 << 48
 
 const operators = ascii_set("+-*^")
+const between_towers = ascii_set("+-*")
 const hex_digits = ascii_set("0123456789abcdefABCDEF")
 
 pub table Problem | message: LogLine {
@@ -25,6 +26,7 @@ pub table Problem | message: LogLine {
 pub fn evaluate(formula: [u8], k: u64? = none) -> Nat fails Problem {
   claim if succeeds { result.value() > 0 }
 
+  check_spelling(formula, may_have_k: k is not none)
   total = add_up(terms_of(formula), k)
   if total.sign() <= 0 { fail :not_positive }
   total.magnitude
@@ -33,9 +35,41 @@ pub fn evaluate(formula: [u8], k: u64? = none) -> Nat fails Problem {
 // Checks a survey's formula without working anything out. Whatever k is, `evaluate` can then only
 // find it not positive, or too large.
 pub fn check_family(formula: [u8]) fails Problem {
-  operands = formula.split_in(operators)
-  if not operands.all(written => is_k(written) or is_numeral(written)) { fail :malformed }
-  if not operands.any(written => is_k(written)) { fail :missing_k }
+  check_spelling(formula, may_have_k: true)
+  if not formula.has('k') { fail :missing_k }
+}
+
+// Fails if there's a slip that the rest of the formula couldn't make good.
+pub fn check_beginning(beginning: [u8], may_have_k: Bool) fails Problem {
+  var whole = beginning.trim_end()
+  if whole.last() is some(last) and (operators.has(last) or last == 'x') {
+    whole = whole[..whole.size - 1]
+  }
+
+  if not whole.is_empty() { check_spelling(whole, may_have_k) }
+}
+
+fn check_spelling(formula: [u8], may_have_k: Bool) fails Problem {
+  for_each_tower(formula, tower => {
+    for written in reverse tower.split('^').list() {
+      if is_k(written) {
+        if not may_have_k { fail Problem.stray_k }
+      } else if not is_numeral(written) {
+        fail Problem.malformed
+      }
+    }
+  })
+}
+
+// A tower is one operand, or several that are joined by ^.
+fn for_each_tower<E>(formula: [u8], visit: fn([u8]) fails E) {
+  var rest = formula
+  while rest.find_in(between_towers) is some(at) {
+    visit(rest[..at])
+    rest = rest[at + 1..]
+  }
+
+  visit(rest)
 }
 
 fn is_k(written: [u8]) -> Bool { written.trim() == "k" }
@@ -103,15 +137,12 @@ fn raise(take base: Nat, exponent: Nat) -> Nat fails Problem {
   if base.to_u64() == 2 { Nat.from_u64(1).shl(Int(count)) } else { power(base, Int(count)) }
 }
 
-fn operand(written: [u8], k: u64?) -> Nat fails Problem {
-  if is_k(written) { return Nat.from_u64(k else fail :stray_k) }
+fn operand(written: [u8], k: u64?) -> Nat {
+  number = if is_k(written) { k.map(value => Nat.from_u64(value)) } else { numeral(written.trim()) }
+  number else panic("the spelling has been checked")
+}
 
-  text = written.trim().utf8() else fail :malformed
-  number = if text.strip_prefix("0x") is some(digits) {
-    Nat.parse_radix(digits, 16, system.no_limit)
-  } else {
-    numerals.parse(text)
-  }
-
-  number else fail :malformed
+fn numeral(written: [u8]) -> Nat? {
+  digits = written.strip_prefix("0x") else return numerals.parse(written)
+  Nat.parse_radix(try digits.utf8(), 16, system.no_limit)
 }

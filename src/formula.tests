@@ -95,3 +95,16 @@ test "a family passes its check just if it can be read" {
     }
   }
 }
+
+test "a slip is reported ahead of a power that's too large" {
+  expect evaluate(each("9^9^81+x", "x+9^9^81", "x^9^9^81", "9^9^81*").bytes) fails :malformed
+  expect evaluate(each("9^9^81+k", "k^9^9^81").bytes) fails :stray_k
+}
+
+test "a formula that's cut off anywhere passes as a beginning, until a slip follows" {
+  formula = " 0x1f ^ k*10 -\n0x0+k "
+  for size in 0..=formula.size {
+    check_beginning(formula[..size], may_have_k: true)
+    expect check_beginning("{formula[..size]}?", may_have_k: true) fails :malformed
+  }
+}

@@ -28,14 +28,20 @@ Options is cli.Cli {
 
 fn main() -> u8 {
   options = cli.read<Options>("hailstone") catch e { return cli.report(e) }
-  written = read_formula(options) catch e { return io.report(2, "hailstone: {e}") }
+  written = read_formula(options) catch e {
+    return match e {
+      formula.Problem(problem) => refuse(problem)
+      io.Error(reason) => io.report(2, "hailstone: {reason}")
+    }
+  }
+
   is_unfinished = (if options.over is some(range) {
     print_survey(written, range, options)
   } else {
     print_flight(written, options)
   }) catch e {
     return match e {
-      formula.Problem(problem) => io.report(2, "hailstone: START {problem.message}")
+      formula.Problem(problem) => refuse(problem)
       survey.Stopped(at) => io.report(2, "hailstone: at k={at.k}, START {at.problem.message}")
       io.Error(reason) => io.report(3, "hailstone: the report was lost: {reason}")
     }
@@ -44,8 +50,23 @@ fn main() -> u8 {
   if is_unfinished { 1 } else { 0 }
 }
 
+fn refuse(problem: formula.Problem) -> u8 { io.report(2, "hailstone: START {problem.message}") }
+
+// Input that isn't a formula may have no end, so it's checked whenever its length has doubled.
 fn read_formula(options: Options) -> List<u8> {
-  if options.start == "-" { io.read_stdin() } else { copy options.start.bytes }
+  if options.start != "-" { return copy options.start.bytes }
+
+  var written = List<u8>(), checked = 0
+  while io.read_stdin_chunk() is some(chunk) {
+    if written.size > 2 * checked {
+      formula.check_beginning(written, may_have_k: options.over is not none)
+      checked = written.size
+    }
+
+    written.extend(chunk)
+  }
+
+  written
 }
 
 // Returns whether the flight was unfinished.
