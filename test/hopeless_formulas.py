@@ -12,6 +12,7 @@ KILOBYTES = 100_000
 
 MALFORMED = "START has to be a whole number, or a formula such as 3*2^1000-1"
 STRAY_K = "START has a k, which needs --over"
+TOO_LARGE = "START has a power that's too large for any memory"
 
 
 def expect_refused(arguments, message, **streams):
@@ -32,6 +33,12 @@ expect_refused(["3^3000000000+x"], MALFORMED)
 expect_refused(["3^3000000000+"], MALFORMED)
 expect_refused(["3^30000000000+1O"], MALFORMED)
 expect_refused(["3^3000000000+k"], STRAY_K)
+expect_refused(["3^200000000000000"], TOO_LARGE)
+expect_refused(["10^90000000000000"], TOO_LARGE)
+expect_refused(["10^10^10^10"], TOO_LARGE)
+expect_refused(["2^281474976710655"], TOO_LARGE)
+expect_refused(["10^10^10+10^10^10^10"], TOO_LARGE)
+expect_refused(["k^k^k^k^k", "--over=0..3"], f"at k=3, {TOO_LARGE}")
 
 # Each of these could be worked out, given gigabytes.
 ENORMOUS = ["3^30000000000", "10^10^10", "0x2^99999999999", "7 ^ 2^36"]
