@@ -1,5 +1,6 @@
 #!/usr/bin/env python3
 # A formula that's bound to be refused is refused at once, and in little memory.
+import decimal
 import os
 import random
 import resource
@@ -63,7 +64,26 @@ for _ in range(100):
     expect_refused([formula_with(slip, "k"), "--over=2..3"], MALFORMED)
     expect_refused([formula_with(tower.format("k"))], STRAY_K)
 
-# Nor is input read to its end, once it can't be a formula.
+
+# Returns the least exponent that gives the base's power 2^48 bits.
+def least_hopeless_exponent(base):
+    if base & (base - 1) == 0:
+        return -((1 - 2**48) // (base.bit_length() - 1))
+    return int((2**48 - 1) * decimal.Decimal(2).ln() / decimal.Decimal(base).ln()) + 1
+
+
+# A hopeless power may be only just so, may have an enormous exponent, or may be one.
+for _ in range(100):
+    base = rng.choice([rng.randrange(2, 20), 2 ** rng.randrange(2, 200) + rng.randrange(-1, 2)])
+    exponent = rng.choice([least_hopeless_exponent(base), rng.choice(ENORMOUS), 10**30])
+    tower = rng.choice(["", "0^", "1^", "2^0^", "0*"]) + "{}^" + str(exponent)
+    expect_refused([formula_with(tower.format(base))], TOO_LARGE)
+    expect_refused([formula_with(tower.format(hex(base)), "k"), "--over=5..6"], f"at k=5, {TOO_LARGE}")
+    if base < 2**64:
+        family = formula_with(tower.format("k"), "k^10^10")
+        expect_refused([family, f"--over={base}..{base}"], f"at k={base}, {TOO_LARGE}")
+
+# Input isn't read to its end, once it can't be a formula.
 for line, message in [("y", MALFORMED), ("27", MALFORMED), ("1++", MALFORMED), ("k+", STRAY_K)]:
     with subprocess.Popen(["yes", line], stdout=subprocess.PIPE) as endless:
         expect_refused(["-"], message, stdin=endless.stdout)
