@@ -15,7 +15,7 @@ None.
 9. The summary counts every k exactly once.
 10. Under `--until-drop`, a drop that I'm shown is the flight's first number below its start, and a flight that's given another outcome hasn't had one.
 11. Without `--until-drop`, no flight ends at a drop, or is slowed by looking for one.
-12. A malformed formula is refused before it can use up my memory.
+12. A malformed formula, or one with a power of 2^48 bits or more, is refused before it can use up my memory.
 
 ## Other rules
 - A jump may pass a number only if that's certainly no higher than the peak so far, or certainly lower than a later one. So on a climb, where nearly every odd step is a new high, only the last is reached by a single step.
@@ -24,7 +24,7 @@ None.
 - A flight that reaches 1, drops or closes a cycle on the last step that's allowed isn't unfinished.
 - A cycle whose numbers are all below 2^64, as every known one's are, is noticed on the step that closes it. Any other is noticed when the flight stops on the same number twice, so the limit could come first. Its figures are still those of its first turn.
 - Under `--until-drop`, only a start of 1 reaches 1, since any other drops by then. A flight that's bound for a cycle is called dropped if it gets below its start before the cycle closes.
-- Only a power of 2^48 bits or more is refused, alone or in a survey. A smaller one is tried, whether or not it fits the machine's memory.
+- A power that's too large is refused even where its value wouldn't matter, as in `0*9^9^81` or `1^9^9^81`. In a survey, one without a k stops it at its first k.
 - A range's ends are digits alone, with no sign or space, and may have leading zeros. `k` is lowercase.
 - A slip in a formula, which includes a k without `--over`, is reported ahead of a power that's too large, and before a survey prints anything. Standard input isn't read to its end once it has one.
 - `--full` also applies to a cycle's smallest number, in a row and in the summary.

@@ -25,7 +25,7 @@ Follows a number under the rule of halving it when it's even, and tripling it an
     steps:   100 (36 odd, 64 even)
     peak:    39788416 at step 74
 
-- **The start** is a number above 0, in decimal or after `0x` in hexadecimal, or a formula with `+`, `-`, `*` and `^` and no parentheses. `-` reads it from standard input. A power of 2^48 bits or more is refused. **A smaller one can still use up the memory,** and the system may then kill the program, with no message and no exit 102. `k^k^k^k --over 0..3` can end that way.
+- **The start** is a number above 0, in decimal or after `0x` in hexadecimal, or a formula with `+`, `-`, `*` and `^` and no parentheses. `-` reads it from standard input. A slip, or a power that's too large, is refused before anything is worked out. The limit is that the exponent times the base's length in bits has to be under 2^48, unless the base is 0 or 1. That refuses every power of 2^48 bits or more, and none of 2^47 or fewer. **A smaller one can still use up the memory,** and the system may then kill the program, with no message and no exit 102. `k^k^k^k --over 0..3` can end that way.
 - **`-m`, `--multiplier`** replaces the 3 with any odd number from 1 to 2^64 - 1.
 - **`-l`, `--limit`** is the most steps to take. By default that's a million, and 50 more for each bit of the start. A run that hits it is unfinished, which says nothing about where the flight would go.
 - **`--until-drop`** ends a flight at its first number that's smaller than its start, as described below.
@@ -70,7 +70,7 @@ The flight still jumps, and each step costs about what it does without the optio
 - **A record** is set by a flight that reaches 1 or drops, if its steps or its peak exceed those of every earlier one that did either. After any unfinished flight it ends in `?`, since that one might yet beat it. **`--records`** leaves out the rows that set none.
 - **The summary** counts each outcome, and each distinct cycle. Drops come after `reached 1`, and before the cycles. A survey that stops early has none.
 
-The exit code is 1 if any flight was unfinished. A power of 2^48 bits or more stops the survey with 2, and a message that names its k. Output that can't be written stops it with 3.
+The exit code is 1 if any flight was unfinished. A power that's too large stops the survey with 2, and a message that names its k. Output that can't be written stops it with 3.
 
 Flights are followed in turn, each row is written at once, and memory doesn't grow with their number. `k --over 1..1000000` takes about 2.5 s, or 1 s with `--records`. A start just above 2^64 takes about 0.1 ms. Under 5n+1 most flights run to their limit, so a low `--limit` saves a lot of time.
 

@@ -6,10 +6,8 @@
 import big { Integer, Nat }
 import system
 import ./numerals
-import ./product { checked_multiply, power }
-
-// No machine has the memory for this many bits, so such a power is refused before any work is done.
-const impossible_bits = 1 << 48
+import ./product { checked_multiply }
+import ./tower { Power }
 
 const operators = ascii_set("+-*^")
 const between_towers = ascii_set("+-*")
@@ -27,6 +25,7 @@ pub fn evaluate(formula: [u8], k: u64? = none) -> Nat fails Problem {
   claim if succeeds { result.value() > 0 }
 
   check_spelling(formula, may_have_k: k is not none)
+  check_powers(formula, k)
   total = add_up(terms_of(formula), k)
   if total.sign() <= 0 { fail :not_positive }
   total.magnitude
@@ -51,6 +50,8 @@ pub fn check_beginning(beginning: [u8], may_have_k: Bool) fails Problem {
 
 fn check_spelling(formula: [u8], may_have_k: Bool) fails Problem {
   for_each_tower(formula, tower => {
+    if is_numeral(tower) { return }
+
     for written in reverse tower.split('^').list() {
       if is_k(written) {
         if not may_have_k { fail Problem.stray_k }
@@ -58,6 +59,12 @@ fn check_spelling(formula: [u8], may_have_k: Bool) fails Problem {
         fail Problem.malformed
       }
     }
+  })
+}
+
+fn check_powers(formula: [u8], k: u64?) fails Problem {
+  for_each_tower(formula, tower => {
+    if tower.has('^') { _ = power_of(tower, k) }
   })
 }
 
@@ -116,25 +123,16 @@ fn add_up(terms: [Term], k: u64?) -> Integer fails Problem {
 fn multiply_out(factors: [[u8]], k: u64?) -> Nat fails Problem {
   require not factors.is_empty()
 
-  if factors is [factor] { return tower(factor, k) }
+  if factors is [tower] {
+    return if tower.has('^') { power_of(tower, k).value() } else { operand(tower, k) }
+  }
 
   half = factors.size / 2
   checked_multiply(multiply_out(factors[..half], k), multiply_out(factors[half..], k))
 }
 
-fn tower(factor: [u8], k: u64?) -> Nat fails Problem {
-  var total = Nat.from_u64(1)
-  for base in reverse factor.split('^').list() { total = raise(operand(base, k), total) }
-  total
-}
-
-fn raise(take base: Nat, exponent: Nat) -> Nat fails Problem {
-  if exponent.is_zero() { return Nat.from_u64(1) }
-  if base.bit_length() <= 1 or exponent.to_u64() == 1 { return base }
-
-  count = exponent.to_u64() else fail :too_large
-  if i128(count) * (base.bit_length() - 1) >= impossible_bits { fail :too_large }
-  if base.to_u64() == 2 { Nat.from_u64(1).shl(Int(count)) } else { power(base, Int(count)) }
+fn power_of(tower: [u8], k: u64?) -> Power fails Problem {
+  Power.of(tower.split('^').map(written => operand(written, k))) else fail :too_large
 }
 
 fn operand(written: [u8], k: u64?) -> Nat {

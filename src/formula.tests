@@ -1,15 +1,16 @@
 fn decimal(formula: Str) -> Text { evaluate(formula).decimal() }
 
 test decimal {
-  "27"                  => "27"
-  " 007\n"              => "7"
-  "0xfF"                => "255"
-  "2^64 + 1"            => "18446744073709551617"
-  "3*2^10-1"            => "3071"
-  "2^3^2"               => "512"
-  "10-3-2"              => "5"
-  "1-5+2*3"             => "2"
-  "7^0+0^0+0^5+1^2^100" => "3"
+  "27"                    => "27"
+  " 007\n"                => "7"
+  "0xfF"                  => "255"
+  "2^64 + 1"              => "18446744073709551617"
+  "3*2^10-1"              => "3071"
+  "2^3^2"                 => "512"
+  "10-3-2"                => "5"
+  "1-5+2*3"               => "2"
+  "7^0+0^0+0^5+1^2^100"   => "3"
+  "10^10^0^10^10+1^2^100" => "11"
 }
 
 test "a numeral may be of any length" {

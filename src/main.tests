@@ -158,6 +158,19 @@ test "a power that's too large stops a survey, which keeps its rows and has no s
   })
 }
 
+test "so does one whose exponent would be enormous too" with scenarios {
+  with_tool(() => {
+    long = "20035299304068464649...45587895905719156736 (19729 digits)"
+    rows = tabled(2, [
+      "1|1|reached 1|0|0|1|0|steps,peak",
+      "2|{long}|reached 1|65536|0|{long}|0|steps,peak",
+    ])
+
+    stderr = "hailstone: at k=3, START has a power that's too large for any memory\n"
+    expect run_command("k^k^k^k^k --over 0..3") == CommandResult { ..rows, stderr }
+  })
+}
+
 test "a wrong survey is refused before anything is printed" with scenarios {
   with_tool(() => {
     expect run_command("27 --records") == refused("--records needs --over (see --help)")
