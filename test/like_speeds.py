@@ -40,4 +40,20 @@ def enormous_numbers():
         expect_within(2, family[-40:], lambda: neighbours(family), lambda: neighbours("2^3321928+k"))
 
 
+# Round numbers are among these, since the digits that a row shows are hardest to settle there.
+def however_they_are_written():
+    def long_part():
+        return rng.choice([
+            "10^1000000", "5^1000000*2^1000000", "100^500000", "1" + "0" * 1_000_000, "9" * 1_000_000,
+            "7^1183294", "3^1000000*11^502090", "10^1000001-10^1000000", f"0x{rng.getrandbits(3321928):x}",
+        ])
+
+    for _ in range(8):
+        shape = rng.choice(["{}+k", "k+{}", "{}+3*k-9", "k*k+{}+1", "k*{}+k", "{}*k^2+k", "{}+k^k^0"])
+        family = shape.format(long_part())
+        case = f"{family[:30]}…{family[-30:]}"
+        expect_within(3, case, lambda: neighbours(family), lambda: neighbours("2^3321928+k"))
+
+
 enormous_numbers()
+however_they_are_written()
