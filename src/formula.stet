@@ -21,21 +21,73 @@ pub table Problem | message: LogLine {
   missing_k       | "has to have a k, for --over"
 }
 
-pub fn evaluate(formula: [u8], k: u64? = none) -> Nat fails Problem {
+pub fn evaluate(formula: [u8]) -> Nat fails Problem {
   claim if succeeds { result.value() > 0 }
 
-  check_spelling(formula, may_have_k: k is not none)
-  check_powers(formula, k)
-  total = add_up(terms_of(formula), k)
-  if total.sign() <= 0 { fail :not_positive }
-  total.magnitude
+  check_spelling(formula, may_have_k: false)
+  check_powers(formula, none)
+  positive(add_up(terms_of(formula), term => term.value()))
 }
 
-// Checks a survey's formula without working anything out. Whatever k is, `evaluate` can then only
-// find it not positive, or too large.
-pub fn check_family(formula: [u8]) fails Problem {
+// A survey's formula. Whatever has no k is worked out just once, for the first start.
+pub type Family { formula: [u8], parts: Parts? = none }
+
+type Parts { fixed: Integer, varying: List<VaryingTerm> }
+
+// The coefficient is the product of the term's other towers, which have no k.
+type VaryingTerm { coefficient: Integer, towers: List<[u8]> }
+
+// Works nothing out. Whatever k is, a start can then only be found not positive, or too large.
+pub fn Family.new(formula: [u8]) -> Family fails Problem {
   check_spelling(formula, may_have_k: true)
   if not formula.has('k') { fail :missing_k }
+  Family { formula }
+}
+
+pub fn Family.start(edit self, k: u64) -> Nat fails Problem {
+  claim if succeeds { result.value() > 0 }
+
+  if @parts is none {
+    check_powers(@formula, k)
+    @parts = parts_of(@formula)
+  }
+
+  parts = @parts else panic("they've just been worked out")
+  for term in parts.varying {
+    for tower in term.towers { check_powers(tower, k) }
+  }
+
+  positive(parts.fixed.add(add_up(parts.varying, term => term.value(k))))
+}
+
+fn parts_of(formula: [u8]) -> Parts fails Problem {
+  terms = terms_of(formula)
+  fixed = add_up(terms.filter(term => not term.written.has('k')), term => term.value())
+  var varying = List<VaryingTerm>()
+  for term in terms.filter(term => term.written.has('k')) {
+    towers = term.written.split('*').list()
+    others = multiply_out(towers.filter(tower => not tower.has('k')), none)
+    varying.push(VaryingTerm {
+      coefficient: Integer.from_sign_and_magnitude(term.is_subtracted, others),
+      towers: towers.filter(tower => tower.has('k')),
+    })
+  }
+
+  Parts { fixed, varying }
+}
+
+fn VaryingTerm.value(self, k: u64) -> Integer fails Problem {
+  var magnitude = multiply_out(@towers, k)
+  if @coefficient.magnitude.to_u64() != 1 {
+    magnitude = checked_multiply(@coefficient.magnitude, magnitude)
+  }
+
+  Integer.from_sign_and_magnitude(@coefficient.negative, magnitude)
+}
+
+fn positive(take total: Integer) -> Nat fails Problem {
+  if total.sign() <= 0 { fail :not_positive }
+  total.magnitude
 }
 
 // Fails if there's a slip that the rest of the formula couldn't make good.
@@ -106,23 +158,22 @@ fn terms_of(formula: [u8]) -> List<Term> {
   terms
 }
 
+fn Term.value(self) -> Integer fails Problem {
+  Integer.from_sign_and_magnitude(@is_subtracted, multiply_out(@written.split('*').list(), none))
+}
+
 // Sums and products are worked out in halves, since a running total would take a pass over a long
 // number for each part.
-fn add_up(terms: [Term], k: u64?) -> Integer fails Problem {
-  require not terms.is_empty()
-
-  if terms is [term] {
-    magnitude = multiply_out(term.written.split('*').list(), k)
-    return Integer.from_sign_and_magnitude(term.is_subtracted, magnitude)
-  }
+fn add_up<T>(terms: [T], value_of: fn(T) -> Integer fails Problem) -> Integer fails Problem {
+  if terms.is_empty() { return Integer.from_int(0) }
+  if terms is [term] { return value_of(term) }
 
   half = terms.size / 2
-  add_up(terms[..half], k).add(add_up(terms[half..], k))
+  add_up(terms[..half], value_of).add(add_up(terms[half..], value_of))
 }
 
 fn multiply_out(factors: [[u8]], k: u64?) -> Nat fails Problem {
-  require not factors.is_empty()
-
+  if factors.is_empty() { return Nat.from_u64(1) }
   if factors is [tower] {
     return if tower.has('^') { power_of(tower, k).value() } else { operand(tower, k) }
   }

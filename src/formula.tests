@@ -1,5 +1,10 @@
 fn decimal(formula: Str) -> Text { evaluate(formula).decimal() }
 
+fn start_at(formula: Str, k: u64) -> Nat {
+  var family = Family(formula)
+  family.start(k)
+}
+
 test decimal {
   "27"                    => "27"
   " 007\n"                => "7"
@@ -61,25 +66,24 @@ test "a power that no machine could hold is refused" {
 
 test "k stands for its value, wherever a numeral may" (k: u64) {
   formula = each("k+1", "k*k*k-k+1", " k ^ 2 + 0xf\n", "1+0^k^1", "1^k*k+1")
-  check_family(formula)
-  expect evaluate(formula, k) == evaluate(formula.replace("k", "{k}"))
+  expect start_at(formula, k) == evaluate(formula.replace("k", "{k}"))
 }
 
 test "k may stand alone, or be an exponent" {
-  expect evaluate("k", 27) == evaluate("27")
-  expect evaluate("2^k-1", 5) == evaluate("31")
-  expect evaluate("2^k-1", 0) fails :not_positive
-  expect evaluate("2^k-1", 1 << 48) fails :too_large
+  expect start_at("k", 27) == evaluate("27")
+  expect start_at("2^k-1", 5) == evaluate("31")
+  expect start_at("2^k-1", 0) fails :not_positive
+  expect start_at("2^k-1", 1 << 48) fails :too_large
 }
 
 test "a formula has a k just if it's a family's" {
   expect evaluate("2^k-1") fails :stray_k
-  expect check_family("27") fails :missing_k
+  expect Family("27") fails :missing_k
 }
 
 test "a malformed family is refused, even behind a power that's too large" {
   formula = each("2k", "k2", "kk", "k k", "K", "0xk", "k+0x", "k+0xg", "-k", "k^", "", "2^2^48+2k")
-  expect check_family(formula) fails :malformed
+  expect Family(formula) fails :malformed
 }
 
 test "a family passes its check just if it can be read" {
@@ -88,12 +92,36 @@ test "a family passes its check just if it can be read" {
     for b in pieces {
       for c in pieces {
         formula = "k+{a}{b}{c}"
-        var is_read = true, is_passed = true
-        _ = evaluate(formula, 2) catch problem { is_read = problem != :malformed }
-        check_family(formula) catch _ { is_passed = false }
+        is_read = formula.split_in(operators).all(it => is_k(it) or numeral(it.trim()) is not none)
+        var is_passed = true
+        _ = start_at(formula, 2) catch problem { is_passed = problem != :malformed }
         expect is_passed == is_read
       }
     }
+  }
+}
+
+// A factor is k, a numeral, or a power of one by the other.
+test "a family's starts are those of its formula, whatever came before them" (
+  terms: List<(Bool, List<(u8, u8)>)>,
+  ks: List<u8>,
+) {
+  var formula = "k"
+  for (is_subtracted, factors) in terms {
+    formula.add(if is_subtracted { "-1" } else { "+1" })
+    for (kind, n) in factors {
+      formula.add(["*k", "*{n}", "*k^{n % 4}", "*{n}^k", "*{n}^2"][kind % 5])
+    }
+  }
+
+  var family = Family(formula)
+  for k in ks.first_items(4) {
+    alone = evaluate(formula.replace("k", "{k}")) catch _ {
+      expect family.start(k) fails :not_positive
+      continue
+    }
+
+    expect family.start(k) == alone
   }
 }
 

@@ -89,18 +89,17 @@ fn start_of(take written: List<u8>, in_full: Bool) -> report.Start {
 
 // Returns whether any flight was unfinished. No row waits in a buffer, since the next start might
 // take hours.
-fn print_survey(take family: List<u8>, range: survey.Range, options: Options) -> Bool {
-  formula.check_family(family)
+fn print_survey(written: [u8], range: survey.Range, options: Options) -> Bool {
+  family = formula.Family(written)
   io.write_stdout(report.header)
   asked = Survey {
-    family,
     range,
     multiplier: options.multiplier,
     limit: options.limit,
     until_drop: options.until_drop,
   }
 
-  counts = asked.run(row => {
+  counts = asked.run(family, row => {
     if row.record.is_set() or not options.records {
       io.write_stdout(report.describe_row(row, options.full))
     }

@@ -1,7 +1,7 @@
 // Follows a family of starts, one for each k in a range.
 import big { Nat }
 import ./flight { Flight }
-import ./formula
+import ./formula { Family }
 import ./jump { Jumper }
 import ./records { Record, Records }
 import ./rule { Multiplier, Steps }
@@ -23,13 +23,7 @@ pub Range is Shown, FromText {
 }
 
 // With no `limit`, each start has its own default.
-pub data Survey {
-  family: List<u8>,
-  range: Range,
-  multiplier: Multiplier,
-  limit: Steps?,
-  until_drop: Bool = false,
-}
+pub data Survey { range: Range, multiplier: Multiplier, limit: Steps?, until_drop: Bool = false }
 
 pub data Row { k: u64, start: Nat, flown: Flight, record: Record }
 
@@ -37,7 +31,7 @@ pub data Row { k: u64, start: Nat, flown: Flight, record: Record }
 pub data Stopped { k: u64, problem: formula.Problem }
 
 // Shows each row as soon as its flight is done.
-pub fn Survey.run<E>(self, show: fn(Row) fails E) -> Tally {
+pub fn Survey.run<E>(self, take family: Family, show: fn(Row) fails E) -> Tally {
   // Each k of the range is counted once, in rising order.
   claim if succeeds {
     result.entries.size == @range.last - @range.first + 1
@@ -48,7 +42,7 @@ pub fn Survey.run<E>(self, show: fn(Row) fails E) -> Tally {
   for k in @range.first..=@range.last {
     invariant counts.entries.size == k - @range.first
 
-    start = formula.evaluate(@family, k) catch problem {
+    start = family.start(k) catch problem {
       if problem is not :not_positive { fail Stopped { k, problem } }
       counts.add(k, :skipped)
       continue

@@ -1,11 +1,8 @@
-fn rows_of(survey: Survey) -> List<Row> {
+fn rows_of(family: Str, first: u64, last: u64, multiplier: Multiplier, limit: Steps?) -> List<Row> {
   var rows = List<Row>()
-  _ = survey.run(row => rows.push(row))
+  survey = Survey { range: Range { first, last }, multiplier, limit }
+  _ = survey.run(Family(family), row => rows.push(row))
   rows
-}
-
-fn survey_of(family: Str, first: u64, last: u64, multiplier: Multiplier, limit: Steps?) -> Survey {
-  Survey { family: copy family.bytes, range: Range { first, last }, multiplier, limit }
 }
 
 test "a range is read back as it's written" (range: Range) { expect Range.read("{range}") == range }
@@ -36,7 +33,7 @@ test "what isn't a range is refused" {
 test "a flight is the one that its start has alone, whatever came before it" {
   family = each("7^k^4", "3^20000*0^k+k")
   (multiplier, limit) = each<(Multiplier, Steps?)>((3, none), (3, 5000), (5, 20_000))
-  rows = rows_of(survey_of(family, 0, 8, multiplier, limit))
+  rows = rows_of(family, 0, 8, multiplier, limit)
   expect rows.map(row => Int(row.k)) == List.filled_by(9, k => k)
   for row in rows {
     start = formula.evaluate(family.replace("k", "{row.k}"))
@@ -47,10 +44,10 @@ test "a flight is the one that its start has alone, whatever came before it" {
 }
 
 test "a start that isn't above 0 has no row, wherever it comes" {
-  expect rows_of(survey_of("k*k+8-6*k", 0, 6, 3, none)).map(row => Int(row.k)) == [0, 1, 5, 6]
+  expect rows_of("k*k+8-6*k", 0, 6, 3, none).map(row => Int(row.k)) == [0, 1, 5, 6]
 }
 
 test "the default limit is each start's own" {
-  rows = rows_of(survey_of("7*2^k", 0, 1, 5, none))
+  rows = rows_of("7*2^k", 0, 1, 5, none)
   expect rows.map(row => row.flown.last.steps) == [1_000_150, 1_000_200]
 }
