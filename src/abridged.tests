@@ -1,5 +1,10 @@
 import ./plain
 
+fn text(number: Nat) -> Text {
+  var abridger = Abridger()
+  abridger.text(number)
+}
+
 fn plain_abridge(number: Nat) -> Text {
   digits = number.decimal()
   if digits.size <= 60 { return digits }
@@ -23,4 +28,14 @@ test "so it does on each side of a power of 10 or of 2" {
 test "and for a number of many blocks" (seed: u32) {
   number = Nat.from_limbs(plain.patchy_words(seed, seed % 800))
   expect text(number) == plain_abridge(number)
+}
+
+test "and beside any round number, whatever came before it" (rounds: List<(u64, u8, i8)>) {
+  var abridger = Abridger()
+  for (head, zeros, gap) in rounds {
+    round = Nat.from_u64(10).pow(100 + zeros / 2).mul(Nat.from_u64(head))
+    number = round.to_integer().add_int(gap).magnitude
+    expect abridger.text(number) == plain_abridge(number)
+    expect abridger.powers.size <= most_kept_powers
+  }
 }

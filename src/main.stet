@@ -99,12 +99,13 @@ fn print_survey(written: [u8], range: survey.Range, options: Options) -> Bool {
     until_drop: options.until_drop,
   }
 
+  var style = report.Style(options.full)
   counts = asked.run(family, row => {
     if row.record.is_set() or not options.records {
-      io.write_stdout(report.describe_row(row, options.full))
+      io.write_stdout(report.describe_row(row, edit style))
     }
   })
 
-  io.write_stdout(report.describe_summary(counts.lines, options.full))
+  io.write_stdout(report.describe_summary(counts.lines, edit style))
   counts.has(:unfinished)
 }

@@ -1,6 +1,6 @@
 // Words the result of a flight, or the table of a survey.
 import big { Nat }
-import ./abridged
+import ./abridged { Abridger }
 import ./digits
 import ./flight { Flight }
 import ./records { Record }
@@ -50,19 +50,20 @@ pub fn describe(
   wording.push(" at step {flown.peak.steps}\n")
 
   // The numbers go between the pieces of wording.
-  var shown = show_each(numbers, in_full, take start.digits)
+  var style = Style(in_full)
+  var shown = style.show_each(numbers, take start.digits)
   while shown.pop() is some(text) { wording.insert(shown.size + 1, text) }
   if wording.sum(piece => piece.size) > most_joined_bytes { wording } else { [wording.join("")] }
 }
 
 pub const header = "k\tstart\toutcome\tsteps\todd\tpeak\tat\trecord\n"
 
-pub fn describe_row(row: Row, in_full: Bool) -> Text {
+pub fn describe_row(row: Row, edit style: Style) -> Text {
   flown = row.flown
   var numbers: List<read Nat> = [row.start, flown.peak.number]
   if flown.ending is :cycle(found) { numbers.push(found.smallest) }
 
-  shown = show_each(numbers, in_full)
+  shown = style.show_each(numbers)
   outcome = match flown.ending {
     :finished => "reached 1"
     :dropped => "dropped"
@@ -86,13 +87,13 @@ table beaten(steps: Bool, peak: Bool) -> Str {
   false | false => "-"
 }
 
-pub fn describe_summary(lines: [Line], in_full: Bool) -> Text {
+pub fn describe_summary(lines: [Line], edit style: Style) -> Text {
   var summary = ""
   for line in lines {
     outcome = match line.outcome {
       :finished => "reached 1"
       :dropped => "dropped"
-      :cycle(smallest, length) => "cycle {show_each([smallest], in_full)[0]} ({length} steps)"
+      :cycle(smallest, length) => "cycle {style.show_each([smallest])[0]} ({length} steps)"
       :unfinished => "unfinished"
       :skipped => "skipped"
     }
@@ -103,9 +104,24 @@ pub fn describe_summary(lines: [Line], in_full: Bool) -> Text {
   summary
 }
 
+// How long numbers are shown.
+pub type Style { in_full: Bool, abridger: Abridger }
+
+pub fn Style.new(in_full: Bool) -> Style { Style { in_full, abridger: Abridger() } }
+
 // `known` has the first number's digits.
-fn show_each(numbers: [read Nat], in_full: Bool, take known: Text? = none) -> List<Text> {
-  if in_full { all_digits(numbers, known) } else { numbers.map(number => abridged.text(number)) }
+fn Style.show_each(edit self, numbers: [read Nat], take known: Text? = none) -> List<Text> {
+  if @in_full { all_digits(numbers, known) } else { @abridge_each(numbers) }
+}
+
+// As in full, a peak that's the start isn't worked out twice.
+fn Style.abridge_each(edit self, numbers: [read Nat]) -> List<Text> {
+  var shown = List<Text>()
+  for at, number in numbers {
+    shown.push(if at > 0 and number == numbers[0] { shown[0] } else { @abridger.text(number) })
+  }
+
+  shown
 }
 
 // The first number is the start. The peak is often the same, and isn't worked out twice.
