@@ -55,5 +55,21 @@ def however_they_are_written():
         expect_within(3, case, lambda: neighbours(family), lambda: neighbours("2^3321928+k"))
 
 
+# These flights all fit a word, and take 131 million steps.
+def word_steps():
+    return seconds(["k", "--over=1..1000000", "--records"])
+
+
+# The limits are a fifth of what these took when they were found to be slow.
+def numbers_of_a_few_words():
+    for times, arguments in [
+        (5.8, ["k", "--over=1..100000", "-m5", "-l1000"]),
+        (0.36, ["2^71+k", "--over=1..10000"]),
+        (0.8, ["2^200+k", "--over=1..10000"]),
+    ]:
+        expect_within(times, arguments, lambda: seconds([*arguments, "--records"]), word_steps)
+
+
 enormous_numbers()
 however_they_are_written()
+numbers_of_a_few_words()
