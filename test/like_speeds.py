@@ -70,6 +70,18 @@ def numbers_of_a_few_words():
         expect_within(times, arguments, lambda: seconds([*arguments, "--records"]), word_steps)
 
 
+# Whatever the size, a step costs no more than a few that are taken in a word. Each survey has about
+# a fifth as many steps as the yardstick.
+def numbers_of_any_size():
+    for bits in [40, *(rng.randrange(64 << level, 128 << level) for level in range(9))]:
+        for multiplier, steps in [(3, 7 * bits), (rng.choice([5, 7, 9]), max(1000, 4 * bits))]:
+            arguments = [f"{rng.getrandbits(bits):#x}+k", f"-m{multiplier}", f"-l{steps}", "--records"]
+            arguments.append(f"--over=1..{26_000_000 // steps}")
+            case = f"a survey of {bits} bits under {multiplier}n+1"
+            expect_within(2, case, lambda: seconds(arguments), word_steps)
+
+
 enormous_numbers()
 however_they_are_written()
 numbers_of_a_few_words()
+numbers_of_any_size()
