@@ -79,7 +79,7 @@ A number's lowest h bits decide all of its steps up to the h-th halving, and tho
 - src/lookup.stet has those for every value of the low 12 bits, or fewer for a multiplier above 5. It joins entries into a hop, which src/reel.stet applies in one multiply-and-add pass.
 - src/jump.stet makes jumps from hops, and long jumps from shorter ones, so that the time grows little faster than the number's length. A long jump has a standard count of odd steps (src/ladder.stet). So its factor is known ahead, and other cores multiply the high words while the low ones are followed.
 - While a flight falls, src/glide.stet works out only the bits that decide the next steps. src/streak.stet takes a run of zeros, or of ones under 3n+1, in one go.
-- src/trail.stet and src/profile.stet bound how high a jump would climb. If it might hide the peak, src/flight.stet stops it short, and takes a single step onto the summit. Below 2^64 every step is single, and src/word.stet takes them in a machine word if the whole flight fits one.
+- src/trail.stet and src/profile.stet bound how high a jump would climb. If it might hide the peak, src/flight.stet stops it short, and takes a single step onto the summit. Below 2^512 single steps are the quicker way, so the flight *strolls*: src/in_place.stet takes them in the number's own words, or src/word.stet in a machine word if the whole flight fits one.
 - src/ground.stet watches for a drop. None can come while multiplier^(odd steps) is at least 2^(halvings), so a jump is cut short just before that fails. A single step follows, and only a comparison of whole numbers declares a drop.
 - src/product.stet multiplies by Fourier transforms in floating point. src/numerals.stet reads decimal with it, and src/digits.stet writes it.
 - src/survey.stet follows a family, whose flights share only the tables. src/records.stet judges each one, and src/tally.stet counts it.

@@ -5,6 +5,7 @@ import big { Nat }
 import ./jump { Jumper }
 import ./model { number_at }
 import ./rule { Multiplier, Point, Steps }
+import ./word
 
 // `entry` is the flight's first point on the cycle, and `length` the fewest steps that return to
 // it.
@@ -60,13 +61,31 @@ pub fn Logbook.visit(edit self, here: Point, edit jumper: Jumper) -> Cycle? {
   earlier = jumper.travel(Point { number: @start }, seen_at)
   if earlier.number != here.number { return none }
 
-  (length, smallest) = go_around(here.number, jumper.multiplier)
-  proof model.steps_add(jumper.multiplier, first, seen_at, length)
-  cycle = Cycle { entry: find_entry(@start, seen_at, length, edit jumper), length, smallest }
-  proof if is_next and jumper.luck.holds {
-    cycle_is_exact(cycle, jumper.multiplier, first, seen_at)
+  measure(@start, earlier, edit jumper)
+}
+
+// Returns a cycle of numbers below 2^64 if the flight has been all the way round it, whatever it
+// stopped at on the way.
+pub fn closed_by(start: Nat, here: Point, edit jumper: Jumper) -> Cycle? {
+  if not word.is_on_a_cycle(try here.number.to_u64(), jumper.multiplier) { return none }
+
+  found = measure(start, here, edit jumper)
+  if found.entry.steps + found.length <= here.steps { found } else { none }
+}
+
+// The point has to be on a cycle.
+fn measure(start: Nat, member: Point, edit jumper: Jumper) -> Cycle {
+  spec m = old jumper.multiplier
+  spec first = start.value()
+  proved require if jumper.luck.holds { member.is_on_flight(m, first) }
+  claim if jumper.luck.holds {
+    old jumper.luck.holds and result.is_exact(m, first) and result.entry.steps <= member.steps
   }
 
+  (length, smallest) = go_around(member.number, jumper.multiplier)
+  proof model.steps_add(m, first, member.steps, length)
+  cycle = Cycle { entry: find_entry(start, member.steps, length, edit jumper), length, smallest }
+  proof if jumper.luck.holds { cycle_is_exact(cycle, m, first, member.steps) }
   cycle
 }
 

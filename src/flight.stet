@@ -4,6 +4,7 @@ part proofs/flight
 
 import big { Nat }
 import ./cycle { Cycle, Logbook }
+import ./in_place
 import ./jump { Jumper }
 import ./logarithm { Height }
 import ./model { are_all_below, are_tops_below, avoids_one, has_no_drop, number_at }
@@ -16,6 +17,8 @@ const glance = Span.of_halvings(256)
 
 // The headroom to judge by in order to be told of a stretch's summit, however low that is.
 const no_headroom = i128.min_value()
+
+const two = Nat.from_u64(2)
 
 pub type Ending = finished | dropped | cycle(Cycle) | unfinished
 
@@ -70,7 +73,7 @@ pub fn follow(start: Nat, edit jumper: Jumper, limit: Steps, until_drop: Bool = 
     if word.follow(small, jumper.multiplier, limit, until_drop) is some(flown) { return flown }
   }
 
-  var pilot = Pilot.new(start, until_drop), logbook = Logbook.new(start)
+  var pilot = Pilot.new(start, until_drop), logbook = Logbook.new(start), has_strolled = false
   loop {
     invariant if jumper.luck.holds {
       pilot.knows_its_peak(m)
@@ -82,7 +85,9 @@ pub fn follow(start: Nat, edit jumper: Jumper, limit: Steps, until_drop: Bool = 
     if until_drop and pilot.here.number.compare(start) < 0 { return pilot.land(:dropped) }
     if pilot.here.is_finish() { return pilot.land(:finished) }
 
-    if logbook.visit(pilot.here, edit jumper) is some(found) {
+    var closed = logbook.visit(pilot.here, edit jumper)
+    if closed is none and has_strolled { closed = cycle.closed_by(start, pilot.here, edit jumper) }
+    if closed is some(found) {
       last = jumper.travel(found.entry, found.length)
       proof if jumper.luck.holds {
         cycle.no_record_comes_later(found, m, first, pilot.peak.steps)
@@ -93,7 +98,13 @@ pub fn follow(start: Nat, edit jumper: Jumper, limit: Steps, until_drop: Bool = 
     }
 
     if pilot.here.steps == limit { return pilot.land(:unfinished) }
-    pilot.advance(edit jumper, limit)
+
+    has_strolled = pilot.here.number.limbs.size <= jumper.tuning.stroll_words
+    if has_strolled {
+      pilot.stroll(jumper, limit, if until_drop { start } else { two })
+    } else {
+      pilot.advance(edit jumper, limit)
+    }
   }
 }
 
@@ -109,6 +120,44 @@ fn Pilot.new(start: Nat, until_drop: Bool = false) -> Pilot {
 }
 
 fn Pilot.land(take self, ending: Ending) -> Flight { Flight { ending, last: @here, peak: @peak } }
+
+// Takes single steps, which are quicker than planning a jump for a number of a few words. Stops at
+// the limit, below `lowest`, once the number is longer than that, or somewhere on a cycle.
+fn Pilot.stroll(edit self, jumper: Jumper, limit: Steps, lowest: Nat) {
+  require @here.steps < limit
+
+  // A cycle is noticed by Brent's method, with a landmark that moves up as the moves double.
+  var landmark = @here.number, moves = 0
+  lowest_bits = lowest.bit_length()
+  loop {
+    if @here.number.is_odd() {
+      @rise(jumper.multiplier)
+      if @here.steps == limit or @here.number.limbs.size > jumper.tuning.stroll_words { return }
+    }
+
+    @fall(min(limit - @here.steps, max(1, @here.number.bit_length() - lowest_bits)))
+    if @here.steps == limit or @here.number.compare(lowest) < 0 { return }
+    if @here.number == landmark { return }
+
+    moves += 1
+    if moves.count_ones() == 1 { landmark = @here.number }
+  }
+}
+
+// Takes an odd step.
+inline fn Pilot.rise(edit self, multiplier: Multiplier) {
+  in_place.multiply_and_add_one(edit @here.number, multiplier)
+  @here.steps += 1
+  @here.odd_steps += 1
+  if @here.number.compare(@peak.number) > 0 { @peak = @here }
+}
+
+// Takes one or more of the halvings that come next.
+inline fn Pilot.fall(edit self, most: Steps) {
+  count = min(min(@here.number.limbs[0].trailing_zeros(), 63), most)
+  in_place.shift_down(edit @here.number, count)
+  @here.steps += count
+}
 
 // Moves on by at least one step.
 fn Pilot.advance(edit self, edit jumper: Jumper, limit: Steps) {

@@ -10,6 +10,11 @@ fn follow_with(start: Nat, take jumper: Jumper, limit: Steps, until_drop: Bool =
   follow(start, edit jumper, limit, until_drop)
 }
 
+// Tries a flight both with strolls and without, so that short numbers are jumped too.
+fn each_jumper(multiplier: Multiplier, tuning: Tuning = Tuning {}) -> Jumper {
+  Jumper(multiplier, Tuning { ..tuning, stroll_words: each(0, tuning.stroll_words) })
+}
+
 fn fly(start: u64, multiplier: Multiplier, limit: Steps) -> Flight {
   follow_with(Nat.from_u64(start), Jumper(multiplier), limit)
 }
@@ -103,7 +108,7 @@ test "any flight equals the one that's taken a step at a time" (
   limit: Limit,
 ) {
   start = Nat.from_limbs(words).add(Nat.from_u64(1))
-  expect_plain(start, Jumper(multiplier, Tuning { index_bits: 4 }), limit / 4)
+  expect_plain(start, each_jumper(multiplier, Tuning { index_bits: 4 }), limit / 4)
 }
 
 test "so does a flight with any tuning" (
@@ -113,17 +118,17 @@ test "so does a flight with any tuning" (
   limit: Limit,
   tuning: Tuning,
 ) {
-  jumper = Jumper(multiplier % 12, Tuning { ..tuning, index_bits: min(tuning.index_bits, 6) })
+  jumper = each_jumper(multiplier % 12, Tuning { ..tuning, index_bits: min(tuning.index_bits, 6) })
   expect_plain(random_number(seed, bits), jumper, limit)
 }
 
 test "so does every small flight, with jumps allowed all the way down" {
-  jumper = Jumper(each(1, 3, 5, 7, 181), Tuning { index_bits: 2, floor_bits: each(1, 4) })
+  jumper = each_jumper(each(1, 3, 5, 7, 181), Tuning { index_bits: 2, floor_bits: each(1, 4) })
   for start in 1..300 { expect_plain(Nat.from_u64(u64(start)), jumper, 150) }
 }
 
 test "so does every small flight that's followed in a word, whatever its limit" {
-  jumper = Jumper(each(1, 3, 5, 181), Tuning { index_bits: 2 })
+  jumper = each_jumper(each(1, 3, 5, 181), Tuning { index_bits: 2 })
   for start in 1..60 {
     for limit in 0..40 { expect_plain(Nat.from_u64(u64(start)), jumper, limit) }
   }
@@ -133,7 +138,7 @@ test "so does every small flight that's followed in a word, whatever its limit" 
 test "so does a flight that just fits a word, or just doesn't" {
   multiplier = each(u64(1), 3, 5, u64.max_value())
   limit = each(0, 1, 2, 900)
-  jumper = Jumper(multiplier, Tuning { index_bits: 2 })
+  jumper = each_jumper(multiplier, Tuning { index_bits: 2 })
   for below in 0..5 {
     start = Nat.from_u64(u64.max_value() / multiplier).to_integer().add_int(2 - below)
     if start.sign() > 0 { expect_plain(start.magnitude, jumper, limit) }
@@ -141,7 +146,7 @@ test "so does a flight that just fits a word, or just doesn't" {
 }
 
 test "so do long climbs, long falls, and a climb that comes after a fall" {
-  jumper = Jumper(each(1, 3, 5))
+  jumper = each_jumper(each(1, 3, 5))
   one = Nat.from_u64(1)
   ones = one.shl(500).checked_sub(one) else panic("2^500 is above 1")
   for start in [ones, one.shl(500), one.shl(500).add(one), ones.shl(291), ones.shl(294)] {
@@ -153,14 +158,18 @@ test "so does a flight through patterned bits, on a ladder of many rungs" (
   seed: u32,
   split_above: u8,
 ) {
-  jumper =
-    Jumper(each(3, 5), Tuning { index_bits: 4, split_above: Int(split_above) + 1, share_above: 50 })
+  jumper = each_jumper(each(3, 5), Tuning {
+    index_bits: 4,
+    split_above: Int(split_above) + 1,
+    share_above: 50,
+  })
+
   expect_plain(Nat.from_limbs(plain.patchy_words(seed, 16) + [1]), jumper, 2500)
 }
 
 test "a cycle is found and measured exactly, even with jumps inside it" {
   (start, multiplier) = each((u64(13), u64(5)), (17, 5), (27, 181), (35, 181))
-  jumper = Jumper(multiplier, Tuning { index_bits: 2, floor_bits: each(1, 3, 64) })
+  jumper = each_jumper(multiplier, Tuning { index_bits: 2, floor_bits: each(1, 3, 64) })
   for zeros in 0..80 {
     number = Nat.from_u64(start).shl(zeros)
     flown = follow_with(number, jumper, 1000)
@@ -169,8 +178,23 @@ test "a cycle is found and measured exactly, even with jumps inside it" {
   }
 }
 
+test "a cycle that a long number falls into is noticed on the step that closes it" {
+  (member, multiplier) = each((u64(13), u64(5)), (17, 5), (5, 5), (27, 181), (35, 181))
+  jumper = Jumper(multiplier, Tuning { index_bits: 2 })
+  for zeros in [70, 127, 600] {
+    for limit in zeros - 10..zeros + 60 {
+      expect_plain(Nat.from_u64(member).shl(zeros), jumper, limit)
+    }
+  }
+}
+
+test "a flight may pass between strolls and jumps any number of times" (seed: u32, limit: Limit) {
+  jumper = Jumper(each(3, 5), Tuning { index_bits: 4, stroll_words: 1 + seed % 3 })
+  expect_plain(random_number(seed, 64 * jumper.tuning.stroll_words + seed % 8), jumper, limit)
+}
+
 test "a flight stops on exactly its limit, whatever that is" {
-  jumper = Jumper(each(3, 5))
+  jumper = each_jumper(each(3, 5))
   for limit in 0..300 { expect_plain(random_number(1, 400), jumper, limit) }
 }
 
@@ -181,10 +205,10 @@ test "near ties for the peak are settled exactly" {
   power = one.shl(each(400, 2000))
   expect_plain(
     power.checked_sub(one) else panic("it's above 1"),
-    Jumper(0x8000_0000_0000_0001),
+    each_jumper(0x8000_0000_0000_0001),
     1500,
   )
-  expect_plain(power.add(one), Jumper(0x7fff_ffff_ffff_ffff), 1500)
+  expect_plain(power.add(one), each_jumper(0x7fff_ffff_ffff_ffff), 1500)
 }
 
 test "nothing that's passed over is the finish, or could be the peak" (
@@ -284,7 +308,7 @@ const barely_rising: Multiplier = 11_243_416_450_733_715_989
 
 test "a flight that skims its start drops exactly where single steps do" {
   multiplier: Multiplier = each(3, 5, 0x8000_0000_0000_0001, barely_rising)
-  jumper = Jumper(multiplier, Tuning { index_bits: 4, split_above: each(40, 8192) })
+  jumper = each_jumper(multiplier, Tuning { index_bits: 4, split_above: each(40, 8192) })
   bits_up = each(0, 100)
   for halvings in 0..1500 by 149 {
     start = skimming(multiplier, bits_up, halvings)
@@ -299,12 +323,13 @@ test "a flight that skims its start drops exactly where single steps do" {
 }
 
 test "a flight that dips below its start for a single step has dropped" {
+  jumper = each_jumper(3, Tuning { index_bits: 4 })
   for ones in 1..400 by 7 {
     // The ones take it up, the zeros bring it just below its start, and more ones take it up again.
     zeros = Nat.from_u64(3).pow(ones).bit_length() - ones
     start =
       with_parities(3, List.filled(ones, true) + List.filled(zeros, false) + List.filled(900, true))
-    flown = follow_with(start, Jumper(3, Tuning { index_bits: 4 }), 5000, until_drop: true)
+    flown = follow_with(start, jumper, 5000, until_drop: true)
     expect flown.ending is :dropped and flown.last.steps == 2 * ones + zeros
   }
 }

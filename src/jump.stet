@@ -26,6 +26,7 @@ type Positive = Int where it > 0
 // numbers.
 pub data Tuning {
   index_bits: IndexBits = 12,
+  stroll_words: Size = 8,        // A number of no more words than this takes single steps.
   floor_bits: FloorBits = 64,    // No jump goes below 2 to this power.
   split_above: Positive = 8192,  // The lowest rung is for no more halvings than this.
   share_above: Size = 12_000,    // A jump of more halvings is multiplied out on another core.

@@ -264,6 +264,39 @@ test "the records of the first ten thousand starts" with scenarios {
   })
 }
 
+test "a survey under 5n+1, most of whose flights outgrow a word" with scenarios {
+  with_tool(() => {
+    expect run_command("k --over 1..20000 -m 5 -l 1000 --records") == tabled(1, [
+      "1|1|reached 1|0|0|1|0|steps,peak",
+      "2|2|reached 1|1|0|2|0|steps,peak",
+      "3|3|reached 1|5|1|16|1|steps,peak",
+      "6|6|reached 1|6|1|16|2|steps",
+      "12|12|reached 1|7|1|16|3|steps?",
+      "15|15|reached 1|14|3|96|4|steps,peak?",
+      "30|30|reached 1|15|3|96|5|steps?",
+      "51|51|reached 1|9|1|256|1|peak?",
+      "60|60|reached 1|16|3|96|6|steps?",
+      "65|65|reached 1|16|3|816|3|peak?",
+      "97|97|reached 1|20|4|1216|3|steps,peak?",
+      "137|137|reached 1|37|9|52416|18|steps,peak?",
+      "175|175|reached 1|44|11|52416|25|steps?",
+      "350|350|reached 1|45|11|52416|26|steps?",
+      "700|700|reached 1|46|11|52416|27|steps?",
+      "941|941|reached 1|73|19|448896|21|steps,peak?",
+      "1882|1882|reached 1|74|19|448896|22|steps?",
+      "3011|3011|reached 1|78|20|448896|26|steps?",
+      "5565|5565|reached 1|142|39|14731616|75|steps,peak?",
+      "5975|5975|reached 1|172|48|14731616|105|steps?",
+      "9065|9065|reached 1|186|52|1787847216|102|steps,peak?",
+      "18130|18130|reached 1|187|52|1787847216|103|steps?",
+      "# reached 1: 385, first at k=1",
+      "# cycle 13 (10 steps): 603, first at k=5",
+      "# cycle 17 (10 steps): 133, first at k=17",
+      "# unfinished: 18879, first at k=7",
+    ])
+  })
+}
+
 test "a survey with every kind of outcome" with scenarios {
   with_tool(() => {
     expect run_command("k --over 0..19 -m 5 --limit 100") == tabled(1, [
@@ -291,6 +324,21 @@ test "a survey with every kind of outcome" with scenarios {
       "# cycle 17 (10 steps): 1, first at k=17",
       "# unfinished: 5, first at k=7",
       "# skipped: 1, first at k=0",
+    ])
+  })
+}
+
+test "a survey may straddle an enormous power of 10" with scenarios {
+  with_tool(() => {
+    expect run_command("10^1000000+3*k-9 --over 0..6 --until-drop") == tabled(0, [
+      "0|99999999999999999999...99999999999999999991 (1000000 digits)|dropped|8|3|67499999999999999999...99999999999999999944 (1000001 digits)|5|steps,peak",
+      "1|99999999999999999999...99999999999999999994 (1000000 digits)|dropped|1|0|99999999999999999999...99999999999999999994 (1000000 digits)|0|-",
+      "2|99999999999999999999...99999999999999999997 (1000000 digits)|dropped|3|1|29999999999999999999...99999999999999999992 (1000001 digits)|1|-",
+      "3|10000000000000000000...00000000000000000000 (1000001 digits)|dropped|1|0|10000000000000000000...00000000000000000000 (1000001 digits)|0|-",
+      "4|10000000000000000000...00000000000000000003 (1000001 digits)|dropped|6|2|45000000000000000000...00000000000000000016 (1000001 digits)|3|-",
+      "5|10000000000000000000...00000000000000000006 (1000001 digits)|dropped|1|0|10000000000000000000...00000000000000000006 (1000001 digits)|0|-",
+      "6|10000000000000000000...00000000000000000009 (1000001 digits)|dropped|3|1|30000000000000000000...00000000000000000028 (1000001 digits)|1|-",
+      "# dropped: 7, first at k=0",
     ])
   })
 }

@@ -31,12 +31,7 @@ pub fn follow(
       and are_all_below(multiplier, start, flown.last.steps + 1, flown.peak.number.value() + 1)
   }
 
-  var walk = Walk {
-    start,
-    multiplier,
-    here: Place { number: start },
-    peak: Place { number: start },
-  }
+  var walk = Walk.new(start, multiplier)
 
   // Only a start of 1 can reach 1 without a drop.
   (lowest, ending): (u64, Ending) = if until_drop and start > 1 {
@@ -54,6 +49,12 @@ pub fn follow(
       if walk.go(lowest, Int.max_value()) is :in_a_cycle { none } else { unfinished }
     }
   }
+}
+
+// Does the flight come back to this number, without outgrowing a word or reaching 1?
+pub fn is_on_a_cycle(number: u64, multiplier: Multiplier) -> Bool {
+  var walk = Walk.new(number, multiplier)
+  walk.go(2, Int.max_value()) is :in_a_cycle and walk.here.number == number
 }
 
 type Place { number: u64, steps: Steps = 0, odd_steps: Steps = 0 }
@@ -74,6 +75,10 @@ type Walk { start: u64, multiplier: Multiplier, here: Place, peak: Place }
   claim are_all_below(@multiplier, @start, @here.steps + 1, @peak.number + 1)
 
 type Stop = too_low | at_limit | too_large | in_a_cycle
+
+fn Walk.new(start: u64, multiplier: Multiplier) -> Walk {
+  Walk { start, multiplier, here: Place { number: start }, peak: Place { number: start } }
+}
 
 fn Walk.land(self, ending: Ending) -> Flight {
   Flight { ending, last: @here.point(), peak: @peak.point() }
@@ -107,7 +112,7 @@ fn Walk.go(edit self, lowest: u64, limit: Steps) -> Stop {
 
     @here.steps += 1
     if @here.number > @peak.number { @peak = @here }
-    if @here.number == landmark.number { return :in_a_cycle }
+    if @here.number == landmark.number or @here.number == @start { return :in_a_cycle }
     if @here.steps / 2 >= landmark.steps { landmark = @here }
   }
 

@@ -8,3 +8,8 @@ test "the small starts of 3n+1 stay in a word, whether or not they finish" {
 test "a cycle is left for the caller to measure, however high the limit" {
   expect follow(each(5, 13, 17, 13 << 50), 5, Int.max_value()) is none
 }
+
+test "a number that only leads to a cycle, or to 1, isn't on one" {
+  expect is_on_a_cycle(each(13, 416, 17), 5)
+  expect not is_on_a_cycle(each(5, 832, 3, 1, 7), 5)
+}
