@@ -61,12 +61,23 @@ pub fn Logbook.visit(edit self, here: Point, edit jumper: Jumper) -> Cycle? {
   earlier = jumper.travel(Point { number: @start }, seen_at)
   if earlier.number != here.number { return none }
 
+  proof if is_next {
+    model.steps_add(jumper.multiplier, first, seen_at, here.steps - seen_at)
+  }
+
   measure(@start, earlier, edit jumper)
 }
 
 // Returns a cycle of numbers below 2^64 if the flight has been all the way round it, whatever it
 // stopped at on the way.
 pub fn closed_by(start: Nat, here: Point, edit jumper: Jumper) -> Cycle? {
+  spec first = start.value()
+  proved require if jumper.luck.holds { here.is_on_flight(jumper.multiplier, first) }
+  claim old jumper.luck.holds or not jumper.luck.holds
+  claim if jumper.luck.holds and result is some(found) {
+    found.is_exact(jumper.multiplier, first) and found.end() <= here.steps
+  }
+
   if not word.is_on_a_cycle(try here.number.to_u64(), jumper.multiplier) { return none }
 
   found = measure(start, here, edit jumper)
@@ -80,6 +91,11 @@ fn measure(start: Nat, member: Point, edit jumper: Jumper) -> Cycle {
   proved require if jumper.luck.holds { member.is_on_flight(m, first) }
   claim if jumper.luck.holds {
     old jumper.luck.holds and result.is_exact(m, first) and result.entry.steps <= member.steps
+  }
+
+  // The first turn is no longer than any other way back to the member.
+  claim every length in 1..result.length {
+    number_at(m, member.number.value(), length) != member.number.value()
   }
 
   (length, smallest) = go_around(member.number, jumper.multiplier)

@@ -2,7 +2,7 @@
 // On request it also stops at its drop, which is its first number below its start.
 part proofs/flight
 
-import big { Nat }
+import big { Nat, bit_size, power }
 import ./cycle { Cycle, Logbook }
 import ./in_place
 import ./jump { Jumper }
@@ -125,17 +125,26 @@ fn Pilot.land(take self, ending: Ending) -> Flight { Flight { ending, last: @her
 // the limit, below `lowest`, once the number is longer than that, or somewhere on a cycle.
 fn Pilot.stroll(edit self, jumper: Jumper, limit: Steps, lowest: Nat) {
   require @here.steps < limit
+  spec m = jumper.multiplier
+  spec is_right = (old self).may_stroll(m, lowest.value())
+  claim old @here.steps < @here.steps <= limit
+  claim if is_right { @knows_its_peak(m) and @has_passed_no_drop(m) }
 
   // A cycle is noticed by Brent's method, with a landmark that moves up as the moves double.
   var landmark = @here.number, moves = 0
   lowest_bits = lowest.bit_length()
   loop {
+    invariant old @here.steps <= @here.steps < limit
+    invariant if is_right { @may_stroll(m, lowest.value()) }
+
     if @here.number.is_odd() {
       @rise(jumper.multiplier)
       if @here.steps == limit or @here.number.limbs.size > jumper.tuning.stroll_words { return }
     }
 
+    spec before = self
     @fall(min(limit - @here.steps, max(1, @here.number.bit_length() - lowest_bits)))
+    proof if is_right { fall_passes_nothing(before, self, m, lowest.value()) }
     if @here.steps == limit or @here.number.compare(lowest) < 0 { return }
     if @here.number == landmark { return }
 
@@ -146,15 +155,24 @@ fn Pilot.stroll(edit self, jumper: Jumper, limit: Steps, lowest: Nat) {
 
 // Takes an odd step.
 inline fn Pilot.rise(edit self, multiplier: Multiplier) {
+  proved require @here.number.value() % 2 == 1
+  claim @here.steps == old @here.steps + 1
+  claim @here.number.value() == multiplier * (old @here).number.value() + 1
+  claim if (old self).may_step(multiplier) { @knows_its_peak(multiplier) }
+  claim if (old self).has_not_dropped(multiplier) { @has_passed_no_drop(multiplier) }
+
   in_place.multiply_and_add_one(edit @here.number, multiplier)
   @here.steps += 1
   @here.odd_steps += 1
   if @here.number.compare(@peak.number) > 0 { @peak = @here }
+  proof if (old self).may_step(multiplier) { step_keeps_right(old self, self, multiplier) }
 }
 
 // Takes one or more of the halvings that come next.
 inline fn Pilot.fall(edit self, most: Steps) {
-  count = min(min(@here.number.limbs[0].trailing_zeros(), 63), most)
+  claim 0 < @here.steps - old @here.steps <= most and @has_only_halved(old self)
+
+  count = in_place.low_zeros(@here.number, most)
   in_place.shift_down(edit @here.number, count)
   @here.steps += count
 }

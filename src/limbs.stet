@@ -1,5 +1,5 @@
 // Arithmetic that takes one pass over a number's words, which are listed lowest first.
-import big { Nat }
+import big { Nat, limbs_value, place_value }
 import u128 { U128 }
 
 // Eight words, which compile to a vector.
@@ -39,8 +39,24 @@ pub fn to_nat(take words: List<u64>) -> Nat {
 
 // Sets the number to `number * factor + addend`, and returns the word that's carried out.
 pub inline fn multiply_add(edit words: [u64], factor: u64, addend: u64) -> u64 {
+  spec first = old words
+  claim limbs_value(words) + place_value(2 * words.size) * result
+    == limbs_value(first) * factor + addend
+
   var carry = addend
-  for edit word in words { (word, carry) = word_multiply_add(word, factor, carry) }
+  for at in 0..words.size {
+    invariant words[at..] == first[at..]
+    invariant limbs_value(words[..at]) + place_value(2 * at) * carry
+      == limbs_value(first[..at]) * factor + addend
+
+    spec before = words
+    (words[at], carry) = word_multiply_add(words[at], factor, carry)
+    prove words[..at] == before[..at]
+    proof big.prefix_value_step(words, at)
+    proof big.prefix_value_step(first, at)
+    proof big.limb_place_value(at)
+  }
+
   carry
 }
 

@@ -190,3 +190,56 @@ proof fn step_keeps_right(before: Pilot, after: Pilot, m: Multiplier) {
     == if after.here.number.value() > before.peak.number.value() { after.here } else { before.peak }
   claim after.knows_its_peak(m)
 }
+
+// `lowest` is the least number that doesn't end the flight.
+spec fn Pilot.may_stroll(self, m: Multiplier, lowest: Int) -> Bool {
+  @knows_its_peak(m)
+    and @has_passed_no_drop(m)
+    and 2 <= lowest <= @here.number.value()
+    and (not @until_drop or lowest == @start.value())
+}
+
+spec fn Pilot.has_only_halved(self, before: Pilot) -> Bool {
+  @here.number.value() * power(2, @here.steps - before.here.steps) == before.here.number.value()
+    and @here.odd_steps == before.here.odd_steps
+    and @peak == before.peak
+    and @start == before.start
+    and @until_drop == before.until_drop
+}
+
+// Every number before the last is longer than `lowest`, unless there's just one halving.
+proof fn fall_passes_nothing(before: Pilot, after: Pilot, m: Multiplier, lowest: Int) {
+  spec number = before.here.number.value()
+  spec count = after.here.steps - before.here.steps
+
+  require before.may_stroll(m, lowest), after.has_only_halved(before)
+  require 0 < count <= max(1, bit_size(number) - bit_size(lowest))
+
+  claim after.knows_its_peak(m) and after.has_passed_no_drop(m)
+
+  (start, done, last) = (before.start.value(), before.here.steps, after.here.number.value())
+  model.steps_add(m, start, done, count)
+  model.zeros_are_steps(m, last, count, count)
+  prove every step in done..done + count { lowest <= number_at(m, start, step) <= number } by {
+    model.steps_add(m, start, done, step - done)
+    halving_stays_between(m, last, count, step - done, lowest)
+  }
+}
+
+proof fn halving_stays_between(m: Multiplier, last: Int, count: Int, at: Int, lowest: Int) {
+  spec number = last * power(2, count)
+
+  require 0 < lowest <= number, 0 <= at < count
+  require count <= max(1, bit_size(number) - bit_size(lowest))
+
+  claim lowest <= number_at(m, number, at) <= number
+
+  model.zeros_are_steps(m, last, count, at)
+  big.exponents_add(2, count - at, at)
+  if at > 0 {
+    big.bit_size_lower_bound(number)
+    big.bit_size_upper_bound(lowest)
+    big.power_of_two_is_monotonic(bit_size(lowest) + at, bit_size(number) - 1)
+    big.exponents_add(2, bit_size(lowest), at)
+  }
+}

@@ -98,6 +98,16 @@ pub proof fn steps_add(m: Multiplier, start: Int, first: Int, more: Int) {
   if more > 0 { steps_add(m, start, first, more - 1) }
 }
 
+pub proof fn zeros_are_steps(m: Multiplier, high: Int, zeros: Int, step: Int) {
+  require 0 <= step <= zeros
+
+  spec start = high * power(2, zeros)
+  claim number_at(m, start, step) == high * power(2, zeros - step)
+  claim odd_steps_at(m, start, step) == 0
+
+  if step > 0 { zeros_are_steps(m, high, zeros, step - 1) }
+}
+
 pub proof fn spare_bits_keep_above(
   m: Multiplier,
   start: Int,
