@@ -81,7 +81,29 @@ def numbers_of_any_size():
             expect_within(2, case, lambda: seconds(arguments), word_steps)
 
 
+# Returns a run of 4 million steps, whose start repeats this many odd steps in this many halvings.
+def repeating(multiplier, odd_steps, halvings):
+    bits = 4_000_000
+    gap = 2**halvings - multiplier**odd_steps
+    added = 0
+    for at in range(odd_steps):
+        added = added * multiplier + 2 ** (halvings * at // odd_steps)
+    low = (added + (-added * pow(2, -bits, gap) % gap << bits)) // gap % 2**bits
+    start = hex(2 ** (bits + 100) + low)
+    return lambda: seconds(["-", f"-m{multiplier}", f"-l{bits}"], start)
+
+
+# Each summit of this flight is a few parts in 2^64 above the last.
+wide_tie = repeating(13043817825332782213, 2, 127)
+
+
+def near_ties():
+    for tie in [(11243416450733715989, 7, 443), (5176442534403702619, 6, 373), (16434180649130740277, 6, 383)]:
+        expect_within(4, tie, repeating(*tie), wide_tie)
+
+
 enormous_numbers()
 however_they_are_written()
 numbers_of_a_few_words()
 numbers_of_any_size()
+near_ties()
