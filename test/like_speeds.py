@@ -1,6 +1,8 @@
 #!/usr/bin/env python3
 # Runs that have about the same work to do take about the same time. Each is measured against a
 # yardstick on the same machine, in processor time, since other scripts run beside this one.
+import decimal
+import math
 import os
 import random
 import resource
@@ -102,8 +104,29 @@ def near_ties():
         expect_within(4, tie, repeating(*tie), wide_tie)
 
 
+# Returns the multiplier and turn that rise the least and that fall the least, for this many odd
+# steps. The closest are under multipliers of 63 or 64 bits, and are closer the longer the turn is.
+def closest_ties(odd_steps):
+    ties = []
+    with decimal.localcontext() as exact:
+        exact.prec = 50
+        for halvings in range(62 * odd_steps, 64 * odd_steps):
+            if math.gcd(halvings, odd_steps) == 1:
+                root = 2 ** (decimal.Decimal(halvings) / odd_steps)
+                for multiplier in [int(root) - 1 | 1, int(root) + 1 | 1]:
+                    ties.append((multiplier / root - 1, multiplier, odd_steps, halvings))
+    return min(tie for tie in ties if tie[0] > 0)[1:], max(tie for tie in ties if tie[0] < 0)[1:]
+
+
+def near_ties_of_any_turn():
+    for level in range(1, 9):
+        for tie in closest_ties(rng.randrange(1 << level, 2 << level)):
+            expect_within(4, tie, repeating(*tie), wide_tie)
+
+
 enormous_numbers()
 however_they_are_written()
 numbers_of_a_few_words()
 numbers_of_any_size()
 near_ties()
+near_ties_of_any_turn()
