@@ -35,13 +35,13 @@ pub spec fn Profile.describes(self, course: Course) -> Bool { @covers(course, no
 // The same, but for any odd steps that are lower than the cutoff.
 pub spec fn Profile.covers(self, course: Course, cutoff: Int?) -> Bool {
   @odd_steps == course.odd_steps(@halvings)
-    and @rise == course.rise(@halvings)
+    and @rise.units() == course.rise(@halvings)
     and @bounds_all(course, cutoff)
     and if @summit is some(summit) { summit.halvings_before < @halvings and summit.is_on(course) }
 }
 
 spec fn Summit.is_on(self, course: Course) -> Bool {
-  course.is_odd(@halvings_before) and @height == course.top_height(@halvings_before)
+  course.is_odd(@halvings_before) and @height.units() == course.top_height(@halvings_before)
 }
 
 pub spec fn Profile.bounds_all(self, course: Course, cutoff: Int?) -> Bool {
@@ -53,16 +53,16 @@ pub spec fn Profile.bounds(self, course: Course, at: Int, cutoff: Int?) -> Bool 
   height = course.top_height(at)
   if not course.is_odd(at) or (cutoff is some(least) and height < least) { return true }
   @summit is some(summit)
-    and height <= summit.height
-    and (at >= summit.halvings_before or height < summit.height)
+    and height <= summit.height.units()
+    and (at >= summit.halvings_before or height < summit.height.units())
 }
 
 pub spec fn Profile.is_odd_step(self, multiplier: Multiplier) -> Bool {
-  lift = @rise + one_bit
+  lift = @rise.units() + one_bit
   @halvings == 1
     and @odd_steps == 1
     and Course { multiplier, lift, start: 0 }.has_true_lift()
     and @summit is some(summit)
-    and summit.height == lift
+    and summit.height.units() == lift
     and summit.halvings_before == 0
 }

@@ -4,9 +4,10 @@ part proofs/flight
 
 import big { Nat, bit_size, power }
 import ./cycle { Cycle, Logbook }
+import ./height { Height }
 import ./in_place
 import ./jump { Jumper }
-import ./logarithm { Height }
+import ./logarithm
 import ./model { are_all_below, are_tops_below, avoids_one, has_no_drop, number_at }
 import ./profile { Course, FloorBits, Profile }
 import ./rule { Multiplier, Point, Span, Steps }
@@ -16,7 +17,10 @@ import ./word
 const glance = Span.of_halvings(256)
 
 // The headroom to judge by in order to be told of a stretch's summit, however low that is.
-const no_headroom = i128.min_value()
+const no_headroom = height.lowest
+
+// A headroom to this many places settles all but near ties, in a seventh of the time.
+const rough_places = 16
 
 const two = Nat.from_u64(2)
 
@@ -69,7 +73,7 @@ pub fn follow(start: Nat, edit jumper: Jumper, limit: Steps, until_drop: Bool = 
   }
 
   // A survey has millions of small flights, which have no room for a jump unless a test makes it.
-  if jumper.tuning.floor_bits == 64 and start.to_u64() is some(small) {
+  if jumper.tuning.floor_bits >= 64 and start.to_u64() is some(small) {
     if word.follow(small, jumper.multiplier, limit, until_drop) is some(flown) { return flown }
   }
 
@@ -192,9 +196,12 @@ fn Pilot.advance(edit self, edit jumper: Jumper, limit: Steps) {
   if jumper.reach(@here, limit).is_empty() { return @step(jumper.multiplier) }
 
   floor_bits = jumper.tuning.floor_bits
-  headroom = logarithm.headroom(@peak.number, @here.number)
+  rough = logarithm.headroom(@peak.number, @here.number, rough_places)
   spec course = jumper.course(@here.number.value())
-  if plan_leg(edit jumper, @here, headroom, limit, @until_drop) is some(leg) {
+  planned =
+    plan_leg(edit jumper, @here, limit, @until_drop, seen => @headroom_for(seen, rough, floor_bits))
+  if take planned is some(leg) {
+    headroom = @headroom_for(leg.profile, rough, floor_bits)
     :stop_after(stop) = leg.profile.judge(headroom, floor_bits) else {
       stretch = leg.profile
       landing = leg.landing else jumper.jump(@here, Span.of_halvings(stretch.halvings)).landing
@@ -216,6 +223,16 @@ fn Pilot.advance(edit self, edit jumper: Jumper, limit: Steps) {
   }
 
   @step(jumper.multiplier)
+}
+
+// Returns the rough headroom, unless the stretch's summit is too near the peak to be judged by it.
+// If that summit is the very next step, it's quicker to take the step.
+fn Pilot.headroom_for(self, stretch: Profile, rough: Height, floor_bits: FloorBits) -> Height {
+  most = rough.plus(logarithm.headroom_error(rough_places))
+  is_near_tie = stretch.judge(rough, floor_bits) is :stop_after(stop)
+    and stop > 0
+    and stretch.judge(most, floor_bits) is :clear
+  if is_near_tie { logarithm.headroom(@peak.number, @here.number) } else { rough }
 }
 
 // Takes each leg whose summit is certainly beaten in the next one. Stops just before the first
@@ -254,7 +271,7 @@ fn Pilot.climb(edit self, edit jumper: Jumper, take leg: Leg, first_stop: Size, 
         and leg.is_safe_from(@here, m, @until_drop)
     }
 
-    next = plan_leg(edit jumper, landing, no_headroom, limit, @until_drop) else break
+    next = plan_leg(edit jumper, landing, limit, @until_drop, _ => no_headroom) else break
     var both = copy leg.profile
     both.extend(next.profile)
     :stop_after(later) = both.judge(no_headroom, floor_bits) else break
@@ -301,9 +318,9 @@ type Leg { profile: Profile, landing: Point? = none }
 fn plan_leg(
   edit jumper: Jumper,
   from: Point,
-  headroom: Height,
   limit: Steps,
   until_drop: Bool,
+  headroom_for: fn(Profile) -> Height,
 ) -> Leg? {
   spec course = (old jumper).course(from.number.value())
   claim old jumper.luck.holds or not jumper.luck.holds
@@ -326,15 +343,14 @@ fn plan_leg(
   }
 
   var leg = Leg { profile: seen }
-  is_promising = match leg.profile.judge(headroom, floor_bits) {
+  is_promising = match leg.profile.judge(headroom_for(leg.profile), floor_bits) {
     :clear => true
     :stop_after(stop) => is_climbing(leg.profile, stop)
   }
 
   if is_promising and safe_halvings is none {
     jumper.prepare(from.number.bit_length(), limit - from.steps)
-    most = leg.profile.keep_clear(jumper.stride(from, limit), headroom, floor_bits)
-    var jump = jumper.jump(from, most, ground)
+    var jump = jumper.jump(from, jumper.stride(from, limit), ground)
     spec looked = jump.profile
     if jump.safe_halvings is some(safe) {
       if safe == 0 { panic("the glance was safe") }

@@ -306,6 +306,21 @@ fn skimming(multiplier: Multiplier, bits_up: Size, halvings: Size) -> Nat {
 // This is 2^(443/7), rounded up. Seven odd steps and 443 halvings gain under one part in 2^66.
 const barely_rising: Multiplier = 11_243_416_450_733_715_989
 
+// Each of these turns gains or loses under a part in 2^64.
+test "summits that are closer than a word can tell are settled exactly" {
+  (multiplier, odd_steps, halvings) = each<(Multiplier, Size, Size)>(
+    (barely_rising, 7, 443),
+    (5_176_442_534_403_702_619, 6, 373),
+    (16_434_180_649_130_740_277, 6, 383),
+  )
+
+  var turn = List.filled(halvings, false)
+  for at in 0..odd_steps { turn[halvings * at / odd_steps] = true }
+  start = with_parities(multiplier, List.filled(40, turn).flat_map(it => it))
+  jumper = Jumper(multiplier)
+  for limit in [12_000, 39 * (odd_steps + halvings)] { expect_plain(start, jumper, limit) }
+}
+
 test "a flight that skims its start drops exactly where single steps do" {
   multiplier: Multiplier = each(3, 5, 0x8000_0000_0000_0001, barely_rising)
   jumper = each_jumper(multiplier, Tuning { index_bits: 4, split_above: each(40, 8192) })

@@ -6,7 +6,7 @@ part proofs/ground
 
 import big { Nat, power }
 import ./audit { Audit }
-import ./logarithm { FineLog }
+import ./logarithm { MultiplierLog }
 import ./lookup { Tables }
 import ./model { after_halvings, odd_steps_in }
 import ./reel { BitCount, Reel }
@@ -15,9 +15,9 @@ import ./streak { Streak }
 import ./trail
 
 // The level of a flight's start, as seen from where a jump begins. `behind` is the flight so far.
-pub data Ground { log: FineLog, behind: Span }
+pub data Ground { log: MultiplierLog, behind: Span }
 
-pub fn Ground.new(log: FineLog, from: Point) -> Ground {
+pub fn Ground.new(log: MultiplierLog, from: Point) -> Ground {
   Ground { log, behind: Span { halvings: from.steps - from.odd_steps, odd_steps: from.odd_steps } }
 }
 

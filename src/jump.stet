@@ -9,9 +9,10 @@ import parallel
 import ./audit { Audit, Luck }
 import ./glide { Glider }
 import ./ground { Ground, stretches_join }
+import ./height { one_bit }
 import ./ladder { Ladder }
 import ./limbs
-import ./logarithm { FineLog, one_bit }
+import ./logarithm { MultiplierLog }
 import ./lookup { IndexBits, Tables }
 import ./product
 import ./profile { Course, FloorBits, Profile }
@@ -27,7 +28,7 @@ type Positive = Int where it > 0
 pub data Tuning {
   index_bits: IndexBits = 12,
   stroll_words: Size = 8,        // A number of no more words than this takes single steps.
-  floor_bits: FloorBits = 64,    // No jump goes below 2 to this power.
+  floor_bits: FloorBits = 112,   // No jump goes below 2 to this power.
   split_above: Positive = 8192,  // The lowest rung is for no more halvings than this.
   share_above: Size = 12_000,    // A jump of more halvings is multiplied out on another core.
 }
@@ -62,7 +63,7 @@ pub type Jumper {
   tables: Tables,
   ladder: Ladder,
   odd: Profile,
-  log: FineLog,
+  log: MultiplierLog,
 }
   claim @tables.multiplier == @multiplier and @odd.is_odd_step(@multiplier)
   claim @log.multiplier == @multiplier
@@ -76,12 +77,12 @@ pub fn Jumper.new(multiplier: Multiplier, tuning: Tuning = Tuning {}) -> Jumper 
     tables: Tables(multiplier, tuning.index_bits),
     ladder: Ladder(multiplier, tuning.split_above),
     odd: Profile.of_odd(multiplier),
-    log: FineLog(multiplier),
+    log: MultiplierLog(multiplier),
   }
 }
 
 pub spec fn Jumper.course(self, start: Int) -> Course {
-  Course { multiplier: @multiplier, lift: @odd.rise + one_bit, start }
+  Course { multiplier: @multiplier, lift: @odd.rise.units() + one_bit, start }
 }
 
 pub fn Jumper.ground(self, from: Point) -> Ground { Ground(@log, from) }

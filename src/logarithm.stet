@@ -2,12 +2,8 @@
 part proofs/logarithm
 
 import big { Nat, bit_size, power }
+import ./height { Height, one_bit }
 import ./rule { Multiplier }
-
-// In units of 2^-64 of a bit.
-pub type Height = i128
-
-pub const one_bit: Height = 0x1_0000_0000_0000_0000
 
 // The true logarithm, rounded down to a unit.
 pub spec fn true_log2(number: Int) -> Int {
@@ -22,86 +18,92 @@ spec fn log_of_power(number: Int, exponent: Int) -> Int {
 
 pub fn log2(word: u64) -> Height {
   require word > 0
-  claim 0 <= result <= true_log2(word) <= result + 1
+  claim 0 <= result.units() <= true_log2(word) <= result.units() + 1
 
-  log2_to(word, 64, 128)
+  proof units_split(height.places)
+  Height.of_units(log2_to(Nat.from_u64(word), height.places))
 }
 
-// Squaring a number in [1, 2) doubles its logarithm, and so shows that logarithm's next bit. With
-// enough bits after the point, all of the rounding costs less than the last place.
-inline fn log2_to(word: u64, places: Size, point: Size) -> i128 {
-  proved require word > 0, point >= 64, has_precision(places - 1, point)
+// How many places after the point a logarithm is worked out to. Each costs a squaring.
+pub type Places = Int where 1 <= it <= height.places
+
+// Squaring a number in [1, 2) doubles its logarithm, and so shows that logarithm's next bit.
+fn log2_to(number: Nat, places: Places) -> i128 {
+  spec word = number.value()
+  proved require word > 0, bit_size(word) <= 128
   claim 0 <= result <= log_of_power(word, power(2, places)) <= result + 1
 
-  whole_bits = Nat.from_u64(word).bit_length() - 1
-  var mantissa = Nat.from_u64(word).shl(point - whole_bits), height = i128(whole_bits)
+  // With this many bits after the point, all of the rounding costs less than the last place.
+  point = 192
+  whole_bits = number.bit_length() - 1
+  var mantissa = number.shl(point - whole_bits), log = i128(whole_bits)
   proof squaring_starts(word, point, whole_bits)
   for done in 0..places {
-    // The mantissa and the height stand for the word, squared `done` times.
-    invariant is_squared(word, done, point, mantissa.value(), height)
+    // The mantissa and the log stand for the word, squared `done` times.
+    invariant is_squared(word, done, point, mantissa.value(), log)
 
-    proof squaring_goes_on(word, done, point, mantissa.value(), height)
+    proof squaring_goes_on(word, done, point, mantissa.value(), log)
     mantissa = mantissa.mul(mantissa).shr(point)
-    height *= 2
+    log *= 2
     if mantissa.has_bit(point + 1) {
       mantissa = mantissa.shr(1)
-      height += 1
+      log += 1
     }
   }
 
-  proof squared_log(word, places, point, mantissa.value(), height)
-  height
+  proof squared_log(word, places, point, mantissa.value(), log)
+  log
 }
 
-// A logarithm to 112 places, in two parts. A Height won't do for finding a drop, since a multiplier
-// such as 2^(443/7), rounded up, can keep a flight above its start by less than a unit a step.
-pub type FineLog { pub readonly multiplier: Multiplier, high: HighPart, low: LowPart }
-  claim @high * power(2, part_bits) + @low <= log_of_power(@multiplier, power(2, 2 * part_bits))
+pub type MultiplierLog { pub readonly multiplier: Multiplier, log: Height }
+  claim 0 <= @log.units() <= true_log2(@multiplier)
 
-const part_bits = 56
-
-type HighPart = Int where 0 <= it < 64 << part_bits
-type LowPart = Int where 0 <= it < 1 << part_bits
-
-pub fn FineLog.new(multiplier: Multiplier) -> FineLog {
+pub fn MultiplierLog.new(multiplier: Multiplier) -> MultiplierLog {
   claim result.multiplier == multiplier
 
-  log = log2_to(multiplier, 2 * part_bits, 192)
-  FineLog { multiplier, high: Int(log >> part_bits), low: Int(log % (1 << part_bits)) }
+  MultiplierLog { multiplier, log: log2(multiplier) }
 }
 
 // Returns the logarithm of the multiplier to this power, rounded down to whole bits.
-pub inline fn FineLog.times(self, exponent: Size) -> Int {
+pub inline fn MultiplierLog.times(self, exponent: Size) -> Int {
   claim result >= 0 and power(2, result) <= power(@multiplier, exponent)
 
-  bits = Int((i128(@high) * exponent + ((i128(@low) * exponent) >> part_bits)) >> part_bits)
-  proof log_bounds_power(
-    @multiplier,
-    power(2, 2 * part_bits),
-    @high * power(2, part_bits) + @low,
-    exponent,
-    bits,
-  )
+  bits = @log.times(exponent).bits
+  proof log_bounds_power(@multiplier, one_bit, @log.units(), exponent, bits)
   bits
 }
 
-// Returns a height that's below log2(peak / number), by no more than 11 units. It has to be that
-// close, since one summit may be under 2 units below another.
-pub fn headroom(peak: Nat, number: Nat) -> Height {
+// Returns a height that's below log2(peak / number), by no more than `headroom_error`.
+pub fn headroom(peak: Nat, number: Nat, places: Places = height.places) -> Height {
   require not peak.is_zero(), not number.is_zero()
   spec truth = true_log2(peak.value()) - true_log2(number.value())
-  claim truth - 11 <= result < truth
+  claim truth - headroom_error(places).units() <= result.units() < truth
 
-  long_log2(peak) - long_log2(number) - 6
+  (high, low) = (long_log2(peak, places), long_log2(number, places))
+  Height.of_units(high.fraction - low.fraction - long_error(places) - 1)
+    .plus_bits(high.bits - low.bits)
 }
 
-// Looks only at the number's leading 64 bits.
-fn long_log2(number: Nat) -> Height {
-  require not number.is_zero()
-  claim result <= true_log2(number.value()) <= result + 5
+pub fn headroom_error(places: Places) -> Height { Height.of_units(2 * long_error(places) + 1) }
 
-  excess = max(0, number.bit_length() - 64)
-  word = number.shr(excess).to_u64() else panic("it has at most 64 bits")
-  proof if excess > 0 { leading_bits_suffice(number.value(), excess, word) }
-  one_bit * excess + log2(word)
+fn long_error(places: Places) -> i128 { 2 * last_place(places) + 3 }
+
+fn last_place(places: Places) -> i128 { one_bit >> places }
+
+// Looks only at as many of the number's leading bits as a height has places.
+fn long_log2(number: Nat, places: Places) -> Height {
+  require not number.is_zero()
+  claim result.units() <= true_log2(number.value()) <= result.units() + long_error(places)
+
+  excess = max(0, number.bit_length() - height.places)
+  leading = number.shr(excess)
+  proof big.exponents_add(2, height.places, excess)
+  proof big.power_of_two_is_monotonic(number.bit_length(), height.places + excess)
+  proof big.bit_size_at_most(leading.value(), height.places)
+  proof if excess > 0 {
+    leading_bits_suffice(number.value(), excess, leading.value())
+  }
+
+  proof fewer_places(leading.value(), places)
+  Height.of_units(log2_to(leading, places) * last_place(places)).plus_bits(excess)
 }

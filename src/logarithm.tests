@@ -1,24 +1,35 @@
 import ./rule { Multiplier }
 
-// These are floor(log2(multiplier) * 2^64), from Python's decimal module at 100 digits.
-test log2 {
+fn units_of(log: Height) -> i128 { one_bit * log.bits + log.fraction }
+
+fn log2_units(word: u64) -> i128 { units_of(log2(word)) }
+
+// These are floor(log2(multiplier) * 2^112), from Python's decimal module at 100 digits.
+test log2_units {
   1                    => 0x0
-  3                    => 0x195c01a39fbd6879f
-  5                    => 0x25269e12f346e2bf9
-  181                  => 0x77ff5e66a0ffe6ae7
-  4294967297           => 0x200000000171547651
-  9223372036854775809  => 0x3f0000000000000002
-  18446744073709551615 => 0x3ffffffffffffffffe
+  3                    => 0x195c01a39fbd6879fa00b120a068b
+  5                    => 0x25269e12f346e2bf924afdbfd36bf
+  181                  => 0x77ff5e66a0ffe6ae731fcd0be2e18
+  4294967297           => 0x200000000171547651ff85a64e9c14
+  9223372036854775809  => 0x3f0000000000000002e2a8eca5705f
+  18446744073709551615 => 0x3ffffffffffffffffe8eab89ad47d0
 }
 
-test "headroom is never too high, and is barely too low" (words: List<u64>, ratio: Multiplier) {
+test "headroom is never too high, and is barely too low" (
+  words: List<u64>,
+  ratio: Multiplier,
+  places: Places,
+) {
   number = Nat.from_limbs(words).add(Nat.from_u64(1))
-  room = headroom(number.mul(Nat.from_u64(ratio)), number)
-  expect log2(ratio) - 11 <= room <= log2(ratio)
+  peak = number.mul(Nat.from_u64(ratio))
+  expect log2_units(ratio) - 11 <= units_of(headroom(peak, number)) <= log2_units(ratio)
+
+  rough = units_of(headroom(peak, number, places))
+  expect rough <= log2_units(ratio) <= rough + units_of(headroom_error(places))
 }
 
-test "a fine logarithm gives a power's exact length" (word: Multiplier, exponent: u8) {
-  expect FineLog(word).times(exponent) == Nat.from_u64(word).pow(exponent).bit_length() - 1
+test "a multiplier's logarithm gives a power's exact length" (word: Multiplier, exponent: u8) {
+  expect MultiplierLog(word).times(exponent) == Nat.from_u64(word).pow(exponent).bit_length() - 1
 }
 
 test "so it does if that's barely over a whole number, or barely under" {
@@ -30,5 +41,5 @@ test "so it does if that's barely over a whole number, or barely under" {
     (11243416450733715989 - 2, 7 << 40, (443 << 40) - 1),
   )
 
-  expect FineLog(word).times(exponent) == bits
+  expect MultiplierLog(word).times(exponent) == bits
 }

@@ -1,6 +1,6 @@
 // How high a stretch of a flight climbs, worked out from its odd and even steps alone.
 //
-// A height is log2(number / the stretch's first number), in units of 2^-64 of a bit. A halving
+// A height is log2(number / the stretch's first number), to 112 places. A halving
 // lowers it by one bit, and an odd step raises it by log2(multiplier) and a little more, because of
 // the added one. The heights here leave that out and round down, so they're never too high, and
 // `max_error` says how much too low they can be. What's left out only grows along a stretch, so a
@@ -8,12 +8,13 @@
 part course, proofs/profile
 
 import big { power }
-import ./logarithm { Height, log2, one_bit, true_log2 }
+import ./height { Height, one_bit }
+import ./logarithm { log2, true_log2 }
 import ./model
 import ./rule { Multiplier, Span }
 
 // Every number in a stretch is at least 2 to this power, which keeps the added ones negligible.
-pub type FloorBits = Int where 1 <= it <= 64
+pub type FloorBits = Int where 1 <= it <= height.places
 
 // The highest number that any odd step of a stretch leads to. No other number can set a record.
 pub data Summit {
@@ -26,19 +27,19 @@ pub data Summit {
 pub data Profile {
   halvings: Size = 0,
   odd_steps: Size = 0,
-  rise: Height = 0,
+  rise: Height = Height {},
   summit: Summit? = none,
 }
 
-pub fn Profile.of_even() -> Profile { Profile { halvings: 1, rise: -one_bit } }
+pub fn Profile.of_even() -> Profile { Profile { halvings: 1, rise: Height { bits: -1 } } }
 
 // An odd step, and the halving that follows it.
 pub fn Profile.of_odd(multiplier: Multiplier) -> Profile {
   claim result.is_odd_step(multiplier)
 
-  height = log2(multiplier)
-  summit = Summit { height, halvings_before: 0 }
-  Profile { halvings: 1, odd_steps: 1, rise: height - one_bit, summit }
+  lift = log2(multiplier)
+  summit = Summit { height: lift, halvings_before: 0 }
+  Profile { halvings: 1, odd_steps: 1, rise: lift.plus_bits(-1), summit }
 }
 
 pub fn Profile.span(self) -> Span { Span { halvings: @halvings, odd_steps: @odd_steps } }
@@ -48,15 +49,15 @@ pub inline fn Profile.extend(edit self, next: Profile) {
   claim @is_join_of(old self, next)
 
   if next.summit is some(later) {
-    height = @rise + later.height
-    if @summit is not some(earlier) or height > earlier.height {
-      @summit = Summit { height, halvings_before: @halvings + later.halvings_before }
+    top = @rise.plus(later.height)
+    if @summit is not some(earlier) or earlier.height.is_below(top) {
+      @summit = Summit { height: top, halvings_before: @halvings + later.halvings_before }
     }
   }
 
   @halvings += next.halvings
   @odd_steps += next.odd_steps
-  @rise += next.rise
+  @rise = @rise.plus(next.rise)
 }
 
 // The profile of this stretch, taken `count` times in a row.
@@ -85,27 +86,16 @@ pub fn Profile.repeated(self, count: Size) -> Profile {
 }
 
 fn Profile.max_error(self, floor_bits: FloorBits) -> Height {
-  i128(@odd_steps) * odd_step_error(floor_bits)
+  odd_step_error(floor_bits).times(@odd_steps)
 }
 
 // For each odd step, `log2` is under 2 units too low. The added one multiplies a number of at least
 // 2^floor_bits by at most 1 + 2^-floor_bits, which is under 2^(1 - floor_bits) of a bit.
 fn odd_step_error(floor_bits: FloorBits) -> Height {
-  claim result == error_per_odd_step(floor_bits)
+  claim result.units() == error_per_odd_step(floor_bits)
 
-  2 + ((2 * one_bit) >> floor_bits)
-}
-
-// Shortens a longer stretch that begins with this one, if its error alone would otherwise take a
-// summit that's clear here up past the peak.
-pub fn Profile.keep_clear(self, longer: Span, headroom: Height, floor_bits: FloorBits) -> Span {
-  claim result.fits(longer) and result.is_empty() == longer.is_empty()
-
-  summit = @summit else return longer
-  if @judge(headroom, floor_bits) is not :clear { return longer }
-
-  most_odd_steps = max(1, (headroom - summit.height) / odd_step_error(floor_bits))
-  Span { ..longer, odd_steps: Int(min(i128(longer.odd_steps), most_odd_steps)) }
+  proof logarithm.units_split(floor_bits - 1)
+  Height.of_units(2 + (one_bit >> (floor_bits - 1)))
 }
 
 pub type Verdict =
@@ -118,6 +108,6 @@ pub fn Profile.judge(self, headroom: Height, floor_bits: FloorBits) -> Verdict {
   claim @warrants(result, headroom, floor_bits)
 
   summit = @summit else return :clear
-  if summit.height + @max_error(floor_bits) <= headroom { return :clear }
+  if not headroom.is_below(summit.height.plus(@max_error(floor_bits))) { return :clear }
   :stop_after(summit.halvings_before)
 }

@@ -30,7 +30,7 @@ test "a verdict never lets a jump hide a peak" {
     for halvings in 1..number.bit_length() - 1 {
       (profile, tops) = walk(number, multiplier, halvings)
       for headroom_bits in 0..4 {
-        match profile.judge(headroom_bits * one_bit, number.bit_length() - 1 - halvings) {
+        match profile.judge(Height { bits: headroom_bits }, number.bit_length() - 1 - halvings) {
           :clear => expect tops.all(((_, top)) => top.compare(number.shl(headroom_bits)) <= 0)
           :stop_after(stop) => {
             (_, summit) = tops.first_where(((at, _)) => at == stop) else panic("no odd step there")
@@ -42,6 +42,8 @@ test "a verdict never lets a jump hide a peak" {
   }
 }
 
+fn in_bits(log: Height) -> F64 { F64(log.bits) + F64(log.fraction) / F64(one_bit) }
+
 // The floats here are good to far better than the 10^-9 of a bit that they're allowed.
 test "a true height is between the estimate and its greatest error" {
   multiplier: Multiplier = each(1, 3, 5, 181)
@@ -51,10 +53,8 @@ test "a true height is between the estimate and its greatest error" {
       (profile, _) = walk(number, multiplier, halvings)
       (end, _) = plain.after_halvings(number, multiplier, halvings)
       ratio = end.to_integer().divide_to_float(number.to_integer()) else panic("both are small")
-      highest = profile.rise + profile.max_error(number.bit_length() - 1 - halvings)
-      expect F64(profile.rise) / F64(one_bit) - 1e-9
-        <= ratio.log2()
-        <= F64(highest) / F64(one_bit) + 1e-9
+      highest = profile.rise.plus(profile.max_error(number.bit_length() - 1 - halvings))
+      expect in_bits(profile.rise) - 1e-9 <= ratio.log2() <= in_bits(highest) + 1e-9
     }
   }
 }
@@ -62,7 +62,8 @@ test "a true height is between the estimate and its greatest error" {
 test "far above the floor, the verdict picks out the true summit" (low: u64, multiplier: Odd) {
   start = Nat.from_limbs([low | 1, 0, 1])
   (profile, tops) = walk(start, multiplier, 64)
-  :stop_after(stop) = profile.judge(-one_bit, 64) else panic("the first step sets a record")
+  :stop_after(stop) =
+    profile.judge(Height { bits: -1 }, 64) else panic("the first step sets a record")
   (_, summit) = tops.first_where(((at, _)) => at == stop) else panic("no odd step there")
   expect tops.all(((_, top)) => top.compare(summit) <= 0)
 }
@@ -71,7 +72,7 @@ test "a summit is picked out even if it's higher by one part in 2^63" {
   var profile = Profile.of_odd(0x8000_0000_0000_0001)
   for _ in 0..62 { profile.extend(Profile.of_even()) }
   profile.extend(Profile.of_odd(0x8000_0000_0000_0001))
-  expect profile.judge(0, 64) == :stop_after(63)
+  expect profile.judge(Height {}, 64) == :stop_after(63)
 }
 
 test "a profile is the same however its stretch is split" (first: List<Bool>, second: List<Bool>) {

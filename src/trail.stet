@@ -7,7 +7,7 @@ part proofs/trail
 import big { limbs_value }
 import ./audit { Audit, Ledger, Luck }
 import ./ground { Ground, allowance_covers }
-import ./logarithm { Height, one_bit }
+import ./height { Height, higher, one_bit }
 import ./lookup { Hop, Tables }
 import ./model
 import ./profile { Course, Profile }
@@ -32,7 +32,7 @@ pub type Trail {
   pub readonly safe_halvings: Size? = none,
   pub readonly ground: Ground?,
   odd: Profile,
-  bar: Height = i128.min_value(),
+  bar: Height = height.lowest,
   high_legs: Deque<Leg> = Deque(),
 }
   claim @audit.ledger.multiplier == @multiplier and @odd.is_odd_step(@multiplier)
@@ -46,12 +46,12 @@ pub type Trail {
   }
   claim every leg in @high_legs { leg.is_part_of(@audit.ledger) }
   claim if @audit.ledger.is_on_course {
-    is_fair_bar(@bar, @course(), @done.halvings)
-      and are_all_high_legs(@high_legs.items(), @course(), @bar, @done.halvings)
+    is_fair_bar(@bar.units(), @course(), @done.halvings)
+      and are_all_high_legs(@high_legs.items(), @course(), @bar.units(), @done.halvings)
   }
 
 pub spec fn Trail.course(self) -> Course {
-  Course { multiplier: @multiplier, lift: @odd.rise + one_bit, start: @audit.ledger.start }
+  Course { multiplier: @multiplier, lift: @odd.rise.units() + one_bit, start: @audit.ledger.start }
 }
 
 // Is it the same jump's trail, once it has gone on until either count of `most` is used up?
@@ -74,7 +74,7 @@ pub fn Trail.new(
   proved require odd.is_odd_step(multiplier)
   proved require if ground is some(level) { level.log.multiplier == multiplier }
   claim result.course()
-    == Course { multiplier, lift: odd.rise + one_bit, start: limbs_value(words) }
+    == Course { multiplier, lift: odd.rise.units() + one_bit, start: limbs_value(words) }
   claim result.done == Span {} and result.ground == ground
 
   Trail { multiplier, ground, odd, audit: Audit(multiplier, words) }
@@ -115,34 +115,40 @@ pub inline fn Trail.add(
   }
 
   ceiling = @ceiling(@rise(start), length)
-  bar = max(@bar, @rise(end))
+  bar = higher(@bar, @rise(end))
   spec course = @course()
   spec is_right = audit.ledger.is_on_course
-  proof if is_right { new_leg_is_bounded(self, audit, length, ceiling, bar) }
+  proof if is_right {
+    new_leg_is_bounded(self, audit, length, ceiling.units(), bar.units())
+  }
+
   (@done, @audit, @safe_halvings) = (end, audit, safe_halvings)
-  if length.odd_steps == 0 or ceiling < @bar { return }
+  if length.odd_steps == 0 or ceiling.is_below(@bar) { return }
 
   @bar = bar
   leg = Leg { start, length, ceiling, number: first_number(), first_audit, last_audit: audit }
-  while @high_legs.first() is some(first) and first.ceiling < bar {
+  while @high_legs.first() is some(first) and first.ceiling.is_below(bar) {
     proof if is_right {
-      low_leg_may_go(@high_legs.items(), course, bar, start.halvings)
+      low_leg_may_go(@high_legs.items(), course, bar.units(), start.halvings)
     }
 
     _ = @high_legs.pop_front()
   }
 
-  proof if is_right { new_leg_is_kept(@high_legs.items(), leg, course, bar) }
+  proof if is_right {
+    new_leg_is_kept(@high_legs.items(), leg, course, bar.units())
+  }
+
   @high_legs.push_back(leg)
 }
 
 inline fn Trail.rise(self, span: Span) -> Height {
-  (@odd.rise + one_bit) * span.odd_steps - one_bit * span.halvings
+  @odd.rise.times(span.odd_steps).plus_bits(span.odd_steps - span.halvings)
 }
 
 // A stretch climbs highest if all of its odd steps come first.
 inline fn Trail.ceiling(self, from: Height, length: Span) -> Height {
-  from + max(@odd.rise, 0) * length.odd_steps + one_bit
+  from.plus(higher(@odd.rise, Height {}).times(length.odd_steps)).plus_bits(1)
 }
 
 // Returns the same profile as single steps would.
@@ -200,7 +206,7 @@ inline fn Trail.survey(self, low: Size, hop: Hop, edit total: Profile) {
   spec at = old total.halvings
   claim if @is_next_hop(old total, low, hop) { @is_surveyed(total, at + hop.halvings) }
 
-  if @ceiling(total.rise, hop.span()) < @cutoff(total) {
+  if @ceiling(total.rise, hop.span()).is_below(@cutoff(total)) {
     @skip_to(total.span().plus(hop.span()), edit total)
     proof hop_may_be_skipped(self, low, hop, old total, total)
   } else {
@@ -210,7 +216,7 @@ inline fn Trail.survey(self, low: Size, hop: Hop, edit total: Profile) {
 
 // An odd step that's lower than this isn't the summit.
 inline fn Trail.cutoff(self, total: Profile) -> Height {
-  if total.summit is some(summit) { max(@bar, summit.height) } else { @bar }
+  if total.summit is some(summit) { higher(@bar, summit.height) } else { @bar }
 }
 
 fn Trail.skip_to(self, place: Span, edit total: Profile) {
@@ -227,7 +233,7 @@ fn Trail.step_through(self, word: u64, halvings: BitCount, edit total: Profile) 
     invariant if is_right { @is_stepping(total, end, low, left) }
 
     zeros = min(low.trailing_zeros(), left)
-    evens = Profile { halvings: zeros, rise: -one_bit * zeros }
+    evens = Profile { halvings: zeros, rise: Height { bits: -zeros } }
     spec before = total
     total.extend(evens)
     proof if is_right { zeros_are_surveyed(self, before, evens, total, low, left) }

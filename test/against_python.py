@@ -45,6 +45,12 @@ def hovering(rng, multiplier, halvings, stays_above=False):
     return low + (1 << (halvings + 100))
 
 
+# Returns a number whose low bits repeat this many odd steps in this many halvings.
+def repeating(multiplier, odd_steps, halvings, bits):
+    added = sum(multiplier ** (odd_steps - 1 - j) << halvings * j // odd_steps for j in range(odd_steps))
+    return added * pow(2**halvings - multiplier**odd_steps, -1, 2**bits) % 2**bits + 2 ** (bits + 100)
+
+
 rng = random.Random(1)
 cases = [
     (rng.getrandbits(60_000), 3, 10**9),
@@ -62,6 +68,9 @@ cases = [
     (hovering(rng, 5, 40_000, stays_above=True), 5, 60_000),
     (rng.getrandbits(40_000) << 10_000 | 2**10_000 - 1, 3, 100_000),
     (2**50_000 + 2**10_000 - 1, 1, 1000),
+    (repeating(11243416450733715989, 7, 443, 12_000), 11243416450733715989, 12_000),
+    (repeating(5176442534403702619, 6, 373, 60_000), 5176442534403702619, 60_000),
+    (repeating(16434180649130740277, 6, 383, 60_000), 16434180649130740277, 60_000),
 ]
 for index, (start, multiplier, limit) in enumerate(cases):
     command = [os.environ["PROGRAM"], "-", "--full", f"--multiplier={multiplier}", f"--limit={limit}"]

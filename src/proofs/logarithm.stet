@@ -1,4 +1,5 @@
-// The laws of `true_log2`. Each is first shown for any exponent, since 2^64 is too large to unfold.
+// The laws of `true_log2`. Each is first shown for any exponent, since 2^112 is too large to
+// unfold.
 part of logarithm
 
 proof fn raise_product(a: Int, b: Int, exponent: Int) {
@@ -132,12 +133,48 @@ pub proof fn log_of_double(number: Int) {
 }
 
 pub proof fn log_of_next(number: Int, bits: Int) {
-  require 1 <= bits <= 64, number >= power(2, bits)
-  claim 0 <= true_log2(number + 1) - true_log2(number) <= power(2, 65 - bits)
+  require 1 <= bits <= 112, number >= power(2, bits)
+  claim 0 <= true_log2(number + 1) - true_log2(number) <= power(2, 113 - bits)
 
-  big.exponents_add(2, bits - 1, 65 - bits)
-  one_more_adds(number, power(2, bits - 1), power(2, 65 - bits))
+  units_split(bits - 1)
+  one_more_adds(number, power(2, bits - 1), power(2, 113 - bits))
   log_is_monotonic(number, number + 1)
+}
+
+pub proof fn units_split(places: Int) {
+  require 0 <= places <= 112
+  claim power(2, places) * power(2, 112 - places) == one_bit
+  claim power(2, 112 - places) == one_bit >> places
+
+  big.power_of_two_is_shift(56)
+  big.exponents_add(2, 56, 56)
+  big.exponents_add(2, places, 112 - places)
+}
+
+proof fn logs_scale(number: Int, exponent: Int, scale: Int) {
+  require number > 0, exponent >= 0, scale > 0
+
+  spec log = log_of_power(number, exponent)
+  claim log * scale <= log_of_power(number, exponent * scale) < (log + 1) * scale
+
+  log_brackets(number, exponent)
+  raise_both(power(2, log), power(number, exponent), scale)
+  raise_strictly(power(number, exponent), power(2, log + 1), scale)
+  raise_power(number, exponent, scale)
+  raise_power(2, log, scale)
+  raise_power(2, log + 1, scale)
+  log_compares(number, exponent * scale, log * scale)
+  log_compares(number, exponent * scale, (log + 1) * scale)
+}
+
+proof fn fewer_places(number: Int, places: Places) {
+  require number > 0
+
+  spec log = log_of_power(number, power(2, places))
+  claim log * (one_bit >> places) <= true_log2(number) < (log + 1) * (one_bit >> places)
+
+  units_split(places)
+  logs_scale(number, power(2, places), power(2, 112 - places))
 }
 
 proof fn log_of_shift(number: Int, bits: Int) {
@@ -151,15 +188,15 @@ proof fn log_of_shift(number: Int, bits: Int) {
 }
 
 proof fn leading_bits_suffice(number: Int, excess: Int, word: Int) {
-  require excess >= 0, number >= power(2, excess + 63), word == number / power(2, excess)
+  require excess >= 0, number >= power(2, excess + 111), word == number / power(2, excess)
   claim word > 0 and 0 <= true_log2(number) - true_log2(word) - one_bit * excess <= 4
 
   unit = power(2, excess)
-  big.exponents_add(2, excess, 63)
+  big.exponents_add(2, excess, 111)
   log_of_shift(word + 1, excess)
   log_is_monotonic(word * unit, number)
   log_is_monotonic(number, (word + 1) * unit)
-  log_of_next(word, 63)
+  log_of_next(word, 111)
 }
 
 // Squared `count` times, the word is a little above `mantissa * 2^(height - point)`.

@@ -22,15 +22,16 @@ pub spec fn Profile.is_join_of(self, first: Profile, next: Profile) -> Bool {
   opaque
   @halvings == first.halvings + next.halvings
     and @odd_steps == first.odd_steps + next.odd_steps
-    and @rise == first.rise + next.rise
+    and @rise.units() == first.rise.units() + next.rise.units()
     and if next.summit is some(later)
-        and (first.summit is not some(top) or first.rise + later.height > top.height) {
-          @summit is some(summit)
-            and summit.height == first.rise + later.height
-            and summit.halvings_before == first.halvings + later.halvings_before
-        } else {
-          @summit == first.summit
-        }
+        and (first.summit is not some(top)
+          or first.rise.units() + later.height.units() > top.height.units()) {
+            @summit is some(summit)
+              and summit.height.units() == first.rise.units() + later.height.units()
+              and summit.halvings_before == first.halvings + later.halvings_before
+          } else {
+            @summit == first.summit
+          }
 }
 
 pub proof fn joining_covers(
@@ -65,7 +66,9 @@ pub proof fn bounds_one(profile: Profile, course: Course, at: Int, cutoff: Int?)
 
 pub proof fn halvings_are_described(evens: Profile, course: Course) {
   require course.odd_steps(evens.halvings) == 0
-  require evens.odd_steps == 0, evens.summit is none, evens.rise == -one_bit * evens.halvings
+  require evens.odd_steps == 0,
+    evens.summit is none,
+    evens.rise.units() == -one_bit * evens.halvings
   claim evens.describes(course)
 
   rise_from_counts(course, evens.halvings)
@@ -115,7 +118,7 @@ pub proof fn describes_there(profile: Profile, course: Course, count: Int, at: I
 pub proof fn streak_is_uniform(step: Profile, course: Course, count: Int) {
   require count >= 0, course.odd_steps(count) == if step == Profile.of_even() { 0 } else { count }
   require step == Profile.of_even()
-    or (step.is_odd_step(course.multiplier) and course.lift == step.rise + one_bit)
+    or (step.is_odd_step(course.multiplier) and course.lift == step.rise.units() + one_bit)
   claim step.describes_all_along(course, count)
 }
 
@@ -149,7 +152,7 @@ proof fn same_rise(course: Course, high: Int, bits: Int, at: Int) {
   rise_from_counts(whole, at)
 }
 
-spec fn error_per_odd_step(floor_bits: FloorBits) -> Int { 2 + power(2, 65 - floor_bits) }
+spec fn error_per_odd_step(floor_bits: FloorBits) -> Int { 2 + power(2, 113 - floor_bits) }
 
 // A true height is at least its estimate, and no more than the error above that.
 proof fn height_is_close(course: Course, at: Int, floor_bits: FloorBits) {
@@ -210,7 +213,7 @@ pub proof fn clear_is_right(
   peak: Int,
 ) {
   require profile.may_be_judged(course, floor_bits), profile.warrants(:clear, headroom, floor_bits)
-  require peak > 0, headroom < true_log2(peak) - true_log2(course.start)
+  require peak > 0, headroom.units() < true_log2(peak) - true_log2(course.start)
   claim model.are_tops_below(course.multiplier, course.start, profile.halvings, peak)
 
   prove every at in 0..profile.halvings {
@@ -254,7 +257,7 @@ pub spec fn Profile.warrants(
 ) -> Bool {
   error = @odd_steps * error_per_odd_step(floor_bits)
   match verdict {
-    :clear => @summit is not some(summit) or summit.height + error <= headroom
+    :clear => @summit is not some(summit) or summit.height.units() + error <= headroom.units()
     :stop_after(stop) => @summit is some(summit) and stop == summit.halvings_before
   }
 }

@@ -19,7 +19,7 @@ spec fn is_low(course: Course, from: Int, to: Int, bar: Int) -> Bool {
 
 spec fn is_fair_bar(bar: Int, course: Course, end: Int) -> Bool {
   opaque
-  if course.odd_steps(end) == 0 { return bar == i128.min_value() }
+  if course.odd_steps(end) == 0 { return bar == height.lowest.units() }
   any at in 0..end { course.is_odd(at) and bar <= course.top_height(at) }
 }
 
@@ -31,7 +31,7 @@ spec fn gap_start(legs: [Leg], at: Int) -> Int {
 spec fn is_gap_right(legs: [Leg], at: Int, course: Course, bar: Int, end: Int) -> Bool {
   leg = legs.get(at) else return is_low(course, gap_start(legs, at), end, bar)
   is_low(course, gap_start(legs, at), leg.start.halvings, bar)
-    and is_low(course, leg.start.halvings, leg.end(), leg.ceiling + 1)
+    and is_low(course, leg.start.halvings, leg.end(), leg.ceiling.units() + 1)
     and leg.last_audit.ledger.is_on_course
 }
 
@@ -41,7 +41,7 @@ spec fn are_all_high_legs(legs: [Leg], course: Course, bar: Int, end: Int) -> Bo
 }
 
 spec fn Trail.least_wanted(self, total: Profile) -> Int {
-  if total.summit is some(summit) { max(@bar, summit.height) } else { @bar }
+  if total.summit is some(summit) { max(@bar.units(), summit.height.units()) } else { @bar.units() }
 }
 
 spec fn Trail.is_surveyed(self, total: Profile, halvings: Int) -> Bool {
@@ -86,13 +86,7 @@ proof fn ceiling_holds(course: Course, from: Int, to: Int, bar: Int) {
   }
 }
 
-proof fn new_leg_is_bounded(
-  trail: Trail,
-  audit: Audit,
-  length: Span,
-  ceiling: Height,
-  bar: Height,
-) {
+proof fn new_leg_is_bounded(trail: Trail, audit: Audit, length: Span, ceiling: Int, bar: Int) {
   spec course = trail.course()
   spec start = trail.done.halvings
   spec end = start + length.halvings
@@ -103,12 +97,13 @@ proof fn new_leg_is_bounded(
   require ceiling
     == course.lift * trail.done.odd_steps
       - one_bit * start
-      + max(trail.odd.rise, 0) * length.odd_steps
+      + max(trail.odd.rise.units(), 0) * length.odd_steps
       + one_bit
-  require bar == max(trail.bar, lowered), lowered >= i128.min_value()
+  require bar == max(trail.bar.units(), lowered), lowered >= height.lowest.units()
 
-  claim if length.odd_steps == 0 or ceiling < trail.bar {
-    is_fair_bar(trail.bar, course, end) and are_all_high_legs(legs, course, trail.bar, end)
+  claim if length.odd_steps == 0 or ceiling < trail.bar.units() {
+    is_fair_bar(trail.bar.units(), course, end)
+      and are_all_high_legs(legs, course, trail.bar.units(), end)
   } else {
     is_fair_bar(bar, course, end)
       and are_all_high_legs(legs, course, bar, start)
@@ -117,18 +112,18 @@ proof fn new_leg_is_bounded(
 
   profile.rise_from_counts(course, start)
   prove ceiling == ceiling_of(course, start, end)
-  if length.odd_steps == 0 or ceiling < trail.bar {
-    ceiling_holds(course, start, end, trail.bar)
-    gaps_stay_low(legs, course, trail.bar, start, trail.bar, end)
+  if length.odd_steps == 0 or ceiling < trail.bar.units() {
+    ceiling_holds(course, start, end, trail.bar.units())
+    gaps_stay_low(legs, course, trail.bar.units(), start, trail.bar.units(), end)
   } else {
-    gaps_stay_low(legs, course, trail.bar, start, bar, start)
-    bar_stays_fair(course, trail.bar, start, end)
+    gaps_stay_low(legs, course, trail.bar.units(), start, bar, start)
+    bar_stays_fair(course, trail.bar.units(), start, end)
   }
 }
 
 proof fn bar_stays_fair(course: Course, bar: Int, start: Int, end: Int) {
   require is_fair_bar(bar, course, start), start <= end, course.odd_steps(end) > 0
-  require course.rise(end) >= i128.min_value()
+  require course.rise(end) >= height.lowest.units()
 
   spec raised = max(bar, course.rise(end))
   claim is_fair_bar(raised, course, end)
@@ -148,14 +143,14 @@ proof fn gaps_stay_low(
 }
 
 proof fn low_leg_may_go(legs: [Leg], course: Course, bar: Int, end: Int) {
-  require are_all_high_legs(legs, course, bar, end), legs.size > 0, legs[0].ceiling < bar
+  require are_all_high_legs(legs, course, bar, end), legs.size > 0, legs[0].ceiling.units() < bar
   claim are_all_high_legs(legs[1..], course, bar, end)
 }
 
 proof fn new_leg_is_kept(legs: [Leg], leg: Leg, course: Course, bar: Int) {
   require are_all_high_legs(legs, course, bar, leg.start.halvings),
     leg.last_audit.ledger.is_on_course
-  require is_low(course, leg.start.halvings, leg.end(), leg.ceiling + 1)
+  require is_low(course, leg.start.halvings, leg.end(), leg.ceiling.units() + 1)
   claim are_all_high_legs(legs + [leg], course, bar, leg.end())
 }
 
@@ -169,7 +164,7 @@ spec fn Trail.skips(self, before: Profile, total: Profile, halvings: Int, odd_st
   total.summit == before.summit
     and total.halvings == halvings
     and total.odd_steps == odd_steps
-    and total.rise == @course().lift * odd_steps - one_bit * halvings
+    and total.rise.units() == @course().lift * odd_steps - one_bit * halvings
 }
 
 proof fn low_stretch_may_be_skipped(trail: Trail, before: Profile, total: Profile, bar: Int) {
@@ -199,7 +194,7 @@ proof fn gap_may_be_skipped(trail: Trail, at: Int, before: Profile, total: Profi
   claim trail.is_surveyed(total, place.halvings)
   claim at == legs.size or legs[at].last_audit.ledger.is_on_course
 
-  low_stretch_may_be_skipped(trail, before, total, trail.bar)
+  low_stretch_may_be_skipped(trail, before, total, trail.bar.units())
 }
 
 proof fn hop_may_be_skipped(trail: Trail, low: Size, hop: Hop, before: Profile, total: Profile) {
@@ -207,7 +202,7 @@ proof fn hop_may_be_skipped(trail: Trail, low: Size, hop: Hop, before: Profile, 
   spec at = before.halvings
 
   require trail.skips(before, total, at + hop.halvings, before.odd_steps + hop.odd_steps)
-  require before.rise + max(trail.odd.rise, 0) * hop.odd_steps + one_bit
+  require before.rise.units() + max(trail.odd.rise.units(), 0) * hop.odd_steps + one_bit
     < trail.least_wanted(before)
 
   claim if trail.is_next_hop(before, low, hop) { trail.is_surveyed(total, total.halvings) } by {
@@ -249,7 +244,7 @@ proof fn zeros_are_surveyed(
   spec zeros = min(low.trailing_zeros(), left)
 
   require trail.is_stepping(before, end, low, left), total.is_join_of(before, evens)
-  require evens == Profile { halvings: zeros, rise: -one_bit * zeros }
+  require evens == Profile { halvings: zeros, rise: Height { bits: -zeros } }
 
   claim trail.is_stepping(total, end, low >> zeros, left - zeros)
   claim zeros == left or (low >> zeros) % 2 == 1
@@ -301,12 +296,12 @@ proof fn cutoff_hides_nothing(trail: Trail, total: Profile) {
   claim total.describes(trail.course())
 
   prove every at in 0..end { total.bounds(trail.course(), at, none) } by {
-    low_step_is_bounded(total, trail.course(), trail.bar, trail.least_wanted(total), at)
+    low_step_is_bounded(total, trail.course(), trail.bar.units(), trail.least_wanted(total), at)
   }
 }
 
 proof fn low_step_is_bounded(total: Profile, course: Course, bar: Int, cutoff: Int, at: Int) {
-  require cutoff == if total.summit is some(top) { max(bar, top.height) } else { bar }
+  require cutoff == if total.summit is some(top) { max(bar, top.height.units()) } else { bar }
   require total.covers(course, cutoff), is_fair_bar(bar, course, total.halvings)
   require course.has_true_lift(), 0 <= at < total.halvings
   claim total.bounds(course, at, none)
