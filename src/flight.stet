@@ -350,7 +350,7 @@ fn plan_leg(
 
   if is_promising and safe_halvings is none {
     jumper.prepare(from.number.bit_length(), limit - from.steps)
-    var jump = jumper.jump(from, jumper.stride(from, limit), ground)
+    var jump = jumper.jump(from, thinned(jumper.stride(from, limit), leg.profile), ground)
     spec looked = jump.profile
     if jump.safe_halvings is some(safe) {
       if safe == 0 { panic("the glance was safe") }
@@ -368,6 +368,16 @@ fn plan_leg(
   }
 
   leg
+}
+
+// A stride expects an odd step for every two halvings, and other cores start on that factor. If the
+// glance saw only a few, their work would be wasted, so this allows for twice its rate instead.
+fn thinned(stride: Span, seen: Profile) -> Span {
+  claim result.fits(stride) and result.is_empty() == stride.is_empty()
+
+  if seen.odd_steps == 0 or 16 * seen.odd_steps > seen.halvings { return stride }
+  likely = 1 + 2 * seen.odd_steps * stride.halvings / seen.halvings
+  Span { ..stride, odd_steps: min(stride.odd_steps, likely) }
 }
 
 // Only a single step ever sets the peak, and by comparing whole numbers.

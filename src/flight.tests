@@ -273,6 +273,13 @@ test "so is a flight whose summits nearly tie, whether they rise or fall" {
   expect pilot.peak.steps == if gap > 0 { limit - bits } else { 1 }
 }
 
+test "a stride is only thinned if the glance had a few odd steps" {
+  stride = Span { halvings: 2200, odd_steps: 1000 }
+  expect thinned(stride, Profile { halvings: 256, odd_steps: each(0, 17, 128) }) == stride
+  expect thinned(stride, Profile { halvings: 256, odd_steps: 4 })
+    == Span { ..stride, odd_steps: 69 }
+}
+
 // Returns a long start whose halvings follow an odd step just where these say so.
 fn with_parities(multiplier: Multiplier, parities: [Bool]) -> Nat {
   one = Nat.from_u64(1)
