@@ -11,6 +11,7 @@ import sys
 
 TRIES = 5
 rng = random.Random(1)
+yardsticks = {}
 
 
 def seconds(arguments, given=""):
@@ -25,8 +26,10 @@ def seconds(arguments, given=""):
 
 # A busy machine can slow either run, so a pair that's out of line is timed again.
 def expect_within(times, case, run, yardstick):
-    for _ in range(TRIES):
-        ratio = run() / yardstick()
+    for attempt in range(TRIES):
+        if attempt > 0 or yardstick not in yardsticks:
+            yardsticks[yardstick] = yardstick()
+        ratio = run() / yardsticks[yardstick]
         if ratio <= times:
             return
     sys.exit(f"{case} took {ratio:.1f} times as long as its yardstick, where {times} are allowed")
@@ -36,10 +39,14 @@ def neighbours(family):
     return seconds(["-", "--over=1..2000", "--until-drop"], family)
 
 
+def beside_a_power_of_two():
+    return neighbours("2^3321928+k")
+
+
 def enormous_numbers():
     digits = "7" + "".join(rng.choices("0123456789", k=999_999))
     for family in ["3^2095903+k", "10^1000000+k", "10^1000000-k", f"{digits}+k"]:
-        expect_within(2, family[-40:], lambda: neighbours(family), lambda: neighbours("2^3321928+k"))
+        expect_within(2, family[-40:], lambda: neighbours(family), beside_a_power_of_two)
 
 
 # Round numbers are among these, since the digits that a row shows are hardest to settle there.
@@ -54,7 +61,7 @@ def however_they_are_written():
         shape = rng.choice(["{}+k", "k+{}", "{}+3*k-9", "k*k+{}+1", "k*{}+k", "{}*k^2+k", "{}+k^k^0"])
         family = shape.format(long_part())
         case = f"{family[:30]}…{family[-30:]}"
-        expect_within(3, case, lambda: neighbours(family), lambda: neighbours("2^3321928+k"))
+        expect_within(3, case, lambda: neighbours(family), beside_a_power_of_two)
 
 
 # These flights all fit a word, and take 131 million steps.
