@@ -61,10 +61,6 @@ pub fn Logbook.visit(edit self, here: Point, edit jumper: Jumper) -> Cycle? {
   earlier = jumper.travel(Point { number: @start }, seen_at)
   if earlier.number != here.number { return none }
 
-  proof if is_next {
-    model.steps_add(jumper.multiplier, first, seen_at, here.steps - seen_at)
-  }
-
   measure(@start, earlier, edit jumper)
 }
 

@@ -126,7 +126,7 @@ fn Pilot.new(start: Nat, until_drop: Bool = false) -> Pilot {
 fn Pilot.land(take self, ending: Ending) -> Flight { Flight { ending, last: @here, peak: @peak } }
 
 // Takes single steps, which are quicker than planning a jump for a number of a few words. Stops at
-// the limit, below `lowest`, once the number is longer than that, or somewhere on a cycle.
+// the limit, below `lowest`, once the number outgrows those words, or somewhere on a cycle.
 fn Pilot.stroll(edit self, jumper: Jumper, limit: Steps, lowest: Nat) {
   require @here.steps < limit
   spec m = jumper.multiplier
@@ -169,7 +169,6 @@ inline fn Pilot.rise(edit self, multiplier: Multiplier) {
   @here.steps += 1
   @here.odd_steps += 1
   if @here.number.compare(@peak.number) > 0 { @peak = @here }
-  proof if (old self).may_step(multiplier) { step_keeps_right(old self, self, multiplier) }
 }
 
 // Takes one or more of the halvings that come next.

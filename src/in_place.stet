@@ -34,8 +34,7 @@ pub inline fn shift_down(edit number: Nat, shift: Shift) {
   spec first = number.limbs
   var words = replace(edit number, Nat.zero()).limbs, above: u64 = 0
   for at in reverse 0..words.size {
-    invariant words.size == first.size and words[..at] == first[..at]
-    invariant above == (first.get(at) else 0)
+    // The words that are done, with the bits that they've lost, make up what was there.
     invariant limbs_value(words[at..]) * power(2, shift) + above % (1 << shift)
       == limbs_value(first[at..])
 
@@ -43,13 +42,8 @@ pub inline fn shift_down(edit number: Nat, shift: Shift) {
     (words[at], above) = ((words[at] >> shift) | (above <<% (64 - shift)), words[at])
   }
 
-  prove words[0..] == words and first[0..] == first
   proof big.power_of_two_is_shift(shift)
-  prove limbs_value(words) == limbs_value(first) / power(2, shift)
-  proof if words.size > 0 {
-    big.prefix_value_step(words, words.size - 1)
-    prove words[..words.size] == words
-  }
+  proof if words.size > 0 { big.prefix_value_step(words, words.size - 1) }
 
   if words.last() == 0 { words.pop() }
   number = Nat { limbs: words }

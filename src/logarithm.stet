@@ -20,7 +20,6 @@ pub fn log2(word: u64) -> Height {
   require word > 0
   claim 0 <= result.units() <= true_log2(word) <= result.units() + 1
 
-  proof units_split(height.places)
   Height.of_units(log2_to(Nat.from_u64(word), height.places))
 }
 

@@ -59,7 +59,6 @@ fn capped_power(base: Nat, exponent: Size) -> Size {
 
   if exponent == 0 { return 1 }
 
-  proof power_exceeds_base(base.value(), exponent)
   small = Int.of(base.to_u64() else return impossible_bits) else return impossible_bits
   proof powers_agree(small, exponent)
   min(small.checked_pow(exponent) else impossible_bits, impossible_bits)

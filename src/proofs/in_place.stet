@@ -5,9 +5,7 @@ proof fn zeros_divide(lowest: u64, high: Int, count: Int) {
   claim (lowest + (1 << 64) * high) % power(2, count) == 0
 
   big.power_of_two_is_shift(count)
-  big.power_of_two_is_shift(64)
   prove lowest % power(2, count) == 0
-  prove (lowest + (1 << 64) * high) % power(2, 64) == lowest
   model.fewer_low_bits(lowest + (1 << 64) * high, 64, count)
 }
 

@@ -147,8 +147,6 @@ pub proof fn units_split(places: Int) {
   claim power(2, 112 - places) == one_bit >> places
 
   big.power_of_two_is_shift(56)
-  big.exponents_add(2, 56, 56)
-  big.exponents_add(2, places, 112 - places)
 }
 
 proof fn logs_scale(number: Int, exponent: Int, scale: Int) {
@@ -157,10 +155,8 @@ proof fn logs_scale(number: Int, exponent: Int, scale: Int) {
   spec log = log_of_power(number, exponent)
   claim log * scale <= log_of_power(number, exponent * scale) < (log + 1) * scale
 
-  log_brackets(number, exponent)
   raise_both(power(2, log), power(number, exponent), scale)
   raise_strictly(power(number, exponent), power(2, log + 1), scale)
-  raise_power(number, exponent, scale)
   raise_power(2, log, scale)
   raise_power(2, log + 1, scale)
   log_compares(number, exponent * scale, log * scale)

@@ -11,7 +11,6 @@ proof fn length_of_power(base: Int, exponent: Int) {
   big.bit_size_upper_bound(base)
   power_is_between(base, bits, exponent)
   big.bit_size_at_most(power(base, exponent), exponent * bits)
-  big.bit_size_upper_bound(power(base, exponent))
   if bit_size(power(base, exponent)) <= exponent * (bits - 1) {
     big.power_of_two_is_monotonic(bit_size(power(base, exponent)), exponent * (bits - 1))
   }
@@ -28,16 +27,6 @@ proof fn power_is_between(base: Int, bits: Int, exponent: Int) {
   }
 }
 
-proof fn small_base_stays(base: Int, exponent: Int) {
-  require 0 <= base <= 1, exponent > 0
-  claim power(base, exponent) == base
-}
-
-proof fn power_exceeds_base(base: Int, exponent: Int) {
-  require base >= 0, exponent > 0
-  claim power(base, exponent) >= base
-}
-
 // What `is_too_large` tells of the true power, if its exponent may have been capped.
 proof fn size_is_known(base: Int, exponent: Int) {
   require base >= 0, exponent >= 0
@@ -50,14 +39,7 @@ proof fn size_is_known(base: Int, exponent: Int) {
     bits < impossible_bits and power(base, capped) == power(base, exponent)
   }
 
-  if exponent > 0 {
-    if base > 1 {
-      length_of_power(base, exponent)
-    } else {
-      small_base_stays(base, exponent)
-      small_base_stays(base, capped)
-    }
-  }
+  if exponent > 0 and base > 1 { length_of_power(base, exponent) }
 }
 
 proof fn powers_agree(base: Int, exponent: Int) {
