@@ -16,6 +16,7 @@ None.
 10. Under `--until-drop`, a drop that I'm shown is the flight's first number below its start, and a flight that's given another outcome hasn't had one.
 11. Without `--until-drop`, no flight ends at a drop, or is slowed by looking for one.
 12. A malformed formula, or one with a power of 2^48 bits or more, is refused before it can use up my memory.
+13. My survey's memory doesn't grow with its number of flights.
 
 ## Other rules
 - A jump may pass a number only if that's certainly no higher than the peak so far, or certainly lower than a later one. So on a climb, where nearly every odd step is a new high, only the last is reached by a single step.

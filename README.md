@@ -72,7 +72,7 @@ The flight still jumps, and each step costs about what it does without the optio
 
 The exit code is 1 if any flight was unfinished. A power that's too large stops the survey with 2, and a message that names its k. Output that can't be written stops it with 3.
 
-Flights are followed in turn, each row is written at once, and memory doesn't grow with their number. `k --over 1..1000000` takes about 2.5 s, or 1 s with `--records`. A start just above 2^64 takes about 0.1 ms. Under 5n+1 most flights run to their limit, so a low `--limit` saves a lot of time.
+Flights are followed in turn, each row is written at once, and memory doesn't grow with their number. `k --over 1..1000000` takes about 2.5 s, or 1 s with `--records`. Up to 2^512 a step takes about 10 ns, so `k --over 1..100000 -m 5 -l 1000` takes about 1.5 s. Under 5n+1 most flights run to their limit, so a low `--limit` saves a lot of time. Whatever has no `k` in the formula is worked out once, so the neighbours of any million-digit number take under a millisecond each with `--until-drop`.
 
 ## How it works
 A number's lowest h bits decide all of its steps up to the h-th halving, and those steps amount to one multiplication and one addition.
@@ -80,9 +80,10 @@ A number's lowest h bits decide all of its steps up to the h-th halving, and tho
 - src/jump.stet makes jumps from hops, and long jumps from shorter ones, so that the time grows little faster than the number's length. A long jump has a standard count of odd steps (src/ladder.stet). So its factor is known ahead, and other cores multiply the high words while the low ones are followed.
 - While a flight falls, src/glide.stet works out only the bits that decide the next steps. src/streak.stet takes a run of zeros, or of ones under 3n+1, in one go.
 - src/trail.stet and src/profile.stet bound how high a jump would climb. If it might hide the peak, src/flight.stet stops it short, and takes a single step onto the summit. Below 2^512 single steps are the quicker way, so the flight *strolls*: src/in_place.stet takes them in the number's own words, or src/word.stet in a machine word if the whole flight fits one.
+- Those heights have 112 places (src/height.stet), so a flight still jumps when its summits nearly tie. A start that's built to repeat a near tie for 4 million steps takes about half a second. Only a pattern with millions of odd steps in each turn, under a multiplier chosen for it, could tie more closely than that tells, and it would cost a stop for each turn.
 - src/ground.stet watches for a drop. None can come while multiplier^(odd steps) is at least 2^(halvings), so a jump is cut short just before that fails. A single step follows, and only a comparison of whole numbers declares a drop.
 - src/product.stet multiplies by Fourier transforms in floating point. src/numerals.stet reads decimal with it, and src/digits.stet writes it.
-- src/survey.stet follows a family, whose flights share only the tables. src/records.stet judges each one, and src/tally.stet counts it.
+- src/survey.stet follows a family, whose flights share only the tables. Its rows share the formula's fixed parts, and a few powers of 10 in src/abridged.stet. src/records.stet judges each one, and src/tally.stet counts it.
 
 These times are from four cores of a 2.7 GHz Xeon with AVX-512. One core takes about three times as long, and AVX2 about 1.7 times.
 
@@ -116,6 +117,7 @@ For every start, multiplier and limit, a flight gives the same figures as taking
 
 These have no condition:
 - A start that's accepted is above 0.
+- Sizing up a tower, such as `10^10^10`, refuses it if any of its powers has 2^48 bits or more, and never if all have 2^47 or fewer. That every tower is sized up before any is worked out is only tested.
 - A flight is only said to have reached 1 if its last number is 1. It's only called unfinished if its step count is exactly the limit, and its last number isn't 1.
 - A flight is only called dropped under `--until-drop`, and only if its last number is below its start.
 - A flight that's judged for records gets one exactly when it reaches 1 or drops, and beats every earlier one that did either, in steps or in peak. The record has a `?` exactly when an earlier flight was unfinished.
@@ -124,7 +126,7 @@ These have no condition:
 - The logarithms that judge a jump's height are within their stated errors, and the one that watches for a drop is never too high. They use no floats.
 - The floats that hold a number during a hop stay below 2^50, however they round. The lowest one's size is also checked each time that it's read.
 
-The proofs begin once the start and the options have been read, and stop before the report is worded. They cover each flight of a survey, but not the code that gives it its start and options and passes its result on. They don't show that a run ends or passes its checks, and they take the claims of std and lib `big` as given.
+Apart from the two on starts and towers, the proofs begin once the start and the options have been read, and stop before the report is worded. They cover each flight of a survey, but not the code that gives it its start and options and passes its result on. They don't show that a run ends or passes its checks, and they take the claims of std and lib `big` as given.
 
 A flight's claims are on `follow` in src/flight.stet, the single steps are defined in src/model.stet, and the lemmas are in src/proofs/.
 
@@ -133,8 +135,8 @@ A flight's claims are on `follow` in src/flight.stet, the single steps are defin
 - That a cycle of numbers below 2^64, as every known one is, is noticed on the step that closes it. The proofs would allow its flight to be called unfinished. A cycle with a larger number can be noticed late, so the limit could come first.
 - That a survey's row has the figures that its start has alone, with the options that were asked for, and that each flight is judged for records and counted under the right outcome.
 - The summary's order, the rows that `--records` keeps, and the exit code.
-- Reading the options and the formula, the default limit, and the report's wording and digits.
+- Reading the options and the formula, that a hopeless one is refused at once and in little memory, the default limit, and the report's wording and digits.
 - Speed: that a flight jumps at all, that it still does when its summits nearly tie or it skims its start on the way to a drop, and that a formula of many parts is read quickly.
-- A survey's speed and memory, and that its rows don't wait.
+- A survey's speed at each size of number and however its formula is written, its memory, and that its rows don't wait.
 
-The tests also compare whole flights with a plain version that takes one step at a time, on generated starts, multipliers and limits, on near ties for the peak, on flights that skim their starts, with and without `--until-drop`, and with jumps allowed on small numbers too. Others put in wrong bits and wrong products, to see that the checks catch them. The scripts in test/ compare the built program with Python on flights of up to 60,000 bits, on whole surveys and on long formulas, and with known figures on up to 32 million bits and a million starts. Their time limits are for the optimized build, which `stet test --thorough --scripts` makes.
+The tests also compare whole flights with a plain version that takes one step at a time, on generated starts, multipliers and limits, on near ties for the peak, on flights that skim their starts, with and without `--until-drop`, with and without strolls, and with jumps allowed on small numbers too. Others put in wrong bits and wrong products, to see that the checks catch them. The scripts in test/ compare the built program with Python on flights of up to 60,000 bits, on whole surveys and on long formulas, and with known figures on up to 32 million bits and a million starts. Their time limits are for the optimized build, which `stet test --thorough --scripts` makes.
