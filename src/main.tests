@@ -8,9 +8,17 @@ fn printed(exit_code: Int, lines: [Str]) -> CommandResult {
   CommandResult { exit_code, stdout: lines.join("\n") + "\n" }
 }
 
+// In the lines of a table, | stands for a tab.
+fn tabled(exit_code: Int, lines: [Str]) -> CommandResult {
+  text = "k|start|outcome|steps|odd|peak|at|record\n" + lines.join("\n") + "\n"
+  CommandResult { exit_code, stdout: text.replace("|", "\t") }
+}
+
 fn refused(message: Str) -> CommandResult {
   CommandResult { exit_code: 2, stderr: "hailstone: {message}\n" }
 }
+
+// Single flights
 
 test "a flight that reaches 1" with scenarios {
   with_tool(() => {
@@ -50,6 +58,11 @@ test "a flight that hits its limit is only called unfinished" with scenarios {
   })
 }
 
+test "the default limit is a million steps, and 50 for each bit of the start" {
+  expect flight.default_limit(Nat.from_u64(7)) == 1_000_150
+  expect flight.default_limit(Nat.from_u64(1).shl(1000)) == 1_050_050
+}
+
 test "the start may be a formula, or come from standard input" with scenarios {
   with_tool(() => {
     expect run_command("2^5-5") == run_command("27")
@@ -57,6 +70,63 @@ test "the start may be a formula, or come from standard input" with scenarios {
     expect run_command("-").exit_code == 2
   })
 }
+
+// Drops
+
+test "a flight may stop at its drop, even on the last step that's allowed" with scenarios {
+  with_tool(() => {
+    expect run_command(each("27 --until-drop", "27 --until-drop --limit 96")) == printed(0, [
+      "start:   27",
+      "rule:    3n+1",
+      "outcome: dropped below its start",
+      "last:    23",
+      "steps:   96 (37 odd, 59 even)",
+      "peak:    9232 at step 77",
+    ])
+  })
+}
+
+test "a flight that hasn't dropped by its limit is unfinished" with scenarios {
+  with_tool(() => {
+    expect run_command("27 --until-drop --limit 95") == printed(1, [
+      "start:   27",
+      "rule:    3n+1",
+      "outcome: unfinished, stopped at the step limit",
+      "last:    46",
+      "steps:   95 (37 odd, 58 even)",
+      "peak:    9232 at step 77",
+    ])
+  })
+}
+
+test "a start of 2 drops, and a start of 1 reaches 1" with scenarios {
+  with_tool(() => {
+    expect run_command("1 --until-drop") == run_command("1")
+    expect run_command("2 --until-drop") == printed(0, [
+      "start:   2",
+      "rule:    3n+1",
+      "outcome: dropped below its start",
+      "last:    1",
+      "steps:   1 (0 odd, 1 even)",
+      "peak:    2 at step 0",
+    ])
+  })
+}
+
+test "coming back to the start isn't a drop" with scenarios {
+  with_tool(() => {
+    expect run_command("13 -m 5 --until-drop") == printed(0, [
+      "start:   13",
+      "rule:    5n+1",
+      "outcome: a cycle of 10 steps, whose smallest number is 13",
+      "entry:   13 at step 0",
+      "steps:   10 (3 odd, 7 even)",
+      "peak:    416 at step 5",
+    ])
+  })
+}
+
+// How numbers are shown
 
 test "a long number is abridged, unless it's asked for in full" with scenarios {
   with_tool(() => {
@@ -80,17 +150,25 @@ test "a long number is abridged, unless it's asked for in full" with scenarios {
   })
 }
 
-test "a wrong command line is refused" with scenarios {
+test "a long drop is abridged, unless it's asked for in full" with scenarios {
+  (flag, start, last) = each<(Text, Text, Text)>(
+    (
+      "",
+      "10000000000000000000...00000000000000000000 (101 digits)",
+      "50000000000000000000...00000000000000000000 (100 digits)",
+    ),
+    (" --full", "1" + "0".repeat(100), "5" + "0".repeat(99)),
+  )
+
   with_tool(() => {
-    expect run_command("0") == refused("START has to be above 0")
-    expect run_command("-5")
-      == refused("START has to be a whole number, or a formula such as 3*2^1000-1")
-    expect run_command("2^k-1") == refused("START has a k, which needs --over")
-    expect run_command("7 -m 4") == refused("--multiplier: has to be odd (see --help)")
-    expect run_command("7 -l -1") == refused("--limit: can't be negative (see --help)")
-    expect run_command("7 -m -3").exit_code == 2
-    expect run_command("7 -m 18446744073709551617").exit_code == 2
-    expect run_command("").exit_code == 2
+    expect run_command("10^100 --until-drop{flag}") == printed(0, [
+      "start:   {start}",
+      "rule:    3n+1",
+      "outcome: dropped below its start",
+      "last:    {last}",
+      "steps:   1 (0 odd, 1 even)",
+      "peak:    {start} at step 0",
+    ])
   })
 }
 
@@ -99,11 +177,6 @@ test "a start is shown in full the same way, however it was written" with scenar
     expect run_command("- --full", input: each(" 00270\n", "0x10e", "27*10")) == run_command("270")
     expect run_command("013 -m 5 --full") == run_command("13 -m 5")
   })
-}
-
-test "the default limit is a million steps, and 50 for each bit of the start" {
-  expect flight.default_limit(Nat.from_u64(7)) == 1_000_150
-  expect flight.default_limit(Nat.from_u64(1).shl(1000)) == 1_050_050
 }
 
 // With --full, those reuse the start's digits, and are put back among the others afterward.
@@ -128,11 +201,7 @@ test "a cycle's numbers are shown rightly, whichever of them equal the start" wi
   })
 }
 
-// In the lines of a table, | stands for a tab.
-fn tabled(exit_code: Int, lines: [Str]) -> CommandResult {
-  text = "k|start|outcome|steps|odd|peak|at|record\n" + lines.join("\n") + "\n"
-  CommandResult { exit_code, stdout: text.replace("|", "\t") }
-}
+// Surveys
 
 test "a survey has a row for each start that's above 0" with scenarios {
   with_tool(() => {
@@ -145,62 +214,6 @@ test "a survey has a row for each start that's above 0" with scenarios {
       "# cycle 13 (10 steps): 1, first at k=3",
       "# unfinished: 1, first at k=4",
       "# skipped: 1, first at k=0",
-    ])
-  })
-}
-
-test "a power that's too large stops a survey, which keeps its rows and has no summary"
-    with scenarios {
-  with_tool(() => {
-    rows = tabled(2, ["0|2|reached 1|1|0|2|0|steps,peak", "1|3|reached 1|7|2|16|3|steps,peak"])
-    stderr = "hailstone: at k=2, START has a power that's too large for any memory\n"
-    expect run_command("2^k^60+1 --over 0..3") == CommandResult { ..rows, stderr }
-  })
-}
-
-test "so does one whose exponent would be enormous too" with scenarios {
-  with_tool(() => {
-    long = "20035299304068464649...45587895905719156736 (19729 digits)"
-    rows = tabled(2, [
-      "1|1|reached 1|0|0|1|0|steps,peak",
-      "2|{long}|reached 1|65536|0|{long}|0|steps,peak",
-    ])
-
-    stderr = "hailstone: at k=3, START has a power that's too large for any memory\n"
-    expect run_command("k^k^k^k^k --over 0..3") == CommandResult { ..rows, stderr }
-  })
-}
-
-test "a wrong survey is refused before anything is printed" with scenarios {
-  with_tool(() => {
-    expect run_command("27 --records") == refused("--records needs --over (see --help)")
-    expect run_command("27 --over 1..5") == refused("START has to have a k, for --over")
-    expect run_command("{each("2k", "2^k^60+2k")} --over 2..5")
-      == refused("START has to be a whole number, or a formula such as 3*2^1000-1")
-    expect run_command("k --over {each("5..1", "-1..5", "1..18446744073709551616")}")
-      == refused("--over has to be A..B in decimal, with 0 <= A <= B < 2^64 (see --help)")
-  })
-}
-
-test "records can be asked for alone, and are in doubt after an unfinished flight" with scenarios {
-  with_tool(() => {
-    expect run_command("k --over 24..260 --limit 111 --records") == tabled(1, [
-      "24|24|reached 1|10|2|24|0|steps,peak",
-      "25|25|reached 1|23|7|88|6|steps,peak",
-      "27|27|reached 1|111|41|9232|77|steps,peak",
-      "255|255|reached 1|47|15|13120|15|peak?",
-      "# reached 1: 212, first at k=24",
-      "# unfinished: 25, first at k=54",
-    ])
-  })
-}
-
-test "a survey may have no rows, and cycles alone set no records" with scenarios {
-  with_tool(() => {
-    expect run_command("k-9 --over 3..9") == tabled(0, ["# skipped: 7, first at k=3"])
-    expect run_command("21-4*k --over 1..2 -m 5 --records") == tabled(0, [
-      "# cycle 13 (10 steps): 1, first at k=2",
-      "# cycle 17 (10 steps): 1, first at k=1",
     ])
   })
 }
@@ -218,6 +231,123 @@ test "a survey of 2^k-1" with scenarios {
       "8|255|reached 1|47|15|13120|15|peak",
       "# reached 1: 8, first at k=1",
       "# skipped: 1, first at k=0",
+    ])
+  })
+}
+
+test "a survey with every kind of outcome" with scenarios {
+  with_tool(() => {
+    expect run_command("k --over 0..19 -m 5 --limit 100") == tabled(1, [
+      "1|1|reached 1|0|0|1|0|steps,peak",
+      "2|2|reached 1|1|0|2|0|steps,peak",
+      "3|3|reached 1|5|1|16|1|steps,peak",
+      "4|4|reached 1|2|0|4|0|-",
+      "5|5|cycle 13|11|4|416|7|-",
+      "6|6|reached 1|6|1|16|2|steps",
+      "7|7|unfinished|100|36|39788416|74|-",
+      "8|8|reached 1|3|0|8|0|-",
+      "9|9|unfinished|100|36|39788416|71|-",
+      "10|10|cycle 13|12|4|416|8|-",
+      "11|11|unfinished|100|35|39788416|78|-",
+      "12|12|reached 1|7|1|16|3|steps?",
+      "13|13|cycle 13|10|3|416|5|-",
+      "14|14|unfinished|100|36|39788416|75|-",
+      "15|15|reached 1|14|3|96|4|steps,peak?",
+      "16|16|reached 1|4|0|16|0|-",
+      "17|17|cycle 17|10|3|216|3|-",
+      "18|18|unfinished|100|36|39788416|72|-",
+      "19|19|reached 1|11|2|96|1|-",
+      "# reached 1: 10, first at k=1",
+      "# cycle 13 (10 steps): 3, first at k=5",
+      "# cycle 17 (10 steps): 1, first at k=17",
+      "# unfinished: 5, first at k=7",
+      "# skipped: 1, first at k=0",
+    ])
+  })
+}
+
+test "a survey may have no rows, and cycles alone set no records" with scenarios {
+  with_tool(() => {
+    expect run_command("k-9 --over 3..9") == tabled(0, ["# skipped: 7, first at k=3"])
+    expect run_command("21-4*k --over 1..2 -m 5 --records") == tabled(0, [
+      "# cycle 13 (10 steps): 1, first at k=2",
+      "# cycle 17 (10 steps): 1, first at k=1",
+    ])
+  })
+}
+
+test "a survey's formula may come from standard input, and long numbers are abridged"
+    with scenarios {
+  (near, size) = ("10715086071862673209...24386837205668069", " (302 digits)")
+  with_tool(() => {
+    expect run_command("- --over 0..9", input: "2^1000 + k\n") == tabled(0, [
+      "0|{near}376{size}|reached 1|1000|0|{near}376{size}|0|steps,peak",
+      "1|{near}377{size}|reached 1|7248|2417|"
+        + "32145258215588019628...73160511617004208132{size}|1|steps,peak",
+      "2|{near}378{size}|reached 1|7248|2417|"
+        + "16072629107794009814...36580255808502104068{size}|2|-",
+      "3|{near}379{size}|reached 1|7248|2417|"
+        + "48217887323382029442...09740767425506312208{size}|3|peak",
+      "4|{near}380{size}|reached 1|7248|2417|{near}380{size}|0|-",
+      "5|{near}381{size}|reached 1|7248|2417|"
+        + "32145258215588019628...73160511617004208144{size}|1|-",
+      "6|{near}382{size}|reached 1|7248|2417|"
+        + "24108943661691014721...04870383712753156112{size}|4|-",
+      "7|{near}383{size}|reached 1|7248|2417|"
+        + "72326830985073044164...14611151138259468340{size}|5|peak",
+      "8|{near}384{size}|reached 1|7248|2417|{near}384{size}|0|-",
+      "9|{near}385{size}|reached 1|7248|2417|"
+        + "54245123238804783123...10958363353694601268{size}|8|-",
+      "# reached 1: 10, first at k=0",
+    ])
+  })
+}
+
+test "a survey may end at the largest k, and show every digit" with scenarios {
+  range = "18446744073709551614..18446744073709551615"
+  with_tool(() => {
+    expect run_command("k*k*k*k-k --over {range} --full") == tabled(0, [
+      "18446744073709551614"
+        + "|115792089237316195373354171125594461750750446086081755833150988476130875408402"
+        + "|reached 1|1621|528"
+        + "|293098725881956619538802745661660981306587066655394444452663439580206278377524"
+        + "|9|steps,peak",
+      "18446744073709551615"
+        + "|115792089237316195398462578067141184799968521174335529155736176154279053099010"
+        + "|reached 1|1771|586"
+        + "|173688133855974293097693867100711777199952781761503293733604264231418579648516"
+        + "|2|steps",
+      "# reached 1: 2, first at k=18446744073709551614",
+    ])
+  })
+}
+
+test "a survey may straddle an enormous power of 10" with scenarios {
+  with_tool(() => {
+    expect run_command("10^1000000+3*k-9 --over 0..6 --until-drop") == tabled(0, [
+      "0|99999999999999999999...99999999999999999991 (1000000 digits)|dropped|8|3|67499999999999999999...99999999999999999944 (1000001 digits)|5|steps,peak",
+      "1|99999999999999999999...99999999999999999994 (1000000 digits)|dropped|1|0|99999999999999999999...99999999999999999994 (1000000 digits)|0|-",
+      "2|99999999999999999999...99999999999999999997 (1000000 digits)|dropped|3|1|29999999999999999999...99999999999999999992 (1000001 digits)|1|-",
+      "3|10000000000000000000...00000000000000000000 (1000001 digits)|dropped|1|0|10000000000000000000...00000000000000000000 (1000001 digits)|0|-",
+      "4|10000000000000000000...00000000000000000003 (1000001 digits)|dropped|6|2|45000000000000000000...00000000000000000016 (1000001 digits)|3|-",
+      "5|10000000000000000000...00000000000000000006 (1000001 digits)|dropped|1|0|10000000000000000000...00000000000000000006 (1000001 digits)|0|-",
+      "6|10000000000000000000...00000000000000000009 (1000001 digits)|dropped|3|1|30000000000000000000...00000000000000000028 (1000001 digits)|1|-",
+      "# dropped: 7, first at k=0",
+    ])
+  })
+}
+
+// Surveys of records
+
+test "records can be asked for alone, and are in doubt after an unfinished flight" with scenarios {
+  with_tool(() => {
+    expect run_command("k --over 24..260 --limit 111 --records") == tabled(1, [
+      "24|24|reached 1|10|2|24|0|steps,peak",
+      "25|25|reached 1|23|7|88|6|steps,peak",
+      "27|27|reached 1|111|41|9232|77|steps,peak",
+      "255|255|reached 1|47|15|13120|15|peak?",
+      "# reached 1: 212, first at k=24",
+      "# unfinished: 25, first at k=54",
     ])
   })
 }
@@ -297,172 +427,7 @@ test "a survey under 5n+1, most of whose flights outgrow a word" with scenarios 
   })
 }
 
-test "a survey with every kind of outcome" with scenarios {
-  with_tool(() => {
-    expect run_command("k --over 0..19 -m 5 --limit 100") == tabled(1, [
-      "1|1|reached 1|0|0|1|0|steps,peak",
-      "2|2|reached 1|1|0|2|0|steps,peak",
-      "3|3|reached 1|5|1|16|1|steps,peak",
-      "4|4|reached 1|2|0|4|0|-",
-      "5|5|cycle 13|11|4|416|7|-",
-      "6|6|reached 1|6|1|16|2|steps",
-      "7|7|unfinished|100|36|39788416|74|-",
-      "8|8|reached 1|3|0|8|0|-",
-      "9|9|unfinished|100|36|39788416|71|-",
-      "10|10|cycle 13|12|4|416|8|-",
-      "11|11|unfinished|100|35|39788416|78|-",
-      "12|12|reached 1|7|1|16|3|steps?",
-      "13|13|cycle 13|10|3|416|5|-",
-      "14|14|unfinished|100|36|39788416|75|-",
-      "15|15|reached 1|14|3|96|4|steps,peak?",
-      "16|16|reached 1|4|0|16|0|-",
-      "17|17|cycle 17|10|3|216|3|-",
-      "18|18|unfinished|100|36|39788416|72|-",
-      "19|19|reached 1|11|2|96|1|-",
-      "# reached 1: 10, first at k=1",
-      "# cycle 13 (10 steps): 3, first at k=5",
-      "# cycle 17 (10 steps): 1, first at k=17",
-      "# unfinished: 5, first at k=7",
-      "# skipped: 1, first at k=0",
-    ])
-  })
-}
-
-test "a survey may straddle an enormous power of 10" with scenarios {
-  with_tool(() => {
-    expect run_command("10^1000000+3*k-9 --over 0..6 --until-drop") == tabled(0, [
-      "0|99999999999999999999...99999999999999999991 (1000000 digits)|dropped|8|3|67499999999999999999...99999999999999999944 (1000001 digits)|5|steps,peak",
-      "1|99999999999999999999...99999999999999999994 (1000000 digits)|dropped|1|0|99999999999999999999...99999999999999999994 (1000000 digits)|0|-",
-      "2|99999999999999999999...99999999999999999997 (1000000 digits)|dropped|3|1|29999999999999999999...99999999999999999992 (1000001 digits)|1|-",
-      "3|10000000000000000000...00000000000000000000 (1000001 digits)|dropped|1|0|10000000000000000000...00000000000000000000 (1000001 digits)|0|-",
-      "4|10000000000000000000...00000000000000000003 (1000001 digits)|dropped|6|2|45000000000000000000...00000000000000000016 (1000001 digits)|3|-",
-      "5|10000000000000000000...00000000000000000006 (1000001 digits)|dropped|1|0|10000000000000000000...00000000000000000006 (1000001 digits)|0|-",
-      "6|10000000000000000000...00000000000000000009 (1000001 digits)|dropped|3|1|30000000000000000000...00000000000000000028 (1000001 digits)|1|-",
-      "# dropped: 7, first at k=0",
-    ])
-  })
-}
-
-test "a survey's formula may come from standard input, and long numbers are abridged"
-    with scenarios {
-  (near, size) = ("10715086071862673209...24386837205668069", " (302 digits)")
-  with_tool(() => {
-    expect run_command("- --over 0..9", input: "2^1000 + k\n") == tabled(0, [
-      "0|{near}376{size}|reached 1|1000|0|{near}376{size}|0|steps,peak",
-      "1|{near}377{size}|reached 1|7248|2417|"
-        + "32145258215588019628...73160511617004208132{size}|1|steps,peak",
-      "2|{near}378{size}|reached 1|7248|2417|"
-        + "16072629107794009814...36580255808502104068{size}|2|-",
-      "3|{near}379{size}|reached 1|7248|2417|"
-        + "48217887323382029442...09740767425506312208{size}|3|peak",
-      "4|{near}380{size}|reached 1|7248|2417|{near}380{size}|0|-",
-      "5|{near}381{size}|reached 1|7248|2417|"
-        + "32145258215588019628...73160511617004208144{size}|1|-",
-      "6|{near}382{size}|reached 1|7248|2417|"
-        + "24108943661691014721...04870383712753156112{size}|4|-",
-      "7|{near}383{size}|reached 1|7248|2417|"
-        + "72326830985073044164...14611151138259468340{size}|5|peak",
-      "8|{near}384{size}|reached 1|7248|2417|{near}384{size}|0|-",
-      "9|{near}385{size}|reached 1|7248|2417|"
-        + "54245123238804783123...10958363353694601268{size}|8|-",
-      "# reached 1: 10, first at k=0",
-    ])
-  })
-}
-
-test "a survey may end at the largest k, and show every digit" with scenarios {
-  range = "18446744073709551614..18446744073709551615"
-  with_tool(() => {
-    expect run_command("k*k*k*k-k --over {range} --full") == tabled(0, [
-      "18446744073709551614"
-        + "|115792089237316195373354171125594461750750446086081755833150988476130875408402"
-        + "|reached 1|1621|528"
-        + "|293098725881956619538802745661660981306587066655394444452663439580206278377524"
-        + "|9|steps,peak",
-      "18446744073709551615"
-        + "|115792089237316195398462578067141184799968521174335529155736176154279053099010"
-        + "|reached 1|1771|586"
-        + "|173688133855974293097693867100711777199952781761503293733604264231418579648516"
-        + "|2|steps",
-      "# reached 1: 2, first at k=18446744073709551614",
-    ])
-  })
-}
-
-test "a flight may stop at its drop, even on the last step that's allowed" with scenarios {
-  with_tool(() => {
-    expect run_command(each("27 --until-drop", "27 --until-drop --limit 96")) == printed(0, [
-      "start:   27",
-      "rule:    3n+1",
-      "outcome: dropped below its start",
-      "last:    23",
-      "steps:   96 (37 odd, 59 even)",
-      "peak:    9232 at step 77",
-    ])
-  })
-}
-
-test "a flight that hasn't dropped by its limit is unfinished" with scenarios {
-  with_tool(() => {
-    expect run_command("27 --until-drop --limit 95") == printed(1, [
-      "start:   27",
-      "rule:    3n+1",
-      "outcome: unfinished, stopped at the step limit",
-      "last:    46",
-      "steps:   95 (37 odd, 58 even)",
-      "peak:    9232 at step 77",
-    ])
-  })
-}
-
-test "a start of 2 drops, and a start of 1 reaches 1" with scenarios {
-  with_tool(() => {
-    expect run_command("1 --until-drop") == run_command("1")
-    expect run_command("2 --until-drop") == printed(0, [
-      "start:   2",
-      "rule:    3n+1",
-      "outcome: dropped below its start",
-      "last:    1",
-      "steps:   1 (0 odd, 1 even)",
-      "peak:    2 at step 0",
-    ])
-  })
-}
-
-test "coming back to the start isn't a drop" with scenarios {
-  with_tool(() => {
-    expect run_command("13 -m 5 --until-drop") == printed(0, [
-      "start:   13",
-      "rule:    5n+1",
-      "outcome: a cycle of 10 steps, whose smallest number is 13",
-      "entry:   13 at step 0",
-      "steps:   10 (3 odd, 7 even)",
-      "peak:    416 at step 5",
-    ])
-  })
-}
-
-test "a long drop is abridged, unless it's asked for in full" with scenarios {
-  (flag, start, last) = each<(Text, Text, Text)>(
-    (
-      "",
-      "10000000000000000000...00000000000000000000 (101 digits)",
-      "50000000000000000000...00000000000000000000 (100 digits)",
-    ),
-    (" --full", "1" + "0".repeat(100), "5" + "0".repeat(99)),
-  )
-
-  with_tool(() => {
-    expect run_command("10^100 --until-drop{flag}") == printed(0, [
-      "start:   {start}",
-      "rule:    3n+1",
-      "outcome: dropped below its start",
-      "last:    {last}",
-      "steps:   1 (0 odd, 1 even)",
-      "peak:    {start} at step 0",
-    ])
-  })
-}
+// Surveys of drops
 
 test "in a survey, each flight is measured against its own start" with scenarios {
   with_tool(() => {
@@ -478,6 +443,29 @@ test "in a survey, each flight is measured against its own start" with scenarios
       "9|9|dropped|3|1|28|1|-",
       "# reached 1: 1, first at k=1",
       "# dropped: 8, first at k=2",
+      "# skipped: 1, first at k=0",
+    ])
+  })
+}
+
+test "drops come before the cycles in a summary" with scenarios {
+  with_tool(() => {
+    expect run_command("2*k-1 --over 0..10 -m 5 --limit 100 --until-drop") == tabled(1, [
+      "1|1|reached 1|0|0|1|0|steps,peak",
+      "2|3|dropped|4|1|16|1|steps,peak",
+      "3|5|cycle 13|11|4|416|7|-",
+      "4|7|unfinished|100|36|39788416|74|-",
+      "5|9|unfinished|100|36|39788416|71|-",
+      "6|11|dropped|4|1|56|1|peak?",
+      "7|13|cycle 13|10|3|416|5|-",
+      "8|15|dropped|7|2|96|4|steps,peak?",
+      "9|17|cycle 17|10|3|216|3|-",
+      "10|19|dropped|4|1|96|1|-",
+      "# reached 1: 1, first at k=1",
+      "# dropped: 4, first at k=2",
+      "# cycle 13 (10 steps): 2, first at k=3",
+      "# cycle 17 (10 steps): 1, first at k=9",
+      "# unfinished: 2, first at k=4",
       "# skipped: 1, first at k=0",
     ])
   })
@@ -513,29 +501,6 @@ test "the stopping-time records of the first hundred thousand starts" with scena
   })
 }
 
-test "drops come before the cycles in a summary" with scenarios {
-  with_tool(() => {
-    expect run_command("2*k-1 --over 0..10 -m 5 --limit 100 --until-drop") == tabled(1, [
-      "1|1|reached 1|0|0|1|0|steps,peak",
-      "2|3|dropped|4|1|16|1|steps,peak",
-      "3|5|cycle 13|11|4|416|7|-",
-      "4|7|unfinished|100|36|39788416|74|-",
-      "5|9|unfinished|100|36|39788416|71|-",
-      "6|11|dropped|4|1|56|1|peak?",
-      "7|13|cycle 13|10|3|416|5|-",
-      "8|15|dropped|7|2|96|4|steps,peak?",
-      "9|17|cycle 17|10|3|216|3|-",
-      "10|19|dropped|4|1|96|1|-",
-      "# reached 1: 1, first at k=1",
-      "# dropped: 4, first at k=2",
-      "# cycle 13 (10 steps): 2, first at k=3",
-      "# cycle 17 (10 steps): 1, first at k=9",
-      "# unfinished: 2, first at k=4",
-      "# skipped: 1, first at k=0",
-    ])
-  })
-}
-
 test "a drop's record is in doubt after an unfinished flight" with scenarios {
   with_tool(() => {
     expect run_command("k --over 20..300 --limit 60 --until-drop --records") == tabled(1, [
@@ -551,5 +516,54 @@ test "a drop's record is in doubt after an unfinished flight" with scenarios {
       "# dropped: 273, first at k=20",
       "# unfinished: 8, first at k=27",
     ])
+  })
+}
+
+// Refusals
+
+test "a wrong command line is refused" with scenarios {
+  with_tool(() => {
+    expect run_command("0") == refused("START has to be above 0")
+    expect run_command("-5")
+      == refused("START has to be a whole number, or a formula such as 3*2^1000-1")
+    expect run_command("2^k-1") == refused("START has a k, which needs --over")
+    expect run_command("7 -m 4") == refused("--multiplier: has to be odd (see --help)")
+    expect run_command("7 -l -1") == refused("--limit: can't be negative (see --help)")
+    expect run_command("7 -m -3").exit_code == 2
+    expect run_command("7 -m 18446744073709551617").exit_code == 2
+    expect run_command("").exit_code == 2
+  })
+}
+
+test "a wrong survey is refused before anything is printed" with scenarios {
+  with_tool(() => {
+    expect run_command("27 --records") == refused("--records needs --over (see --help)")
+    expect run_command("27 --over 1..5") == refused("START has to have a k, for --over")
+    expect run_command("{each("2k", "2^k^60+2k")} --over 2..5")
+      == refused("START has to be a whole number, or a formula such as 3*2^1000-1")
+    expect run_command("k --over {each("5..1", "-1..5", "1..18446744073709551616")}")
+      == refused("--over has to be A..B in decimal, with 0 <= A <= B < 2^64 (see --help)")
+  })
+}
+
+test "a power that's too large stops a survey, which keeps its rows and has no summary"
+    with scenarios {
+  with_tool(() => {
+    rows = tabled(2, ["0|2|reached 1|1|0|2|0|steps,peak", "1|3|reached 1|7|2|16|3|steps,peak"])
+    stderr = "hailstone: at k=2, START has a power that's too large for any memory\n"
+    expect run_command("2^k^60+1 --over 0..3") == CommandResult { ..rows, stderr }
+  })
+}
+
+test "so does one whose exponent would be enormous too" with scenarios {
+  with_tool(() => {
+    long = "20035299304068464649...45587895905719156736 (19729 digits)"
+    rows = tabled(2, [
+      "1|1|reached 1|0|0|1|0|steps,peak",
+      "2|{long}|reached 1|65536|0|{long}|0|steps,peak",
+    ])
+
+    stderr = "hailstone: at k=3, START has a power that's too large for any memory\n"
+    expect run_command("k^k^k^k^k --over 0..3") == CommandResult { ..rows, stderr }
   })
 }
