@@ -130,6 +130,11 @@ test "a slip is reported ahead of a power that's too large" {
   expect evaluate(each("9^9^81+k", "k^9^9^81").bytes) fails :stray_k
 }
 
+test "of two slips, the one in the earlier tower is reported, or else the higher in its tower" {
+  expect evaluate(each("k+x", "k*x", "x^k").bytes) fails :stray_k
+  expect evaluate(each("x+k", "x*k", "k^x").bytes) fails :malformed
+}
+
 test "a formula that's cut off anywhere passes as a beginning, until a slip follows" {
   formula = " 0x1f ^ k*10 -\n0x0+k "
   for size in 0..=formula.size {

@@ -1,5 +1,4 @@
 // These tests run the real main on a simulated machine.
-import big { Nat }
 import server/scenarios { CommandResult, run_command }
 
 fn with_tool(scene: fn()) { scenarios.run(main, autostart: false, scene) }
@@ -32,6 +31,18 @@ test "a flight that reaches 1" with scenarios {
   })
 }
 
+test "a flight that climbs out of 512 bits, and comes back to reach 1" with scenarios {
+  with_tool(() => {
+    expect run_command("2^512-1") == printed(0, [
+      "start:   13407807929942597099...69946433649006084095 (155 digits)",
+      "rule:    3n+1",
+      "outcome: reached 1",
+      "steps:   6941 (2487 odd, 4454 even)",
+      "peak:    38646699664577830210...71765990544873082880 (245 digits) at step 1023",
+    ])
+  })
+}
+
 test "a flight that falls into a cycle" with scenarios {
   with_tool(() => {
     expect run_command("5 -m 5") == printed(0, [
@@ -58,9 +69,41 @@ test "a flight that hits its limit is only called unfinished" with scenarios {
   })
 }
 
-test "the default limit is a million steps, and 50 for each bit of the start" {
-  expect flight.default_limit(Nat.from_u64(7)) == 1_000_150
-  expect flight.default_limit(Nat.from_u64(1).shl(1000)) == 1_050_050
+test "a long start's cycle is reported if the limit allows the step that closes it" with scenarios {
+  with_tool(() => {
+    expect run_command("0xd*2^600 -m 5 -l 605") == printed(0, [
+      "start:   53943702395452908460...63444219623807909888 (182 digits)",
+      "rule:    5n+1",
+      "outcome: a cycle of 10 steps, whose smallest number is 13",
+      "entry:   416 at step 595",
+      "steps:   605 (3 odd, 602 even)",
+      "peak:    53943702395452908460...63444219623807909888 (182 digits) at step 0",
+    ])
+
+    expect run_command("0xd*2^600 -m 5 -l 604") == printed(1, [
+      "start:   53943702395452908460...63444219623807909888 (182 digits)",
+      "rule:    5n+1",
+      "outcome: unfinished, stopped at the step limit",
+      "last:    83",
+      "steps:   604 (2 odd, 602 even)",
+      "peak:    53943702395452908460...63444219623807909888 (182 digits) at step 0",
+    ])
+  })
+}
+
+test "the default limit is a million steps, and 50 for each bit of the start" with scenarios {
+  with_tool(() => {
+    expect run_command("7 --multiplier 5") == printed(1, [
+      "start:   7",
+      "rule:    5n+1",
+      "outcome: unfinished, stopped at the step limit",
+      "last:    53188139488544624771...95392692738290040698 (32064 digits)",
+      "steps:   1000150 (333138 odd, 667012 even)",
+      "peak:    21880331480959045283...17732032476912240416 (32071 digits) at step 999942",
+    ])
+
+    expect run_command("7*2^998 -m 5").stdout.contains("steps:   1050050 (")
+  })
 }
 
 test "the start may be a formula, or come from standard input" with scenarios {
@@ -179,6 +222,20 @@ test "a start is shown in full the same way, however it was written" with scenar
   })
 }
 
+test "a long numeral is shown in full without its spaces and leading zeros" with scenarios {
+  digits = "1" + "0".repeat(69) + "7"
+  with_tool(() => {
+    expect run_command("- --full --limit 0", input: " 00{digits}\n") == printed(1, [
+      "start:   {digits}",
+      "rule:    3n+1",
+      "outcome: unfinished, stopped at the step limit",
+      "last:    {digits}",
+      "steps:   0 (0 odd, 0 even)",
+      "peak:    {digits} at step 0",
+    ])
+  })
+}
+
 // With --full, those reuse the start's digits, and are put back among the others afterward.
 test "a cycle's numbers are shown rightly, whichever of them equal the start" with scenarios {
   (start, entry, steps, peak) = each(
@@ -262,6 +319,41 @@ test "a survey with every kind of outcome" with scenarios {
       "# cycle 17 (10 steps): 1, first at k=17",
       "# unfinished: 5, first at k=7",
       "# skipped: 1, first at k=0",
+    ])
+  })
+}
+
+test "a survey under 181n+1 finds the cycles that close on the last allowed step" with scenarios {
+  with_tool(() => {
+    expect run_command("k --over 26..36 -m 181 -l 17") == tabled(1, [
+      "26|26|unfinished|17|6|446582229798|17|-",
+      "27|27|cycle 27|17|2|110592|5|-",
+      "28|28|unfinished|17|5|2658099574|16|-",
+      "29|29|unfinished|17|7|180273429426598|17|-",
+      "30|30|unfinished|17|7|373048125616146|16|-",
+      "31|31|unfinished|17|5|2941059408|16|-",
+      "32|32|reached 1|5|0|32|0|steps,peak?",
+      "33|33|unfinished|17|6|1133336759318|16|-",
+      "34|34|unfinished|17|5|3226151784|16|-",
+      "35|35|cycle 35|17|2|17920|8|-",
+      "36|36|unfinished|17|6|1236925446346|16|-",
+      "# reached 1: 1, first at k=32",
+      "# cycle 27 (17 steps): 1, first at k=27",
+      "# cycle 35 (17 steps): 1, first at k=35",
+      "# unfinished: 8, first at k=26",
+    ])
+  })
+}
+
+test "a survey's formula may mix terms with and without k" with scenarios {
+  with_tool(() => {
+    expect run_command("- --over 0..5", input: "2^70 - 3*k^2*5^28 + 0x10*k - 1") == tabled(0, [
+      "0|1180591620717411303423|reached 1|931|333|5006311009986483202631143972171696|139|steps,peak",
+      "1|1068832911763553881564|reached 1|339|104|1803655538600997175144|7|-",
+      "2|733556784901981615955|reached 1|509|170|6266752689768100758196|15|-",
+      "3|174763240132694506596|reached 1|592|203|314929033404403012720|25|-",
+      "# reached 1: 4, first at k=0",
+      "# skipped: 2, first at k=4",
     ])
   })
 }
@@ -526,7 +618,8 @@ test "a wrong command line is refused" with scenarios {
     expect run_command("0") == refused("START has to be above 0")
     expect run_command("-5")
       == refused("START has to be a whole number, or a formula such as 3*2^1000-1")
-    expect run_command("2^k-1") == refused("START has a k, which needs --over")
+    expect run_command(each("2^k-1", "3^3000000000+k"))
+      == refused("START has a k, which needs --over")
     expect run_command("7 -m 4") == refused("--multiplier: has to be odd (see --help)")
     expect run_command("7 -l -1") == refused("--limit: can't be negative (see --help)")
     expect run_command("7 -m -3").exit_code == 2
