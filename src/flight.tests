@@ -1,7 +1,7 @@
-import big { Integer }
 import ./jump { Tuning }
-import ./plain { random_number }
+import ./plain { plain_flight, random_number }
 import ./profile
+import ./starts { barely_rising, skimming, with_parities }
 
 type Limit = Int where 0 <= it <= 3000
 type SmallMultiplier = u8 where it % 2 == 1
@@ -23,6 +23,30 @@ fn point(number: u64, steps: Steps, odd_steps: Steps) -> Point {
   Point { number: Nat.from_u64(number), steps, odd_steps }
 }
 
+// A tuning that lets jumps into the known cycles, which are all below 2^20, may hit the limit
+// before it notices one. The real tuning has no such excuse.
+fn expect_plain(start: Nat, jumper: Jumper, limit: Steps) {
+  for until_drop in [false, true] {
+    flown = follow_with(start, jumper, limit, until_drop)
+    may_be_late = jumper.tuning.floor_bits < 20 and flown.ending is :unfinished
+    expect flown == plain_flight(start, jumper.multiplier, limit, not may_be_late, until_drop)
+  }
+}
+
+fn moves_to_drop(start: Nat, multiplier: Multiplier, until_drop: Bool) -> Int {
+  var jumper = Jumper(multiplier)
+  var pilot = Pilot(start, until_drop), moves = 0
+  while pilot.here.steps - pilot.here.odd_steps <= 20_000
+      or (until_drop and pilot.here.number.compare(start) >= 0) {
+    pilot.advance(edit jumper, 1_000_000)
+    moves += 1
+  }
+
+  moves
+}
+
+// Known flights
+
 test "well-known flights" {
   expect fly(27, 3, 1000)
     == Flight { ending: :finished, last: point(1, 111, 41), peak: point(9232, 77, 33) }
@@ -40,67 +64,7 @@ test "a flight may finish on the last step that's allowed" {
     == Flight { ending: :unfinished, last: point(2, 110, 41), peak: point(9232, 77, 33) }
 }
 
-test "the known cycles" {
-  for (start, multiplier, length) in [
-    (u64(13), u64(5), 10),
-    (17, 5, 10),
-    (27, 181, 17),
-    (35, 181, 17),
-  ] {
-    found = Cycle { entry: point(start, 0, 0), length, smallest: Nat.from_u64(start) }
-    expect fly(start, multiplier, length).ending == :cycle(found)
-    expect fly(start, multiplier, length - 1).ending == :unfinished
-  }
-}
-
-// The spec, one step at a time.
-fn plain_flight(
-  start: Nat,
-  multiplier: Multiplier,
-  limit: Steps,
-  sees_cycles: Bool,
-  until_drop: Bool = false,
-) -> Flight {
-  var last = Point { number: start }, peak = Point { number: start }
-  var path = List<Point>(), seen = Map<List<u64>, Int>()
-  loop {
-    if until_drop and last.number.compare(start) < 0 {
-      return Flight { ending: :dropped, last, peak }
-    }
-
-    if last.number == Nat.from_u64(1) { return Flight { ending: :finished, last, peak } }
-    if sees_cycles and seen.get(last.number.limbs) is some(at) {
-      var smallest = last.number
-      for member in path[at..] {
-        if member.number.compare(smallest) < 0 { smallest = member.number }
-      }
-
-      found = Cycle { entry: path[at], length: last.steps - at, smallest }
-      return Flight { ending: :cycle(found), last, peak }
-    }
-
-    if last.steps == limit { return Flight { ending: :unfinished, last, peak } }
-    seen[last.number.limbs] = last.steps
-    path.push(last)
-    last = Point {
-      number: plain.next(last.number, multiplier),
-      steps: last.steps + 1,
-      odd_steps: last.odd_steps + Int(last.number.has_bit(0)),
-    }
-
-    if last.number.compare(peak.number) > 0 { peak = last }
-  }
-}
-
-// A tuning that lets jumps into the known cycles, which are all below 2^20, may hit the limit
-// before it notices one. The real tuning has no such excuse.
-fn expect_plain(start: Nat, jumper: Jumper, limit: Steps) {
-  for until_drop in [false, true] {
-    flown = follow_with(start, jumper, limit, until_drop)
-    may_be_late = jumper.tuning.floor_bits < 20 and flown.ending is :unfinished
-    expect flown == plain_flight(start, jumper.multiplier, limit, not may_be_late, until_drop)
-  }
-}
+// Flights of every kind, against single steps
 
 test "any flight equals the one that's taken a step at a time" (
   words: List<u64>,
@@ -167,6 +131,31 @@ test "so does a flight through patterned bits, on a ladder of many rungs" (
   expect_plain(Nat.from_limbs(plain.patchy_words(seed, 16) + [1]), jumper, 2500)
 }
 
+test "a flight may pass between strolls and jumps any number of times" (seed: u32, limit: Limit) {
+  jumper = Jumper(each(3, 5), Tuning { index_bits: 4, stroll_words: 1 + seed % 3 })
+  expect_plain(random_number(seed, 64 * jumper.tuning.stroll_words + seed % 8), jumper, limit)
+}
+
+test "a flight stops on exactly its limit, whatever that is" {
+  jumper = each_jumper(each(3, 5))
+  for limit in 0..300 { expect_plain(random_number(1, 400), jumper, limit) }
+}
+
+// Cycles
+
+test "the known cycles" {
+  for (start, multiplier, length) in [
+    (u64(13), u64(5), 10),
+    (17, 5, 10),
+    (27, 181, 17),
+    (35, 181, 17),
+  ] {
+    found = Cycle { entry: point(start, 0, 0), length, smallest: Nat.from_u64(start) }
+    expect fly(start, multiplier, length).ending == :cycle(found)
+    expect fly(start, multiplier, length - 1).ending == :unfinished
+  }
+}
+
 test "a cycle is found and measured exactly, even with jumps inside it" {
   (start, multiplier) = each((u64(13), u64(5)), (17, 5), (27, 181), (35, 181))
   jumper = each_jumper(multiplier, Tuning { index_bits: 2, floor_bits: each(1, 3, 64) })
@@ -188,28 +177,7 @@ test "a cycle that a long number falls into is noticed on the step that closes i
   }
 }
 
-test "a flight may pass between strolls and jumps any number of times" (seed: u32, limit: Limit) {
-  jumper = Jumper(each(3, 5), Tuning { index_bits: 4, stroll_words: 1 + seed % 3 })
-  expect_plain(random_number(seed, 64 * jumper.tuning.stroll_words + seed % 8), jumper, limit)
-}
-
-test "a flight stops on exactly its limit, whatever that is" {
-  jumper = each_jumper(each(3, 5))
-  for limit in 0..300 { expect_plain(random_number(1, 400), jumper, limit) }
-}
-
-// Under 2^63 + 1 a number that ends in many ones has an odd step and 63 halvings, over and over,
-// and so does one that ends in 00…01 under 2^63 - 1. Those summits' heights barely differ.
-test "near ties for the peak are settled exactly" {
-  one = Nat.from_u64(1)
-  power = one.shl(each(400, 2000))
-  expect_plain(
-    power.checked_sub(one) else panic("it's above 1"),
-    each_jumper(0x8000_0000_0000_0001),
-    1500,
-  )
-  expect_plain(power.add(one), each_jumper(0x7fff_ffff_ffff_ffff), 1500)
-}
+// Peaks
 
 test "nothing that's passed over is the finish, or could be the peak" (
   seed: Int,
@@ -232,86 +200,18 @@ test "nothing that's passed over is the finish, or could be the peak" (
   }
 }
 
-test "a long flight is mostly jumps, whether it falls or climbs" {
-  var jumper = Jumper(each(3, 5))
-  var pilot = Pilot(random_number(2, 4000)), moves = 0
-  while pilot.here.steps < 20_000 {
-    pilot.advance(edit jumper, 20_000)
-    moves += 1
-  }
-
-  expect moves < 100
-}
-
-// Returns a start whose flight under 2^bits + gap has one odd step and `bits` halvings, `turns`
-// times over. Its low bits are those of -1 / gap, which such a turn leaves as it is.
-fn repeating(bits: Size, gap: Int, turns: Size) -> Nat {
-  for high in 1..=gap.abs() {
-    above = Integer.from_int(high).shl(bits * turns + 100).sub_int(gap.sign())
-    division = above.magnitude.long_div_rem(Nat.from_u64(u64(gap.abs()))) else panic("it's odd")
-    if division.remainder.is_zero() { return division.quotient }
-  }
-
-  panic("an odd gap has no factor in common with a power of 2")
-}
-
-// Each move costs a pass over the number, so one for every few turns would be ruinous.
-test "so is a flight whose summits nearly tie, whether they rise or fall" {
-  (bits, gap) = (each(8..=64), each(1, 3, 11, -1, -3, -11))
-  multiplier = u64.of((i128(1) << bits) + gap) else return
-  turns = 1000
-  limit = turns * (bits + 1)
-  var jumper = Jumper(multiplier)
-  var pilot = Pilot(repeating(bits, gap, turns)), moves = 0
-  while pilot.here.steps < limit {
-    pilot.advance(edit jumper, limit)
-    moves += 1
-  }
-
-  expect moves < 100
-  expect pilot.here.odd_steps == turns
-  expect pilot.peak.steps == if gap > 0 { limit - bits } else { 1 }
-}
-
-test "a stride is only thinned if the glance had a few odd steps" {
-  stride = Span { halvings: 2200, odd_steps: 1000 }
-  expect thinned(stride, Profile { halvings: 256, odd_steps: each(0, 17, 128) }) == stride
-  expect thinned(stride, Profile { halvings: 256, odd_steps: 4 })
-    == Span { ..stride, odd_steps: 69 }
-}
-
-// Returns a long start whose halvings follow an odd step just where these say so.
-fn with_parities(multiplier: Multiplier, parities: [Bool]) -> Nat {
+// Under 2^63 + 1 a number that ends in many ones has an odd step and 63 halvings, over and over,
+// and so does one that ends in 00…01 under 2^63 - 1. Those summits' heights barely differ.
+test "near ties for the peak are settled exactly" {
   one = Nat.from_u64(1)
-  var low = Nat.zero(), reached = Nat.zero(), factor = one
-  for done, is_odd in parities {
-    if reached.is_odd() != is_odd {
-      (low, reached) = (low.add(one.shl(done)), reached.add(factor))
-    }
-
-    if is_odd { factor = factor.mul(Nat.from_u64(multiplier)) }
-    reached = plain.after_halvings(reached, multiplier, 1).0
-  }
-
-  low.add(one.shl(parities.size + 200))
+  power = one.shl(each(400, 2000))
+  expect_plain(
+    power.checked_sub(one) else panic("it's above 1"),
+    each_jumper(0x8000_0000_0000_0001),
+    1500,
+  )
+  expect_plain(power.add(one), each_jumper(0x7fff_ffff_ffff_ffff), 1500)
 }
-
-// Returns a start whose flight climbs this many bits, comes back, and keeps as little above its
-// start as it can. After `halvings` in all, it falls.
-fn skimming(multiplier: Multiplier, bits_up: Size, halvings: Size) -> Nat {
-  var parities = List<Bool>(), factor = Nat.from_u64(1), is_rising = true
-  for done in 0..halvings {
-    spare_bits = factor.bit_length() - 1 - done
-    if spare_bits >= bits_up { is_rising = false }
-    parities.push(is_rising or spare_bits == 0)
-    if parities[done] { factor = factor.mul(Nat.from_u64(multiplier)) }
-  }
-
-  with_parities(multiplier, parities + List.filled(bits_up + 128, false))
-}
-
-// This is 2^(443/7), rounded up. Seven odd steps and 443 halvings gain under one part in 2^66.
-const barely_rising: Multiplier = 11_243_416_450_733_715_989
 
 // Each of these turns gains or loses under a part in 2^64.
 test "summits that are closer than a word can tell are settled exactly" {
@@ -327,6 +227,8 @@ test "summits that are closer than a word can tell are settled exactly" {
   jumper = Jumper(multiplier)
   for limit in [12_000, 39 * (odd_steps + halvings)] { expect_plain(start, jumper, limit) }
 }
+
+// Drops
 
 test "a flight that skims its start drops exactly where single steps do" {
   multiplier: Multiplier = each(3, 5, 0x8000_0000_0000_0001, barely_rising)
@@ -356,6 +258,37 @@ test "a flight that dips below its start for a single step has dropped" {
   }
 }
 
+// How few moves a flight takes
+
+test "a long flight is mostly jumps, whether it falls or climbs" {
+  var jumper = Jumper(each(3, 5))
+  var pilot = Pilot(random_number(2, 4000)), moves = 0
+  while pilot.here.steps < 20_000 {
+    pilot.advance(edit jumper, 20_000)
+    moves += 1
+  }
+
+  expect moves < 100
+}
+
+// Each move costs a pass over the number, so one for every few turns would be ruinous.
+test "so is a flight whose summits nearly tie, whether they rise or fall" {
+  (bits, gap) = (each(8..=64), each(1, 3, 11, -1, -3, -11))
+  multiplier = u64.of((i128(1) << bits) + gap) else return
+  turns = 1000
+  limit = turns * (bits + 1)
+  var jumper = Jumper(multiplier)
+  var pilot = Pilot(starts.one_odd_step_a_turn(bits, gap, turns)), moves = 0
+  while pilot.here.steps < limit {
+    pilot.advance(edit jumper, limit)
+    moves += 1
+  }
+
+  expect moves < 100
+  expect pilot.here.odd_steps == turns
+  expect pilot.peak.steps == if gap > 0 { limit - bits } else { 1 }
+}
+
 test "a flight that skims its start takes hardly more moves for watching it" {
   multiplier: Multiplier = each(3, 5, 0x8000_0000_0000_0001, barely_rising)
   start = skimming(multiplier, 1000, 20_000)
@@ -364,14 +297,9 @@ test "a flight that skims its start takes hardly more moves for watching it" {
   expect watched <= unwatched + 3 < 100
 }
 
-fn moves_to_drop(start: Nat, multiplier: Multiplier, until_drop: Bool) -> Int {
-  var jumper = Jumper(multiplier)
-  var pilot = Pilot(start, until_drop), moves = 0
-  while pilot.here.steps - pilot.here.odd_steps <= 20_000
-      or (until_drop and pilot.here.number.compare(start) >= 0) {
-    pilot.advance(edit jumper, 1_000_000)
-    moves += 1
-  }
-
-  moves
+test "a stride is only thinned if the glance had a few odd steps" {
+  stride = Span { halvings: 2200, odd_steps: 1000 }
+  expect thinned(stride, Profile { halvings: 256, odd_steps: each(0, 17, 128) }) == stride
+  expect thinned(stride, Profile { halvings: 256, odd_steps: 4 })
+    == Span { ..stride, odd_steps: 69 }
 }

@@ -4,6 +4,9 @@ import random
 import runtime
 import sim
 import tasks
+import ./cycle { Cycle }
+import ./flight { Flight }
+import ./rule { Multiplier, Point, Steps }
 
 pub fn next(number: Nat, multiplier: u64) -> Nat {
   if number.has_bit(0) {
@@ -22,6 +25,45 @@ pub fn after_halvings(start: Nat, multiplier: u64, halvings: Size) -> (Nat, Int)
   }
 
   (number, odd_steps)
+}
+
+// The spec, one step at a time.
+pub fn plain_flight(
+  start: Nat,
+  multiplier: Multiplier,
+  limit: Steps,
+  sees_cycles: Bool,
+  until_drop: Bool = false,
+) -> Flight {
+  var last = Point { number: start }, peak = Point { number: start }
+  var path = List<Point>(), seen = Map<List<u64>, Int>()
+  loop {
+    if until_drop and last.number.compare(start) < 0 {
+      return Flight { ending: :dropped, last, peak }
+    }
+
+    if last.number == Nat.from_u64(1) { return Flight { ending: :finished, last, peak } }
+    if sees_cycles and seen.get(last.number.limbs) is some(at) {
+      var smallest = last.number
+      for member in path[at..] {
+        if member.number.compare(smallest) < 0 { smallest = member.number }
+      }
+
+      found = Cycle { entry: path[at], length: last.steps - at, smallest }
+      return Flight { ending: :cycle(found), last, peak }
+    }
+
+    if last.steps == limit { return Flight { ending: :unfinished, last, peak } }
+    seen[last.number.limbs] = last.steps
+    path.push(last)
+    last = Point {
+      number: next(last.number, multiplier),
+      steps: last.steps + 1,
+      odd_steps: last.odd_steps + Int(last.number.has_bit(0)),
+    }
+
+    if last.number.compare(peak.number) > 0 { peak = last }
+  }
 }
 
 pub fn random_number(seed: Int, bits: Size) -> Nat {
