@@ -16,7 +16,7 @@ test "an abridged number agrees with its full digits" (words: List<u64>, zeros: 
   expect text(number) == plain_abridge(number)
 }
 
-test "so it does on each side of a power of 10 or of 2" {
+test "an abridged number agrees with its digits on each side of a power of 10 or of 2" {
   base = Nat.from_u64(each(2, 10))
   for exponent in 0..500 {
     power = base.pow(exponent)
@@ -25,12 +25,14 @@ test "so it does on each side of a power of 10 or of 2" {
   }
 }
 
-test "and for a number of many blocks" (seed: u32) {
+test "an abridged number of many blocks agrees with its digits" (seed: u32) {
   number = Nat.from_limbs(plain.patchy_words(seed, seed % 800))
   expect text(number) == plain_abridge(number)
 }
 
-test "and beside any round number, whatever came before it" (rounds: List<(u64, u8, i8)>) {
+test "a nearly round number is abridged rightly, whatever came before it" (
+  rounds: List<(u64, u8, i8)>,
+) {
   var abridger = Abridger()
   for (head, zeros, gap) in rounds {
     round = Nat.from_u64(10).pow(100 + zeros / 2).mul(Nat.from_u64(head))

@@ -8,7 +8,7 @@ test "a number's digits are those that lib big writes" (seed: u32) {
   expect of_each([number, short]) == [number.decimal(), short.decimal()]
 }
 
-test "so are those on each side of a power of ten, at the end of a part" {
+test "digits are right on each side of a power of ten, at the end of a part" {
   count = short_digits * each(2, 6, 8, 14) + each(-1, 0, 1)
   power = Nat.from_u64(10).pow(count)
   below = power.checked_sub(Nat.from_u64(1)) else panic("a power is at least 1")

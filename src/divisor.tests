@@ -11,7 +11,7 @@ test "a reciprocal is never too high, or more than a few units too low" (
   expect exact.checked_sub(reciprocal_of(words, precision))?.to_u64() is some(gap) and gap <= 4
 }
 
-test "nor is that of a divisor which rounds up to a power of two" {
+test "a reciprocal isn't too high if its divisor rounds up to a power of two" {
   words = List.filled(24, u64.max_value()) + [1]
   expect reciprocal_of(words, 9).mul(Nat.from_limbs(words)).bit_length() == 64 * (25 + 9)
 }

@@ -75,7 +75,7 @@ test "any flight equals the one that's taken a step at a time" (
   expect_plain(start, each_jumper(multiplier, Tuning { index_bits: 4 }), limit / 4)
 }
 
-test "so does a flight with any tuning" (
+test "a flight with any tuning matches single steps" (
   seed: Int,
   bits: u8,
   multiplier: SmallMultiplier,
@@ -86,12 +86,12 @@ test "so does a flight with any tuning" (
   expect_plain(random_number(seed, bits), jumper, limit)
 }
 
-test "so does every small flight, with jumps allowed all the way down" {
+test "every small flight matches single steps, with jumps allowed all the way down" {
   jumper = each_jumper(each(1, 3, 5, 7, 181), Tuning { index_bits: 2, floor_bits: each(1, 4) })
   for start in 1..300 { expect_plain(Nat.from_u64(u64(start)), jumper, 150) }
 }
 
-test "so does every small flight that's followed in a word, whatever its limit" {
+test "every small flight that's followed in a word matches single steps, whatever its limit" {
   jumper = each_jumper(each(1, 3, 5, 181), Tuning { index_bits: 2 })
   for start in 1..60 {
     for limit in 0..40 { expect_plain(Nat.from_u64(u64(start)), jumper, limit) }
@@ -99,7 +99,7 @@ test "so does every small flight that's followed in a word, whatever its limit" 
 }
 
 // Under 3n+1 the middle start's first product is 2^64 - 1, so only the adding of one overflows.
-test "so does a flight that just fits a word, or just doesn't" {
+test "a flight that just fits a word, or just doesn't, matches single steps" {
   multiplier = each(u64(1), 3, 5, u64.max_value())
   limit = each(0, 1, 2, 900)
   jumper = each_jumper(multiplier, Tuning { index_bits: 2 })
@@ -109,7 +109,7 @@ test "so does a flight that just fits a word, or just doesn't" {
   }
 }
 
-test "so do long climbs, long falls, and a climb that comes after a fall" {
+test "long climbs, long falls, and a climb that comes after a fall match single steps" {
   jumper = each_jumper(each(1, 3, 5))
   one = Nat.from_u64(1)
   ones = one.shl(500).checked_sub(one) else panic("2^500 is above 1")
@@ -118,7 +118,7 @@ test "so do long climbs, long falls, and a climb that comes after a fall" {
   }
 }
 
-test "so does a flight through patterned bits, on a ladder of many rungs" (
+test "a flight through patterned bits matches single steps, on a ladder of many rungs" (
   seed: u32,
   split_above: u8,
 ) {
@@ -272,7 +272,7 @@ test "a long flight is mostly jumps, whether it falls or climbs" {
 }
 
 // Each move costs a pass over the number, so one for every few turns would be ruinous.
-test "so is a flight whose summits nearly tie, whether they rise or fall" {
+test "a flight whose summits nearly tie is mostly jumps, whether they rise or fall" {
   (bits, gap) = (each(8..=64), each(1, 3, 11, -1, -3, -11))
   multiplier = u64.of((i128(1) << bits) + gap) else return
   turns = 1000

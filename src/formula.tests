@@ -34,7 +34,9 @@ test "a formula has the value that plain arithmetic gives" (a: u8, b: u8, c: u8,
   }
 }
 
-test "so has one of any number of terms and factors" (terms: List<(Bool, u8, List<u8>)>) {
+test "a formula of any number of terms and factors has the value that plain arithmetic gives" (
+  terms: List<(Bool, u8, List<u8>)>,
+) {
   var formula = "1000", total = Integer.from_int(1000)
   for (is_subtracted, first, others) in terms {
     formula.add(if is_subtracted { "-{first}" } else { "+{first}" })

@@ -27,7 +27,7 @@ test "a glide's drift is off by less than a quarter, right up to where it gives 
   expect_close_drifts(seed)
 }
 
-test "so it is if the flight dips at its end, and glides from higher than usual" {
+test "a glide's drift stays close if the flight dips at its end, and glides from higher than usual" {
   expect_close_drifts(3_623_480_284)
 }
 

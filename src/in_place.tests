@@ -7,7 +7,7 @@ test "a number is multiplied as lib big would" (seed: u32, multiplier: Multiplie
   expect number == expected
 }
 
-test "and shifted" (seed: u32, shift: Shift) {
+test "a number is shifted down as lib big would" (seed: u32, shift: Shift) {
   var number = Nat.from_limbs(plain.patchy_words(seed, seed % 10))
   expected = number.shr(shift)
   shift_down(edit number, shift)

@@ -32,7 +32,7 @@ test "a jump has the effect and the profile of its single steps" (
   expect jump.profile == plain_profile(start, multiplier, halvings)
 }
 
-test "so has a jump of a whole rung, whichever of its counts runs out" (
+test "a jump of a whole rung matches its single steps, whichever of its counts runs out" (
   seed: u32,
   split_above: u8,
 ) {
@@ -51,7 +51,11 @@ test "so has a jump of a whole rung, whichever of its counts runs out" (
   expect jump.profile == plain_profile(from.number, multiplier, halvings)
 }
 
-test "so has a jump along a streak of zeros or ones" (high: u64, count: u8, halvings: u8) {
+test "a jump along a streak of zeros or ones matches its single steps" (
+  high: u64,
+  count: u8,
+  halvings: u8,
+) {
   zeros = Nat.from_limbs([high, 1]).shl(count)
   start = each(zeros, zeros.checked_sub(Nat.from_u64(1)) else panic("it's above 0"))
   multiplier: Multiplier = each(3, 5)

@@ -32,7 +32,7 @@ test "a multiplier's logarithm gives a power's exact length" (word: Multiplier, 
   expect MultiplierLog(word).times(exponent) == Nat.from_u64(word).pow(exponent).bit_length() - 1
 }
 
-test "so it does if that's barely over a whole number, or barely under" {
+test "a power's length is exact if its logarithm is barely over a whole number, or barely under" {
   (word, exponent, bits) = each<(u64, Size, Int)>(
     (1, 1 << 50, 0),
     (0x8000_0000_0000_0001, 1 << 50, 63 << 50),

@@ -648,7 +648,7 @@ test "a power that's too large stops a survey, which keeps its rows and has no s
   })
 }
 
-test "so does one whose exponent would be enormous too" with scenarios {
+test "a power whose exponent would be enormous stops a survey at its k" with scenarios {
   with_tool(() => {
     long = "20035299304068464649...45587895905719156736 (19729 digits)"
     rows = tabled(2, [

@@ -6,7 +6,7 @@ test "a numeral has the value that lib big reads" (seed: u32) {
   expect parse(digits) == Nat.parse_decimal(digits, system.no_limit)
 }
 
-test "so does one that's about as long as a split" {
+test "a numeral that's about as long as a split has the value that lib big reads" {
   digits = "9".repeat(short_digits * each(1, 2, 3, 6, 12) + each(-1, 0, 1))
   expect parse(digits) == Nat.parse_decimal(digits, system.no_limit)
 }

@@ -6,7 +6,7 @@ test "a product equals lib big's" (seed: u32, a_size: u16, b_size: u16) {
   expect limbs.to_nat(multiply(a, b)) == Nat.from_limbs(a).mul(Nat.from_limbs(b))
 }
 
-test "so does one of any count of blocks" {
+test "a product of any count of blocks equals lib big's" {
   factor = Factor(random_number(1, 64 * 40), 20)
   for size in List.filled_by(80, n => n)
       + List.filled_by(20, n => 4110 + n)
@@ -16,7 +16,7 @@ test "so does one of any count of blocks" {
   }
 }
 
-test "so does one that floats can't hold" {
+test "a product that floats can't hold equals lib big's" {
   number = Nat.from_limbs(List<u64>.filled(1000, 0x7fff_fbff_ffdf_ffff))
   expect square(number) == number.mul(number)
   expect limbs.to_nat(multiply(number.limbs, number.limbs)) == number.mul(number)

@@ -32,7 +32,7 @@ test "a record beats every earlier flight that reached 1 or dropped" (
   }
 }
 
-test "the first to reach 1 sets both, even in no steps, and a tie sets none" {
+test "the first flight to reach 1 sets both records, even in no steps, and a tie sets none" {
   var records = Records.new()
   expect records.enter(flight_of(:cycle, 7, 7)) == Record {}
   expect records.enter(flight_of(:finished, 0, 0)) == Record { steps: true, peak: true }

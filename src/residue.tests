@@ -10,13 +10,16 @@ test "the residue of some words is their remainder" (seed: u32) {
   expect of_words(words) == plain_residue(Nat.from_limbs(words))
 }
 
-test "so it is for the largest words, and for enough to share between cores" {
+test "a residue is the remainder for the largest words, and for enough to share between cores" {
   size = each(block_words, share_above_words, 3 * share_above_words) + each(-1, 0, 1)
   words = each(List.filled(size, u64.max_value()), plain.patchy_words(1, size))
   expect of_words(words) == plain_residue(Nat.from_limbs(words))
 }
 
-test "so it is on each side of a multiple of the prime" (high: Residue, factor: Residue) {
+test "a multiply-and-add gives the remainder on each side of a multiple of the prime" (
+  high: Residue,
+  factor: Residue,
+) {
   number = 16 * high + 15
   wanted: Residue = each(0, 1, prime - 1)
   addend = prime + wanted - u64(i128(number) * factor % prime)
