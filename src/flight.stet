@@ -142,13 +142,13 @@ fn Pilot.stroll(edit self, jumper: Jumper, limit: Steps, lowest: Nat) {
     invariant if is_right { @may_stroll(m, lowest.value()) }
 
     if @here.number.is_odd() {
-      @rise(jumper.multiplier)
+      @take_odd_step(jumper.multiplier)
       if @here.steps == limit or @here.number.limbs.size > jumper.tuning.stroll_words { return }
     }
 
     spec before = self
-    @fall(min(limit - @here.steps, max(1, @here.number.bit_length() - lowest_bits)))
-    proof if is_right { fall_passes_nothing(before, self, m, lowest.value()) }
+    @take_halvings(min(limit - @here.steps, max(1, @here.number.bit_length() - lowest_bits)))
+    proof if is_right { halvings_pass_nothing(before, self, m, lowest.value()) }
     if @here.steps == limit or @here.number.compare(lowest) < 0 { return }
     if @here.number == landmark { return }
 
@@ -157,8 +157,7 @@ fn Pilot.stroll(edit self, jumper: Jumper, limit: Steps, lowest: Nat) {
   }
 }
 
-// Takes an odd step.
-inline fn Pilot.rise(edit self, multiplier: Multiplier) {
+inline fn Pilot.take_odd_step(edit self, multiplier: Multiplier) {
   proved require @here.number.value() % 2 == 1
   claim @here.steps == old @here.steps + 1
   claim @here.number.value() == multiplier * (old @here).number.value() + 1
@@ -172,7 +171,7 @@ inline fn Pilot.rise(edit self, multiplier: Multiplier) {
 }
 
 // Takes one or more of the halvings that come next.
-inline fn Pilot.fall(edit self, most: Steps) {
+inline fn Pilot.take_halvings(edit self, most: Steps) {
   claim 0 < @here.steps - old @here.steps <= most and @has_only_halved(old self)
 
   count = in_place.low_zeros(@here.number, most)

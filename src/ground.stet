@@ -14,7 +14,7 @@ import ./rule { Multiplier, Point, Span }
 import ./streak { Streak }
 import ./trail
 
-// The level of a flight's start, as seen from where a jump begins. `behind` is the flight so far.
+// The height of a flight's start, as seen from where a jump begins. `behind` is the flight so far.
 pub data Ground { log: MultiplierLog, behind: Span }
 
 pub fn Ground.new(log: MultiplierLog, from: Point) -> Ground {
@@ -54,9 +54,9 @@ pub fn Ground.limit_streak(self, run: Streak, number: ProofOnly<Nat>) -> Size? {
   if allowance >= run.count { none } else { max(0, allowance) }
 }
 
-// Walks a leg that begins `start` into the jump, and returns how many of the jump's halvings are
-// safe, unless all are so far.
-pub simd fn Ground.limit_leg(
+// Walks a segment that begins `start` into the jump, and returns how many of the jump's halvings
+// are safe, unless all are so far.
+pub simd fn Ground.limit_segment(
   self,
   tables: Tables,
   take number: Reel,

@@ -49,7 +49,7 @@ pub spec fn Jump.is_right_from(self, from: Point, jumper: Jumper) -> Bool {
 // Does a jump from this number keep above any ground, for its safe halvings or else for all?
 pub spec fn is_watched(ground: Ground?, number: Int, safe_halvings: Size?, halvings: Int) -> Bool {
   (safe_halvings else 0) <= halvings
-    and if ground is some(level) { level.is_safe_for(number, safe_halvings else halvings) }
+    and if ground is some(watched) { watched.is_safe_for(number, safe_halvings else halvings) }
 }
 
 pub spec fn Jump.is_watched(self, from: Point, ground: Ground?) -> Bool {
@@ -88,7 +88,7 @@ pub spec fn Jumper.course(self, start: Int) -> Course {
 pub fn Jumper.ground(self, from: Point) -> Ground { Ground(@log, from) }
 
 pub spec fn Jumper.suits(self, ground: Ground?) -> Bool {
-  ground is not some(level) or level.log.multiplier == @multiplier
+  ground is not some(watched) or watched.log.multiplier == @multiplier
 }
 
 // Gets ready for a number of this many bits. Without that a long jump is still right, but slow.
@@ -190,8 +190,8 @@ fn Jumper.ride(edit self, from: Point, run: Streak, ground: Ground?) -> Jump {
     profile.describes_there(steps, @course(from.number.value()), run.count, 0)
   }
 
-  safe_halvings = if ground is some(level) {
-    level.limit_streak(run, proof_only(from.number))
+  safe_halvings = if ground is some(watched) {
+    watched.limit_streak(run, proof_only(from.number))
   } else {
     none
   }
@@ -270,9 +270,9 @@ pub fn Jumper.scout(
   trail.audit.confirm(reached, edit @luck)
   found = trail.profile(@tables, edit @luck)
   proof if @luck.holds { low_words_suffice(found, self, number.limbs, most.words()) }
-  proof if @luck.holds and ground is some(level) {
+  proof if @luck.holds and ground is some(watched) {
     low_words_are_as_safe(
-      level,
+      watched,
       number.limbs,
       most.words(),
       trail.safe_halvings else found.halvings,

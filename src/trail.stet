@@ -1,7 +1,8 @@
 // Counts a jump's steps as it goes, and finds its profile afterward.
 //
-// Heights are too slow to keep at every step. But the counts alone bound how high a leg can have
-// climbed, which rules out nearly all of them. The others are kept, and walked again at the end.
+// Heights are too slow to keep at every step. But the counts alone bound how high a segment of the
+// jump can have climbed, which rules out nearly all of them. The others are kept, and walked again
+// at the end.
 part proofs/trail
 
 import big { limbs_value }
@@ -14,11 +15,12 @@ import ./profile { Course, Profile }
 import ./reel { BitCount, Reel }
 import ./rule { Multiplier, Span }
 
-type Leg {
+// The part of a jump that one run of hops covers.
+type Segment {
   start: Span,
   length: Span,
   ceiling: Height,
-  number: Reel,  // The low bits of the one that the leg began with.
+  number: Reel,  // The low bits of the one that the segment began with.
   first_audit: Audit,
   last_audit: Audit,
 }
@@ -33,7 +35,7 @@ pub type Trail {
   pub readonly ground: Ground?,
   odd: Profile,
   bar: Height = height.lowest,
-  high_legs: Deque<Leg> = Deque(),
+  high_segments: Deque<Segment> = Deque(),
 }
   claim @audit.ledger.multiplier == @multiplier and @odd.is_odd_step(@multiplier)
   claim @audit.ledger.halvings == @done.halvings and @audit.ledger.odd_steps == @done.odd_steps
@@ -44,10 +46,10 @@ pub type Trail {
         ground.is_safe_for(@audit.ledger.start, @safe_halvings else @done.halvings)
       }
   }
-  claim every leg in @high_legs { leg.is_part_of(@audit.ledger) }
+  claim every segment in @high_segments { segment.is_part_of(@audit.ledger) }
   claim if @audit.ledger.is_on_course {
     is_fair_bar(@bar.units(), @course(), @done.halvings)
-      and are_all_high_legs(@high_legs.items(), @course(), @bar.units(), @done.halvings)
+      and are_all_high_segments(@high_segments.items(), @course(), @bar.units(), @done.halvings)
   }
 
 pub spec fn Trail.course(self) -> Course {
@@ -72,7 +74,7 @@ pub fn Trail.new(
   ground: Ground? = none,
 ) -> Trail {
   proved require odd.is_odd_step(multiplier)
-  proved require if ground is some(level) { level.log.multiplier == multiplier }
+  proved require if ground is some(watched) { watched.log.multiplier == multiplier }
   claim result.course()
     == Course { multiplier, lift: odd.rise.units() + one_bit, start: limbs_value(words) }
   claim result.done == Span {} and result.ground == ground
@@ -80,7 +82,7 @@ pub fn Trail.new(
   Trail { multiplier, ground, odd, audit: Audit(multiplier, words) }
 }
 
-// `audit` has been carried on to the end of the new leg.
+// `audit` has been carried on to the end of the new segment.
 pub inline fn Trail.add(
   edit self,
   tables: Tables,
@@ -95,13 +97,13 @@ pub inline fn Trail.add(
   (start, first_audit) = (@done, @audit)
   end = start.plus(length)
 
-  // A leg that's near the ground is walked again. The jump's check then has to cover that walk.
+  // A segment that's near the ground is walked again. The jump's check has to cover that walk.
   var safe_halvings = @safe_halvings
   if @ground is some(ground)
       and safe_halvings is none
       and end.halvings > ground.allowance(start.odd_steps) {
     audit = first_audit
-    safe_halvings = ground.limit_leg(tables, first_number(), edit audit, start, length)
+    safe_halvings = ground.limit_segment(tables, first_number(), edit audit, start, length)
   } else {
     proof if @ground is some(ground) and safe_halvings is none and audit.ledger.is_on_course {
       allowance_covers(
@@ -119,27 +121,35 @@ pub inline fn Trail.add(
   spec course = @course()
   spec is_right = audit.ledger.is_on_course
   proof if is_right {
-    new_leg_is_bounded(self, audit, length, ceiling.units(), bar.units())
+    new_segment_is_bounded(self, audit, length, ceiling.units(), bar.units())
   }
 
   (@done, @audit, @safe_halvings) = (end, audit, safe_halvings)
   if length.odd_steps == 0 or ceiling.is_below(@bar) { return }
 
   @bar = bar
-  leg = Leg { start, length, ceiling, number: first_number(), first_audit, last_audit: audit }
-  while @high_legs.first() is some(first) and first.ceiling.is_below(bar) {
+  segment = Segment {
+    start,
+    length,
+    ceiling,
+    number: first_number(),
+    first_audit,
+    last_audit: audit,
+  }
+
+  while @high_segments.first() is some(first) and first.ceiling.is_below(bar) {
     proof if is_right {
-      low_leg_may_go(@high_legs.items(), course, bar.units(), start.halvings)
+      low_segment_may_go(@high_segments.items(), course, bar.units(), start.halvings)
     }
 
-    _ = @high_legs.pop_front()
+    _ = @high_segments.pop_front()
   }
 
   proof if is_right {
-    new_leg_is_kept(@high_legs.items(), leg, course, bar.units())
+    new_segment_is_kept(@high_segments.items(), segment, course, bar.units())
   }
 
-  @high_legs.push_back(leg)
+  @high_segments.push_back(segment)
 }
 
 inline fn Trail.rise(self, span: Span) -> Height {
@@ -159,52 +169,58 @@ pub simd fn Trail.profile(self, tables: Tables, edit luck: Luck) -> Profile {
   claim if luck.holds { old luck.holds and result.describes(@course()) }
 
   var total = Profile {}
-  for at, leg in @high_legs {
+  for at, segment in @high_segments {
     invariant if luck.holds {
-      old luck.holds and @is_surveyed(total, gap_start(@high_legs.items(), at))
+      old luck.holds and @is_profiled(total, gap_start(@high_segments.items(), at))
     }
 
     spec before = total
-    @skip_to(leg.start, edit total)
+    @skip_to(segment.start, edit total)
     proof if luck.holds { gap_may_be_skipped(self, at, before, total) }
-    @walk_again(leg, tables, edit total, edit luck)
+    @walk_again(segment, tables, edit total, edit luck)
   }
 
   spec last = total
   @skip_to(@done, edit total)
   proof if luck.holds {
-    gap_may_be_skipped(self, @high_legs.size, last, total)
+    gap_may_be_skipped(self, @high_segments.size, last, total)
     cutoff_hides_nothing(self, total)
   }
 
   total
 }
 
-inline fn Trail.walk_again(self, leg: Leg, tables: Tables, edit total: Profile, edit luck: Luck) {
-  proved require tables.multiplier == @multiplier, leg.is_part_of(@audit.ledger)
+inline fn Trail.walk_again(
+  self,
+  segment: Segment,
+  tables: Tables,
+  edit total: Profile,
+  edit luck: Luck,
+) {
+  proved require tables.multiplier == @multiplier, segment.is_part_of(@audit.ledger)
   proved require if luck.holds {
-    leg.last_audit.ledger.is_on_course and @is_surveyed(total, leg.start.halvings)
+    segment.last_audit.ledger.is_on_course and @is_profiled(total, segment.start.halvings)
   }
 
-  claim if luck.holds { old luck.holds and @is_surveyed(total, leg.end()) }
+  claim if luck.holds { old luck.holds and @is_profiled(total, segment.end()) }
 
-  var number = copy leg.number, again = copy leg.first_audit
-  most = Span.of_halvings(leg.length.halvings)
+  var number = copy segment.number, again = copy segment.first_audit
+  most = Span.of_halvings(segment.length.halvings)
   _ = tables.walk(edit number, edit again, most, is_wanted: false, (low, hop) => {
     invariant if luck.holds and again.ledger.is_on_course {
-      @is_surveyed(total, again.ledger.halvings)
+      @is_profiled(total, again.ledger.halvings)
     }
 
-    @survey(low, hop, edit total)
+    @profile_hop(low, hop, edit total)
   })
 
-  leg.last_audit.confirm_again(again, edit luck)
+  segment.last_audit.confirm_again(again, edit luck)
 }
 
 // Adds a hop to the profile. Only a high one has its steps looked at.
-inline fn Trail.survey(self, low: Size, hop: Hop, edit total: Profile) {
+inline fn Trail.profile_hop(self, low: Size, hop: Hop, edit total: Profile) {
   spec at = old total.halvings
-  claim if @is_next_hop(old total, low, hop) { @is_surveyed(total, at + hop.halvings) }
+  claim if @is_next_hop(old total, low, hop) { @is_profiled(total, at + hop.halvings) }
 
   if @ceiling(total.rise, hop.span()).is_below(@cutoff(total)) {
     @skip_to(total.span().plus(hop.span()), edit total)
@@ -226,7 +242,7 @@ fn Trail.skip_to(self, place: Span, edit total: Profile) {
 fn Trail.step_through(self, word: u64, halvings: BitCount, edit total: Profile) {
   spec end = old total.halvings + halvings
   spec is_right = @is_stepping(old total, end, word, halvings)
-  claim if is_right { @is_surveyed(total, end) }
+  claim if is_right { @is_profiled(total, end) }
 
   var low = word, left = halvings
   loop {
@@ -236,13 +252,13 @@ fn Trail.step_through(self, word: u64, halvings: BitCount, edit total: Profile) 
     evens = Profile { halvings: zeros, rise: Height { bits: -zeros } }
     spec before = total
     total.extend(evens)
-    proof if is_right { zeros_are_surveyed(self, before, evens, total, low, left) }
+    proof if is_right { zeros_are_profiled(self, before, evens, total, low, left) }
     if zeros == left { return }
 
     spec halved = total
     total.extend(@odd)
     proof if is_right {
-      odd_step_is_surveyed(self, halved, total, low >> zeros, left - zeros)
+      odd_step_is_profiled(self, halved, total, low >> zeros, left - zeros)
     }
 
     low = ((low >> zeros) *% @multiplier +% 1) >> 1

@@ -208,7 +208,7 @@ spec fn Pilot.has_only_halved(self, before: Pilot) -> Bool {
 }
 
 // Every number before the last is longer than `lowest`, unless there's just one halving.
-proof fn fall_passes_nothing(before: Pilot, after: Pilot, m: Multiplier, lowest: Int) {
+proof fn halvings_pass_nothing(before: Pilot, after: Pilot, m: Multiplier, lowest: Int) {
   spec number = before.here.number.value()
   spec count = after.here.steps - before.here.steps
 

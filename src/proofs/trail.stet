@@ -1,9 +1,9 @@
 // Why nothing that a trail passes over can be a jump's summit.
 part of trail
 
-spec fn Leg.end(self) -> Int { @start.halvings + @length.halvings }
+spec fn Segment.end(self) -> Int { @start.halvings + @length.halvings }
 
-spec fn Leg.is_part_of(self, whole: Ledger) -> Bool {
+spec fn Segment.is_part_of(self, whole: Ledger) -> Bool {
   first = @first_audit.ledger
   first.multiplier == whole.multiplier
     and first.start == whole.start
@@ -23,28 +23,30 @@ spec fn is_fair_bar(bar: Int, course: Course, end: Int) -> Bool {
   any at in 0..end { course.is_odd(at) and bar <= course.top_height(at) }
 }
 
-// Each leg has a gap before it, and there's one after the last.
-spec fn gap_start(legs: [Leg], at: Int) -> Int {
-  if 0 < at <= legs.size { legs[at - 1].end() } else { 0 }
+// Each segment has a gap before it, and there's one after the last.
+spec fn gap_start(segments: [Segment], at: Int) -> Int {
+  if 0 < at <= segments.size { segments[at - 1].end() } else { 0 }
 }
 
-spec fn is_gap_right(legs: [Leg], at: Int, course: Course, bar: Int, end: Int) -> Bool {
-  leg = legs.get(at) else return is_low(course, gap_start(legs, at), end, bar)
-  is_low(course, gap_start(legs, at), leg.start.halvings, bar)
-    and is_low(course, leg.start.halvings, leg.end(), leg.ceiling.units() + 1)
-    and leg.last_audit.ledger.is_on_course
+spec fn is_gap_right(segments: [Segment], at: Int, course: Course, bar: Int, end: Int) -> Bool {
+  segment = segments.get(at) else return is_low(course, gap_start(segments, at), end, bar)
+  is_low(course, gap_start(segments, at), segment.start.halvings, bar)
+    and is_low(course, segment.start.halvings, segment.end(), segment.ceiling.units() + 1)
+    and segment.last_audit.ledger.is_on_course
 }
 
-spec fn are_all_high_legs(legs: [Leg], course: Course, bar: Int, end: Int) -> Bool {
+spec fn are_all_high_segments(segments: [Segment], course: Course, bar: Int, end: Int) -> Bool {
   opaque
-  every at in 0..legs.size + 1 { is_gap_right(legs, at, course, bar, end) }
+  every at in 0..segments.size + 1 { is_gap_right(segments, at, course, bar, end) }
 }
 
 spec fn Trail.least_wanted(self, total: Profile) -> Int {
   if total.summit is some(summit) { max(@bar.units(), summit.height.units()) } else { @bar.units() }
 }
 
-spec fn Trail.is_surveyed(self, total: Profile, halvings: Int) -> Bool {
+// `total` is the profile of the jump's first halvings, but for odd steps that are too low to
+// matter.
+spec fn Trail.is_profiled(self, total: Profile, halvings: Int) -> Bool {
   opaque
   total.halvings == halvings and total.covers(@course(), @least_wanted(total))
 }
@@ -52,7 +54,7 @@ spec fn Trail.is_surveyed(self, total: Profile, halvings: Int) -> Bool {
 // The word's low bits are right for the halvings that are left before `end`.
 spec fn Trail.is_stepping(self, total: Profile, end: Int, word: Int, left: Int) -> Bool {
   total.halvings == end - left
-    and @is_surveyed(total, end - left)
+    and @is_profiled(total, end - left)
     and model.share_low_bits(@course().number(end - left), word, left)
 }
 
@@ -86,11 +88,11 @@ proof fn ceiling_holds(course: Course, from: Int, to: Int, bar: Int) {
   }
 }
 
-proof fn new_leg_is_bounded(trail: Trail, audit: Audit, length: Span, ceiling: Int, bar: Int) {
+proof fn new_segment_is_bounded(trail: Trail, audit: Audit, length: Span, ceiling: Int, bar: Int) {
   spec course = trail.course()
   spec start = trail.done.halvings
   spec end = start + length.halvings
-  spec legs = trail.high_legs.items()
+  spec segments = trail.high_segments.items()
   spec lowered = course.lift * audit.ledger.odd_steps - one_bit * end
 
   require audit.ledger.follows(trail.audit.ledger, length), audit.ledger.is_on_course
@@ -103,10 +105,10 @@ proof fn new_leg_is_bounded(trail: Trail, audit: Audit, length: Span, ceiling: I
 
   claim if length.odd_steps == 0 or ceiling < trail.bar.units() {
     is_fair_bar(trail.bar.units(), course, end)
-      and are_all_high_legs(legs, course, trail.bar.units(), end)
+      and are_all_high_segments(segments, course, trail.bar.units(), end)
   } else {
     is_fair_bar(bar, course, end)
-      and are_all_high_legs(legs, course, bar, start)
+      and are_all_high_segments(segments, course, bar, start)
       and is_low(course, start, end, ceiling + 1)
   }
 
@@ -114,9 +116,9 @@ proof fn new_leg_is_bounded(trail: Trail, audit: Audit, length: Span, ceiling: I
   prove ceiling == ceiling_of(course, start, end)
   if length.odd_steps == 0 or ceiling < trail.bar.units() {
     ceiling_holds(course, start, end, trail.bar.units())
-    gaps_stay_low(legs, course, trail.bar.units(), start, trail.bar.units(), end)
+    gaps_stay_low(segments, course, trail.bar.units(), start, trail.bar.units(), end)
   } else {
-    gaps_stay_low(legs, course, trail.bar.units(), start, bar, start)
+    gaps_stay_low(segments, course, trail.bar.units(), start, bar, start)
     bar_stays_fair(course, trail.bar.units(), start, end)
   }
 }
@@ -130,28 +132,30 @@ proof fn bar_stays_fair(course: Course, bar: Int, start: Int, end: Int) {
 }
 
 proof fn gaps_stay_low(
-  legs: [Leg],
+  segments: [Segment],
   course: Course,
   old_bar: Int,
   old_end: Int,
   bar: Int,
   end: Int,
 ) {
-  require are_all_high_legs(legs, course, old_bar, old_end), old_bar <= bar
+  require are_all_high_segments(segments, course, old_bar, old_end), old_bar <= bar
   require end == old_end or is_low(course, old_end, end, bar)
-  claim are_all_high_legs(legs, course, bar, end)
+  claim are_all_high_segments(segments, course, bar, end)
 }
 
-proof fn low_leg_may_go(legs: [Leg], course: Course, bar: Int, end: Int) {
-  require are_all_high_legs(legs, course, bar, end), legs.size > 0, legs[0].ceiling.units() < bar
-  claim are_all_high_legs(legs[1..], course, bar, end)
+proof fn low_segment_may_go(segments: [Segment], course: Course, bar: Int, end: Int) {
+  require are_all_high_segments(segments, course, bar, end),
+    segments.size > 0,
+    segments[0].ceiling.units() < bar
+  claim are_all_high_segments(segments[1..], course, bar, end)
 }
 
-proof fn new_leg_is_kept(legs: [Leg], leg: Leg, course: Course, bar: Int) {
-  require are_all_high_legs(legs, course, bar, leg.start.halvings),
-    leg.last_audit.ledger.is_on_course
-  require is_low(course, leg.start.halvings, leg.end(), leg.ceiling.units() + 1)
-  claim are_all_high_legs(legs + [leg], course, bar, leg.end())
+proof fn new_segment_is_kept(segments: [Segment], segment: Segment, course: Course, bar: Int) {
+  require are_all_high_segments(segments, course, bar, segment.start.halvings),
+    segment.last_audit.ledger.is_on_course
+  require is_low(course, segment.start.halvings, segment.end(), segment.ceiling.units() + 1)
+  claim are_all_high_segments(segments + [segment], course, bar, segment.end())
 }
 
 proof fn cutoff_may_rise(total: Profile, course: Course, from: Int?, to: Int) {
@@ -170,11 +174,11 @@ spec fn Trail.skips(self, before: Profile, total: Profile, halvings: Int, odd_st
 proof fn low_stretch_may_be_skipped(trail: Trail, before: Profile, total: Profile, bar: Int) {
   spec course = trail.course()
 
-  require trail.is_surveyed(before, before.halvings), bar <= trail.least_wanted(before)
+  require trail.is_profiled(before, before.halvings), bar <= trail.least_wanted(before)
   require trail.skips(before, total, total.halvings, course.odd_steps(total.halvings))
   require is_low(course, before.halvings, total.halvings, bar)
 
-  claim trail.is_surveyed(total, total.halvings)
+  claim trail.is_profiled(total, total.halvings)
 
   cutoff = trail.least_wanted(before)
   profile.rise_from_counts(course, total.halvings)
@@ -182,17 +186,17 @@ proof fn low_stretch_may_be_skipped(trail: Trail, before: Profile, total: Profil
 }
 
 proof fn gap_may_be_skipped(trail: Trail, at: Int, before: Profile, total: Profile) {
-  spec legs = trail.high_legs.items()
+  spec segments = trail.high_segments.items()
 
-  require trail.audit.ledger.is_on_course, 0 <= at <= legs.size
+  require trail.audit.ledger.is_on_course, 0 <= at <= segments.size
 
-  spec place = if at < legs.size { legs[at].start } else { trail.done }
+  spec place = if at < segments.size { segments[at].start } else { trail.done }
 
-  require trail.is_surveyed(before, gap_start(legs, at)),
+  require trail.is_profiled(before, gap_start(segments, at)),
     trail.skips(before, total, place.halvings, place.odd_steps)
 
-  claim trail.is_surveyed(total, place.halvings)
-  claim at == legs.size or legs[at].last_audit.ledger.is_on_course
+  claim trail.is_profiled(total, place.halvings)
+  claim at == segments.size or segments[at].last_audit.ledger.is_on_course
 
   low_stretch_may_be_skipped(trail, before, total, trail.bar.units())
 }
@@ -205,7 +209,7 @@ proof fn hop_may_be_skipped(trail: Trail, low: Size, hop: Hop, before: Profile, 
   require before.rise.units() + max(trail.odd.rise.units(), 0) * hop.odd_steps + one_bit
     < trail.least_wanted(before)
 
-  claim if trail.is_next_hop(before, low, hop) { trail.is_surveyed(total, total.halvings) } by {
+  claim if trail.is_next_hop(before, low, hop) { trail.is_profiled(total, total.halvings) } by {
     model.shared_bits_wear_off(trail.multiplier, course.number(at), low, hop.halvings, hop.halvings)
     profile.course_goes_on(course, at, hop.halvings)
     ceiling_holds(course, at, total.halvings, trail.least_wanted(before))
@@ -213,11 +217,11 @@ proof fn hop_may_be_skipped(trail: Trail, low: Size, hop: Hop, before: Profile, 
   }
 }
 
-proof fn survey_goes_on(trail: Trail, before: Profile, next: Profile, total: Profile) {
-  require trail.is_surveyed(before, before.halvings), total.is_join_of(before, next)
+proof fn profile_goes_on(trail: Trail, before: Profile, next: Profile, total: Profile) {
+  require trail.is_profiled(before, before.halvings), total.is_join_of(before, next)
   require next.describes(trail.course().after(before.halvings))
   claim total.halvings == before.halvings + next.halvings
-    and trail.is_surveyed(total, total.halvings)
+    and trail.is_profiled(total, total.halvings)
 
   profile.joining_covers(total, before, next, trail.course(), trail.least_wanted(before))
   cutoff_may_rise(total, trail.course(), trail.least_wanted(before), trail.least_wanted(total))
@@ -232,7 +236,7 @@ pub proof fn zeros_are_halved(m: Multiplier, word: u64, zeros: Int) {
   if zeros > 0 { zeros_are_halved(m, word, zeros - 1) }
 }
 
-proof fn zeros_are_surveyed(
+proof fn zeros_are_profiled(
   trail: Trail,
   before: Profile,
   evens: Profile,
@@ -254,10 +258,10 @@ proof fn zeros_are_surveyed(
   model.shared_bits_wear_off(trail.multiplier, rest.start, low, left, zeros)
   profile.course_goes_on(trail.course(), before.halvings, zeros)
   profile.halvings_are_described(evens, rest)
-  survey_goes_on(trail, before, evens, total)
+  profile_goes_on(trail, before, evens, total)
 }
 
-proof fn odd_step_is_surveyed(
+proof fn odd_step_is_profiled(
   trail: Trail,
   before: Profile,
   total: Profile,
@@ -275,7 +279,7 @@ proof fn odd_step_is_surveyed(
   rest = trail.course().after(before.halvings)
   model.shared_bits_wear_off(trail.multiplier, rest.start, low, left, 1)
   wrapping_keeps_low_bits(trail.multiplier, low, left - 1)
-  survey_goes_on(trail, before, trail.odd, total)
+  profile_goes_on(trail, before, trail.odd, total)
 }
 
 pub proof fn wrapping_keeps_low_bits(m: Multiplier, low: u64, bits: BitCount) {
@@ -291,7 +295,7 @@ pub proof fn wrapping_keeps_low_bits(m: Multiplier, low: u64, bits: BitCount) {
 proof fn cutoff_hides_nothing(trail: Trail, total: Profile) {
   spec end = trail.done.halvings
 
-  require trail.audit.ledger.is_on_course, trail.is_surveyed(total, end)
+  require trail.audit.ledger.is_on_course, trail.is_profiled(total, end)
 
   claim total.describes(trail.course())
 
