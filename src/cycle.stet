@@ -1,4 +1,14 @@
 // Notices when a flight comes back to a number, and measures the cycle.
+//
+// A cycle is only ever noticed by `Logbook.closed_cycle`, which is asked at each of a flight's
+// stops, including the one at its limit.
+// - If the cycle's numbers all fit a word, as every known one's do, it's noticed at the first stop
+//   after it closes. So it's never missed for the limit.
+// - Any other is noticed when the flight stops on the same number twice, and the limit could come
+//   first.
+//
+// Single steps make no stops on their way, so on a cycle they'd go round until the limit. They keep
+// a `Landmark`, which only tells them to stop.
 part proofs/cycle
 
 import big { Nat }
@@ -32,6 +42,23 @@ spec fn is_smallest(number: Int, multiplier: Multiplier, start: Int, from: Int, 
     and any step in from..to { number_at(multiplier, start, step) == number }
 }
 
+// A number from earlier in a run of single steps. It moves up whenever the moves have doubled, so a
+// run that's on a cycle soon comes back to it. That's Brent's method.
+pub type Landmark<T> { number: T, moves: Int = 0 }
+
+pub fn Landmark.new<T>(take number: T) -> Landmark<T> { Landmark { number } }
+
+// Counts a move to this number, and returns whether that has come back to the landmark.
+pub inline fn Landmark.is_revisited<T: Equal + Copy>(edit self, number: T) -> Bool {
+  from number
+
+  if number == @number { return true }
+
+  @moves += 1
+  if @moves.count_ones() == 1 { @number = number }
+  false
+}
+
 // Remembers each number that a flight has stopped at. Jumps are long, so there are few of them.
 pub type Logbook { pub readonly start: read Nat, steps_by_fingerprint: Map<u64, Steps> }
 
@@ -41,8 +68,23 @@ pub spec fn Logbook.ends_before(self, step: Int) -> Bool {
 
 pub fn Logbook.new(start: read Nat) -> Logbook { Logbook { start, steps_by_fingerprint: Map() } }
 
+// Records a stop, and returns the cycle that the flight has been round, if it notices one.
+pub fn Logbook.closed_cycle(edit self, here: Point, edit jumper: Jumper) -> Cycle? {
+  spec first = (old @start).value()
+  spec is_next =
+    here.is_on_flight(old jumper.multiplier, first) and (old self).ends_before(here.steps)
+  proved require if jumper.luck.holds { here.is_on_flight(jumper.multiplier, first) }
+  claim old jumper.luck.holds or not jumper.luck.holds
+  claim if is_next { @ends_before(here.steps + 1) }
+  claim if is_next and jumper.luck.holds and result is some(found) {
+    found.is_exact(jumper.multiplier, first) and found.end() <= here.steps
+  }
+
+  @visit(here, edit jumper) else word_cycle(@start, here, edit jumper)
+}
+
 // Records a stop. Returns the cycle if the flight has stopped at this number before.
-pub fn Logbook.visit(edit self, here: Point, edit jumper: Jumper) -> Cycle? {
+fn Logbook.visit(edit self, here: Point, edit jumper: Jumper) -> Cycle? {
   spec first = (old @start).value()
   spec is_next =
     here.is_on_flight(old jumper.multiplier, first) and (old self).ends_before(here.steps)
@@ -66,7 +108,7 @@ pub fn Logbook.visit(edit self, here: Point, edit jumper: Jumper) -> Cycle? {
 
 // Returns a cycle of numbers below 2^64 if the flight has been all the way round it, whatever it
 // stopped at on the way.
-pub fn closed_by(start: Nat, here: Point, edit jumper: Jumper) -> Cycle? {
+fn word_cycle(start: Nat, here: Point, edit jumper: Jumper) -> Cycle? {
   spec first = start.value()
   proved require if jumper.luck.holds { here.is_on_flight(jumper.multiplier, first) }
   claim old jumper.luck.holds or not jumper.luck.holds
@@ -74,6 +116,8 @@ pub fn closed_by(start: Nat, here: Point, edit jumper: Jumper) -> Cycle? {
     found.is_exact(jumper.multiplier, first) and found.end() <= here.steps
   }
 
+  // Nothing has closed yet, and looking ahead would slow a survey of short flights.
+  if here.steps == 0 { return none }
   if not word.is_on_a_cycle(try here.number.to_u64(), jumper.multiplier) { return none }
 
   found = measure(start, here, edit jumper)

@@ -3,7 +3,7 @@
 part proofs/flight
 
 import big { Nat, bit_size, power }
-import ./cycle { Cycle, Logbook }
+import ./cycle { Cycle, Landmark, Logbook }
 import ./height { Height }
 import ./in_place
 import ./jump { Jumper }
@@ -72,12 +72,12 @@ pub fn follow(start: Nat, edit jumper: Jumper, limit: Steps, until_drop: Bool = 
     found.is_exact(m, first) and result.last.steps == found.end()
   }
 
-  // A survey has millions of small flights, which have no room for a jump unless a test makes it.
-  if jumper.tuning.floor_bits >= 64 and start.to_u64() is some(small) {
+  // A survey has millions of small flights, which are quickest in a machine word.
+  if jumper.tuning.never_jumps_in_a_word() and start.to_u64() is some(small) {
     if word.follow(small, jumper.multiplier, limit, until_drop) is some(flown) { return flown }
   }
 
-  var pilot = Pilot.new(start, until_drop), logbook = Logbook.new(start), has_strolled = false
+  var pilot = Pilot.new(start, until_drop), logbook = Logbook.new(start)
   loop {
     invariant if jumper.luck.holds {
       pilot.knows_its_peak(m)
@@ -89,9 +89,7 @@ pub fn follow(start: Nat, edit jumper: Jumper, limit: Steps, until_drop: Bool = 
     if until_drop and pilot.here.number.compare(start) < 0 { return pilot.land(:dropped) }
     if pilot.here.is_finish() { return pilot.land(:finished) }
 
-    var closed = logbook.visit(pilot.here, edit jumper)
-    if closed is none and has_strolled { closed = cycle.closed_by(start, pilot.here, edit jumper) }
-    if closed is some(found) {
+    if logbook.closed_cycle(pilot.here, edit jumper) is some(found) {
       last = jumper.travel(found.entry, found.length)
       proof if jumper.luck.holds {
         cycle.no_record_comes_later(found, m, first, pilot.peak.steps)
@@ -103,8 +101,7 @@ pub fn follow(start: Nat, edit jumper: Jumper, limit: Steps, until_drop: Bool = 
 
     if pilot.here.steps == limit { return pilot.land(:unfinished) }
 
-    has_strolled = pilot.here.number.limbs.size <= jumper.tuning.stroll_words
-    if has_strolled {
+    if jumper.tuning.is_short(pilot.here.number) {
       pilot.stroll(jumper, limit, if until_drop { start } else { two })
     } else {
       pilot.advance(edit jumper, limit)
@@ -134,8 +131,7 @@ fn Pilot.stroll(edit self, jumper: Jumper, limit: Steps, lowest: Nat) {
   claim old @here.steps < @here.steps <= limit
   claim if is_right { @knows_its_peak(m) and @has_passed_no_drop(m) }
 
-  // A cycle is noticed by Brent's method, with a landmark that moves up as the moves double.
-  var landmark = @here.number, moves = 0
+  var landmark = Landmark(@here.number)
   lowest_bits = lowest.bit_length()
   loop {
     invariant old @here.steps <= @here.steps < limit
@@ -143,17 +139,14 @@ fn Pilot.stroll(edit self, jumper: Jumper, limit: Steps, lowest: Nat) {
 
     if @here.number.is_odd() {
       @take_odd_step(jumper.multiplier)
-      if @here.steps == limit or @here.number.limbs.size > jumper.tuning.stroll_words { return }
+      if @here.steps == limit or not jumper.tuning.is_short(@here.number) { return }
     }
 
     spec before = self
     @take_halvings(min(limit - @here.steps, max(1, @here.number.bit_length() - lowest_bits)))
     proof if is_right { halvings_pass_nothing(before, self, m, lowest.value()) }
     if @here.steps == limit or @here.number.compare(lowest) < 0 { return }
-    if @here.number == landmark { return }
-
-    moves += 1
-    if moves.count_ones() == 1 { landmark = @here.number }
+    if landmark.is_revisited(@here.number) { return }
   }
 }
 

@@ -23,13 +23,10 @@ fn point(number: u64, steps: Steps, odd_steps: Steps) -> Point {
   Point { number: Nat.from_u64(number), steps, odd_steps }
 }
 
-// A tuning that lets jumps into the known cycles, which are all below 2^20, may hit the limit
-// before it notices one. The real tuning has no such excuse.
 fn expect_plain(start: Nat, jumper: Jumper, limit: Steps) {
   for until_drop in [false, true] {
     flown = follow_with(start, jumper, limit, until_drop)
-    may_be_late = jumper.tuning.floor_bits < 20 and flown.ending is :unfinished
-    expect flown == plain_flight(start, jumper.multiplier, limit, not may_be_late, until_drop)
+    expect flown == plain_flight(start, jumper.multiplier, limit, until_drop)
   }
 }
 
@@ -163,7 +160,7 @@ test "a cycle is found and measured exactly, even with jumps inside it" {
     number = Nat.from_u64(start).shl(zeros)
     flown = follow_with(number, jumper, 1000)
     expect flown.ending is :cycle(_)
-    expect flown == plain_flight(number, multiplier, 1000, sees_cycles: true)
+    expect flown == plain_flight(number, multiplier, 1000)
   }
 }
 
@@ -238,10 +235,10 @@ test "a flight that skims its start drops exactly where single steps do" {
     start = skimming(multiplier, bits_up, halvings)
     flown = follow_with(start, jumper, 5000, until_drop: true)
     expect flown.ending is :dropped
-    expect flown == plain_flight(start, multiplier, 5000, sees_cycles: true, until_drop: true)
+    expect flown == plain_flight(start, multiplier, 5000, until_drop: true)
     for limit in max(0, flown.last.steps - 1)..=flown.last.steps {
       expect follow_with(start, jumper, limit, until_drop: true)
-        == plain_flight(start, multiplier, limit, sees_cycles: true, until_drop: true)
+        == plain_flight(start, multiplier, limit, until_drop: true)
     }
   }
 }

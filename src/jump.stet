@@ -23,8 +23,9 @@ import ./trail { Trail }
 
 type Positive = Int where it > 0
 
-// These change how fast a flight goes, and not where. Tests lower them to bring jumps to small
-// numbers.
+// These decide where a flight stops on its way, and so how fast it goes. The only other thing that
+// they can change is how soon a cycle that outgrows a word is noticed, as cycle.stet explains.
+// Tests lower them to bring jumps to small numbers.
 pub data Tuning {
   index_bits: IndexBits = 12,
   stroll_words: Size = 8,        // A number of no more words than this takes single steps.
@@ -32,6 +33,12 @@ pub data Tuning {
   split_above: Positive = 8192,  // The lowest rung is for no more halvings than this.
   share_above: Size = 12_000,    // A jump of more halvings is multiplied out on another core.
 }
+
+// Is the number one to take single steps from?
+pub inline fn Tuning.is_short(self, number: Nat) -> Bool { number.limbs.size <= @stroll_words }
+
+// Is the floor above every number that fits a word? Only a test brings it lower.
+pub fn Tuning.never_jumps_in_a_word(self) -> Bool { @floor_bits >= 64 }
 
 // A jump that was given a ground, and might have gone below it, says how many halvings were safe.
 pub data Jump { landing: Point, profile: Profile, safe_halvings: Size? }

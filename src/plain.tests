@@ -32,7 +32,6 @@ pub fn plain_flight(
   start: Nat,
   multiplier: Multiplier,
   limit: Steps,
-  sees_cycles: Bool,
   until_drop: Bool = false,
 ) -> Flight {
   var last = Point { number: start }, peak = Point { number: start }
@@ -43,7 +42,7 @@ pub fn plain_flight(
     }
 
     if last.number == Nat.from_u64(1) { return Flight { ending: :finished, last, peak } }
-    if sees_cycles and seen.get(last.number.limbs) is some(at) {
+    if seen.get(last.number.limbs) is some(at) {
       var smallest = last.number
       for member in path[at..] {
         if member.number.compare(smallest) < 0 { smallest = member.number }

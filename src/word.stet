@@ -1,5 +1,6 @@
 // Takes single steps in a machine word, which allocates nothing and remembers no path.
 import big { Nat }
+import ./cycle { Landmark }
 import ./flight { Ending, Flight }
 import ./model { are_all_below, avoids_one, has_no_drop, number_at, odd_steps_at }
 import ./rule { Multiplier, Point, Steps }
@@ -44,7 +45,7 @@ pub fn follow(
     :too_low => walk.land(ending)
     :too_large | :in_a_cycle => none
     :at_limit => {
-      // A cycle is noticed late here. But if one had closed, nothing new could come after it.
+      // A cycle may have closed without the landmark showing it yet. If so, going on will show it.
       unfinished = walk.land(:unfinished)
       if walk.go(lowest, Int.max_value()) is :in_a_cycle { none } else { unfinished }
     }
@@ -84,7 +85,7 @@ fn Walk.land(self, ending: Ending) -> Flight {
   Flight { ending, last: @here.point(), peak: @peak.point() }
 }
 
-// Finds a cycle by Brent's method, with a landmark that moves up whenever the steps have doubled.
+// On a cycle it stops within a few turns, or after just one if the start is on that cycle.
 fn Walk.go(edit self, lowest: u64, limit: Steps) -> Stop {
   proved require @here.steps <= limit, lowest > 1
   claim @here.steps <= limit
@@ -95,7 +96,7 @@ fn Walk.go(edit self, lowest: u64, limit: Steps) -> Stop {
   claim if result is :too_low { @here.number < lowest }
   claim if result is :at_limit { @here.number >= lowest and @here.steps == limit }
 
-  var landmark = @here
+  var landmark = Landmark(@here.number)
   while @here.number >= lowest {
     invariant if lowest >= @start and has_no_drop(@multiplier, @start, old @here.steps) {
       has_no_drop(@multiplier, @start, @here.steps)
@@ -112,8 +113,7 @@ fn Walk.go(edit self, lowest: u64, limit: Steps) -> Stop {
 
     @here.steps += 1
     if @here.number > @peak.number { @peak = @here }
-    if @here.number == landmark.number or @here.number == @start { return :in_a_cycle }
-    if @here.steps / 2 >= landmark.steps { landmark = @here }
+    if @here.number == @start or landmark.is_revisited(@here.number) { return :in_a_cycle }
   }
 
   :too_low
