@@ -30,6 +30,36 @@ pub type Ending = finished | dropped | cycle(Cycle) | unfinished
 // first point whose number had been seen before.
 pub data Flight { ending: Ending, last: Point, peak: Point }
 
+// What a flight is followed to, unless a cycle or the limit comes first.
+pub type Goal = one | drop_below(read Nat)
+
+// A start of 1 is already at the finish. Any other drops by the time that it gets there.
+pub fn Goal.new(start: read Nat, until_drop: Bool) -> Goal {
+  if until_drop and start.to_u64() != 1 { :drop_below(start) } else { :one }
+}
+
+// Returns the least number that doesn't end the flight.
+pub fn Goal.lowest(self) -> read Nat {
+  match self {
+    :one => two
+    :drop_below(start) => start
+  }
+}
+
+fn Goal.is_met_at(self, here: Point) -> Bool {
+  match self {
+    :one => here.is_finish()
+    :drop_below(start) => here.number.compare(start) < 0
+  }
+}
+
+pub fn Goal.ending(self) -> Ending {
+  match self {
+    :one => :finished
+    :drop_below(_) => :dropped
+  }
+}
+
 // Under 3n+1 a random number takes about 7 steps for each of its bits, and 2^n - 1 about 13.
 pub fn default_limit(start: Nat) -> Steps { 1_000_000 + 50 * start.bit_length() }
 
@@ -73,10 +103,11 @@ pub fn follow(start: Nat, edit jumper: Jumper, limit: Steps, until_drop: Bool = 
   }
 
   // A survey has millions of small flights, which are quickest in a machine word.
-  if jumper.tuning.never_jumps_in_a_word() and start.to_u64() is some(small) {
-    if word.follow(small, jumper.multiplier, limit, until_drop) is some(flown) { return flown }
+  if jumper.tuning.never_jumps_in_a_word() {
+    if word.follow(start, jumper.multiplier, limit, until_drop) is some(flown) { return flown }
   }
 
+  goal = Goal(start, until_drop)
   var pilot = Pilot.new(start, until_drop), logbook = Logbook.new(start)
   loop {
     invariant if jumper.luck.holds {
@@ -86,8 +117,7 @@ pub fn follow(start: Nat, edit jumper: Jumper, limit: Steps, until_drop: Bool = 
         and logbook.ends_before(pilot.here.steps)
     }
 
-    if until_drop and pilot.here.number.compare(start) < 0 { return pilot.land(:dropped) }
-    if pilot.here.is_finish() { return pilot.land(:finished) }
+    if goal.is_met_at(pilot.here) { return pilot.land(goal.ending()) }
 
     if logbook.closed_cycle(pilot.here, edit jumper) is some(found) {
       last = jumper.travel(found.entry, found.length)
@@ -102,7 +132,8 @@ pub fn follow(start: Nat, edit jumper: Jumper, limit: Steps, until_drop: Bool = 
     if pilot.here.steps == limit { return pilot.land(:unfinished) }
 
     if jumper.tuning.is_short(pilot.here.number) {
-      pilot.stroll(jumper, limit, if until_drop { start } else { two })
+      prove if jumper.luck.holds { pilot.may_stroll(m, goal.lowest().value()) }
+      pilot.stroll(jumper, limit, goal.lowest())
     } else {
       pilot.advance(edit jumper, limit)
     }
@@ -160,7 +191,7 @@ inline fn Pilot.take_odd_step(edit self, multiplier: Multiplier) {
   in_place.multiply_and_add_one(edit @here.number, multiplier)
   @here.steps += 1
   @here.odd_steps += 1
-  if @here.number.compare(@peak.number) > 0 { @peak = @here }
+  @update_peak()
 }
 
 // Takes one or more of the halvings that come next.
@@ -372,6 +403,10 @@ fn thinned(stride: Span, seen: Profile) -> Span {
 }
 
 // Only a single step ever sets the peak, and by comparing whole numbers.
+inline fn Pilot.update_peak(edit self) {
+  if @here.number.compare(@peak.number) > 0 { @peak = @here }
+}
+
 fn Pilot.step(edit self, multiplier: Multiplier) {
   claim @peak == if @here.number.value() > (old @peak).number.value() { @here } else { old @peak }
   claim @here.steps == old @here.steps + 1
@@ -379,6 +414,6 @@ fn Pilot.step(edit self, multiplier: Multiplier) {
   claim if (old self).has_not_dropped(multiplier) { @has_passed_no_drop(multiplier) }
 
   @here.step(multiplier)
-  if @here.number.compare(@peak.number) > 0 { @peak = @here }
+  @update_peak()
   proof if (old self).may_step(multiplier) { step_keeps_right(old self, self, multiplier) }
 }

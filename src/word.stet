@@ -1,48 +1,43 @@
 // Takes single steps in a machine word, which allocates nothing and remembers no path.
 import big { Nat }
 import ./cycle { Landmark }
-import ./flight { Ending, Flight }
+import ./flight { Ending, Flight, Goal }
 import ./model { are_all_below, avoids_one, has_no_drop, number_at, odd_steps_at }
 import ./rule { Multiplier, Point, Steps }
 
-// Returns none if the flight outgrows a word before its limit, or is bound for a cycle.
+// Returns none if the flight doesn't fit a word up to its limit, or is bound for a cycle.
 pub fn follow(
-  start: u64,
+  start: Nat,
   multiplier: Multiplier,
   limit: Steps,
   until_drop: Bool = false,
 ) -> Flight? {
-  require start > 0
+  require not start.is_zero()
+  spec first = start.value()
   claim if result is some(flown) {
-    flown.last.is_on_flight(multiplier, start)
-      and avoids_one(multiplier, start, flown.last.steps)
+    flown.last.is_on_flight(multiplier, first)
+      and avoids_one(multiplier, first, flown.last.steps)
       and flown.last.steps <= limit
-      and (flown.ending is :dropped) == (until_drop and flown.last.number.value() < start)
+      and (flown.ending is :dropped) == (until_drop and flown.last.number.value() < first)
       and (flown.ending is :finished)
         == (flown.last.number.value() == 1 and flown.ending is not :dropped)
       and (flown.ending is :finished | :dropped
         or (flown.ending is :unfinished and flown.last.steps == limit))
-      and if until_drop { has_no_drop(multiplier, start, flown.last.steps) }
+      and if until_drop { has_no_drop(multiplier, first, flown.last.steps) }
   }
 
   claim if result is some(flown) {
-    flown.peak.is_on_flight(multiplier, start)
+    flown.peak.is_on_flight(multiplier, first)
       and flown.peak.steps <= flown.last.steps
-      and are_all_below(multiplier, start, flown.peak.steps, flown.peak.number.value())
-      and are_all_below(multiplier, start, flown.last.steps + 1, flown.peak.number.value() + 1)
+      and are_all_below(multiplier, first, flown.peak.steps, flown.peak.number.value())
+      and are_all_below(multiplier, first, flown.last.steps + 1, flown.peak.number.value() + 1)
   }
 
-  var walk = Walk.new(start, multiplier)
-
-  // Only a start of 1 can reach 1 without a drop.
-  (lowest, ending): (u64, Ending) = if until_drop and start > 1 {
-    (start, :dropped)
-  } else {
-    (2, :finished)
-  }
-
+  goal = Goal(start, until_drop)
+  lowest = try goal.lowest().to_u64()
+  var walk = Walk.new(try start.to_u64(), multiplier)
   match walk.go(lowest, limit) {
-    :too_low => walk.land(ending)
+    :too_low => walk.land(goal.ending())
     :too_large | :in_a_cycle => none
     :at_limit => {
       // A cycle may have closed without the landmark showing it yet. If so, going on will show it.
