@@ -7,14 +7,12 @@ import ./cycle { Cycle, Landmark, Logbook }
 import ./height { Height }
 import ./in_place
 import ./jump { Jumper }
+import ./leg { Leg, is_afforded, lands_after }
 import ./logarithm
 import ./model { are_all_below, are_tops_below, avoids_one, has_no_drop, number_at }
 import ./profile { Course, FloorBits, Profile }
 import ./rule { Multiplier, Point, Span, Steps }
 import ./word
-
-// How far to look ahead, in order to choose between a long jump and a short one.
-const glance = Span.of_halvings(256)
 
 // The headroom to judge by in order to be told of a stretch's summit, however low that is.
 const no_headroom = height.lowest
@@ -221,7 +219,7 @@ fn Pilot.advance(edit self, edit jumper: Jumper, limit: Steps) {
   rough = logarithm.headroom(@peak.number, @here.number, rough_places)
   spec course = jumper.course(@here.number.value())
   planned =
-    plan_leg(edit jumper, @here, limit, @until_drop, seen => @headroom_for(seen, rough, floor_bits))
+    Leg.plan(edit jumper, @here, limit, @until_drop, seen => @headroom_for(seen, rough, floor_bits))
   if take planned is some(leg) {
     headroom = @headroom_for(leg.profile, rough, floor_bits)
     :stop_after(stop) = leg.profile.judge(headroom, floor_bits) else {
@@ -282,7 +280,7 @@ fn Pilot.climb(edit self, edit jumper: Jumper, take leg: Leg, first_stop: Size, 
 
   floor_bits = jumper.tuning.floor_bits
   var stop = first_stop
-  while leg.landing.take() is some(landing) and is_climbing(leg.profile, stop) {
+  while leg.landing.take() is some(landing) and leg.is_climbing(stop) {
     spec course = jumper.course(@here.number.value())
 
     invariant if jumper.luck.holds {
@@ -293,7 +291,7 @@ fn Pilot.climb(edit self, edit jumper: Jumper, take leg: Leg, first_stop: Size, 
         and leg.is_safe_from(@here, m, @until_drop)
     }
 
-    next = plan_leg(edit jumper, landing, limit, @until_drop, _ => no_headroom) else break
+    next = Leg.plan(edit jumper, landing, limit, @until_drop, _ => no_headroom) else break
     var both = copy leg.profile
     both.extend(next.profile)
     :stop_after(later) = both.judge(no_headroom, floor_bits) else break
@@ -326,80 +324,6 @@ fn Pilot.climb(edit self, edit jumper: Jumper, take leg: Leg, first_stop: Size, 
     )
     jump_passes_no_drop(foot, @here, m, leg.profile.halvings)
   }
-}
-
-// Is the summit, which comes after `stop` halvings, in the stretch's second half?
-fn is_climbing(stretch: Profile, stop: Size) -> Bool { 2 * stop >= stretch.halvings }
-
-// A stretch of the flight ahead. It has no landing yet if that's unlikely to be used.
-type Leg { profile: Profile, landing: Point? = none }
-
-// Whatever lies past a summit is worked out for nothing. So a leg is only long if a glance shows
-// the flight keeping below its peak, or climbing. Under `until_drop` it ends before any halving
-// that might be the drop. Returns none if there's no room to jump.
-fn plan_leg(
-  edit jumper: Jumper,
-  from: Point,
-  limit: Steps,
-  until_drop: Bool,
-  headroom_for: fn(Profile) -> Height,
-) -> Leg? {
-  spec course = (old jumper).course(from.number.value())
-  claim old jumper.luck.holds or not jumper.luck.holds
-  claim if jumper.luck.holds and result is some(planned) {
-    planned.is_right_from(from, course, jumper.tuning.floor_bits, limit)
-      and planned.is_safe_from(from, course.multiplier, until_drop)
-  }
-
-  reach = jumper.reach(from, limit)
-  near = reach.within(glance)
-  if near.is_empty() { return none }
-
-  floor_bits = jumper.tuning.floor_bits
-  ground = if until_drop { some(jumper.ground(from)) } else { none }
-  var (seen, safe_halvings) = jumper.scout(from.number, near, ground)
-  spec var looked = seen
-  if safe_halvings is some(safe) {
-    if safe == 0 { return none }
-    seen = jumper.scout(from.number, Span.of_halvings(safe)).0
-  }
-
-  var leg = Leg { profile: seen }
-  is_promising = match leg.profile.judge(headroom_for(leg.profile), floor_bits) {
-    :clear => true
-    :stop_after(stop) => is_climbing(leg.profile, stop)
-  }
-
-  if is_promising and safe_halvings is none {
-    jumper.prepare(from.number.bit_length(), limit - from.steps)
-    var jump = jumper.jump(from, thinned(jumper.stride(from, limit), leg.profile), ground)
-    spec looked = jump.profile
-    if jump.safe_halvings is some(safe) {
-      if safe == 0 { panic("the glance was safe") }
-      jump = jumper.jump(from, Span.of_halvings(safe))
-    }
-
-    leg = Leg { profile: jump.profile, landing: jump.landing }
-  }
-
-  proof if jumper.luck.holds {
-    model.odd_steps_grow(course.multiplier, course.start, leg.profile.halvings, looked.halvings)
-    model.spare_bits_keep_above(
-      course.multiplier, course.start, reach.halvings, leg.profile.halvings, floor_bits,
-    )
-  }
-
-  leg
-}
-
-// A stride expects an odd step for every two halvings, and other cores start on that factor. If the
-// glance saw only a few, their work would be wasted, so this allows for twice its rate instead.
-fn thinned(stride: Span, seen: Profile) -> Span {
-  claim result.fits(stride) and result.is_empty() == stride.is_empty()
-
-  if seen.odd_steps == 0 or 16 * seen.odd_steps > seen.halvings { return stride }
-  likely = 1 + 2 * seen.odd_steps * stride.halvings / seen.halvings
-  Span { ..stride, odd_steps: min(stride.odd_steps, likely) }
 }
 
 // Only a single step ever sets the peak, and by comparing whole numbers.

@@ -43,6 +43,9 @@ pub fn Tuning.never_jumps_in_a_word(self) -> Bool { @floor_bits >= 64 }
 // A jump that was given a ground, and might have gone below it, says how many halvings were safe.
 pub data Jump { landing: Point, profile: Profile, safe_halvings: Size? }
 
+// What a jump would find, apart from where it lands.
+pub data Preview { profile: Profile, safe_halvings: Size? }
+
 pub spec fn Jump.keeps_to(self, from: Point, most: Span) -> Bool {
   most.is_used_up_by(@landing.halvings_since(from), @landing.odd_steps - from.odd_steps)
 }
@@ -253,22 +256,16 @@ fn Jumper.glide(edit self, from: Point, most: Span, ground: Ground? = none) -> J
   @land(from, trail, scaled)
 }
 
-// Returns the profile and the safe halvings that the jump would have, from the number's low words
-// alone.
-pub fn Jumper.scout(
-  edit self,
-  number: Nat,
-  most: Span,
-  ground: Ground? = none,
-) -> (Profile, Size?) {
+// Previews a jump from the number's low words alone.
+pub fn Jumper.scout(edit self, number: Nat, most: Span, ground: Ground? = none) -> Preview {
   proved require @suits(ground)
-  claim most.is_used_up_by(result.0.halvings, result.0.odd_steps)
+  claim most.is_used_up_by(result.profile.halvings, result.profile.odd_steps)
   claim if @luck.holds {
-    is_watched(ground, number.value(), result.1, result.0.halvings)
+    is_watched(ground, number.value(), result.safe_halvings, result.profile.halvings)
   }
 
   claim if @luck.holds {
-    old @luck.holds and result.0.describes(@course(number.value()))
+    old @luck.holds and result.profile.describes(@course(number.value()))
   }
 
   low = number.limbs.first_items(most.words())
@@ -286,7 +283,7 @@ pub fn Jumper.scout(
     )
   }
 
-  (found, trail.safe_halvings)
+  Preview { profile: found, safe_halvings: trail.safe_halvings }
 }
 
 // Returns where a jump takes a number of any length. Its low words are followed as a number of

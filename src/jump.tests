@@ -147,5 +147,5 @@ test "a jump or a scout finds just where its flight might drop" (
   unwatched = jumper.jump(from, most)
   expect unwatched.safe_halvings is none
   expect jumper.jump(from, most, ground) == Jump { ..unwatched, safe_halvings }
-  expect jumper.scout(number, most, ground) == (unwatched.profile, safe_halvings)
+  expect jumper.scout(number, most, ground) == Preview { profile: unwatched.profile, safe_halvings }
 }
