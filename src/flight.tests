@@ -1,6 +1,7 @@
 import ./jump { Tuning }
 import ./plain { plain_flight, random_number }
 import ./profile
+import ./rule { Multiplier }
 import ./starts { barely_rising, skimming, with_parities }
 
 type Limit = Int where 0 <= it <= 3000

@@ -1,5 +1,5 @@
 // Why a pilot's moves pass neither the finish, nor the limit, nor the peak, nor the drop.
-part of flight
+part of pilot
 
 // The flight is right so far, and its numbers are all below the bound. That's just above the peak,
 // except on a climb, when it may be the summit ahead.
@@ -14,14 +14,14 @@ spec fn Pilot.is_right(self, m: Multiplier, bound: Int) -> Bool {
     and are_all_below(m, start, @here.steps + 1, max(bound, @peak.number.value() + 1))
 }
 
-spec fn Pilot.knows_its_peak(self, m: Multiplier) -> Bool { @is_right(m, 0) }
+pub spec fn Pilot.knows_its_peak(self, m: Multiplier) -> Bool { @is_right(m, 0) }
 
 spec fn Pilot.may_step(self, m: Multiplier) -> Bool {
   @here.number.value() != 1 and @is_right(m, model.next(m, @here.number.value()))
 }
 
 // The number that it's at may be the drop.
-spec fn Pilot.has_passed_no_drop(self, m: Multiplier) -> Bool {
+pub spec fn Pilot.has_passed_no_drop(self, m: Multiplier) -> Bool {
   not @until_drop or has_no_drop(m, @start.value(), @here.steps)
 }
 
@@ -165,7 +165,7 @@ proof fn step_keeps_right(before: Pilot, after: Pilot, m: Multiplier) {
 }
 
 // `lowest` is the least number that doesn't end the flight.
-spec fn Pilot.may_stroll(self, m: Multiplier, lowest: Int) -> Bool {
+pub spec fn Pilot.may_stroll(self, m: Multiplier, lowest: Int) -> Bool {
   @knows_its_peak(m)
     and @has_passed_no_drop(m)
     and 2 <= lowest <= @here.number.value()
