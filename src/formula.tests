@@ -1,8 +1,21 @@
+import system
+import ./numerals
+
 fn decimal(formula: Str) -> Text { evaluate(formula).decimal() }
 
 fn start_at(formula: Str, k: u64) -> Nat {
   var family = Family(formula)
   family.start(k)
+}
+
+// Is it k, or a numeral that can be converted?
+fn is_operand(written: Str) -> Bool {
+  trimmed = written.trim()
+  if trimmed.strip_prefix("0x") is some(digits) {
+    return Nat.parse_radix(digits, 16, system.no_limit) is not none
+  }
+
+  trimmed == "k" or numerals.parse(trimmed) is not none
 }
 
 test decimal {
@@ -94,7 +107,7 @@ test "a family passes its check just if it can be read" {
     for b in pieces {
       for c in pieces {
         formula = "k+{a}{b}{c}"
-        is_read = formula.split_in(operators).all(it => is_k(it) or numeral(it.trim()) is not none)
+        is_read = formula.split_in(ascii_set("+-*^")).all(is_operand)
         var is_passed = true
         _ = start_at(formula, 2) catch problem { is_passed = problem != :malformed }
         expect is_passed == is_read
@@ -135,12 +148,4 @@ test "a slip is reported ahead of a power that's too large" {
 test "of two slips, the one in the earlier tower is reported, or else the higher in its tower" {
   expect evaluate(each("k+x", "k*x", "x^k").bytes) fails :stray_k
   expect evaluate(each("x+k", "x*k", "k^x").bytes) fails :malformed
-}
-
-test "a formula that's cut off anywhere passes as a beginning, until a slip follows" {
-  formula = " 0x1f ^ k*10 -\n0x0+k "
-  for size in 0..=formula.size {
-    check_beginning(formula[..size], may_have_k: true)
-    expect check_beginning("{formula[..size]}?", may_have_k: true) fails :malformed
-  }
 }

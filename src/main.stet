@@ -7,6 +7,7 @@ import ./jump { Jumper }
 import ./report
 import ./rule { Multiplier, Steps }
 import ./survey { Survey }
+import ./syntax
 
 // Follows START, halving it when it's even, and tripling it and adding one when it's odd.
 data Options {
@@ -59,7 +60,7 @@ fn read_formula(options: Options) -> List<u8> {
   var written = List<u8>(), checked = 0
   while io.read_stdin_chunk() is some(chunk) {
     if written.size > 2 * checked {
-      formula.check_beginning(written, may_have_k: options.over is not none)
+      syntax.check_beginning(written, may_have_k: options.over is not none)
       checked = written.size
     }
 
@@ -84,7 +85,7 @@ fn print_flight(take written: List<u8>, options: Options) -> Bool {
 
 fn start_of(take written: List<u8>, in_full: Bool) -> report.Start {
   number = formula.evaluate(written)
-  report.Start { number, digits: if in_full { formula.own_digits(written) } else { none } }
+  report.Start { number, digits: if in_full { syntax.own_digits(written) } else { none } }
 }
 
 // Returns whether any flight was unfinished. No row waits in a buffer, since the next start might
