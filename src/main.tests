@@ -236,7 +236,7 @@ test "a long numeral is shown in full without its spaces and leading zeros" with
   })
 }
 
-// With --full, those reuse the start's digits, and are put back among the others afterward.
+// Those reuse the start's digits, and are put back among the others afterward.
 test "a cycle's numbers are shown rightly, whichever of them equal the start" with scenarios {
   (start, entry, steps, peak) = each(
     (13, "13 at step 0", "10 (3 odd, 7 even)", "416 at step 5"),

@@ -1,18 +1,55 @@
 // Words the result of a flight, or the table of a survey.
 import big { Nat }
 import ./abridged { Abridger }
+import ./cycle { Cycle }
 import ./digits
 import ./flight { Flight }
 import ./records { Record }
 import ./rule { Multiplier }
 import ./survey { Row }
-import ./tally { Line }
+import ./tally { Line, Outcome }
 
 // A report that fits a pipe is written all at once, so that `| head -1` can't make that fail.
 const most_joined_bytes = 1 << 20
 
 // `digits` are the number's, if they're already known.
 pub data Start { number: Nat, digits: Text? }
+
+// A line's number may have millions of digits, so it's kept apart from the words on each side.
+type ReportLine { before: Text, number: read Nat? = none, after: Text = "" }
+
+fn lines_of(start: read Nat, multiplier: Multiplier, flown: read Flight) -> List<ReportLine> {
+  (last, peak) = (flown.last, flown.peak)
+  even_steps = last.steps - last.odd_steps
+  var lines: List<ReportLine> = [
+    ReportLine { before: "start:   ", number: start },
+    ReportLine { before: "rule:    {multiplier}n+1" },
+  ]
+
+  lines.append(outcome_lines(flown))
+  lines.append([
+    ReportLine { before: "steps:   {last.steps} ({last.odd_steps} odd, {even_steps} even)" },
+    ReportLine { before: "peak:    ", number: peak.number, after: " at step {peak.steps}" },
+  ])
+
+  lines
+}
+
+fn outcome_lines(flown: read Flight) -> List<ReportLine> {
+  last = ReportLine { before: "last:    ", number: flown.last.number }
+  match flown.ending {
+    :finished => [ReportLine { before: "outcome: reached 1" }]
+    :dropped => [ReportLine { before: "outcome: dropped below its start" }, last]
+    :cycle(Cycle { entry, length, smallest }) => [
+      ReportLine {
+        before: "outcome: a cycle of {length} steps, whose smallest number is ",
+        number: smallest,
+      },
+      ReportLine { before: "entry:   ", number: entry.number, after: " at step {entry.steps}" },
+    ]
+    :unfinished => [ReportLine { before: "outcome: unfinished, stopped at the step limit" }, last]
+  }
+}
 
 // Returns the report in pieces, so that millions of digits needn't be copied into one.
 pub fn describe(
@@ -21,59 +58,27 @@ pub fn describe(
   flown: Flight,
   in_full: Bool,
 ) -> List<Text> {
-  last = flown.last
-  var wording: List<Text> = ["start:   "], numbers: List<read Nat> = [start.number]
-  outcome = "\nrule:    {multiplier}n+1\noutcome: "
-  counts = "\nsteps:   {last.steps} ({last.odd_steps} odd, {last.steps - last.odd_steps} even)"
-  match flown.ending {
-    :finished => wording.push("{outcome}reached 1{counts}\npeak:    ")
-    :dropped => {
-      wording.push("{outcome}dropped below its start\nlast:    ")
-      numbers.push(last.number)
-      wording.push("{counts}\npeak:    ")
-    }
-    :cycle(found) => {
-      wording.push("{outcome}a cycle of {found.length} steps, whose smallest number is ")
-      numbers.push(found.smallest)
-      wording.push("\nentry:   ")
-      numbers.push(found.entry.number)
-      wording.push(" at step {found.entry.steps}{counts}\npeak:    ")
-    }
-    :unfinished => {
-      wording.push("{outcome}unfinished, stopped at the step limit\nlast:    ")
-      numbers.push(last.number)
-      wording.push("{counts}\npeak:    ")
-    }
+  lines = lines_of(start.number, multiplier, flown)
+  var style = Style(in_full)
+  var shown = style.show_each(lines.filter_map(line => line.number), take start.digits)
+  var pieces = List<Text>()
+  for line in lines {
+    pieces.push(line.before)
+    if line.number is not none { pieces.push(shown.remove(0)) }
+    pieces.push("{line.after}\n")
   }
 
-  numbers.push(flown.peak.number)
-  wording.push(" at step {flown.peak.steps}\n")
-
-  // The numbers go between the pieces of wording.
-  var style = Style(in_full)
-  var shown = style.show_each(numbers, take start.digits)
-  while shown.pop() is some(text) { wording.insert(shown.size + 1, text) }
-  if wording.sum(piece => piece.size) > most_joined_bytes { wording } else { [wording.join("")] }
+  if pieces.sum(piece => piece.size) > most_joined_bytes { pieces } else { [pieces.join("")] }
 }
 
 pub const header = "k\tstart\toutcome\tsteps\todd\tpeak\tat\trecord\n"
 
 pub fn describe_row(row: Row, edit style: Style) -> Text {
   flown = row.flown
-  var numbers: List<read Nat> = [row.start, flown.peak.number]
-  if flown.ending is :cycle(found) { numbers.push(found.smallest) }
-
-  shown = style.show_each(numbers)
-  outcome = match flown.ending {
-    :finished => "reached 1"
-    :dropped => "dropped"
-    :cycle(_) => "cycle {shown[2]}"
-    :unfinished => "unfinished"
-  }
-
-  counts = "{flown.last.steps}\t{flown.last.odd_steps}"
-  ending = "{flown.peak.steps}\t{describe_record(row.record)}\n"
-  "{row.k}\t{shown[0]}\t{outcome}\t{counts}\t{shown[1]}\t{ending}"
+  [start, peak] = style.show_each([row.start, flown.peak.number]) else panic("both are shown")
+  outcome = name_of(Outcome.of(flown.ending), edit style)
+  (steps, odd, at) = (flown.last.steps, flown.last.odd_steps, flown.peak.steps)
+  "{row.k}\t{start}\t{outcome}\t{steps}\t{odd}\t{peak}\t{at}\t{describe_record(row.record)}\n"
 }
 
 fn describe_record(record: Record) -> Text {
@@ -90,18 +95,23 @@ table beaten(steps: Bool, peak: Bool) -> Str {
 pub fn describe_summary(lines: [Line], edit style: Style) -> Text {
   var summary = ""
   for line in lines {
-    outcome = match line.outcome {
-      :finished => "reached 1"
-      :dropped => "dropped"
-      :cycle(smallest, length) => "cycle {style.show_each([smallest])[0]} ({length} steps)"
-      :unfinished => "unfinished"
-      :skipped => "skipped"
-    }
-
-    summary.add("# {outcome}: {line.count}, first at k={line.first_k}\n")
+    outcome = name_of(line.outcome, edit style)
+    length = if line.outcome is :cycle(_, steps) { " ({steps} steps)" } else { "" }
+    summary.add("# {outcome}{length}: {line.count}, first at k={line.first_k}\n")
   }
 
   summary
+}
+
+// What a survey calls an outcome, in a row and in the summary.
+fn name_of(outcome: Outcome, edit style: Style) -> Text {
+  match outcome {
+    :finished => "reached 1"
+    :dropped => "dropped"
+    :cycle(smallest, _) => "cycle {style.show(smallest)}"
+    :unfinished => "unfinished"
+    :skipped => "skipped"
+  }
 }
 
 // How long numbers are shown.
@@ -109,31 +119,25 @@ pub type Style { in_full: Bool, abridger: Abridger }
 
 pub fn Style.new(in_full: Bool) -> Style { Style { in_full, abridger: Abridger() } }
 
-// `known` has the first number's digits.
+fn Style.show(edit self, number: Nat) -> Text { @convert([number]).remove(0) }
+
+// The first number is the start, and `known` may have its digits. Another that equals it, as the
+// peak often does, isn't converted again.
 fn Style.show_each(edit self, numbers: [read Nat], take known: Text? = none) -> List<Text> {
-  if @in_full { all_digits(numbers, known) } else { @abridge_each(numbers) }
-}
-
-// As in full, a peak that's the start isn't worked out twice.
-fn Style.abridge_each(edit self, numbers: [read Nat]) -> List<Text> {
-  var shown = List<Text>()
-  for at, number in numbers {
-    shown.push(if at > 0 and number == numbers[0] { shown[0] } else { @abridger.text(number) })
-  }
-
-  shown
-}
-
-// The first number is the start. The peak is often the same, and isn't worked out twice.
-fn all_digits(numbers: [read Nat], take known: Text?) -> List<Text> {
-  var unknown = numbers.filter(number => number != numbers[0])
-  if known is none { unknown.insert(0, numbers[0]) }
-
-  var shown = digits.of_each(unknown)
-  if take known is some(text) { shown.insert(0, text) }
+  start = numbers[0]
+  var unknown = List<read Nat>(), repeats_at = List<Size>()
+  if known is none { unknown.push(start) }
   for at in 1..numbers.size {
-    if numbers[at] == numbers[0] { shown.insert(at, shown[0]) }
+    if numbers[at] == start { repeats_at.push(at) } else { unknown.push(numbers[at]) }
   }
 
+  var shown = @convert(unknown)
+  if take known is some(text) { shown.insert(0, text) }
+  for at in repeats_at { shown.insert(at, shown[0]) }
   shown
+}
+
+// Numbers that are shown in full are quicker to convert together.
+fn Style.convert(edit self, numbers: [read Nat]) -> List<Text> {
+  if @in_full { digits.of_each(numbers) } else { numbers.map(number => @abridger.text(number)) }
 }
