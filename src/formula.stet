@@ -4,7 +4,7 @@
 // are sized up, and only then is any of it worked out.
 import big { Integer, Nat }
 import ./product { checked_multiply }
-import ./syntax { Formula, Operand, Reader, Tower }
+import ./syntax { Formula, Operand, Parser, Tower }
 import ./tower { Power }
 
 pub table Problem | message: LogLine {
@@ -51,13 +51,13 @@ type Sum { fixed: Integer, varying: List<Term> }
 
 // Nothing is worked out if any power is too large at this k, which is the first that's wanted.
 fn Sum.of(formula: Formula, k: u64) -> Sum fails Problem {
-  var reader = formula.reader()
-  while reader.next_power() is some(tower) { check_size(tower, k) }
+  var parser = formula.parser()
+  while parser.next_power() is some(tower) { check_size(tower, k) }
 
-  reader = formula.reader()
+  parser = formula.parser()
   var fixed = Total {}, varying = List<Term>()
-  while reader.joint is not :end {
-    term = Term.read(edit reader, k)
+  while parser.joint is not :end {
+    term = Term.read(edit parser, k)
     if term.towers.is_empty() { fixed.add(term.coefficient) } else { varying.push(term) }
   }
 
@@ -77,13 +77,13 @@ fn Sum.value(self, k: u64) -> Integer fails Problem {
 // The towers are those that have a k. The coefficient has the term's sign and all its other towers.
 type Term { coefficient: Integer, towers: List<Tower> }
 
-fn Term.read(edit reader: Reader, k: u64) -> Term fails Problem {
-  is_subtracted = reader.joint is :minus
+fn Term.read(edit parser: Parser, k: u64) -> Term fails Problem {
+  is_subtracted = parser.joint is :minus
   var fixed = List<Tower>(), varying = List<Tower>()
   loop {
-    tower = reader.next_tower()
+    tower = parser.next_tower()
     if tower.has_k() { varying.push(tower) } else { fixed.push(tower) }
-    if reader.joint is not :times { break }
+    if parser.joint is not :times { break }
   }
 
   coefficient = Integer.from_sign_and_magnitude(is_subtracted, multiply_out(fixed, k))

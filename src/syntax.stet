@@ -1,9 +1,8 @@
 // Reads the text of a formula, and works nothing out.
 //
 // A formula is terms that are joined by + or -, a term is towers that are joined by *, and a tower
-// is operands that are joined by ^, which groups from the right. An operand is a numeral, in
-// decimal or in hexadecimal after 0x, and may have whitespace around it. In a survey it may also be
-// k.
+// is operands that are joined by ^, which groups from the right. An operand is a decimal numeral, a
+// hexadecimal one after 0x, or in a survey k. It may have whitespace around it.
 import big { Nat }
 import system
 import ./formula { Problem }
@@ -19,8 +18,8 @@ pub type Formula { written: [u8], may_have_k: Bool }
 
 pub fn Formula.new(written: [u8], may_have_k: Bool) -> Formula fails Problem {
   formula = Formula { written, may_have_k }
-  var reader = formula.reader()
-  while reader.joint is not :end { _ = reader.next_tower() }
+  var parser = formula.parser()
+  while parser.joint is not :end { _ = parser.next_tower() }
   formula
 }
 
@@ -37,15 +36,15 @@ pub fn check_beginning(beginning: [u8], may_have_k: Bool) fails Problem {
 
 pub fn Formula.has_k(self) -> Bool { @written.has('k') }
 
-pub fn Formula.reader(self) -> Reader { Reader { may_have_k: @may_have_k, rest: @written } }
+pub fn Formula.parser(self) -> Parser { Parser { may_have_k: @may_have_k, rest: @written } }
 
 // What joins the next tower to those before it, unless there are no more.
 pub type Joint = plus | minus | times | end
 
 // Cuts a formula into its towers, from left to right.
-pub type Reader { may_have_k: Bool, rest: [u8], pub readonly joint: Joint = :plus }
+pub type Parser { may_have_k: Bool, rest: [u8], pub readonly joint: Joint = :plus }
 
-pub inline fn Reader.next_tower(edit self) -> Tower fails Problem {
+pub inline fn Parser.next_tower(edit self) -> Tower fails Problem {
   require @joint is not :end
 
   size = @rest.find_in(between_towers) else @rest.size
@@ -56,7 +55,7 @@ pub inline fn Reader.next_tower(edit self) -> Tower fails Problem {
 }
 
 // Skips to the next tower that is a power, which is far quicker than reading those before it.
-pub fn Reader.next_power(edit self) -> Tower? fails Problem {
+pub fn Parser.next_power(edit self) -> Tower? fails Problem {
   var at = try @rest.find('^')
   while at > 0 and not between_towers.has(@rest[at - 1]) { at -= 1 }
   @rest = @rest[at..]
