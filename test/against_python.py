@@ -1,10 +1,10 @@
 #!/usr/bin/env python3
 # Compares the built program's whole report with one that Python works out a step at a time. The
 # starts are long enough for jumps to be split, and shared between cores.
-import os
 import random
-import subprocess
 import sys
+
+import program
 
 if hasattr(sys, "set_int_max_str_digits"):
     sys.set_int_max_str_digits(0)
@@ -73,8 +73,8 @@ cases = [
     (repeating(16434180649130740277, 6, 383, 60_000), 16434180649130740277, 60_000),
 ]
 for index, (start, multiplier, limit) in enumerate(cases):
-    command = [os.environ["PROGRAM"], "-", "--full", f"--multiplier={multiplier}", f"--limit={limit}"]
     for flags in [[], ["--until-drop"]]:
-        run = subprocess.run(command + flags, input=str(start), capture_output=True, text=True)
+        arguments = ["-", "--full", f"--multiplier={multiplier}", f"--limit={limit}", *flags]
+        run = program.run(arguments, str(start))
         if (run.returncode, run.stdout) != plain_report(start, multiplier, limit, bool(flags)):
-            sys.exit(f"case {index} {flags} differs from Python's report: {run.stderr}")
+            program.fail(arguments, f"the report of case {index} differs from Python's")

@@ -1,11 +1,12 @@
 #!/usr/bin/env python3
 # A formula that's bound to be refused is refused at once, and in little memory.
 import decimal
-import os
 import random
 import resource
 import subprocess
 import sys
+
+import program
 
 # A formula that's being worked out takes over a gigabyte a second, so it's stopped early.
 SECONDS = 4
@@ -17,17 +18,13 @@ TOO_LARGE = "START has a power that's too large for any memory"
 
 
 def expect_refused(arguments, message, **streams):
-    command = [os.environ["PROGRAM"], *arguments]
-    try:
-        run = subprocess.run(command, capture_output=True, text=True, timeout=SECONDS, **streams)
-    except subprocess.TimeoutExpired:
-        sys.exit(f"{arguments} wasn't refused within {SECONDS} s")
-    if (run.returncode, run.stderr) != (2, f"hailstone: {message}\n"):
-        sys.exit(f"{arguments} exited with {run.returncode}: {run.stderr}")
+    run = program.run(arguments, exit_codes=[2], seconds=SECONDS, **streams)
+    if run.stderr != f"hailstone: {message}\n":
+        program.fail(arguments, f"gave the wrong message: {run.stderr}")
 
     used = resource.getrusage(resource.RUSAGE_CHILDREN).ru_maxrss
     if sys.platform == "linux" and used > KILOBYTES:
-        sys.exit(f"{arguments} took {used} KB")
+        program.fail(arguments, f"took {used} KB")
 
 
 expect_refused(["3^3000000000+x"], MALFORMED)
@@ -60,7 +57,7 @@ for _ in range(100):
     tower = rng.choice(["{}", "2^{}", "{}^2", "{}^10^10^10", "{}^9^9^81", "9^9^81+{}"])
     slip = tower.format(rng.choice(SLIPS))
     expect_refused([formula_with(slip)], MALFORMED)
-    expect_refused(["-"], MALFORMED, input=formula_with(slip))
+    expect_refused(["-"], MALFORMED, given=formula_with(slip))
     expect_refused([formula_with(slip, "k"), "--over=2..3"], MALFORMED)
     expect_refused([formula_with(tower.format("k"))], STRAY_K)
 

@@ -3,24 +3,21 @@
 # yardstick on the same machine, in processor time, since other scripts run beside this one.
 import decimal
 import math
-import os
 import random
 import resource
-import subprocess
 import sys
+
+import program
 
 TRIES = 5
 rng = random.Random(1)
 yardsticks = {}
 
 
-def seconds(arguments, given=""):
+def seconds(arguments, given=None):
     before = resource.getrusage(resource.RUSAGE_CHILDREN)
-    command = [os.environ["PROGRAM"], *arguments]
-    run = subprocess.run(command, input=given, capture_output=True, text=True, timeout=120)
+    program.run(arguments, given)
     after = resource.getrusage(resource.RUSAGE_CHILDREN)
-    if run.returncode not in (0, 1):
-        sys.exit(f"{arguments} exited with {run.returncode}: {run.stderr}")
     return after.ru_utime + after.ru_stime - before.ru_utime - before.ru_stime
 
 

@@ -1,12 +1,12 @@
 #!/usr/bin/env python3
 # However a formula's parts are joined, and wherever its long ones are, it's read in a few seconds.
 # Each of these would take minutes if every part cost a pass over the whole number.
-import os
 import random
 import re
-import subprocess
-import sys
 
+import program
+
+ARGUMENTS = ["-", "--limit=0"]
 PARTS = 400_000
 SECONDS = 30
 TAIL = 10**20  # An abridged number shows its last 20 digits.
@@ -30,11 +30,7 @@ for operators in ["*", "+", "+-", "+-*"]:
         parts = [rng.choice(operators) + f"{rng.randrange(10**6)}7" for _ in range(PARTS)]
         parts[long_at] = f"{operators[0]}3^20000000"
         formula = "".join(parts)[1:]
-        case = f"a formula of {operators} whose part {long_at} is long"
-        command = [os.environ["PROGRAM"], "-", "--limit=0"]
-        try:
-            run = subprocess.run(command, input=formula, capture_output=True, text=True, timeout=SECONDS)
-        except subprocess.TimeoutExpired:
-            sys.exit(f"{case} took over {SECONDS} s")
-        if f"...{tail_of(formula):020} (" not in run.stdout:
-            sys.exit(f"{case} has the wrong value: {run.stdout}{run.stderr}")
+        report = program.run(ARGUMENTS, formula, seconds=SECONDS).stdout
+        if f"...{tail_of(formula):020} (" not in report:
+            case = f"a formula of {operators} whose part {long_at} is long"
+            program.fail(ARGUMENTS, f"{case} has the wrong value: {report}")

@@ -1,8 +1,6 @@
 #!/usr/bin/env python3
 # Compares the built program's whole surveys with those that Python works out a step at a time.
-import os
-import subprocess
-import sys
+import program
 
 HEADER = "k\tstart\toutcome\tsteps\todd\tpeak\tat\trecord\n"
 
@@ -79,7 +77,7 @@ cases = [
 ]
 for family, first, last, multiplier, limit in cases:
     for flags in [[], ["--records", "--full"], ["--until-drop"], ["--until-drop", "--records", "--full"]]:
-        options = [family, f"--over={first}..{last}", f"-m{multiplier}", f"-l{limit}", *flags]
-        run = subprocess.run([os.environ["PROGRAM"], *options], capture_output=True, text=True)
+        arguments = [family, f"--over={first}..{last}", f"-m{multiplier}", f"-l{limit}", *flags]
+        run = program.run(arguments)
         if (run.returncode, run.stdout) != plain_survey(family, first, last, multiplier, limit, flags):
-            sys.exit(f"{options} differs from Python's survey: {run.stderr}")
+            program.fail(arguments, "the survey differs from Python's")
