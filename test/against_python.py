@@ -5,6 +5,7 @@ import random
 import sys
 
 import program
+from starts import hovering, repeating
 
 if hasattr(sys, "set_int_max_str_digits"):
     sys.set_int_max_str_digits(0)
@@ -28,27 +29,6 @@ def plain_report(start, multiplier, limit, until_drop):
         f"steps:   {steps} ({odd_steps} odd, {steps - odd_steps} even)\n"
         f"peak:    {peak} at step {peak_step}\n"
     )
-
-
-# Returns a number whose steps keep it near its starting height, so that records come and go.
-# With `stays_above`, they don't take it below that height.
-def hovering(rng, multiplier, halvings, stays_above=False):
-    low, landing, factor = 0, 0, 1
-    for done in range(halvings):
-        is_odd = rng.random() < (0.9 if factor.bit_length() <= done else 0.1)
-        is_odd |= stays_above and factor.bit_length() <= done + 1
-        if landing & 1 != is_odd:
-            low, landing = low + (1 << done), landing + factor
-        if is_odd:
-            landing, factor = multiplier * landing + 1, multiplier * factor
-        landing >>= 1
-    return low + (1 << (halvings + 100))
-
-
-# Returns a number whose low bits repeat this many odd steps in this many halvings.
-def repeating(multiplier, odd_steps, halvings, bits):
-    added = sum(multiplier ** (odd_steps - 1 - j) << halvings * j // odd_steps for j in range(odd_steps))
-    return added * pow(2**halvings - multiplier**odd_steps, -1, 2**bits) % 2**bits + 2 ** (bits + 100)
 
 
 rng = random.Random(1)

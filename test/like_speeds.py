@@ -8,6 +8,7 @@ import resource
 import sys
 
 import program
+import starts
 
 TRIES = 5
 rng = random.Random(1)
@@ -32,22 +33,23 @@ def expect_within(times, case, run, yardstick):
     sys.exit(f"{case} took {ratio:.1f} times as long as its yardstick, where {times} are allowed")
 
 
-def neighbours(family):
+def seconds_for_neighbours(family):
     return seconds(["-", "--over=1..2000", "--until-drop"], family)
 
 
-def beside_a_power_of_two():
-    return neighbours("2^3321928+k")
+def seconds_beside_a_power_of_two():
+    return seconds_for_neighbours("2^3321928+k")
 
 
-def enormous_numbers():
+# All of these have about a million digits.
+def neighbours_are_as_quick_for_any_number():
     digits = "7" + "".join(rng.choices("0123456789", k=999_999))
     for family in ["3^2095903+k", "10^1000000+k", "10^1000000-k", f"{digits}+k"]:
-        expect_within(2, family[-40:], lambda: neighbours(family), beside_a_power_of_two)
+        expect_within(2, family[-40:], lambda: seconds_for_neighbours(family), seconds_beside_a_power_of_two)
 
 
 # Round numbers are among these, since the digits that a row shows are hardest to settle there.
-def however_they_are_written():
+def neighbours_are_as_quick_however_written():
     def long_part():
         return rng.choice([
             "10^1000000", "5^1000000*2^1000000", "100^500000", "1" + "0" * 1_000_000, "9" * 1_000_000,
@@ -58,54 +60,50 @@ def however_they_are_written():
         shape = rng.choice(["{}+k", "k+{}", "{}+3*k-9", "k*k+{}+1", "k*{}+k", "{}*k^2+k", "{}+k^k^0"])
         family = shape.format(long_part())
         case = f"{family[:30]}…{family[-30:]}"
-        expect_within(3, case, lambda: neighbours(family), beside_a_power_of_two)
+        expect_within(3, case, lambda: seconds_for_neighbours(family), seconds_beside_a_power_of_two)
 
 
 # These flights all fit a word, and take 131 million steps.
-def word_steps():
+def seconds_for_steps_in_a_word():
     return seconds(["k", "--over=1..1000000", "--records"])
 
 
-# The limits are a fifth of what these took when they were found to be slow.
-def numbers_of_a_few_words():
+# Each limit lets a step cost about as much as seven or eight that are taken in a word.
+def steps_are_cheap_just_above_a_word():
     for times, arguments in [
-        (5.8, ["k", "--over=1..100000", "-m5", "-l1000"]),
-        (0.36, ["2^71+k", "--over=1..10000"]),
-        (0.8, ["2^200+k", "--over=1..10000"]),
+        (5.8, ["k", "--over=1..100000", "-m5", "-l1000"]),  # 97 million steps
+        (0.36, ["2^71+k", "--over=1..10000"]),  # 5.6 million
+        (0.8, ["2^200+k", "--over=1..10000"]),  # 15 million
     ]:
-        expect_within(times, arguments, lambda: seconds([*arguments, "--records"]), word_steps)
+        expect_within(times, arguments, lambda: seconds([*arguments, "--records"]), seconds_for_steps_in_a_word)
 
 
-# Whatever the size, a step costs no more than a few that are taken in a word. Each survey has about
+# Whatever the size, a step costs no more than ten that are taken in a word. Each survey has about
 # a fifth as many steps as the yardstick.
-def numbers_of_any_size():
+def steps_are_cheap_at_any_size():
     for bits in [40, *(rng.randrange(64 << level, 128 << level) for level in range(9))]:
         for multiplier, steps in [(3, 7 * bits), (rng.choice([5, 7, 9]), max(1000, 4 * bits))]:
             arguments = [f"{rng.getrandbits(bits):#x}+k", f"-m{multiplier}", f"-l{steps}", "--records"]
             arguments.append(f"--over=1..{26_000_000 // steps}")
             case = f"a survey of {bits} bits under {multiplier}n+1"
-            expect_within(2, case, lambda: seconds(arguments), word_steps)
+            expect_within(2, case, lambda: seconds(arguments), seconds_for_steps_in_a_word)
 
 
-# Returns a run of 4 million steps, whose start repeats this many odd steps in this many halvings.
-def repeating(multiplier, odd_steps, halvings):
+# Returns a function that times 4 million steps, which repeat this many odd steps in these halvings.
+def timer_of_repeating_flight(multiplier, odd_steps, halvings):
     bits = 4_000_000
-    gap = 2**halvings - multiplier**odd_steps
-    added = 0
-    for at in range(odd_steps):
-        added = added * multiplier + 2 ** (halvings * at // odd_steps)
-    low = (added + (-added * pow(2, -bits, gap) % gap << bits)) // gap % 2**bits
-    start = hex(2 ** (bits + 100) + low)
+    start = hex(starts.repeating(multiplier, odd_steps, halvings, bits))
     return lambda: seconds(["-", f"-m{multiplier}", f"-l{bits}"], start)
 
 
-# Each summit of this flight is a few parts in 2^64 above the last.
-wide_tie = repeating(13043817825332782213, 2, 127)
+# Each summit of this flight is a few parts in 2^64 above the last, which is easy to tell.
+seconds_for_distinct_summits = timer_of_repeating_flight(13043817825332782213, 2, 127)
 
 
-def near_ties():
+# Each of these turns gains or loses under a part in 2^64.
+def known_near_ties_are_quick():
     for tie in [(11243416450733715989, 7, 443), (5176442534403702619, 6, 373), (16434180649130740277, 6, 383)]:
-        expect_within(4, tie, repeating(*tie), wide_tie)
+        expect_within(4, tie, timer_of_repeating_flight(*tie), seconds_for_distinct_summits)
 
 
 # Returns the multiplier and turn that rise the least and that fall the least, for this many odd
@@ -122,15 +120,15 @@ def closest_ties(odd_steps):
     return min(tie for tie in ties if tie[0] > 0)[1:], max(tie for tie in ties if tie[0] < 0)[1:]
 
 
-def near_ties_of_any_turn():
+def closest_ties_of_any_turn_are_quick():
     for level in range(1, 9):
         for tie in closest_ties(rng.randrange(1 << level, 2 << level)):
-            expect_within(4, tie, repeating(*tie), wide_tie)
+            expect_within(4, tie, timer_of_repeating_flight(*tie), seconds_for_distinct_summits)
 
 
-enormous_numbers()
-however_they_are_written()
-numbers_of_a_few_words()
-numbers_of_any_size()
-near_ties()
-near_ties_of_any_turn()
+neighbours_are_as_quick_for_any_number()
+neighbours_are_as_quick_however_written()
+steps_are_cheap_just_above_a_word()
+steps_are_cheap_at_any_size()
+known_near_ties_are_quick()
+closest_ties_of_any_turn_are_quick()
