@@ -34,3 +34,8 @@ for operators in ["*", "+", "+-", "+-*"]:
         if f"...{tail_of(formula):020} (" not in report:
             case = f"a formula of {operators} whose part {long_at} is long"
             program.fail(ARGUMENTS, f"{case} has the wrong value: {report}")
+
+# A factorial has to be written out as a product. Its digits are from GMP.
+report = program.run(ARGUMENTS, "*".join(map(str, range(1, 1_000_001))) + "\n", seconds=SECONDS).stdout
+if "start:   82639316883312400623...00000000000000000000 (5565709 digits)" not in report.splitlines():
+    program.fail(ARGUMENTS, f"the factorial of a million has the wrong value: {report}")
