@@ -66,22 +66,6 @@ proof fn ones_are_safe(ground: Ground, number: Int, count: Int, most: Int) {
   require ground.log.multiplier == 3, odd_steps_in(3, number, count) == count
   require ground.behind.halvings <= most, power(2, most) <= power(3, ground.behind.odd_steps)
   claim ground.is_safe_for(number, count)
-
-  prove every at in 1..count + 1 {
-    model.affords(
-      3,
-      ground.behind.halvings + at,
-      ground.behind.odd_steps + odd_steps_in(3, number, at),
-    )
-  } by {
-    model.affords_less(
-      3,
-      most,
-      ground.behind.odd_steps,
-      ground.behind.halvings,
-      ground.behind.odd_steps,
-    )
-  }
 }
 
 // The state of `limit_hop`, `done` halvings into the hop.

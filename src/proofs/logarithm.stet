@@ -145,8 +145,6 @@ pub proof fn units_split(places: Int) {
   require 0 <= places <= 112
   claim power(2, places) * power(2, 112 - places) == one_bit
   claim power(2, 112 - places) == one_bit >> places
-
-  big.power_of_two_is_shift(56)
 }
 
 proof fn logs_scale(number: Int, exponent: Int, scale: Int) {

@@ -183,8 +183,6 @@ pub proof fn floor_bounds_all(
 pub proof fn affords_less(m: Multiplier, most: Int, least: Int, halvings: Int, odd_steps: Int) {
   require 0 <= halvings <= most, 0 <= least <= odd_steps, power(2, most) <= power(m, least)
   claim affords(m, halvings, odd_steps)
-
-  big.power_of_two_is_monotonic(halvings, most)
 }
 
 proof fn added_ones_only_raise(m: Multiplier, start: Int, step: Int) {
