@@ -69,9 +69,7 @@ fn Sum.value(self, k: u64) -> Integer fails Problem {
     for tower in term.towers { check_size(tower, k) }
   }
 
-  var varying = Total {}
-  for term in @varying { varying.add(term.value(k)) }
-  @fixed.add(varying.value())
+  @fixed.add(add_up(@varying, k))
 }
 
 // The towers are those that have a k. The coefficient has the term's sign and all its other towers.
@@ -99,8 +97,8 @@ fn Term.value(self, k: u64) -> Integer fails Problem {
   Integer.from_sign_and_magnitude(@coefficient.negative, magnitude)
 }
 
-// Adds numbers in pairs, then pairs of pairs, and so on, since a running total would take a pass
-// over a long number for each of them. There's a subtotal for each 1 bit of the count.
+// Adds numbers as they're read, in pairs, then pairs of pairs, and so on. A running total would
+// take a pass over a long number for each of them. There's a subtotal for each 1 bit of the count.
 type Total { count: Size = 0, subtotals: List<Integer> = [] }
 
 fn Total.add(edit self, take number: Integer) {
@@ -118,7 +116,15 @@ fn Total.value(take self) -> Integer {
   total
 }
 
-// A product is worked out in halves, for the same reason.
+// For the same reason, terms and towers that are already in a list are worked out in halves.
+fn add_up(terms: [Term], k: u64) -> Integer fails Problem {
+  if terms.is_empty() { return Integer.from_int(0) }
+  if terms is [term] { return term.value(k) }
+
+  half = terms.size / 2
+  add_up(terms[..half], k).add(add_up(terms[half..], k))
+}
+
 fn multiply_out(towers: [Tower], k: u64) -> Nat fails Problem {
   if towers.is_empty() { return Nat.from_u64(1) }
   if towers is [tower] { return value_of(tower, k) }
